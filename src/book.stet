@@ -1,0 +1,78 @@
+// A product's book stock: what the retailer's system believes is in the store.
+import ./wall_time { Time }
+
+pub type Units = Int where 0 <= it < 1 << 31
+
+// Entries with the same time take effect in this order. So a delivery comes before the sale that it
+// made possible, and a count includes everything else that has its time.
+pub type Kind = delivery | customer_return | sale | write_off | count
+
+pub data Entry { time: Time, kind: Kind, units: Units }
+
+// How many units the entry adds to the stock. A count isn't a movement.
+pub fn Entry.movement(self) -> Int {
+  match @kind {
+    :delivery | :customer_return => @units
+    :sale | :write_off => -@units
+    :count => 0
+  }
+}
+
+fn Entry.rank(self) -> Int { @time * 8 + Int(@kind) }
+
+// Whether `stock` is the last count in `entries` plus the movements after it. Without a count, the
+// stock isn't known.
+spec fn is_stock_after(stock: Int?, entries: [Entry]) -> Bool {
+  last_count = entries.find_last_where(entry => entry.kind == :count) else return stock is none
+  since = entries[last_count + 1..]
+  gained = since.sum(e => if e.kind is :delivery | :customer_return { e.units } else { 0 })
+  gone = since.sum(e => if e.kind is :sale | :write_off { e.units } else { 0 })
+  stock is some(units) and units == entries[last_count].units + gained - gone
+}
+
+// `levels[n]` is the stock after the first n entries.
+pub type Book { pub readonly entries: List<Entry>, levels: List<Int?> }
+  claim @entries.sorted((a, b) => a.rank() < b.rank())
+  claim @levels.size == @entries.size + 1
+  claim every n in 0..@levels.size { is_stock_after(@levels[n], @entries[..n]) }
+
+pub fn Book.new(take entries: List<Entry>) -> Book {
+  claim is_permutation(result.entries, old entries)
+
+  entries.sort_by_int(entry => entry.rank())
+  var levels: List<Int?> = [none]
+  for at, entry in entries {
+    invariant levels.size == at + 1
+    invariant every n in 0..levels.size { is_stock_after(levels[n], entries[..n]) }
+
+    levels.push(stock_after(levels[at], entry))
+  }
+
+  Book { entries, levels }
+}
+
+fn stock_after(before: Int?, entry: Entry) -> Int? {
+  if entry.kind == :count { entry.units } else { (try before) + entry.movement() }
+}
+
+// The book stock before the entry at `position`, or after all of them if that's their number.
+pub fn Book.stock_before(self, position: Size) -> Int? {
+  require position <= @entries.size
+  claim is_stock_after(result, @entries[..position])
+
+  @levels[position]
+}
+
+// How many entries have taken effect by this time.
+pub fn Book.position_at(self, time: Time) -> Size {
+  claim result <= @entries.size
+  claim every at, entry in @entries { (at < result) == (entry.time <= time) }
+
+  @entries.partition_point(entry => entry.time <= time)
+}
+
+pub fn Book.stock_at(self, time: Time) -> Int? {
+  claim is_stock_after(result, @entries[..@position_at(time)])
+
+  @stock_before(@position_at(time))
+}
