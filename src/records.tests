@@ -1,0 +1,45 @@
+fn sales_problem(text: Str) -> Text {
+  var records = Records()
+  records.add_sales(text) catch e { return e.message }
+  "none"
+}
+
+test "columns are found by name, and others are ignored" {
+  var records = Records()
+  records.add_sales("Units, Product,till,Receipt,Time\r\n2, tea ,7,r1,2027-01-04 09:30\r\n")
+  [tea] = records.products() else panic("there's one product")
+  expect tea.name == "tea" and tea.book.entries.map(e => (e.kind, e.units)) == [(:sale, 2)]
+}
+
+test "negative units are a return or a write-off, and zero units are nothing" {
+  var records = Records()
+  records.add_sales(
+    "time,receipt,product,units\n2027-01-04 09:30,1,tea,-2\n2027-01-04 09:31,2,tea,0"
+  )
+  records.add_deliveries("time,product,units\n2027-01-04 10:00,tea,-3\n2027-01-04 11:00,tea,0")
+  expect records.products()[0].book.entries.map(e => (e.kind, e.units))
+    == [(:customer_return, 2), (:write_off, 3)]
+}
+
+test "a bad row is refused with its line and column" {
+  header = "time,receipt,product,units\n"
+  expect sales_problem("") == `there's no column "time"`
+  expect sales_problem("time,product,units\n") == `there's no column "receipt"`
+  expect sales_problem(header + "2027-01-04,1,tea,1")
+    == "time: must be a local time such as 2027-01-04 09:30, on line 2"
+  expect sales_problem(header + "2027-01-04 09:30,1,,1") == "product: can't be blank, on line 2"
+  expect sales_problem(header + "2027-01-04 09:30,1,tea,0.5")
+    == "units: must be a whole number, on line 2"
+  expect sales_problem(header + "2027-01-04 09:30,1,tea,9999999999")
+    == "units: must be -2147483647 to 2147483647, on line 2"
+  expect sales_problem(header + "2027-01-04 09:30,1,tea").contains("line 2")
+}
+
+test "a count may be repeated, but not contradicted" {
+  counts = "time,product,units\n2027-01-04 08:00,tea,5\n2027-01-04 08:00,tea,"
+  var records = Records()
+  expect records.add_counts(counts + "5") succeeds
+  expect records.add_counts(counts + "6") fails Problem {
+    message: "line 3: the product has a different count at the same time",
+  }
+}
