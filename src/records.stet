@@ -1,7 +1,9 @@
 // Reads the text of a store's CSV files.
 import csv
+import time
 import ./book { Book, Entry, Units }
-import ./wall_time { Time }
+import ./calendar { Days, Offset, Period, Shift }
+import ./wall_time { Time, Weekday, seconds_per_day }
 
 // What's wrong with a file. The caller knows which file it is.
 pub data Problem { message: Text }
@@ -21,10 +23,18 @@ type Change = Int where -(1 << 31) < it < 1 << 31
 data SaleRow { time: Stamp, receipt: Name, product: Name, units: Change }
 data DeliveryRow { time: Stamp, product: Name, units: Change }
 data CountRow { time: Stamp, product: Name, units: Units }
+data HoursRow { day: Name, opens: Text, closes: Text }
+data OutageRow { from: Stamp, to: Stamp }
 
 SaleRow is csv.Csv
 DeliveryRow is csv.Csv
 CountRow is csv.Csv
+HoursRow is csv.Csv
+OutageRow is csv.Csv
+
+fn problem_on(line: Int, message: Str) -> Problem {
+  Problem { message: "{message}, on line {line}" }
+}
 
 // Passes each row to `handle`, with the number of its line.
 fn each_row<T: csv.Csv + Owned>(text: Str, handle: fn(T, Int) fails Problem) {
@@ -79,7 +89,7 @@ pub fn Records.add_counts(edit self, text: Str) {
   var counted = Map<(Text, Time), Units>()
   each_row<CountRow>(text, (row, line) => {
     if counted.get_or_insert((row.product, row.time.time), row.units) != row.units {
-      fail Problem { message: "line {line}: the product has a different count at the same time" }
+      fail problem_on(line, "the product has a different count at the same time")
     }
 
     @add(row.product, Entry { time: row.time.time, kind: :count, units: row.units })
@@ -93,4 +103,45 @@ pub fn Records.products(take self) -> List<Product> {
 
   products.sort_by(product => product.name[..])
   products
+}
+
+fn parse_days(text: Str) -> Days? {
+  if time.Date.parse(text) is some(date) { return :date(date.day_number()) }
+  name = text.lower_ascii()
+  :weekly(try Weekday.all.first_where(day => day.name == name or day.name[..3] == name))
+}
+
+// Reads a time of day, which may be 24:00, as seconds after midnight.
+fn parse_offset(text: Str) -> Offset? {
+  if text is "24:00" | "24:00:00" { return seconds_per_day }
+  (try time.TimeOfDay.parse(text)).ms_since_midnight() / 1000
+}
+
+fn parse_shift(row: HoursRow, line: Int) -> Shift {
+  days = parse_days(row.day) else fail problem_on(line, "day: must be a weekday or a date")
+  if row.opens.is_empty() and row.closes.is_empty() { return Shift { days, opens: 0, closes: 0 } }
+
+  (some(opens), some(closes)) = (parse_offset(row.opens), parse_offset(row.closes))
+    else fail problem_on(line, "opens and closes must be times such as 08:00, or both be blank")
+  if opens == closes {
+    fail problem_on(line, "for a store that stays open, write 00:00 and 24:00")
+  }
+
+  Shift { days, opens, closes: if closes < opens { closes + seconds_per_day } else { closes } }
+}
+
+pub fn parse_hours(text: Str) -> List<Shift> {
+  var shifts = List<Shift>()
+  each_row<HoursRow>(text, (row, line) => shifts.push(parse_shift(row, line)))
+  shifts
+}
+
+pub fn parse_outages(text: Str) -> List<Period> {
+  var outages = List<Period>()
+  each_row<OutageRow>(text, (row, line) => {
+    if row.to.time < row.from.time { fail problem_on(line, "the outage ends before it begins") }
+    outages.push(Period { from: row.from.time, to: row.to.time })
+  })
+
+  outages
 }

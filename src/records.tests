@@ -40,6 +40,17 @@ test "a count may be repeated, but not contradicted" {
   var records = Records()
   expect records.add_counts(counts + "5") succeeds
   expect records.add_counts(counts + "6") fails Problem {
-    message: "line 3: the product has a different count at the same time",
+    message: "the product has a different count at the same time, on line 3",
+  }
+}
+
+test "hours that make no sense are refused" {
+  row = each("someday,08:00,20:00", "mon,08:00,", "mon,8,20", "mon,00:00,00:00", "mon,08:00,25:00")
+  expect parse_hours("day,opens,closes\n{row}") fails Problem { .. }
+}
+
+test "an outage can't run backward" {
+  expect parse_outages("from,to\n2027-01-04 10:00,2027-01-04 09:00") fails Problem {
+    message: "the outage ends before it begins, on line 2",
   }
 }

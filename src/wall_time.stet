@@ -32,6 +32,15 @@ pub fn day_of(at: Time) -> Day {
   at.floor_div(seconds_per_day)
 }
 
+pub type Weekday = monday | tuesday | wednesday | thursday | friday | saturday | sunday
+
+// Day 0 was a Thursday.
+pub fn weekday(day: Int) -> Weekday { Weekday.all[(day.floor_mod(7) + 3) % 7] }
+
+test "weekdays agree with the calendar" (day: Day) {
+  expect Int(weekday(day)) + 1 == time.Date.from_day_number(day).weekday()
+}
+
 test parse {
   "1970-01-02 00:01"        => 86_460
   "1970-01-01T01:00:05"     => 3605
