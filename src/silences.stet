@@ -1,0 +1,107 @@
+// The pauses in a product's sales, and which of them are long for that product.
+import ./book { Book }
+import ./traffic { Span, Traffic }
+import ./wall_time { Time }
+
+// A product with fewer silences than this has no ordinary one to compare with.
+pub const min_silences = 10
+
+// A silence is ordinary until it's this many times as long as most of the product's.
+const long_factor = 8
+
+// `baskets` is the traffic that passed during it.
+pub data Silence { span: Span, baskets: Size }
+
+pub spec fn is_sale_time(book: Book, time: Time) -> Bool {
+  any entry in book.entries { entry.kind == :sale and entry.time == time }
+}
+
+// Whether nothing was sold in the span, and it ends at a sale if it ends at all.
+pub spec fn ends_at_next_sale(span: Span, book: Book) -> Bool {
+  (every entry in book.entries {
+    if entry.kind == :sale { not span.has(entry.time) }
+  }) and if span.to is some(to) { span.from < to and is_sale_time(book, to) } else { true }
+}
+
+// Before its first sale, a product is only missed once the records show goods in the store.
+fn first_stocked(book: Book, traffic: Traffic) -> Time? {
+  entry =
+    try book.entries.first_where(entry => entry.kind is :delivery | :count and entry.units > 0)
+  max(entry.time, try traffic.times.first())
+}
+
+// Returns the spans between a product's sales, in order, with those before the first sale and after
+// the last. Every sale ends one, even a sale that was made after hours.
+fn spans_between_sales(book: Book, start: Time?) -> List<Span> {
+  claim every span in result { ends_at_next_sale(span, book) }
+  claim every entry in book.entries {
+    if entry.kind == :sale { result.any(span => span.from == entry.time) }
+  }
+
+  var spans = List<Span>(), since = start
+  for entry in book.entries {
+    if entry.kind != :sale { continue }
+    if since is some(from) and from < entry.time { spans.push(Span { from, to: entry.time }) }
+    since = entry.time
+  }
+
+  if since is some(from) { spans.push(Span { from, to: none }) }
+  spans
+}
+
+pub fn all_silences(book: Book, traffic: Traffic) -> List<Silence> {
+  claim every silence in result {
+    ends_at_next_sale(silence.span, book)
+      and silence.baskets == traffic.times.count(time => silence.span.has(time))
+  }
+
+  claim every entry in book.entries {
+    if entry.kind == :sale { result.any(silence => silence.span.from == entry.time) }
+  }
+
+  spans_between_sales(book, first_stocked(book, traffic))
+    .map(span => Silence { span, baskets: traffic.baskets_in(span) })
+}
+
+// Whether a silence of this many baskets is at least eight times as long as most of `all`. Each of
+// those is taken with the basket that ended it, so that a busy product's aren't zero.
+pub spec fn is_long(baskets: Int, all: [Silence]) -> Bool {
+  all.size >= 10 and 2 * all.count(other => 8 * (other.baskets + 1) <= baskets) > all.size
+}
+
+// Returns the silences that aren't ordinary. No other can become an episode.
+pub fn long_silences(all: [Silence]) -> List<Silence> {
+  claim result == all.filter(silence => is_long(silence.baskets, all))
+
+  if all.size < min_silences { return [] }
+  median = median_length(all)
+  prove every silence in all {
+    is_long(silence.baskets, all) == (silence.baskets >= 8 * (median + 1))
+  } by {
+    long_by_median(all, median, silence.baskets)
+  }
+
+  all.filter(silence => silence.baskets >= long_factor * (median + 1))
+}
+
+spec fn is_median(length: Int, all: [Silence]) -> Bool {
+  2 * all.count(s => s.baskets < length) <= all.size < 2 * all.count(s => s.baskets <= length)
+}
+
+fn median_length(all: [Silence]) -> Size {
+  require not all.is_empty()
+  claim is_median(result, all)
+
+  sorted = all.sorted_by(silence => silence.baskets)
+  middle = sorted.size / 2
+  median = sorted[middle].baskets
+  prove sorted[middle..].count(s => s.baskets < median) == 0
+  prove sorted[..middle + 1].count(s => s.baskets <= median) == middle + 1
+  prove is_median(median, sorted)
+  median
+}
+
+proof fn long_by_median(all: [Silence], median: Int, baskets: Int) {
+  require all.size >= 10, is_median(median, all)
+  claim is_long(baskets, all) == (baskets >= 8 * (median + 1))
+}

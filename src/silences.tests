@@ -1,0 +1,45 @@
+import ./book { Entry, Kind }
+import ./calendar { Calendar, Period, Shift }
+
+// Day 0 is open from second 100 to second 200, with an outage from 150 to 160. A basket passes
+// every second, even outside those hours.
+fn steady_traffic() -> Traffic {
+  calendar = Calendar {
+    shifts: [Shift { days: :date(0), opens: 100, closes: 200 }],
+    outages: [Period { from: 150, to: 160 }],
+  }
+
+  Traffic(List.filled_by(300, second => Time(299 - second)), calendar)
+}
+
+fn silences_of(entries: [(Time, Kind)]) -> List<(Time, Time?, Size)> {
+  book = Book(entries.map(((time, kind)) => Entry { time, kind, units: 1 }))
+  all_silences(book, steady_traffic()).map(s => (s.span.from, s.span.to, s.baskets))
+}
+
+test "a silence counts only the baskets of trading time" {
+  expect silences_of([(140, :sale), (170, :sale)]) == [(140, 170, 19), (170, none, 29)]
+}
+
+test "a sale ends a silence even in an outage or after hours, and a return doesn't" {
+  expect silences_of([(140, :sale), (145, :customer_return), (155, :sale), (250, :sale)])
+    == [(140, 155, 9), (155, 250, 40), (250, none, 0)]
+}
+
+test "the first silence begins when there are goods to sell, and traffic to buy them" {
+  expect silences_of([(120, :delivery), (130, :sale)])[0] == (120, 130, 9)
+  expect silences_of([(5, :count), (130, :sale)])[0] == (100, 130, 29)
+  expect silences_of([(130, :sale), (140, :delivery)])[0] == (130, none, 59)
+  expect silences_of([]).is_empty()
+}
+
+fn long_lengths(lengths: [Size]) -> List<Size> {
+  all = lengths.map(baskets => Silence { span: Span { from: 0, to: none }, baskets })
+  long_silences(all).map(silence => silence.baskets)
+}
+
+test "a silence is long at eight times the usual, once there are ten to compare" {
+  expect long_lengths([9, 9, 9, 9, 9, 9, 9, 9, 79, 80]) == [80]
+  expect long_lengths([9, 9, 9, 9, 9, 9, 9, 9, 9999]).is_empty()
+  expect long_lengths([9, 9, 9, 9, 9, 80, 80, 80, 80, 80]).is_empty()
+}
