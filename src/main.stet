@@ -2,7 +2,8 @@
 import cli
 import io
 import system
-import ./records { Product, Records, Stamp }
+import ./product { Product }
+import ./records { Records, Stamp }
 import ./report
 
 // Finds when a store's shelves were empty, from a folder of CSV files.
@@ -30,7 +31,7 @@ fn read_products(folder: Path) -> List<Product> {
   read_file(folder, "sales.csv", text => read.add_sales(text))
   read_file(folder, "deliveries.csv", text => read.add_deliveries(text))
   read_file(folder, "counts.csv", text => read.add_counts(text))
-  read.products()
+  read.finish().0
 }
 
 fn run(command: Command) -> Text {

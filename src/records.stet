@@ -3,6 +3,7 @@ import csv
 import time
 import ./book { Book, Entry, Units }
 import ./calendar { Days, Offset, Period, Shift }
+import ./product { Product }
 import ./wall_time { Time, Weekday, seconds_per_day }
 
 // What's wrong with a file. The caller knows which file it is.
@@ -57,15 +58,26 @@ fn each_row<T: csv.Csv + Owned>(text: Str, handle: fn(T, Int) fails Problem) {
   }
 }
 
-pub data Product { name: Text, book: Book }
+// A product as its files are read. `baskets` may name one basket several times.
+type Draft { entries: List<Entry> = [], baskets: List<Size> = [] }
 
-// Each product's entries, as the files are read.
-pub type Records { entries: Map<Text, List<Entry>> = Map() }
+// Rows with the same time and receipt are one basket, since receipt numbers often start again.
+pub type Records {
+  drafts: Map<Text, Draft> = Map(),
+  basket_numbers: Map<(Time, Text), Size> = Map(),
+  basket_times: List<Time> = [],
+}
 
 pub fn Records.new() -> Records { Records {} }
 
 fn Records.add(edit self, product: Str, entry: Entry) {
-  @entries.get_or_insert(product, []).push(entry)
+  @drafts.get_or_insert(product, Draft {}).entries.push(entry)
+}
+
+fn Records.add_to_basket(edit self, row: SaleRow) {
+  basket = @basket_numbers.get_or_insert((row.time.time, row.receipt), @basket_times.size)
+  if basket == @basket_times.size { @basket_times.push(row.time.time) }
+  @drafts.get_or_insert(row.product, Draft {}).baskets.push(basket)
 }
 
 pub fn Records.add_sales(edit self, text: Str) {
@@ -73,6 +85,7 @@ pub fn Records.add_sales(edit self, text: Str) {
     if row.units == 0 { return }
     kind: book.Kind = if row.units > 0 { :sale } else { :customer_return }
     @add(row.product, Entry { time: row.time.time, kind, units: row.units.abs() })
+    if kind == :sale { @add_to_basket(row) }
   })
 }
 
@@ -96,13 +109,19 @@ pub fn Records.add_counts(edit self, text: Str) {
   })
 }
 
-// Returns the products in order of their names.
-pub fn Records.products(take self) -> List<Product> {
+// Returns the products in order of their names, and the time of every basket.
+pub fn Records.finish(take self) -> (List<Product>, List<Time>) {
   var products = List<Product>()
-  for name, entries in take @entries { products.push(Product { name, book: Book(entries) }) }
+  for name, draft in take @drafts {
+    var baskets = take draft.baskets
+    baskets.sort_by_int(basket => basket)
+    baskets.dedup()
+    purchases = baskets.map(basket => @basket_times[basket])
+    products.push(Product { name, book: Book(take draft.entries), purchases })
+  }
 
   products.sort_by(product => product.name[..])
-  products
+  (products, @basket_times)
 }
 
 fn parse_days(text: Str) -> Days? {

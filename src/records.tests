@@ -7,7 +7,7 @@ fn sales_problem(text: Str) -> Text {
 test "columns are found by name, and others are ignored" {
   var records = Records()
   records.add_sales("Units, Product,till,Receipt,Time\r\n2, tea ,7,r1,2027-01-04 09:30\r\n")
-  [tea] = records.products() else panic("there's one product")
+  [tea] = records.finish().0 else panic("there's one product")
   expect tea.name == "tea" and tea.book.entries.map(e => (e.kind, e.units)) == [(:sale, 2)]
 }
 
@@ -17,7 +17,7 @@ test "negative units are a return or a write-off, and zero units are nothing" {
     "time,receipt,product,units\n2027-01-04 09:30,1,tea,-2\n2027-01-04 09:31,2,tea,0"
   )
   records.add_deliveries("time,product,units\n2027-01-04 10:00,tea,-3\n2027-01-04 11:00,tea,0")
-  expect records.products()[0].book.entries.map(e => (e.kind, e.units))
+  expect records.finish().0[0].book.entries.map(e => (e.kind, e.units))
     == [(:customer_return, 2), (:write_off, 3)]
 }
 
@@ -53,4 +53,21 @@ test "an outage can't run backward" {
   expect parse_outages("from,to\n2027-01-04 10:00,2027-01-04 09:00") fails Problem {
     message: "the outage ends before it begins, on line 2",
   }
+}
+
+test "rows with one time and receipt are one basket, and a return is none" {
+  var records = Records()
+  records.add_sales("""
+    time,receipt,product,units
+    1970-01-01 00:01,1,tea,1
+    1970-01-01 00:01,2,tea,1
+    1970-01-01 00:01,1,jam,1
+    1970-01-01 00:01,1,tea,3
+    1970-01-01 00:02,1,jam,1
+    1970-01-01 00:03,3,jam,-1
+    """)
+
+  (products, baskets) = records.finish()
+  expect baskets == [60, 60, 120]
+  expect products[0].purchases == [60, 120] and products[1].purchases == [60, 60]
 }

@@ -1,6 +1,6 @@
 // Writes what the commands print.
 import unicode
-import ./records { Product }
+import ./product { Product }
 import ./wall_time { Time }
 
 // Lists each product's book stock at a time, or else after all of its entries.

@@ -1,7 +1,7 @@
 // The store's traffic: the baskets that were rung up while it was trading. Silences are measured in
 // these baskets and never by the clock, so a night or an outage adds nothing to one.
 import ./calendar { Calendar }
-import ./wall_time { Time }
+import ./wall_time { Time, seconds_per_hour }
 
 // The time after `from` and before `to`. Without `to`, it lasts to the end of the records.
 pub data Span { from: Time, to: Time? }
@@ -27,7 +27,27 @@ pub fn Span.range_in(self, times: [Time]) -> Range {
   Range { first, end: max(first, end) }
 }
 
-pub type Traffic { pub readonly times: List<Time> }
+pub const hours_per_week = 168
+
+// An hour of the week, counted from the start of Monday.
+pub type Slot = Int where 0 <= it < hours_per_week
+
+// An hour on the clock that had traffic. `baskets` has their positions in the traffic's times.
+pub data Hour { slot: Slot, baskets: Range }
+
+fn hours_of(times: [Time]) -> List<Hour> {
+  var hours = List<Hour>(), first: Size = 0
+  for chunk in times.chunks_by(time => time.floor_div(seconds_per_hour)) {
+    weekday = wall_time.weekday(wall_time.day_of(chunk[0]))
+    slot = Int(weekday) * 24 + chunk[0].floor_div(seconds_per_hour).floor_mod(24)
+    hours.push(Hour { slot, baskets: Range { first, end: first + chunk.size } })
+    first += chunk.size
+  }
+
+  hours
+}
+
+pub type Traffic { pub readonly times: List<Time>, pub readonly hours: List<Hour> }
   claim @times.is_sorted()
 
 // `baskets` has the time of every basket, in any order.
@@ -35,11 +55,41 @@ pub fn Traffic.new(take baskets: List<Time>, calendar: Calendar) -> Traffic {
   claim is_permutation(result.times, (old baskets).filter(time => calendar.is_trading(time)))
 
   baskets.sort_by_int(time => time)
-  Traffic { times: calendar.trading_times(baskets) }
+  times = calendar.trading_times(baskets)
+  Traffic { hours: hours_of(times), times }
 }
 
 pub fn Traffic.baskets_in(self, span: Span) -> Size {
   claim result == @times.count(time => span.has(time))
 
   span.range_in(@times).size()
+}
+
+// The position in `hours` of a basket that was rung up at this time, or none if it isn't traffic.
+pub fn Traffic.hour_of(self, time: Time) -> Size? {
+  position = @times.partition_point(earlier => earlier < time)
+  if @times.get(position) != time { return none }
+  @hours.partition_point(hour => hour.baskets.end <= position)
+}
+
+// The positions in `hours` of those whose first basket is in the span.
+pub fn Traffic.hours_beginning_in(self, span: Span) -> Range {
+  baskets = span.range_in(@times)
+  Range {
+    first: @hours.partition_point(hour => hour.baskets.first < baskets.first),
+    end: @hours.partition_point(hour => hour.baskets.first < baskets.end),
+  }
+}
+
+// Adds up `weight` over the baskets in the span.
+pub fn Traffic.weigh(self, span: Span, weight: fn(Slot) -> F64) -> F64 {
+  baskets = span.range_in(@times)
+  var total = 0.0
+  for hour in @hours[@hours.partition_point(hour => hour.baskets.end <= baskets.first)..] {
+    if hour.baskets.first >= baskets.end { break }
+    shared = min(hour.baskets.end, baskets.end) - max(hour.baskets.first, baskets.first)
+    total += F64(shared) * weight(hour.slot)
+  }
+
+  total
 }

@@ -1,0 +1,22 @@
+import ./calendar { Shift }
+
+// Day 0 was a Thursday, so its hour 1 is slot 73. The basket at time 10 is before opening.
+fn sample() -> Traffic {
+  calendar = Calendar {
+    shifts: [Shift { days: :date(0), opens: 3600, closes: 20_000 }],
+    outages: [],
+  }
+
+  Traffic([3700, 10, 3600, 3700, 11_000, 11_500], calendar)
+}
+
+test "baskets are grouped by the hour of the week" {
+  expect sample().hours.map(hour => (hour.slot, hour.baskets.size())) == [(73, 3), (75, 2)]
+  expect [10, 3700, 11_000].map(time => sample().hour_of(time)) == [none, 0, 1]
+}
+
+test "a span takes in only its own baskets" {
+  span = Span { from: 3600, to: 11_500 }
+  expect sample().hours_beginning_in(span) == Range { first: 1, end: 2 }
+  expect sample().weigh(span, slot => if slot == 73 { 1.0 } else { 10.0 }) == 12.0
+}
