@@ -93,3 +93,10 @@ pub fn Traffic.weigh(self, span: Span, weight: fn(Slot) -> F64) -> F64 {
 
   total
 }
+
+// The mean traffic of seven days on the calendar.
+pub fn Traffic.baskets_per_week(self) -> Int {
+  [first, ..] = @times else return 0
+  days = wall_time.day_of(@times[@times.size - 1]) - wall_time.day_of(first) + 1
+  (7 * @times.size).ceil_div(days)
+}

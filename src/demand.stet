@@ -1,0 +1,204 @@
+// Learns a product's usual share of the traffic, and says how unlikely a silence is.
+//
+// Every choice here leans toward calling a silence ordinary, since a false alarm sends someone to a
+// full shelf.
+import ./book { Book }
+import ./product { Product }
+import ./traffic { Slot, Span, Traffic, hours_per_week }
+
+// Demand is learned from this many stretches before a silence, and as many after it. A stretch is a
+// week of traffic, or for a slow seller, enough for about ten purchases.
+const stretches_per_side = 4
+const purchases_per_stretch = 10
+
+// A weekday or an hour is taken to be like the others, with the weight of this many purchases.
+const rhythm_prior = 3.0
+
+// Demand drifts, so no history makes a share more certain than this many purchases would.
+const max_certainty = 50.0
+
+// One trading hour, as one product saw it.
+data Sample { slot: Slot, baskets: Int, purchases: Int = 0, shows_demand: Bool = true }
+
+// A product's purchases, with a sample for each of the traffic's hours.
+pub type History { samples: List<Sample>, stretch_baskets: Int = 0 }
+
+// The spans in which the records show no goods in the store.
+fn known_empty_spans(book: Book) -> List<Span> {
+  var spans = List<Span>()
+  for at, entry in book.entries {
+    next = book.entries.get(at + 1)
+    if book.stock_before(at + 1) == 0 or (next?.kind == :count and next?.units == 0) {
+      spans.push(Span { from: entry.time, to: next?.time })
+    }
+  }
+
+  spans
+}
+
+// Hours without goods say nothing about demand. If they were learned from, a product that sells out
+// every Sunday would seem not to be wanted on Sundays.
+pub fn History.new(product: Product, traffic: Traffic) -> History {
+  var history = History {
+    samples: traffic.hours.map(hour => Sample { slot: hour.slot, baskets: hour.baskets.size() }),
+  }
+
+  for time in product.purchases {
+    if traffic.hour_of(time) is some(hour) { history.samples[hour].purchases += 1 }
+  }
+
+  // Before its first sale, the store may not have carried it.
+  for edit sample in history.samples {
+    sample.shows_demand = false
+    if sample.purchases > 0 { break }
+  }
+
+  for span in known_empty_spans(product.book) { history.leave_out(span, traffic) }
+  history.stretch_baskets = max(traffic.baskets_per_week(), history.baskets_for_a_stretch())
+  history
+}
+
+fn History.baskets_for_a_stretch(self) -> Int {
+  usable = @samples.filter(sample => sample.shows_demand)
+  baskets = usable.sum(sample => sample.baskets)
+  purchases_per_stretch * baskets / (usable.sum(sample => sample.purchases) + 1)
+}
+
+// Stops learning from a span, in which something other than demand set the sales.
+pub fn History.leave_out(edit self, span: Span, traffic: Traffic) {
+  hours = traffic.hours_beginning_in(span)
+  for edit sample in @samples[hours.first..hours.end] { sample.shows_demand = false }
+}
+
+data Stretch { samples: List<Sample> = [], baskets: Int = 0, purchases: Int = 0 }
+
+fn Stretch.share(self) -> F64 { F64(@purchases) / F64(@baskets) }
+
+// Returns the stretches that are nearest to the span on each side.
+fn History.stretches_around(self, span: Span, traffic: Traffic) -> List<Stretch> {
+  inside = traffic.hours_beginning_in(span)
+  var stretches = List<Stretch>()
+  for (start, step) in [(inside.first - 1, -1), (inside.end, 1)] {
+    var at = start
+    for _ in 0..stretches_per_side {
+      var stretch = Stretch {}
+      while stretch.baskets < @stretch_baskets {
+        sample = @samples.get(at) else break
+        at += step
+        if not sample.shows_demand { continue }
+        stretch.samples.push(sample)
+        stretch.baskets += sample.baskets
+        stretch.purchases += sample.purchases
+      }
+
+      if stretch.baskets > 0 { stretches.push(stretch) }
+    }
+  }
+
+  stretches
+}
+
+// Drops the stretches that sold far more than a typical one, such as a promotion. Typical is a
+// little below the median, so that where demand has stepped up or down, the lower level is kept.
+fn ordinary_samples(take stretches: List<Stretch>) -> List<Sample> {
+  stretches.sort_by(stretch => stretch.share())
+  total = stretches.sum(stretch => stretch.baskets)
+  var passed = 0, typical_share = 0.0
+  for stretch in stretches {
+    typical_share = stretch.share()
+    passed += stretch.baskets
+    if 5 * passed >= 2 * total { break }
+  }
+
+  stretches.retain(stretch => {
+    typical = typical_share * F64(stretch.baskets)
+    F64(stretch.purchases) <= typical + 3.0 * typical.sqrt() + 1.0
+  })
+
+  stretches.flat_map(stretch => stretch.samples)
+}
+
+// What a product usually sells. `shares` is the part of the baskets that have it, in each hour of
+// the week. It was learned from this many `purchases`, which came in clumps of about `clump_size`.
+pub type Demand { shares: [F64; hours_per_week], purchases: Int, clump_size: F64 }
+
+// The purchases and the baskets in each hour of the week.
+data Tally { purchases: [F64; hours_per_week], baskets: [F64; hours_per_week] }
+
+// Scales the shares of each group of hours toward what that group really sold.
+fn Tally.fit(self, edit shares: [F64; hours_per_week], prior: F64, group_of: fn(Slot) -> Int) {
+  var sold = [prior; hours_per_week], expected = [prior; hours_per_week]
+  for slot in 0..hours_per_week {
+    sold[group_of(slot)] += @purchases[slot]
+    expected[group_of(slot)] += shares[slot] * @baskets[slot]
+  }
+
+  for slot in 0..hours_per_week {
+    shares[slot] *= sold[group_of(slot)] / expected[group_of(slot)]
+  }
+}
+
+fn shares_by_hour(samples: [Sample]) -> [F64; hours_per_week] {
+  var tally = Tally { purchases: [0.0; hours_per_week], baskets: [0.0; hours_per_week] }
+  for sample in samples {
+    tally.purchases[sample.slot] += F64(sample.purchases)
+    tally.baskets[sample.slot] += F64(sample.baskets)
+  }
+
+  var shares = [1.0; hours_per_week]
+  tally.fit(edit shares, 0.0, _ => 0)
+
+  // Hours come before weekdays, or a day whose busy morning was left out would look like a slow
+  // one.
+  tally.fit(edit shares, rhythm_prior, slot => slot % 24)
+  tally.fit(edit shares, rhythm_prior, slot => slot / 24)
+
+  // Saturday and Sunday may have a rhythm of their own.
+  tally.fit(edit shares, rhythm_prior, slot => slot % 24 + if slot / 24 >= 5 { 24 } else { 0 })
+  tally.fit(edit shares, 0.0, _ => 0)
+  shares
+}
+
+// Purchases that come in bursts leave longer silences between them. This compares blocks of hours
+// with what was expected of them, and returns the mean size of a burst that would explain the
+// scatter.
+fn clump_size(samples: [Sample], shares: [F64; hours_per_week]) -> F64 {
+  var scatter = 0.0, blocks = 0, sold = 0.0, expected = 0.0
+  for sample in samples {
+    sold += F64(sample.purchases)
+    expected += shares[sample.slot] * F64(sample.baskets)
+    if expected < 3.0 { continue }
+    scatter += (sold - expected).powi(2) / expected
+    blocks += 1
+    sold = 0.0
+    expected = 0.0
+  }
+
+  // Purchases that come one at a time have a scatter of 1 for each block.
+  if scatter <= F64(blocks) { 1.0 } else { (1.0 + scatter / F64(blocks)) / 2.0 }
+}
+
+// Learns the demand from the weeks around a span, and not from the span itself.
+pub fn History.demand_around(self, span: Span, traffic: Traffic) -> Demand {
+  samples = ordinary_samples(@stretches_around(span, traffic))
+  purchases = samples.sum(sample => sample.purchases)
+  if purchases == 0 {
+    return Demand { shares: [0.0; hours_per_week], purchases, clump_size: 1.0 }
+  }
+
+  shares = shares_by_hour(samples)
+  Demand { shares, purchases, clump_size: clump_size(samples, shares) }
+}
+
+// The purchases that the span's traffic would usually bring.
+pub fn Demand.expected(self, span: Span, traffic: Traffic) -> F64 {
+  traffic.weigh(span, slot => @shares[slot])
+}
+
+// The chance that a stocked shelf sells nothing when this many purchases are expected. It's more
+// than Poisson's law gives, as the share is only an estimate.
+pub fn Demand.chance_of_silence(self, expected: F64) -> F64 {
+  if @purchases == 0 { return 1.0 }
+  certainty = min(F64(@purchases) / @clump_size, max_certainty)
+  (1.0 + expected / @clump_size / certainty).pow(-certainty)
+}

@@ -1,0 +1,56 @@
+import ./shop { at, days, entry, footfall, goods }
+
+// The purchases that are expected in a span of a shop with eight weeks of records.
+fn expected(product: Product, span: Span) -> F64 {
+  traffic = footfall(56)
+  History(product, traffic).demand_around(span, traffic).expected(span, traffic).round()
+}
+
+test "a silence doesn't lower the share that it's judged by" {
+  tea = goods(56, [], b => b.number % 10 == 0 and not (20 <= b.day < 40))
+  expect expected(tea, days(20, 40)) == 720.0
+}
+
+test "the hours and weekdays on which a product sells are learned" {
+  rolls = goods(56, [], b => b.hour < 11 and b.number % 3 == 0)
+  expect expected(rolls, Span { from: at(30, 11), to: at(30, 20) }) == 0.0
+  expect expected(rolls, Span { from: at(30), to: at(30, 11) }) == 30.0
+
+  cake = goods(56, [], b => b.day % 7 == 5 and b.number % 10 == 0)
+  expect expected(cake, days(28, 33)) <= 2.0 and expected(cake, days(33, 34)) >= 33.0
+}
+
+test "a promotion isn't usual" {
+  tea = goods(56, [], b => b.number % (if 21 <= b.day < 28 { 3 } else { 360 }) == 0)
+  expect expected(tea, days(30, 35)) == 5.0
+}
+
+test "where demand has stepped down, the lower level is usual" {
+  tea = goods(56, [], b => b.number % (if b.day < 28 { 10 } else { 60 }) == 0)
+  expect expected(tea, days(28, 29)) == 6.0
+}
+
+test "days without goods, or before the first sale, aren't learned from" {
+  var counts = List<book.Entry>()
+  for week in 0..8 {
+    counts.push(entry(at(7 * week + 5, 23), :count, 0))
+    counts.push(entry(at(7 * week + 7, 6), :delivery, 500))
+  }
+
+  sold_out_on_sundays = goods(56, counts, b => b.day % 7 != 6 and b.number % 10 == 0)
+  expect expected(sold_out_on_sundays, days(27, 28)) == 36.0
+  expect expected(goods(56, [], b => b.day >= 45 and b.number % 10 == 0), days(50, 51)) == 36.0
+}
+
+fn chance_of_missing_ten(product: Product) -> F64 {
+  traffic = footfall(56)
+  History(product, traffic).demand_around(days(30, 31), traffic).chance_of_silence(10.0)
+}
+
+test "a silence is likelier if purchases are few, or come in bursts" {
+  steady = chance_of_missing_ten(goods(56, [], b => b.number % 97 == 0))
+  expect (-10.0).exp() < steady < 0.0002
+  expect chance_of_missing_ten(goods(56, [], b => b.number % 1999 == 0)) > 5.0 * steady
+  expect chance_of_missing_ten(goods(56, [], b => b.number % 997 < 10)) > 100.0 * steady
+  expect chance_of_missing_ten(goods(56, [], _ => false)) == 1.0
+}
