@@ -64,10 +64,22 @@ fn History.baskets_for_a_stretch(self) -> Int {
   purchases_per_stretch * baskets / (usable.sum(sample => sample.purchases) + 1)
 }
 
+// All the purchases that were made in trading time.
+pub fn History.purchases(self) -> Int { @samples.sum(sample => sample.purchases) }
+
 // Stops learning from a span, in which something other than demand set the sales.
 pub fn History.leave_out(edit self, span: Span, traffic: Traffic) {
   hours = traffic.hours_beginning_in(span)
   for edit sample in @samples[hours.first..hours.end] { sample.shows_demand = false }
+}
+
+// Stops learning from an episode. The hour in which sales began again is kept, or a product that
+// sells out within an hour of each delivery would be left with no purchases at all.
+pub fn History.leave_out_silence(edit self, span: Span, traffic: Traffic) {
+  hours = traffic.hours_beginning_in(span)
+  for edit sample in @samples[hours.first..hours.end] {
+    if sample.purchases == 0 { sample.shows_demand = false }
+  }
 }
 
 data Stretch { samples: List<Sample> = [], baskets: Int = 0, purchases: Int = 0 }

@@ -1,0 +1,69 @@
+// Decides which of a product's silences were an empty shelf.
+import ./demand { Demand, History }
+import ./product { Product }
+import ./silences { Silence, all_silences, ends_at_next_sale, is_long, long_silences }
+import ./traffic { Traffic }
+
+// A product whose shelf was never empty should get an episode about once in this many runs, at
+// most.
+pub type Odds = Int where it >= 2
+
+pub const usual_odds: Odds = 1000
+
+// An episode hides smaller ones by lowering the share, so the search is repeated without those that
+// were found. More rounds would start to wear down a product that's only erratic.
+const rounds = 3
+
+// `expected` is the purchases that the silence's traffic would usually have brought.
+pub data Episode { silence: Silence, demand: Demand, expected: F64 }
+
+// `tries` is how many silences the product had, since among thousands a rare one is to be expected.
+fn Episode.is_improbable(self, tries: Int, odds: Odds) -> Bool {
+  @demand.chance_of_silence(@expected) * F64(tries) * F64(odds) < 1.0
+}
+
+fn measure(silence: Silence, history: History, traffic: Traffic) -> Episode {
+  claim result.silence == silence
+
+  demand = history.demand_around(silence.span, traffic)
+  Episode { silence, expected: demand.expected(silence.span, traffic), demand }
+}
+
+// Returns the product's episodes, in order of time.
+pub fn find(product: Product, traffic: Traffic, odds: Odds) -> List<Episode> {
+  // Only trading time is evidence.
+  claim every episode in result {
+    episode.silence.baskets == traffic.times.count(time => episode.silence.span.has(time))
+  }
+
+  // A sale always ends an episode.
+  claim every episode in result { ends_at_next_sale(episode.silence.span, product.book) }
+
+  // An ordinary silence never starts one.
+  claim every episode in result {
+    is_long(episode.silence.baskets, all_silences(product.book, traffic))
+  }
+
+  candidates = long_silences(all_silences(product.book, traffic))
+  if candidates.is_empty() { return [] }
+
+  var history = History(product, traffic), found = List<Episode>()
+  tries = history.purchases() + 1
+  for _ in 0..rounds {
+    invariant every episode in found { candidates.has(episode.silence) }
+
+    found_before = found.size
+    found = candidates
+      .map(silence => measure(silence, history, traffic))
+      .filter(episode => episode.is_improbable(tries, odds))
+    if found.size == found_before { break }
+    for episode in found { history.leave_out_silence(episode.silence.span, traffic) }
+  }
+
+  found
+}
+
+// The purchase that ends an episode is one of those that were expected, and wasn't lost.
+pub fn Episode.lost_purchases(self) -> F64 {
+  if @silence.span.to is none { @expected } else { @expected - 1.0 }
+}

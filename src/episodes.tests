@@ -1,0 +1,116 @@
+import random
+import ./book { Book }
+import ./calendar { Calendar, Period }
+import ./shop { Basket, at, baskets, entry, footfall, goods, opening_hours }
+import ./traffic { Span }
+import ./wall_time
+
+fn spans(product: Product, traffic: Traffic) -> List<Span> {
+  find(product, traffic, usual_odds).map(episode => episode.silence.span)
+}
+
+// One basket in ten has tea, apart from those in the gap.
+fn tea_with_gap(day_count: Int, is_in_gap: fn(Basket) -> Bool) -> Product {
+  goods(day_count, [], b => b.number % 10 == 0 and not is_in_gap(b))
+}
+
+test "an episode runs from the last sale to the next, and its lost purchases are estimated" {
+  [episode] = find(tea_with_gap(28, b => 10 <= b.day < 13), footfall(28), usual_odds)
+    else panic("there's one episode")
+  expect episode.silence.span == Span { from: at(9, 20) - 1200, to: at(13, 8) }
+  expect episode.silence.baskets == 3 * 360 + 9
+  expect (episode.lost_purchases() - 108.0).abs() < 1.0
+}
+
+test "a silence that hasn't ended is an episode, even if it's most of the records" {
+  expect spans(tea_with_gap(28, b => b.day >= 5), footfall(28))
+    == [Span { from: at(4, 20) - 1200, to: none }]
+}
+
+test "one day of records is enough for a fast seller" {
+  expect spans(goods(1, [], b => b.number % 2 == 0 and not (12 <= b.hour < 15)), footfall(1)).size
+    == 1
+}
+
+test "a short episode is found beside long ones" {
+  tea = tea_with_gap(28, b => b.day is 3..=6 | 12..=15 | 20 | 23..=25)
+  expect spans(tea, footfall(28)).size == 4
+}
+
+test "a product that sells out within an hour of each delivery has an episode every day" {
+  var records = List.filled_by(14, day => entry(at(day, 7), :delivery, 14))
+  records.push(entry(at(0), :count, 0))
+  rolls = goods(14, records, b => b.hour == 8 and b.number % 2 == 1 and b.number % 30 != 29)
+  expect spans(rolls, footfall(14)).size == 14
+}
+
+test "a sale ends an episode even if it's made at night" {
+  tea = tea_with_gap(28, b => 10 <= b.day < 14)
+  night = at(12, 3)
+  with_sale = Product {
+    ..tea,
+    book: Book(tea.book.entries + [entry(night, :sale, 1)]),
+    purchases: tea.purchases + [night],
+  }
+
+  [first, second] = spans(with_sale, footfall(28)) else panic("there are two episodes")
+  expect first.to == night and second.from == night
+}
+
+test "baskets that were rung up in an outage or a closure are no evidence" {
+  tea = tea_with_gap(28, b => 10 <= b.day < 13)
+  times = baskets(28).map(basket => basket.time)
+  outage = Calendar { ..opening_hours(), outages: [Period { from: at(10), to: at(13) }] }
+  expect spans(tea, Traffic(times, outage)).is_empty()
+
+  var holidays = opening_hours()
+  for day in 10..13 {
+    holidays.shifts.push(calendar.Shift {
+      days: :date(wall_time.day_of(at(day))),
+      opens: 0,
+      closes: 0,
+    })
+  }
+
+  expect spans(tea, Traffic(times, holidays)).is_empty()
+}
+
+test "an outage that nobody recorded is no evidence either, since it has no baskets" {
+  times = baskets(28).filter(b => not (10 <= b.day < 13)).map(basket => basket.time)
+  expect spans(tea_with_gap(28, b => 10 <= b.day < 13), Traffic(times, opening_hours())).is_empty()
+}
+
+// The chance that a basket has a product whose shelf is never empty.
+table Habit | is_slow: Bool {
+  monthly   | true
+  weekly    | true
+  daily     | true
+  promoted  | true
+  fast      | false
+  breakfast | false
+  saturday  | false
+  fading    | false
+}
+
+fn Habit.chance(self, b: Basket) -> F64 {
+  match self {
+    :monthly => 0.0001
+    :weekly => 0.0004
+    :daily => 0.003
+    :promoted => if b.day / 7 == 3 { 0.05 } else { 0.001 }
+    :fast => 0.2
+    :breakfast => if b.hour < 10 { 0.2 } else { 0.0 }
+    :saturday => if b.day % 7 == 5 { 0.1 } else { 0.0 }
+    :fading => 0.1 * 0.95.powi(b.day)
+  }
+}
+
+test "a shelf that's never empty has no episodes, however its product sells" {
+  set_time_limit(120s)
+  habit = each(Habit.all)
+  traffic = footfall(56)
+  var rng = random.new(1)
+  for _ in 0..(if habit.is_slow { 20 } else { 5 }) {
+    expect spans(goods(56, [], b => rng.chance(habit.chance(b))), traffic) == []
+  }
+}
