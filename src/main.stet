@@ -2,41 +2,78 @@
 import cli
 import io
 import system
-import ./product { Product }
+import ./analysis { Store }
+import ./calendar { Calendar }
+import ./episodes { Odds }
 import ./records { Records, Stamp }
 import ./report
 
 // Finds when a store's shelves were empty, from a folder of CSV files.
 type Command =
-  | stock(folder: cli.File, StockOptions)  // list each product's book stock
+  | episodes(folder: cli.File, EpisodeOptions)  // list the times when a shelf was empty
+  | stock(folder: cli.File, StockOptions)       // list each product's book stock
+
+data EpisodeOptions {
+  odds: Odds = episodes.usual_odds,  // allow each product a false alarm in one run of N
+}
 
 data StockOptions {
   at: Stamp?,  // as it was at this time, such as "2027-01-04 09:30"
 }
 
 Command is cli.Cli
+EpisodeOptions is cli.Cli
 StockOptions is cli.Cli { at as "--at TIME" }
 
 // Why a run can't go on, in words for the user.
 data BadInput { message: Text }
 
-fn read_file(folder: Path, name: Str, parse: fn(Str) fails records.Problem) {
-  path: Path = "{folder}/{name}"
-  text = io.read_text(path) catch e { fail BadInput { message: e.unquoted() } }
+type Presence = required | optional
+
+fn read_file(folder: Path, name: Str, presence: Presence, parse: fn(Str) fails records.Problem) {
+  text = io.read_text("{folder}/{name}") catch e {
+    if e.reason is :missing and presence == :optional { return }
+    fail BadInput { message: e.unquoted() }
+  }
+
   parse(text) catch e { fail BadInput { message: "{name}: {e.message}" } }
 }
 
-fn read_products(folder: Path) -> List<Product> {
+fn read_records(folder: Path) -> Records {
   var read = Records()
-  read_file(folder, "sales.csv", text => read.add_sales(text))
-  read_file(folder, "deliveries.csv", text => read.add_deliveries(text))
-  read_file(folder, "counts.csv", text => read.add_counts(text))
-  read.finish().0
+  read_file(folder, "sales.csv", :required, text => read.add_sales(text))
+  read_file(folder, "deliveries.csv", :required, text => read.add_deliveries(text))
+  read_file(folder, "counts.csv", :required, text => read.add_counts(text))
+  read
+}
+
+fn read_store(folder: Path) -> Store {
+  var calendar = Calendar { shifts: [], outages: [] }
+  read_file(folder, "hours.csv", :required, text => calendar.shifts = records.parse_hours(text))
+  read_file(
+    folder,
+    "outages.csv",
+    :optional,
+    text => calendar.outages = records.parse_outages(text),
+  )
+  (products, baskets) = read_records(folder).finish()
+  Store { products, baskets, calendar }
+}
+
+fn list_episodes(folder: Path, options: EpisodeOptions) -> Text {
+  store = read_store(folder)
+  report.episodes_text(analysis.analyze(store, options.odds), store)
+}
+
+fn list_stock(folder: Path, options: StockOptions) -> Text {
+  (products, _) = read_records(folder).finish()
+  report.stock_table(products, options.at?.time)
 }
 
 fn run(command: Command) -> Text {
   match command {
-    :stock(folder, options) => report.stock_table(read_products(folder.path()), options.at?.time)
+    :episodes(folder, options) => list_episodes(folder.path(), options)
+    :stock(folder, options) => list_stock(folder.path(), options)
   }
 }
 

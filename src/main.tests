@@ -1,5 +1,7 @@
 // These tests run the real main on a simulated machine.
 import server/scenarios { CommandResult, remove_file, run_command, start_command, write_file }
+import ./shop { Basket }
+import ./wall_time
 
 const sales = """
   time,receipt,product,units
@@ -48,5 +50,72 @@ test "a reader that goes away ends the tool with 141" with scenarios {
     process = start_command("stock store")
     process.close_output()
     expect process.wait_for_exit(1m) == 141
+  })
+}
+
+const every_day = ["mon", "tue", "wed", "thu", "fri", "sat", "sun"]
+
+// A week of sales. Every basket has bread, and `others` names what else it has two of.
+fn week_of_sales(others: fn(Basket) -> Str?) -> Text {
+  var text = "time,receipt,product,units\n"
+  for basket in shop.baskets(7) {
+    start = "{wall_time.format(basket.time)},{basket.number}"
+    text += "{start},bread,1\n"
+    if others(basket) is some(product) { text += "{start},{product},2\n" }
+  }
+
+  text
+}
+
+// Tea is in one basket of ten, but not on Wednesday or Thursday.
+fn with_tea_shop(scene: fn()) {
+  with_small_store(() => {
+    hours = every_day.map(day => "{day},08:00,20:00\n").join("")
+    write_file("store/hours.csv", "day,opens,closes\n{hours}")
+    write_file("store/sales.csv", week_of_sales(b => if b.number % 10 == 0 and b.day is not 2 | 3 {
+      "tea"
+    } else {
+      none
+    }))
+
+    write_file("store/counts.csv", "time,product,units\n2027-01-04 07:00,tea,156\n")
+    write_file("store/deliveries.csv", "time,product,units\n2027-01-08 07:00,tea,300\n")
+    scene()
+  })
+}
+
+const tea_report = """
+  tea: no sale from 2027-01-05 19:40 to 2027-01-08 08:00
+    Passed by  729 baskets
+    Lost       about 144 units, in 72 purchases
+
+  Read 2,520 baskets and 2 products.
+
+  """
+
+test "episodes describes each empty shelf" with scenarios {
+  with_tea_shop(() => {
+    expect run_command("episodes store") == CommandResult { stdout: tea_report }
+    expect run_command("episodes store --odds 1").exit_code == 2
+  })
+}
+
+test "a recorded outage explains a silence, and its baskets are accounted for" with scenarios {
+  with_tea_shop(() => {
+    write_file("store/outages.csv", "from,to\n2027-01-06 00:00,2027-01-08 00:00\n")
+    expect run_command("episodes store").stdout == """
+      No episodes were found.
+      Read 2,520 baskets and 2 products.
+      Not used as evidence: 720 baskets in closed hours or outages.
+
+      """
+  })
+}
+
+test "episodes needs opening hours, and says when there's too little to judge" with scenarios {
+  with_small_store(() => {
+    expect run_command("episodes store") == refusal("store/hours.csv: no such file or folder")
+    write_file("store/hours.csv", "day,opens,closes\nmon,08:00,20:00\n")
+    expect run_command("episodes store").stdout.ends_with("Sold too seldom to judge: 2 products.\n")
   })
 }

@@ -4,3 +4,10 @@ import ./wall_time { Time }
 
 // A purchase is a basket that had the product in it. `purchases` has their times, in any order.
 pub data Product { name: Text, book: Book, purchases: List<Time> }
+
+pub fn Product.units_per_purchase(self) -> F64 {
+  require not @purchases.is_empty()
+
+  sold = @book.entries.sum(entry => if entry.kind == :sale { Int(entry.units) } else { 0 })
+  F64(sold) / F64(@purchases.size)
+}

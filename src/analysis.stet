@@ -1,0 +1,65 @@
+// Finds every product's episodes, and what they cost.
+import ./calendar { Calendar }
+import ./episodes { Episode, Odds }
+import ./product { Product }
+import ./silences { Silence, all_silences, ends_at_next_sale, is_long, min_silences }
+import ./traffic { Traffic }
+import ./wall_time { Time }
+
+// All that was read from a store's folder. `baskets` has the time of each, trading or not.
+pub data Store { products: List<Product>, baskets: List<Time>, calendar: Calendar }
+
+// An episode as a planner sees it. `product` is a position in the store's products.
+pub data Finding { product: Size, silence: Silence, lost_purchases: Size, lost_units: Int }
+
+// `unjudged` has the positions of the products that sold too seldom to have an episode.
+pub data Analysis { findings: List<Finding>, trading_baskets: Size, unjudged: List<Size> }
+
+fn rounded(estimate: F64) -> Int {
+  estimate.round().to_int() else panic("an estimate is near what was really sold")
+}
+
+fn describe(position: Size, product: Product, episode: Episode) -> Finding {
+  claim result.product == position and result.silence == episode.silence
+
+  Finding {
+    product: position,
+    silence: episode.silence,
+    lost_purchases: rounded(episode.lost_purchases()),
+    lost_units: rounded(episode.lost_purchases() * product.units_per_purchase()),
+  }
+}
+
+// Returns the findings in order of product, and then of time.
+pub fn analyze(store: Store, odds: Odds) -> Analysis {
+  claim every finding in result.findings { finding.product < store.products.size }
+
+  // Closed hours and outages are no evidence.
+  claim every finding in result.findings {
+    finding.silence.baskets == store.baskets.count(
+      time => finding.silence.span.has(time) and store.calendar.is_trading(time)
+    )
+  }
+
+  // A sale always ends an episode.
+  claim every finding in result.findings {
+    ends_at_next_sale(finding.silence.span, store.products[finding.product].book)
+  }
+
+  // An ordinary silence never starts one.
+  claim every finding in result.findings {
+    book = store.products[finding.product].book
+    is_long(finding.silence.baskets, all_silences(book, Traffic(store.baskets, store.calendar)))
+  }
+
+  traffic = Traffic(store.baskets, store.calendar)
+  var findings = List<Finding>(), unjudged = List<Size>()
+  for position, product in store.products {
+    if all_silences(product.book, traffic).size < min_silences { unjudged.push(position) }
+    for episode in episodes.find(product, traffic, odds) {
+      findings.push(describe(position, product, episode))
+    }
+  }
+
+  Analysis { findings, trading_baskets: traffic.times.size, unjudged }
+}
