@@ -12,6 +12,6 @@
 2. A sale always ends an episode.
 3. A slow seller's ordinary silence never starts an episode.
 4. Book stock always equals the last count plus the recorded movements since.
-5. Nobody is sent to the back room for goods that a count found missing, unless a delivery has come
-   since.
+5. Nobody is sent to the back room for goods that a count found missing, unless a delivery or
+   another count has come since.
 6. No more purchases shift to substitutes than were lost.

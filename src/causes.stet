@@ -1,0 +1,206 @@
+// Works out why a shelf was empty, from the deliveries and counts around the episode.
+import ./book { Book, Entry, Kind, Units }
+import ./traffic { Range, Span }
+import ./wall_time { Time }
+
+pub table Cause    | title: Str         | is_missing: Bool {
+  out_of_stock     | "out of stock"     | true
+  phantom_stock    | "phantom stock"    | true
+  back_room        | "back room"        | false
+  unrecorded_stock | "unrecorded stock" | false
+  unexplained      | "unexplained"      | false
+}
+
+// What a count found, and what the book said just before.
+pub data Count { time: Time, found: Units, book: Int? }
+
+// The record that decided the cause.
+pub type Reason =
+  | counted(Count)
+  | book_was_empty
+  | resumed_without_delivery
+  | resumed_on_arrival
+  | delivery_did_not_help
+  | no_record
+
+// The record that came just before sales began again.
+pub type Ending =
+  | delivery(Time)
+  | count_correction(Time)
+  | count(Time)
+  | customer_return(Time)
+  | nothing_recorded
+  | ongoing
+
+// `book` is the lowest book stock before any delivery or count. If goods were missing at first,
+// `unshelved_since` is the time of a delivery that then didn't reach the shelf.
+pub data Diagnosis {
+  cause: Cause,
+  reason: Reason,
+  ending: Ending,
+  book: Int?,
+  unshelved_since: Time?,
+}
+
+// The positions of the entries between the sales that bound the span.
+pub fn entries_during(span: Span, book: Book) -> Range {
+  claim result.end <= book.entries.size
+  claim every at, entry in book.entries {
+    if span.has(entry.time) { result.first <= at < result.end }
+  }
+
+  first = book.position_at(span.from)
+  to = span.to else return Range { first, end: book.entries.size }
+  end = book.entries.partition_point(
+    entry => entry.time < to or (entry.time == to and entry.kind is :delivery | :customer_return)
+  )
+  Range { first, end: max(first, end) }
+}
+
+// An episode's part of the book.
+data Records { book: read Book, during: Range } where during.end <= book.entries.size
+
+fn Records.first(self, from: Size, is_wanted: fn(Entry) -> Bool) -> Size? {
+  from + try @book.entries[from..@during.end].find_where(is_wanted)
+}
+
+fn Records.last(self, is_wanted: fn(Entry) -> Bool) -> Size? {
+  @during.first + try @book.entries[@during.first..@during.end].find_last_where(is_wanted)
+}
+
+fn Records.count_at(self, position: Size) -> Count {
+  entry = @book.entries[position]
+  Count { time: entry.time, found: entry.units, book: @book.stock_before(position) }
+}
+
+fn is_empty_count(entry: Entry) -> Bool { entry.kind == :count and entry.units == 0 }
+fn is_delivery_or_count(entry: Entry) -> Bool { entry.kind is :delivery | :count }
+fn shows_goods(stock: Int?) -> Bool { stock is some(units) and units > 0 }
+
+fn Records.lowest_book(self) -> Int? {
+  end = @first(@during.first, is_delivery_or_count) else @during.end
+  var lowest = try @book.stock_before(end)
+  for at in @during.first..end { lowest = min(lowest, try @book.stock_before(at)) }
+  lowest
+}
+
+fn Records.ending(self, span: Span, is_stalled: fn(Time) -> Bool) -> Ending {
+  if span.to is none { return :ongoing }
+  for kind in [Kind.delivery, :count, :customer_return] {
+    at = @last(entry => entry.kind == kind) else continue
+    time = @book.entries[at].time
+    if is_stalled(time) { continue }
+    if kind == :delivery { return :delivery(time) }
+    if kind == :customer_return { return :customer_return(time) }
+    count = @count_at(at)
+    is_correction = count.book is some(book) and book != count.found
+    return if is_correction { :count_correction(time) } else { :count(time) }
+  }
+
+  :nothing_recorded
+}
+
+// `delivery` is the first since the goods were last known to be missing.
+data Verdict { cause: Cause, reason: Reason, delivery: Time? = none }
+
+// A count of none settles the matter, unless the next one finds the goods after all.
+fn Records.judge_empty_count(self, last_empty: Size) -> Verdict {
+  next = @first(last_empty + 1, is_delivery_or_count)
+  if next is some(at) and @book.entries[at].kind == :count {
+    return Verdict { cause: :back_room, reason: :counted(@count_at(at)) }
+  }
+
+  delivery = next.map(at => @book.entries[at].time)
+  for at in @during.first..=last_empty {
+    if is_empty_count(@book.entries[at]) and shows_goods(@book.stock_before(at)) {
+      return Verdict { cause: :phantom_stock, reason: :counted(@count_at(at)), delivery }
+    }
+  }
+
+  Verdict { cause: :out_of_stock, reason: :counted(@count_at(last_empty)), delivery }
+}
+
+// The first count since the episode began, even if it came after the end.
+fn Records.next_count(self) -> Count? {
+  offset = try @book.entries[@during.first..].find_where(entry => entry.kind == :count)
+  @count_at(@during.first + offset)
+}
+
+// Judges an episode in which no count came up empty. The first rule that fits decides.
+fn Records.judge(self, ending: Ending, is_stalled: fn(Time) -> Bool) -> Verdict {
+  book = @lowest_book()
+  delivery =
+    @first(@during.first, entry => entry.kind == :delivery).map(at => @book.entries[at].time)
+  resumed_unaided = delivery is none and ending is not :ongoing | :customer_return(_)
+
+  // Goods that were counted before any delivery were in the store while the shelf was empty.
+  if @first(@during.first, is_delivery_or_count) is some(at) and @book.entries[at].kind == :count {
+    if resumed_unaided or not shows_goods(book) {
+      return Verdict { cause: :back_room, reason: :counted(@count_at(at)) }
+    }
+  }
+
+  is_book_empty = book is some(units) and units <= 0
+  if resumed_unaided {
+    cause: Cause = if is_book_empty { :unrecorded_stock } else { :back_room }
+    return Verdict { cause, reason: :resumed_without_delivery }
+  }
+
+  if is_book_empty {
+    return Verdict { cause: :out_of_stock, reason: :book_was_empty, delivery }
+  }
+
+  // An error in the book stays until the next count, which so shows whether the goods existed.
+  if book is some(units) and @next_count() is some(count) and count.book is some(expected) {
+    cause: Cause = if 2 * (expected - count.found) > units { :phantom_stock } else { :back_room }
+    return Verdict { cause, reason: :counted(count), delivery }
+  }
+
+  if delivery is some(time) and is_stalled(time) {
+    return Verdict { cause: :back_room, reason: :delivery_did_not_help }
+  }
+
+  if ending is :ongoing { return Verdict { cause: :unexplained, reason: :no_record } }
+  Verdict {
+    cause: if book is none { :out_of_stock } else { :phantom_stock },
+    reason: :resumed_on_arrival,
+  }
+}
+
+// Whether a count in the span found none of the product, and nothing was delivered or counted after
+// it.
+pub spec fn was_counted_missing(span: Span, book: Book) -> Bool {
+  any at, entry in book.entries {
+    span.has(entry.time)
+      and entry.kind == :count
+      and entry.units == 0
+      and every later in book.entries[at + 1..] {
+        later.kind is not :delivery | :count or (span.to is some(to) and later.time > to)
+      }
+  }
+}
+
+// `is_stalled` says whether the silence went on for improbably long after a time.
+pub fn diagnose(span: Span, book: Book, is_stalled: pure fn(Time) -> Bool) -> Diagnosis {
+  // Nobody is sent to the back room for goods that aren't there.
+  claim if was_counted_missing(span, book) {
+    result.cause is :out_of_stock | :phantom_stock and result.unshelved_since is none
+  }
+
+  records = Records { book, during: entries_during(span, book) }
+  ending = records.ending(span, is_stalled)
+  verdict = if records.last(is_empty_count) is some(at) {
+    records.judge_empty_count(at)
+  } else {
+    records.judge(ending, is_stalled)
+  }
+
+  is_unshelved = verdict.cause.is_missing and verdict.delivery is some(time) and is_stalled(time)
+  Diagnosis {
+    cause: verdict.cause,
+    reason: verdict.reason,
+    ending,
+    book: records.lowest_book(),
+    unshelved_since: if is_unshelved { verdict.delivery } else { none },
+  }
+}

@@ -1,0 +1,90 @@
+// The last sale is at time 100, and leaves `stock` in the book. If the episode is over, the next is
+// at
+// 200. A record has stalled if it's from before 190.
+fn diagnosis(stock: Units?, records: [(Time, Kind, Units)], is_over: Bool = true) -> Diagnosis {
+  var entries = records.map(((time, kind, units)) => Entry { time, kind, units })
+  entries.push(Entry { time: 100, kind: :sale, units: 1 })
+  if stock is some(units) {
+    entries.push(Entry { time: 50, kind: :count, units: units + 1 })
+  }
+
+  if is_over { entries.push(Entry { time: 200, kind: :sale, units: 1 }) }
+  diagnose(
+    Span { from: 100, to: if is_over { 200 } else { none } },
+    Book(entries),
+    time => time < 190,
+  )
+}
+
+test "an empty book means out of stock, unless goods turn up unrecorded" {
+  expect diagnosis(0, [(195, :delivery, 24)])
+    is Diagnosis { cause: :out_of_stock, ending: :delivery(195), .. }
+  expect diagnosis(0, [], is_over: false)
+    is Diagnosis { cause: :out_of_stock, ending: :ongoing, .. }
+  expect diagnosis(5, [(110, :write_off, 5), (195, :delivery, 24)]).cause == :out_of_stock
+  expect diagnosis(0, [(195, :customer_return, 1)]).cause == :out_of_stock
+  expect diagnosis(0, []).cause == :unrecorded_stock
+}
+
+test "a count that finds the book's goods missing means phantom stock" {
+  expect diagnosis(12, [(150, :count, 0), (195, :delivery, 24)]).reason
+    == :counted(Count { time: 150, found: 0, book: 12 })
+  expect diagnosis(12, [(150, :count, 0), (160, :count, 0)], is_over: false).cause == :phantom_stock
+  expect diagnosis(12, [(150, :count, 2), (195, :delivery, 24)]).cause == :phantom_stock
+  expect diagnosis(12, [(195, :count, 0)])
+    is Diagnosis { cause: :phantom_stock, ending: :count_correction(195), .. }
+  expect diagnosis(0, [(120, :delivery, 24), (150, :count, 0), (195, :delivery, 24)])
+    is Diagnosis { cause: :phantom_stock, unshelved_since: none, .. }
+}
+
+test "goods that were counted, or that sold with no delivery, were in the back room" {
+  expect diagnosis(12, [(195, :count, 12)])
+    is Diagnosis { cause: :back_room, ending: :count(195), .. }
+  expect diagnosis(12, [(195, :count, 2)]).cause == :back_room
+  expect diagnosis(0, [(150, :count, 6), (195, :delivery, 24)]).cause == :back_room
+  expect diagnosis(12, [(150, :count, 0), (195, :count, 12)]).cause == :back_room
+  expect diagnosis(12, [(150, :count, 11)], is_over: false).cause == :back_room
+  expect diagnosis(12, []) is Diagnosis { cause: :back_room, ending: :nothing_recorded, .. }
+}
+
+test "if a delivery ended it, the next count tells whether the book's goods existed" {
+  expect diagnosis(12, [(195, :delivery, 24)]).cause == :phantom_stock
+  expect diagnosis(12, [(195, :delivery, 24), (300, :count, 23)]).cause == :phantom_stock
+  expect diagnosis(12, [(195, :delivery, 24), (300, :count, 35)]).cause == :back_room
+}
+
+test "a delivery that doesn't bring sales back was left in the back room" {
+  expect diagnosis(0, [(150, :delivery, 24)])
+    is Diagnosis { cause: :out_of_stock, unshelved_since: some(150), ending: :nothing_recorded, .. }
+  expect diagnosis(12, [(120, :count, 0), (150, :delivery, 24)]).unshelved_since == 150
+  expect diagnosis(12, [(150, :delivery, 24)])
+    is Diagnosis { cause: :back_room, unshelved_since: none, .. }
+}
+
+test "a delivery at the time of the next sale ends the episode, and a count then comes after it" {
+  expect diagnosis(0, [(200, :delivery, 24)]).ending == :delivery(200)
+  expect diagnosis(1, [(200, :count, 0)]).cause == :back_room
+}
+
+test "with no record to go by, the cause is left open" {
+  expect diagnosis(12, [], is_over: false) is Diagnosis { cause: :unexplained, book: some(12), .. }
+  expect diagnosis(none, [], is_over: false).cause == :unexplained
+  expect diagnosis(none, [(195, :delivery, 24)]).cause == :out_of_stock
+}
+
+type Few = Int where 0 <= it <= 3
+type Nearby = Int where 90 <= it <= 210
+
+test "any records get a diagnosis, and only missing goods can be unshelved later" (
+  stock: Few?,
+  records: List<(Nearby, Kind, Few)>,
+  is_over: Bool,
+) {
+  found = diagnosis(
+    stock.map(units => Units(units)),
+    records.map(r => (Time(r.0), r.1, Units(r.2))),
+    is_over,
+  )
+  expect found.unshelved_since is none or found.cause.is_missing
+  expect (found.ending is :ongoing) == not is_over
+}
