@@ -1,5 +1,6 @@
 // Finds every product's episodes, and what they cost.
 import ./calendar { Calendar }
+import ./causes { Diagnosis }
 import ./episodes { Episode, Odds }
 import ./product { Product }
 import ./silences { Silence, all_silences, ends_at_next_sale, is_long, min_silences }
@@ -10,7 +11,22 @@ import ./wall_time { Time }
 pub data Store { products: List<Product>, baskets: List<Time>, calendar: Calendar }
 
 // An episode as a planner sees it. `product` is a position in the store's products.
-pub data Finding { product: Size, silence: Silence, lost_purchases: Size, lost_units: Int }
+// `unshelved_units` is the part of `lost_units` that came after the diagnosis's `unshelved_since`.
+pub data Finding {
+  product: Size,
+  silence: Silence,
+  diagnosis: Diagnosis,
+  lost_purchases: Size,
+  lost_units: Int,
+  unshelved_units: Int,
+}
+
+// The lost units that were due to a cause. Those that followed an unshelved delivery are the back
+// room's.
+pub fn Finding.lost_to(self, cause: causes.Cause) -> Int {
+  at_first = if cause == @diagnosis.cause { @lost_units - @unshelved_units } else { 0 }
+  at_first + if cause == :back_room { @unshelved_units } else { 0 }
+}
 
 // `unjudged` has the positions of the products that sold too seldom to have an episode.
 pub data Analysis { findings: List<Finding>, trading_baskets: Size, unjudged: List<Size> }
@@ -19,14 +35,21 @@ fn rounded(estimate: F64) -> Int {
   estimate.round().to_int() else panic("an estimate is near what was really sold")
 }
 
-fn describe(position: Size, product: Product, episode: Episode) -> Finding {
+fn describe(position: Size, product: Product, episode: Episode, traffic: Traffic) -> Finding {
   claim result.product == position and result.silence == episode.silence
 
+  span = episode.silence.span
+  diagnosis = causes.diagnose(span, product.book, time => episode.is_stalled_after(time, traffic))
+  lost = episode.lost_purchases_after(span.from, traffic)
+  unshelved = diagnosis.unshelved_since.map(time => episode.lost_purchases_after(time, traffic))
+  units_per_purchase = product.units_per_purchase()
   Finding {
     product: position,
     silence: episode.silence,
-    lost_purchases: rounded(episode.lost_purchases()),
-    lost_units: rounded(episode.lost_purchases() * product.units_per_purchase()),
+    diagnosis,
+    lost_purchases: rounded(lost),
+    lost_units: rounded(lost * units_per_purchase),
+    unshelved_units: rounded((unshelved else 0.0) * units_per_purchase),
   }
 }
 
@@ -57,7 +80,7 @@ pub fn analyze(store: Store, odds: Odds) -> Analysis {
   for position, product in store.products {
     if all_silences(product.book, traffic).size < min_silences { unjudged.push(position) }
     for episode in episodes.find(product, traffic, odds) {
-      findings.push(describe(position, product, episode))
+      findings.push(describe(position, product, episode, traffic))
     }
   }
 

@@ -2,7 +2,8 @@
 import ./demand { Demand, History }
 import ./product { Product }
 import ./silences { Silence, all_silences, ends_at_next_sale, is_long, long_silences }
-import ./traffic { Traffic }
+import ./traffic { Span, Traffic }
+import ./wall_time { Time }
 
 // A product whose shelf was never empty should get an episode about once in this many runs, at
 // most.
@@ -13,6 +14,9 @@ pub const usual_odds: Odds = 1000
 // An episode hides smaller ones by lowering the share, so the search is repeated without those that
 // were found. More rounds would start to wear down a product that's only erratic.
 const rounds = 3
+
+// The bar for a silence after a delivery or a count, where there's only the one silence to test.
+const stall_chance = 0.01
 
 // `expected` is the purchases that the silence's traffic would usually have brought.
 pub data Episode { silence: Silence, demand: Demand, expected: F64 }
@@ -63,7 +67,16 @@ pub fn find(product: Product, traffic: Traffic, odds: Odds) -> List<Episode> {
   found
 }
 
+fn Episode.expected_after(self, time: Time, traffic: Traffic) -> F64 {
+  @demand.expected(Span { from: time, to: @silence.span.to }, traffic)
+}
+
+// Whether the silence lasted so long after this time that the shelf was probably still empty.
+pub fn Episode.is_stalled_after(self, time: Time, traffic: Traffic) -> Bool {
+  @demand.chance_of_silence(@expected_after(time, traffic)) < stall_chance
+}
+
 // The purchase that ends an episode is one of those that were expected, and wasn't lost.
-pub fn Episode.lost_purchases(self) -> F64 {
-  if @silence.span.to is none { @expected } else { @expected - 1.0 }
+pub fn Episode.lost_purchases_after(self, time: Time, traffic: Traffic) -> F64 {
+  @expected_after(time, traffic) - if @silence.span.to is none { 0.0 } else { 1.0 }
 }

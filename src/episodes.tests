@@ -19,7 +19,9 @@ test "an episode runs from the last sale to the next, and its lost purchases are
     else panic("there's one episode")
   expect episode.silence.span == Span { from: at(9, 20) - 1200, to: at(13, 8) }
   expect episode.silence.baskets == 3 * 360 + 9
-  expect (episode.lost_purchases() - 108.0).abs() < 1.0
+  expect (episode.lost_purchases_after(episode.silence.span.from, footfall(28)) - 108.0).abs() < 1.0
+  expect episode.is_stalled_after(at(12, 16), footfall(28))
+  expect not episode.is_stalled_after(at(12, 19), footfall(28))
 }
 
 test "a silence that hasn't ended is an episode, even if it's most of the records" {

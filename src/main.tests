@@ -85,9 +85,13 @@ fn with_tea_shop(scene: fn()) {
 }
 
 const tea_report = """
-  tea: no sale from 2027-01-05 19:40 to 2027-01-08 08:00
-    Passed by  729 baskets
-    Lost       about 144 units, in 72 purchases
+  tea: no sale from 2027-01-05 19:40 to 2027-01-08 08:00, in 729 baskets
+    Cause     phantom stock: the book said 12, and nothing sold until more arrived
+    Ended by  a delivery at 2027-01-08 07:00
+    Lost      about 144 units, in 72 purchases
+
+  likely cause   episodes  lost units
+  phantom stock         1         144
 
   Read 2,520 baskets and 2 products.
 
@@ -100,11 +104,33 @@ test "episodes describes each empty shelf" with scenarios {
   })
 }
 
+test "the loss is split if a delivery then waits in the back room" with scenarios {
+  with_tea_shop(() => {
+    write_file("store/counts.csv", "time,product,units\n2027-01-04 07:00,tea,144\n")
+    write_file("store/deliveries.csv", "time,product,units\n2027-01-07 07:00,tea,300\n")
+    expect run_command("episodes store").stdout == """
+      tea: no sale from 2027-01-05 19:40 to 2027-01-08 08:00, in 729 baskets
+        Cause     out of stock: the book said 0
+        Then      back room: the delivery at 2027-01-07 07:00 wasn't shelved, which cost 70 of the lost units
+        Ended by  a sale, with nothing recorded just before it
+        Lost      about 144 units, in 72 purchases
+
+      likely cause  episodes  lost units
+      out of stock         1          74
+      back room            0          70
+
+      Read 2,520 baskets and 2 products.
+
+      """
+  })
+}
+
 test "a recorded outage explains a silence, and its baskets are accounted for" with scenarios {
   with_tea_shop(() => {
     write_file("store/outages.csv", "from,to\n2027-01-06 00:00,2027-01-08 00:00\n")
     expect run_command("episodes store").stdout == """
       No episodes were found.
+
       Read 2,520 baskets and 2 products.
       Not used as evidence: 720 baskets in closed hours or outages.
 

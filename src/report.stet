@@ -2,6 +2,7 @@
 import printf
 import unicode
 import ./analysis { Analysis, Finding, Store }
+import ./causes { Cause, Diagnosis, Ending }
 import ./product { Product }
 import ./wall_time { Time }
 
@@ -24,16 +25,66 @@ fn name_of(product: Size, store: Store) -> Text {
   printf.replace_control_chars(store.products[product].name)
 }
 
-fn paragraph(finding: Finding, store: Store) -> Text {
-  span = finding.silence.span
-  until = if span.to is some(to) { wall_time.format(to) } else { "the end of the records" }
-  lines = [
-    "{name_of(finding.product, store)}: no sale from {wall_time.format(span.from)} to {until}",
-    "  Passed by  {counted(finding.silence.baskets, "basket")}",
-    "  Lost       about {counted(finding.lost_units, "unit")}, in {counted(finding.lost_purchases, "purchase")}",
-  ]
+fn book_text(stock: Int?) -> Text {
+  if stock is some(units) { "the book said {units}" } else { "there was no book stock" }
+}
 
-  lines.join("\n") + "\n\n"
+fn reason_text(diagnosis: Diagnosis) -> Text {
+  book = book_text(diagnosis.book)
+  match diagnosis.reason {
+    :counted(count) => "the count at {wall_time.format(count.time)} found {count.found}, when {book_text(count.book)}"
+    :book_was_empty => book
+    :resumed_without_delivery => "{book}, and sales began again with no delivery"
+    :resumed_on_arrival => "{book}, and nothing sold until more arrived"
+    :delivery_did_not_help => "{book}, and a delivery didn't bring sales back"
+    :no_record => "{book}, so go and count it"
+  }
+}
+
+fn ending_text(ending: Ending) -> Text {
+  match ending {
+    :delivery(time) => "a delivery at {wall_time.format(time)}"
+    :count_correction(time) => "a count correction at {wall_time.format(time)}"
+    :count(time) => "a count at {wall_time.format(time)}"
+    :customer_return(time) => "a customer's return at {wall_time.format(time)}"
+    :nothing_recorded => "a sale, with nothing recorded just before it"
+    :ongoing => "nothing yet"
+  }
+}
+
+fn paragraph(finding: Finding, store: Store) -> Text {
+  Finding { silence, diagnosis, .. } = finding
+  from = wall_time.format(silence.span.from)
+  when = if silence.span.to is some(to) {
+    "from {from} to {wall_time.format(to)}"
+  } else {
+    "since {from}"
+  }
+
+  var text =
+    "{name_of(finding.product, store)}: no sale {when}, in {counted(silence.baskets, "basket")}\n"
+  text += "  Cause     {diagnosis.cause.title}: {reason_text(diagnosis)}\n"
+  if diagnosis.unshelved_since is some(time) {
+    text += "  Then      back room: the delivery at {wall_time.format(time)} wasn't shelved, "
+    text += "which cost {finding.unshelved_units.with_commas()} of the lost units\n"
+  }
+
+  text += "  Ended by  {ending_text(diagnosis.ending)}\n"
+  text += "  Lost      about {counted(finding.lost_units, "unit")}, "
+  text + "in {counted(finding.lost_purchases, "purchase")}\n"
+}
+
+fn totals_table(findings: [Finding]) -> Text {
+  var rows: List<List<Text>> = [["likely cause", "episodes", "lost units"]]
+  for cause in Cause.all {
+    episodes = findings.count(finding => finding.diagnosis.cause == cause)
+    lost = findings.sum(finding => finding.lost_to(cause))
+    if episodes > 0 or lost > 0 {
+      rows.push([cause.title, episodes.with_commas(), lost.with_commas()])
+    }
+  }
+
+  unicode.format_table(rows, [:left, :right, :right])
 }
 
 // Says what the findings rest on, so that wrong hours or thin records don't pass for full shelves.
@@ -56,9 +107,14 @@ fn coverage(analysis: Analysis, store: Store) -> Text {
 pub fn episodes_text(analysis: Analysis, store: Store) -> Text {
   var text = ""
   for finding in analysis.findings.sorted_by(finding => -finding.lost_units) {
-    text += paragraph(finding, store)
+    text += "{paragraph(finding, store)}\n"
   }
 
-  if analysis.findings.is_empty() { text += "No episodes were found.\n" }
-  text + coverage(analysis, store)
+  text += if analysis.findings.is_empty() {
+    "No episodes were found.\n"
+  } else {
+    totals_table(analysis.findings)
+  }
+
+  "{text}\n{coverage(analysis, store)}"
 }
