@@ -4,11 +4,17 @@ import ./causes { Diagnosis }
 import ./episodes { Episode, Odds }
 import ./product { Product }
 import ./silences { Silence, all_silences, ends_at_next_sale, is_long, min_silences }
+import ./substitutes { Gain, Loss, Pair }
 import ./traffic { Traffic }
 import ./wall_time { Time }
 
 // All that was read from a store's folder. `baskets` has the time of each, trading or not.
-pub data Store { products: List<Product>, baskets: List<Time>, calendar: Calendar }
+pub data Store {
+  products: List<Product>,
+  baskets: List<Time>,
+  calendar: Calendar,
+  substitutes: List<Pair>,
+}
 
 // An episode as a planner sees it. `product` is a position in the store's products.
 // `unshelved_units` is the part of `lost_units` that came after the diagnosis's `unshelved_since`.
@@ -19,6 +25,7 @@ pub data Finding {
   lost_purchases: Size,
   lost_units: Int,
   unshelved_units: Int,
+  shifted: List<Gain> = [],
 }
 
 // The lost units that were due to a cause. Those that followed an unshelved delivery are the back
@@ -53,6 +60,20 @@ fn describe(position: Size, product: Product, episode: Episode, traffic: Traffic
   }
 }
 
+fn with_shifted(findings: [Finding], store: Store, traffic: Traffic) -> List<Finding> {
+  losses = findings.map(finding => Loss {
+    product: finding.product,
+    span: finding.silence.span,
+    purchases: finding.lost_purchases,
+  })
+
+  gains = substitutes.gains(store.products, store.substitutes, losses, traffic)
+  List.filled_by(findings.size, at => Finding {
+    ..findings[at],
+    shifted: substitutes.limited_to(findings[at].lost_purchases, gains[at]),
+  })
+}
+
 // Returns the findings in order of product, and then of time.
 pub fn analyze(store: Store, odds: Odds) -> Analysis {
   claim every finding in result.findings { finding.product < store.products.size }
@@ -75,6 +96,11 @@ pub fn analyze(store: Store, odds: Odds) -> Analysis {
     is_long(finding.silence.baskets, all_silences(book, Traffic(store.baskets, store.calendar)))
   }
 
+  // No more shifts than was lost.
+  claim every finding in result.findings {
+    finding.shifted.sum(gain => gain.purchases) <= finding.lost_purchases
+  }
+
   traffic = Traffic(store.baskets, store.calendar)
   var findings = List<Finding>(), unjudged = List<Size>()
   for position, product in store.products {
@@ -84,5 +110,9 @@ pub fn analyze(store: Store, odds: Odds) -> Analysis {
     }
   }
 
-  Analysis { findings, trading_baskets: traffic.times.size, unjudged }
+  Analysis {
+    findings: with_shifted(findings, store, traffic),
+    trading_baskets: traffic.times.size,
+    unjudged,
+  }
 }

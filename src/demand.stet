@@ -202,6 +202,8 @@ pub fn History.demand_around(self, span: Span, traffic: Traffic) -> Demand {
   Demand { shares, purchases, clump_size: clump_size(samples, shares) }
 }
 
+pub fn Demand.is_thin(self) -> Bool { @purchases < purchases_per_stretch }
+
 // The purchases that the span's traffic would usually bring.
 pub fn Demand.expected(self, span: Span, traffic: Traffic) -> F64 {
   traffic.weigh(span, slot => @shares[slot])
@@ -213,4 +215,12 @@ pub fn Demand.chance_of_silence(self, expected: F64) -> F64 {
   if @purchases == 0 { return 1.0 }
   certainty = min(F64(@purchases) / @clump_size, max_certainty)
   (1.0 + expected / @clump_size / certainty).pow(-certainty)
+}
+
+// How many more purchases there were than expected, or zero if chance could explain them.
+pub fn Demand.excess(self, purchases: Int, expected: F64) -> F64 {
+  estimate_error = if @purchases == 0 { 0.0 } else { expected * expected / F64(@purchases) }
+  variance = (2.0 * @clump_size - 1.0) * (expected + estimate_error + 1.0)
+  excess = F64(purchases) - expected
+  if excess > 2.0 * variance.sqrt() { excess } else { 0.0 }
 }

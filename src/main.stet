@@ -7,6 +7,7 @@ import ./calendar { Calendar }
 import ./episodes { Odds }
 import ./records { Records, Stamp }
 import ./report
+import ./substitutes { Pair }
 
 // Finds when a store's shelves were empty, from a folder of CSV files.
 type Command =
@@ -57,7 +58,14 @@ fn read_store(folder: Path) -> Store {
     text => calendar.outages = records.parse_outages(text),
   )
   (products, baskets) = read_records(folder).finish()
-  Store { products, baskets, calendar }
+  var pairs = List<Pair>()
+  read_file(
+    folder,
+    "substitutes.csv",
+    :optional,
+    text => pairs = records.parse_substitutes(text, products),
+  )
+  Store { products, baskets, calendar, substitutes: pairs }
 }
 
 fn list_episodes(folder: Path, options: EpisodeOptions) -> Text {

@@ -125,6 +125,23 @@ test "the loss is split if a delivery then waits in the back room" with scenario
   })
 }
 
+// While there's no tea, half of those who wanted it take coffee.
+fn tea_or_coffee(b: Basket) -> Str? {
+  is_out = b.day is 2 | 3
+  if b.number % 10 == 0 and not is_out { return "tea" }
+  if b.number % 10 == 5 or (b.number % 20 == 0 and is_out) { "coffee" } else { none }
+}
+
+test "purchases shift only to substitutes that are listed" with scenarios {
+  with_tea_shop(() => {
+    write_file("store/sales.csv", week_of_sales(tea_or_coffee))
+    expect not run_command("episodes store").stdout.contains("Shifted")
+    write_file("store/substitutes.csv", "product,substitute\ntea,coffee\ntea,bread\n")
+    expect run_command("episodes store").stdout
+      .contains("in 72 purchases\n  Shifted   about 36 purchases to coffee\n\n")
+  })
+}
+
 test "a recorded outage explains a silence, and its baskets are accounted for" with scenarios {
   with_tea_shop(() => {
     write_file("store/outages.csv", "from,to\n2027-01-06 00:00,2027-01-08 00:00\n")

@@ -11,3 +11,9 @@ pub fn Product.units_per_purchase(self) -> F64 {
   sold = @book.entries.sum(entry => if entry.kind == :sale { Int(entry.units) } else { 0 })
   F64(sold) / F64(@purchases.size)
 }
+
+// The position of a product in a list that's in order of names.
+pub fn find(products: [Product], name: Str) -> Size? {
+  at = products.partition_point(product => product.name < name)
+  if (try products.get(at)).name == name { at } else { none }
+}

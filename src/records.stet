@@ -4,6 +4,7 @@ import time
 import ./book { Book, Entry, Units }
 import ./calendar { Days, Offset, Period, Shift }
 import ./product { Product }
+import ./substitutes { Pair }
 import ./wall_time { Time, Weekday, seconds_per_day }
 
 // What's wrong with a file. The caller knows which file it is.
@@ -26,12 +27,14 @@ data DeliveryRow { time: Stamp, product: Name, units: Change }
 data CountRow { time: Stamp, product: Name, units: Units }
 data HoursRow { day: Name, opens: Text, closes: Text }
 data OutageRow { from: Stamp, to: Stamp }
+data SubstituteRow { product: Name, substitute: Name }
 
 SaleRow is csv.Csv
 DeliveryRow is csv.Csv
 CountRow is csv.Csv
 HoursRow is csv.Csv
 OutageRow is csv.Csv
+SubstituteRow is csv.Csv
 
 fn problem_on(line: Int, message: Str) -> Problem {
   Problem { message: "{message}, on line {line}" }
@@ -163,4 +166,20 @@ pub fn parse_outages(text: Str) -> List<Period> {
   })
 
   outages
+}
+
+// The list may be the whole chain's, so a row about a product that this store lacks is passed over.
+pub fn parse_substitutes(text: Str, products: [Product]) -> List<Pair> {
+  var pairs = Set<Pair>()
+  each_row<SubstituteRow>(text, (row, line) => {
+    if row.product == row.substitute {
+      fail problem_on(line, "a product can't be its own substitute")
+    }
+
+    missed = product.find(products, row.product) else return
+    substitute = product.find(products, row.substitute) else return
+    pairs.add(Pair { product: missed, substitute })
+  })
+
+  pairs.keys()
 }

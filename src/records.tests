@@ -71,3 +71,12 @@ test "rows with one time and receipt are one basket, and a return is none" {
   expect baskets == [60, 60, 120]
   expect products[0].purchases == [60, 120] and products[1].purchases == [60, 60]
 }
+
+test "a substitute is listed once, and only if the store has both products" {
+  products = ["jam", "tea"].map(name => Product { name, book: Book([]), purchases: [] })
+  expect parse_substitutes("product,substitute\ntea,jam\ntea,kale\nzest,tea\ntea,jam", products)
+    == [Pair { product: 1, substitute: 0 }]
+  expect parse_substitutes("product,substitute\ntea,tea", products) fails Problem {
+    message: "a product can't be its own substitute, on line 2",
+  }
+}

@@ -71,7 +71,13 @@ fn paragraph(finding: Finding, store: Store) -> Text {
 
   text += "  Ended by  {ending_text(diagnosis.ending)}\n"
   text += "  Lost      about {counted(finding.lost_units, "unit")}, "
-  text + "in {counted(finding.lost_purchases, "purchase")}\n"
+  text += "in {counted(finding.lost_purchases, "purchase")}\n"
+  for gain in finding.shifted {
+    if gain.purchases == 0 { continue }
+    text += "  Shifted   about {counted(gain.purchases, "purchase")} to {name_of(gain.substitute, store)}\n"
+  }
+
+  text
 }
 
 fn totals_table(findings: [Finding]) -> Text {

@@ -10,6 +10,13 @@ pub spec fn Span.has(self, time: Time) -> Bool {
   @from < time and (@to is none or time < (@to else 0))
 }
 
+// The time that's in both spans, or none if they're apart.
+pub fn Span.overlap(self, other: Span) -> Span? {
+  from = max(@from, other.from)
+  to = if (@to, other.to) is (some(a), some(b)) { min(a, b) } else { @to else other.to }
+  if to is some(end) and end <= from { none } else { Span { from, to } }
+}
+
 // The positions in a list from `first` up to, but not including, `end`.
 pub data Range { first: Size, end: Size } where first <= end
 

@@ -1,0 +1,52 @@
+import ./shop { Basket, days, footfall, goods }
+
+// Products 0 and 1 both list product 2, whose purchases `buys` decides.
+fn shifted(losses: [Loss], buys: fn(Basket) -> Bool) -> List<Int> {
+  other = goods(28, [], _ => false)
+  pairs = [Pair { product: 0, substitute: 2 }, Pair { product: 1, substitute: 2 }]
+  gains([other, other, goods(28, [], buys)], pairs, losses, footfall(28))
+    .map(found => found.sum(gain => gain.purchases))
+}
+
+fn loss(product: Size, from: Int, to: Int, purchases: Size) -> Loss {
+  Loss { product, span: days(from, to), purchases }
+}
+
+// One basket in ten, and 36 more a day on days 10 and 11.
+fn with_rise(b: Basket) -> Bool {
+  b.number % 10 == 0 or (b.day is 10 | 11 and b.number % 10 == 5)
+}
+
+test "a substitute's rise during an episode is counted as shifted" {
+  expect shifted([loss(0, 10, 12, 100)], with_rise) == [72]
+}
+
+test "a substitute's usual sales aren't, and nor is a rise that chance explains" {
+  expect shifted([loss(0, 10, 12, 100)], b => b.number % 10 == 0) == [0]
+  expect shifted([loss(0, 10, 12, 100)], b => b.number % 10 == 0 or b.number is 3701 | 3801) == [0]
+}
+
+test "shelves that are empty at once share the rise" {
+  expect shifted([loss(0, 10, 12, 200), loss(1, 10, 12, 100)], with_rise) == [48, 24]
+}
+
+test "a substitute isn't expected to sell while its own shelf is empty" {
+  expect shifted(
+    [loss(0, 10, 13, 100), loss(2, 12, 14, 72)],
+    b => with_rise(b) and b.day is not 12 | 13,
+  ) == [72, 0]
+}
+
+test "a substitute that only sells during the episode gained all of those purchases" {
+  expect shifted([loss(0, 10, 12, 100)], b => b.day == 10 and b.number % 10 == 0) == [36]
+}
+
+test "usual sales aren't counted even if some shelf was always empty" {
+  expect shifted([loss(0, 0, 14, 500), loss(1, 14, 28, 500)], b => b.number % 10 == 0) == [0, 0]
+}
+
+test "gains are scaled down to what was lost" {
+  found = [Gain { substitute: 1, purchases: 30 }, Gain { substitute: 2, purchases: 10 }]
+  expect limited_to(20, found).map(gain => gain.purchases) == [15, 5]
+  expect limited_to(50, found) == found
+}
