@@ -116,3 +116,12 @@ pub fn analyze(store: Store, odds: Odds) -> Analysis {
     unjudged,
   }
 }
+
+// The part of an analysis that's about one product.
+pub fn Analysis.only(self, product: Size) -> Analysis {
+  Analysis {
+    findings: @findings.filter(finding => finding.product == product),
+    trading_baskets: @trading_baskets,
+    unjudged: @unjudged.filter(other => other == product),
+  }
+}

@@ -5,6 +5,7 @@ import system
 import ./analysis { Store }
 import ./calendar { Calendar }
 import ./episodes { Odds }
+import ./product
 import ./records { Records, Stamp }
 import ./report
 import ./substitutes { Pair }
@@ -15,6 +16,8 @@ type Command =
   | stock(folder: cli.File, StockOptions)       // list each product's book stock
 
 data EpisodeOptions {
+  product: Text?,                    // list only this product's episodes
+  csv: Bool,                         // print CSV, for a spreadsheet
   odds: Odds = episodes.usual_odds,  // allow each product a false alarm in one run of N
 }
 
@@ -23,7 +26,7 @@ data StockOptions {
 }
 
 Command is cli.Cli
-EpisodeOptions is cli.Cli
+EpisodeOptions is cli.Cli { product as "--product NAME" }
 StockOptions is cli.Cli { at as "--at TIME" }
 
 // Why a run can't go on, in words for the user.
@@ -70,7 +73,16 @@ fn read_store(folder: Path) -> Store {
 
 fn list_episodes(folder: Path, options: EpisodeOptions) -> Text {
   store = read_store(folder)
-  report.episodes_text(analysis.analyze(store, options.odds), store)
+  var found = analysis.analyze(store, options.odds)
+  if options.product is some(name) {
+    position = product.find(store.products, name)
+      else fail BadInput { message: "no record names the product \"{name}\"" }
+    found = found.only(position)
+  }
+
+  if not options.csv { return report.episodes_text(found, store) }
+  io.print_error(report.coverage(found, store).trim_end())
+  report.episodes_csv(found, store)
 }
 
 fn list_stock(folder: Path, options: StockOptions) -> Text {

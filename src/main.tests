@@ -142,6 +142,36 @@ test "purchases shift only to substitutes that are listed" with scenarios {
   })
 }
 
+test "--csv prints a row for each episode, and keeps its notes apart" with scenarios {
+  with_tea_shop(() => {
+    write_file("store/sales.csv", week_of_sales(tea_or_coffee))
+    write_file("store/substitutes.csv", "product,substitute\ntea,coffee\n")
+    result = run_command("episodes store --csv")
+    expect result.stdout.lines() == [
+      "product,from,to,baskets,cause,ended_by,book_stock,lost_units,back_room_units,lost_purchases,shifted_purchases,shifted_to,evidence",
+      `tea,2027-01-05 19:40,2027-01-08 08:00,729,phantom_stock,delivery,12,144,0,72,36,coffee: 36,"the book said 12, and nothing sold until more arrived"`,
+    ]
+    expect result.stderr == "Read 2,520 baskets and 3 products.\n"
+  })
+}
+
+test "a product's name can't run as a formula, or control the terminal" with scenarios {
+  with_tea_shop(() => {
+    write_file("store/sales.csv", week_of_sales(tea_or_coffee).replace("tea", "=1\u{1b}"))
+    expect run_command("episodes store --csv").stdout.contains("'=1")
+    expect not run_command("episodes store").stdout.contains("\u{1b}")
+  })
+}
+
+test "--product picks one product's episodes" with scenarios {
+  with_tea_shop(() => {
+    expect run_command("episodes store --product tea").stdout == tea_report
+    expect run_command("episodes store --product bread").stdout.starts_with("No episodes")
+    expect run_command("episodes store --product kale")
+      == refusal(`no record names the product "kale"`)
+  })
+}
+
 test "a recorded outage explains a silence, and its baskets are accounted for" with scenarios {
   with_tea_shop(() => {
     write_file("store/outages.csv", "from,to\n2027-01-06 00:00,2027-01-08 00:00\n")
@@ -159,6 +189,6 @@ test "episodes needs opening hours, and says when there's too little to judge" w
   with_small_store(() => {
     expect run_command("episodes store") == refusal("store/hours.csv: no such file or folder")
     write_file("store/hours.csv", "day,opens,closes\nmon,08:00,20:00\n")
-    expect run_command("episodes store").stdout.ends_with("Sold too seldom to judge: 2 products.\n")
+    expect run_command("episodes store").stdout.ends_with("Sold too seldom to judge: jam, tea.\n")
   })
 }

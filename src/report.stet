@@ -1,4 +1,5 @@
 // Writes what the commands print.
+import csv
 import printf
 import unicode
 import ./analysis { Analysis, Finding, Store }
@@ -93,8 +94,10 @@ fn totals_table(findings: [Finding]) -> Text {
   unicode.format_table(rows, [:left, :right, :right])
 }
 
+const names_shown = 5
+
 // Says what the findings rest on, so that wrong hours or thin records don't pass for full shelves.
-fn coverage(analysis: Analysis, store: Store) -> Text {
+pub fn coverage(analysis: Analysis, store: Store) -> Text {
   var text =
     "Read {counted(store.baskets.size, "basket")} and {counted(store.products.size, "product")}.\n"
   ignored = store.baskets.size - analysis.trading_baskets
@@ -103,18 +106,27 @@ fn coverage(analysis: Analysis, store: Store) -> Text {
   }
 
   if not analysis.unjudged.is_empty() {
-    text += "Sold too seldom to judge: {counted(analysis.unjudged.size, "product")}.\n"
+    names = analysis.unjudged.first_items(names_shown).map(product => name_of(product, store))
+    more = if analysis.unjudged.size > names.size {
+      " and {(analysis.unjudged.size - names.size).with_commas()} more"
+    } else {
+      ""
+    }
+
+    text += "Sold too seldom to judge: {names.join(", ")}{more}.\n"
   }
 
   text
 }
 
-// Describes each episode, with the costliest first.
+fn costliest_first(findings: [Finding]) -> List<Finding> {
+  findings.sorted_by(finding => -finding.lost_units)
+}
+
+// Describes each episode, and then totals them by cause.
 pub fn episodes_text(analysis: Analysis, store: Store) -> Text {
   var text = ""
-  for finding in analysis.findings.sorted_by(finding => -finding.lost_units) {
-    text += "{paragraph(finding, store)}\n"
-  }
+  for finding in costliest_first(analysis.findings) { text += "{paragraph(finding, store)}\n" }
 
   text += if analysis.findings.is_empty() {
     "No episodes were found.\n"
@@ -123,4 +135,68 @@ pub fn episodes_text(analysis: Analysis, store: Store) -> Text {
   }
 
   "{text}\n{coverage(analysis, store)}"
+}
+
+data EpisodeRow {
+  product: Text,
+  from: Text,
+  to: Text?,
+  baskets: Int,
+  cause: Text,
+  ended_by: Text,
+  book_stock: Int?,
+  lost_units: Int,
+  back_room_units: Int,
+  lost_purchases: Int,
+  shifted_purchases: Int,
+  shifted_to: Text,
+  evidence: Text,
+}
+
+EpisodeRow is csv.Csv
+
+fn ending_name(ending: Ending) -> Str {
+  match ending {
+    :delivery(_) => "delivery"
+    :count_correction(_) => "count_correction"
+    :count(_) => "count"
+    :customer_return(_) => "customer_return"
+    :nothing_recorded => "nothing_recorded"
+    :ongoing => "ongoing"
+  }
+}
+
+fn episode_row(finding: Finding, store: Store) -> EpisodeRow {
+  Finding { silence, diagnosis, .. } = finding
+  shifted = finding.shifted.filter(gain => gain.purchases > 0)
+  EpisodeRow {
+    product: store.products[finding.product].name,
+    from: wall_time.format(silence.span.from),
+    to: silence.span.to.map(to => wall_time.format(to)),
+    baskets: silence.baskets,
+    cause: diagnosis.cause.name,
+    ended_by: ending_name(diagnosis.ending),
+    book_stock: diagnosis.book,
+    lost_units: finding.lost_units,
+    back_room_units: finding.lost_to(:back_room),
+    lost_purchases: finding.lost_purchases,
+    shifted_purchases: shifted.sum(gain => gain.purchases),
+    shifted_to: shifted
+      .map(gain => "{store.products[gain.substitute].name}: {gain.purchases}")
+      .join("; "),
+    evidence: reason_text(diagnosis),
+  }
+}
+
+// Planners open this in a spreadsheet, so a name that could run as a formula is marked as text.
+// Times and product codes are left as they are, for programs.
+pub fn episodes_csv(analysis: Analysis, store: Store) -> Text {
+  formats = csv.column_names<EpisodeRow>().map(_ => csv.ColumnFormat.general)
+  var writer = csv.Writer.for_people(',', formats, line_ending: :lf)
+  writer.write_header<EpisodeRow>()
+  for finding in costliest_first(analysis.findings) {
+    writer.write_record(episode_row(finding, store)) catch _ { panic("every field fits in a cell") }
+  }
+
+  writer.take_text()
 }
