@@ -4,6 +4,7 @@
 // full shelf.
 import ./book { Book }
 import ./product { Product }
+import ./silences
 import ./traffic { Slot, Span, Traffic, hours_per_week }
 
 // Demand is learned from this many stretches before a silence, and as many after it. A stretch is a
@@ -47,10 +48,12 @@ pub fn History.new(product: Product, traffic: Traffic) -> History {
     if traffic.hour_of(time) is some(hour) { history.samples[hour].purchases += 1 }
   }
 
-  // Before its first sale, the store may not have carried it.
-  for edit sample in history.samples {
-    sample.shows_demand = false
-    if sample.purchases > 0 { break }
+  // Until it's first stocked or sold, the store may not have carried it.
+  stocked = silences.first_stocked(product.book, traffic)
+  for at, hour in traffic.hours {
+    if stocked is some(time) and time < traffic.times[hour.baskets.first] { break }
+    history.samples[at].shows_demand = false
+    if history.samples[at].purchases > 0 { break }
   }
 
   for span in known_empty_spans(product.book) { history.leave_out(span, traffic) }
@@ -86,7 +89,7 @@ data Stretch { samples: List<Sample> = [], baskets: Int = 0, purchases: Int = 0 
 
 fn Stretch.share(self) -> F64 { F64(@purchases) / F64(@baskets) }
 
-// Returns the stretches that are nearest to the span on each side.
+// Returns the stretches that are nearest to the span on each side, in order of time.
 fn History.stretches_around(self, span: Span, traffic: Traffic) -> List<Stretch> {
   inside = traffic.hours_beginning_in(span)
   var stretches = List<Stretch>()
@@ -103,25 +106,34 @@ fn History.stretches_around(self, span: Span, traffic: Traffic) -> List<Stretch>
         stretch.purchases += sample.purchases
       }
 
-      if stretch.baskets > 0 { stretches.push(stretch) }
+      if stretch.baskets == 0 { break }
+      if step < 0 { stretch.samples.reverse() }
+      stretches.insert(if step < 0 { 0 } else { stretches.size }, stretch)
     }
   }
 
   stretches
 }
 
+// The value that has this part of the total weight at or below it. Each item is a value and its
+// weight.
+fn weighted_quantile(take items: List<(F64, F64)>, part: F64) -> F64 {
+  items.sort_by(item => item.0)
+  total = items.sum(item => item.1)
+  var passed = 0.0, quantile = 0.0
+  for (value, weight) in items {
+    quantile = value
+    passed += weight
+    if passed >= part * total { break }
+  }
+
+  quantile
+}
+
 // Drops the stretches that sold far more than a typical one, such as a promotion. Typical is a
 // little below the median, so that where demand has stepped up or down, the lower level is kept.
 fn ordinary_samples(take stretches: List<Stretch>) -> List<Sample> {
-  stretches.sort_by(stretch => stretch.share())
-  total = stretches.sum(stretch => stretch.baskets)
-  var passed = 0, typical_share = 0.0
-  for stretch in stretches {
-    typical_share = stretch.share()
-    passed += stretch.baskets
-    if 5 * passed >= 2 * total { break }
-  }
-
+  typical_share = weighted_quantile(stretches.map(s => (s.share(), F64(s.baskets))), 0.4)
   stretches.retain(stretch => {
     typical = typical_share * F64(stretch.baskets)
     F64(stretch.purchases) <= typical + 3.0 * typical.sqrt() + 1.0
@@ -150,7 +162,7 @@ fn Tally.fit(self, edit shares: [F64; hours_per_week], prior: F64, group_of: fn(
   }
 }
 
-fn shares_by_hour(samples: [Sample]) -> [F64; hours_per_week] {
+fn shares_by_hour(samples: [Sample], baskets_per_week: Int) -> [F64; hours_per_week] {
   var tally = Tally { purchases: [0.0; hours_per_week], baskets: [0.0; hours_per_week] }
   for sample in samples {
     tally.purchases[sample.slot] += F64(sample.purchases)
@@ -163,10 +175,15 @@ fn shares_by_hour(samples: [Sample]) -> [F64; hours_per_week] {
   // Hours come before weekdays, or a day whose busy morning was left out would look like a slow
   // one.
   tally.fit(edit shares, rhythm_prior, slot => slot % 24)
-  tally.fit(edit shares, rhythm_prior, slot => slot / 24)
 
-  // Saturday and Sunday may have a rhythm of their own.
-  tally.fit(edit shares, rhythm_prior, slot => slot % 24 + if slot / 24 >= 5 { 24 } else { 0 })
+  // One busy Tuesday isn't a habit, so weekdays are told apart only after two and a half weeks.
+  if 2 * samples.sum(sample => sample.baskets) >= 5 * baskets_per_week {
+    tally.fit(edit shares, rhythm_prior, slot => slot / 24)
+
+    // Saturday and Sunday may have hours of their own.
+    tally.fit(edit shares, rhythm_prior, slot => slot % 24 + if slot / 24 >= 5 { 24 } else { 0 })
+  }
+
   tally.fit(edit shares, 0.0, _ => 0)
   shares
 }
@@ -174,7 +191,7 @@ fn shares_by_hour(samples: [Sample]) -> [F64; hours_per_week] {
 // Purchases that come in bursts leave longer silences between them. This compares blocks of hours
 // with what was expected of them, and returns the mean size of a burst that would explain the
 // scatter.
-fn clump_size(samples: [Sample], shares: [F64; hours_per_week]) -> F64 {
+fn clump_size_by_scatter(samples: [Sample], shares: [F64; hours_per_week]) -> F64 {
   var scatter = 0.0, blocks = 0, sold = 0.0, expected = 0.0
   for sample in samples {
     sold += F64(sample.purchases)
@@ -190,6 +207,20 @@ fn clump_size(samples: [Sample], shares: [F64; hours_per_week]) -> F64 {
   if scatter <= F64(blocks) { 1.0 } else { (1.0 + scatter / F64(blocks)) / 2.0 }
 }
 
+// A product that's silent for much of the time, and sells in a rush now and then, has a high share
+// and long ordinary silences. If it spends two fifths of its time in lulls of some length, this
+// returns the size of burst that would leave such lulls, which is about half of what's expected in
+// one.
+fn clump_size_by_lulls(samples: [Sample], shares: [F64; hours_per_week]) -> F64 {
+  var lulls = List<(F64, F64)>()
+  for run in samples.chunks_by(sample => sample.purchases == 0) {
+    expected = run.sum(sample => shares[sample.slot] * F64(sample.baskets))
+    lulls.push((if run[0].purchases == 0 { expected } else { 0.0 }, expected))
+  }
+
+  weighted_quantile(lulls, 0.6) / 2.0
+}
+
 // Learns the demand from the weeks around a span, and not from the span itself.
 pub fn History.demand_around(self, span: Span, traffic: Traffic) -> Demand {
   samples = ordinary_samples(@stretches_around(span, traffic))
@@ -198,8 +229,9 @@ pub fn History.demand_around(self, span: Span, traffic: Traffic) -> Demand {
     return Demand { shares: [0.0; hours_per_week], purchases, clump_size: 1.0 }
   }
 
-  shares = shares_by_hour(samples)
-  Demand { shares, purchases, clump_size: clump_size(samples, shares) }
+  shares = shares_by_hour(samples, traffic.baskets_per_week())
+  clump_size = max(clump_size_by_scatter(samples, shares), clump_size_by_lulls(samples, shares))
+  Demand { shares, purchases, clump_size }
 }
 
 pub fn Demand.is_thin(self) -> Bool { @purchases < purchases_per_stretch }

@@ -116,3 +116,21 @@ test "a shelf that's never empty has no episodes, however its product sells" {
     expect spans(goods(56, [], b => rng.chance(habit.chance(b))), traffic) == []
   }
 }
+
+test "a slow seller's silences stay ordinary after a rush, even in a short history" {
+  rush_begins = each(4..20)
+  stocked = [entry(at(0), :count, 500)]
+  saffron = goods(
+    28,
+    stocked,
+    b => b.number is 1700 | 2100 | 8500
+      or (rush_begins <= b.day < rush_begins + 4 and b.number % 20 == 0),
+  )
+  expect spans(saffron, footfall(28)) == []
+}
+
+test "one busy day doesn't make a silence on that weekday improbable" {
+  rush = each(3..11)
+  saffron = goods(14, [entry(at(0), :count, 500)], b => b.day == rush and b.number % 12 == 0)
+  expect spans(saffron, footfall(14)) == []
+}

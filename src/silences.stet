@@ -24,7 +24,7 @@ pub spec fn ends_at_next_sale(span: Span, book: Book) -> Bool {
 }
 
 // Before its first sale, a product is only missed once the records show goods in the store.
-fn first_stocked(book: Book, traffic: Traffic) -> Time? {
+pub fn first_stocked(book: Book, traffic: Traffic) -> Time? {
   entry =
     try book.entries.first_where(entry => entry.kind is :delivery | :count and entry.units > 0)
   max(entry.time, try traffic.times.first())
