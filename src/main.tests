@@ -1,4 +1,5 @@
 // These tests run the real main on a simulated machine.
+import random
 import server/scenarios { CommandResult, remove_file, run_command, start_command, write_file }
 import ./shop { Basket }
 import ./wall_time
@@ -169,6 +170,44 @@ test "--product picks one product's episodes" with scenarios {
     expect run_command("episodes store --product bread").stdout.starts_with("No episodes")
     expect run_command("episodes store --product kale")
       == refusal(`no record names the product "kale"`)
+  })
+}
+
+test "the order of the rows doesn't change the report" (seed: u8) with scenarios {
+  var lines = week_of_sales(tea_or_coffee).lines().map(line => "{line}"), rng = random.new(seed)
+  with_tea_shop(() => {
+    write_file("store/substitutes.csv", "product,substitute\ntea,coffee\n")
+    write_file("store/sales.csv", lines.join("\n"))
+    in_order = run_command("episodes store")
+    rng.shuffle(edit lines[1..])
+    write_file("store/sales.csv", lines.join("\n"))
+    expect in_order.stdout.contains("Shifted") and run_command("episodes store") == in_order
+  })
+}
+
+test "a crowd in closed hours or an outage changes no episode or estimate" with scenarios {
+  var crowd = ""
+  for number in 0..600 {
+    time = shop.at(2, if number % 2 == 0 { 21 } else { 12 }) + number
+    crowd += "{wall_time.format(time)},late {number},{if number % 3 == 0 { "bread" } else { "coffee" }},1\n"
+  }
+
+  with_tea_shop(() => {
+    write_file("store/substitutes.csv", "product,substitute\ntea,coffee\n")
+    write_file("store/outages.csv", "from,to\n2027-01-06 12:00,2027-01-06 13:00\n")
+    write_file("store/sales.csv", week_of_sales(tea_or_coffee))
+    without = run_command("episodes store --csv").stdout
+    write_file("store/sales.csv", week_of_sales(tea_or_coffee) + crowd)
+    expect without.contains("coffee: ") and run_command("episodes store --csv").stdout == without
+  })
+}
+
+test "files with only their headers give an empty report" with scenarios {
+  with_tea_shop(() => {
+    write_file("store/sales.csv", "time,receipt,product,units\n")
+    write_file("store/hours.csv", "day,opens,closes\n")
+    expect run_command("episodes store").stdout
+      == "No episodes were found.\n\nRead 0 baskets and 1 product.\nSold too seldom to judge: tea.\n"
   })
 }
 
