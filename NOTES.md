@@ -4,6 +4,13 @@
 - **What is a slow seller's "ordinary" silence?** Any silence can happen by chance, so "never" needs
   a line. Here a silence is ordinary unless it's at least eight times as long, in baskets, as most of
   the product's silences. Past that line it must also be improbable.
+- **A promotion can look like an empty shelf.** If a product sold briskly for most of the records and
+  then stopped, nothing here can tell that an offer ended, or that it was dropped from the range. It's
+  reported. Records of four weeks or more make the first rare. Should there be a file of promotions and
+  range changes?
+- **So can the reverse.** A product that's silent for over two fifths of the time, in silences of like
+  length, or always at the same hours, is taken to sell that way. It isn't reported, unless the book or
+  a count shows that it had no stock. The spec's "never" was put before finding every episode.
 - **What do the files look like?** The spec doesn't say. They're CSV files in one folder for each
   store, in local time, with whole units.
 
@@ -15,3 +22,29 @@
 5. Nobody is sent to the back room for goods that a count found missing, unless a delivery or
    another count has come since.
 6. No more purchases shift to substitutes than were lost.
+
+## Other rules
+- Records with the same time take effect in this order: deliveries, returns, sales, write-offs, counts.
+- Two different counts of a product at the same time are refused.
+- A product has no book stock until its first count. Book stock may be negative. If a product with none
+  sells again right after a delivery, it was out of stock.
+- A sale in closed hours or an outage ends an episode and moves the book, but isn't traffic. A return
+  moves the book, and is neither a sale nor traffic. A row with zero units is nothing.
+- Opening hours and outages include their start, and not their end. Equal opening and closing times are
+  refused, as they could mean always or never.
+- Times have no zone. When the clocks go back, the repeated hour is read as one.
+- Before its first sale, a product can have an episode only from its first delivery or its first count
+  of some goods, and from the store's first basket.
+- Nothing is estimated as lost during closed hours or an outage.
+- A delivery, count or return ended an episode if the wait from it to the next sale had a chance of at
+  least 1 in 100. If several did, a delivery is named first, and then a count.
+- If goods arrived during an episode, the next count shows whether the book's goods existed, even if it
+  came after the end. They didn't if it's short by more than half of them.
+- A count of none is overruled if the next count in the episode finds goods, with no delivery between.
+- Lost units are the lost purchases times the product's mean units per purchase. They include those
+  that shifted.
+- A substitute's rise counts only if it's more than two standard deviations, so small shifts to a big
+  seller aren't shown. Shelves that are empty at once share the rise by what each lost.
+- A row of substitutes.csv is passed over if no record names one of its products.
+- With --csv, the notes on what was read go to standard error, and a name that a spreadsheet would run
+  as a formula gets a ' before it.
