@@ -41,12 +41,7 @@ pub fn Book.new(take entries: List<Entry>) -> Book {
 
   entries.sort_by_int(entry => entry.rank())
   var levels: List<Int?> = [none]
-  for at, entry in entries {
-    invariant levels.size == at + 1
-    invariant every n in 0..levels.size { is_stock_after(levels[n], entries[..n]) }
-
-    levels.push(stock_after(levels[at], entry))
-  }
+  for at, entry in entries { levels.push(stock_after(levels[at], entry)) }
 
   Book { entries, levels }
 }

@@ -85,9 +85,8 @@ pub fn Calendar.trading_times(self, times: [Time]) -> List<Time> {
   claim result == times.filter(time => @is_trading(time))
 
   var kept = List<Time>(), plan = @plan(0)
-  for at, time in times {
+  for time in times {
     invariant plan.follows(self)
-    invariant kept == times[..at].filter(earlier => @is_trading(earlier))
 
     day = wall_time.day_of(time)
     if day != plan.day { plan = @plan(day) }

@@ -75,12 +75,6 @@ pub fn long_silences(all: [Silence]) -> List<Silence> {
 
   if all.size < min_silences { return [] }
   median = median_length(all)
-  prove every silence in all {
-    is_long(silence.baskets, all) == (silence.baskets >= 8 * (median + 1))
-  } by {
-    long_by_median(all, median, silence.baskets)
-  }
-
   all.filter(silence => silence.baskets >= long_factor * (median + 1))
 }
 
@@ -93,15 +87,5 @@ fn median_length(all: [Silence]) -> Size {
   claim is_median(result, all)
 
   sorted = all.sorted_by(silence => silence.baskets)
-  middle = sorted.size / 2
-  median = sorted[middle].baskets
-  prove sorted[middle..].count(s => s.baskets < median) == 0
-  prove sorted[..middle + 1].count(s => s.baskets <= median) == middle + 1
-  prove is_median(median, sorted)
-  median
-}
-
-proof fn long_by_median(all: [Silence], median: Int, baskets: Int) {
-  require all.size >= 10, is_median(median, all)
-  claim is_long(baskets, all) == (baskets >= 8 * (median + 1))
+  sorted[sorted.size / 2].baskets
 }

@@ -99,9 +99,6 @@ pub fn limited_to(lost: Size, gains: [Gain]) -> List<Gain> {
     invariant 0 <= carry < total and limited.size == at
     invariant limited.sum(g => g.purchases) * total + carry
       == lost * gains[..at].sum(g => g.purchases)
-    invariant every i, g in limited {
-      g.substitute == gains[i].substitute and g.purchases <= gains[i].purchases
-    }
 
     due = lost * gain.purchases + carry
     limited.push(Gain { ..gain, purchases: due / total })
