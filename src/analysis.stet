@@ -1,6 +1,6 @@
 // Finds every product's episodes, and what they cost.
 import ./calendar { Calendar }
-import ./causes { Diagnosis }
+import ./causes { Diagnosis, was_counted_missing }
 import ./episodes { Episode, Odds }
 import ./product { Product }
 import ./silences { Silence, all_silences, ends_at_next_sale, is_long, min_silences }
@@ -42,21 +42,35 @@ fn rounded(estimate: F64) -> Int {
   estimate.round().to_int() else panic("an estimate is near what was really sold")
 }
 
+spec fn Finding.blames_only_missing_goods(self) -> Bool {
+  @diagnosis.cause is :out_of_stock | :phantom_stock
+    and @diagnosis.unshelved_since is none
+    and @unshelved_units == 0
+}
+
 fn describe(position: Size, product: Product, episode: Episode, traffic: Traffic) -> Finding {
   claim result.product == position and result.silence == episode.silence
+  claim if was_counted_missing(episode.silence.span, product.book) {
+    result.blames_only_missing_goods()
+  }
 
   span = episode.silence.span
   diagnosis = causes.diagnose(span, product.book, time => episode.is_stalled_after(time, traffic))
   lost = episode.lost_purchases_after(span.from, traffic)
-  unshelved = diagnosis.unshelved_since.map(time => episode.lost_purchases_after(time, traffic))
   units_per_purchase = product.units_per_purchase()
+  unshelved_units = if diagnosis.unshelved_since is some(time) {
+    rounded(episode.lost_purchases_after(time, traffic) * units_per_purchase)
+  } else {
+    0
+  }
+
   Finding {
     product: position,
     silence: episode.silence,
     diagnosis,
     lost_purchases: rounded(lost),
     lost_units: rounded(lost * units_per_purchase),
-    unshelved_units: rounded((unshelved else 0.0) * units_per_purchase),
+    unshelved_units,
   }
 }
 
@@ -96,7 +110,14 @@ pub fn analyze(store: Store, odds: Odds) -> Analysis {
     is_long(finding.silence.baskets, all_silences(book, Traffic(store.baskets, store.calendar)))
   }
 
-  // No more shifts than was lost.
+  // Nobody is sent to the back room for goods that a count found missing.
+  claim every finding in result.findings {
+    if was_counted_missing(finding.silence.span, store.products[finding.product].book) {
+      finding.blames_only_missing_goods()
+    }
+  }
+
+  // No more purchases shift than were lost.
   claim every finding in result.findings {
     finding.shifted.sum(gain => gain.purchases) <= finding.lost_purchases
   }
