@@ -105,6 +105,38 @@ test "episodes describes each empty shelf" with scenarios {
   })
 }
 
+test "the book says twelve, yet none has sold for days" with scenarios {
+  with_tea_shop(() => {
+    write_file("store/sales.csv", week_of_sales(b => if b.number % 10 == 0 and b.day < 2 {
+      "tea"
+    } else {
+      none
+    }))
+
+    write_file("store/deliveries.csv", "time,product,units\n")
+    expect run_command("episodes store").stdout.lines()[..4] == [
+      "tea: no sale since 2027-01-05 19:40, in 1,809 baskets",
+      "  Cause     unexplained: the book said 12, so go and count it",
+      "  Ended by  nothing yet",
+      "  Lost      about 362 units, in 181 purchases",
+    ]
+  })
+}
+
+test "a count correction that ends an episode is named" with scenarios {
+  with_tea_shop(() => {
+    write_file(
+      "store/counts.csv",
+      "time,product,units\n2027-01-04 07:00,tea,144\n2027-01-08 07:30,tea,300",
+    )
+    write_file("store/deliveries.csv", "time,product,units\n")
+    expect run_command("episodes store").stdout.lines()[1..3] == [
+      "  Cause     back room: the count at 2027-01-08 07:30 found 300, when the book said 0",
+      "  Ended by  a count correction at 2027-01-08 07:30",
+    ]
+  })
+}
+
 test "the loss is split if a delivery then waits in the back room" with scenarios {
   with_tea_shop(() => {
     write_file("store/counts.csv", "time,product,units\n2027-01-04 07:00,tea,144\n")

@@ -3,7 +3,7 @@ import csv
 import printf
 import unicode
 import ./analysis { Analysis, Finding, Store }
-import ./causes { Cause, Diagnosis, Ending }
+import ./causes { Cause, Count, Diagnosis, Ending }
 import ./product { Product }
 import ./wall_time { Time }
 
@@ -30,10 +30,14 @@ fn book_text(stock: Int?) -> Text {
   if stock is some(units) { "the book said {units}" } else { "there was no book stock" }
 }
 
+fn count_text(count: Count) -> Text {
+  "the count at {wall_time.format(count.time)} found {count.found}, when {book_text(count.book)}"
+}
+
 fn reason_text(diagnosis: Diagnosis) -> Text {
   book = book_text(diagnosis.book)
   match diagnosis.reason {
-    :counted(count) => "the count at {wall_time.format(count.time)} found {count.found}, when {book_text(count.book)}"
+    :counted(count) => count_text(count)
     :book_was_empty => book
     :resumed_without_delivery => "{book}, and sales began again with no delivery"
     :resumed_on_arrival => "{book}, and nothing sold until more arrived"
@@ -75,7 +79,8 @@ fn paragraph(finding: Finding, store: Store) -> Text {
   text += "in {counted(finding.lost_purchases, "purchase")}\n"
   for gain in finding.shifted {
     if gain.purchases == 0 { continue }
-    text += "  Shifted   about {counted(gain.purchases, "purchase")} to {name_of(gain.substitute, store)}\n"
+    substitute = name_of(gain.substitute, store)
+    text += "  Shifted   about {counted(gain.purchases, "purchase")} to {substitute}\n"
   }
 
   text

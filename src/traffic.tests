@@ -20,3 +20,10 @@ test "a span takes in only its own baskets" {
   expect sample().hours_beginning_in(span) == Range { first: 1, end: 2 }
   expect sample().weigh(span, slot => if slot == 73 { 1.0 } else { 10.0 }) == 12.0
 }
+
+test "spans overlap where both last, and one without an end lasts on" {
+  ongoing = Span { from: 5, to: none }
+  expect ongoing.overlap(Span { from: 0, to: 9 }) == Span { from: 5, to: 9 }
+  expect ongoing.overlap(Span { from: 7, to: none }) == Span { from: 7, to: none }
+  expect ongoing.overlap(Span { from: 0, to: 5 }) == none
+}
