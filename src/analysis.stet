@@ -74,7 +74,40 @@ fn describe(position: Size, product: Product, episode: Episode, traffic: Traffic
   }
 }
 
+spec fn Finding.keeps_rules(self, products: [Product], traffic: Traffic) -> Bool {
+  product = products.get(@product) else return false
+  @silence.baskets == traffic.times.count(time => @silence.span.has(time))
+    and ends_at_next_sale(@silence.span, product.book)
+    and if was_counted_missing(@silence.span, product.book) {
+      @blames_only_missing_goods()
+    } else {
+      true
+    }
+}
+
+fn find_all(products: [Product], traffic: Traffic, odds: Odds) -> List<Finding> {
+  claim every finding in result { finding.keeps_rules(products, traffic) }
+  claim every finding in result {
+    is_long(finding.silence.baskets, all_silences(products[finding.product].book, traffic))
+  }
+
+  var findings = List<Finding>()
+  for position, product in products {
+    for episode in episodes.find(product, traffic, odds) {
+      findings.push(describe(position, product, episode, traffic))
+    }
+  }
+
+  findings
+}
+
 fn with_shifted(findings: [Finding], store: Store, traffic: Traffic) -> List<Finding> {
+  claim result.size == findings.size
+  claim every at, finding in result {
+    finding == Finding { ..findings[at], shifted: finding.shifted }
+      and finding.shifted.sum(gain => gain.purchases) <= finding.lost_purchases
+  }
+
   losses = findings.map(finding => Loss {
     product: finding.product,
     span: finding.silence.span,
@@ -123,16 +156,13 @@ pub fn analyze(store: Store, odds: Odds) -> Analysis {
   }
 
   traffic = Traffic(store.baskets, store.calendar)
-  var findings = List<Finding>(), unjudged = List<Size>()
+  var unjudged = List<Size>()
   for position, product in store.products {
     if all_silences(product.book, traffic).size < min_silences { unjudged.push(position) }
-    for episode in episodes.find(product, traffic, odds) {
-      findings.push(describe(position, product, episode, traffic))
-    }
   }
 
   Analysis {
-    findings: with_shifted(findings, store, traffic),
+    findings: with_shifted(find_all(store.products, traffic, odds), store, traffic),
     trading_baskets: traffic.times.size,
     unjudged,
   }

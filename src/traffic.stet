@@ -60,6 +60,10 @@ pub type Traffic { pub readonly times: List<Time>, pub readonly hours: List<Hour
 // `baskets` has the time of every basket, in any order.
 pub fn Traffic.new(take baskets: List<Time>, calendar: Calendar) -> Traffic {
   claim is_permutation(result.times, (old baskets).filter(time => calendar.is_trading(time)))
+  claim every span: Span {
+    result.times.count(time => span.has(time))
+      == (old baskets).count(time => span.has(time) and calendar.is_trading(time))
+  }
 
   baskets.sort_by_int(time => time)
   times = calendar.trading_times(baskets)
