@@ -35,7 +35,8 @@
 - Times have no zone. When the clocks go back, the repeated hour is read as one.
 - Before its first sale, a product can have an episode only from its first delivery or its first count
   of some goods, and from the store's first basket.
-- Nothing is estimated as lost during closed hours or an outage.
+- Nothing is estimated as lost during closed hours or an outage. An episode during a promotion is
+  estimated at the usual share, so its loss is understated.
 - A delivery, count or return ended an episode if the wait from it to the next sale had a chance of at
   least 1 in 100. If several did, a delivery is named first, and then a count.
 - If goods arrived during an episode, the next count shows whether the book's goods existed, even if it

@@ -14,7 +14,7 @@ The report lists the costliest episodes first, and ends with totals by cause. On
     butter: no sale from 2026-11-22 12:04:21 to 2026-11-26 08:00:42, in 1,505 baskets
       Cause     phantom stock: the count at 2026-11-25 18:00 found 0, when the book said 12
       Ended by  a delivery at 2026-11-26 07:00
-      Lost      about 114 units, in 89 purchases
+      Lost      about 115 units, in 90 purchases
       Shifted   about 37 purchases to margarine
 
 Other ways to run it:
