@@ -134,3 +134,64 @@ test "one busy day doesn't make a silence on that weekday improbable" {
   saffron = goods(14, [entry(at(0), :count, 500)], b => b.day == rush and b.number % 12 == 0)
   expect spans(saffron, footfall(14)) == []
 }
+
+// The days from `first` up to, but not including, `end`, in which a product sells `per_day`.
+data Season { first: Int, end: Int, per_day: Int }
+
+// Thirteen weeks of a product that's never out of stock. Outside its seasons it sells
+// `slow_per_day`.
+fn seasonal_goods(seasons: [Season], slow_per_day: F64, edit rng: random.Rng) -> Product {
+  paces = List.filled_by(91, day => {
+    season =
+      seasons.first_where(season => season.first <= day < season.end) else return slow_per_day
+    F64(season.per_day)
+  })
+
+  goods(91, [entry(at(0), :count, 99_999)], b => rng.chance(paces[b.day] / 360.0))
+}
+
+// The episodes of such a product, apart from the one that can't be told from an empty shelf: a
+// silence that began as a season ended, and is still going on.
+fn false_alarms(product: Product, seasons: [Season], traffic: Traffic) -> List<Span> {
+  spans(product, traffic).filter(
+    span => span.to is not none
+      or not seasons.any(season => at(season.end - 2) < span.from < at(season.end + 2))
+  )
+}
+
+test "a full shelf has no episodes, wherever a season of four weeks falls" {
+  set_time_limit(120s)
+  traffic = footfall(91)
+  var rng = random.new(1)
+  for _ in 0..200 {
+    first = rng.between(0, 63)
+    seasons = [Season { first, end: first + 28, per_day: 4 }]
+    expect false_alarms(seasonal_goods(seasons, 0.4, edit rng), seasons, traffic) == []
+  }
+}
+
+test "a full shelf has no episodes, however long its season is and however much that sells" {
+  set_time_limit(120s)
+  (day_count, per_day) = (each(14, 35, 56), each(3, 12, 100))
+  traffic = footfall(91)
+  var rng = random.new(day_count * per_day)
+  for first in 0..=91 - day_count by 5 {
+    seasons = [Season { first, end: first + day_count, per_day }]
+    expect false_alarms(seasonal_goods(seasons, 0.5, edit rng), seasons, traffic) == []
+  }
+}
+
+test "a full shelf has no episodes if it has two seasons, of different paces" {
+  set_time_limit(120s)
+  (early, late) = each((5, 50), (50, 5))
+  traffic = footfall(91)
+  var rng = random.new(early)
+  for first in 0..=35 by 5 {
+    seasons = [
+      Season { first, end: first + 28, per_day: early },
+      Season { first: 63, end: 91, per_day: late },
+    ]
+
+    expect false_alarms(seasonal_goods(seasons, 0.5, edit rng), seasons, traffic) == []
+  }
+}
