@@ -1,29 +1,27 @@
 # Notes
 
 ## Open questions about the spec
-- **What is a slow seller's "ordinary" silence?** Any silence can happen by chance, so "never" needs
-  a line. Here a silence is ordinary unless it's at least eight times as long, in baskets, as most of
-  the product's silences. Past that line it must also be improbable.
-- **A promotion can look like an empty shelf.** If a product sold briskly for most of the records and
-  then stopped, nothing here can tell that an offer ended, or that it was dropped from the range. It's
-  reported. Records of four weeks or more make the first rare. Should there be a file of promotions and
-  range changes?
-- **So can the reverse.** A product that's silent for over two fifths of the time, in silences of like
-  length, or always at the same hours, is taken to sell that way. It isn't reported, unless the book or
-  a count shows that it had no stock. The spec's "never" was put before finding every episode.
-- **What do the files look like?** The spec doesn't say. They're CSV files in one folder for each
-  store, in local time, with whole units.
+None.
 
 ## Rules that must always hold
 1. Closed hours and register outages never count as evidence that a shelf was empty.
 2. A sale always ends an episode.
-3. A slow seller's ordinary silence never starts an episode.
+3. A slow seller's ordinary silence never starts an episode, even if the product also has a busy season.
 4. Book stock always equals the last count plus the recorded movements since.
 5. Nobody is sent to the back room for goods that a count found missing, unless a delivery or
    another count has come since.
 6. No more purchases shift to substitutes than were lost.
 
 ## Other rules
+- A silence is ordinary unless it's both long and improbable, as README.md defines them. One that's
+  judged by the slow weeks is compared with just their silences, so it's ordinary if they have fewer
+  than ten.
+- If a product has seasons of different paces, a silence is judged by each slower pace in turn, until
+  one that was kept around it, or the slowest.
+- Hours in which the book or a count shows no stock aren't slow selling.
+- A product that's silent for over two fifths of the time, in silences of like length, or always at the
+  same hours, is taken to sell that way. It isn't reported, unless the book or a count shows that it had
+  no stock.
 - Records with the same time take effect in this order: deliveries, returns, sales, write-offs, counts.
 - Two different counts of a product at the same time are refused.
 - A product has no book stock until its first count. Book stock may be negative. If a product with none

@@ -53,6 +53,24 @@ while the store was open and its registers worked. It's an episode if it passes 
 
 So a product is noticed once it has missed about 15 to 20 purchases, or more if it's erratic.
 
+### Seasons
+A silence is judged at a busy spell's pace only if the product sold at that pace just before it and,
+if it has ended, just after it too. That takes about six purchases on each side. Any other silence
+has to pass both tests in the product's slow weeks, wherever in the records they fall, and its loss is
+estimated at their pace. This has limits:
+- **A season's end can look like an empty shelf.** A silence that starts straight from brisk sales and
+  is still going on may be either, and it's reported. So is one between two busy spells, with no sale
+  in it.
+- **The records need enough slow selling: allow four slow weeks, with ten sales in them.** The least
+  that can work is two weeks with three sales, or four if there are brisk sales on both sides. Only
+  spells of a week or more count. With less, slow selling can't be told from an empty shelf with a few
+  stray sales, and its pauses may be reported. In turn, two weeks of an empty shelf with that many stray
+  sales may be taken for slow weeks.
+- **A mild season may not be told apart.** At two or three times the slow pace, up to 3 in 100 slow
+  sellers had a false alarm in simulation. At ten times, for four weeks of thirteen, about 1 in 1,000
+  had one, leaving aside the silences at a season's end.
+
+### Causes
 | Cause | Where the goods were | What shows it |
 |-|-|-|
 | out of stock | missing | The book had none, and no count said otherwise. |
@@ -68,8 +86,9 @@ two causes.
 These are proved for every store, from the records as they were read up to the findings:
 - An episode's baskets are exactly those rung up during it in open hours and outside outages.
 - No sale falls inside an episode, and one that has ended did so at a sale.
-- Every episode is long, in the sense above and by those baskets alone. So a slow seller's ordinary
-  silence is never one.
+- Every episode is at least eight times as long, in those baskets, as most of the product's silences
+  in the whole of the records, of which there are at least ten. A busy season can supply most of those,
+  so this doesn't prove that a slow seller's ordinary silence is never an episode.
 - Book stock at any time is the last count plus the deliveries and returns since, less the sales and
   write-offs.
 - If a count during an episode found none, and no delivery or count followed before it ended, the
@@ -77,6 +96,7 @@ These are proved for every store, from the records as they were read up to the f
 - An episode's shifted purchases never add up to more than its lost purchases.
 
 The rest is only tested: reading the files, weekdays, the order of records that have the same time,
-learning the share, the test of improbability (and so that any episode is found at all), the other
-rules for causes, the estimates, and the printed report. test/accuracy.py compares the report with
+learning the share, the test of improbability (and so that any episode is found at all), all that's
+under Seasons (and so that the slow weeks' ordinary silences aren't reported), the other rules for
+causes, the estimates, and the printed report. test/accuracy.py compares the report with
 what really happened in a simulated supermarket.

@@ -137,7 +137,7 @@ pub fn analyze(store: Store, odds: Odds) -> Analysis {
     ends_at_next_sale(finding.silence.span, store.products[finding.product].book)
   }
 
-  // An ordinary silence never starts one.
+  // It's long beside the product's silences as a whole, of which a busy season may supply most.
   claim every finding in result.findings {
     book = store.products[finding.product].book
     is_long(finding.silence.baskets, all_silences(book, Traffic(store.baskets, store.calendar)))

@@ -6,6 +6,7 @@ import ./book { Book }
 import ./product { Product }
 import ./silences
 import ./traffic { Slot, Span, Traffic, hours_per_week }
+import ./wall_time { Time }
 
 // Demand is learned from this many stretches before a silence, and as many after it. A stretch is a
 // week of traffic, or for a slow seller, enough for about ten purchases.
@@ -21,8 +22,10 @@ const max_certainty = 50.0
 // One trading hour, as one product saw it.
 data Sample { slot: Slot, baskets: Int, purchases: Int = 0, shows_demand: Bool = true }
 
-// A product's purchases, with a sample for each of the traffic's hours.
-pub type History { samples: List<Sample>, stretch_baskets: Int = 0 }
+// A product's purchases, with a sample for each of the traffic's hours. `times` has those
+// that were made in trading time.
+pub type History { samples: List<Sample>, pub readonly times: List<Time>, stretch_baskets: Int = 0 }
+  claim @times.is_sorted()
 
 // The spans in which the records show no goods in the store.
 fn known_empty_spans(book: Book) -> List<Span> {
@@ -40,13 +43,16 @@ fn known_empty_spans(book: Book) -> List<Span> {
 // Hours without goods say nothing about demand. If they were learned from, a product that sells out
 // every Sunday would seem not to be wanted on Sundays.
 pub fn History.new(product: Product, traffic: Traffic) -> History {
-  var history = History {
-    samples: traffic.hours.map(hour => Sample { slot: hour.slot, baskets: hour.baskets.size() }),
+  var samples = traffic.hours.map(hour => Sample { slot: hour.slot, baskets: hour.baskets.size() })
+  var times = List<Time>()
+  for time in product.purchases {
+    hour = traffic.hour_of(time) else continue
+    samples[hour].purchases += 1
+    times.push(time)
   }
 
-  for time in product.purchases {
-    if traffic.hour_of(time) is some(hour) { history.samples[hour].purchases += 1 }
-  }
+  times.sort_by_int(time => time)
+  var history = History { samples, times }
 
   // Until it's first stocked or sold, the store may not have carried it.
   stocked = silences.first_stocked(product.book, traffic)
@@ -57,18 +63,30 @@ pub fn History.new(product: Product, traffic: Traffic) -> History {
   }
 
   for span in known_empty_spans(product.book) { history.leave_out(span, traffic) }
-  history.stretch_baskets = max(traffic.baskets_per_week(), history.baskets_for_a_stretch())
+  history.stretch_baskets = history.baskets_for_a_stretch(traffic)
   history
 }
 
-fn History.baskets_for_a_stretch(self) -> Int {
-  usable = @samples.filter(sample => sample.shows_demand)
-  baskets = usable.sum(sample => sample.baskets)
-  purchases_per_stretch * baskets / (usable.sum(sample => sample.purchases) + 1)
+// A history that learns only from these spells. The hours in which each begins and ends are left
+// out, since they have sales from outside it.
+pub fn History.only(self, spells: [Span], traffic: Traffic) -> History {
+  var history = copy self
+  for edit sample in history.samples { sample.shows_demand = false }
+  for spell in spells {
+    hours = traffic.hours_beginning_in(spell)
+    for at in hours.first..hours.end - 1 { history.samples[at] = @samples[at] }
+  }
+
+  history.stretch_baskets = history.baskets_for_a_stretch(traffic)
+  history
 }
 
-// All the purchases that were made in trading time.
-pub fn History.purchases(self) -> Int { @samples.sum(sample => sample.purchases) }
+fn History.baskets_for_a_stretch(self, traffic: Traffic) -> Int {
+  usable = @samples.filter(sample => sample.shows_demand)
+  baskets = usable.sum(sample => sample.baskets)
+  purchases = usable.sum(sample => sample.purchases)
+  max(traffic.baskets_per_week(), purchases_per_stretch * baskets / (purchases + 1))
+}
 
 // Stops learning from a span, in which something other than demand set the sales.
 pub fn History.leave_out(edit self, span: Span, traffic: Traffic) {
@@ -239,6 +257,14 @@ pub fn Demand.is_thin(self) -> Bool { @purchases < purchases_per_stretch }
 // The purchases that the span's traffic would usually bring.
 pub fn Demand.expected(self, span: Span, traffic: Traffic) -> F64 {
   traffic.weigh(span, slot => @shares[slot])
+}
+
+// What `demand` expects of the span, leaving out the hours that say nothing about demand.
+pub fn History.expected_while_stocked(self, demand: Demand, span: Span, traffic: Traffic) -> F64 {
+  traffic.weigh_hours(span, at => {
+    sample = @samples[at]
+    if sample.shows_demand { demand.shares[sample.slot] } else { 0.0 }
+  })
 }
 
 // The chance that a stocked shelf sells nothing when this many purchases are expected. It's more

@@ -1,6 +1,7 @@
 // Decides which of a product's silences were an empty shelf.
 import ./demand { Demand, History }
 import ./product { Product }
+import ./seasons { Pace }
 import ./silences { Silence, all_silences, ends_at_next_sale, is_long, long_silences }
 import ./traffic { Span, Traffic }
 import ./wall_time { Time }
@@ -33,6 +34,32 @@ fn measure(silence: Silence, history: History, traffic: Traffic) -> Episode {
   Episode { silence, expected: demand.expected(silence.span, traffic), demand }
 }
 
+// Returns the episode, if the silence is one. A busy spell may have set the pace that makes it
+// improbable. So unless the product kept that pace around it, it has to pass both tests again in
+// the product's slow weeks. That's repeated, since those may have a lesser season among them.
+fn judge(
+  silence: Silence,
+  all: [Silence],
+  history: History,
+  traffic: Traffic,
+  odds: Odds,
+) -> Episode? {
+  claim if result is some(episode) { episode.silence == silence }
+
+  var episode = measure(silence, history, traffic)
+  while episode.is_improbable(history.times.size + 1, odds) {
+    pace = Pace { history, demand: episode.demand, traffic }
+    if pace.is_kept_around(silence.span) { return episode }
+    slow_weeks = pace.slow_weeks() else return episode
+    slower = measure(silence, history.only(slow_weeks, traffic), traffic)
+    if slower.expected >= episode.expected { return episode }
+    if not silences.is_long_for(slow_weeks, silence, all) { break }
+    episode = slower
+  }
+
+  none
+}
+
 // Returns the product's episodes, in order of time.
 pub fn find(product: Product, traffic: Traffic, odds: Odds) -> List<Episode> {
   // Only trading time is evidence.
@@ -43,23 +70,21 @@ pub fn find(product: Product, traffic: Traffic, odds: Odds) -> List<Episode> {
   // A sale always ends an episode.
   claim every episode in result { ends_at_next_sale(episode.silence.span, product.book) }
 
-  // An ordinary silence never starts one.
+  // It's long beside the product's silences as a whole, of which a busy season may supply most.
   claim every episode in result {
     is_long(episode.silence.baskets, all_silences(product.book, traffic))
   }
 
-  candidates = long_silences(all_silences(product.book, traffic))
+  all = all_silences(product.book, traffic)
+  candidates = long_silences(all)
   if candidates.is_empty() { return [] }
 
   var history = History(product, traffic), found = List<Episode>()
-  tries = history.purchases() + 1
   for _ in 0..rounds {
     invariant every episode in found { candidates.has(episode.silence) }
 
     found_before = found.size
-    found = candidates
-      .map(silence => measure(silence, history, traffic))
-      .filter(episode => episode.is_improbable(tries, odds))
+    found = candidates.filter_map(silence => judge(silence, all, history, traffic, odds))
     if found.size == found_before { break }
     for episode in found { history.leave_out_silence(episode.silence.span, traffic) }
   }

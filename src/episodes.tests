@@ -3,7 +3,7 @@ import ./book { Book }
 import ./calendar { Calendar, Period }
 import ./shop { Basket, at, baskets, entry, footfall, goods, opening_hours }
 import ./traffic { Span }
-import ./wall_time
+import ./wall_time { Time }
 
 fn spans(product: Product, traffic: Traffic) -> List<Span> {
   find(product, traffic, usual_odds).map(episode => episode.silence.span)
@@ -150,13 +150,17 @@ fn seasonal_goods(seasons: [Season], slow_per_day: F64, edit rng: random.Rng) ->
   goods(91, [entry(at(0), :count, 99_999)], b => rng.chance(paces[b.day] / 360.0))
 }
 
+// Whether the three days up to a time sold at least half as much as three days of a season do.
+fn was_brisk(product: Product, time: Time, seasons: [Season]) -> Bool {
+  sold = product.purchases.count(sale => time - 3 * wall_time.seconds_per_day < sale <= time)
+  seasons.any(season => 2 * sold >= 3 * season.per_day)
+}
+
 // The episodes of such a product, apart from the one that can't be told from an empty shelf: a
-// silence that began as a season ended, and is still going on.
+// silence that starts straight from brisk sales, and is still going on.
 fn false_alarms(product: Product, seasons: [Season], traffic: Traffic) -> List<Span> {
-  spans(product, traffic).filter(
-    span => span.to is not none
-      or not seasons.any(season => at(season.end - 2) < span.from < at(season.end + 2))
-  )
+  spans(product, traffic)
+    .filter(span => span.to is not none or not was_brisk(product, span.from, seasons))
 }
 
 test "a full shelf has no episodes, wherever a season of four weeks falls" {
@@ -194,4 +198,73 @@ test "a full shelf has no episodes if it has two seasons, of different paces" {
 
     expect false_alarms(seasonal_goods(seasons, 0.5, edit rng), seasons, traffic) == []
   }
+}
+
+// Twice a week until day `season_begins`, and from then on twelve a day.
+fn charcoal(season_begins: Int, is_in_gap: fn(Basket) -> Bool) -> Product {
+  goods(
+    91,
+    [entry(at(0), :count, 99_999)],
+    b => not is_in_gap(b)
+      and if b.day < season_begins { b.number % 2520 is 400 | 1000 } else { b.number % 30 == 0 },
+  )
+}
+
+test "three slow weeks with six sales are enough to judge by" {
+  expect spans(charcoal(each(21, 28, 42), _ => false), footfall(91)) == []
+}
+
+test "slow weeks on both sides of a season count together" {
+  slow_sales = [150, 870, 3030, 24_990, 30_090, 30_390, 30_450, 30_810, 31_470, 32_460]
+  product = goods(
+    91,
+    [entry(at(0), :count, 99_999)],
+    b => slow_sales.has(b.number) or (10 <= b.day < 66 and b.number % 144 == 0),
+  )
+  expect spans(product, footfall(91)) == []
+}
+
+test "a silence that's ordinary for the slow weeks is no episode, even at the lowest odds" {
+  expect find(charcoal(49, b => 35 <= b.day < 49), footfall(91), 2).is_empty()
+}
+
+test "a gap in the slow weeks is an episode, and is estimated at their pace" {
+  tea = goods(
+    91,
+    [],
+    b => b.number % (if b.day < 21 { 36 } else { 3 }) == 0 and not (17 <= b.day < 21),
+  )
+  [episode] = find(tea, footfall(91), usual_odds) else panic("there's one episode")
+  expect episode.silence.span.to == at(21, 8) and episode.expected.round() == 40.0
+}
+
+test "two gaps in a season are episodes, even with only a day between them" {
+  expect spans(charcoal(28, b => b.day is 60..=63 | 65..=68), footfall(91)).size == 2
+}
+
+test "stray sales don't make a steady seller's empty weeks pass for slow ones" {
+  strays = each(1, 2, 3)
+  tea = goods(91, [], b => if 40 <= b.day < 60 {
+    b.day % 5 == 0 and 0 < (b.day - 40) / 5 <= strays and b.number % 360 == 0
+  } else {
+    b.number % 30 == 0
+  })
+
+  expect spans(tea, footfall(91)).size == strays + 1
+}
+
+test "weeks of short supply don't pass for slow ones" {
+  var records = [entry(at(0), :count, 12 * 28)][..] + [entry(at(56, 7), :delivery, 999)]
+  for day in 32..56 by 4 { records.push(entry(at(day, 7), :delivery, 1)) }
+  tea = goods(
+    91,
+    records,
+    b => b.number % (if 28 <= b.day < 56 { 4 * 360 } else { 30 }) == 0 and b.day != 28,
+  )
+  expect spans(tea, footfall(91)).size == 7
+}
+
+test "a steady seller's wait for its first sale is an episode" {
+  tea = goods(91, [entry(at(0), :count, 9999)], b => b.day >= 15 and b.number % 30 == 0)
+  expect spans(tea, footfall(91)) == [Span { from: at(0, 8), to: at(15, 8) }]
 }

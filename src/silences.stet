@@ -69,13 +69,24 @@ pub spec fn is_long(baskets: Int, all: [Silence]) -> Bool {
   all.size >= 10 and 2 * all.count(other => 8 * (other.baskets + 1) <= baskets) > all.size
 }
 
-// Returns the silences that aren't ordinary. No other can become an episode.
+// Whether a silence is long beside those of `all` that fell in these spells.
+pub fn is_long_for(spells: [Span], silence: Silence, all: [Silence]) -> Bool {
+  others = all.filter(other => spells.any(spell => spell.overlap(other.span) is not none))
+  shortest_long(others) is some(shortest) and silence.baskets >= shortest
+}
+
+// Returns the silences that are long for the records as a whole. No other can become an episode.
 pub fn long_silences(all: [Silence]) -> List<Silence> {
   claim result == all.filter(silence => is_long(silence.baskets, all))
 
-  if all.size < min_silences { return [] }
-  median = median_length(all)
-  all.filter(silence => silence.baskets >= long_factor * (median + 1))
+  shortest = shortest_long(all) else return []
+  all.filter(silence => silence.baskets >= shortest)
+}
+
+// The fewest baskets that make a silence long beside `all`, or none if they're too few to compare.
+fn shortest_long(all: [Silence]) -> Int? {
+  if all.size < min_silences { return none }
+  long_factor * (median_length(all) + 1)
 }
 
 spec fn is_median(length: Int, all: [Silence]) -> Bool {

@@ -94,12 +94,18 @@ pub fn Traffic.hours_beginning_in(self, span: Span) -> Range {
 
 // Adds up `weight` over the baskets in the span.
 pub fn Traffic.weigh(self, span: Span, weight: fn(Slot) -> F64) -> F64 {
+  @weigh_hours(span, at => weight(@hours[at].slot))
+}
+
+// The same, where a basket's weight goes by its hour's position in `hours`.
+pub fn Traffic.weigh_hours(self, span: Span, weight: fn(Size) -> F64) -> F64 {
   baskets = span.range_in(@times)
   var total = 0.0
-  for hour in @hours[@hours.partition_point(hour => hour.baskets.end <= baskets.first)..] {
+  for at in @hours.partition_point(hour => hour.baskets.end <= baskets.first)..@hours.size {
+    hour = @hours[at]
     if hour.baskets.first >= baskets.end { break }
     shared = min(hour.baskets.end, baskets.end) - max(hour.baskets.first, baskets.first)
-    total += F64(shared) * weight(hour.slot)
+    total += F64(shared) * weight(at)
   }
 
   total

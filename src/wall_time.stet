@@ -8,6 +8,7 @@ pub const seconds_per_day = 86_400
 pub type Day = Int where -719_528 <= it < 2_932_897
 pub type Time = Int where -719_528 * seconds_per_day <= it < 2_932_897 * seconds_per_day
 
+pub const earliest: Time = -719_528 * seconds_per_day
 pub const latest: Time = 2_932_897 * seconds_per_day - 1
 
 // Reads a time such as "2027-01-04 09:30". It may have seconds, and a T in place of the space.

@@ -1,0 +1,95 @@
+// Tells a product's slow weeks from its busy ones, by the waits between its purchases.
+import ./demand { Demand, History }
+import ./traffic { Span, Traffic }
+import ./wall_time
+
+// Each wait is weighed as evidence between a pace and one that's this many times slower.
+const contrast = 3.0
+
+// The evidence that settles the pace beside a silence. It takes about six purchases at that pace,
+// or one wait in which six were expected.
+const side_evidence = 2.5
+
+// No wait counts for more than this toward a slow spell, however long it is. Otherwise an empty
+// shelf would pass for one.
+const max_wait_evidence = 2.0
+
+// A steady seller has runs of waits with this much evidence by chance, so only the rest counts.
+const chance_evidence = 2.0 * max_wait_evidence
+
+// Less than this many weeks isn't taken for a pace of its own.
+const min_weeks = 2
+
+// A product's purchases, as they compare with the pace that `demand` gives.
+pub data Pace { history: read History, demand: read Demand, traffic: read Traffic }
+
+// The wait for the purchase at this position. There's one more after the last purchase.
+fn Pace.wait(self, position: Size) -> Span {
+  Span {
+    from: @history.times.get(position - 1) else wall_time.earliest,
+    to: @history.times.get(position),
+  }
+}
+
+// The logarithm of how much likelier a wait is at the slower pace, which is negative for a short
+// one. It's taken with the basket that ended it, so that a fast seller's waits aren't zero.
+fn Pace.slowness(self, position: Size) -> F64 {
+  wait = @wait(position)
+  with_end = Span { ..wait, to: wait.to.map(to => min(to + 1, wall_time.latest)) }
+  expected = @history.expected_while_stocked(@demand, with_end, @traffic)
+  (1.0 - 1.0 / contrast) * expected - contrast.ln()
+}
+
+// Reads the waits from `start` in one direction, until they show whether the pace was kept. If the
+// purchases run out first, it wasn't.
+fn Pace.is_kept_from(self, start: Int, step: Int) -> Bool {
+  var at = start, slowness = 0.0
+  while 0 < at < @history.times.size and slowness.abs() < side_evidence {
+    slowness += @slowness(at)
+    at += step
+  }
+
+  slowness <= -side_evidence
+}
+
+// Whether the product sold at this pace just before a silence and, if it has ended, just after it.
+pub fn Pace.is_kept_around(self, silence: Span) -> Bool {
+  inside = silence.range_in(@history.times)
+  @is_kept_from(inside.first - 1, -1) and (silence.to is none or @is_kept_from(inside.end + 1, 1))
+}
+
+// A run of slow waits, and its evidence beyond chance.
+data Run { span: Span, evidence: F64 }
+
+// A run is given up once brisk sales have undone its evidence, or twice what chance gives. It then
+// ends where its evidence was highest.
+fn Pace.slow_runs(self) -> List<Run> {
+  var runs = List<Run>(), first: Size = 0, last: Size = 0, sum = 0.0, highest = 0.0
+  for at in 0..=@history.times.size {
+    sum += min(@slowness(at), max_wait_evidence)
+    if sum > highest { (last, highest) = (at, sum) }
+    if sum > max(0.0, highest - 2.0 * chance_evidence) and at < @history.times.size { continue }
+
+    // Chance has far fewer tries at a run that reaches the first purchase or the last.
+    is_at_an_end = first <= 1 or last >= @history.times.size - 1
+    chance = if is_at_an_end { chance_evidence / 2.0 } else { chance_evidence }
+    if highest > chance {
+      span = Span { from: @wait(first).from, to: @wait(last).to }
+      runs.push(Run { span, evidence: highest - chance })
+    }
+
+    (first, sum, highest) = (at + 1, 0.0, 0.0)
+  }
+
+  runs
+}
+
+// The spells of a week or more in which the product sold far below this pace, in order. It's none
+// if they're too little to go by.
+pub fn Pace.slow_weeks(self) -> List<Span>? {
+  week = @traffic.baskets_per_week()
+  spells = @slow_runs().filter(run => @traffic.baskets_in(run.span) >= week)
+  if spells.sum(spell => spell.evidence) <= chance_evidence { return none }
+  if spells.sum(spell => @traffic.baskets_in(spell.span)) < min_weeks * week { return none }
+  spells.map(spell => spell.span)
+}
