@@ -18,6 +18,8 @@ None.
   than ten.
 - If a product has seasons of different paces, a silence is judged by each slower pace in turn, until
   one that was kept around it, or the slowest.
+- A gap in a season keeps the usual share's verdict and estimate, unless the season's pace is at least a
+  quarter higher. A string of one-day rushes isn't a season.
 - Hours in which the book or a count shows no stock aren't slow selling.
 - A product that's silent for over two fifths of the time, in silences of like length, or always at the
   same hours, is taken to sell that way. It isn't reported, unless the book or a count shows that it had
@@ -33,8 +35,8 @@ None.
 - Times have no zone. When the clocks go back, the repeated hour is read as one.
 - Before its first sale, a product can have an episode only from its first delivery or its first count
   of some goods, and from the store's first basket.
-- Nothing is estimated as lost during closed hours or an outage. An episode during a promotion is
-  estimated at the usual share, so its loss is understated.
+- Nothing is estimated as lost during closed hours or an outage. An episode during a promotion that's too
+  short to be a season is estimated at the usual share, so its loss is understated.
 - A delivery, count or return ended an episode if the wait from it to the next sale had a chance of at
   least 1 in 100. If several did, a delivery is named first, and then a count.
 - If goods arrived during an episode, the next count shows whether the book's goods existed, even if it

@@ -57,7 +57,8 @@ So a product is noticed once it has missed about 15 to 20 purchases, or more if 
 A silence is judged at a busy spell's pace only if the product sold at that pace just before it and,
 if it has ended, just after it too. That takes about six purchases on each side. Any other silence
 has to pass both tests in the product's slow weeks, wherever in the records they fall, and its loss is
-estimated at their pace. This has limits:
+estimated at their pace. So a gap inside a season is reported, and the slow weeks' ordinary pauses
+aren't. This has limits:
 - **A season's end can look like an empty shelf.** A silence that starts straight from brisk sales and
   is still going on may be either, and it's reported. So is one between two busy spells, with no sale
   in it.
@@ -66,6 +67,8 @@ estimated at their pace. This has limits:
   spells of a week or more count. With less, slow selling can't be told from an empty shelf with a few
   stray sales, and its pauses may be reported. In turn, two weeks of an empty shelf with that many stray
   sales may be taken for slow weeks.
+- **A short season is taken for a promotion.** A gap in it is judged at the usual share, and may be
+  missed, if the rest of it is under two weeks, or has only a small part of the product's purchases.
 - **A mild season may not be told apart.** At two or three times the slow pace, up to 3 in 100 slow
   sellers had a false alarm in simulation. At ten times, for four weeks of thirteen, about 1 in 1,000
   had one, leaving aside the silences at a season's end.

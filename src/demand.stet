@@ -252,6 +252,13 @@ pub fn History.demand_around(self, span: Span, traffic: Traffic) -> Demand {
   Demand { shares, purchases, clump_size }
 }
 
+// A share that's the same in every hour, and wasn't learned from any purchases.
+pub fn Demand.flat(share: F64) -> Demand {
+  Demand { shares: [share; hours_per_week], purchases: 0, clump_size: 1.0 }
+}
+
+pub fn Demand.is_bursty(self) -> Bool { @clump_size >= 1.5 }
+
 pub fn Demand.is_thin(self) -> Bool { @purchases < purchases_per_stretch }
 
 // The purchases that the span's traffic would usually bring.

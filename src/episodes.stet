@@ -16,6 +16,10 @@ pub const usual_odds: Odds = 1000
 // were found. More rounds would start to wear down a product that's only erratic.
 const rounds = 3
 
+// A season's pace replaces the usual share only if it's this many times higher. A steady seller's
+// better weeks aren't.
+const min_season_rise = 1.25
+
 // The bar for a silence after a delivery or a count, where there's only the one silence to test.
 const stall_chance = 0.01
 
@@ -60,6 +64,31 @@ fn judge(
   none
 }
 
+// Returns the episode, if the silence is a gap in a season. The usual share would miss it if the
+// season is short enough to be left out as a promotion. A string of rushes isn't a season.
+fn judge_in_season(
+  silence: Silence,
+  busy_spells: [Span],
+  history: History,
+  traffic: Traffic,
+  odds: Odds,
+) -> Episode? {
+  claim if result is some(episode) { episode.silence == silence }
+
+  season = try seasons.season_around(silence, busy_spells, traffic)
+  episode = measure(silence, history.only([season], traffic), traffic)
+  if episode.demand.is_bursty() or not episode.is_improbable(history.times.size + 1, odds) {
+    return none
+  }
+
+  if episode.expected < min_season_rise * measure(silence, history, traffic).expected {
+    return none
+  }
+
+  pace = Pace { history, demand: episode.demand, traffic }
+  if pace.is_kept_around(silence.span) { episode } else { none }
+}
+
 // Returns the product's episodes, in order of time.
 pub fn find(product: Product, traffic: Traffic, odds: Odds) -> List<Episode> {
   // Only trading time is evidence.
@@ -80,11 +109,16 @@ pub fn find(product: Product, traffic: Traffic, odds: Odds) -> List<Episode> {
   if candidates.is_empty() { return [] }
 
   var history = History(product, traffic), found = List<Episode>()
+  busy_spells = seasons.busy_spells(history, all, traffic)
   for _ in 0..rounds {
     invariant every episode in found { candidates.has(episode.silence) }
 
     found_before = found.size
-    found = candidates.filter_map(silence => judge(silence, all, history, traffic, odds))
+    found = candidates.filter_map(silence => {
+      judge_in_season(silence, busy_spells, history, traffic, odds)
+        else judge(silence, all, history, traffic, odds)
+    })
+
     if found.size == found_before { break }
     for episode in found { history.leave_out_silence(episode.silence.span, traffic) }
   }

@@ -268,3 +268,36 @@ test "a steady seller's wait for its first sale is an episode" {
   tea = goods(91, [entry(at(0), :count, 9999)], b => b.day >= 15 and b.number % 30 == 0)
   expect spans(tea, footfall(91)) == [Span { from: at(0, 8), to: at(15, 8) }]
 }
+
+// Twice a week, but twelve a day for the four weeks from day 28.
+fn short_season(is_in_gap: fn(Basket) -> Bool) -> Product {
+  goods(
+    91,
+    [],
+    b => not is_in_gap(b)
+      and if 28 <= b.day < 56 { b.number % 30 == 0 } else { b.number % 2520 is 400 | 1000 },
+  )
+}
+
+test "a gap in a short season is an episode, and is estimated at the season's pace" {
+  first = each(29, 40, 51)
+  [episode] = find(short_season(b => first <= b.day < first + 4), footfall(91), usual_odds)
+    else panic("there's one episode")
+  expect episode.silence.span == Span { from: at(first - 1, 19), to: at(first + 4, 8) }
+  expect episode.expected.round() == 49.0
+}
+
+test "a silence at either end of a short season is no episode" {
+  first = each(28, 52)
+  expect spans(short_season(b => first <= b.day < first + 4), footfall(91)) == []
+}
+
+test "a slow seller's pauses between rushes aren't gaps in a season" {
+  product = goods(91, [], b => if 28 <= b.day < 56 {
+    b.day is 28 | 30 | 31 | 34 | 36 | 44 | 46 | 47 | 50 | 52 | 53 | 55 and b.number % 36 == 0
+  } else {
+    b.number % 2520 is 400 | 1000
+  })
+
+  expect spans(product, footfall(91)) == []
+}

@@ -1,5 +1,6 @@
 // Tells a product's slow weeks from its busy ones, by the waits between its purchases.
 import ./demand { Demand, History }
+import ./silences { Silence }
 import ./traffic { Span, Traffic }
 import ./wall_time
 
@@ -92,4 +93,29 @@ pub fn Pace.slow_weeks(self) -> List<Span>? {
   if spells.sum(spell => spell.evidence) <= chance_evidence { return none }
   if spells.sum(spell => @traffic.baskets_in(spell.span)) < min_weeks * week { return none }
   spells.map(spell => spell.span)
+}
+
+// The spells before, between and after a product's slow weeks. There are none if it has no slow
+// weeks. The busy pace is taken from the median silence, since a season supplies most of them.
+pub fn busy_spells(history: History, all: [Silence], traffic: Traffic) -> List<Span> {
+  require not all.is_empty()
+
+  demand = Demand.flat(F64(2).ln() / F64(silences.median_length(all) + 1))
+  slow_weeks = Pace { history, demand, traffic }.slow_weeks() else return []
+  var spells = List<Span>(), from = wall_time.earliest
+  for slow in slow_weeks {
+    spells.push(Span { from, to: slow.from })
+    from = slow.to else return spells
+  }
+
+  spells.push(Span { from, to: none })
+  spells
+}
+
+// The busy spell that a silence began and ended in, if the rest of it is enough to go by.
+pub fn season_around(silence: Silence, busy_spells: [Span], traffic: Traffic) -> Span? {
+  if silence.span.to is none { return none }
+  spell = try busy_spells.first_where(spell => spell.overlap(silence.span) == silence.span)
+  rest = traffic.baskets_in(spell) - silence.baskets
+  if rest >= min_weeks * traffic.baskets_per_week() { spell } else { none }
 }

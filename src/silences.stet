@@ -93,7 +93,7 @@ spec fn is_median(length: Int, all: [Silence]) -> Bool {
   2 * all.count(s => s.baskets < length) <= all.size < 2 * all.count(s => s.baskets <= length)
 }
 
-fn median_length(all: [Silence]) -> Size {
+pub fn median_length(all: [Silence]) -> Size {
   require not all.is_empty()
   claim is_median(result, all)
 
