@@ -5,8 +5,7 @@
 import ./book { Book }
 import ./product { Product }
 import ./silences
-import ./traffic { Slot, Span, Traffic, hours_per_week }
-import ./wall_time { Time }
+import ./traffic { Range, Slot, Span, Traffic, hours_per_week }
 
 // Demand is learned from this many stretches before a silence, and as many after it. A stretch is a
 // week of traffic, or for a slow seller, enough for about ten purchases.
@@ -22,10 +21,13 @@ const max_certainty = 50.0
 // One trading hour, as one product saw it.
 data Sample { slot: Slot, baskets: Int, purchases: Int = 0, shows_demand: Bool = true }
 
-// A product's purchases, with a sample for each of the traffic's hours. `times` has those
-// that were made in trading time.
-pub type History { samples: List<Sample>, pub readonly times: List<Time>, stretch_baskets: Int = 0 }
-  claim @times.is_sorted()
+// A product's purchases, with a sample for each of the traffic's hours. `purchases` has the
+// positions in the traffic of those that were made in trading time, in order.
+pub type History {
+  samples: List<Sample>,
+  pub readonly purchases: List<Size>,
+  stretch_baskets: Int = 0,
+}
 
 // The spans in which the records show no goods in the store.
 fn known_empty_spans(book: Book) -> List<Span> {
@@ -43,16 +45,13 @@ fn known_empty_spans(book: Book) -> List<Span> {
 // Hours without goods say nothing about demand. If they were learned from, a product that sells out
 // every Sunday would seem not to be wanted on Sundays.
 pub fn History.new(product: Product, traffic: Traffic) -> History {
-  var samples = traffic.hours.map(hour => Sample { slot: hour.slot, baskets: hour.baskets.size() })
-  var times = List<Time>()
-  for time in product.purchases {
-    hour = traffic.hour_of(time) else continue
-    samples[hour].purchases += 1
-    times.push(time)
+  var history = History {
+    samples: traffic.hours.map(hour => Sample { slot: hour.slot, baskets: hour.baskets.size() }),
+    purchases: product.purchases.filter_map(time => traffic.position_of(time)),
   }
 
-  times.sort_by_int(time => time)
-  var history = History { samples, times }
+  history.purchases.sort_by_int(position => position)
+  for position in history.purchases { history.samples[traffic.hour_at(position)].purchases += 1 }
 
   // Until it's first stocked or sold, the store may not have carried it.
   stocked = silences.first_stocked(product.book, traffic)
@@ -266,9 +265,14 @@ pub fn Demand.expected(self, span: Span, traffic: Traffic) -> F64 {
   traffic.weigh(span, slot => @shares[slot])
 }
 
-// What `demand` expects of the span, leaving out the hours that say nothing about demand.
-pub fn History.expected_while_stocked(self, demand: Demand, span: Span, traffic: Traffic) -> F64 {
-  traffic.weigh_hours(span, at => {
+// What `demand` expects of these baskets, leaving out the hours that say nothing about demand.
+pub fn History.expected_while_stocked(
+  self,
+  demand: Demand,
+  baskets: Range,
+  traffic: Traffic,
+) -> F64 {
+  traffic.weigh_hours(baskets, at => {
     sample = @samples[at]
     if sample.shows_demand { demand.shares[sample.slot] } else { 0.0 }
   })

@@ -51,7 +51,7 @@ fn judge(
   claim if result is some(episode) { episode.silence == silence }
 
   var episode = measure(silence, history, traffic)
-  while episode.is_improbable(history.times.size + 1, odds) {
+  while episode.is_improbable(history.purchases.size + 1, odds) {
     pace = Pace { history, demand: episode.demand, traffic }
     if pace.is_kept_around(silence.span) { return episode }
     slow_weeks = pace.slow_weeks() else return episode
@@ -77,7 +77,7 @@ fn judge_in_season(
 
   season = try seasons.season_around(silence, busy_spells, traffic)
   episode = measure(silence, history.only([season], traffic), traffic)
-  if episode.demand.is_bursty() or not episode.is_improbable(history.times.size + 1, odds) {
+  if episode.demand.is_bursty() or not episode.is_improbable(history.purchases.size + 1, odds) {
     return none
   }
 

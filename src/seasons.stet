@@ -1,7 +1,7 @@
 // Tells a product's slow weeks from its busy ones, by the waits between its purchases.
 import ./demand { Demand, History }
 import ./silences { Silence }
-import ./traffic { Span, Traffic }
+import ./traffic { Range, Span, Traffic }
 import ./wall_time
 
 // Each wait is weighed as evidence between a pace and one that's this many times slower.
@@ -24,20 +24,32 @@ const min_weeks = 2
 // A product's purchases, as they compare with the pace that `demand` gives.
 pub data Pace { history: read History, demand: read Demand, traffic: read Traffic }
 
-// The wait for the purchase at this position. There's one more after the last purchase.
-fn Pace.wait(self, position: Size) -> Span {
+// Wait number n is the one for purchase n, and there's one more after the last purchase. This is
+// the time from the start of one wait to the end of another.
+fn Pace.span_of(self, first: Size, last: Size) -> Span {
   Span {
-    from: @history.times.get(position - 1) else wall_time.earliest,
-    to: @history.times.get(position),
+    from: if first == 0 {
+      wall_time.earliest
+    } else {
+      @traffic.times[@history.purchases[first - 1]]
+    },
+    to: @history.purchases.get(last).map(position => @traffic.times[position]),
   }
 }
 
 // The logarithm of how much likelier a wait is at the slower pace, which is negative for a short
 // one. It's taken with the basket that ended it, so that a fast seller's waits aren't zero.
-fn Pace.slowness(self, position: Size) -> F64 {
-  wait = @wait(position)
-  with_end = Span { ..wait, to: wait.to.map(to => min(to + 1, wall_time.latest)) }
-  expected = @history.expected_while_stocked(@demand, with_end, @traffic)
+fn Pace.slowness(self, wait: Size) -> F64 {
+  baskets = Range {
+    first: if wait == 0 { 0 } else { @history.purchases[wait - 1] + 1 },
+    end: if @history.purchases.get(wait) is some(position) {
+      position + 1
+    } else {
+      @traffic.times.size
+    },
+  }
+
+  expected = @history.expected_while_stocked(@demand, baskets, @traffic)
   (1.0 - 1.0 / contrast) * expected - contrast.ln()
 }
 
@@ -45,7 +57,7 @@ fn Pace.slowness(self, position: Size) -> F64 {
 // purchases run out first, it wasn't.
 fn Pace.is_kept_from(self, start: Int, step: Int) -> Bool {
   var at = start, slowness = 0.0
-  while 0 < at < @history.times.size and slowness.abs() < side_evidence {
+  while 0 < at < @history.purchases.size and slowness.abs() < side_evidence {
     slowness += @slowness(at)
     at += step
   }
@@ -55,8 +67,9 @@ fn Pace.is_kept_from(self, start: Int, step: Int) -> Bool {
 
 // Whether the product sold at this pace just before a silence and, if it has ended, just after it.
 pub fn Pace.is_kept_around(self, silence: Span) -> Bool {
-  inside = silence.range_in(@history.times)
-  @is_kept_from(inside.first - 1, -1) and (silence.to is none or @is_kept_from(inside.end + 1, 1))
+  start = silence.range_in(@traffic.times).first
+  wait = @history.purchases.partition_point(position => position < start)
+  @is_kept_from(wait - 1, -1) and (silence.to is none or @is_kept_from(wait + 1, 1))
 }
 
 // A run of slow waits, and its evidence beyond chance.
@@ -66,17 +79,16 @@ data Run { span: Span, evidence: F64 }
 // ends where its evidence was highest.
 fn Pace.slow_runs(self) -> List<Run> {
   var runs = List<Run>(), first: Size = 0, last: Size = 0, sum = 0.0, highest = 0.0
-  for at in 0..=@history.times.size {
+  for at in 0..=@history.purchases.size {
     sum += min(@slowness(at), max_wait_evidence)
     if sum > highest { (last, highest) = (at, sum) }
-    if sum > max(0.0, highest - 2.0 * chance_evidence) and at < @history.times.size { continue }
+    if sum > max(0.0, highest - 2.0 * chance_evidence) and at < @history.purchases.size { continue }
 
     // Chance has far fewer tries at a run that reaches the first purchase or the last.
-    is_at_an_end = first <= 1 or last >= @history.times.size - 1
+    is_at_an_end = first <= 1 or last >= @history.purchases.size - 1
     chance = if is_at_an_end { chance_evidence / 2.0 } else { chance_evidence }
     if highest > chance {
-      span = Span { from: @wait(first).from, to: @wait(last).to }
-      runs.push(Run { span, evidence: highest - chance })
+      runs.push(Run { span: @span_of(first, last), evidence: highest - chance })
     }
 
     (first, sum, highest) = (at + 1, 0.0, 0.0)

@@ -76,12 +76,20 @@ pub fn Traffic.baskets_in(self, span: Span) -> Size {
   span.range_in(@times).size()
 }
 
-// The position in `hours` of a basket that was rung up at this time, or none if it isn't traffic.
-pub fn Traffic.hour_of(self, time: Time) -> Size? {
+// The position in `times` of the first basket that was rung up at this time, or none if it isn't
+// traffic.
+pub fn Traffic.position_of(self, time: Time) -> Size? {
   position = @times.partition_point(earlier => earlier < time)
-  if @times.get(position) != time { return none }
+  if @times.get(position) == time { position } else { none }
+}
+
+// The position in `hours` of the basket at this position in `times`.
+pub fn Traffic.hour_at(self, position: Size) -> Size {
   @hours.partition_point(hour => hour.baskets.end <= position)
 }
+
+// The position in `hours` of a basket that was rung up at this time, or none if it isn't traffic.
+pub fn Traffic.hour_of(self, time: Time) -> Size? { @hour_at(try @position_of(time)) }
 
 // The positions in `hours` of those whose first basket is in the span.
 pub fn Traffic.hours_beginning_in(self, span: Span) -> Range {
@@ -94,14 +102,13 @@ pub fn Traffic.hours_beginning_in(self, span: Span) -> Range {
 
 // Adds up `weight` over the baskets in the span.
 pub fn Traffic.weigh(self, span: Span, weight: fn(Slot) -> F64) -> F64 {
-  @weigh_hours(span, at => weight(@hours[at].slot))
+  @weigh_hours(span.range_in(@times), at => weight(@hours[at].slot))
 }
 
-// The same, where a basket's weight goes by its hour's position in `hours`.
-pub fn Traffic.weigh_hours(self, span: Span, weight: fn(Size) -> F64) -> F64 {
-  baskets = span.range_in(@times)
+// The same for the baskets at these positions, where the weight goes by a position in `hours`.
+pub fn Traffic.weigh_hours(self, baskets: Range, weight: fn(Size) -> F64) -> F64 {
   var total = 0.0
-  for at in @hours.partition_point(hour => hour.baskets.end <= baskets.first)..@hours.size {
+  for at in @hour_at(baskets.first)..@hours.size {
     hour = @hours[at]
     if hour.baskets.first >= baskets.end { break }
     shared = min(hour.baskets.end, baskets.end) - max(hour.baskets.first, baskets.first)
