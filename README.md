@@ -66,7 +66,8 @@ aren't. This has limits:
   that can work is two weeks with three sales, or four if there are brisk sales on both sides. Only
   spells of a week or more count. With less, slow selling can't be told from an empty shelf with a few
   stray sales, and its pauses may be reported. In turn, two weeks of an empty shelf with that many stray
-  sales may be taken for slow weeks.
+  sales may be taken for slow weeks. In simulation, at 0.4 purchases a day, up to 2 in 100 products had
+  a false alarm with four slow weeks, and up to 8 in 100 with three.
 - **A short season is taken for a promotion.** A gap in it is judged at the usual share, and may be
   missed, if the rest of it is under two weeks, or has only a small part of the product's purchases.
 - **A mild season may not be told apart.** At two or three times the slow pace, up to 3 in 100 slow

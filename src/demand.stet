@@ -256,6 +256,7 @@ pub fn Demand.flat(share: F64) -> Demand {
   Demand { shares: [share; hours_per_week], purchases: 0, clump_size: 1.0 }
 }
 
+// Whether purchases come in bursts, well beyond what chance gives a steady seller.
 pub fn Demand.is_bursty(self) -> Bool { @clump_size >= 1.5 }
 
 pub fn Demand.is_thin(self) -> Bool { @purchases < purchases_per_stretch }

@@ -228,6 +228,17 @@ test "a silence that's ordinary for the slow weeks is no episode, even at the lo
   expect find(charcoal(49, b => 35 <= b.day < 49), footfall(91), 2).is_empty()
 }
 
+test "a silence is long for the slow weeks at eight times as long as most of theirs" {
+  (first_sale, episode_count) = each((2880, 0), (2881, 1))
+  daily = goods(
+    91,
+    [entry(at(0), :count, 9999)],
+    b => b.number == first_sale
+      or (b.number > first_sale and b.number % (if b.day < 36 { 60 } else { 360 }) == 0),
+  )
+  expect find(daily, footfall(91), 2).size == episode_count
+}
+
 test "a gap in the slow weeks is an episode, and is estimated at their pace" {
   tea = goods(
     91,
