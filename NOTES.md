@@ -32,6 +32,8 @@ None.
   moves the book, and is neither a sale nor traffic. A row with zero units is nothing.
 - Opening hours and outages include their start, and not their end. Equal opening and closing times are
   refused, as they could mean always or never.
+- Whole weeks with no traffic don't count as weeks of records, whether the store was shut or a basket
+  was misdated.
 - Times have no zone. When the clocks go back, the repeated hour is read as one.
 - Before its first sale, a product can have an episode only from its first delivery or its first count
   of some goods, and from the store's first basket.

@@ -84,7 +84,7 @@ fn History.baskets_for_a_stretch(self, traffic: Traffic) -> Int {
   usable = @samples.filter(sample => sample.shows_demand)
   baskets = usable.sum(sample => sample.baskets)
   purchases = usable.sum(sample => sample.purchases)
-  max(traffic.baskets_per_week(), purchases_per_stretch * baskets / (purchases + 1))
+  max(traffic.baskets_per_week, purchases_per_stretch * baskets / (purchases + 1))
 }
 
 // Stops learning from a span, in which something other than demand set the sales.
@@ -246,7 +246,7 @@ pub fn History.demand_around(self, span: Span, traffic: Traffic) -> Demand {
     return Demand { shares: [0.0; hours_per_week], purchases, clump_size: 1.0 }
   }
 
-  shares = shares_by_hour(samples, traffic.baskets_per_week())
+  shares = shares_by_hour(samples, traffic.baskets_per_week)
   clump_size = max(clump_size_by_scatter(samples, shares), clump_size_by_lulls(samples, shares))
   Demand { shares, purchases, clump_size }
 }

@@ -82,6 +82,33 @@ test "an outage that nobody recorded is no evidence either, since it has no bask
   expect spans(tea_with_gap(28, b => 10 <= b.day < 13), Traffic(times, opening_hours())).is_empty()
 }
 
+// The length of each episode, and the purchases that were expected in it, if every basket of eight
+// weeks is given the time that `dated` says. Cake sells most on Saturdays, and is out on one.
+fn cake_episodes(dated: fn(Time) -> Time) -> List<(Size, F64)> {
+  cake = goods(56, [], b => b.number % (if b.day % 7 == 5 { 3 } else { 30 }) == 0 and b.day != 26)
+  redated = Product {
+    ..cake,
+    book: Book(cake.book.entries.map(sale => entry(dated(sale.time), :sale, 1))),
+    purchases: cake.purchases.map(time => dated(time)),
+  }
+
+  traffic = Traffic(baskets(56).map(basket => dated(basket.time)), opening_hours())
+  find(redated, traffic, usual_odds).map(episode => (episode.silence.baskets, episode.expected))
+}
+
+test "weeks in which the store was shut change no episode or estimate" {
+  (shut_from, shut_for) = (at(each(10, 26, 40)), each(1, 520) * 7 * wall_time.seconds_per_day)
+  [always_open] = cake_episodes(time => time) else panic("there's one episode")
+  expect cake_episodes(time => if time < shut_from { time } else { time + shut_for })
+    == [always_open]
+}
+
+test "a basket that's misdated by years changes no episode" {
+  wrong = at(each(-20_000, 20_000), 12)
+  found = cake_episodes(time => if time == at(3, 12) + 120 { wrong } else { time })
+  expect found.map(episode => episode.0) == [389]
+}
+
 // The chance that a basket has a product whose shelf is never empty.
 table Habit | is_slow: Bool {
   monthly   | true

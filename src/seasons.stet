@@ -100,7 +100,7 @@ fn Pace.slow_runs(self) -> List<Run> {
 // The spells of a week or more in which the product sold far below this pace, in order. It's none
 // if they're too little to go by.
 pub fn Pace.slow_weeks(self) -> List<Span>? {
-  week = @traffic.baskets_per_week()
+  week = @traffic.baskets_per_week
   spells = @slow_runs().filter(run => @traffic.baskets_in(run.span) >= week)
   if spells.sum(spell => spell.evidence) <= chance_evidence { return none }
   if spells.sum(spell => @traffic.baskets_in(spell.span)) < min_weeks * week { return none }
@@ -129,5 +129,5 @@ pub fn season_around(silence: Silence, busy_spells: [Span], traffic: Traffic) ->
   if silence.span.to is none { return none }
   spell = try busy_spells.first_where(spell => spell.overlap(silence.span) == silence.span)
   rest = traffic.baskets_in(spell) - silence.baskets
-  if rest >= min_weeks * traffic.baskets_per_week() { spell } else { none }
+  if rest >= min_weeks * traffic.baskets_per_week { spell } else { none }
 }

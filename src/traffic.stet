@@ -54,7 +54,25 @@ fn hours_of(times: [Time]) -> List<Hour> {
   hours
 }
 
-pub type Traffic { pub readonly times: List<Time>, pub readonly hours: List<Hour> }
+// The mean traffic of seven days on the calendar. Whole weeks with none are left out, or a long
+// closure or one misdated basket would make a few hours pass for a week.
+fn weekly_mean(times: [Time]) -> Int {
+  [first, ..] = times else return 0
+  var days = 1, last_day = wall_time.day_of(first)
+  for time in times {
+    day = wall_time.day_of(time)
+    if day > last_day { days += (day - last_day - 1) % 7 + 1 }
+    last_day = day
+  }
+
+  (7 * times.size).ceil_div(days)
+}
+
+pub type Traffic {
+  pub readonly times: List<Time>,
+  pub readonly hours: List<Hour>,
+  pub readonly baskets_per_week: Int,
+}
   claim @times.is_sorted()
 
 // `baskets` has the time of every basket, in any order.
@@ -67,7 +85,7 @@ pub fn Traffic.new(take baskets: List<Time>, calendar: Calendar) -> Traffic {
 
   baskets.sort_by_int(time => time)
   times = calendar.trading_times(baskets)
-  Traffic { hours: hours_of(times), times }
+  Traffic { hours: hours_of(times), baskets_per_week: weekly_mean(times), times }
 }
 
 pub fn Traffic.baskets_in(self, span: Span) -> Size {
@@ -116,11 +134,4 @@ pub fn Traffic.weigh_hours(self, baskets: Range, weight: fn(Size) -> F64) -> F64
   }
 
   total
-}
-
-// The mean traffic of seven days on the calendar.
-pub fn Traffic.baskets_per_week(self) -> Int {
-  [first, ..] = @times else return 0
-  days = wall_time.day_of(@times[@times.size - 1]) - wall_time.day_of(first) + 1
-  (7 * @times.size).ceil_div(days)
 }

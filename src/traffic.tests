@@ -1,4 +1,5 @@
 import ./calendar { Shift }
+import ./shop
 
 // Day 0 was a Thursday, so its hour 1 is slot 73. The basket at time 10 is before opening.
 fn sample() -> Traffic {
@@ -26,4 +27,16 @@ test "spans overlap where both last, and one without an end lasts on" {
   expect ongoing.overlap(Span { from: 0, to: 9 }) == Span { from: 5, to: 9 }
   expect ongoing.overlap(Span { from: 7, to: none }) == Span { from: 7, to: none }
   expect ongoing.overlap(Span { from: 0, to: 5 }) == none
+}
+
+fn week_of(days: [Int]) -> Int {
+  Traffic(days.map(day => shop.at(day, 12)), shop.opening_hours()).baskets_per_week
+}
+
+test "a week's traffic takes in the days with none, but not whole weeks of them" {
+  expect week_of([0, 1, 2]) == 7
+  expect week_of([0, 1, 2, 3, 4, 7, 8, 9, 10, 13]) == 5
+  expect week_of([0, 1, 2, 3, 4, 707, 708, 709, 710, 713]) == 5
+  expect week_of([0, 7, 14]) == 2 and week_of([0, 8, 16]) == 7
+  expect week_of([]) == 0
 }
