@@ -43,6 +43,8 @@ None.
   least 1 in 100. If several did, a delivery is named first, and then a count.
 - If goods arrived during an episode, the next count shows whether the book's goods existed, even if it
   came after the end. They didn't if it's short by more than half of them.
+- A delivery isn't taken to have waited in the back room if the next count finds more than half of it
+  missing. The whole loss then goes to the first cause.
 - A count of none is overruled if the next count in the episode finds goods, with no delivery between.
 - Lost units are the lost purchases times the product's mean units per purchase. They include those
   that shifted.

@@ -84,7 +84,7 @@ aren't. This has limits:
 | unexplained | unknown | It's still going on, and no record explains it. Go and count. |
 
 If goods were missing and their delivery then waited in the back room, the loss is split between the
-two causes.
+two causes. Until the next count, a delivery that was booked and never came looks the same.
 
 ## What's proved, and what's tested
 These are proved for every store, from the records as they were read up to the findings:

@@ -100,8 +100,8 @@ fn Records.ending(self, span: Span, is_stalled: fn(Time) -> Bool) -> Ending {
   :nothing_recorded
 }
 
-// `delivery` is the first since the goods were last known to be missing.
-data Verdict { cause: Cause, reason: Reason, delivery: Time? = none }
+// `delivery` is the position of the first since the goods were last known to be missing.
+data Verdict { cause: Cause, reason: Reason, delivery: Size? = none }
 
 // A count of none settles the matter, unless the next one finds the goods after all.
 fn Records.judge_empty_count(self, last_empty: Size) -> Verdict {
@@ -110,27 +110,24 @@ fn Records.judge_empty_count(self, last_empty: Size) -> Verdict {
     return Verdict { cause: :back_room, reason: :counted(@count_at(at)) }
   }
 
-  delivery = next.map(at => @book.entries[at].time)
   for at in @during.first..=last_empty {
     if is_empty_count(@book.entries[at]) and shows_goods(@book.stock_before(at)) {
-      return Verdict { cause: :phantom_stock, reason: :counted(@count_at(at)), delivery }
+      return Verdict { cause: :phantom_stock, reason: :counted(@count_at(at)), delivery: next }
     }
   }
 
-  Verdict { cause: :out_of_stock, reason: :counted(@count_at(last_empty)), delivery }
+  Verdict { cause: :out_of_stock, reason: :counted(@count_at(last_empty)), delivery: next }
 }
 
-// The first count since the episode began, even if it came after the end.
-fn Records.next_count(self) -> Count? {
-  offset = try @book.entries[@during.first..].find_where(entry => entry.kind == :count)
-  @count_at(@during.first + offset)
+// The first count from this position on, even if it came after the episode's end.
+fn Records.next_count(self, from: Size) -> Count? {
+  @count_at(from + try @book.entries[from..].find_where(entry => entry.kind == :count))
 }
 
 // Judges an episode in which no count came up empty. The first rule that fits decides.
 fn Records.judge(self, ending: Ending, is_stalled: fn(Time) -> Bool) -> Verdict {
   book = @lowest_book()
-  delivery =
-    @first(@during.first, entry => entry.kind == :delivery).map(at => @book.entries[at].time)
+  delivery = @first(@during.first, entry => entry.kind == :delivery)
   resumed_unaided = delivery is none and ending is not :ongoing | :customer_return(_)
 
   // Goods that were counted before any delivery were in the store while the shelf was empty.
@@ -151,12 +148,14 @@ fn Records.judge(self, ending: Ending, is_stalled: fn(Time) -> Bool) -> Verdict 
   }
 
   // An error in the book stays until the next count, which so shows whether the goods existed.
-  if book is some(units) and @next_count() is some(count) and count.book is some(expected) {
+  if book is some(units)
+      and @next_count(@during.first) is some(count)
+      and count.book is some(expected) {
     cause: Cause = if 2 * (expected - count.found) > units { :phantom_stock } else { :back_room }
     return Verdict { cause, reason: :counted(count), delivery }
   }
 
-  if delivery is some(time) and is_stalled(time) {
+  if delivery is some(at) and is_stalled(@book.entries[at].time) {
     return Verdict { cause: :back_room, reason: :delivery_did_not_help }
   }
 
@@ -164,6 +163,25 @@ fn Records.judge(self, ending: Ending, is_stalled: fn(Time) -> Bool) -> Verdict 
   Verdict {
     cause: if book is none { :out_of_stock } else { :phantom_stock },
     reason: :resumed_on_arrival,
+  }
+}
+
+// Whether the next count found most of a delivery missing. It came to a store with no goods, so the
+// count would have been short by the whole book stock anyway.
+fn Records.never_arrived(self, delivery: Size) -> Bool {
+  count = @next_count(delivery) else return false
+  (some(before), some(expected)) = (@book.stock_before(delivery), count.book) else return false
+  2 * (expected - count.found - before) > @book.entries[delivery].units
+}
+
+// The time of a delivery of missing goods that then waited in the back room.
+fn Records.unshelved_since(self, verdict: Verdict, is_stalled: fn(Time) -> Bool) -> Time? {
+  delivery = try verdict.delivery
+  time = @book.entries[delivery].time
+  if verdict.cause.is_missing and is_stalled(time) and not @never_arrived(delivery) {
+    time
+  } else {
+    none
   }
 }
 
@@ -195,12 +213,11 @@ pub fn diagnose(span: Span, book: Book, is_stalled: pure fn(Time) -> Bool) -> Di
     records.judge(ending, is_stalled)
   }
 
-  is_unshelved = verdict.cause.is_missing and verdict.delivery is some(time) and is_stalled(time)
   Diagnosis {
     cause: verdict.cause,
     reason: verdict.reason,
     ending,
     book: records.lowest_book(),
-    unshelved_since: if is_unshelved { verdict.delivery } else { none },
+    unshelved_since: records.unshelved_since(verdict, is_stalled),
   }
 }

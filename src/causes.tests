@@ -61,6 +61,15 @@ test "a delivery that doesn't bring sales back was left in the back room" {
     is Diagnosis { cause: :back_room, unshelved_since: none, .. }
 }
 
+test "a delivery that the next count found mostly missing wasn't in the back room" {
+  // The book has 10 too many already, or none. The count comes after the episode's one sale.
+  (phantom, (arrived, unshelved_since)) =
+    (each(0, 10), each((0, none), (11, none), (12, some(150))))
+  found =
+    diagnosis(phantom, [(150, :delivery, 24), (195, :delivery, 6), (300, :count, arrived + 5)])
+  expect found.cause.is_missing and found.unshelved_since == unshelved_since
+}
+
 test "a delivery at the time of the next sale ends the episode, and a count then comes after it" {
   expect diagnosis(0, [(200, :delivery, 24)]).ending == :delivery(200)
   expect diagnosis(1, [(200, :count, 0)]).cause == :back_room

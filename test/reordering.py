@@ -12,15 +12,14 @@ import math
 import os
 import random
 import subprocess
-import sys
 from datetime import datetime, timedelta
 
 HOUR, DAY = 3600, 86400
 START = datetime(2026, 11, 2)
-PRODUCTS, DAYS, BASKETS_PER_DAY = 600, 91, 1500
-FAULTS = [None, "late supplier", "theft", "shrinkage", "not shelved", "late, then not shelved"]
+PRODUCTS, DAYS, BASKETS_PER_DAY = 700, 91, 1500
+FAULTS = [None, "late supplier", "theft", "shrinkage", "not shelved", "late, then not shelved", "late, then lost"]
 
-rng = random.Random(int(sys.argv[1]) if sys.argv[1:] else 1)
+rng = random.Random(1)
 Miss = collections.namedtuple("Miss", "time units cause")
 
 
@@ -45,19 +44,23 @@ class Product:
         self.sales, self.deliveries, self.counts, self.misses = [], [], [], []
 
     def is_supplied(self, day):
-        is_late = self.fault in ("late supplier", "late, then not shelved")
+        is_late = self.fault in ("late supplier", "late, then not shelved", "late, then lost")
         return not (is_late and 0 <= day - self.fault_day < self.delivery_days.step + 7)
+
+    def first_day_supplied_again(self):
+        return next(day for day in self.delivery_days if day > self.fault_day and self.is_supplied(day))
 
     def is_shelved(self, day):
         if self.fault == "not shelved":
             return not 0 <= day - self.fault_day < 6
         if self.fault == "late, then not shelved":
-            first = next(d for d in self.delivery_days if d > self.fault_day and self.is_supplied(d))
-            return not 0 <= day - first < 3
+            return not 0 <= day - self.first_day_supplied_again() < 3
         return True
 
     def deliver(self, time):
-        units = math.ceil((self.target - self.book) / self.case_size) * self.case_size
+        # Where a delivery gets lost, the supplier goes by its own look at the stock.
+        stock = self.shelf + self.back_room if self.fault == "late, then lost" else self.book
+        units = math.ceil((self.target - stock) / self.case_size) * self.case_size
         if units > 0:
             self.book += units
             self.back_room += units
@@ -92,6 +95,8 @@ class Product:
                 self.deliver(day * DAY + 7 * HOUR)
             if self.fault == "theft" and day == self.fault_day:
                 self.shelf = self.back_room = 0
+            if self.fault == "late, then lost" and day == self.first_day_supplied_again():
+                self.back_room = 0  # The delivery was booked, but went to another store.
             if self.fault == "shrinkage" and day >= self.fault_day:
                 self.shelf -= min(self.shelf, round(self.per_day / 2))
 
@@ -149,6 +154,12 @@ def could_be_known(episode):
     return bool(episode["to"]) if not later_counts else later_counts[0] >= first_miss.time
 
 
+def real_cause(episode):
+    """What was wrong at first, unless a count caught the book with goods that didn't exist."""
+    misses = misses_in(episode)
+    return "phantom_stock" if any(miss.units == 0 for miss in misses) else misses[0].cause
+
+
 def real_units(episodes, cause=None):
     return sum(miss.units for episode in episodes for miss in misses_in(episode) if cause in (None, miss.cause))
 
@@ -172,7 +183,7 @@ reported = {(episode["product"], miss) for episode in episodes for miss in misse
 costly = [(name, miss) for name, product in products.items() for miss in costly_gaps(product)]
 missed = [gap for gap in costly if gap not in reported]
 knowable = [episode for episode in episodes if could_be_known(episode)]
-wrong_causes = [episode for episode in knowable if episode["cause"] != misses_in(episode)[0].cause]
+wrong_causes = [episode for episode in knowable if episode["cause"] != real_cause(episode)]
 
 # If the goods were missing at first, the report has to say whether a delivery then sat unshelved.
 missing = [episode for episode in episodes if episode["cause"] != "back_room"]
