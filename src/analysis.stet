@@ -2,6 +2,7 @@
 import ./calendar { Calendar }
 import ./causes { Diagnosis, was_counted_missing }
 import ./episodes { Episode, Odds }
+import ./floats { rounding_keeps_order, scaling_keeps_order }
 import ./product { Product }
 import ./silences { Silence, all_silences, ends_at_next_sale, is_long, min_silences }
 import ./substitutes { Gain, Loss, Pair }
@@ -23,8 +24,8 @@ pub data Finding {
   silence: Silence,
   diagnosis: Diagnosis,
   lost_purchases: Size,
-  lost_units: Int,
-  unshelved_units: Int,
+  lost_units: Size,
+  unshelved_units: Size,
   shifted: List<Gain> = [],
 }
 
@@ -39,6 +40,8 @@ pub fn Finding.lost_to(self, cause: causes.Cause) -> Int {
 pub data Analysis { findings: List<Finding>, trading_baskets: Size, unjudged: List<Size> }
 
 fn rounded(estimate: F64) -> Int {
+  claim estimate.round().to_int() == result
+
   estimate.round().to_int() else panic("an estimate is near what was really sold")
 }
 
@@ -50,6 +53,7 @@ spec fn Finding.blames_only_missing_goods(self) -> Bool {
 
 fn describe(position: Size, product: Product, episode: Episode, traffic: Traffic) -> Finding {
   claim result.product == position and result.silence == episode.silence
+  claim result.unshelved_units <= result.lost_units
   claim if was_counted_missing(episode.silence.span, product.book) {
     result.blames_only_missing_goods()
   }
@@ -59,7 +63,11 @@ fn describe(position: Size, product: Product, episode: Episode, traffic: Traffic
   lost = episode.lost_purchases_after(span.from, traffic)
   units_per_purchase = product.units_per_purchase()
   unshelved_units = if diagnosis.unshelved_since is some(time) {
-    rounded(episode.lost_purchases_after(time, traffic) * units_per_purchase)
+    rest = episode.lost_purchases_after(time, traffic)
+    proof episodes.less_is_lost_later(episode, time, traffic)
+    proof scaling_keeps_order(rest, lost, units_per_purchase)
+    proof rounding_keeps_order(rest * units_per_purchase, lost * units_per_purchase)
+    rounded(rest * units_per_purchase)
   } else {
     0
   }
@@ -78,6 +86,7 @@ spec fn Finding.keeps_rules(self, products: [Product], traffic: Traffic) -> Bool
   product = products.get(@product) else return false
   @silence.baskets == traffic.times.count(time => @silence.span.has(time))
     and ends_at_next_sale(@silence.span, product.book)
+    and @unshelved_units <= @lost_units
     and if was_counted_missing(@silence.span, product.book) {
       @blames_only_missing_goods()
     } else {
@@ -149,6 +158,9 @@ pub fn analyze(store: Store, odds: Odds) -> Analysis {
       finding.blames_only_missing_goods()
     }
   }
+
+  // The back room's part of a loss is within it.
+  claim every finding in result.findings { 0 <= finding.lost_to(:back_room) <= finding.lost_units }
 
   // No more purchases shift than were lost.
   claim every finding in result.findings {

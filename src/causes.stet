@@ -49,6 +49,8 @@ pub fn entries_during(span: Span, book: Book) -> Range {
     if span.has(entry.time) { result.first <= at < result.end }
   }
 
+  claim every entry in book.entries[result.first..result.end] { span.reaches(entry.time) }
+
   first = book.position_at(span.from)
   to = span.to else return Range { first, end: book.entries.size }
   end = book.entries.partition_point(
@@ -203,6 +205,13 @@ pub fn diagnose(span: Span, book: Book, is_stalled: pure fn(Time) -> Bool) -> Di
   // Nobody is sent to the back room for goods that aren't there.
   claim if was_counted_missing(span, book) {
     result.cause is :out_of_stock | :phantom_stock and result.unshelved_since is none
+  }
+
+  // Only a delivery during the episode can have waited in the back room.
+  claim if result.unshelved_since is some(time) {
+    result.cause.is_missing
+      and span.reaches(time)
+      and book.entries.any(entry => entry.kind == :delivery and entry.time == time)
   }
 
   records = Records { book, during: entries_during(span, book) }

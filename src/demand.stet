@@ -3,9 +3,11 @@
 // Every choice here leans toward calling a silence ordinary, since a false alarm sends someone to a
 // full shelf.
 import ./book { Book }
+import ./floats { is_not_negative, is_part_of }
 import ./product { Product }
 import ./silences
-import ./traffic { Range, Slot, Span, Traffic, hours_per_week }
+import ./traffic { Range, Shares, Slot, Span, Traffic, fewer_weigh_less, hours_per_week }
+import ./wall_time { Time }
 
 // Demand is learned from this many stretches before a silence, and as many after it. A stretch is a
 // week of traffic, or for a slow seller, enough for about ten purchases.
@@ -19,7 +21,7 @@ const rhythm_prior = 3.0
 const max_certainty = 50.0
 
 // One trading hour, as one product saw it.
-data Sample { slot: Slot, baskets: Int, purchases: Int = 0, shows_demand: Bool = true }
+data Sample { slot: Slot, baskets: Size, purchases: Size = 0, shows_demand: Bool = true }
 
 // A product's purchases, with a sample for each of the traffic's hours. `purchases` has the
 // positions in the traffic of those that were made in trading time, in order.
@@ -159,29 +161,49 @@ fn ordinary_samples(take stretches: List<Stretch>) -> List<Sample> {
   stretches.flat_map(stretch => stretch.samples)
 }
 
-// What a product usually sells. `shares` is the part of the baskets that have it, in each hour of
-// the week. It was learned from this many `purchases`, which came in clumps of about `clump_size`.
-pub type Demand { shares: [F64; hours_per_week], purchases: Int, clump_size: F64 }
+spec fn has_no_negative(numbers: [F64; hours_per_week]) -> Bool {
+  every number in numbers { is_not_negative(number) }
+}
+
+// What a product usually sells. It was learned from this many `purchases`, which came in clumps of
+// about `clump_size`.
+pub type Demand { shares: Shares, purchases: Int, clump_size: F64 }
+  claim has_no_negative(@shares)
 
 // The purchases and the baskets in each hour of the week.
 data Tally { purchases: [F64; hours_per_week], baskets: [F64; hours_per_week] }
 
 // Scales the shares of each group of hours toward what that group really sold.
-fn Tally.fit(self, edit shares: [F64; hours_per_week], prior: F64, group_of: fn(Slot) -> Int) {
+fn Tally.fit(self, edit shares: Shares, prior: F64, group_of: fn(Slot) -> Int) {
+  proved require has_no_negative(@purchases)
+    and has_no_negative(@baskets)
+    and has_no_negative(shares)
+  proved require prior > 0.0 or identical(prior, 0.0)
+  claim has_no_negative(shares)
+
   var sold = [prior; hours_per_week], expected = [prior; hours_per_week]
   for slot in 0..hours_per_week {
+    invariant has_no_negative(sold)
+    invariant every total in expected { is_not_negative(total) and not identical(total, -0.0) }
+
     sold[group_of(slot)] += @purchases[slot]
     expected[group_of(slot)] += shares[slot] * @baskets[slot]
   }
 
   for slot in 0..hours_per_week {
+    invariant has_no_negative(shares)
+
     shares[slot] *= sold[group_of(slot)] / expected[group_of(slot)]
   }
 }
 
-fn shares_by_hour(samples: [Sample], baskets_per_week: Int) -> [F64; hours_per_week] {
+fn shares_by_hour(samples: [Sample], baskets_per_week: Int) -> Shares {
+  claim has_no_negative(result)
+
   var tally = Tally { purchases: [0.0; hours_per_week], baskets: [0.0; hours_per_week] }
   for sample in samples {
+    invariant has_no_negative(tally.purchases) and has_no_negative(tally.baskets)
+
     tally.purchases[sample.slot] += F64(sample.purchases)
     tally.baskets[sample.slot] += F64(sample.baskets)
   }
@@ -208,7 +230,7 @@ fn shares_by_hour(samples: [Sample], baskets_per_week: Int) -> [F64; hours_per_w
 // Purchases that come in bursts leave longer silences between them. This compares blocks of hours
 // with what was expected of them, and returns the mean size of a burst that would explain the
 // scatter.
-fn clump_size_by_scatter(samples: [Sample], shares: [F64; hours_per_week]) -> F64 {
+fn clump_size_by_scatter(samples: [Sample], shares: Shares) -> F64 {
   var scatter = 0.0, blocks = 0, sold = 0.0, expected = 0.0
   for sample in samples {
     sold += F64(sample.purchases)
@@ -228,7 +250,7 @@ fn clump_size_by_scatter(samples: [Sample], shares: [F64; hours_per_week]) -> F6
 // and long ordinary silences. If it spends two fifths of its time in lulls of some length, this
 // returns the size of burst that would leave such lulls, which is about half of what's expected in
 // one.
-fn clump_size_by_lulls(samples: [Sample], shares: [F64; hours_per_week]) -> F64 {
+fn clump_size_by_lulls(samples: [Sample], shares: Shares) -> F64 {
   var lulls = List<(F64, F64)>()
   for run in samples.chunks_by(sample => sample.purchases == 0) {
     expected = run.sum(sample => shares[sample.slot] * F64(sample.baskets))
@@ -253,6 +275,8 @@ pub fn History.demand_around(self, span: Span, traffic: Traffic) -> Demand {
 
 // A share that's the same in every hour, and wasn't learned from any purchases.
 pub fn Demand.flat(share: F64) -> Demand {
+  require share >= 0.0
+
   Demand { shares: [share; hours_per_week], purchases: 0, clump_size: 1.0 }
 }
 
@@ -262,8 +286,19 @@ pub fn Demand.is_bursty(self) -> Bool { @clump_size >= 1.5 }
 pub fn Demand.is_thin(self) -> Bool { @purchases < purchases_per_stretch }
 
 // The purchases that the span's traffic would usually bring.
-pub fn Demand.expected(self, span: Span, traffic: Traffic) -> F64 {
-  traffic.weigh(span, slot => @shares[slot])
+pub fn Demand.expected(self, span: Span, traffic: Traffic) -> F64 { traffic.weigh(span, @shares) }
+
+// No more is expected of the rest of a span than of all of it.
+pub proof fn less_is_left(demand: Demand, span: Span, time: Time, traffic: Traffic) {
+  require span.reaches(time)
+  claim is_part_of(
+    demand.expected(Span { ..span, from: time }, traffic),
+    demand.expected(span, traffic),
+  )
+
+  (rest, whole) =
+    (Span { ..span, from: time }.range_in(traffic.times), span.range_in(traffic.times))
+  fewer_weigh_less(traffic.hours, traffic.hours.size, rest, whole, demand.shares)
 }
 
 // What `demand` expects of these baskets, leaving out the hours that say nothing about demand.

@@ -139,3 +139,11 @@ pub fn Episode.is_stalled_after(self, time: Time, traffic: Traffic) -> Bool {
 pub fn Episode.lost_purchases_after(self, time: Time, traffic: Traffic) -> F64 {
   @expected_after(time, traffic) - if @silence.span.to is none { 0.0 } else { 1.0 }
 }
+
+pub proof fn less_is_lost_later(episode: Episode, time: Time, traffic: Traffic) {
+  require episode.silence.span.reaches(time)
+  claim not (episode.lost_purchases_after(time, traffic)
+    > episode.lost_purchases_after(episode.silence.span.from, traffic))
+
+  demand.less_is_left(episode.demand, episode.silence.span, time, traffic)
+}

@@ -7,6 +7,7 @@ pub data Product { name: Text, book: Book, purchases: List<Time> }
 
 pub fn Product.units_per_purchase(self) -> F64 {
   require not @purchases.is_empty()
+  claim result >= 0.0
 
   sold = @book.entries.sum(entry => if entry.kind == :sale { Int(entry.units) } else { 0 })
   F64(sold) / F64(@purchases.size)

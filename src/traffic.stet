@@ -1,6 +1,7 @@
 // The store's traffic: the baskets that were rung up while it was trading. Silences are measured in
 // these baskets and never by the clock, so a night or an outage adds nothing to one.
 import ./calendar { Calendar }
+import ./floats { is_not_negative, is_part_of, parts_add_up, parts_scale }
 import ./wall_time { Time, seconds_per_hour }
 
 // The time after `from` and before `to`. Without `to`, it lasts to the end of the records.
@@ -8,6 +9,11 @@ pub data Span { from: Time, to: Time? }
 
 pub spec fn Span.has(self, time: Time) -> Bool {
   @from < time and (@to is none or time < (@to else 0))
+}
+
+// The same, but with the moment at which it ends.
+pub spec fn Span.reaches(self, time: Time) -> Bool {
+  @from < time and (@to is none or time <= (@to else 0))
 }
 
 // The time that's in both spans, or none if they're apart.
@@ -21,6 +27,11 @@ pub fn Span.overlap(self, other: Span) -> Span? {
 pub data Range { first: Size, end: Size } where first <= end
 
 pub fn Range.size(self) -> Size { @end - @first }
+
+// How many positions are in both ranges.
+fn Range.shared_with(self, other: Range) -> Size {
+  max(min(@end, other.end) - max(@first, other.first), 0)
+}
 
 // Finds the times that are inside the span. They have to be in order.
 pub fn Span.range_in(self, times: [Time]) -> Range {
@@ -39,10 +50,20 @@ pub const hours_per_week = 168
 // An hour of the week, counted from the start of Monday.
 pub type Slot = Int where 0 <= it < hours_per_week
 
+// The part of the baskets that have a product, in each hour of the week.
+pub type Shares = [F64; hours_per_week]
+
 // An hour on the clock that had traffic. `baskets` has their positions in the traffic's times.
 pub data Hour { slot: Slot, baskets: Range }
 
+spec fn are_in_order(hours: [Hour]) -> Bool {
+  hours.sorted((a, b) => a.baskets.end < b.baskets.end)
+    and hours.sorted((a, b) => a.baskets.first < b.baskets.first)
+}
+
 fn hours_of(times: [Time]) -> List<Hour> {
+  claim are_in_order(result)
+
   var hours = List<Hour>(), first: Size = 0
   for chunk in times.chunks_by(time => time.floor_div(seconds_per_hour)) {
     weekday = wall_time.weekday(wall_time.day_of(chunk[0]))
@@ -74,6 +95,7 @@ pub type Traffic {
   pub readonly baskets_per_week: Int,
 }
   claim @times.is_sorted()
+  claim are_in_order(@hours)
 
 // `baskets` has the time of every basket, in any order.
 pub fn Traffic.new(take baskets: List<Time>, calendar: Calendar) -> Traffic {
@@ -118,20 +140,70 @@ pub fn Traffic.hours_beginning_in(self, span: Span) -> Range {
   }
 }
 
-// Adds up `weight` over the baskets in the span.
-pub fn Traffic.weigh(self, span: Span, weight: fn(Slot) -> F64) -> F64 {
-  @weigh_hours(span.range_in(@times), at => weight(@hours[at].slot))
+// The shares of these baskets, added up over the first `count` hours.
+pub spec fn weight_of(hours: [Hour], count: Int, baskets: Range, shares: Shares) -> F64 {
+  if not (0 < count <= hours.size) { return 0.0 }
+  (before, hour) = (weight_of(hours, count - 1, baskets, shares), hours[count - 1])
+  if hour.baskets.end <= baskets.first or hour.baskets.first >= baskets.end { return before }
+  before + F64(hour.baskets.shared_with(baskets)) * shares[hour.slot]
+}
+
+// Adds up the share of each basket in the span.
+pub fn Traffic.weigh(self, span: Span, shares: Shares) -> F64 {
+  claim identical(result, weight_of(@hours, @hours.size, span.range_in(@times), shares))
+
+  baskets = span.range_in(@times)
+  start = @hour_at(baskets.first)
+  prove every n in 0..=start { identical(weight_of(@hours, n, baskets, shares), 0.0) }
+  var total = 0.0
+  for at in start..@hours.size {
+    invariant identical(total, weight_of(@hours, at, baskets, shares))
+
+    hour = @hours[at]
+    if hour.baskets.first >= baskets.end {
+      prove every n in at..=@hours.size { identical(weight_of(@hours, n, baskets, shares), total) }
+      break
+    }
+
+    total += F64(hour.baskets.shared_with(baskets)) * shares[hour.slot]
+  }
+
+  total
 }
 
 // The same for the baskets at these positions, where the weight goes by a position in `hours`.
 pub fn Traffic.weigh_hours(self, baskets: Range, weight: fn(Size) -> F64) -> F64 {
   var total = 0.0
   for at in @hour_at(baskets.first)..@hours.size {
-    hour = @hours[at]
-    if hour.baskets.first >= baskets.end { break }
-    shared = min(hour.baskets.end, baskets.end) - max(hour.baskets.first, baskets.first)
-    total += F64(shared) * weight(at)
+    if @hours[at].baskets.first >= baskets.end { break }
+    total += F64(@hours[at].baskets.shared_with(baskets)) * weight(at)
   }
 
   total
+}
+
+// Rounding can't make some of the baskets weigh more than all of them.
+pub proof fn fewer_weigh_less(
+  hours: [Hour],
+  count: Int,
+  part: Range,
+  whole: Range,
+  shares: Shares,
+) {
+  require part.size() == 0 or (whole.first <= part.first and part.end <= whole.end)
+  require every share in shares { is_not_negative(share) }
+  claim is_part_of(weight_of(hours, count, part, shares), weight_of(hours, count, whole, shares))
+
+  if 0 < count <= hours.size {
+    fewer_weigh_less(hours, count - 1, part, whole, shares)
+    hour = hours[count - 1]
+    (few, many, share) =
+      (hour.baskets.shared_with(part), hour.baskets.shared_with(whole), shares[hour.slot])
+    (light, heavy) =
+      (weight_of(hours, count - 1, part, shares), weight_of(hours, count - 1, whole, shares))
+    parts_scale(few, many, share)
+    parts_add_up(light, heavy, F64(few) * share, F64(many) * share)
+    prove is_part_of(light, heavy + F64(many) * share)
+    prove if few == 0 { is_part_of(light + F64(few) * share, heavy) }
+  }
 }

@@ -18,8 +18,10 @@ test "baskets are grouped by the hour of the week" {
 
 test "a span takes in only its own baskets" {
   span = Span { from: 3600, to: 11_500 }
+  var shares = [10.0; hours_per_week]
+  shares[73] = 1.0
   expect sample().hours_beginning_in(span) == Range { first: 1, end: 2 }
-  expect sample().weigh(span, slot => if slot == 73 { 1.0 } else { 10.0 }) == 12.0
+  expect sample().weigh(span, shares) == 12.0
 }
 
 test "spans overlap where both last, and one without an end lasts on" {
