@@ -11,6 +11,9 @@ None.
 5. Nobody is sent to the back room for goods that a count found missing, unless a delivery or
    another count has come since.
 6. No more purchases shift to substitutes than were lost.
+7. Purchases shift only to a listed substitute, and never more than it sold meanwhile. None of its
+   purchases counts for two episodes.
+8. The back room's part of a loss is within that loss.
 
 ## Other rules
 - A silence is ordinary unless it's both long and improbable, as README.md defines them. One that's

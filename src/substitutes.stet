@@ -2,6 +2,7 @@
 import ./demand { History }
 import ./product { Product }
 import ./traffic { Span, Traffic }
+import ./wall_time { Time }
 
 // Shoppers who miss `product` may take `substitute`. Both are positions in the store's products.
 pub data Pair { product: Size, substitute: Size }
@@ -18,10 +19,67 @@ fn Loss.during(self, span: Span, traffic: Traffic) -> F64 {
   F64(@purchases) * F64(traffic.baskets_in(shared)) / F64(traffic.baskets_in(@span))
 }
 
-// Shelves that are empty at once share a substitute's rise, so that no purchase is counted twice.
+// Shelves that are empty at once share a substitute's rise.
 fn Loss.part_of(self, all: [Loss], traffic: Traffic) -> F64 {
   if @purchases == 0 { return 0.0 }
   F64(@purchases) / all.sum(other => other.during(@span, traffic))
+}
+
+// How many of these purchases were made during at least one of the losses.
+spec fn made_during(losses: [Loss], times: [Time]) -> Int {
+  times.count(time => losses.any(loss => loss.span.has(time)))
+}
+
+// Gives each loss up to its estimate of the purchases that were made during it, and no purchase to
+// two of them. The loss that ends first chooses first, which leaves the most for the others.
+fn share_out(times: [Time], losses: [Loss], estimates: [Size]) -> List<Size> {
+  require estimates.size == losses.size
+  proved require times.is_sorted()
+  claim result.size == losses.size
+  claim every at, given in result {
+    given <= estimates[at] and given <= times.count(time => losses[at].span.has(time))
+  }
+
+  claim result.sum() <= made_during(losses, times)
+
+  var given = List.filled(losses.size, Size(0)), is_taken = List.filled(times.size, false)
+  turns =
+    List.filled_by(losses.size, at => at).sorted_by(at => losses[at].span.to else wall_time.latest)
+  for at in turns {
+    invariant given.size == losses.size and is_taken.size == times.size
+    invariant given.sum() == is_taken.count(taken => taken)
+    invariant every i, n in given {
+      n <= estimates[i] and n <= times.count(time => losses[i].span.has(time))
+    }
+
+    invariant every i, taken in is_taken {
+      if taken { losses.any(loss => loss.span.has(times[i])) }
+    }
+
+    during = losses[at].span.range_in(times)
+    for purchase in during.first..during.end {
+      invariant given.size == losses.size and is_taken.size == times.size
+      invariant given.sum() == is_taken.count(taken => taken)
+      invariant every i, n in given {
+        n <= estimates[i] and n <= times.count(time => losses[i].span.has(time))
+      }
+
+      invariant every i, taken in is_taken {
+        if taken { losses.any(loss => loss.span.has(times[i])) }
+      }
+
+      if given[at] >= min(estimates[at], during.size()) { break }
+      if is_taken[purchase] { continue }
+      is_taken[purchase] = true
+      given[at] += 1
+    }
+  }
+
+  prove every n in 0..=times.size {
+    is_taken[..n].count(taken => taken) <= made_during(losses, times[..n])
+  }
+
+  given
 }
 
 // What a substitute sold beyond its usual share during each of the `losses` that it may have
@@ -32,6 +90,13 @@ fn extra_purchases(
   losses: [Loss],
   traffic: Traffic,
 ) -> List<Size> {
+  claim result.size == losses.size
+  claim every at, extra in result {
+    extra <= substitute.purchases.count(time => losses[at].span.has(time))
+  }
+
+  claim result.sum() <= made_during(losses, substitute.purchases)
+
   var history = History(substitute, traffic)
   for gap in own_gaps { history.leave_out_silence(gap, traffic) }
   var undisturbed = copy history
@@ -51,10 +116,21 @@ fn extra_purchases(
 
     excess = demand.excess(loss.span.range_in(times).size(), expected)
     extra = (excess * loss.part_of(losses, traffic)).round().to_int()
-    extras.push(extra else panic("it's at most what was sold"))
+    extras.push(extra else panic("it's about what was sold, at most"))
   }
 
-  extras
+  share_out(times, losses, extras)
+}
+
+// Whether a gain went to a listed substitute, which sold at least that much during the loss.
+pub spec fn Gain.is_possible(self, loss: Loss, products: [Product], pairs: [Pair]) -> Bool {
+  substitute = products.get(@substitute) else return false
+  pairs.has(Pair { product: loss.product, substitute: @substitute })
+    and @purchases <= substitute.purchases.count(time => loss.span.has(time))
+}
+
+pub spec fn total_to(substitute: Int, gains: [Gain]) -> Int {
+  gains.sum(gain => if gain.substitute == substitute { gain.purchases } else { 0 })
 }
 
 // Returns the gains for each loss, which may add up to more than was lost.
@@ -64,17 +140,61 @@ pub fn gains(
   losses: [Loss],
   traffic: Traffic,
 ) -> List<List<Gain>> {
+  claim result.size == losses.size
+  claim every at, found in result {
+    every gain in found { gain.is_possible(losses[at], products, pairs) }
+  }
+
+  claim every position, product in products {
+    result.sum(found => total_to(position, found)) <= made_during(losses, product.purchases)
+  }
+
   var by_product = List.filled(products.size, List<Size>())
-  for at, loss in losses { by_product[loss.product].push(at) }
+  for at, loss in losses {
+    invariant by_product.size == products.size
+    invariant every product, own in by_product {
+      every other in own { other < losses.size and losses[other].product == product }
+    }
+
+    by_product[loss.product].push(at)
+  }
 
   var gains = List.filled(losses.size, List<Gain>())
-  for substitute, listings in pairs.group_by(pair => pair.substitute) {
+  by_substitute = pairs.group_by(pair => pair.substitute)
+  for substitute, listings in by_substitute {
+    invariant gains.size == losses.size
+    invariant every at, found in gains {
+      every gain in found { gain.is_possible(losses[at], products, pairs) }
+    }
+
+    invariant every position, product in products {
+      gains.sum(found => total_to(position, found))
+        <= if _rest.has(position) { 0 } else { made_during(losses, product.purchases) }
+    }
+
     covered = listings.flat_map(pair => by_product[pair.product])
     if covered.is_empty() { continue }
 
     own_gaps = by_product[substitute].map(at => losses[at].span)
     extras = extra_purchases(products[substitute], own_gaps, covered.map(at => losses[at]), traffic)
+    prove every at in covered {
+      at < losses.size and pairs.has(Pair { product: losses[at].product, substitute })
+    }
+
+    prove extras.sum() <= made_during(losses, products[substitute].purchases)
+    spec before = gains
     for i, purchases in extras {
+      invariant gains.size == losses.size
+      invariant every at, found in gains {
+        every gain in found { gain.is_possible(losses[at], products, pairs) }
+      }
+
+      invariant every position in 0..products.size {
+        gains.sum(found => total_to(position, found))
+          == before.sum(found => total_to(position, found))
+            + if position == substitute { extras[..i].sum() } else { 0 }
+      }
+
       if purchases > 0 { gains[covered[i]].push(Gain { substitute, purchases }) }
     }
   }

@@ -30,6 +30,17 @@ test "shelves that are empty at once share the rise" {
   expect shifted([loss(0, 10, 12, 200), loss(1, 10, 12, 100)], with_rise) == [48, 24]
 }
 
+// The substitute sells only 36, all on day 10.
+fn only_on_day_ten(b: Basket) -> Bool { b.day == 10 and b.number % 10 == 0 }
+
+test "no purchase is counted twice, if one shelf was empty for longer than another" {
+  expect shifted([loss(0, 10, 20, 1000), loss(1, 10, 11, 100)], only_on_day_ten) == [18, 18]
+}
+
+test "rounding doesn't make more purchases shift than were made" {
+  expect shifted([loss(0, 10, 11, 700), loss(1, 10, 11, 100)], only_on_day_ten).sum() == 36
+}
+
 test "a substitute isn't expected to sell while its own shelf is empty" {
   expect shifted(
     [loss(0, 10, 13, 100), loss(2, 12, 14, 72)],
@@ -38,7 +49,7 @@ test "a substitute isn't expected to sell while its own shelf is empty" {
 }
 
 test "a substitute that only sells during the episode gained all of those purchases" {
-  expect shifted([loss(0, 10, 12, 100)], b => b.day == 10 and b.number % 10 == 0) == [36]
+  expect shifted([loss(0, 10, 12, 100)], only_on_day_ten) == [36]
 }
 
 test "usual sales aren't counted even if some shelf was always empty" {
