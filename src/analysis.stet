@@ -5,7 +5,7 @@ import ./episodes { Episode, Odds }
 import ./floats { rounding_keeps_order, scaling_keeps_order }
 import ./product { Product }
 import ./silences { Silence, all_silences, ends_at_next_sale, is_long, min_silences }
-import ./substitutes { Gain, Loss, Pair }
+import ./substitutes { Gain, Loss, Pair, made_during, total_to }
 import ./traffic { Traffic }
 import ./wall_time { Time }
 
@@ -110,6 +110,16 @@ fn find_all(products: [Product], traffic: Traffic, odds: Odds) -> List<Finding> 
   findings
 }
 
+fn Finding.loss(self) -> Loss {
+  Loss { product: @product, span: @silence.span, purchases: @lost_purchases }
+}
+
+// Whether no more purchases shifted to a product than it had during the findings.
+spec fn is_within_sales(findings: [Finding], position: Int, product: Product) -> Bool {
+  findings.sum(finding => total_to(position, finding.shifted))
+    <= product.purchases.count(time => findings.any(finding => finding.silence.span.has(time)))
+}
+
 fn with_shifted(findings: [Finding], store: Store, traffic: Traffic) -> List<Finding> {
   claim result.size == findings.size
   claim every at, finding in result {
@@ -117,17 +127,37 @@ fn with_shifted(findings: [Finding], store: Store, traffic: Traffic) -> List<Fin
       and finding.shifted.sum(gain => gain.purchases) <= finding.lost_purchases
   }
 
-  losses = findings.map(finding => Loss {
-    product: finding.product,
-    span: finding.silence.span,
-    purchases: finding.lost_purchases,
-  })
+  claim every finding in result {
+    every gain in finding.shifted {
+      gain.is_possible(finding.loss(), store.products, store.substitutes)
+    }
+  }
 
+  claim every position, product in store.products { is_within_sales(result, position, product) }
+
+  losses = findings.map(finding => finding.loss())
   gains = substitutes.gains(store.products, store.substitutes, losses, traffic)
-  List.filled_by(findings.size, at => Finding {
+  shifted = List.filled_by(findings.size, at => Finding {
     ..findings[at],
     shifted: substitutes.limited_to(findings[at].lost_purchases, gains[at]),
   })
+
+  prove every position, product in store.products {
+    is_within_sales(shifted, position, product)
+  } by {
+    prove every at, finding in shifted {
+      total_to(position, finding.shifted) <= total_to(position, gains[at])
+    }
+
+    prove shifted.sum(finding => total_to(position, finding.shifted))
+      <= gains.sum(found => total_to(position, found))
+    prove every time: Time {
+      losses.any(loss => loss.span.has(time))
+        == shifted.any(finding => finding.silence.span.has(time))
+    }
+  }
+
+  shifted
 }
 
 // Returns the findings in order of product, and then of time.
@@ -165,6 +195,21 @@ pub fn analyze(store: Store, odds: Odds) -> Analysis {
   // No more purchases shift than were lost.
   claim every finding in result.findings {
     finding.shifted.sum(gain => gain.purchases) <= finding.lost_purchases
+  }
+
+  // They shift only to a listed substitute, and no more than it sold during the episode.
+  claim every finding in result.findings {
+    every gain in finding.shifted {
+      store.substitutes.has(Pair { product: finding.product, substitute: gain.substitute })
+        and gain.substitute < store.products.size
+        and gain.purchases
+          <= store.products[gain.substitute].purchases.count(time => finding.silence.span.has(time))
+    }
+  }
+
+  // That holds for all of the episodes together, too.
+  claim every position, product in store.products {
+    is_within_sales(result.findings, position, product)
   }
 
   traffic = Traffic(store.baskets, store.calendar)

@@ -26,7 +26,7 @@ fn Loss.part_of(self, all: [Loss], traffic: Traffic) -> F64 {
 }
 
 // How many of these purchases were made during at least one of the losses.
-spec fn made_during(losses: [Loss], times: [Time]) -> Int {
+pub spec fn made_during(losses: [Loss], times: [Time]) -> Int {
   times.count(time => losses.any(loss => loss.span.has(time)))
 }
 
@@ -210,6 +210,8 @@ pub fn limited_to(lost: Size, gains: [Gain]) -> List<Gain> {
   claim every at, gain in result {
     gain.substitute == gains[at].substitute and gain.purchases <= gains[at].purchases
   }
+
+  claim every substitute: Size { total_to(substitute, result) <= total_to(substitute, gains) }
 
   total = gains.sum(gain => gain.purchases)
   if total <= lost { return copy gains }
