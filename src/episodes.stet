@@ -2,7 +2,7 @@
 import ./demand { Demand, History }
 import ./product { Product }
 import ./seasons { Pace }
-import ./silences { Silence, all_silences, ends_at_next_sale, is_long, long_silences }
+import ./silences { Silence, all_silences, ends_at_next_sale, is_long, long_silences, within }
 import ./traffic { Span, Traffic }
 import ./wall_time { Time }
 
@@ -26,8 +26,9 @@ const stall_chance = 0.01
 // `expected` is the purchases that the silence's traffic would usually have brought.
 pub data Episode { silence: Silence, demand: Demand, expected: F64 }
 
-// `tries` is how many silences the product had, since among thousands a rare one is to be expected.
-fn Episode.is_improbable(self, tries: Int, odds: Odds) -> Bool {
+// Every wait for a purchase is a try, and among thousands a rare silence is to be expected.
+fn Episode.is_improbable(self, history: History, odds: Odds) -> Bool {
+  tries = history.purchases.size + 1
   @demand.chance_of_silence(@expected) * F64(tries) * F64(odds) < 1.0
 }
 
@@ -36,6 +37,26 @@ fn measure(silence: Silence, history: History, traffic: Traffic) -> Episode {
 
   demand = history.demand_around(silence.span, traffic)
   Episode { silence, expected: demand.expected(silence.span, traffic), demand }
+}
+
+// Whether a silence passes both tests in the weeks that were slow beside its usual pace, if there
+// are any.
+spec fn stands_in_slow_weeks(
+  silence: Silence,
+  all: [Silence],
+  history: History,
+  traffic: Traffic,
+  odds: Odds,
+) -> Bool {
+  usual = measure(silence, history, traffic)
+  slow_weeks = Pace { history, demand: usual.demand, traffic }.slow_weeks() else return true
+  is_long(silence.baskets, within(slow_weeks, all))
+    and measure(silence, history.only(slow_weeks, traffic), traffic).is_improbable(history, odds)
+}
+
+// Whether the product sold on each side of an episode at the pace that makes it improbable.
+spec fn Episode.is_amid_brisk_sales(self, history: History, traffic: Traffic) -> Bool {
+  Pace { history, demand: @demand, traffic }.is_kept_around(@silence.span)
 }
 
 // Returns the episode, if the silence is one. A busy spell may have set the pace that makes it
@@ -48,16 +69,32 @@ fn judge(
   traffic: Traffic,
   odds: Odds,
 ) -> Episode? {
-  claim if result is some(episode) { episode.silence == silence }
+  claim if result is some(episode) {
+    episode.silence == silence and episode.is_improbable(history, odds)
+  }
+
+  claim if result is not none {
+    measure(silence, history, traffic).is_amid_brisk_sales(history, traffic)
+      or stands_in_slow_weeks(silence, all, history, traffic, odds)
+  }
 
   var episode = measure(silence, history, traffic)
-  while episode.is_improbable(history.purchases.size + 1, odds) {
+  spec usual = episode
+  while episode.is_improbable(history, odds) {
+    invariant episode.silence == silence
+    invariant identical(episode, usual)
+      or not episode.is_improbable(history, odds)
+      or stands_in_slow_weeks(silence, all, history, traffic, odds)
+
     pace = Pace { history, demand: episode.demand, traffic }
     if pace.is_kept_around(silence.span) { return episode }
     slow_weeks = pace.slow_weeks() else return episode
-    slower = measure(silence, history.only(slow_weeks, traffic), traffic)
-    if slower.expected >= episode.expected { return episode }
     if not silences.is_long_for(slow_weeks, silence, all) { break }
+    slower = measure(silence, history.only(slow_weeks, traffic), traffic)
+    if slower.expected >= episode.expected and slower.is_improbable(history, odds) {
+      return episode
+    }
+
     episode = slower
   }
 
@@ -73,13 +110,15 @@ fn judge_in_season(
   traffic: Traffic,
   odds: Odds,
 ) -> Episode? {
-  claim if result is some(episode) { episode.silence == silence }
+  claim if result is some(episode) {
+    episode.silence == silence
+      and episode.is_improbable(history, odds)
+      and episode.is_amid_brisk_sales(history, traffic)
+  }
 
   season = try seasons.season_around(silence, busy_spells, traffic)
   episode = measure(silence, history.only([season], traffic), traffic)
-  if episode.demand.is_bursty() or not episode.is_improbable(history.purchases.size + 1, odds) {
-    return none
-  }
+  if episode.demand.is_bursty() or not episode.is_improbable(history, odds) { return none }
 
   if episode.expected < min_season_rise * measure(silence, history, traffic).expected {
     return none
@@ -87,6 +126,60 @@ fn judge_in_season(
 
   pace = Pace { history, demand: episode.demand, traffic }
   if pace.is_kept_around(silence.span) { episode } else { none }
+}
+
+// The rule that keeps a slow seller's ordinary silences out, even if it has a season.
+spec fn Episode.is_warranted(
+  self,
+  all: [Silence],
+  history: History,
+  traffic: Traffic,
+  odds: Odds,
+) -> Bool {
+  @is_improbable(history, odds)
+    and (@is_amid_brisk_sales(history, traffic)
+      or measure(@silence, history, traffic).is_amid_brisk_sales(history, traffic)
+      or stands_in_slow_weeks(@silence, all, history, traffic, odds))
+}
+
+// The last round of a search: the history that it went by, and what it found.
+data Search { history: History, episodes: List<Episode> }
+
+fn search(
+  product: Product,
+  all: [Silence],
+  candidates: [Silence],
+  traffic: Traffic,
+  odds: Odds,
+) -> Search {
+  claim every episode in result.episodes {
+    candidates.has(episode.silence) and episode.is_warranted(all, result.history, traffic, odds)
+  }
+
+  var history = History(product, traffic), found = List<Episode>()
+  busy_spells = seasons.busy_spells(history, all, traffic)
+  for _ in 0..rounds {
+    invariant every episode in found {
+      candidates.has(episode.silence) and episode.is_warranted(all, history, traffic, odds)
+    }
+
+    for episode in found { history.leave_out_silence(episode.silence.span, traffic) }
+    found_before = found.size
+    found = candidates.filter_map(silence => {
+      judge_in_season(silence, busy_spells, history, traffic, odds)
+        else judge(silence, all, history, traffic, odds)
+    })
+
+    if found.size == found_before { break }
+  }
+
+  Search { history, episodes: found }
+}
+
+// What the search learned about a product's demand, for the claims to name.
+fn final_history(product: Product, traffic: Traffic, odds: Odds) -> History {
+  all = all_silences(product.book, traffic)
+  search(product, all, long_silences(all), traffic, odds).history
 }
 
 // Returns the product's episodes, in order of time.
@@ -104,26 +197,20 @@ pub fn find(product: Product, traffic: Traffic, odds: Odds) -> List<Episode> {
     is_long(episode.silence.baskets, all_silences(product.book, traffic))
   }
 
+  // So unless brisk sales surround it, it's also long and improbable for the slow weeks.
+  claim every episode in result {
+    episode.is_warranted(
+      all_silences(product.book, traffic),
+      final_history(product, traffic, odds),
+      traffic,
+      odds,
+    )
+  }
+
   all = all_silences(product.book, traffic)
   candidates = long_silences(all)
   if candidates.is_empty() { return [] }
-
-  var history = History(product, traffic), found = List<Episode>()
-  busy_spells = seasons.busy_spells(history, all, traffic)
-  for _ in 0..rounds {
-    invariant every episode in found { candidates.has(episode.silence) }
-
-    found_before = found.size
-    found = candidates.filter_map(silence => {
-      judge_in_season(silence, busy_spells, history, traffic, odds)
-        else judge(silence, all, history, traffic, odds)
-    })
-
-    if found.size == found_before { break }
-    for episode in found { history.leave_out_silence(episode.silence.span, traffic) }
-  }
-
-  found
+  search(product, all, candidates, traffic, odds).episodes
 }
 
 fn Episode.expected_after(self, time: Time, traffic: Traffic) -> F64 {

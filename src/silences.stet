@@ -69,8 +69,15 @@ pub spec fn is_long(baskets: Int, all: [Silence]) -> Bool {
   all.size >= 10 and 2 * all.count(other => 8 * (other.baskets + 1) <= baskets) > all.size
 }
 
+// The silences that fell at least partly in these spells.
+pub spec fn within(spells: [Span], all: [Silence]) -> [Silence] {
+  all.filter(silence => spells.any(spell => spell.meets(silence.span)))
+}
+
 // Whether a silence is long beside those of `all` that fell in these spells.
 pub fn is_long_for(spells: [Span], silence: Silence, all: [Silence]) -> Bool {
+  claim result == is_long(silence.baskets, within(spells, all))
+
   others = all.filter(other => spells.any(spell => spell.overlap(other.span) is not none))
   shortest_long(others) is some(shortest) and silence.baskets >= shortest
 }

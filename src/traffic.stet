@@ -16,8 +16,20 @@ pub spec fn Span.reaches(self, time: Time) -> Bool {
   @from < time and (@to is none or time <= (@to else 0))
 }
 
+// Whether both spans begin before either ends.
+pub spec fn Span.meets(self, other: Span) -> Bool {
+  every end in [@to, other.to] {
+    if end is some(time) { @from < time and other.from < time }
+  }
+}
+
 // The time that's in both spans, or none if they're apart.
 pub fn Span.overlap(self, other: Span) -> Span? {
+  claim (result is not none) == @meets(other)
+  claim if result is some(both) {
+    every time: Time { both.has(time) == (@has(time) and other.has(time)) }
+  }
+
   from = max(@from, other.from)
   to = if (@to, other.to) is (some(a), some(b)) { min(a, b) } else { @to else other.to }
   if to is some(end) and end <= from { none } else { Span { from, to } }
