@@ -94,7 +94,17 @@ spec fn Finding.keeps_rules(self, products: [Product], traffic: Traffic) -> Bool
     }
 }
 
+// The silences of one product's findings, in the order that they have.
+spec fn silences_of(product: Int, findings: [Finding]) -> [Silence] {
+  findings.filter(finding => finding.product == product).map(finding => finding.silence)
+}
+
 fn find_all(products: [Product], traffic: Traffic, odds: Odds) -> List<Finding> {
+  claim every position, product in products {
+    silences_of(position, result)
+      == episodes.find(product, traffic, odds).map(episode => episode.silence)
+  }
+
   claim every finding in result { finding.keeps_rules(products, traffic) }
   claim every finding in result {
     is_long(finding.silence.baskets, all_silences(products[finding.product].book, traffic))
@@ -102,9 +112,18 @@ fn find_all(products: [Product], traffic: Traffic, odds: Odds) -> List<Finding> 
 
   var findings = List<Finding>()
   for position, product in products {
-    for episode in episodes.find(product, traffic, odds) {
-      findings.push(describe(position, product, episode, traffic))
+    invariant every finding in findings { finding.product < position }
+    invariant every earlier in 0..position {
+      silences_of(earlier, findings)
+        == episodes.find(products[earlier], traffic, odds).map(episode => episode.silence)
     }
+
+    found = episodes.find(product, traffic, odds)
+    described = found.map(episode => describe(position, product, episode, traffic))
+    prove silences_of(position, described) == found.map(episode => episode.silence)
+    prove silences_of(position, findings) == []
+    prove every earlier in 0..position { silences_of(earlier, described) == [] }
+    findings.append(described)
   }
 
   findings
@@ -134,6 +153,9 @@ fn with_shifted(findings: [Finding], store: Store, traffic: Traffic) -> List<Fin
   }
 
   claim every position, product in store.products { is_within_sales(result, position, product) }
+  claim every position in 0..store.products.size {
+    silences_of(position, result) == silences_of(position, findings)
+  }
 
   losses = findings.map(finding => finding.loss())
   gains = substitutes.gains(store.products, store.substitutes, losses, traffic)
@@ -157,12 +179,27 @@ fn with_shifted(findings: [Finding], store: Store, traffic: Traffic) -> List<Fin
     }
   }
 
+  prove every position in 0..store.products.size {
+    silences_of(position, shifted) == silences_of(position, findings)
+  } by {
+    prove every n in 0..=findings.size {
+      silences_of(position, shifted[..n]) == silences_of(position, findings[..n])
+    }
+  }
+
   shifted
 }
 
 // Returns the findings in order of product, and then of time.
 pub fn analyze(store: Store, odds: Odds) -> Analysis {
   claim every finding in result.findings { finding.product < store.products.size }
+
+  // Each product's findings are just its episodes, so all that `episodes.find` claims is true of
+  // them.
+  claim every position, product in store.products {
+    found = episodes.find(product, Traffic(store.baskets, store.calendar), odds)
+    silences_of(position, result.findings) == found.map(episode => episode.silence)
+  }
 
   // Closed hours and outages are no evidence.
   claim every finding in result.findings {

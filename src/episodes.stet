@@ -2,7 +2,9 @@
 import ./demand { Demand, History }
 import ./product { Product }
 import ./seasons { Pace }
-import ./silences { Silence, all_silences, ends_at_next_sale, is_long, long_silences, within }
+import ./silences {
+  Silence, all_silences, are_apart, ends_at_next_sale, is_long, long_silences, within,
+}
 import ./traffic { Span, Traffic }
 import ./wall_time { Time }
 
@@ -59,6 +61,14 @@ spec fn Episode.is_amid_brisk_sales(self, history: History, traffic: Traffic) ->
   Pace { history, demand: @demand, traffic }.is_kept_around(@silence.span)
 }
 
+// Whether a silence is improbable at the usual share, and no season can explain it.
+spec fn is_plain_gap(silence: Silence, history: History, traffic: Traffic, odds: Odds) -> Bool {
+  usual = measure(silence, history, traffic)
+  pace = Pace { history, demand: usual.demand, traffic }
+  usual.is_improbable(history, odds)
+    and (pace.is_kept_around(silence.span) or pace.slow_weeks() is none)
+}
+
 // Returns the episode, if the silence is one. A busy spell may have set the pace that makes it
 // improbable. So unless the product kept that pace around it, it has to pass both tests again in
 // the product's slow weeks. That's repeated, since those may have a lesser season among them.
@@ -78,10 +88,13 @@ fn judge(
       or stands_in_slow_weeks(silence, all, history, traffic, odds)
   }
 
+  claim if is_plain_gap(silence, history, traffic, odds) { result is not none }
+
   var episode = measure(silence, history, traffic)
   spec usual = episode
   while episode.is_improbable(history, odds) {
     invariant episode.silence == silence
+    invariant identical(episode, usual) or not is_plain_gap(silence, history, traffic, odds)
     invariant identical(episode, usual)
       or not episode.is_improbable(history, odds)
       or stands_in_slow_weeks(silence, all, history, traffic, odds)
@@ -142,6 +155,58 @@ spec fn Episode.is_warranted(
       or stands_in_slow_weeks(@silence, all, history, traffic, odds))
 }
 
+// Whether `found` has every plain gap among the candidates, and only what the rules warrant.
+spec fn is_outcome(
+  found: [Episode],
+  candidates: [Silence],
+  all: [Silence],
+  history: History,
+  traffic: Traffic,
+  odds: Odds,
+) -> Bool {
+  (every episode in found {
+    candidates.has(episode.silence) and episode.is_warranted(all, history, traffic, odds)
+  })
+    and (every silence in candidates {
+      if is_plain_gap(silence, history, traffic, odds) {
+        found.any(episode => episode.silence == silence)
+      }
+    })
+    and (not are_apart(candidates) or are_apart(found.map(episode => episode.silence)))
+}
+
+fn judge_each(
+  candidates: [Silence],
+  all: [Silence],
+  busy_spells: [Span],
+  history: History,
+  traffic: Traffic,
+  odds: Odds,
+) -> List<Episode> {
+  claim is_outcome(result, candidates, all, history, traffic, odds)
+
+  var found = List<Episode>()
+  for at, silence in candidates {
+    invariant every episode in found {
+      candidates[..at].has(episode.silence) and episode.is_warranted(all, history, traffic, odds)
+    }
+
+    invariant every earlier in candidates[..at] {
+      if is_plain_gap(earlier, history, traffic, odds) {
+        found.any(episode => episode.silence == earlier)
+      }
+    }
+
+    invariant if are_apart(candidates) { are_apart(found.map(episode => episode.silence)) }
+
+    verdict = judge_in_season(silence, busy_spells, history, traffic, odds)
+      else judge(silence, all, history, traffic, odds)
+    if verdict is some(episode) { found.push(episode) }
+  }
+
+  found
+}
+
 // The last round of a search: the history that it went by, and what it found.
 data Search { history: History, episodes: List<Episode> }
 
@@ -152,24 +217,16 @@ fn search(
   traffic: Traffic,
   odds: Odds,
 ) -> Search {
-  claim every episode in result.episodes {
-    candidates.has(episode.silence) and episode.is_warranted(all, result.history, traffic, odds)
-  }
+  claim is_outcome(result.episodes, candidates, all, result.history, traffic, odds)
 
   var history = History(product, traffic), found = List<Episode>()
   busy_spells = seasons.busy_spells(history, all, traffic)
-  for _ in 0..rounds {
-    invariant every episode in found {
-      candidates.has(episode.silence) and episode.is_warranted(all, history, traffic, odds)
-    }
+  for round in 0..rounds {
+    invariant round == 0 or is_outcome(found, candidates, all, history, traffic, odds)
 
     for episode in found { history.leave_out_silence(episode.silence.span, traffic) }
     found_before = found.size
-    found = candidates.filter_map(silence => {
-      judge_in_season(silence, busy_spells, history, traffic, odds)
-        else judge(silence, all, history, traffic, odds)
-    })
-
+    found = judge_each(candidates, all, busy_spells, history, traffic, odds)
     if found.size == found_before { break }
   }
 
@@ -206,6 +263,17 @@ pub fn find(product: Product, traffic: Traffic, odds: Odds) -> List<Episode> {
       odds,
     )
   }
+
+  // A plain gap is found, if it's long.
+  claim every silence in all_silences(product.book, traffic) {
+    if is_long(silence.baskets, all_silences(product.book, traffic))
+        and is_plain_gap(silence, final_history(product, traffic, odds), traffic, odds) {
+      result.any(episode => episode.silence == silence)
+    }
+  }
+
+  // No time is in two episodes.
+  claim are_apart(result.map(episode => episode.silence))
 
   all = all_silences(product.book, traffic)
   candidates = long_silences(all)

@@ -23,6 +23,13 @@ pub spec fn ends_at_next_sale(span: Span, book: Book) -> Bool {
   }) and if span.to is some(to) { span.from < to and is_sale_time(book, to) } else { true }
 }
 
+spec fn ends_before(first: Span, second: Span) -> Bool {
+  first.to is some(to) and to <= second.from
+}
+
+// Whether each silence ends before the next begins.
+pub spec fn are_apart(all: [Silence]) -> Bool { all.sorted((a, b) => ends_before(a.span, b.span)) }
+
 // Before its first sale, a product is only missed once the records show goods in the store.
 pub fn first_stocked(book: Book, traffic: Traffic) -> Time? {
   entry =
@@ -34,6 +41,7 @@ pub fn first_stocked(book: Book, traffic: Traffic) -> Time? {
 // the last. Every sale ends one, even a sale that was made after hours.
 fn spans_between_sales(book: Book, start: Time?) -> List<Span> {
   claim every span in result { ends_at_next_sale(span, book) }
+  claim result.sorted((a, b) => ends_before(a, b))
   claim every entry in book.entries {
     if entry.kind == :sale { result.any(span => span.from == entry.time) }
   }
@@ -58,6 +66,8 @@ pub fn all_silences(book: Book, traffic: Traffic) -> List<Silence> {
   claim every entry in book.entries {
     if entry.kind == :sale { result.any(silence => silence.span.from == entry.time) }
   }
+
+  claim are_apart(result)
 
   spans_between_sales(book, first_stocked(book, traffic))
     .map(span => Silence { span, baskets: traffic.baskets_in(span) })
