@@ -30,9 +30,25 @@ spec fn is_stock_after(stock: Int?, entries: [Entry]) -> Bool {
   stock is some(units) and units == entries[last_count].units + gained - gone
 }
 
+// The order of the entries that have one time, as NOTES.md gives it.
+spec fn turn_of(kind: Kind) -> Int {
+  match kind {
+    :delivery => 1
+    :customer_return => 2
+    :sale => 3
+    :write_off => 4
+    :count => 5
+  }
+}
+
+spec fn comes_before(a: Entry, b: Entry) -> Bool {
+  a.time < b.time or (a.time == b.time and turn_of(a.kind) < turn_of(b.kind))
+}
+
 // `levels[n]` is the stock after the first n entries.
 pub type Book { pub readonly entries: List<Entry>, levels: List<Int?> }
   claim @entries.sorted((a, b) => a.rank() < b.rank())
+  claim @entries.sorted((a, b) => comes_before(a, b))
   claim @levels.size == @entries.size + 1
   claim every n in 0..@levels.size { is_stock_after(@levels[n], @entries[..n]) }
 
@@ -66,8 +82,27 @@ pub fn Book.position_at(self, time: Time) -> Size {
   @entries.partition_point(entry => entry.time <= time)
 }
 
+// Whether `stock` is the last count up to a time, plus the movements since. Without a time, it goes
+// by all of the entries.
+pub spec fn Book.has_stock(self, stock: Int?, time: Time?) -> Bool {
+  is_stock_after(stock, @entries.filter(entry => time is none or entry.time <= (time else 0)))
+}
+
 pub fn Book.stock_at(self, time: Time) -> Int? {
   claim is_stock_after(result, @entries[..@position_at(time)])
+  claim @has_stock(result, time)
+  claim if time == wall_time.latest { @has_stock(result, none) }
 
+  proof come_first(@entries, time, @position_at(time))
   @stock_before(@position_at(time))
+}
+
+proof fn come_first(entries: [Entry], time: Time, count: Int) {
+  require 0 <= count <= entries.size
+  require every at, entry in entries { (at < count) == (entry.time <= time) }
+  claim entries.filter(entry => entry.time <= time) == entries[..count]
+
+  if entries.size > 0 {
+    come_first(entries[..entries.size - 1], time, min(count, entries.size - 1))
+  }
 }

@@ -36,6 +36,50 @@ test "stock lists the book stock, now or at an earlier time" with scenarios {
   })
 }
 
+// With so few products and times, rows often share them.
+type Ware = jam | tea
+type Minute = Int where 0 <= it <= 5
+type File = sales | deliveries | counts
+data Row { file: File, minute: Minute, ware: Ware, units: i8 }
+
+// What `stock` should say of a product, from the rows up to a minute.
+fn expected_stock(rows: [Row], ware: Ware, now: Int) -> Text {
+  own = rows.filter(row => row.ware == ware and row.minute <= now)
+  count = own.filter(row => row.file == :counts).max_by(row => row.minute) else return "not counted"
+  since = own.filter(row => row.minute > count.minute)
+  "{count.units + since.sum(row => if row.file == :sales { -Int(row.units) } else { Int(row.units) })}"
+}
+
+test "the stock table agrees with the files, in whatever order their rows are" (
+  drawn: List<Row>,
+  now: Minute?,
+) with scenarios {
+  // Counts that are negative or that contradict each other are refused, and have their own tests.
+  var rows = List<Row>()
+  for row in drawn {
+    is_recount = rows.any(other => other == Row { ..row, units: other.units })
+    if row.file != :counts or (row.units >= 0 and not is_recount) { rows.push(row) }
+  }
+
+  with_small_store(() => {
+    for file in File.all {
+      lines = rows
+        .filter(row => row.file == file)
+        .map(row => "2027-01-04 09:0{row.minute},1,{row.ware.name},{row.units}\n")
+      write_file("store/{file.name}.csv", "time,receipt,product,units\n{lines.join("")}")
+    }
+
+    option = if now is some(minute) { " --at 2027-01-04T09:0{minute}" } else { "" }
+    printed = run_command("stock store{option}").stdout
+    named = Ware.all.filter(ware => {
+      rows.any(row => row.ware == ware and (row.units != 0 or row.file == :counts))
+    })
+
+    expect printed.lines()[1..].map(line => line.words().list().join(" "))
+      == named.map(ware => "{ware.name} {expected_stock(rows, ware, now else 5)}")
+  })
+}
+
 test "a bad or missing file is named" with scenarios {
   with_small_store(() => {
     write_file("store/counts.csv", "time,product,units\n2027-01-04 08:00,tea,-1\n")

@@ -7,14 +7,35 @@ import ./causes { Cause, Count, Diagnosis, Ending }
 import ./product { Product }
 import ./wall_time { Time }
 
+// Whether a row has a product's name and its book stock.
+spec fn shows_stock(row: [Text], product: Product, at: Time?) -> Bool {
+  row.size == 2 and row[0] == product.name and any stock: Int? {
+    product.book.has_stock(stock, at)
+      and if stock is some(units) {
+        row[1].bytes == signed_decimal(units)
+      } else {
+        row[1] == "not counted"
+      }
+  }
+}
+
+fn stock_row(product: Product, at: Time?) -> List<Text> {
+  claim shows_stock(result, product, at)
+
+  stock = product.book.stock_at(at else wall_time.latest)
+  [product.name, if stock is some(units) { "{units}" } else { "not counted" }]
+}
+
 // Lists each product's book stock at a time, or else after all of its entries.
 pub fn stock_table(products: [Product], at: Time?) -> Text {
-  var rows: List<List<Text>> = [["product", "book stock"]]
-  for product in products {
-    stock = product.book.stock_at(at else wall_time.latest)
-    rows.push([product.name, if stock is some(units) { "{units}" } else { "not counted" }])
+  claim any unicode.format_table(rows, _) returned text {
+    text == result
+      and rows.size == products.size + 1
+      and every position, product in products { shows_stock(rows[position + 1], product, at) }
   }
 
+  var rows: List<List<Text>> = [["product", "book stock"]]
+  for product in products { rows.push(stock_row(product, at)) }
   unicode.format_table(rows, [:left, :right])
 }
 
