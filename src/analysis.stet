@@ -3,7 +3,7 @@ import ./calendar { Calendar }
 import ./causes { Diagnosis, was_counted_missing }
 import ./episodes { Episode, Odds }
 import ./floats { rounding_keeps_order, scaling_keeps_order }
-import ./product { Product }
+import ./product { Product, are_by_name }
 import ./silences { Silence, all_silences, ends_at_next_sale, is_long, min_silences }
 import ./substitutes { Gain, Loss, Pair, made_during, total_to }
 import ./traffic { Traffic }
@@ -262,11 +262,24 @@ pub fn analyze(store: Store, odds: Odds) -> Analysis {
   }
 }
 
-// The part of an analysis that's about one product.
-pub fn Analysis.only(self, product: Size) -> Analysis {
+pub spec fn is_named(position: Int, products: [Product], name: Str) -> Bool {
+  products.get(position) is some(product) and product.name == name
+}
+
+// The part of an analysis that's about one product, or none if the store has no such product.
+pub fn Analysis.only(self, name: Str, products: [Product]) -> Analysis? {
+  proved require are_by_name(products)
+  claim (result is not none) == products.any(product => product.name == name)
+  claim if result is some(part) {
+    part.findings == @findings.filter(finding => is_named(finding.product, products, name))
+      and part.unjudged == @unjudged.filter(position => is_named(position, products, name))
+      and part.trading_baskets == @trading_baskets
+  }
+
+  wanted = try product.find(products, name)
   Analysis {
-    findings: @findings.filter(finding => finding.product == product),
+    findings: @findings.filter(finding => finding.product == wanted),
     trading_baskets: @trading_baskets,
-    unjudged: @unjudged.filter(other => other == product),
+    unjudged: @unjudged.filter(other => other == wanted),
   }
 }

@@ -2,10 +2,10 @@
 import cli
 import io
 import system
-import ./analysis { Store }
+import ./analysis { Analysis, Store, is_named }
 import ./calendar { Calendar }
 import ./episodes { Odds }
-import ./product
+import ./product { are_by_name }
 import ./records { Records, Stamp }
 import ./report
 import ./substitutes { Pair }
@@ -52,6 +52,8 @@ fn read_records(folder: Path) -> Records {
 }
 
 fn read_store(folder: Path) -> Store {
+  claim if succeeds { are_by_name(result.products) }
+
   var calendar = Calendar { shifts: [], outages: [] }
   read_file(folder, "hours.csv", :required, text => calendar.shifts = records.parse_hours(text))
   read_file(
@@ -71,13 +73,23 @@ fn read_store(folder: Path) -> Store {
   Store { products, baskets, calendar, substitutes: pairs }
 }
 
+// Whether `shown` is the store's analysis, or the part of it that the options ask for.
+spec fn is_asked_for(shown: Analysis, store: Store, options: EpisodeOptions) -> Bool {
+  whole = analysis.analyze(store, options.odds)
+  name = options.product else return identical(shown, whole)
+  shown.findings
+    == whole.findings.filter(finding => is_named(finding.product, store.products, name))
+}
+
 fn list_episodes(folder: Path, options: EpisodeOptions) -> Text {
+  claim before report.episodes_text(shown, store) { is_asked_for(shown, store, options) }
+  claim before report.episodes_csv(shown, store) { is_asked_for(shown, store, options) }
+
   store = read_store(folder)
   var found = analysis.analyze(store, options.odds)
   if options.product is some(name) {
-    position = product.find(store.products, name)
+    found = found.only(name, store.products)
       else fail BadInput { message: "no record names the product \"{name}\"" }
-    found = found.only(position)
   }
 
   if not options.csv { return report.episodes_text(found, store) }

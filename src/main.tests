@@ -249,6 +249,23 @@ test "--product picks one product's episodes" with scenarios {
   })
 }
 
+// Tea and jam both run out on Wednesday, and coffee stands in for both.
+fn tea_jam_or_coffee(b: Basket) -> Str? {
+  if b.number % 10 == 2 and b.day != 2 { "jam" } else { tea_or_coffee(b) }
+}
+
+test "--product changes none of its product's figures" with scenarios {
+  with_tea_shop(() => {
+    write_file("store/sales.csv", week_of_sales(tea_jam_or_coffee))
+    write_file("store/substitutes.csv", "product,substitute\ntea,coffee\njam,coffee\n")
+    whole = run_command("episodes store --csv").stdout
+    [header, tea, jam] = whole.lines() else panic("there are two episodes")
+    expect tea.contains("coffee: 24") and jam.contains("coffee: 9")
+    expect run_command("episodes store --csv --product tea").stdout.lines() == [header, tea]
+    expect run_command("episodes store --csv --product jam").stdout.lines() == [header, jam]
+  })
+}
+
 test "the order of the rows doesn't change the report" (seed: u8) with scenarios {
   var lines = week_of_sales(tea_or_coffee).lines().map(line => "{line}"), rng = random.new(seed)
   with_tea_shop(() => {

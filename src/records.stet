@@ -3,7 +3,7 @@ import csv
 import time
 import ./book { Book, Entry, Units }
 import ./calendar { Days, Offset, Period, Shift }
-import ./product { Product }
+import ./product { Product, are_by_name }
 import ./substitutes { Pair }
 import ./wall_time { Time, Weekday, seconds_per_day }
 
@@ -114,8 +114,14 @@ pub fn Records.add_counts(edit self, text: Str) {
 
 // Returns the products in order of their names, and the time of every basket.
 pub fn Records.finish(take self) -> (List<Product>, List<Time>) {
+  claim are_by_name(result.0)
+
   var products = List<Product>()
+  spec names = @drafts.keys()
   for name, draft in take @drafts {
+    invariant products.size <= names.size
+      and every at, product in products { product.name == names[at] }
+
     var baskets = take draft.baskets
     baskets.sort_by_int(basket => basket)
     baskets.dedup()
@@ -123,7 +129,15 @@ pub fn Records.finish(take self) -> (List<Product>, List<Time>) {
     products.push(Product { name, book: Book(take draft.entries), purchases })
   }
 
+  prove every i in 0..products.size {
+    every j in i + 1..products.size { products[i].name != products[j].name }
+  }
+
   products.sort_by(product => product.name[..])
+  prove every i in 0..products.size {
+    every j in i + 1..products.size { products[i].name != products[j].name }
+  }
+
   (products, @basket_times)
 }
 
