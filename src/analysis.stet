@@ -1,6 +1,6 @@
 // Finds every product's episodes, and what they cost.
 import ./calendar { Calendar }
-import ./causes { Diagnosis, was_counted_missing }
+import ./causes { Cause, Diagnosis, was_counted_missing }
 import ./episodes { Episode, Odds }
 import ./floats { rounding_keeps_order, scaling_keeps_order }
 import ./product { Product, are_by_name }
@@ -31,9 +31,63 @@ pub data Finding {
 
 // The lost units that were due to a cause. Those that followed an unshelved delivery are the back
 // room's.
-pub fn Finding.lost_to(self, cause: causes.Cause) -> Int {
+pub fn Finding.lost_to(self, cause: Cause) -> Int {
   at_first = if cause == @diagnosis.cause { @lost_units - @unshelved_units } else { 0 }
   at_first + if cause == :back_room { @unshelved_units } else { 0 }
+}
+
+// The episodes that began with a cause, and the units that were lost to it.
+pub data Total { cause: Cause, episodes: Int, lost_units: Int }
+
+spec fn episodes_of(cause: Cause, findings: [Finding]) -> Int {
+  findings.count(finding => finding.diagnosis.cause == cause)
+}
+
+// A loss goes to its episode's cause, apart from the units that followed an unshelved delivery.
+spec fn units_of(cause: Cause, findings: [Finding]) -> Int {
+  own = findings.filter(finding => finding.diagnosis.cause == cause)
+  unshelved = if cause == :back_room { findings.sum(finding => finding.unshelved_units) } else { 0 }
+  own.sum(finding => finding.lost_units - finding.unshelved_units) + unshelved
+}
+
+proof fn causes_cover(findings: [Finding]) {
+  claim Cause.all.sum(cause => episodes_of(cause, findings)) == findings.size
+  claim Cause.all.sum(cause => units_of(cause, findings))
+    == findings.sum(finding => finding.lost_units)
+
+  if findings.size > 0 { causes_cover(findings[..findings.size - 1]) }
+}
+
+fn total_for(cause: Cause, findings: [Finding]) -> Total {
+  claim result.cause == cause and result.episodes == episodes_of(cause, findings)
+  claim result.lost_units == units_of(cause, findings)
+
+  Total {
+    cause,
+    episodes: findings.count(finding => finding.diagnosis.cause == cause),
+    lost_units: findings.sum(finding => finding.lost_to(cause)),
+  }
+}
+
+// Returns a total for each cause that has any episodes or lost units.
+pub fn totals_by_cause(findings: [Finding]) -> List<Total> {
+  // No episode or lost unit is left out, or counted twice.
+  claim result.sum(total => total.episodes) == findings.size
+  claim result.sum(total => total.lost_units) == findings.sum(finding => finding.lost_units)
+
+  // Each is under its own cause, which has one row.
+  claim every total in result {
+    total.episodes == episodes_of(total.cause, findings)
+      and total.lost_units == units_of(total.cause, findings)
+  }
+
+  claim every cause: Cause { result.count(total => total.cause == cause) <= 1 }
+
+  totals = Cause.all.map(cause => total_for(cause, findings))
+  proof causes_cover(findings)
+  prove totals.sum(total => total.episodes) == findings.size
+  prove totals.sum(total => total.lost_units) == findings.sum(finding => finding.lost_units)
+  totals.filter(total => total.episodes != 0 or total.lost_units != 0)
 }
 
 // `unjudged` has the positions of the products that sold too seldom to have an episode.

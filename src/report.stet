@@ -2,8 +2,8 @@
 import csv
 import printf
 import unicode
-import ./analysis { Analysis, Finding, Store }
-import ./causes { Cause, Count, Diagnosis, Ending }
+import ./analysis { Analysis, Finding, Store, Total }
+import ./causes { Count, Diagnosis, Ending }
 import ./product { Product }
 import ./wall_time { Time }
 
@@ -107,14 +107,24 @@ fn paragraph(finding: Finding, store: Store) -> Text {
   text
 }
 
+spec fn shows_total(row: [Text], total: Total) -> Bool {
+  row.size == 3
+    and row[0] == total.cause.title
+    and row[1].bytes == decimal_with_commas(total.episodes)
+    and row[2].bytes == decimal_with_commas(total.lost_units)
+}
+
 fn totals_table(findings: [Finding]) -> Text {
+  claim any unicode.format_table(rows, _) returned text {
+    totals = analysis.totals_by_cause(findings)
+    text == result
+      and rows.size == totals.size + 1
+      and every at, total in totals { shows_total(rows[at + 1], total) }
+  }
+
   var rows: List<List<Text>> = [["likely cause", "episodes", "lost units"]]
-  for cause in Cause.all {
-    episodes = findings.count(finding => finding.diagnosis.cause == cause)
-    lost = findings.sum(finding => finding.lost_to(cause))
-    if episodes > 0 or lost > 0 {
-      rows.push([cause.title, episodes.with_commas(), lost.with_commas()])
-    }
+  for total in analysis.totals_by_cause(findings) {
+    rows.push([total.cause.title, total.episodes.with_commas(), total.lost_units.with_commas()])
   }
 
   unicode.format_table(rows, [:left, :right, :right])
@@ -146,6 +156,9 @@ pub fn coverage(analysis: Analysis, store: Store) -> Text {
 }
 
 fn costliest_first(findings: [Finding]) -> List<Finding> {
+  claim is_permutation(result, findings)
+  claim result.sorted((a, b) => a.lost_units > b.lost_units)
+
   findings.sorted_by(finding => -finding.lost_units)
 }
 
