@@ -1,5 +1,9 @@
+import random
+import ./book { Book, Kind, Units }
+import ./calendar { Period }
 import ./shop { at, baskets, entry, goods, opening_hours }
 import ./traffic { Span }
+import ./wall_time { Time, seconds_per_day }
 
 fn store_of(day_count: Int, take products: List<Product>) -> Store {
   times = baskets(day_count).map(basket => basket.time)
@@ -37,4 +41,54 @@ test "a steady seller's gap of thirty purchases or more is found, wherever it fa
   // The hour in which the gap began is learned from, as one of four or more like it.
   error = finding.lost_purchases - missed
   expect -(2 + missed / 20 + 30 / period / 4) <= error <= 2 + missed / 20
+}
+
+// A store of four weeks in which anything may happen. It trades at changing paces, some baskets
+// share a time or come at night, and its stock records needn't agree with its sales.
+fn unruly_store(edit rng: random.Rng) -> Store {
+  var times = List<Time>()
+  for day in 0..28 {
+    for _ in 0..rng.below(120) { times.push(at(day, 7 + rng.below(14)) + 600 * rng.below(6)) }
+  }
+
+  var products = List<Product>()
+  for name in ["coffee", "jam", "tea"] {
+    usual = rng.float()
+    paces = List.filled_by(28, _ => [0.0, rng.float(), usual, usual, usual, usual][rng.below(6)])
+    purchases = times.filter(time => rng.chance(paces[(time - at(0)) / seconds_per_day]))
+    var entries = purchases.map(time => entry(time, :sale, Units(1 + rng.below(3))))
+    for _ in 0..rng.below(40) {
+      kind = [Kind.delivery, :delivery, :count, :count, :write_off, :customer_return][rng.below(6)]
+      entries.push(entry(at(rng.below(28), rng.below(24)), kind, Units(rng.below(3) * 100)))
+    }
+
+    products.push(Product { name, book: Book(entries), purchases })
+  }
+
+  outage = Period { from: at(rng.below(28), 10), to: at(rng.below(28), 15) }
+  Store {
+    products,
+    baskets: times,
+    calendar: Calendar { ..opening_hours(), outages: [outage] },
+    substitutes: [(0, 2), (1, 2), (2, 0)].map(((product, substitute)) => Pair {
+      product,
+      substitute,
+    }),
+  }
+}
+
+test "any store can be analyzed, and each of its episodes lost something" (seed: u32) {
+  var rng = random.new(seed)
+  store = unruly_store(edit rng)
+  for finding in analyze(store, each(2, 1000)).findings {
+    expect 0 < finding.lost_purchases <= finding.lost_units <= 3 * finding.lost_purchases + 2
+    expect (finding.unshelved_units > 0) == (finding.diagnosis.unshelved_since is not none)
+  }
+}
+
+test "baskets in closed hours and outages change no finding" (seed: u32) {
+  var rng = random.new(seed)
+  store = unruly_store(edit rng)
+  trading_only = Store { ..store, baskets: store.calendar.trading_times(store.baskets) }
+  expect analyze(store, 2) == analyze(trading_only, 2)
 }
