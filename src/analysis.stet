@@ -303,6 +303,12 @@ pub fn analyze(store: Store, odds: Odds) -> Analysis {
     is_within_sales(result.findings, position, product)
   }
 
+  // The report names each product that has too few silences to be judged.
+  claim every position, product in store.products {
+    silence_count = all_silences(product.book, Traffic(store.baskets, store.calendar)).size
+    result.unjudged.has(position) == (silence_count < 10)
+  }
+
   traffic = Traffic(store.baskets, store.calendar)
   var unjudged = List<Size>()
   for position, product in store.products {

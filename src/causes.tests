@@ -53,6 +53,26 @@ test "if a delivery ended it, the next count tells whether the book's goods exis
   expect diagnosis(12, [(195, :delivery, 24), (300, :count, 35)]).cause == :back_room
 }
 
+test "the book's goods didn't exist if the next count is short by more than half of them" {
+  // The book says 35 at the count.
+  expect diagnosis(12, [(195, :delivery, 24), (300, :count, 29)]).cause == :back_room
+  expect diagnosis(12, [(195, :delivery, 24), (300, :count, 28)]).cause == :phantom_stock
+}
+
+test "a book that's below zero is empty" {
+  expect diagnosis(0, [(110, :write_off, 3), (195, :delivery, 24)]).reason == :book_was_empty
+  expect diagnosis(0, [(110, :write_off, 3)]).cause == :unrecorded_stock
+}
+
+test "of the records just before the next sale, a delivery is named first, and then a count" {
+  (delivered, counted, returned) = each((192, 194, 196), (196, 194, 192))
+  others: List<(Time, Kind, Units)> = [(counted, :count, 12), (returned, :customer_return, 1)]
+  expect diagnosis(12, others + [(150, :delivery, 6), (delivered, :delivery, 6)]).ending
+    == :delivery(delivered)
+  expect diagnosis(if returned < counted { 11 } else { 12 }, others).ending == :count(counted)
+  expect diagnosis(12, others[1..]).ending == :customer_return(returned)
+}
+
 test "a delivery that doesn't bring sales back was left in the back room" {
   expect diagnosis(0, [(150, :delivery, 24)])
     is Diagnosis { cause: :out_of_stock, unshelved_since: some(150), ending: :nothing_recorded, .. }
@@ -68,6 +88,15 @@ test "a delivery that the next count found mostly missing wasn't in the back roo
   found =
     diagnosis(phantom, [(150, :delivery, 24), (195, :delivery, 6), (300, :count, arrived + 5)])
   expect found.cause.is_missing and found.unshelved_since == unshelved_since
+
+  // A count before the delivery says nothing about it.
+  recounted = diagnosis(phantom, [
+    (120, :count, 0),
+    (150, :delivery, 24),
+    (195, :delivery, 6),
+    (300, :count, arrived + 5),
+  ])
+  expect recounted.unshelved_since == unshelved_since
 }
 
 test "a delivery at the time of the next sale ends the episode, and a count then comes after it" {

@@ -42,6 +42,38 @@ test "days without goods, or before the first sale, aren't learned from" {
   expect expected(goods(56, [], b => b.day >= 45 and b.number % 10 == 0), days(50, 51)) == 36.0
 }
 
+test "the time before a count of none isn't learned from, whatever the book said" {
+  records = [
+    entry(at(0), :count, 9999),
+    entry(at(45, 6), :count, 0),
+    entry(at(45, 7), :delivery, 9999),
+  ]
+  tea = goods(56, records, b => b.number % 10 == 0 and not (5 <= b.day < 45))
+  expect expected(tea, days(50, 51)) == 36.0
+}
+
+test "a product sells in bursts if lulls take up over two fifths of its time" {
+  // Of every nine days, so that the lulls don't fall on the same weekdays.
+  (silent_days, is_ordinary) = each((3, false), (4, true))
+  traffic = footfall(63)
+  tea = goods(63, [], b => b.number % 5 == 0 and b.day % 9 >= silent_days)
+  samples = History(tea, traffic).samples
+  expect (clump_size_by_lulls(samples, Demand.flat(0.1).shares) > 1.0) == is_ordinary
+}
+
+fn steady(purchases: Int) -> Demand { Demand { ..Demand.flat(0.1), purchases } }
+
+test "a rise counts only if it's more than two standard deviations" {
+  // The variance is 99 for chance, 1 for the error in the share, and 1 to spare.
+  expect steady(9801).excess(119, 99.0) == 0.0
+  expect steady(9801).excess(120, 99.0) == 21.0
+}
+
+test "no history makes a share more certain than fifty purchases do" {
+  expect steady(5000).chance_of_silence(20.0) == steady(50).chance_of_silence(20.0)
+  expect steady(49).chance_of_silence(20.0) > steady(50).chance_of_silence(20.0)
+}
+
 fn chance_of_missing_ten(product: Product) -> F64 {
   traffic = footfall(56)
   History(product, traffic).demand_around(days(30, 31), traffic).chance_of_silence(10.0)

@@ -24,6 +24,22 @@ test "an episode runs from the last sale to the next, and its lost purchases are
   expect not episode.is_stalled_after(at(12, 19), footfall(28))
 }
 
+test "a wait has stalled once its chance is under 1 in 100" {
+  // With a share of a tenth, that takes 49 baskets.
+  [episode] = find(tea_with_gap(28, b => 10 <= b.day < 13), footfall(28), usual_odds)
+    else panic("there's one episode")
+  expect episode.is_stalled_after(at(12, 20) - 50 * 120 - 1, footfall(28))
+  expect not episode.is_stalled_after(at(12, 20) - 47 * 120 - 1, footfall(28))
+}
+
+test "higher odds take a longer silence" {
+  (odds, too_few, enough) = each((2, 7, 9), (1000, 14, 17), (1_000_000, 24, 28))
+  for (missed, episode_count) in [(too_few, 0), (enough, 1)] {
+    tea = tea_with_gap(28, b => 3600 <= b.number < 3600 + 10 * missed)
+    expect find(tea, footfall(28), odds).size == episode_count
+  }
+}
+
 test "a silence that hasn't ended is an episode, even if it's most of the records" {
   expect spans(tea_with_gap(28, b => b.day >= 5), footfall(28))
     == [Span { from: at(4, 20) - 1200, to: none }]
@@ -323,6 +339,21 @@ test "a gap in a short season is an episode, and is estimated at the season's pa
     else panic("there's one episode")
   expect episode.silence.span == Span { from: at(first - 1, 19), to: at(first + 4, 8) }
   expect episode.expected.round() == 49.0
+}
+
+test "a season's pace replaces the usual share only if it's a quarter higher" {
+  (period, is_replaced) = each((18, false), (14, true))
+  traffic = footfall(91)
+  tea = goods(
+    91,
+    [],
+    b => b.number % (if 35 <= b.day < 56 { period } else { 21 }) == 0 and b.day != 45,
+  )
+  silence =
+    all_silences(tea.book, traffic).max_by(silence => silence.baskets) else panic("it has silences")
+  verdict =
+    judge_in_season(silence, [shop.days(35, 56)], History(tea, traffic), traffic, usual_odds)
+  expect (verdict is not none) == is_replaced
 }
 
 test "a silence at either end of a short season is no episode" {

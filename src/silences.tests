@@ -33,6 +33,12 @@ test "the first silence begins when there are goods to sell, and traffic to buy 
   expect silences_of([]).is_empty()
 }
 
+test "a count of none doesn't begin the first silence" {
+  book =
+    Book([Entry { time: 110, kind: :count, units: 0 }, Entry { time: 130, kind: :sale, units: 1 }])
+  expect all_silences(book, steady_traffic()).map(silence => silence.span.from) == [130]
+}
+
 fn long_lengths(lengths: [Size]) -> List<Size> {
   all = lengths.map(baskets => Silence { span: Span { from: 0, to: none }, baskets })
   long_silences(all).map(silence => silence.baskets)
