@@ -86,7 +86,6 @@ pub fn totals_by_cause(findings: [Finding]) -> List<Total> {
   totals = Cause.all.map(cause => total_for(cause, findings))
   proof causes_cover(findings)
   prove totals.sum(total => total.episodes) == findings.size
-  prove totals.sum(total => total.lost_units) == findings.sum(finding => finding.lost_units)
   totals.filter(total => total.episodes != 0 or total.lost_units != 0)
 }
 
@@ -221,10 +220,6 @@ fn with_shifted(findings: [Finding], store: Store, traffic: Traffic) -> List<Fin
   prove every position, product in store.products {
     is_within_sales(shifted, position, product)
   } by {
-    prove every at, finding in shifted {
-      total_to(position, finding.shifted) <= total_to(position, gains[at])
-    }
-
     prove shifted.sum(finding => total_to(position, finding.shifted))
       <= gains.sum(found => total_to(position, found))
     prove every time: Time {

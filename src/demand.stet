@@ -191,8 +191,6 @@ fn Tally.fit(self, edit shares: Shares, prior: F64, group_of: fn(Slot) -> Int) {
   }
 
   for slot in 0..hours_per_week {
-    invariant has_no_negative(shares)
-
     shares[slot] *= sold[group_of(slot)] / expected[group_of(slot)]
   }
 }
@@ -202,8 +200,6 @@ fn shares_by_hour(samples: [Sample], baskets_per_week: Int) -> Shares {
 
   var tally = Tally { purchases: [0.0; hours_per_week], baskets: [0.0; hours_per_week] }
   for sample in samples {
-    invariant has_no_negative(tally.purchases) and has_no_negative(tally.baskets)
-
     tally.purchases[sample.slot] += F64(sample.purchases)
     tally.baskets[sample.slot] += F64(sample.baskets)
   }

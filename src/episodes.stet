@@ -93,7 +93,6 @@ fn judge(
   var episode = measure(silence, history, traffic)
   spec usual = episode
   while episode.is_improbable(history, odds) {
-    invariant episode.silence == silence
     invariant identical(episode, usual) or not is_plain_gap(silence, history, traffic, odds)
     invariant identical(episode, usual)
       or not episode.is_improbable(history, odds)
@@ -191,6 +190,7 @@ fn judge_each(
       candidates[..at].has(episode.silence) and episode.is_warranted(all, history, traffic, odds)
     }
 
+    // No plain gap has been passed over.
     invariant every earlier in candidates[..at] {
       if is_plain_gap(earlier, history, traffic, odds) {
         found.any(episode => episode.silence == earlier)

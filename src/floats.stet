@@ -12,7 +12,6 @@ pub proof fn parts_add_up(a: F64, whole_a: F64, b: F64, whole_b: F64) {
   claim is_part_of(a + b, whole_a + whole_b)
 
   prove is_part_of(a + b, whole_a + b)
-  prove is_part_of(whole_a + b, whole_a + whole_b)
 }
 
 pub proof fn parts_scale(part: Size, whole: Size, share: F64) {

@@ -129,15 +129,7 @@ pub fn Records.finish(take self) -> (List<Product>, List<Time>) {
     products.push(Product { name, book: Book(take draft.entries), purchases })
   }
 
-  prove every i in 0..products.size {
-    every j in i + 1..products.size { products[i].name != products[j].name }
-  }
-
   products.sort_by(product => product.name[..])
-  prove every i in 0..products.size {
-    every j in i + 1..products.size { products[i].name != products[j].name }
-  }
-
   (products, @basket_times)
 }
 

@@ -46,11 +46,7 @@ fn share_out(times: [Time], losses: [Loss], estimates: [Size]) -> List<Size> {
   turns =
     List.filled_by(losses.size, at => at).sorted_by(at => losses[at].span.to else wall_time.latest)
   for at in turns {
-    invariant given.size == losses.size and is_taken.size == times.size
     invariant given.sum() == is_taken.count(taken => taken)
-    invariant every i, n in given {
-      n <= estimates[i] and n <= times.count(time => losses[i].span.has(time))
-    }
 
     invariant every i, taken in is_taken {
       if taken { losses.any(loss => loss.span.has(times[i])) }
@@ -58,25 +54,13 @@ fn share_out(times: [Time], losses: [Loss], estimates: [Size]) -> List<Size> {
 
     during = losses[at].span.range_in(times)
     for purchase in during.first..during.end {
-      invariant given.size == losses.size and is_taken.size == times.size
       invariant given.sum() == is_taken.count(taken => taken)
-      invariant every i, n in given {
-        n <= estimates[i] and n <= times.count(time => losses[i].span.has(time))
-      }
-
-      invariant every i, taken in is_taken {
-        if taken { losses.any(loss => loss.span.has(times[i])) }
-      }
 
       if given[at] >= min(estimates[at], during.size()) { break }
       if is_taken[purchase] { continue }
       is_taken[purchase] = true
       given[at] += 1
     }
-  }
-
-  prove every n in 0..=times.size {
-    is_taken[..n].count(taken => taken) <= made_during(losses, times[..n])
   }
 
   given

@@ -169,6 +169,7 @@ pub fn Traffic.weigh(self, span: Span, shares: Shares) -> F64 {
   prove every n in 0..=start { identical(weight_of(@hours, n, baskets, shares), 0.0) }
   var total = 0.0
   for at in start..@hours.size {
+    // The loop only skips hours that add nothing.
     invariant identical(total, weight_of(@hours, at, baskets, shares))
 
     hour = @hours[at]
