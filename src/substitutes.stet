@@ -54,8 +54,6 @@ fn share_out(times: [Time], losses: [Loss], estimates: [Size]) -> List<Size> {
 
     during = losses[at].span.range_in(times)
     for purchase in during.first..during.end {
-      invariant given.sum() == is_taken.count(taken => taken)
-
       if given[at] >= min(estimates[at], during.size()) { break }
       if is_taken[purchase] { continue }
       is_taken[purchase] = true

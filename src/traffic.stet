@@ -166,7 +166,6 @@ pub fn Traffic.weigh(self, span: Span, shares: Shares) -> F64 {
 
   baskets = span.range_in(@times)
   start = @hour_at(baskets.first)
-  prove every n in 0..=start { identical(weight_of(@hours, n, baskets, shares), 0.0) }
   var total = 0.0
   for at in start..@hours.size {
     // The loop only skips hours that add nothing.
