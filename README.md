@@ -87,20 +87,49 @@ If goods were missing and their delivery then waited in the back room, the loss 
 two causes. Until the next count, a delivery that was booked and never came looks the same.
 
 ## What's proved, and what's tested
-These are proved for every store, from the records as they were read up to the findings:
+The proofs hold for every store, if the run finishes. They begin with the records as they were
+read, so reading the files is only tested, and so is which weekday a date is.
+
+**Episodes**
 - An episode's baskets are exactly those rung up during it in open hours and outside outages.
-- No sale falls inside an episode, and one that has ended did so at a sale.
+- No sale falls inside an episode, and one that has ended did so at a sale. No two of a product's
+  episodes overlap.
 - Every episode is at least eight times as long, in those baskets, as most of the product's silences
-  in the whole of the records, of which there are at least ten. A busy season can supply most of those,
-  so this doesn't prove that a slow seller's ordinary silence is never an episode.
-- Book stock at any time is the last count plus the deliveries and returns since, less the sales and
-  write-offs.
+  in the whole of the records, of which there are at least ten.
+- Unless brisk sales were found around it, an episode also passes both tests in the slow weeks, if any
+  were found. So it's eight times as long as most of their silences, of which there are at least ten.
+- Every long silence that's judged improbable at the usual share is an episode, if brisk sales were
+  found around it or no slow weeks were.
+
+The last two prove what's done with each judgment, and not that the judgment is right. Learning the
+share, working out how improbable a silence is, and finding brisk sales and slow weeks are only tested.
+So it's tests that show that a steady seller's gap of thirty purchases is found, and that a seasonal
+product's full shelf isn't reported, within the limits under Seasons.
+
+**Causes and losses**
 - If a count during an episode found none, and no delivery or count followed before it ended, the
   cause is out of stock or phantom stock, and none of the loss is put down to the back room.
+- The back room's units are never more than the episode's lost units.
 - An episode's shifted purchases never add up to more than its lost purchases.
+- Purchases shift only to a listed substitute, and no more than it had during the episode. Over the
+  whole report, no more shift to a product than it had during the episodes.
 
-The rest is only tested: reading the files, weekdays, the order of records that have the same time,
-learning the share, the test of improbability (and so that any episode is found at all), all that's
-under Seasons (and so that the slow weeks' ordinary silences aren't reported), the other rules for
-causes, the estimates, and the printed report. test/accuracy.py compares the report with
-what really happened in a simulated supermarket.
+The other rules for causes are only tested, and so is how near the estimates are. That no estimate is
+negative is checked on every run, and the program stops if one is.
+
+**Book stock and the reports**
+- Book stock at any time is the last count plus the deliveries and returns since, less the sales and
+  write-offs. Records with the same time take effect in the order that NOTES.md gives.
+- The stock table has a row for each product, with its name and that stock.
+- `--product` keeps just that product's episodes, with the figures that they have in the whole report.
+- The totals by cause add up to the episodes and their lost units. Each loss is under its episode's
+  cause, apart from what an unshelved delivery cost, which is under the back room.
+
+These stop at the tables' cells, and at the episodes that are handed over to be printed. Reading the
+options, laying out the tables, and writing each episode as text or CSV are only tested.
+
+**Simulated supermarkets.** Two scripts compare the built program's report with what really happened.
+test/accuracy.py has promotions, an outage and substitutes. test/reordering.py reorders and counts
+regularly, and has late suppliers, theft, lost deliveries and goods that aren't shelved. There, about
+1 in 100 deliveries that were shelved at once is still said to have waited, as the next shopper was
+slow to come. Goods that vanish just after a count found them may be put down to the back room.
