@@ -202,6 +202,23 @@ test "the loss is split if a delivery then waits in the back room" with scenario
   })
 }
 
+// The CSV's cause and back_room_units for the tea, which sells out on Tuesday and comes on Friday.
+// `movements` are the other rows of deliveries.csv.
+fn sold_out_tea(movements: Str) -> Text {
+  write_file("store/counts.csv", "time,product,units\n2027-01-04 07:00,tea,144\n")
+  write_file("store/deliveries.csv", "time,product,units\n2027-01-08 07:00,tea,300\n{movements}")
+  cells = run_command("episodes store --csv").stdout.lines()[1].split(',').list()
+  "{cells[4]} {cells[8]}"
+}
+
+test "a delivery costs the back room nothing once it has been sent back" with scenarios {
+  (sent_back, expected) =
+    each(("2027-01-06 07:05", "out_of_stock 0"), ("2027-01-06 21:00", "out_of_stock 70"))
+  with_tea_shop(() => {
+    expect sold_out_tea("2027-01-06 07:00,tea,300\n{sent_back},tea,-300\n") == expected
+  })
+}
+
 // While there's no tea, half of those who wanted it take coffee.
 fn tea_or_coffee(b: Basket) -> Str? {
   is_out = b.day is 2 | 3
