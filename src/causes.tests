@@ -126,3 +126,31 @@ test "any records get a diagnosis, and only missing goods can be unshelved later
   expect found.unshelved_since is none or found.cause.is_missing
   expect (found.ending is :ongoing) == not is_over
 }
+
+// What the records may show while the store has none of the goods that its shelf lacks.
+type Mishap = counted | sent_back
+
+// The records of up to five mishaps, between times 110 and 171.
+fn records_of(mishaps: [Mishap]) -> List<(Time, Kind, Units)> {
+  var records = List<(Time, Kind, Units)>()
+  for turn, mishap in mishaps.first_items(5) {
+    time = Time(110 + 15 * turn)
+    match mishap {
+      :counted => records.push((time, :count, 0))
+      :sent_back => records.extend([(time, :delivery, 24), (time + 1, :write_off, 24)])
+    }
+  }
+
+  records
+}
+
+test "the back room isn't blamed while the store has no goods, whatever its book says" (
+  mishaps: List<Mishap>,
+) {
+  (stock, is_over) = (each(none, some(Units(0)), some(Units(12))), each(true, false))
+  var records = records_of(mishaps)
+  if is_over { records.push((195, :delivery, 24)) }
+  found = diagnosis(stock, records, is_over)
+  expect found.cause.is_missing or found.cause == :unexplained
+  expect found.unshelved_since is none
+}
