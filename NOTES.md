@@ -48,6 +48,8 @@ None.
   came after the end. They didn't if it's short by more than half of them.
 - A delivery isn't taken to have waited in the back room if the next count finds more than half of it
   missing. The whole loss then goes to the first cause.
+- A delivery waits in the back room only until it has all been written off or sent away. The rest of the
+  loss goes to the first cause.
 - A count of none is overruled if the next count in the episode finds goods, with no delivery between.
 - Lost units are the lost purchases times the product's mean units per purchase. They include those
   that shifted.

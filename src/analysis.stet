@@ -18,7 +18,7 @@ pub data Store {
 }
 
 // An episode as a planner sees it. `product` is a position in the store's products.
-// `unshelved_units` is the part of `lost_units` that came after the diagnosis's `unshelved_since`.
+// `unshelved_units` is the part of `lost_units` that came in the diagnosis's `unshelved` wait.
 pub data Finding {
   product: Size,
   silence: Silence,
@@ -100,7 +100,7 @@ fn rounded(estimate: F64) -> Int {
 
 spec fn Finding.blames_only_missing_goods(self) -> Bool {
   @diagnosis.cause is :out_of_stock | :phantom_stock
-    and @diagnosis.unshelved_since is none
+    and @diagnosis.unshelved is none
     and @unshelved_units == 0
 }
 
@@ -112,12 +112,11 @@ fn describe(position: Size, product: Product, episode: Episode, traffic: Traffic
   }
 
   span = episode.silence.span
-  diagnosis = causes.diagnose(span, product.book, time => episode.is_stalled_after(time, traffic))
-  lost = episode.lost_purchases_after(span.from, traffic)
+  diagnosis = causes.diagnose(span, product.book, wait => episode.is_stalled(wait, traffic))
+  lost = episode.lost_purchases(traffic)
   units_per_purchase = product.units_per_purchase()
-  unshelved_units = if diagnosis.unshelved_since is some(time) {
-    rest = episode.lost_purchases_after(time, traffic)
-    proof episodes.less_is_lost_later(episode, time, traffic)
+  unshelved_units = if diagnosis.unshelved is some(wait) {
+    rest = episode.lost_purchases_in(wait, traffic)
     proof scaling_keeps_order(rest, lost, units_per_purchase)
     proof rounding_keeps_order(rest * units_per_purchase, lost * units_per_purchase)
     rounded(rest * units_per_purchase)

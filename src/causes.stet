@@ -33,14 +33,11 @@ pub type Ending =
   | ongoing
 
 // `book` is the lowest book stock before any delivery or count. If goods were missing at first,
-// `unshelved_since` is the time of a delivery that then didn't reach the shelf.
-pub data Diagnosis {
-  cause: Cause,
-  reason: Reason,
-  ending: Ending,
-  book: Int?,
-  unshelved_since: Time?,
-}
+// `unshelved` is the wait of a delivery that then didn't reach the shelf.
+pub data Diagnosis { cause: Cause, reason: Reason, ending: Ending, book: Int?, unshelved: Wait? }
+
+// The rest of an episode after a time, apart from the spans in which its goods were `gone`.
+pub data Wait { since: Time, gone: List<Span> = [] }
 
 // The positions of the entries between the sales that bound the span.
 pub fn entries_during(span: Span, book: Book) -> Range {
@@ -60,7 +57,7 @@ pub fn entries_during(span: Span, book: Book) -> Range {
 }
 
 // An episode's part of the book.
-data Records { book: read Book, during: Range } where during.end <= book.entries.size
+data Records { book: read Book, span: Span, during: Range } where during.end <= book.entries.size
 
 fn Records.first(self, from: Size, is_wanted: fn(Entry) -> Bool) -> Size? {
   from + try @book.entries[from..@during.end].find_where(is_wanted)
@@ -86,12 +83,12 @@ fn Records.lowest_book(self) -> Int? {
   lowest
 }
 
-fn Records.ending(self, span: Span, is_stalled: fn(Time) -> Bool) -> Ending {
-  if span.to is none { return :ongoing }
+fn Records.ending(self, is_stalled: fn(Wait) -> Bool) -> Ending {
+  if @span.to is none { return :ongoing }
   for kind in [Kind.delivery, :count, :customer_return] {
     at = @last(entry => entry.kind == kind) else continue
     time = @book.entries[at].time
-    if is_stalled(time) { continue }
+    if is_stalled(Wait { since: time }) { continue }
     if kind == :delivery { return :delivery(time) }
     if kind == :customer_return { return :customer_return(time) }
     count = @count_at(at)
@@ -100,6 +97,36 @@ fn Records.ending(self, span: Span, is_stalled: fn(Time) -> Bool) -> Ending {
   }
 
   :nothing_recorded
+}
+
+// How long a delivery's goods, or those of a later one, were there to be shelved.
+fn Records.wait_after(self, delivery: Size) -> Wait {
+  var gone = List<Span>(), held = 0, gone_since: Time? = none
+  for at in delivery..@during.end {
+    entry = @book.entries[at]
+    if entry.kind == :delivery {
+      held += entry.units
+      if gone_since.take() is some(from) { gone.push(Span { from, to: entry.time }) }
+    } else if entry.kind == :write_off and held > 0 {
+      // One of more than was delivered is partly of older stock, so the book says what it left.
+      left = if entry.units > held { @book.stock_before(at + 1) else 0 } else { held - entry.units }
+      held = left.clamp(0, held)
+      if held == 0 { gone_since = entry.time }
+    }
+  }
+
+  if gone_since is some(from) { gone.push(Span { from, to: @span.to }) }
+  Wait { since: @book.entries[delivery].time, gone }
+}
+
+// The first delivery, unless all that came was soon written off or sent away.
+fn Records.lasting_delivery(self, is_stalled: fn(Wait) -> Bool) -> Size? {
+  delivery = try @first(@during.first, entry => entry.kind == :delivery)
+  wait = @wait_after(delivery)
+  last = try @last(entry => entry.kind == :delivery)
+  is_gone_at_end =
+    wait.gone.any(span => span.from >= @book.entries[last].time and span.to == @span.to)
+  if is_gone_at_end and not is_stalled(wait) { none } else { delivery }
 }
 
 // `delivery` is the position of the first since the goods were last known to be missing.
@@ -127,9 +154,9 @@ fn Records.next_count(self, from: Size) -> Count? {
 }
 
 // Judges an episode in which no count came up empty. The first rule that fits decides.
-fn Records.judge(self, ending: Ending, is_stalled: fn(Time) -> Bool) -> Verdict {
+fn Records.judge(self, ending: Ending, is_stalled: fn(Wait) -> Bool) -> Verdict {
   book = @lowest_book()
-  delivery = @first(@during.first, entry => entry.kind == :delivery)
+  delivery = @lasting_delivery(is_stalled)
   resumed_unaided = delivery is none and ending is not :ongoing | :customer_return(_)
 
   // Goods that were counted before any delivery were in the store while the shelf was empty.
@@ -157,7 +184,7 @@ fn Records.judge(self, ending: Ending, is_stalled: fn(Time) -> Bool) -> Verdict 
     return Verdict { cause, reason: :counted(count), delivery }
   }
 
-  if delivery is some(at) and is_stalled(@book.entries[at].time) {
+  if delivery is some(at) and is_stalled(@wait_after(at)) {
     return Verdict { cause: :back_room, reason: :delivery_did_not_help }
   }
 
@@ -176,12 +203,12 @@ fn Records.never_arrived(self, delivery: Size) -> Bool {
   2 * (expected - count.found - before) > @book.entries[delivery].units
 }
 
-// The time of a delivery of missing goods that then waited in the back room.
-fn Records.unshelved_since(self, verdict: Verdict, is_stalled: fn(Time) -> Bool) -> Time? {
+// The wait of a delivery of missing goods, if it then sat in the back room.
+fn Records.unshelved(self, verdict: Verdict, is_stalled: fn(Wait) -> Bool) -> Wait? {
   delivery = try verdict.delivery
-  time = @book.entries[delivery].time
-  if verdict.cause.is_missing and is_stalled(time) and not @never_arrived(delivery) {
-    time
+  wait = @wait_after(delivery)
+  if verdict.cause.is_missing and is_stalled(wait) and not @never_arrived(delivery) {
+    wait
   } else {
     none
   }
@@ -200,22 +227,22 @@ pub spec fn was_counted_missing(span: Span, book: Book) -> Bool {
   }
 }
 
-// `is_stalled` says whether the silence went on for improbably long after a time.
-pub fn diagnose(span: Span, book: Book, is_stalled: pure fn(Time) -> Bool) -> Diagnosis {
+// `is_stalled` says whether a wait was improbably long for a stocked shelf.
+pub fn diagnose(span: Span, book: Book, is_stalled: pure fn(Wait) -> Bool) -> Diagnosis {
   // Nobody is sent to the back room for goods that aren't there.
   claim if was_counted_missing(span, book) {
-    result.cause is :out_of_stock | :phantom_stock and result.unshelved_since is none
+    result.cause is :out_of_stock | :phantom_stock and result.unshelved is none
   }
 
   // Only a delivery during the episode can have waited in the back room.
-  claim if result.unshelved_since is some(time) {
+  claim if result.unshelved is some(wait) {
     result.cause.is_missing
-      and span.reaches(time)
-      and book.entries.any(entry => entry.kind == :delivery and entry.time == time)
+      and span.reaches(wait.since)
+      and book.entries.any(entry => entry.kind == :delivery and entry.time == wait.since)
   }
 
-  records = Records { book, during: entries_during(span, book) }
-  ending = records.ending(span, is_stalled)
+  records = Records { book, span, during: entries_during(span, book) }
+  ending = records.ending(is_stalled)
   verdict = if records.last(is_empty_count) is some(at) {
     records.judge_empty_count(at)
   } else {
@@ -227,6 +254,6 @@ pub fn diagnose(span: Span, book: Book, is_stalled: pure fn(Time) -> Bool) -> Di
     reason: verdict.reason,
     ending,
     book: records.lowest_book(),
-    unshelved_since: records.unshelved_since(verdict, is_stalled),
+    unshelved: records.unshelved(verdict, is_stalled),
   }
 }

@@ -1,6 +1,5 @@
 // The last sale is at time 100, and leaves `stock` in the book. If the episode is over, the next is
-// at
-// 200. A record has stalled if it's from before 190.
+// at 200. A wait has stalled if it's longer than 10.
 fn diagnosis(stock: Units?, records: [(Time, Kind, Units)], is_over: Bool = true) -> Diagnosis {
   var entries = records.map(((time, kind, units)) => Entry { time, kind, units })
   entries.push(Entry { time: 100, kind: :sale, units: 1 })
@@ -12,7 +11,7 @@ fn diagnosis(stock: Units?, records: [(Time, Kind, Units)], is_over: Bool = true
   diagnose(
     Span { from: 100, to: if is_over { 200 } else { none } },
     Book(entries),
-    time => time < 190,
+    wait => 200 - wait.since - wait.gone.sum(span => (span.to else 200) - span.from) > 10,
   )
 }
 
@@ -34,7 +33,7 @@ test "a count that finds the book's goods missing means phantom stock" {
   expect diagnosis(12, [(195, :count, 0)])
     is Diagnosis { cause: :phantom_stock, ending: :count_correction(195), .. }
   expect diagnosis(0, [(120, :delivery, 24), (150, :count, 0), (195, :delivery, 24)])
-    is Diagnosis { cause: :phantom_stock, unshelved_since: none, .. }
+    is Diagnosis { cause: :phantom_stock, unshelved: none, .. }
 }
 
 test "goods that were counted, or that sold with no delivery, were in the back room" {
@@ -74,11 +73,41 @@ test "of the records just before the next sale, a delivery is named first, and t
 }
 
 test "a delivery that doesn't bring sales back was left in the back room" {
-  expect diagnosis(0, [(150, :delivery, 24)])
-    is Diagnosis { cause: :out_of_stock, unshelved_since: some(150), ending: :nothing_recorded, .. }
-  expect diagnosis(12, [(120, :count, 0), (150, :delivery, 24)]).unshelved_since == 150
+  expect diagnosis(0, [(150, :delivery, 24)]) is Diagnosis {
+    cause: :out_of_stock,
+    unshelved: some(Wait { since: 150, .. }),
+    ending: :nothing_recorded,
+    ..,
+  }
+
+  expect diagnosis(12, [(120, :count, 0), (150, :delivery, 24)]).unshelved?.since == 150
   expect diagnosis(12, [(150, :delivery, 24)])
-    is Diagnosis { cause: :back_room, unshelved_since: none, .. }
+    is Diagnosis { cause: :back_room, unshelved: none, .. }
+}
+
+test "a delivery waits only until the last of it is written off" {
+  delivered: List<(Time, Kind, Units)> = [(120, :delivery, 24), (130, :write_off, 20)]
+  expect diagnosis(0, delivered).unshelved == Wait { since: 120 }
+  expect diagnosis(0, delivered + [(150, :write_off, 4), (195, :delivery, 24)]).unshelved
+    == Wait { since: 120, gone: [Span { from: 150, to: 195 }] }
+
+  // Writing off a hundred that never existed leaves the delivery where it was.
+  expect diagnosis(100, [(120, :delivery, 24), (130, :write_off, 100)]).reason
+    == :delivery_did_not_help
+}
+
+test "short waits add up, if goods are delivered and written off every day" {
+  var records = List<(Time, Kind, Units)>()
+  for time in 110..190 by 10 {
+    records.extend([(Time(time), :delivery, 6), (Time(time + 5), :write_off, 6)])
+  }
+
+  expect diagnosis(0, records).unshelved?.since == 110
+}
+
+test "if sales begin again after a delivery was sent back, it didn't end the episode" {
+  expect diagnosis(12, [(120, :delivery, 24), (121, :write_off, 24)])
+    is Diagnosis { cause: :back_room, reason: :resumed_without_delivery, .. }
 }
 
 test "a delivery that the next count found mostly missing wasn't in the back room" {
@@ -87,7 +116,7 @@ test "a delivery that the next count found mostly missing wasn't in the back roo
     (each(0, 10), each((0, none), (11, none), (12, some(150))))
   found =
     diagnosis(phantom, [(150, :delivery, 24), (195, :delivery, 6), (300, :count, arrived + 5)])
-  expect found.cause.is_missing and found.unshelved_since == unshelved_since
+  expect found.cause.is_missing and found.unshelved?.since == unshelved_since
 
   // A count before the delivery says nothing about it.
   recounted = diagnosis(phantom, [
@@ -96,7 +125,7 @@ test "a delivery that the next count found mostly missing wasn't in the back roo
     (195, :delivery, 6),
     (300, :count, arrived + 5),
   ])
-  expect recounted.unshelved_since == unshelved_since
+  expect recounted.unshelved?.since == unshelved_since
 }
 
 test "a delivery at the time of the next sale ends the episode, and a count then comes after it" {
@@ -123,7 +152,7 @@ test "any records get a diagnosis, and only missing goods can be unshelved later
     records.map(r => (Time(r.0), r.1, Units(r.2))),
     is_over,
   )
-  expect found.unshelved_since is none or found.cause.is_missing
+  expect found.unshelved is none or found.cause.is_missing
   expect (found.ending is :ongoing) == not is_over
 }
 
@@ -152,5 +181,5 @@ test "the back room isn't blamed while the store has no goods, whatever its book
   if is_over { records.push((195, :delivery, 24)) }
   found = diagnosis(stock, records, is_over)
   expect found.cause.is_missing or found.cause == :unexplained
-  expect found.unshelved_since is none
+  expect found.unshelved is none
 }

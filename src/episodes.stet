@@ -1,4 +1,5 @@
 // Decides which of a product's silences were an empty shelf.
+import ./causes { Wait }
 import ./demand { Demand, History }
 import ./product { Product }
 import ./seasons { Pace }
@@ -6,7 +7,6 @@ import ./silences {
   Silence, all_silences, are_apart, ends_at_next_sale, is_long, long_silences, within,
 }
 import ./traffic { Span, Traffic }
-import ./wall_time { Time }
 
 // A product whose shelf was never empty should get an episode about once in this many runs, at
 // most.
@@ -281,24 +281,33 @@ pub fn find(product: Product, traffic: Traffic, odds: Odds) -> List<Episode> {
   search(product, all, candidates, traffic, odds).episodes
 }
 
-fn Episode.expected_after(self, time: Time, traffic: Traffic) -> F64 {
-  @demand.expected(Span { from: time, to: @silence.span.to }, traffic)
+fn Episode.expected_in(self, wait: Wait, traffic: Traffic) -> F64 {
+  claim if @silence.span.reaches(wait.since) {
+    not (result > @demand.expected(@silence.span, traffic))
+  }
+
+  rest = Span { ..@silence.span, from: wait.since }
+  var expected = @demand.expected(rest, traffic)
+  for span in wait.gone { expected -= @demand.expected(span, traffic) }
+  expected
 }
 
-// Whether the silence lasted so long after this time that the shelf was probably still empty.
-pub fn Episode.is_stalled_after(self, time: Time, traffic: Traffic) -> Bool {
-  @demand.chance_of_silence(@expected_after(time, traffic)) < stall_chance
+// Whether a wait lasted so long that the shelf was probably still empty.
+pub fn Episode.is_stalled(self, wait: Wait, traffic: Traffic) -> Bool {
+  @demand.chance_of_silence(@expected_in(wait, traffic)) < stall_chance
 }
 
 // The purchase that ends an episode is one of those that were expected, and wasn't lost.
-pub fn Episode.lost_purchases_after(self, time: Time, traffic: Traffic) -> F64 {
-  @expected_after(time, traffic) - if @silence.span.to is none { 0.0 } else { 1.0 }
+fn Episode.lost_of(self, expected: F64) -> F64 {
+  expected - if @silence.span.to is none { 0.0 } else { 1.0 }
 }
 
-pub proof fn less_is_lost_later(episode: Episode, time: Time, traffic: Traffic) {
-  require episode.silence.span.reaches(time)
-  claim not (episode.lost_purchases_after(time, traffic)
-    > episode.lost_purchases_after(episode.silence.span.from, traffic))
+pub fn Episode.lost_purchases(self, traffic: Traffic) -> F64 {
+  @lost_of(@demand.expected(@silence.span, traffic))
+}
 
-  demand.less_is_left(episode.demand, episode.silence.span, time, traffic)
+pub fn Episode.lost_purchases_in(self, wait: Wait, traffic: Traffic) -> F64 {
+  claim if @silence.span.reaches(wait.since) { not (result > @lost_purchases(traffic)) }
+
+  @lost_of(@expected_in(wait, traffic))
 }

@@ -19,17 +19,17 @@ test "an episode runs from the last sale to the next, and its lost purchases are
     else panic("there's one episode")
   expect episode.silence.span == Span { from: at(9, 20) - 1200, to: at(13, 8) }
   expect episode.silence.baskets == 3 * 360 + 9
-  expect (episode.lost_purchases_after(episode.silence.span.from, footfall(28)) - 108.0).abs() < 1.0
-  expect episode.is_stalled_after(at(12, 16), footfall(28))
-  expect not episode.is_stalled_after(at(12, 19), footfall(28))
+  expect (episode.lost_purchases(footfall(28)) - 108.0).abs() < 1.0
+  expect episode.is_stalled(Wait { since: at(12, 16) }, footfall(28))
+  expect not episode.is_stalled(Wait { since: at(12, 19) }, footfall(28))
 }
 
 test "a wait has stalled once its chance is under 1 in 100" {
   // With a share of a tenth, that takes 49 baskets.
   [episode] = find(tea_with_gap(28, b => 10 <= b.day < 13), footfall(28), usual_odds)
     else panic("there's one episode")
-  expect episode.is_stalled_after(at(12, 20) - 50 * 120 - 1, footfall(28))
-  expect not episode.is_stalled_after(at(12, 20) - 47 * 120 - 1, footfall(28))
+  expect episode.is_stalled(Wait { since: at(12, 20) - 50 * 120 - 1 }, footfall(28))
+  expect not episode.is_stalled(Wait { since: at(12, 20) - 47 * 120 - 1 }, footfall(28))
 }
 
 test "higher odds take a longer silence" {

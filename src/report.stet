@@ -90,8 +90,8 @@ fn paragraph(finding: Finding, store: Store) -> Text {
   var text =
     "{name_of(finding.product, store)}: no sale {when}, in {counted(silence.baskets, "basket")}\n"
   text += "  Cause     {diagnosis.cause.title}: {reason_text(diagnosis)}\n"
-  if diagnosis.unshelved_since is some(time) {
-    text += "  Then      back room: the delivery at {wall_time.format(time)} wasn't shelved, "
+  if diagnosis.unshelved is some(wait) {
+    text += "  Then      back room: the delivery at {wall_time.format(wait.since)} wasn't shelved, "
     text += "which cost {finding.unshelved_units.with_commas()} of the lost units\n"
   }
 
