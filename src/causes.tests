@@ -128,6 +128,17 @@ test "a delivery that the next count found mostly missing wasn't in the back roo
   expect recounted.unshelved?.since == unshelved_since
 }
 
+test "a product's first count can show that a delivery never came" {
+  expect diagnosis(none, [(120, :delivery, 240), (150, :count, 1), (195, :delivery, 24)])
+    is Diagnosis { cause: :out_of_stock, reason: :counted(_), unshelved: none, .. }
+}
+
+test "a delivery that waited is named, even after one that was lost or sent back" {
+  waited: List<(Time, Kind, Units)> = [(120, :delivery, 24), (150, :delivery, 24)]
+  expect diagnosis(0, waited + [(300, :count, 23)]).unshelved == Wait { since: 150 }
+  expect diagnosis(0, waited + [(121, :write_off, 24)]).unshelved == Wait { since: 150 }
+}
+
 test "a delivery at the time of the next sale ends the episode, and a count then comes after it" {
   expect diagnosis(0, [(200, :delivery, 24)]).ending == :delivery(200)
   expect diagnosis(1, [(200, :count, 0)]).cause == :back_room
