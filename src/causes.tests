@@ -168,7 +168,7 @@ test "any records get a diagnosis, and only missing goods can be unshelved later
 }
 
 // What the records may show while the store has none of the goods that its shelf lacks.
-type Mishap = counted | sent_back
+type Mishap = counted | sent_back | never_came
 
 // The records of up to five mishaps, between times 110 and 171.
 fn records_of(mishaps: [Mishap]) -> List<(Time, Kind, Units)> {
@@ -178,6 +178,7 @@ fn records_of(mishaps: [Mishap]) -> List<(Time, Kind, Units)> {
     match mishap {
       :counted => records.push((time, :count, 0))
       :sent_back => records.extend([(time, :delivery, 24), (time + 1, :write_off, 24)])
+      :never_came => records.push((time, :delivery, 24))
     }
   }
 
@@ -190,7 +191,21 @@ test "the back room isn't blamed while the store has no goods, whatever its book
   (stock, is_over) = (each(none, some(Units(0)), some(Units(12))), each(true, false))
   var records = records_of(mishaps)
   if is_over { records.push((195, :delivery, 24)) }
+
+  // Only a count can show that a delivery never came.
+  if mishaps.has(:never_came) {
+    records.push((300, :count, if is_over { 23 } else { 0 }))
+  }
+
   found = diagnosis(stock, records, is_over)
   expect found.cause.is_missing or found.cause == :unexplained
   expect found.unshelved is none
+}
+
+test "a delivery that then waits in the back room is blamed from its own time" (
+  mishaps: List<Mishap>,
+) {
+  stock = each(none, some(Units(0)), some(Units(12)))
+  found = diagnosis(stock, records_of(mishaps) + [(180, :delivery, 24), (300, :count, 23)])
+  expect found.unshelved?.since == 180 or (stock is none and found.cause == :back_room)
 }
