@@ -47,7 +47,8 @@ None.
 - If goods arrived during an episode, the next count shows whether the book's goods existed, even if it
   came after the end. They didn't if it's short by more than half of them.
 - A delivery isn't taken to have waited in the back room if the next count finds more than half of it
-  missing. The whole loss then goes to the first cause.
+  missing. The loss then stays with the first cause, until a later delivery waits. If a count is short
+  after several deliveries, the earliest are taken to be the missing ones.
 - A delivery waits in the back room only until it has all been written off or sent away. The rest of the
   loss goes to the first cause.
 - A count of none is overruled if the next count in the episode finds goods, with no delivery between.

@@ -153,6 +153,15 @@ fn Records.next_count(self, from: Size) -> Count? {
   @count_at(from + try @book.entries[from..].find_where(entry => entry.kind == :count))
 }
 
+// The next count, if it found most of a delivery missing. That came to a store with no goods, so
+// the count has to account for it and for all that has moved since.
+fn Records.count_that_missed(self, delivery: Size) -> Count? {
+  since = @book.entries[delivery..]
+  end = try since.find_where(entry => entry.kind == :count)
+  missing = since[..end].sum(entry => entry.movement()) - since[end].units
+  if 2 * missing > since[0].units { @count_at(delivery + end) } else { none }
+}
+
 // Judges an episode in which no count came up empty. The first rule that fits decides.
 fn Records.judge(self, ending: Ending, is_stalled: fn(Wait) -> Bool) -> Verdict {
   book = @lowest_book()
@@ -185,6 +194,10 @@ fn Records.judge(self, ending: Ending, is_stalled: fn(Wait) -> Bool) -> Verdict 
   }
 
   if delivery is some(at) and is_stalled(@wait_after(at)) {
+    if @count_that_missed(at) is some(count) {
+      return Verdict { cause: :out_of_stock, reason: :counted(count), delivery }
+    }
+
     return Verdict { cause: :back_room, reason: :delivery_did_not_help }
   }
 
@@ -195,23 +208,22 @@ fn Records.judge(self, ending: Ending, is_stalled: fn(Wait) -> Bool) -> Verdict 
   }
 }
 
-// Whether the next count found most of a delivery missing. It came to a store with no goods, so the
-// count would have been short by the whole book stock anyway.
-fn Records.never_arrived(self, delivery: Size) -> Bool {
-  count = @next_count(delivery) else return false
-  (some(before), some(expected)) = (@book.stock_before(delivery), count.book) else return false
-  2 * (expected - count.found - before) > @book.entries[delivery].units
-}
+// The wait of the goods that sat in the back room, among the deliveries from this position on.
+fn Records.unshelved(self, from: Size, is_stalled: fn(Wait) -> Bool) -> Wait? {
+  var earliest: Wait? = none
+  for at in from..@during.end {
+    if @book.entries[at].kind != :delivery { continue }
+    wait = @wait_after(at)
+    if not is_stalled(wait) { break }
+    if @count_that_missed(at) is not none { continue }
 
-// The wait of a delivery of missing goods, if it then sat in the back room.
-fn Records.unshelved(self, verdict: Verdict, is_stalled: fn(Wait) -> Bool) -> Wait? {
-  delivery = try verdict.delivery
-  wait = @wait_after(delivery)
-  if verdict.cause.is_missing and is_stalled(wait) and not @never_arrived(delivery) {
-    wait
-  } else {
-    none
+    // A delivery that soon went again is named only if none waited long by itself.
+    first_gone = wait.gone.first_items(1).map(span => Span { ..span, to: @span.to })
+    if is_stalled(Wait { ..wait, gone: first_gone }) { return wait }
+    earliest = earliest else wait
   }
+
+  earliest
 }
 
 // Whether a count in the span found none of the product, and nothing was delivered or counted after
@@ -254,6 +266,10 @@ pub fn diagnose(span: Span, book: Book, is_stalled: pure fn(Wait) -> Bool) -> Di
     reason: verdict.reason,
     ending,
     book: records.lowest_book(),
-    unshelved: records.unshelved(verdict, is_stalled),
+    unshelved: if verdict.cause.is_missing and verdict.delivery is some(at) {
+      records.unshelved(at, is_stalled)
+    } else {
+      none
+    },
   }
 }
