@@ -139,6 +139,19 @@ test "a delivery that waited is named, even after one that was lost or sent back
   expect diagnosis(0, waited + [(121, :write_off, 24)]).unshelved == Wait { since: 150 }
 }
 
+test "a count that finds only what a customer returned doesn't put the loss in the back room" {
+  returned: List<(Time, Kind, Units)> = [(150, :customer_return, 1), (160, :count, 1)]
+  expect diagnosis(0, returned + [(195, :delivery, 24)]).cause == :out_of_stock
+  expect diagnosis(12, returned + [(120, :count, 0)], is_over: false).cause == :phantom_stock
+  expect diagnosis(0, [(150, :customer_return, 1), (160, :count, 2)]).cause == :back_room
+}
+
+test "selling a returned unit shows no other stock, but selling more does" {
+  expect diagnosis(0, [(150, :customer_return, 1)]).cause == :out_of_stock
+  expect diagnosis(0, [(150, :customer_return, 1), (210, :sale, 1)]).cause == :unrecorded_stock
+  expect diagnosis(12, [(150, :customer_return, 1), (210, :sale, 1)]).cause == :back_room
+}
+
 test "a delivery at the time of the next sale ends the episode, and a count then comes after it" {
   expect diagnosis(0, [(200, :delivery, 24)]).ending == :delivery(200)
   expect diagnosis(1, [(200, :count, 0)]).cause == :back_room
