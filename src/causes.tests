@@ -181,15 +181,21 @@ test "any records get a diagnosis, and only missing goods can be unshelved later
 }
 
 // What the records may show while the store has none of the goods that its shelf lacks.
-type Mishap = counted | sent_back | never_came
+type Mishap = counted | sent_back | never_came | returned
 
-// The records of up to five mishaps, between times 110 and 171.
+type Mishaps = List<Mishap> where it.size <= 5
+
+// Customers' returns are all the goods that the store has.
+fn held_after(mishaps: [Mishap]) -> Units { mishaps.count(mishap => mishap == :returned) }
+
+// The mishaps' records, between times 110 and 171.
 fn records_of(mishaps: [Mishap]) -> List<(Time, Kind, Units)> {
   var records = List<(Time, Kind, Units)>()
-  for turn, mishap in mishaps.first_items(5) {
+  for turn, mishap in mishaps {
     time = Time(110 + 15 * turn)
     match mishap {
-      :counted => records.push((time, :count, 0))
+      :counted => records.push((time, :count, held_after(mishaps[..turn])))
+      :returned => records.push((time, :customer_return, 1))
       :sent_back => records.extend([(time, :delivery, 24), (time + 1, :write_off, 24)])
       :never_came => records.push((time, :delivery, 24))
     }
@@ -199,26 +205,29 @@ fn records_of(mishaps: [Mishap]) -> List<(Time, Kind, Units)> {
 }
 
 test "the back room isn't blamed while the store has no goods, whatever its book says" (
-  mishaps: List<Mishap>,
+  mishaps: Mishaps,
 ) {
-  (stock, is_over) = (each(none, some(Units(0)), some(Units(12))), each(true, false))
-  var records = records_of(mishaps)
-  if is_over { records.push((195, :delivery, 24)) }
-
-  // Only a count can show that a delivery never came.
-  if mishaps.has(:never_came) {
-    records.push((300, :count, if is_over { 23 } else { 0 }))
+  // If no delivery ends the episode, a returned unit may be sold.
+  (stock, is_delivered) = (each(none, some(Units(0)), some(Units(12))), each(true, false))
+  is_over = is_delivered or (mishaps.has(:returned) and each(true, false))
+  var records = records_of(mishaps), left = held_after(mishaps) - if is_over { 1 } else { 0 }
+  if is_delivered {
+    records.push((195, :delivery, 24))
+    left += 24
   }
 
+  // Only a count can show that a delivery never came.
+  if mishaps.has(:never_came) { records.push((300, :count, left)) }
   found = diagnosis(stock, records, is_over)
   expect found.cause.is_missing or found.cause == :unexplained
   expect found.unshelved is none
 }
 
-test "a delivery that then waits in the back room is blamed from its own time" (
-  mishaps: List<Mishap>,
-) {
+test "a delivery that then waits in the back room is blamed from its own time" (mishaps: Mishaps) {
   stock = each(none, some(Units(0)), some(Units(12)))
-  found = diagnosis(stock, records_of(mishaps) + [(180, :delivery, 24), (300, :count, 23)])
+  found = diagnosis(
+    stock,
+    records_of(mishaps) + [(180, :delivery, 24), (300, :count, 23 + held_after(mishaps))],
+  )
   expect found.unshelved?.since == 180 or (stock is none and found.cause == :back_room)
 }
