@@ -51,6 +51,8 @@ None.
   after several deliveries, the earliest are taken to be the missing ones.
 - A delivery waits in the back room only until it has all been written off or sent away. The rest of the
   loss goes to the first cause.
+- What customers return during an episode doesn't show that the store had goods. A count that finds no
+  more than that is a count of none, and selling no more than that isn't a sign of other stock.
 - A count of none is overruled if the next count in the episode finds goods, with no delivery between.
 - Lost units are the lost purchases times the product's mean units per purchase. They include those
   that shifted.

@@ -72,9 +72,44 @@ fn Records.count_at(self, position: Size) -> Count {
   Count { time: entry.time, found: entry.units, book: @book.stock_before(position) }
 }
 
-fn is_empty_count(entry: Entry) -> Bool { entry.kind == :count and entry.units == 0 }
 fn is_delivery_or_count(entry: Entry) -> Bool { entry.kind is :delivery | :count }
 fn shows_goods(stock: Int?) -> Bool { stock is some(units) and units > 0 }
+
+// The units that customers brought back during the episode, before this position. They weren't in
+// the store when the shelf went empty.
+fn Records.returned_before(self, position: Size) -> Int {
+  claim result >= 0
+
+  @book.entries[@during.first..position].sum(entry => if entry.kind == :customer_return {
+    entry.units
+  } else {
+    0
+  })
+}
+
+// Whether the entry is a count that found nothing but returns.
+fn Records.is_empty_count(self, at: Size) -> Bool {
+  @book.entries[at].kind == :count and @book.entries[at].units <= @returned_before(at)
+}
+
+fn Records.last_empty_count(self) -> Size? {
+  for at in reverse @during.first..@during.end {
+    if @is_empty_count(at) { return at }
+  }
+
+  none
+}
+
+// Whether returns supplied all that was sold from the episode's end to the next delivery or count.
+fn Records.sold_only_returns(self) -> Bool {
+  var left = @returned_before(@during.end)
+  for entry in @book.entries[@during.end..] {
+    if left < 0 or is_delivery_or_count(entry) { break }
+    if entry.kind != :write_off { left += entry.movement() }
+  }
+
+  left >= 0
+}
 
 fn Records.lowest_book(self) -> Int? {
   end = @first(@during.first, is_delivery_or_count) else @during.end
@@ -140,7 +175,9 @@ fn Records.judge_empty_count(self, last_empty: Size) -> Verdict {
   }
 
   for at in @during.first..=last_empty {
-    if is_empty_count(@book.entries[at]) and shows_goods(@book.stock_before(at)) {
+    if @is_empty_count(at)
+        and @book.stock_before(at) is some(book)
+        and book > @returned_before(at) {
       return Verdict { cause: :phantom_stock, reason: :counted(@count_at(at)), delivery: next }
     }
   }
@@ -153,20 +190,21 @@ fn Records.next_count(self, from: Size) -> Count? {
   @count_at(from + try @book.entries[from..].find_where(entry => entry.kind == :count))
 }
 
-// The next count, if it found most of a delivery missing. That came to a store with no goods, so
-// the count has to account for it and for all that has moved since.
+// The next count, if it found most of a delivery missing. That came to a store with nothing but
+// returns, so the count has to account for it, for them, and for all that has moved since.
 fn Records.count_that_missed(self, delivery: Size) -> Count? {
   since = @book.entries[delivery..]
   end = try since.find_where(entry => entry.kind == :count)
-  missing = since[..end].sum(entry => entry.movement()) - since[end].units
-  if 2 * missing > since[0].units { @count_at(delivery + end) } else { none }
+  due = @returned_before(delivery) + since[..end].sum(entry => entry.movement())
+  if 2 * (due - since[end].units) > since[0].units { @count_at(delivery + end) } else { none }
 }
 
 // Judges an episode in which no count came up empty. The first rule that fits decides.
 fn Records.judge(self, ending: Ending, is_stalled: fn(Wait) -> Bool) -> Verdict {
   book = @lowest_book()
   delivery = @lasting_delivery(is_stalled)
-  resumed_unaided = delivery is none and ending is not :ongoing | :customer_return(_)
+  resumed_unaided =
+    delivery is none and ending is not :ongoing | :customer_return(_) and not @sold_only_returns()
 
   // Goods that were counted before any delivery were in the store while the shelf was empty.
   if @first(@during.first, is_delivery_or_count) is some(at) and @book.entries[at].kind == :count {
@@ -255,7 +293,7 @@ pub fn diagnose(span: Span, book: Book, is_stalled: pure fn(Wait) -> Bool) -> Di
 
   records = Records { book, span, during: entries_during(span, book) }
   ending = records.ending(is_stalled)
-  verdict = if records.last(is_empty_count) is some(at) {
+  verdict = if records.last_empty_count() is some(at) {
     records.judge_empty_count(at)
   } else {
     records.judge(ending, is_stalled)
