@@ -167,6 +167,18 @@ test "the book says twelve, yet none has sold for days" with scenarios {
   })
 }
 
+test "writing off the book's twelve after days with no sale doesn't make it out of stock"
+    with scenarios {
+  with_tea_shop(() => {
+    write_file(
+      "store/deliveries.csv",
+      "time,product,units\n2027-01-07 18:00,tea,-12\n2027-01-08 07:00,tea,300\n",
+    )
+    expect run_command("episodes store").stdout.lines()[1]
+      == "  Cause     phantom stock: the book said 12, until the write-off at 2027-01-07 18:00"
+  })
+}
+
 test "a count correction that ends an episode is named" with scenarios {
   with_tea_shop(() => {
     write_file(
