@@ -231,3 +231,21 @@ test "a delivery that then waits in the back room is blamed from its own time" (
   )
   expect found.unshelved?.since == 180 or (stock is none and found.cause == :back_room)
 }
+
+type Early = Int where 101 <= it < 150
+type Late = Int where 150 < it < 190
+
+test "it's out of stock only if the book was empty for most of the silence" (
+  early: Early,
+  late: Late,
+  early_units: Few,
+  is_counted: Bool,
+  is_over: Bool,
+) {
+  var records: List<(Time, Kind, Units)> = [(early, :write_off, early_units)]
+  if early_units < 3 { records.push((late, :write_off, 3 - early_units)) }
+  if is_counted { records.push((192, :count, 0)) }
+  if is_over { records.push((195, :delivery, 24)) }
+  expect diagnosis(3, records, is_over).cause
+    == if early_units == 3 { :out_of_stock } else { :phantom_stock }
+}
