@@ -53,6 +53,8 @@ None.
   loss goes to the first cause.
 - What customers return during an episode doesn't show that the store had goods. A count that finds no
   more than that is a count of none, and selling no more than that isn't a sign of other stock.
+- If a write-off empties the book after half of an episode's baskets, and before any delivery or count,
+  the cause is phantom stock rather than out of stock.
 - A count of none is overruled if the next count in the episode finds goods, with no delivery between.
 - Lost units are the lost purchases times the product's mean units per purchase. They include those
   that shifted.

@@ -78,7 +78,7 @@ aren't. This has limits:
 | Cause | Where the goods were | What shows it |
 |-|-|-|
 | out of stock | missing | The book had none, and no count said otherwise. |
-| phantom stock | missing, though the book had them | A count found none, or found most of them gone. With no count, nothing sold until more arrived. |
+| phantom stock | missing, though the book had them | A count found none, or found most of them gone, or they were written off late. With no count, nothing sold until more arrived. |
 | back room | in the store | A count found them, sales began again with no delivery, or a delivery didn't bring sales back. |
 | unrecorded stock | in the store, though the book had none | Sales began again with no delivery. |
 | unexplained | unknown | It's still going on, and no record explains it. Go and count. |

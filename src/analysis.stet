@@ -112,7 +112,12 @@ fn describe(position: Size, product: Product, episode: Episode, traffic: Traffic
   }
 
   span = episode.silence.span
-  diagnosis = causes.diagnose(span, product.book, wait => episode.is_stalled(wait, traffic))
+  diagnosis = causes.diagnose(
+    span,
+    product.book,
+    traffic.halfway_through(span),
+    wait => episode.is_stalled(wait, traffic),
+  )
   lost = episode.lost_purchases(traffic)
   units_per_purchase = product.units_per_purchase()
   unshelved_units = if diagnosis.unshelved is some(wait) {

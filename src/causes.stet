@@ -18,6 +18,7 @@ pub data Count { time: Time, found: Units, book: Int? }
 pub type Reason =
   | counted(Count)
   | book_was_empty
+  | written_off(Time)
   | resumed_without_delivery
   | resumed_on_arrival
   | delivery_did_not_help
@@ -32,7 +33,8 @@ pub type Ending =
   | nothing_recorded
   | ongoing
 
-// `book` is the lowest book stock before any delivery or count. If goods were missing at first,
+// `book` is the lowest book stock before any delivery or count, or before a write-off that's the
+// reason. If goods were missing at first,
 // `unshelved` is the wait of a delivery that then didn't reach the shelf.
 pub data Diagnosis { cause: Cause, reason: Reason, ending: Ending, book: Int?, unshelved: Wait? }
 
@@ -246,6 +248,17 @@ fn Records.judge(self, ending: Ending, is_stalled: fn(Wait) -> Bool) -> Verdict 
   }
 }
 
+// The write-off that emptied the book before any delivery or count, if it came after `halfway`.
+fn Records.late_write_off(self, halfway: Time) -> Size? {
+  for at in @during.first..@during.end {
+    entry = @book.entries[at]
+    if is_delivery_or_count(entry) or not shows_goods(@book.stock_before(at)) { break }
+    if entry.time > halfway and not shows_goods(@book.stock_before(at + 1)) { return at }
+  }
+
+  none
+}
+
 // The wait of the goods that sat in the back room, among the deliveries from this position on.
 fn Records.unshelved(self, from: Size, is_stalled: fn(Wait) -> Bool) -> Wait? {
   var earliest: Wait? = none
@@ -277,8 +290,14 @@ pub spec fn was_counted_missing(span: Span, book: Book) -> Bool {
   }
 }
 
-// `is_stalled` says whether a wait was improbably long for a stocked shelf.
-pub fn diagnose(span: Span, book: Book, is_stalled: pure fn(Wait) -> Bool) -> Diagnosis {
+// Half of the span's baskets had passed at `halfway`. `is_stalled` says whether a wait was
+// improbably long for a stocked shelf.
+pub fn diagnose(
+  span: Span,
+  book: Book,
+  halfway: Time,
+  is_stalled: pure fn(Wait) -> Bool,
+) -> Diagnosis {
   // Nobody is sent to the back room for goods that aren't there.
   claim if was_counted_missing(span, book) {
     result.cause is :out_of_stock | :phantom_stock and result.unshelved is none
@@ -293,17 +312,28 @@ pub fn diagnose(span: Span, book: Book, is_stalled: pure fn(Wait) -> Bool) -> Di
 
   records = Records { book, span, during: entries_during(span, book) }
   ending = records.ending(is_stalled)
-  verdict = if records.last_empty_count() is some(at) {
+  var verdict = if records.last_empty_count() is some(at) {
     records.judge_empty_count(at)
   } else {
     records.judge(ending, is_stalled)
+  }
+
+  // Goods that the book had for most of the silence weren't out of stock.
+  var stock = records.lowest_book()
+  if verdict.cause == :out_of_stock and records.late_write_off(halfway) is some(at) {
+    stock = book.stock_before(at)
+    verdict = Verdict {
+      ..verdict,
+      cause: :phantom_stock,
+      reason: :written_off(book.entries[at].time),
+    }
   }
 
   Diagnosis {
     cause: verdict.cause,
     reason: verdict.reason,
     ending,
-    book: records.lowest_book(),
+    book: stock,
     unshelved: if verdict.cause.is_missing and verdict.delivery is some(at) {
       records.unshelved(at, is_stalled)
     } else {

@@ -11,6 +11,7 @@ fn diagnosis(stock: Units?, records: [(Time, Kind, Units)], is_over: Bool = true
   diagnose(
     Span { from: 100, to: if is_over { 200 } else { none } },
     Book(entries),
+    150,
     wait => 200 - wait.since - wait.gone.sum(span => (span.to else 200) - span.from) > 10,
   )
 }

@@ -60,6 +60,7 @@ fn reason_text(diagnosis: Diagnosis) -> Text {
   match diagnosis.reason {
     :counted(count) => count_text(count)
     :book_was_empty => book
+    :written_off(time) => "{book}, until the write-off at {wall_time.format(time)}"
     :resumed_without_delivery => "{book}, and sales began again with no delivery"
     :resumed_on_arrival => "{book}, and nothing sold until more arrived"
     :delivery_did_not_help => "{book}, and a delivery didn't bring sales back"

@@ -128,6 +128,12 @@ pub fn Traffic.baskets_in(self, span: Span) -> Size {
   span.range_in(@times).size()
 }
 
+// The time of the middle basket in a span that has some.
+pub fn Traffic.halfway_through(self, span: Span) -> Time {
+  baskets = span.range_in(@times)
+  @times[baskets.first + baskets.size() / 2]
+}
+
 // The position in `times` of the first basket that was rung up at this time, or none if it isn't
 // traffic.
 pub fn Traffic.position_of(self, time: Time) -> Size? {
