@@ -1,5 +1,5 @@
 import random
-import ./book { Book }
+import ./book { Book, Units }
 import ./calendar { Calendar, Period }
 import ./shop { Basket, at, baskets, entry, footfall, goods, opening_hours }
 import ./traffic { Span }
@@ -60,6 +60,18 @@ test "a product that sells out within an hour of each delivery has an episode ev
   records.push(entry(at(0), :count, 0))
   rolls = goods(14, records, b => b.hour == 8 and b.number % 2 == 1 and b.number % 30 != 29)
   expect spans(rolls, footfall(14)).size == 14
+}
+
+// Eight weeks of a product that's wanted by one basket in ten, and whose deliveries last `supplied`
+// days of every `period`. Its book begins `error` units too low.
+fn short_supply(period: Int, supplied: Int, error: Units) -> Product {
+  var records: List<book.Entry> = [entry(at(0), :count, 0), entry(at(0, 1), :write_off, error)]
+  for day in 0..56 by period { records.push(entry(at(day, 7), :delivery, 36 * supplied)) }
+  goods(56, records, b => b.number % 10 == 0 and b.day % period < supplied)
+}
+
+test "a product that keeps selling out is reported, even if its book ends at minus one" {
+  expect spans(short_supply(14, 4, 1), footfall(56)).size == 4
 }
 
 test "a sale ends an episode even if it's made at night" {
