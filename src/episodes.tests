@@ -74,6 +74,24 @@ test "a product that keeps selling out is reported, even if its book ends at min
   expect spans(short_supply(14, 4, 1), footfall(56)).size == 4
 }
 
+type Cycle = Int where 2 <= it <= 14
+type BookError = Int where 0 <= it < 36
+
+test "each sell-out is an episode, whether it leaves the book at zero or below" (
+  period: Cycle,
+  days: u8,
+  error: BookError,
+) {
+  set_time_limit(120s)
+  supplied = 1 + Int(days) % (period - 1)
+  last_sales = List
+    .filled_by(56, day => day)
+    .filter(day => day % period == supplied - 1 and day < 55)
+    .map(day => at(day, 20) - 1200)
+  expect spans(short_supply(period, supplied, error), footfall(56)).map(span => span.from)
+    == last_sales
+}
+
 test "a sale ends an episode even if it's made at night" {
   tea = tea_with_gap(28, b => 10 <= b.day < 14)
   night = at(12, 3)
