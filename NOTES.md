@@ -23,7 +23,8 @@ None.
   one that was kept around it, or the slowest.
 - A gap in a season keeps the usual share's verdict and estimate, unless the season's pace is at least a
   quarter higher. A string of one-day rushes isn't a season.
-- Hours in which the book or a count shows no stock aren't slow selling.
+- Hours in which the book or a count shows no stock aren't slow selling. A book below zero shows that
+  from the last sale before it's above zero again.
 - A product that's silent for over two fifths of the time, in silences of like length, or always at the
   same hours, is taken to sell that way. It isn't reported, unless the book or a count shows that it had
   no stock.

@@ -31,14 +31,19 @@ pub type History {
   stretch_baskets: Int = 0,
 }
 
-// The spans in which the records show no goods in the store.
+// The spans in which the records show no goods in the store. A book that's below zero is wrong by
+// some amount, so it shows that only once the sales have stopped until it's above zero again.
 fn known_empty_spans(book: Book) -> List<Span> {
-  var spans = List<Span>()
-  for at, entry in book.entries {
-    next = book.entries.get(at + 1)
-    if book.stock_before(at + 1) == 0 or (next?.kind == :count and next?.units == 0) {
+  var spans = List<Span>(), sells_before_restock = false
+  for at, entry in reverse book.entries {
+    (stock, next) = (book.stock_before(at + 1), book.entries.get(at + 1))
+    if stock is some(units) and units > 0 { sells_before_restock = false }
+    is_overdrawn = stock is some(units) and units < 0 and not sells_before_restock
+    if stock == 0 or is_overdrawn or (next?.kind == :count and next?.units == 0) {
       spans.push(Span { from: entry.time, to: next?.time })
     }
+
+    if entry.kind == :sale { sells_before_restock = true }
   }
 
   spans

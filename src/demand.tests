@@ -52,6 +52,12 @@ test "the time before a count of none isn't learned from, whatever the book said
   expect expected(tea, days(50, 51)) == 36.0
 }
 
+test "a product that sells on while its book is below zero isn't taken to have no goods" {
+  deliveries = List.filled_by(56, day => entry(at(day, 12), :delivery, 1))
+  tea = goods(56, deliveries + [entry(at(0), :count, 0)], b => b.number % 180 == 90)
+  expect expected(tea, days(20, 30)) == 20.0
+}
+
 test "a product sells in bursts if lulls take up over two fifths of its time" {
   // Of every nine days, so that the lulls don't fall on the same weekdays.
   (silent_days, is_ordinary) = each((3, false), (4, true))
