@@ -92,3 +92,26 @@ test "baskets in closed hours and outages change no finding" (seed: u32) {
   trading_only = Store { ..store, baskets: store.calendar.trading_times(store.baskets) }
   expect analyze(store, 2) == analyze(trading_only, 2)
 }
+
+// The same product, with these sales as well, each of `units`.
+fn with_sales(product: Product, times: [Time], units: Units) -> Product {
+  Product {
+    ..product,
+    book: Book(product.book.entries + times.map(time => entry(time, :sale, units))),
+    purchases: product.purchases + times,
+  }
+}
+
+fn night_sales(day: Int, count: Size) -> List<Time> { List.filled_by(count, n => at(day, 21) + n) }
+
+test "sales after closing don't give a slow seller an episode" {
+  tea = goods(28, [entry(at(0), :count, 99)], b => b.number % 100 == 0 and 0 < b.number < 800)
+  found = analyze(store_of(28, [with_sales(tea, night_sales(0, 12), 1)]), episodes.usual_odds)
+  expect found.findings.is_empty() and found.unjudged == [0]
+}
+
+test "a large order after closing doesn't raise the lost units" {
+  tea = goods(28, [], b => b.number % 10 == 0 and not (10 <= b.day < 16))
+  found = analyze(store_of(28, [with_sales(tea, night_sales(3, 1), 5000)]), episodes.usual_odds)
+  expect found.findings.map(finding => finding.lost_units) == [216]
+}
