@@ -115,3 +115,17 @@ test "a large order after closing doesn't raise the lost units" {
   found = analyze(store_of(28, [with_sales(tea, night_sales(3, 1), 5000)]), episodes.usual_odds)
   expect found.findings.map(finding => finding.lost_units) == [216]
 }
+
+test "how much was sold in a closed night changes no verdict or estimate" (seed: u32) {
+  set_time_limit(120s)
+  var rng = random.new(seed)
+  (share, gap_begins, gap_days) = (0.2 * rng.float().powi(4), rng.below(28), rng.below(28))
+  tea = goods(28, [], b => rng.chance(share) and not (0 <= b.day - gap_begins < gap_days))
+  night = rng.below(28)
+  [quiet, busy] = [(1, 1), (1 + rng.below(3000), 1 + rng.below(50))].map(((count, units)) => {
+    found = analyze(store_of(28, [with_sales(tea, night_sales(night, count), units)]), 2)
+    (found.unjudged, found.findings.map(finding => (finding.silence.baskets, finding.lost_units)))
+  }) else panic("there are two")
+
+  expect busy == quiet
+}
