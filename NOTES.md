@@ -32,8 +32,9 @@ None.
 - Two different counts of a product at the same time are refused.
 - A product has no book stock until its first count. Book stock may be negative. If a product with none
   sells again right after a delivery, it was out of stock.
-- A sale in closed hours or an outage ends an episode and moves the book, but isn't traffic. A return
-  moves the book, and is neither a sale nor traffic. A row with zero units is nothing.
+- A sale in closed hours or an outage ends an episode and moves the book, but isn't traffic. It
+  doesn't count toward the product's usual silences, or its units per purchase. A return moves the book,
+  and is neither a sale nor traffic. A row with zero units is nothing.
 - Opening hours and outages include their start, and not their end. Equal opening and closing times are
   refused, as they could mean always or never.
 - Whole weeks with no traffic don't count as weeks of records, whether the store was shut or a basket

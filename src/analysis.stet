@@ -4,7 +4,7 @@ import ./causes { Cause, Diagnosis, was_counted_missing }
 import ./episodes { Episode, Odds }
 import ./floats { rounding_keeps_order, scaling_keeps_order }
 import ./product { Product, are_by_name }
-import ./silences { Silence, all_silences, ends_at_next_sale, is_long, min_silences }
+import ./silences { Silence, trading_silences, ends_at_next_sale, is_long, min_silences }
 import ./substitutes { Gain, Loss, Pair, made_during, total_to }
 import ./traffic { Traffic }
 import ./wall_time { Time }
@@ -104,7 +104,14 @@ spec fn Finding.blames_only_missing_goods(self) -> Bool {
     and @unshelved_units == 0
 }
 
-fn describe(position: Size, product: Product, episode: Episode, traffic: Traffic) -> Finding {
+fn describe(
+  position: Size,
+  product: Product,
+  units_per_purchase: F64,
+  episode: Episode,
+  traffic: Traffic,
+) -> Finding {
+  require units_per_purchase >= 0.0
   claim result.product == position and result.silence == episode.silence
   claim result.unshelved_units <= result.lost_units
   claim if was_counted_missing(episode.silence.span, product.book) {
@@ -119,7 +126,6 @@ fn describe(position: Size, product: Product, episode: Episode, traffic: Traffic
     wait => episode.is_stalled(wait, traffic),
   )
   lost = episode.lost_purchases(traffic)
-  units_per_purchase = product.units_per_purchase()
   unshelved_units = if diagnosis.unshelved is some(wait) {
     rest = episode.lost_purchases_in(wait, traffic)
     proof scaling_keeps_order(rest, lost, units_per_purchase)
@@ -164,7 +170,7 @@ fn find_all(products: [Product], traffic: Traffic, odds: Odds) -> List<Finding> 
 
   claim every finding in result { finding.keeps_rules(products, traffic) }
   claim every finding in result {
-    is_long(finding.silence.baskets, all_silences(products[finding.product].book, traffic))
+    is_long(finding.silence.baskets, trading_silences(products[finding.product].book, traffic))
   }
 
   var findings = List<Finding>()
@@ -176,7 +182,11 @@ fn find_all(products: [Product], traffic: Traffic, odds: Odds) -> List<Finding> 
     }
 
     found = episodes.find(product, traffic, odds)
-    described = found.map(episode => describe(position, product, episode, traffic))
+    if found.is_empty() { continue }
+
+    units_per_purchase = product.units_per_purchase(traffic)
+    described =
+      found.map(episode => describe(position, product, units_per_purchase, episode, traffic))
     prove silences_of(position, described) == found.map(episode => episode.silence)
     prove silences_of(position, findings) == []
     prove every earlier in 0..position { silences_of(earlier, described) == [] }
@@ -269,7 +279,7 @@ pub fn analyze(store: Store, odds: Odds) -> Analysis {
   // It's long beside the product's silences as a whole, of which a busy season may supply most.
   claim every finding in result.findings {
     book = store.products[finding.product].book
-    is_long(finding.silence.baskets, all_silences(book, Traffic(store.baskets, store.calendar)))
+    is_long(finding.silence.baskets, trading_silences(book, Traffic(store.baskets, store.calendar)))
   }
 
   // Nobody is sent to the back room for goods that a count found missing.
@@ -304,14 +314,14 @@ pub fn analyze(store: Store, odds: Odds) -> Analysis {
 
   // The report names each product that has too few silences to be judged.
   claim every position, product in store.products {
-    silence_count = all_silences(product.book, Traffic(store.baskets, store.calendar)).size
+    silence_count = trading_silences(product.book, Traffic(store.baskets, store.calendar)).size
     result.unjudged.has(position) == (silence_count < 10)
   }
 
   traffic = Traffic(store.baskets, store.calendar)
   var unjudged = List<Size>()
   for position, product in store.products {
-    if all_silences(product.book, traffic).size < min_silences { unjudged.push(position) }
+    if trading_silences(product.book, traffic).size < min_silences { unjudged.push(position) }
   }
 
   Analysis {

@@ -4,7 +4,8 @@ import ./demand { Demand, History }
 import ./product { Product }
 import ./seasons { Pace }
 import ./silences {
-  Silence, all_silences, are_apart, ends_at_next_sale, is_long, long_silences, within,
+  Silence, all_silences, are_apart, ends_at_next_sale, is_long, long_silences, trading_silences,
+  within,
 }
 import ./traffic { Span, Traffic }
 
@@ -45,14 +46,14 @@ fn measure(silence: Silence, history: History, traffic: Traffic) -> Episode {
 // are any.
 spec fn stands_in_slow_weeks(
   silence: Silence,
-  all: [Silence],
+  yardstick: [Silence],
   history: History,
   traffic: Traffic,
   odds: Odds,
 ) -> Bool {
   usual = measure(silence, history, traffic)
   slow_weeks = Pace { history, demand: usual.demand, traffic }.slow_weeks() else return true
-  is_long(silence.baskets, within(slow_weeks, all))
+  is_long(silence.baskets, within(slow_weeks, yardstick))
     and measure(silence, history.only(slow_weeks, traffic), traffic).is_improbable(history, odds)
 }
 
@@ -74,7 +75,7 @@ spec fn is_plain_gap(silence: Silence, history: History, traffic: Traffic, odds:
 // the product's slow weeks. That's repeated, since those may have a lesser season among them.
 fn judge(
   silence: Silence,
-  all: [Silence],
+  yardstick: [Silence],
   history: History,
   traffic: Traffic,
   odds: Odds,
@@ -85,7 +86,7 @@ fn judge(
 
   claim if result is not none {
     measure(silence, history, traffic).is_amid_brisk_sales(history, traffic)
-      or stands_in_slow_weeks(silence, all, history, traffic, odds)
+      or stands_in_slow_weeks(silence, yardstick, history, traffic, odds)
   }
 
   claim if is_plain_gap(silence, history, traffic, odds) { result is not none }
@@ -96,12 +97,12 @@ fn judge(
     invariant identical(episode, usual) or not is_plain_gap(silence, history, traffic, odds)
     invariant identical(episode, usual)
       or not episode.is_improbable(history, odds)
-      or stands_in_slow_weeks(silence, all, history, traffic, odds)
+      or stands_in_slow_weeks(silence, yardstick, history, traffic, odds)
 
     pace = Pace { history, demand: episode.demand, traffic }
     if pace.is_kept_around(silence.span) { return episode }
     slow_weeks = pace.slow_weeks() else return episode
-    if not silences.is_long_for(slow_weeks, silence, all) { break }
+    if not silences.is_long_for(slow_weeks, silence, yardstick) { break }
     slower = measure(silence, history.only(slow_weeks, traffic), traffic)
     if slower.expected >= episode.expected and slower.is_improbable(history, odds) {
       return episode
@@ -143,7 +144,7 @@ fn judge_in_season(
 // The rule that keeps a slow seller's ordinary silences out, even if it has a season.
 spec fn Episode.is_warranted(
   self,
-  all: [Silence],
+  yardstick: [Silence],
   history: History,
   traffic: Traffic,
   odds: Odds,
@@ -151,20 +152,20 @@ spec fn Episode.is_warranted(
   @is_improbable(history, odds)
     and (@is_amid_brisk_sales(history, traffic)
       or measure(@silence, history, traffic).is_amid_brisk_sales(history, traffic)
-      or stands_in_slow_weeks(@silence, all, history, traffic, odds))
+      or stands_in_slow_weeks(@silence, yardstick, history, traffic, odds))
 }
 
 // Whether `found` has every plain gap among the candidates, and only what the rules warrant.
 spec fn is_outcome(
   found: [Episode],
   candidates: [Silence],
-  all: [Silence],
+  yardstick: [Silence],
   history: History,
   traffic: Traffic,
   odds: Odds,
 ) -> Bool {
   (every episode in found {
-    candidates.has(episode.silence) and episode.is_warranted(all, history, traffic, odds)
+    candidates.has(episode.silence) and episode.is_warranted(yardstick, history, traffic, odds)
   })
     and (every silence in candidates {
       if is_plain_gap(silence, history, traffic, odds) {
@@ -176,18 +177,19 @@ spec fn is_outcome(
 
 fn judge_each(
   candidates: [Silence],
-  all: [Silence],
+  yardstick: [Silence],
   busy_spells: [Span],
   history: History,
   traffic: Traffic,
   odds: Odds,
 ) -> List<Episode> {
-  claim is_outcome(result, candidates, all, history, traffic, odds)
+  claim is_outcome(result, candidates, yardstick, history, traffic, odds)
 
   var found = List<Episode>()
   for at, silence in candidates {
     invariant every episode in found {
-      candidates[..at].has(episode.silence) and episode.is_warranted(all, history, traffic, odds)
+      candidates[..at].has(episode.silence)
+        and episode.is_warranted(yardstick, history, traffic, odds)
     }
 
     // No plain gap has been passed over.
@@ -200,7 +202,7 @@ fn judge_each(
     invariant if are_apart(candidates) { are_apart(found.map(episode => episode.silence)) }
 
     verdict = judge_in_season(silence, busy_spells, history, traffic, odds)
-      else judge(silence, all, history, traffic, odds)
+      else judge(silence, yardstick, history, traffic, odds)
     if verdict is some(episode) { found.push(episode) }
   }
 
@@ -212,21 +214,21 @@ data Search { history: History, episodes: List<Episode> }
 
 fn search(
   product: Product,
-  all: [Silence],
+  yardstick: [Silence],
   candidates: [Silence],
   traffic: Traffic,
   odds: Odds,
 ) -> Search {
-  claim is_outcome(result.episodes, candidates, all, result.history, traffic, odds)
+  claim is_outcome(result.episodes, candidates, yardstick, result.history, traffic, odds)
 
   var history = History(product, traffic), found = List<Episode>()
-  busy_spells = seasons.busy_spells(history, all, traffic)
+  busy_spells = seasons.busy_spells(history, yardstick, traffic)
   for round in 0..rounds {
-    invariant round == 0 or is_outcome(found, candidates, all, history, traffic, odds)
+    invariant round == 0 or is_outcome(found, candidates, yardstick, history, traffic, odds)
 
     for episode in found { history.leave_out_silence(episode.silence.span, traffic) }
     found_before = found.size
-    found = judge_each(candidates, all, busy_spells, history, traffic, odds)
+    found = judge_each(candidates, yardstick, busy_spells, history, traffic, odds)
     if found.size == found_before { break }
   }
 
@@ -235,8 +237,14 @@ fn search(
 
 // What the search learned about a product's demand, for the claims to name.
 fn final_history(product: Product, traffic: Traffic, odds: Odds) -> History {
-  all = all_silences(product.book, traffic)
-  search(product, all, long_silences(all), traffic, odds).history
+  yardstick = trading_silences(product.book, traffic)
+  search(
+    product,
+    yardstick,
+    long_silences(all_silences(product.book, traffic), yardstick),
+    traffic,
+    odds,
+  ).history
 }
 
 // Returns the product's episodes, in order of time.
@@ -251,13 +259,13 @@ pub fn find(product: Product, traffic: Traffic, odds: Odds) -> List<Episode> {
 
   // It's long beside the product's silences as a whole, of which a busy season may supply most.
   claim every episode in result {
-    is_long(episode.silence.baskets, all_silences(product.book, traffic))
+    is_long(episode.silence.baskets, trading_silences(product.book, traffic))
   }
 
   // So unless brisk sales surround it, it's also long and improbable for the slow weeks.
   claim every episode in result {
     episode.is_warranted(
-      all_silences(product.book, traffic),
+      trading_silences(product.book, traffic),
       final_history(product, traffic, odds),
       traffic,
       odds,
@@ -266,7 +274,7 @@ pub fn find(product: Product, traffic: Traffic, odds: Odds) -> List<Episode> {
 
   // A plain gap is found, if it's long.
   claim every silence in all_silences(product.book, traffic) {
-    if is_long(silence.baskets, all_silences(product.book, traffic))
+    if is_long(silence.baskets, trading_silences(product.book, traffic))
         and is_plain_gap(silence, final_history(product, traffic, odds), traffic, odds) {
       result.any(episode => episode.silence == silence)
     }
@@ -275,10 +283,10 @@ pub fn find(product: Product, traffic: Traffic, odds: Odds) -> List<Episode> {
   // No time is in two episodes.
   claim are_apart(result.map(episode => episode.silence))
 
-  all = all_silences(product.book, traffic)
-  candidates = long_silences(all)
+  yardstick = trading_silences(product.book, traffic)
+  candidates = long_silences(all_silences(product.book, traffic), yardstick)
   if candidates.is_empty() { return [] }
-  search(product, all, candidates, traffic, odds).episodes
+  search(product, yardstick, candidates, traffic, odds).episodes
 }
 
 fn Episode.expected_in(self, wait: Wait, traffic: Traffic) -> F64 {

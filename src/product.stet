@@ -1,16 +1,20 @@
 // What the records say about one product.
 import ./book { Book }
+import ./traffic { Traffic }
 import ./wall_time { Time }
 
 // A purchase is a basket that had the product in it. `purchases` has their times, in any order.
 pub data Product { name: Text, book: Book, purchases: List<Time> }
 
-pub fn Product.units_per_purchase(self) -> F64 {
-  require not @purchases.is_empty()
+// The mean of its purchases in trading time, of which there have to be some.
+pub fn Product.units_per_purchase(self, traffic: Traffic) -> F64 {
   claim result >= 0.0
 
-  sold = @book.entries.sum(entry => if entry.kind == :sale { Int(entry.units) } else { 0 })
-  F64(sold) / F64(@purchases.size)
+  purchases = @purchases.count(time => traffic.has(time))
+  if purchases == 0 { panic("only a product that has sold can have an episode") }
+  sold =
+    @book.entries.sum(e => if e.kind == :sale and traffic.has(e.time) { Int(e.units) } else { 0 })
+  F64(sold) / F64(purchases)
 }
 
 // Whether the products are in order of their names, with none repeated.

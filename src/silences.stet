@@ -73,6 +73,16 @@ pub fn all_silences(book: Book, traffic: Traffic) -> List<Silence> {
     .map(span => Silence { span, baskets: traffic.baskets_in(span) })
 }
 
+// The silences that a product's others are compared with: those between its sales in trading time.
+// Any other sale would add a short one that says nothing of how often it's wanted.
+pub fn trading_silences(book: Book, traffic: Traffic) -> List<Silence> {
+  claim every silence in result {
+    if silence.span.to is some(to) { traffic.times.has(to) }
+  }
+
+  all_silences(Book(book.entries.filter(e => e.kind != :sale or traffic.has(e.time))), traffic)
+}
+
 // Whether a silence of this many baskets is at least eight times as long as most of `all`. Each of
 // those is taken with the basket that ended it, so that a busy product's aren't zero.
 pub spec fn is_long(baskets: Int, all: [Silence]) -> Bool {
@@ -92,11 +102,11 @@ pub fn is_long_for(spells: [Span], silence: Silence, all: [Silence]) -> Bool {
   shortest_long(others) is some(shortest) and silence.baskets >= shortest
 }
 
-// Returns the silences that are long for the records as a whole. No other can become an episode.
-pub fn long_silences(all: [Silence]) -> List<Silence> {
-  claim result == all.filter(silence => is_long(silence.baskets, all))
+// Returns those of `all` that are long beside the yardstick. No other can become an episode.
+pub fn long_silences(all: [Silence], yardstick: [Silence]) -> List<Silence> {
+  claim result == all.filter(silence => is_long(silence.baskets, yardstick))
 
-  shortest = shortest_long(all) else return []
+  shortest = shortest_long(yardstick) else return []
   all.filter(silence => silence.baskets >= shortest)
 }
 

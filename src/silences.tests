@@ -41,7 +41,7 @@ test "a count of none doesn't begin the first silence" {
 
 fn long_lengths(lengths: [Size]) -> List<Size> {
   all = lengths.map(baskets => Silence { span: Span { from: 0, to: none }, baskets })
-  long_silences(all).map(silence => silence.baskets)
+  long_silences(all, all).map(silence => silence.baskets)
 }
 
 test "a silence is long at eight times the usual, once there are ten to compare" {

@@ -83,7 +83,7 @@ fn extra_purchases(
   for gap in own_gaps { history.leave_out_silence(gap, traffic) }
   var undisturbed = copy history
   for loss in losses { undisturbed.leave_out(loss.span, traffic) }
-  times = substitute.purchases.filter(time => traffic.hour_of(time) is not none).sorted()
+  times = substitute.purchases.filter(time => traffic.has(time)).sorted()
 
   var extras = List<Size>()
   for loss in losses {

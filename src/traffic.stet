@@ -141,13 +141,17 @@ pub fn Traffic.position_of(self, time: Time) -> Size? {
   if @times.get(position) == time { position } else { none }
 }
 
+// Whether a basket that was rung up at this time is traffic.
+pub fn Traffic.has(self, time: Time) -> Bool {
+  claim result == @times.has(time)
+
+  @position_of(time) is not none
+}
+
 // The position in `hours` of the basket at this position in `times`.
 pub fn Traffic.hour_at(self, position: Size) -> Size {
   @hours.partition_point(hour => hour.baskets.end <= position)
 }
-
-// The position in `hours` of a basket that was rung up at this time, or none if it isn't traffic.
-pub fn Traffic.hour_of(self, time: Time) -> Size? { @hour_at(try @position_of(time)) }
 
 // The positions in `hours` of those whose first basket is in the span.
 pub fn Traffic.hours_beginning_in(self, span: Span) -> Range {

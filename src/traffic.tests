@@ -13,7 +13,8 @@ fn sample() -> Traffic {
 
 test "baskets are grouped by the hour of the week" {
   expect sample().hours.map(hour => (hour.slot, hour.baskets.size())) == [(73, 3), (75, 2)]
-  expect [10, 3700, 11_000].map(time => sample().hour_of(time)) == [none, 0, 1]
+  positions = [10, 3700, 11_000].map(time => sample().position_of(time))
+  expect positions.map(found => found.map(position => sample().hour_at(position))) == [none, 0, 1]
 }
 
 test "a span takes in only its own baskets" {
