@@ -190,6 +190,25 @@ test "a shelf that's never empty has no episodes, however its product sells" {
   }
 }
 
+// Eight weeks of beer, which one basket in two has, apart from on Sunday mornings and in the gap.
+fn beer(is_in_gap: fn(Basket) -> Bool) -> Product {
+  goods(
+    56,
+    [],
+    b => b.number % 2 == 0 and not (b.day % 7 == 6 and b.hour < 12) and not is_in_gap(b),
+  )
+}
+
+test "a product that's never sold on Sunday mornings isn't reported every week" {
+  expect spans(beer(_ => false), footfall(56)) == []
+}
+
+test "such a product's real gap is found, and nothing is lost in the hours when it isn't sold" {
+  [episode] =
+    find(beer(b => b.day is 26 | 27), footfall(56), usual_odds) else panic("there's one episode")
+  expect (episode.lost_purchases(footfall(56)) - 300.0).abs() < 6.0
+}
+
 test "a slow seller's silences stay ordinary after a rush, even in a short history" {
   rush_begins = each(4..20)
   stocked = [entry(at(0), :count, 500)]
