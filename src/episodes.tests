@@ -209,6 +209,27 @@ test "such a product's real gap is found, and nothing is lost in the hours when 
   expect (episode.lost_purchases(footfall(56)) - 300.0).abs() < 6.0
 }
 
+// The shop's open hours of the week, counted from Monday at eight.
+type OpenHour = Int where 0 <= it < 84
+
+test "a full shelf has no episodes, whichever hours of every week its product isn't sold in" (
+  first: OpenHour,
+  hours: OpenHour,
+  seed: u32,
+) {
+  set_time_limit(120s)
+  var rng = random.new(seed)
+  (day_count, share) = (7 * rng.between(4, 9), 0.05 + 0.7 * rng.float())
+  tea = goods(
+    day_count,
+    [],
+    b => (b.number / 30 - first).floor_mod(84) > hours / 2 and rng.chance(share),
+  )
+
+  // At the usual odds, chance alone would fail about one draw in a thousand.
+  expect find(tea, footfall(day_count), 1_000_000).is_empty()
+}
+
 test "a slow seller's silences stay ordinary after a rush, even in a short history" {
   rush_begins = each(4..20)
   stocked = [entry(at(0), :count, 500)]
