@@ -27,7 +27,8 @@ None.
   from the last sale before it's above zero again.
 - A product that's silent for over two fifths of the time, in silences of like length, or always at the
   same hours, is taken to sell that way. It isn't reported, unless the book or a count shows that it had
-  no stock.
+  no stock. Hours of one weekday, such as Sunday mornings, take three or four weeks of records to learn,
+  and only whole hours on the clock are learned.
 - Records with the same time take effect in this order: deliveries, returns, sales, write-offs, counts.
 - Two different counts of a product at the same time are refused.
 - A product has no book stock until its first count. Book stock may be negative. If a product with none

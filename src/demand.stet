@@ -17,6 +17,11 @@ const purchases_per_stretch = 10
 // A weekday or an hour is taken to be like the others, with the weight of this many purchases.
 const rhythm_prior = 3.0
 
+// Hours of the week that had no purchase in this many weeks, though each should have brought this
+// many, are ones in which the product isn't sold.
+const min_idle_weeks = 2
+const min_idle_purchases = 5.0
+
 // Demand drifts, so no history makes a share more certain than this many purchases would.
 const max_certainty = 50.0
 
@@ -156,14 +161,17 @@ fn weighted_quantile(take items: List<(F64, F64)>, part: F64) -> F64 {
 
 // Drops the stretches that sold far more than a typical one, such as a promotion. Typical is a
 // little below the median, so that where demand has stepped up or down, the lower level is kept.
-fn ordinary_samples(take stretches: List<Stretch>) -> List<Sample> {
+fn ordinary_samples(stretches: [Stretch]) -> List<Sample> {
   typical_share = weighted_quantile(stretches.map(s => (s.share(), F64(s.baskets))), 0.4)
-  stretches.retain(stretch => {
+  var samples = List<Sample>()
+  for stretch in stretches {
     typical = typical_share * F64(stretch.baskets)
-    F64(stretch.purchases) <= typical + 3.0 * typical.sqrt() + 1.0
-  })
+    if F64(stretch.purchases) <= typical + 3.0 * typical.sqrt() + 1.0 {
+      samples.extend(stretch.samples)
+    }
+  }
 
-  stretches.flat_map(stretch => stretch.samples)
+  samples
 }
 
 spec fn has_no_negative(numbers: [F64; hours_per_week]) -> Bool {
@@ -200,7 +208,39 @@ fn Tally.fit(self, edit shares: Shares, prior: F64, group_of: fn(Slot) -> Int) {
   }
 }
 
-fn shares_by_hour(samples: [Sample], baskets_per_week: Int) -> Shares {
+// Returns the hours of the week in which the product isn't sold, such as Sunday mornings. There are
+// none if that's most of the time, as it's then more likely to sell in rushes.
+fn idle_slots(stretches: [Stretch], shares: Shares) -> List<Slot> {
+  var weeks = [0; hours_per_week], sold = [0; hours_per_week], baskets = [0; hours_per_week]
+  for stretch in stretches {
+    for sample in stretch.samples {
+      weeks[sample.slot] += 1
+      sold[sample.slot] += sample.purchases
+      baskets[sample.slot] += sample.baskets
+    }
+  }
+
+  known = List
+    .filled_by(hours_per_week, slot => Slot(slot))
+    .filter(slot => sold[slot] > 0 or weeks[slot] >= min_idle_weeks)
+  var idle = List<Slot>()
+  for run in known.chunks_by(slot => sold[slot] == 0) {
+    each_week = run.sum(slot => shares[slot] * F64(baskets[slot]) / F64(weeks[slot]))
+    if sold[run[0]] == 0 and each_week >= min_idle_purchases { idle.extend(run) }
+  }
+
+  if 2 * idle.sum(slot => baskets[slot]) > baskets.sum() { [] } else { idle }
+}
+
+fn cleared(take shares: Shares, slots: [Slot]) -> Shares {
+  proved require has_no_negative(shares)
+  claim has_no_negative(result)
+
+  for slot in slots { shares[slot] = 0.0 }
+  shares
+}
+
+fn shares_by_hour(samples: [Sample], idle: [Slot], baskets_per_week: Int) -> Shares {
   claim has_no_negative(result)
 
   var tally = Tally { purchases: [0.0; hours_per_week], baskets: [0.0; hours_per_week] }
@@ -209,7 +249,7 @@ fn shares_by_hour(samples: [Sample], baskets_per_week: Int) -> Shares {
     tally.baskets[sample.slot] += F64(sample.baskets)
   }
 
-  var shares = [1.0; hours_per_week]
+  var shares = cleared([1.0; hours_per_week], idle)
   tally.fit(edit shares, 0.0, _ => 0)
 
   // Hours come before weekdays, or a day whose busy morning was left out would look like a slow
@@ -261,17 +301,29 @@ fn clump_size_by_lulls(samples: [Sample], shares: Shares) -> F64 {
   weighted_quantile(lulls, 0.6) / 2.0
 }
 
-// Learns the demand from the weeks around a span, and not from the span itself.
-pub fn History.demand_around(self, span: Span, traffic: Traffic) -> Demand {
-  samples = ordinary_samples(@stretches_around(span, traffic))
+// Nothing is expected in the `idle` hours of the week, which have no purchases in the samples.
+fn Demand.learned(samples: [Sample], idle: [Slot], traffic: Traffic) -> Demand {
   purchases = samples.sum(sample => sample.purchases)
-  if purchases == 0 {
-    return Demand { shares: [0.0; hours_per_week], purchases, clump_size: 1.0 }
-  }
+  if purchases == 0 { return Demand.flat(0.0) }
 
-  shares = shares_by_hour(samples, traffic.baskets_per_week)
+  shares = shares_by_hour(samples, idle, traffic.baskets_per_week)
   clump_size = max(clump_size_by_scatter(samples, shares), clump_size_by_lulls(samples, shares))
   Demand { shares, purchases, clump_size }
+}
+
+// Learns the demand from the weeks around a span, and not from the span itself.
+pub fn History.demand_around(self, span: Span, traffic: Traffic) -> Demand {
+  stretches = @stretches_around(span, traffic)
+  samples = ordinary_samples(stretches)
+  overall = Demand.learned(samples, [], traffic)
+  idle = idle_slots(stretches, overall.shares)
+  if idle.is_empty() { return overall }
+
+  habitual = Demand.learned(samples, idle, traffic)
+  if not habitual.is_bursty() { return habitual }
+
+  // Bursts can miss some hours by chance, so that's no reason to expect more of the others.
+  Demand { ..overall, shares: cleared(overall.shares, idle) }
 }
 
 // A share that's the same in every hour, and wasn't learned from any purchases.

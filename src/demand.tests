@@ -20,6 +20,14 @@ test "the hours and weekdays on which a product sells are learned" {
   expect expected(cake, days(28, 33)) <= 2.0 and expected(cake, days(33, 34)) >= 33.0
 }
 
+test "hours that bursts happened to miss don't raise what's expected of the others" {
+  (traffic, monday) = (footfall(15), days(14, 15))
+  tea = goods(15, [], b => b.day is 0 | 2 | 8 | 10 and b.number % 5 == 0)
+  demand = History(tea, traffic).demand_around(monday, traffic)
+  expect demand.expected(days(4, 7), traffic) == 0.0
+  expect demand.expected(monday, traffic).round() == (4.0 * 72.0 / 14.0).round()
+}
+
 test "a promotion isn't usual" {
   tea = goods(56, [], b => b.number % (if 21 <= b.day < 28 { 3 } else { 360 }) == 0)
   expect expected(tea, days(30, 35)) == 5.0
