@@ -25,7 +25,9 @@ test "hours that bursts happened to miss don't raise what's expected of the othe
   tea = goods(15, [], b => b.day is 0 | 2 | 8 | 10 and b.number % 5 == 0)
   demand = History(tea, traffic).demand_around(monday, traffic)
   expect demand.expected(days(4, 7), traffic) == 0.0
-  expect demand.expected(monday, traffic).round() == (4.0 * 72.0 / 14.0).round()
+
+  // That's the mean of all days, and not of the two weekdays that sold.
+  expect demand.expected(monday, traffic).round() == 20.0
 }
 
 test "a promotion isn't usual" {
