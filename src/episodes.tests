@@ -74,6 +74,27 @@ test "a product that keeps selling out is reported, even if its book ends at min
   expect spans(short_supply(14, 4, 1), footfall(56)).size == 4
 }
 
+// Four weeks of rolls, which one basket in three wants. Each morning's delivery is `supply(day)`.
+fn rolls(supply: fn(Int) -> Units) -> Product {
+  supplies = List.filled_by(28, supply)
+  deliveries = List.filled_by(28, day => entry(at(day, 7), :delivery, supplies[day]))
+  goods(
+    28,
+    deliveries + [entry(at(0), :count, 0)],
+    b => b.number % 3 == 0 and b.number % 360 / 3 < supplies[b.day],
+  )
+}
+
+fn lost_in_all(product: Product, traffic: Traffic) -> F64 {
+  find(product, traffic, usual_odds).sum(episode => episode.lost_purchases(traffic))
+}
+
+test "a daily sell-out's loss isn't lowered by the hour in which the goods run out" {
+  // Of 120 that are wanted, 72 are missed each day.
+  expect (lost_in_all(rolls(day => 43 + day % 2 * 10), footfall(28)) / (28.0 * 72.0) - 1.0).abs()
+    < 0.03
+}
+
 type Cycle = Int where 2 <= it <= 14
 type BookError = Int where 0 <= it < 36
 
