@@ -38,9 +38,7 @@ test "a steady seller's gap of thirty purchases or more is found, wherever it fa
     to: all.get((first + missed) * period).map(basket => basket.time),
   }
 
-  // The hour in which the gap began is learned from, as one of four or more like it.
-  error = finding.lost_purchases - missed
-  expect -(2 + missed / 20 + 30 / period / 4) <= error <= 2 + missed / 20
+  expect (finding.lost_purchases - missed).abs() <= 2 + missed / 20
 }
 
 // A store of four weeks in which anything may happen. It trades at changing paces, some baskets

@@ -95,6 +95,18 @@ test "a daily sell-out's loss isn't lowered by the hour in which the goods run o
     < 0.03
 }
 
+type Supply = Int where 25 <= it <= 80
+
+test "a daily sell-out is estimated at what was missed, whenever in the hour it comes" (
+  least: Supply,
+  spread: u8,
+) {
+  set_time_limit(120s)
+  product = rolls(day => least + day % (1 + Int(spread) % 10))
+  missed = F64(28 * 120 - product.purchases.size)
+  expect (lost_in_all(product, footfall(28)) / missed - 1.0).abs() < 0.05
+}
+
 type Cycle = Int where 2 <= it <= 14
 type BookError = Int where 0 <= it < 36
 
