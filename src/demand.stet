@@ -25,8 +25,11 @@ const min_idle_purchases = 5.0
 // Demand drifts, so no history makes a share more certain than this many purchases would.
 const max_certainty = 50.0
 
-// One trading hour, as one product saw it.
-data Sample { slot: Slot, baskets: Size, purchases: Size = 0, shows_demand: Bool = true }
+// One trading hour, as one product saw it. `seen` leaves out the baskets that came to an empty
+// shelf at its start or end.
+data Sample { slot: Slot, seen: Range, purchases: Size = 0, shows_demand: Bool = true }
+
+fn Sample.baskets(self) -> Size { @seen.size() }
 
 // A product's purchases, with a sample for each of the traffic's hours. `purchases` has the
 // positions in the traffic of those that were made in trading time, in order.
@@ -34,6 +37,7 @@ pub type History {
   samples: List<Sample>,
   pub readonly purchases: List<Size>,
   stretch_baskets: Int = 0,
+  usual_wait: Int = 0,  // the mean number of baskets between two purchases
 }
 
 // The spans in which the records show no goods in the store. A book that's below zero is wrong by
@@ -58,7 +62,7 @@ fn known_empty_spans(book: Book) -> List<Span> {
 // every Sunday would seem not to be wanted on Sundays.
 pub fn History.new(product: Product, traffic: Traffic) -> History {
   var history = History {
-    samples: traffic.hours.map(hour => Sample { slot: hour.slot, baskets: hour.baskets.size() }),
+    samples: traffic.hours.map(hour => Sample { slot: hour.slot, seen: hour.baskets }),
     purchases: product.purchases.filter_map(time => traffic.position_of(time)),
   }
 
@@ -73,7 +77,10 @@ pub fn History.new(product: Product, traffic: Traffic) -> History {
     if history.samples[at].purchases > 0 { break }
   }
 
-  for span in known_empty_spans(product.book) { history.leave_out(span, traffic) }
+  empty_spans = known_empty_spans(product.book)
+  for span in empty_spans { history.leave_out(span, traffic) }
+  history.usual_wait = history.mean_wait()
+  for span in empty_spans { history.trim_ends(span, traffic) }
   history.stretch_baskets = history.baskets_for_a_stretch(traffic)
   history
 }
@@ -92,10 +99,24 @@ pub fn History.only(self, spells: [Span], traffic: Traffic) -> History {
   history
 }
 
+// The hours that are learned from, all together.
+fn History.usable(self) -> Stretch {
+  samples = @samples.filter(sample => sample.shows_demand)
+  Stretch {
+    baskets: samples.sum(sample => sample.baskets()),
+    purchases: samples.sum(sample => sample.purchases),
+    samples,
+  }
+}
+
+// It's rounded to the nearest basket.
+fn History.mean_wait(self) -> Int {
+  Stretch { baskets, purchases, .. } = @usable()
+  (baskets - purchases + purchases / 2) / max(purchases, 1)
+}
+
 fn History.baskets_for_a_stretch(self, traffic: Traffic) -> Int {
-  usable = @samples.filter(sample => sample.shows_demand)
-  baskets = usable.sum(sample => sample.baskets)
-  purchases = usable.sum(sample => sample.purchases)
+  Stretch { baskets, purchases, .. } = @usable()
   max(traffic.baskets_per_week, purchases_per_stretch * baskets / (purchases + 1))
 }
 
@@ -105,12 +126,30 @@ pub fn History.leave_out(edit self, span: Span, traffic: Traffic) {
   for edit sample in @samples[hours.first..hours.end] { sample.shows_demand = false }
 }
 
-// Stops learning from an episode. The hour in which sales began again is kept, or a product that
-// sells out within an hour of each delivery would be left with no purchases at all.
+// Stops learning from an episode. The rest of the hour in which sales began again is kept, or a
+// product that sells out within an hour of each delivery would be left with no purchases at all.
 pub fn History.leave_out_silence(edit self, span: Span, traffic: Traffic) {
   hours = traffic.hours_beginning_in(span)
   for edit sample in @samples[hours.first..hours.end] {
     if sample.purchases == 0 { sample.shows_demand = false }
+  }
+
+  @trim_ends(span, traffic)
+}
+
+// Takes the baskets of a span with no purchases out of the hours in which it begins and ends. A
+// usual wait is left in, or the purchase that ends the span would seem to have taken no baskets.
+fn History.trim_ends(edit self, span: Span, traffic: Traffic) {
+  baskets = span.range_in(traffic.times)
+  if baskets.size() <= @usual_wait { return }
+  silent = Range { ..baskets, first: baskets.first + @usual_wait }
+  for position in [silent.first, silent.end - 1] {
+    edit seen = @samples[traffic.hour_at(position)].seen
+    if seen.first < silent.first < seen.end <= silent.end {
+      seen = Range { ..seen, end: silent.first }
+    } else if silent.first <= seen.first < silent.end < seen.end {
+      seen = Range { ..seen, first: silent.end }
+    }
   }
 }
 
@@ -131,7 +170,7 @@ fn History.stretches_around(self, span: Span, traffic: Traffic) -> List<Stretch>
         at += step
         if not sample.shows_demand { continue }
         stretch.samples.push(sample)
-        stretch.baskets += sample.baskets
+        stretch.baskets += sample.baskets()
         stretch.purchases += sample.purchases
       }
 
@@ -216,7 +255,7 @@ fn idle_slots(stretches: [Stretch], shares: Shares) -> List<Slot> {
     for sample in stretch.samples {
       weeks[sample.slot] += 1
       sold[sample.slot] += sample.purchases
-      baskets[sample.slot] += sample.baskets
+      baskets[sample.slot] += sample.baskets()
     }
   }
 
@@ -246,7 +285,7 @@ fn shares_by_hour(samples: [Sample], idle: [Slot], baskets_per_week: Int) -> Sha
   var tally = Tally { purchases: [0.0; hours_per_week], baskets: [0.0; hours_per_week] }
   for sample in samples {
     tally.purchases[sample.slot] += F64(sample.purchases)
-    tally.baskets[sample.slot] += F64(sample.baskets)
+    tally.baskets[sample.slot] += F64(sample.baskets())
   }
 
   var shares = cleared([1.0; hours_per_week], idle)
@@ -257,7 +296,7 @@ fn shares_by_hour(samples: [Sample], idle: [Slot], baskets_per_week: Int) -> Sha
   tally.fit(edit shares, rhythm_prior, slot => slot % 24)
 
   // One busy Tuesday isn't a habit, so weekdays are told apart only after two and a half weeks.
-  if 2 * samples.sum(sample => sample.baskets) >= 5 * baskets_per_week {
+  if 2 * samples.sum(sample => sample.baskets()) >= 5 * baskets_per_week {
     tally.fit(edit shares, rhythm_prior, slot => slot / 24)
 
     // Saturday and Sunday may have hours of their own.
@@ -275,7 +314,7 @@ fn clump_size_by_scatter(samples: [Sample], shares: Shares) -> F64 {
   var scatter = 0.0, blocks = 0, sold = 0.0, expected = 0.0
   for sample in samples {
     sold += F64(sample.purchases)
-    expected += shares[sample.slot] * F64(sample.baskets)
+    expected += shares[sample.slot] * F64(sample.baskets())
     if expected < 3.0 { continue }
     scatter += (sold - expected).powi(2) / expected
     blocks += 1
@@ -294,7 +333,7 @@ fn clump_size_by_scatter(samples: [Sample], shares: Shares) -> F64 {
 fn clump_size_by_lulls(samples: [Sample], shares: Shares) -> F64 {
   var lulls = List<(F64, F64)>()
   for run in samples.chunks_by(sample => sample.purchases == 0) {
-    expected = run.sum(sample => shares[sample.slot] * F64(sample.baskets))
+    expected = run.sum(sample => shares[sample.slot] * F64(sample.baskets()))
     lulls.push((if run[0].purchases == 0 { expected } else { 0.0 }, expected))
   }
 

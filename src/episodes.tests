@@ -50,6 +50,11 @@ test "one day of records is enough for a fast seller" {
     == 1
 }
 
+test "a gap that straddles two hours of a very fast seller is estimated in full" {
+  product = goods(28, [], b => not (3726 <= b.number < 3756))
+  expect lost_in_all(product, footfall(28)).round() == 29.0
+}
+
 test "a short episode is found beside long ones" {
   tea = tea_with_gap(28, b => b.day is 3..=6 | 12..=15 | 20 | 23..=25)
   expect spans(tea, footfall(28)).size == 4
