@@ -95,6 +95,16 @@ fn Records.is_empty_count(self, at: Size) -> Bool {
 }
 
 fn Records.last_empty_count(self) -> Size? {
+  claim if result is some(at) {
+    @during.first <= at < @during.end and @book.entries[at].kind == :count
+  }
+
+  claim every at in @during.first..@during.end {
+    if @book.entries[at].kind == :count and @book.entries[at].units == 0 {
+      result is some(last) and at <= last
+    }
+  }
+
   for at in reverse @during.first..@during.end {
     if @is_empty_count(at) { return at }
   }
@@ -138,6 +148,8 @@ fn Records.ending(self, is_stalled: fn(Wait) -> Bool) -> Ending {
 
 // How long a delivery's goods, or those of a later one, were there to be shelved.
 fn Records.wait_after(self, delivery: Size) -> Wait {
+  claim result.since == @book.entries[delivery].time
+
   var gone = List<Span>(), held = 0, gone_since: Time? = none
   for at in delivery..@during.end {
     entry = @book.entries[at]
@@ -259,10 +271,20 @@ fn Records.late_write_off(self, halfway: Time) -> Size? {
   none
 }
 
+spec fn Records.has_delivery(self, from: Size, time: Time) -> Bool {
+  any at in from..@during.end {
+    @book.entries[at].kind == :delivery and @book.entries[at].time == time
+  }
+}
+
 // The wait of the goods that sat in the back room, among the deliveries from this position on.
 fn Records.unshelved(self, from: Size, is_stalled: fn(Wait) -> Bool) -> Wait? {
+  claim if result is some(wait) { @has_delivery(from, wait.since) }
+
   var earliest: Wait? = none
   for at in from..@during.end {
+    invariant if earliest is some(wait) { @has_delivery(from, wait.since) }
+
     if @book.entries[at].kind != :delivery { continue }
     wait = @wait_after(at)
     if not is_stalled(wait) { break }

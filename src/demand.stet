@@ -393,6 +393,13 @@ pub proof fn less_is_left(demand: Demand, span: Span, time: Time, traffic: Traff
   fewer_weigh_less(traffic.hours, traffic.hours.size, rest, whole, demand.shares)
 }
 
+pub proof fn none_is_negative(demand: Demand, span: Span, traffic: Traffic) {
+  claim is_not_negative(demand.expected(span, traffic))
+
+  baskets = span.range_in(traffic.times)
+  fewer_weigh_less(traffic.hours, traffic.hours.size, baskets, baskets, demand.shares)
+}
+
 // What `demand` expects of these baskets, leaving out the hours that say nothing about demand.
 pub fn History.expected_while_stocked(
   self,
