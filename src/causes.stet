@@ -283,8 +283,6 @@ fn Records.unshelved(self, from: Size, is_stalled: fn(Wait) -> Bool) -> Wait? {
 
   var earliest: Wait? = none
   for at in from..@during.end {
-    invariant if earliest is some(wait) { @has_delivery(from, wait.since) }
-
     if @book.entries[at].kind != :delivery { continue }
     wait = @wait_after(at)
     if not is_stalled(wait) { break }

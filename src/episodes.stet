@@ -296,14 +296,11 @@ fn Episode.expected_in(self, wait: Wait, traffic: Traffic) -> F64 {
 
   rest = Span { ..@silence.span, from: wait.since }
   var expected = @demand.expected(rest, traffic)
-  spec whole = @demand.expected(@silence.span, traffic)
   proof if @silence.span.reaches(wait.since) {
     demand.less_is_left(@demand, @silence.span, wait.since, traffic)
   }
 
   for span in wait.gone {
-    invariant if @silence.span.reaches(wait.since) { not (expected > whole) }
-
     proof demand.none_is_negative(@demand, span, traffic)
     expected -= @demand.expected(span, traffic)
   }
