@@ -321,7 +321,7 @@ pub fn analyze(store: Store, odds: Odds) -> Analysis {
   traffic = Traffic(store.baskets, store.calendar)
   var unjudged = List<Size>()
   for position, product in store.products {
-    if trading_silences(product.book, traffic).size < min_silences { unjudged.push(position) }
+    if silences.trading_spans(product.book, traffic).size < min_silences { unjudged.push(position) }
   }
 
   Analysis {

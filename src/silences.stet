@@ -73,14 +73,25 @@ pub fn all_silences(book: Book, traffic: Traffic) -> List<Silence> {
     .map(span => Silence { span, baskets: traffic.baskets_in(span) })
 }
 
-// The silences that a product's others are compared with: those between its sales in trading time.
-// Any other sale would add a short one that says nothing of how often it's wanted.
+// The spans between a product's sales in trading time. Any other sale would add a short silence
+// that says nothing of how often it's wanted.
+pub fn trading_spans(book: Book, traffic: Traffic) -> List<Span> {
+  claim every span in result {
+    if span.to is some(to) { traffic.times.has(to) }
+  }
+
+  traded = Book(book.entries.filter(entry => entry.kind != :sale or traffic.has(entry.time)))
+  spans_between_sales(traded, first_stocked(book, traffic))
+}
+
+// The silences that a product's others are compared with.
 pub fn trading_silences(book: Book, traffic: Traffic) -> List<Silence> {
+  claim result.size == trading_spans(book, traffic).size
   claim every silence in result {
     if silence.span.to is some(to) { traffic.times.has(to) }
   }
 
-  all_silences(Book(book.entries.filter(e => e.kind != :sale or traffic.has(e.time))), traffic)
+  trading_spans(book, traffic).map(span => Silence { span, baskets: traffic.baskets_in(span) })
 }
 
 // Whether a silence of this many baskets is at least eight times as long as most of `all`. Each of
