@@ -1,7 +1,33 @@
 # Notes
 
 ## Open questions about the spec
-None.
+Each says what the program does today, and then the alternative.
+1. **Should a product that's often out be reported, when its book still shows stock?** It's taken to sell
+   that way. Three gaps of two weeks in a quarter, at 20 purchases a day, give no episode. Nor does a
+   daily sell-out that leaves the book at 1, or a shelf that's empty every Wednesday afternoon. Such
+   products could be listed apart, though that list would have those that really sell that way too.
+2. **Should a slow seller be judged on under five weeks of records?** It is. With a rush of up to a week
+   in them, 100 full shelves get about 44 episodes on three weeks, 11 on four, 4 on five and none on
+   eight. Refusing to judge would also hide their real gaps.
+3. **Should erratic products need a longer silence?** They get far more false alarms than `--odds` says,
+   as README.md tells. A higher bar would miss more of their real gaps.
+4. **Does a unit or two in the store make it a back-room episode?** Yes. If a count finds the book's last
+   unit, or one stray sale breaks a silence, the whole loss goes to the back room. It could be limited to
+   the units that were there.
+5. **Is a delivery that's booked after its goods began to sell still what ended the episode?** No, so the
+   cause is unrecorded stock or back room. A delivery later on the same day could be taken as the end.
+6. **What if sales begin again with no delivery, after a count of none?** The count is believed, and the
+   goods were missing. It may have overlooked the back room instead.
+7. **Should a voided quantity or a bulk order count toward units per purchase?** Both do. Ringing up 9,999
+   and taking them off again made 216 lost units 2,945. A median would ignore them, but understate goods
+   that are often bought by the case.
+8. **How is a product marked as no longer carried?** It can't be, so it stays an ongoing episode whose loss
+   keeps growing, like a season that has ended. That would take another file.
+9. **Are the back room's false blames acceptable?** README.md names three: 1 in 100 deliveries that were
+   shelved at once, one that never came and hasn't been counted, and goods that vanish just after a count.
+   A stricter bar would overlook more deliveries that did wait.
+10. **Are the limits under Seasons in README.md acceptable?** For one, a gap of three days inside a week's
+    promotion is nearly always missed. A file of promotions and seasons would remove the guesswork.
 
 ## Rules that must always hold
 1. Closed hours and register outages never count as evidence that a shelf was empty.
@@ -59,8 +85,8 @@ None.
 - If a write-off empties the book after half of an episode's baskets, and before any delivery or count,
   the cause is phantom stock rather than out of stock.
 - A count of none is overruled if the next count in the episode finds goods, with no delivery between.
-- Lost units are the lost purchases times the product's mean units per purchase. They include those
-  that shifted.
+- Lost units are the lost purchases times the product's mean units per purchase in trading time. They
+  include those that shifted.
 - A substitute's rise counts only if it's more than two standard deviations, so small shifts to a big
   seller aren't shown. Shelves that are empty at once share the rise by what each lost.
 - A row of substitutes.csv is passed over if no record names one of its products.

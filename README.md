@@ -14,7 +14,7 @@ The report lists the costliest episodes first, and ends with totals by cause. On
     butter: no sale from 2026-11-22 12:04:21 to 2026-11-26 08:00:42, in 1,505 baskets
       Cause     phantom stock: the count at 2026-11-25 18:00 found 0, when the book said 12
       Ended by  a delivery at 2026-11-26 07:00
-      Lost      about 115 units, in 90 purchases
+      Lost      about 116 units, in 90 purchases
       Shifted   about 37 purchases to margarine
 
 Other ways to run it:
@@ -44,14 +44,18 @@ Units are whole numbers, so give weighed goods in grams.
 ## How it decides
 A silence runs from one sale of a product to the next. It's measured in the baskets that were rung up
 while the store was open and its registers worked. It's an episode if it passes two tests:
-- **It's long.** The product has had at least ten silences, and this one is at least eight times as
-  long as most of them.
+- **It's long.** The product has had at least ten silences between its sales in trading time, and this
+  one is at least eight times as long as most of them.
 - **It's improbable.** The share comes from about four weeks on each side, or more for a slow seller,
-  by hour and weekday. It leaves out promotions and times without stock, and allows for purchases that
-  come in bursts. A steady seller that was never out shows such a silence in about one run of 1,000,
-  or of the number after `--odds`. A product whose demand swings widely does so more often.
+  by hour and weekday. It leaves out promotions, times without stock and the hours in which the product
+  is never sold, and allows for purchases that come in bursts. A steady seller that was never out
+  shows such a silence in about one run of 1,000, or of the number after `--odds`. A product whose
+  demand swings widely from day to day does so far more often: about 40 times for every 100 such
+  products in a simulated quarter, where the swings were as large as the demand itself.
 
-So a product is noticed once it has missed about 15 to 20 purchases, or more if it's erratic.
+So a product is noticed once it has missed about 15 to 20 purchases, or more if it's erratic. One that's
+out for over two fifths of the time, or at the same hours every week, may not be noticed at all, unless
+the book or a count shows that it had no stock.
 
 ### Seasons
 A silence is judged at a busy spell's pace only if the product sold at that pace just before it and,
@@ -95,7 +99,8 @@ read, so reading the files is only tested, and so is which weekday a date is.
 - No sale falls inside an episode, and one that has ended did so at a sale. No two of a product's
   episodes overlap.
 - Every episode is at least eight times as long, in those baskets, as most of the product's silences
-  in the whole of the records, of which there are at least ten.
+  in the whole of the records, of which there are at least ten. None of those ends at a sale in closed
+  hours or an outage.
 - Unless brisk sales were found around it, an episode also passes both tests in the slow weeks, if any
   were found. So it's eight times as long as most of their silences, of which there are at least ten.
 - Every long silence that's judged improbable at the usual share is an episode, if brisk sales were
@@ -107,14 +112,15 @@ So it's tests that show that a steady seller's gap of thirty purchases is found,
 product's full shelf isn't reported, within the limits under Seasons.
 
 **Causes and losses**
-- If a count during an episode found none, and no delivery or count followed before it ended, the
+- If a count during an episode found 0, and no delivery or count followed before it ended, the
   cause is out of stock or phantom stock, and none of the loss is put down to the back room.
 - The back room's units are never more than the episode's lost units.
 - An episode's shifted purchases never add up to more than its lost purchases.
 - Purchases shift only to a listed substitute, and no more than it had during the episode. Over the
   whole report, no more shift to a product than it had during the episodes.
 
-The other rules for causes are only tested, and so is how near the estimates are. That no estimate is
+These only set limits, which a report that never named the back room or a substitute would meet. The
+other rules for causes are only tested, and so is how near the estimates are. That no estimate is
 negative is checked on every run, and the program stops if one is.
 
 **Book stock and the reports**
