@@ -454,3 +454,136 @@ test "a silence that starts from brisk sales and is still going on is an episode
     }
   })
 }
+
+// A product of the dairy, each of whose purchases is of `units`.
+data Good { name: Text, units: Int = 1 }
+
+fn milk() -> Good { Good { name: "milk" } }
+
+// The start of a row of sales.csv, for the dairy's basket in an hour of its day. The first day is
+// Monday, 2026-09-07.
+fn dairy_basket(day: Int, hour: Int) -> Text {
+  "{wall_time.format(shop.at(day - 119, 8 + hour) + 1800)},{hour + 1}"
+}
+
+// The dairy has a basket at half past each of its twelve hours. Its goods are in every other one,
+// for two weeks before their `empty_weeks` and for as many weeks after them.
+fn dairy_sales(goods: [Good], empty_weeks: Int = 1) -> List<Text> {
+  var rows = List<Text>()
+  for day in 0..14 + 14 * empty_weeks {
+    for hour in 0..12 {
+      rows.push("{dairy_basket(day, hour)},bag,1")
+      if hour % 2 == 1 or 14 <= day < 14 + 7 * empty_weeks { continue }
+      for good in goods {
+        rows.push("{dairy_basket(day, hour)},{good.name},{good.units}")
+      }
+    }
+  }
+
+  rows
+}
+
+// The rows of a store's files, without their headers.
+data Files {
+  sales: List<Text>,
+  deliveries: List<Text> = [],
+  counts: List<Text> = [],
+  substitutes: List<Text> = [],
+  hours: List<Text> = every_day.map(day => "{day},08:00,20:00"),
+  outages: List<Text> = [],
+}
+
+fn Files.run(self, command: Str = "episodes store") -> Text {
+  write_file("store/sales.csv", "time,receipt,product,units\n{@sales.join("\n")}")
+  write_file("store/deliveries.csv", "time,product,units\n{@deliveries.join("\n")}")
+  write_file("store/counts.csv", "time,product,units\n{@counts.join("\n")}")
+  write_file("store/substitutes.csv", "product,substitute\n{@substitutes.join("\n")}")
+  write_file("store/hours.csv", "day,opens,closes\n{@hours.join("\n")}")
+  write_file("store/outages.csv", "from,to\n{@outages.join("\n")}")
+  result = run_command(command)
+  expect result.exit_code == 0
+  result.stdout
+}
+
+test "a delivery on two rows is one delivery, whichever row comes first" with scenarios {
+  files = Files {
+    sales: dairy_sales([milk(), Good { name: "tea" }]),
+    deliveries: [
+      "2026-09-23 07:00,milk,60",
+      "2026-09-23 07:00,milk,12",
+      "2026-09-30 07:00,milk,60",
+      "2026-09-23 07:00,tea,12",
+      "2026-09-23 07:00,tea,60",
+      "2026-09-30 07:00,tea,60",
+    ],
+    counts: [
+      "2026-09-07 07:00,milk,84",
+      "2026-09-29 21:00,milk,0",
+      "2026-09-07 07:00,tea,84",
+      "2026-09-29 21:00,tea,0",
+    ],
+  }
+
+  with_small_store(() => {
+    expect files.run() == """
+      milk: no sale from 2026-09-20 18:30 to 2026-09-28 08:30, in 85 baskets
+        Cause     out of stock: the book said 0
+        Ended by  a sale, with nothing recorded just before it
+        Lost      about 41 units, in 41 purchases
+
+      tea: no sale from 2026-09-20 18:30 to 2026-09-28 08:30, in 85 baskets
+        Cause     out of stock: the book said 0
+        Ended by  a sale, with nothing recorded just before it
+        Lost      about 41 units, in 41 purchases
+
+      likely cause  episodes  lost units
+      out of stock         2          82
+
+      Read 336 baskets and 3 products.
+
+      """
+  })
+}
+
+test "a write-off on two rows is one write-off" with scenarios {
+  (first, second) = each((5, 7), (7, 5))
+  files = Files {
+    sales: dairy_sales([milk()]),
+    deliveries: [
+      "2026-09-26 21:00,milk,-{first}",
+      "2026-09-26 21:00,milk,-{second}",
+      "2026-09-28 07:00,milk,60",
+    ],
+    counts: ["2026-09-07 07:00,milk,96"],
+  }
+
+  with_small_store(() => {
+    expect files.run().lines()[1]
+      == "  Cause     phantom stock: the book said 12, until the write-off at 2026-09-26 21:00"
+  })
+}
+
+// Sales of cream and soy, which are in one basket of four, and in all of the third week's.
+fn stand_in_sales() -> List<Text> {
+  var rows = List<Text>()
+  for day in 0..28 {
+    for hour in 0..12 by (if day / 7 == 2 { 1 } else { 4 }) {
+      for name in ["cream", "soy"] { rows.push("{dairy_basket(day, hour)},{name},1") }
+    }
+  }
+
+  rows
+}
+
+test "the order of substitutes.csv doesn't change what shifted to each" with scenarios {
+  (first, second) = each(("cream", "soy"), ("soy", "cream"))
+  files = Files {
+    sales: dairy_sales([milk()]) + stand_in_sales(),
+    substitutes: ["milk,{first}", "milk,{second}"],
+  }
+
+  with_small_store(() => {
+    expect files.run().lines()[4..6]
+      == ["  Shifted   about 20 purchases to cream", "  Shifted   about 21 purchases to soy"]
+  })
+}
