@@ -587,3 +587,57 @@ test "the order of substitutes.csv doesn't change what shifted to each" with sce
       == ["  Shifted   about 20 purchases to cream", "  Shifted   about 21 purchases to soy"]
   })
 }
+
+// A dairy whose milk and tea are both out for a week. Its records fall on a few times around that
+// week, so that they often share one, and a movement may be on several rows. Returns its files, and
+// the rows that deliveries.csv would have if each movement were on one.
+fn tangled_dairy(edit rng: random.Rng) -> (Files, List<Text>) {
+  var files = Files {
+    sales: dairy_sales([milk(), Good { name: "tea" }]) + stand_in_sales(),
+    substitutes: ["milk,cream", "milk,soy", "tea,cream", "tea,soy", "tea,milk"],
+    outages: ["2026-09-22 09:00,2026-09-22 11:00", "2026-09-22 10:00,2026-09-22 12:00"],
+  }
+
+  var whole = List<Text>()
+  for name in ["milk", "tea"] {
+    files.counts.push("2026-09-07 07:00,{name},{84 + [0, 1, 12][rng.below(3)]}")
+    for time in ["09-20 18:30", "09-23 07:00", "09-26 21:00", "09-28 08:30", "09-28 11:00"] {
+      if rng.chance(0.2) {
+        files.counts.push("2026-{time},{name},{[0, 1, 12, 60][rng.below(4)]}")
+      }
+
+      for sign in [1, -1] {
+        parts = List.filled_by(max(rng.below(6) - 2, 0), _ => sign * [1, 11, 60][rng.below(3)])
+        files.deliveries.extend(parts.map(units => "2026-{time},{name},{units}"))
+        whole.push("2026-{time},{name},{parts.sum()}")
+        if rng.chance(0.1) {
+          files.sales.push("2026-{time},1,{name},{sign * rng.between(1, 9)}")
+        }
+      }
+    }
+
+    files.counts.push("2026-09-29 21:00,{name},{[0, 12, 60][rng.below(3)]}")
+  }
+
+  (files, whole)
+}
+
+test "no answer depends on the order of any file's rows, or on how a delivery is split over them" (
+  seed: u32,
+) with scenarios {
+  set_time_limit(120s)
+  var rng = random.new(seed)
+  (files, whole) = tangled_dairy(edit rng)
+  var shuffled = copy files
+  rng.shuffle(edit shuffled.sales)
+  rng.shuffle(edit shuffled.deliveries)
+  rng.shuffle(edit shuffled.counts)
+  rng.shuffle(edit shuffled.substitutes)
+  rng.shuffle(edit shuffled.hours)
+  rng.shuffle(edit shuffled.outages)
+  with_small_store(() => {
+    for command in ["episodes store", "episodes store --csv", "stock store"] {
+      expect shuffled.run(command) == Files { ..files, deliveries: whole }.run(command)
+    }
+  })
+}
