@@ -40,6 +40,7 @@ Each says what the program does today, and then the alternative.
 7. Purchases shift only to a listed substitute, and never more than it sold meanwhile. None of its
    purchases counts for two episodes.
 8. The back room's part of a loss is within that loss.
+9. The order of a file's rows never changes an answer.
 
 ## Other rules
 - A silence is ordinary unless it's both long and improbable, as README.md defines them. One that's
@@ -56,6 +57,7 @@ Each says what the program does today, and then the alternative.
   no stock. Hours of one weekday, such as Sunday mornings, take three or four weeks of records to learn,
   and only whole hours on the clock are learned.
 - Records with the same time take effect in this order: deliveries, returns, sales, write-offs, counts.
+- A product's delivery rows with one time are one delivery, and its negative ones are one write-off.
 - Two different counts of a product at the same time are refused.
 - A product has no book stock until its first count. Book stock may be negative. If a product with none
   sells again right after a delivery, it was out of stock.
@@ -88,7 +90,8 @@ Each says what the program does today, and then the alternative.
 - Lost units are the lost purchases times the product's mean units per purchase in trading time. They
   include those that shifted.
 - A substitute's rise counts only if it's more than two standard deviations, so small shifts to a big
-  seller aren't shown. Shelves that are empty at once share the rise by what each lost.
+  seller aren't shown. Shelves that are empty at once share the rise by what each lost. Substitutes
+  are listed by name.
 - A row of substitutes.csv is passed over if no record names one of its products.
 - With --csv, the notes on what was read go to standard error, and a name that a spreadsheet would run
   as a formula gets a ' before it.

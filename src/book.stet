@@ -1,13 +1,14 @@
 // A product's book stock: what the retailer's system believes is in the store.
 import ./wall_time { Time }
 
+// What one row of a file may have. An entry may add up several.
 pub type Units = Int where 0 <= it < 1 << 31
 
 // Entries with the same time take effect in this order. So a delivery comes before the sale that it
 // made possible, and a count includes everything else that has its time.
 pub type Kind = delivery | customer_return | sale | write_off | count
 
-pub data Entry { time: Time, kind: Kind, units: Units }
+pub data Entry { time: Time, kind: Kind, units: Size }
 
 // How many units the entry adds to the stock. A count isn't a movement.
 pub fn Entry.movement(self) -> Int {

@@ -1,5 +1,5 @@
 // Works out why a shelf was empty, from the deliveries and counts around the episode.
-import ./book { Book, Entry, Kind, Units }
+import ./book { Book, Entry, Kind }
 import ./traffic { Range, Span }
 import ./wall_time { Time }
 
@@ -12,7 +12,7 @@ pub table Cause    | title: Str         | is_missing: Bool {
 }
 
 // What a count found, and what the book said just before.
-pub data Count { time: Time, found: Units, book: Int? }
+pub data Count { time: Time, found: Size, book: Int? }
 
 // The record that decided the cause.
 pub type Reason =

@@ -1,3 +1,5 @@
+import ./book { Units }
+
 // The last sale is at time 100, and leaves `stock` in the book. If the episode is over, the next is
 // at 200. A wait has stalled if it's longer than 10.
 fn diagnosis(stock: Units?, records: [(Time, Kind, Units)], is_over: Bool = true) -> Diagnosis {

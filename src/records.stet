@@ -92,12 +92,16 @@ pub fn Records.add_sales(edit self, text: Str) {
   })
 }
 
+// A product's delivery rows with one time are one delivery, and likewise its write-offs.
 pub fn Records.add_deliveries(edit self, text: Str) {
+  var totals = Map<(Text, Time, book.Kind), Size>()
   each_row<DeliveryRow>(text, (row, _) => {
     if row.units == 0 { return }
     kind: book.Kind = if row.units > 0 { :delivery } else { :write_off }
-    @add(row.product, Entry { time: row.time.time, kind, units: row.units.abs() })
+    totals.get_or_insert((row.product, row.time.time, kind), 0) += row.units.abs()
   })
+
+  for (name, time, kind), units in totals { @add(name, Entry { time, kind, units }) }
 }
 
 // Refuses two counts that disagree at one time, since neither would be the last.
@@ -187,5 +191,6 @@ pub fn parse_substitutes(text: Str, products: [Product]) -> List<Pair> {
     pairs.add(Pair { product: missed, substitute })
   })
 
-  pairs.keys()
+  // Ties and rounding go by this order, so it can't be the file's.
+  pairs.keys().sorted_by(pair => (pair.substitute, pair.product))
 }

@@ -21,6 +21,12 @@ test "negative units are a return or a write-off, and zero units are nothing" {
     == [(:customer_return, 2), (:write_off, 3)]
 }
 
+test "a delivery's rows may add up to more than one row can have" {
+  var records = Records()
+  records.add_deliveries("time,product,units\n" + "2027-01-04 10:00,tea,2147483647\n".repeat(2))
+  expect records.finish().0[0].book.entries.map(e => e.units) == [4_294_967_294]
+}
+
 test "a bad row is refused with its line and column" {
   header = "time,receipt,product,units\n"
   expect sales_problem("") == `there's no column "time"`
