@@ -641,3 +641,35 @@ test "no answer depends on the order of any file's rows, or on how a delivery is
     }
   })
 }
+
+test "a slip that's taken off on the same receipt doesn't raise the lost units" with scenarios {
+  files = Files {
+    sales: dairy_sales([milk()]) + ["2026-09-10 08:30,1,milk,-999", "2026-09-10 08:30,1,milk,999"],
+    deliveries: ["2026-09-28 07:00,milk,60"],
+    counts: ["2026-09-07 07:00,milk,84"],
+  }
+
+  with_small_store(() => {
+    expect files.run() == """
+      milk: no sale from 2026-09-20 18:30 to 2026-09-28 08:30, in 85 baskets
+        Cause     out of stock: the book said 0
+        Ended by  a delivery at 2026-09-28 07:00
+        Lost      about 41 units, in 41 purchases
+
+      likely cause  episodes  lost units
+      out of stock         1          41
+
+      Read 336 baskets and 2 products.
+
+      """
+  })
+}
+
+test "a bulk order counts toward the lost units, even if another receipt takes it back"
+    with scenarios {
+  returned = each("2026-09-10 08:30,2,milk,-999", "2026-09-10 08:31,1,milk,-999")
+  files = Files { sales: dairy_sales([milk()]) + ["2026-09-10 08:30,1,milk,999", returned] }
+  with_small_store(() => {
+    expect files.run().lines()[3] == "  Lost      about 367 units, in 41 purchases"
+  })
+}
