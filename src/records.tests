@@ -1,3 +1,6 @@
+import ./shop
+import ./traffic { Traffic }
+
 fn sales_problem(text: Str) -> Text {
   var records = Records()
   records.add_sales(text) catch e { return e.message }
@@ -85,4 +88,30 @@ test "a substitute is listed once, and only if the store has both products" {
   expect parse_substitutes("product,substitute\ntea,tea", products) fails Problem {
     message: "a product can't be its own substitute, on line 2",
   }
+}
+
+// With so few of each, rows often share a basket. The shop opens at eight.
+type Hour = Int where 7 <= it <= 9
+type Receipt = Int where 1 <= it <= 2
+type Rung = Int where -4 <= it <= 4
+data TillRow { hour: Hour, receipt: Receipt, is_tea: Bool, units: Rung }
+
+test "the mean purchase is of what shoppers took away in trading time" (rows: List<TillRow>) {
+  var text = "time,receipt,product,units\n2027-01-04 06:00,1,tea,1\n"
+  for row in rows {
+    text += "2027-01-04 0{row.hour}:00,{row.receipt},{if row.is_tea { "tea" } else { "yam" }},{row.units}\n"
+  }
+
+  var taken_away = List<Int>()
+  for (hour, receipt) in [(8, 1), (8, 2), (9, 1), (9, 2)] {
+    own = rows.filter(row => row.is_tea and row.hour == hour and row.receipt == receipt)
+    units = own.sum(row => Int(row.units))
+    if units > 0 { taken_away.push(units) }
+  }
+
+  var records = Records()
+  records.add_sales(text)
+  (products, baskets) = records.finish()
+  expect products[0].units_per_purchase(Traffic(baskets, shop.opening_hours()))
+    == if taken_away.is_empty() { 1.0 } else { F64(taken_away.sum()) / F64(taken_away.size) }
 }
