@@ -18,9 +18,6 @@ Each says what the program does today, and then the alternative.
    cause is unrecorded stock or back room. A delivery later on the same day could be taken as the end.
 6. **What if sales begin again with no delivery, after a count of none?** The count is believed, and the
    goods were missing. It may have overlooked the back room instead.
-7. **Should a voided quantity or a bulk order count toward units per purchase?** Both do. Ringing up 9,999
-   and taking them off again made 216 lost units 2,945. A median would ignore them, but understate goods
-   that are often bought by the case.
 8. **How is a product marked as no longer carried?** It can't be, so it stays an ongoing episode whose loss
    keeps growing, like a season that has ended. That would take another file.
 9. **Are the back room's false blames acceptable?** README.md names three: 1 in 100 deliveries that were
@@ -89,6 +86,9 @@ Each says what the program does today, and then the alternative.
 - A count of none is overruled if the next count in the episode finds goods, with no delivery between.
 - Lost units are the lost purchases times the product's mean units per purchase in trading time. They
   include those that shifted.
+- For that mean, a product's negative rows are taken off the purchase that has their time and receipt.
+  A purchase that comes to nothing or less is left out, and the mean is 1 if none is left. For every
+  other purpose, the rows are still a sale and a return.
 - A substitute's rise counts only if it's more than two standard deviations, so small shifts to a big
   seller aren't shown. Shelves that are empty at once share the rise by what each lost. Substitutes
   are listed by name.

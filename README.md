@@ -57,6 +57,10 @@ So a product is noticed once it has missed about 15 to 20 purchases, or more if 
 out for over two fifths of the time, or at the same hours every week, may not be noticed at all, unless
 the book or a count shows that it had no stock.
 
+The lost units are the lost purchases times the product's mean units per purchase. A slip that's taken
+off with the same time and receipt doesn't count toward that mean. A real bulk order does, and so does a
+slip that's put right later, so one order of 999 can make 41 lost units 367.
+
 ### Seasons
 A silence is judged at a busy spell's pace only if the product sold at that pace just before it and,
 if it has ended, just after it too. That takes about six purchases on each side. Any other silence

@@ -3,17 +3,30 @@ import ./book { Book }
 import ./traffic { Traffic }
 import ./wall_time { Time }
 
-// A purchase is a basket that had the product in it. `purchases` has their times, in any order.
-pub data Product { name: Text, book: Book, purchases: List<Time> }
+// A purchase whose receipt also has negative rows of the product, with the same time.
+pub data Correction { time: Time, rung_up: Size = 0, taken_off: Size = 0 }
 
-// The mean of its purchases in trading time, of which there have to be some.
+// A purchase is a basket that had the product in it. `purchases` has their times, in any order.
+pub data Product {
+  name: Text,
+  book: Book,
+  purchases: List<Time>,
+  corrections: List<Correction> = [],
+}
+
+// The mean of its purchases in trading time, as they were corrected. Those that came to nothing or
+// less are left out.
 pub fn Product.units_per_purchase(self, traffic: Traffic) -> F64 {
   claim result >= 0.0
 
-  purchases = @purchases.count(time => traffic.has(time))
-  if purchases == 0 { panic("only a product that has sold can have an episode") }
-  sold =
+  corrections = @corrections.filter(correction => traffic.has(correction.time))
+  voided = corrections.count(correction => correction.taken_off >= correction.rung_up)
+  purchases: Size = @purchases.count(time => traffic.has(time)) - voided
+  if purchases == 0 { return 1.0 }
+  rung_up =
     @book.entries.sum(e => if e.kind == :sale and traffic.has(e.time) { Int(e.units) } else { 0 })
+  sold: Size =
+    rung_up - corrections.sum(correction => min(correction.taken_off, correction.rung_up))
   F64(sold) / F64(purchases)
 }
 

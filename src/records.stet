@@ -3,7 +3,7 @@ import csv
 import time
 import ./book { Book, Entry, Units }
 import ./calendar { Days, Offset, Period, Shift }
-import ./product { Product, are_by_name }
+import ./product { Correction, Product, are_by_name }
 import ./substitutes { Pair }
 import ./wall_time { Time, Weekday, seconds_per_day }
 
@@ -61,8 +61,29 @@ fn each_row<T: csv.Csv + Owned>(text: Str, handle: fn(T, Int) fails Problem) {
   }
 }
 
-// A product as its files are read. `baskets` may name one basket several times.
-type Draft { entries: List<Entry> = [], baskets: List<Size> = [] }
+// A product as its files are read. `baskets` has the basket of each sale in `entries`, so it may
+// name one several times.
+type Draft {
+  entries: List<Entry> = [],
+  baskets: List<Size> = [],
+  negative_rows: List<SaleRow> = [],
+}
+
+// A negative row may come before its purchase in the file, so they're matched after it's all read.
+fn Draft.corrections(self, basket_numbers: Map<(Time, Text), Size>) -> List<Correction> {
+  var by_basket = Map<Size, Correction>()
+  for row in @negative_rows {
+    basket = basket_numbers.get((row.time.time, row.receipt)) else continue
+    by_basket.get_or_insert(basket, Correction { time: row.time.time }).taken_off += row.units.abs()
+  }
+
+  if by_basket.is_empty() { return [] }
+  for at, sale in @entries.filter(entry => entry.kind == :sale) {
+    if edit by_basket.get(@baskets[at]) is some(correction) { correction.rung_up += sale.units }
+  }
+
+  by_basket.values().filter(correction => correction.rung_up > 0)
+}
 
 // Rows with the same time and receipt are one basket, since receipt numbers often start again.
 pub type Records {
@@ -88,7 +109,11 @@ pub fn Records.add_sales(edit self, text: Str) {
     if row.units == 0 { return }
     kind: book.Kind = if row.units > 0 { :sale } else { :customer_return }
     @add(row.product, Entry { time: row.time.time, kind, units: row.units.abs() })
-    if kind == :sale { @add_to_basket(row) }
+    if kind == :sale {
+      @add_to_basket(row)
+    } else {
+      @drafts.get_or_insert(row.product, Draft {}).negative_rows.push(row)
+    }
   })
 }
 
@@ -126,11 +151,12 @@ pub fn Records.finish(take self) -> (List<Product>, List<Time>) {
     invariant products.size <= names.size
       and every at, product in products { product.name == names[at] }
 
+    corrections = draft.corrections(@basket_numbers)
     var baskets = take draft.baskets
     baskets.sort_by_int(basket => basket)
     baskets.dedup()
     purchases = baskets.map(basket => @basket_times[basket])
-    products.push(Product { name, book: Book(take draft.entries), purchases })
+    products.push(Product { name, book: Book(take draft.entries), purchases, corrections })
   }
 
   products.sort_by(product => product.name[..])
