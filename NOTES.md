@@ -1,36 +1,11 @@
 # Notes
 
-## Open questions about the spec
-Each says what the program does today, and then the alternative.
-1. **Should a product that's often out be reported, when its book still shows stock?** It's taken to sell
-   that way. Three gaps of two weeks in a quarter, at 20 purchases a day, give no episode. Nor does a
-   daily sell-out that leaves the book at 1, or a shelf that's empty every Wednesday afternoon. Such
-   products could be listed apart, though that list would have those that really sell that way too.
-2. **Should a slow seller be judged on under five weeks of records?** It is. With a rush of up to a week
-   in them, 100 full shelves get about 44 episodes on three weeks, 11 on four, 4 on five and none on
-   eight. Refusing to judge would also hide their real gaps.
-3. **Should erratic products need a longer silence?** They get far more false alarms than `--odds` says,
-   as README.md tells. A higher bar would miss more of their real gaps.
-4. **Does a unit or two in the store make it a back-room episode?** Yes. If a count finds the book's last
-   unit, or one stray sale breaks a silence, the whole loss goes to the back room. It could be limited to
-   the units that were there.
-5. **Is a delivery that's booked after its goods began to sell still what ended the episode?** No, so the
-   cause is unrecorded stock or back room. A delivery later on the same day could be taken as the end.
-6. **What if sales begin again with no delivery, after a count of none?** The count is believed, and the
-   goods were missing. It may have overlooked the back room instead.
-8. **How is a product marked as no longer carried?** It can't be, so it stays an ongoing episode whose loss
-   keeps growing, like a season that has ended. That would take another file.
-9. **Are the back room's false blames acceptable?** README.md names three: 1 in 100 deliveries that were
-   shelved at once, one that never came and hasn't been counted, and goods that vanish just after a count.
-   A stricter bar would overlook more deliveries that did wait.
-10. **Are the limits under Seasons in README.md acceptable?** For one, a gap of three days inside a week's
-    promotion is nearly always missed. A file of promotions and seasons would remove the guesswork.
-
 ## Rules that must always hold
 1. Closed hours and register outages never count as evidence that a shelf was empty.
 2. A sale always ends an episode.
 3. A slow seller's ordinary silence never starts an episode, even if the product also has a busy season.
-4. Book stock always equals the last count plus the recorded movements since.
+4. Book stock always equals the last count plus the recorded movements since. It goes by the times that
+   were booked.
 5. Nobody is sent to the back room for goods that a count found missing, unless a delivery or
    another count has come since.
 6. No more purchases shift to substitutes than were lost.
@@ -38,6 +13,8 @@ Each says what the program does today, and then the alternative.
    purchases counts for two episodes.
 8. The back room's part of a loss is within that loss.
 9. The order of a file's rows never changes an answer.
+10. Nobody is sent to the back room for a remnant that an episode's count found, unless a delivery or
+    another count has come since. A remnant is at most twice the product's mean units per purchase.
 
 ## Other rules
 - A silence is ordinary unless it's both long and improbable, as README.md defines them. One that's
@@ -83,7 +60,21 @@ Each says what the program does today, and then the alternative.
   more than that is a count of none, and selling no more than that isn't a sign of other stock.
 - If a write-off empties the book after half of an episode's baskets, and before any delivery or count,
   the cause is phantom stock rather than out of stock.
-- A count of none is overruled if the next count in the episode finds goods, with no delivery between.
+- A count of none, or of a remnant, is overruled if a later count in the episode finds more than a
+  remnant, with no delivery between.
+- If the goods that a count found or confirmed were a remnant, apart from the episode's returns, the
+  cause is out of stock where it would have been the back room. The evidence is the count if it was during
+  the episode, and otherwise the book. Phantom stock stays so, and a late write-off still makes it that.
+- If an episode's last count found a remnant, and no delivery followed, an earlier count of more or an
+  earlier delivery doesn't put any of the loss in the back room, or make it unrecorded stock.
+- A remnant that was counted before a delivery isn't taken for part of it at the next count.
+- An episode that's back room or unrecorded stock only because sales began again with no delivery takes
+  the next episode's cause and evidence, if no more than a remnant sold before that began, with no delivery
+  or count between. It keeps its own ending, book stock and loss, and has no unshelved delivery. A run
+  of such episodes all take the last one's.
+- If the book had a remnant or less just before the sale that ended an episode, and nothing was delivered
+  during it, the first delivery that's booked later on that date is judged to have come just before the
+  sale. The report gives its booked time. This isn't done for a product that has no book stock yet.
 - Lost units are the lost purchases times the product's mean units per purchase in trading time. They
   include those that shifted.
 - For that mean, a product's negative rows are taken off the purchase that has their time and receipt.

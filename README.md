@@ -55,7 +55,13 @@ while the store was open and its registers worked. It's an episode if it passes 
 
 So a product is noticed once it has missed about 15 to 20 purchases, or more if it's erratic. One that's
 out for over two fifths of the time, or at the same hours every week, may not be noticed at all, unless
-the book or a count shows that it had no stock.
+the book or a count shows that it had no stock. Three gaps of two weeks in a quarter give no episode
+while the book shows stock, and nor does a daily sell-out that leaves the book at 1.
+
+A slow seller is judged even on under five weeks of records, which gives false alarms. With a rush of up
+to a week in them, 100 full shelves get about 44 episodes on three weeks, 11 on four, 4 on five and none
+on eight. A product can't be marked as no longer carried, so it stays an ongoing episode whose loss keeps
+growing.
 
 The lost units are the lost purchases times the product's mean units per purchase. A slip that's taken
 off with the same time and receipt doesn't count toward that mean. A real bulk order does, and so does a
@@ -78,6 +84,7 @@ aren't. This has limits:
   a false alarm with four slow weeks, and up to 8 in 100 with three.
 - **A short season is taken for a promotion.** A gap in it is judged at the usual share, and may be
   missed, if the rest of it is under two weeks, or has only a small part of the product's purchases.
+  A gap of three days inside a week's promotion is nearly always missed.
 - **A mild season may not be told apart.** At two or three times the slow pace, up to 3 in 100 slow
   sellers had a false alarm in simulation. At ten times, for four weeks of thirteen, about 1 in 1,000
   had one, leaving aside the silences at a season's end.
@@ -93,6 +100,9 @@ aren't. This has limits:
 
 If goods were missing and their delivery then waited in the back room, the loss is split between the
 two causes. Until the next count, a delivery that was booked and never came looks the same.
+
+A count of none is believed, even if sales then begin again with no delivery. It may have overlooked the
+back room instead.
 
 ## What's proved, and what's tested
 The proofs hold for every store, if the run finishes. They begin with the records as they were
