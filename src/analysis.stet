@@ -3,7 +3,7 @@ import ./calendar { Calendar }
 import ./causes { Cause, Diagnosis, was_counted_missing }
 import ./episodes { Episode, Odds }
 import ./floats { rounding_keeps_order, scaling_keeps_order }
-import ./product { Product, are_by_name }
+import ./product { Product, are_by_name, largest_remnant }
 import ./silences { Silence, trading_silences, ends_at_next_sale, is_long, min_silences }
 import ./substitutes { Gain, Loss, Pair, made_during, total_to }
 import ./traffic { Traffic }
@@ -122,6 +122,7 @@ fn describe(
   diagnosis = causes.diagnose(
     span,
     product.book,
+    largest_remnant(units_per_purchase),
     traffic.halfway_through(span),
     wait => episode.is_stalled(wait, traffic),
   )

@@ -18,6 +18,7 @@ pub data Count { time: Time, found: Size, book: Int? }
 pub type Reason =
   | counted(Count)
   | book_was_empty
+  | book_had_remnant
   | written_off(Time)
   | resumed_without_delivery
   | resumed_on_arrival
@@ -58,8 +59,9 @@ pub fn entries_during(span: Span, book: Book) -> Range {
   Range { first, end: max(first, end) }
 }
 
-// An episode's part of the book.
-data Records { book: read Book, span: Span, during: Range } where during.end <= book.entries.size
+// An episode's part of the book. Up to `remnant` units are too few to stock a shelf.
+data Records { book: read Book, span: Span, during: Range, remnant: Size }
+  where during.end <= book.entries.size
 
 fn Records.first(self, from: Size, is_wanted: fn(Entry) -> Bool) -> Size? {
   from + try @book.entries[from..@during.end].find_where(is_wanted)
@@ -92,6 +94,11 @@ fn Records.returned_before(self, position: Size) -> Int {
 // Whether the entry is a count that found nothing but returns.
 fn Records.is_empty_count(self, at: Size) -> Bool {
   @book.entries[at].kind == :count and @book.entries[at].units <= @returned_before(at)
+}
+
+// Whether the entry is a count that found no more than a remnant, apart from returns.
+fn Records.is_remnant_count(self, at: Size) -> Bool {
+  @book.entries[at].kind == :count and @book.entries[at].units - @returned_before(at) <= @remnant
 }
 
 fn Records.last_empty_count(self) -> Size? {
@@ -178,15 +185,34 @@ fn Records.lasting_delivery(self, is_stalled: fn(Wait) -> Bool) -> Size? {
   if is_gone_at_end and not is_stalled(wait) { none } else { delivery }
 }
 
-// `delivery` is the position of the first since the goods were last known to be missing.
-data Verdict { cause: Cause, reason: Reason, delivery: Size? = none }
+// `delivery` is the position of the first since the goods were last known to be missing, and
+// `leftover` is what the store still had of a counted remnant when that came.
+data Verdict { cause: Cause, reason: Reason, delivery: Size? = none, leftover: Int = 0 }
+
+// Goods that a count found were in the back room, unless they were a remnant, and no other count
+// found more before the next delivery.
+fn Records.judge_counted_goods(self, count: Size) -> Verdict {
+  delivery = @first(count, entry => entry.kind == :delivery)
+  end = delivery else @during.end
+  for at in count..end {
+    if @book.entries[at].kind == :count and not @is_remnant_count(at) {
+      return Verdict { cause: :back_room, reason: :counted(@count_at(at)) }
+    }
+  }
+
+  stock = @book.stock_before(end) else panic("it has been counted")
+  Verdict {
+    cause: :out_of_stock,
+    reason: :counted(@count_at(count)),
+    delivery,
+    leftover: max(stock - @returned_before(end), 0),
+  }
+}
 
 // A count of none settles the matter, unless the next one finds the goods after all.
 fn Records.judge_empty_count(self, last_empty: Size) -> Verdict {
   next = @first(last_empty + 1, is_delivery_or_count)
-  if next is some(at) and @book.entries[at].kind == :count {
-    return Verdict { cause: :back_room, reason: :counted(@count_at(at)) }
-  }
+  if next is some(at) and @book.entries[at].kind == :count { return @judge_counted_goods(at) }
 
   for at in @during.first..=last_empty {
     if @is_empty_count(at)
@@ -199,18 +225,36 @@ fn Records.judge_empty_count(self, last_empty: Size) -> Verdict {
   Verdict { cause: :out_of_stock, reason: :counted(@count_at(last_empty)), delivery: next }
 }
 
-// The first count from this position on, even if it came after the episode's end.
-fn Records.next_count(self, from: Size) -> Count? {
-  @count_at(from + try @book.entries[from..].find_where(entry => entry.kind == :count))
+// The position of the first count from this one on, even if it came after the episode's end.
+fn Records.next_count(self, from: Size) -> Size? {
+  from + try @book.entries[from..].find_where(entry => entry.kind == :count)
 }
 
 // The next count, if it found most of a delivery missing. That came to a store with nothing but
-// returns, so the count has to account for it, for them, and for all that has moved since.
-fn Records.count_that_missed(self, delivery: Size) -> Count? {
+// returns and a `leftover`, so the count has to account for it, for them, and for all that has
+// moved since.
+fn Records.count_that_missed(self, delivery: Size, leftover: Int = 0) -> Count? {
   since = @book.entries[delivery..]
   end = try since.find_where(entry => entry.kind == :count)
-  due = @returned_before(delivery) + since[..end].sum(entry => entry.movement())
+  due = leftover + @returned_before(delivery) + since[..end].sum(entry => entry.movement())
   if 2 * (due - since[end].units) > since[0].units { @count_at(delivery + end) } else { none }
+}
+
+// The book's `units`, which the count at this position confirmed, were in the back room unless they
+// were a remnant. A count that came before any delivery shows by itself how many there were.
+fn Records.judge_confirmed_book(self, units: Int, at: Size, delivery: Size?) -> Verdict {
+  is_during = at < @during.end
+  if is_during and (@first(@during.first, is_delivery_or_count) == at or @is_remnant_count(at)) {
+    return @judge_counted_goods(at)
+  }
+
+  counted = Reason.counted(@count_at(at))
+  if units > @remnant { return Verdict { cause: :back_room, reason: counted } }
+  Verdict {
+    cause: :out_of_stock,
+    reason: if is_during { counted } else { :book_had_remnant },
+    delivery,
+  }
 }
 
 // Judges an episode in which no count came up empty. The first rule that fits decides.
@@ -222,9 +266,7 @@ fn Records.judge(self, ending: Ending, is_stalled: fn(Wait) -> Bool) -> Verdict 
 
   // Goods that were counted before any delivery were in the store while the shelf was empty.
   if @first(@during.first, is_delivery_or_count) is some(at) and @book.entries[at].kind == :count {
-    if resumed_unaided or not shows_goods(book) {
-      return Verdict { cause: :back_room, reason: :counted(@count_at(at)) }
-    }
+    if resumed_unaided or not shows_goods(book) { return @judge_counted_goods(at) }
   }
 
   is_book_empty = book is some(units) and units <= 0
@@ -239,10 +281,14 @@ fn Records.judge(self, ending: Ending, is_stalled: fn(Wait) -> Bool) -> Verdict 
 
   // An error in the book stays until the next count, which so shows whether the goods existed.
   if book is some(units)
-      and @next_count(@during.first) is some(count)
-      and count.book is some(expected) {
-    cause: Cause = if 2 * (expected - count.found) > units { :phantom_stock } else { :back_room }
-    return Verdict { cause, reason: :counted(count), delivery }
+      and @next_count(@during.first) is some(at)
+      and @book.stock_before(at) is some(expected) {
+    count = @count_at(at)
+    if 2 * (expected - count.found) > units {
+      return Verdict { cause: :phantom_stock, reason: :counted(count), delivery }
+    }
+
+    return @judge_confirmed_book(units, at, delivery)
   }
 
   if delivery is some(at) and is_stalled(@wait_after(at)) {
@@ -258,6 +304,12 @@ fn Records.judge(self, ending: Ending, is_stalled: fn(Wait) -> Bool) -> Verdict 
     cause: if book is none { :out_of_stock } else { :phantom_stock },
     reason: :resumed_on_arrival,
   }
+}
+
+// The count that found a remnant or less, if the episode has no delivery or count after it.
+fn Records.closing_remnant(self) -> Size? {
+  at = try @last(is_delivery_or_count)
+  if @is_remnant_count(at) { at } else { none }
 }
 
 // The write-off that emptied the book before any delivery or count, if it came after `halfway`.
@@ -278,7 +330,7 @@ spec fn Records.has_delivery(self, from: Size, time: Time) -> Bool {
 }
 
 // The wait of the goods that sat in the back room, among the deliveries from this position on.
-fn Records.unshelved(self, from: Size, is_stalled: fn(Wait) -> Bool) -> Wait? {
+fn Records.unshelved(self, from: Size, leftover: Int, is_stalled: fn(Wait) -> Bool) -> Wait? {
   claim if result is some(wait) { @has_delivery(from, wait.since) }
 
   var earliest: Wait? = none
@@ -286,7 +338,7 @@ fn Records.unshelved(self, from: Size, is_stalled: fn(Wait) -> Bool) -> Wait? {
     if @book.entries[at].kind != :delivery { continue }
     wait = @wait_after(at)
     if not is_stalled(wait) { break }
-    if @count_that_missed(at) is not none { continue }
+    if @count_that_missed(at, leftover) is not none { continue }
 
     // A delivery that soon went again is named only if none waited long by itself.
     first_gone = wait.gone.first_items(1).map(span => Span { ..span, to: @span.to })
@@ -310,11 +362,12 @@ pub spec fn was_counted_missing(span: Span, book: Book) -> Bool {
   }
 }
 
-// Half of the span's baskets had passed at `halfway`. `is_stalled` says whether a wait was
-// improbably long for a stocked shelf.
+// `remnant` is the most units that make one. Half of the span's baskets had passed at `halfway`.
+// `is_stalled` says whether a wait was improbably long for a stocked shelf.
 pub fn diagnose(
   span: Span,
   book: Book,
+  remnant: Size,
   halfway: Time,
   is_stalled: pure fn(Wait) -> Bool,
 ) -> Diagnosis {
@@ -330,12 +383,21 @@ pub fn diagnose(
       and book.entries.any(entry => entry.kind == :delivery and entry.time == wait.since)
   }
 
-  records = Records { book, span, during: entries_during(span, book) }
+  records = Records { book, span, during: entries_during(span, book), remnant }
   ending = records.ending(is_stalled)
   var verdict = if records.last_empty_count() is some(at) {
     records.judge_empty_count(at)
   } else {
     records.judge(ending, is_stalled)
+  }
+
+  // Whatever came before such a count, there's nothing left to fetch.
+  if records.closing_remnant() is some(at) {
+    verdict = if verdict.cause is :back_room | :unrecorded_stock {
+      Verdict { cause: :out_of_stock, reason: :counted(records.count_at(at)) }
+    } else {
+      Verdict { ..verdict, delivery: none }
+    }
   }
 
   // Goods that the book had for most of the silence weren't out of stock.
@@ -355,7 +417,7 @@ pub fn diagnose(
     ending,
     book: stock,
     unshelved: if verdict.cause.is_missing and verdict.delivery is some(at) {
-      records.unshelved(at, is_stalled)
+      records.unshelved(at, verdict.leftover, is_stalled)
     } else {
       none
     },

@@ -1,7 +1,7 @@
 import ./book { Units }
 
 // The last sale is at time 100, and leaves `stock` in the book. If the episode is over, the next is
-// at 200. A wait has stalled if it's longer than 10.
+// at 200. A wait has stalled if it's longer than 10. Up to two units are a remnant.
 fn diagnosis(stock: Units?, records: [(Time, Kind, Units)], is_over: Bool = true) -> Diagnosis {
   var entries = records.map(((time, kind, units)) => Entry { time, kind, units })
   entries.push(Entry { time: 100, kind: :sale, units: 1 })
@@ -13,6 +13,7 @@ fn diagnosis(stock: Units?, records: [(Time, Kind, Units)], is_over: Bool = true
   diagnose(
     Span { from: 100, to: if is_over { 200 } else { none } },
     Book(entries),
+    2,
     150,
     wait => 200 - wait.since - wait.gone.sum(span => (span.to else 200) - span.from) > 10,
   )
@@ -42,7 +43,7 @@ test "a count that finds the book's goods missing means phantom stock" {
 test "goods that were counted, or that sold with no delivery, were in the back room" {
   expect diagnosis(12, [(195, :count, 12)])
     is Diagnosis { cause: :back_room, ending: :count(195), .. }
-  expect diagnosis(12, [(195, :count, 2)]).cause == :back_room
+  expect diagnosis(12, [(195, :count, 3)]).cause == :back_room
   expect diagnosis(0, [(150, :count, 6), (195, :delivery, 24)]).cause == :back_room
   expect diagnosis(12, [(150, :count, 0), (195, :count, 12)]).cause == :back_room
   expect diagnosis(12, [(150, :count, 11)], is_over: false).cause == :back_room
@@ -146,7 +147,7 @@ test "a count that finds only what a customer returned doesn't put the loss in t
   returned: List<(Time, Kind, Units)> = [(150, :customer_return, 1), (160, :count, 1)]
   expect diagnosis(0, returned + [(195, :delivery, 24)]).cause == :out_of_stock
   expect diagnosis(12, returned + [(120, :count, 0)], is_over: false).cause == :phantom_stock
-  expect diagnosis(0, [(150, :customer_return, 1), (160, :count, 2)]).cause == :back_room
+  expect diagnosis(0, [(150, :customer_return, 1), (160, :count, 4)]).cause == :back_room
 }
 
 test "selling a returned unit shows no other stock, but selling more does" {
@@ -164,6 +165,68 @@ test "with no record to go by, the cause is left open" {
   expect diagnosis(12, [], is_over: false) is Diagnosis { cause: :unexplained, book: some(12), .. }
   expect diagnosis(none, [], is_over: false).cause == :unexplained
   expect diagnosis(none, [(195, :delivery, 24)]).cause == :out_of_stock
+}
+
+test "a remnant that a count found is out of stock, and one unit more is the back room" {
+  (found, cause) = each((1, Cause.out_of_stock), (2, Cause.out_of_stock), (3, Cause.back_room))
+  (stock, is_delivered) = each((0, true), (found, true), (0, false), (found, false), (12, false))
+  delivered: List<(Time, Kind, Units)> = if is_delivered { [(195, :delivery, 24)] } else { [] }
+  result = diagnosis(stock, delivered + [(150, :count, found)])
+  expect result.cause == cause
+    and result.reason == :counted(Count { time: 150, found, book: stock })
+}
+
+test "a remnant is what a count found apart from returns" {
+  expect diagnosis(0, [(150, :customer_return, 1), (160, :count, each(2, 3))]).cause
+    == :out_of_stock
+}
+
+test "a remnant that a count confirms after a delivery is out of stock" {
+  expect diagnosis(2, [(195, :delivery, 24), (300, :count, 25)])
+    is Diagnosis { cause: :out_of_stock, reason: :book_had_remnant, .. }
+  expect diagnosis(2, [(195, :delivery, 24), (196, :count, 26)])
+    is Diagnosis { cause: :out_of_stock, reason: :counted(Count { time: 196, .. }), .. }
+  expect diagnosis(3, [(195, :delivery, 24), (300, :count, 26)]).cause == :back_room
+}
+
+test "a book of one doesn't make a remnant of the thirty that a count found" {
+  expect diagnosis(1, [(150, :count, 30), (195, :delivery, 24)]).cause == :back_room
+}
+
+test "a remnant that's missing, or was written off late, is phantom stock" {
+  expect diagnosis(2, [(195, :delivery, 24), (300, :count, 23)]).cause == :phantom_stock
+  expect diagnosis(1, [(150, :count, 0), (195, :delivery, 24)]).cause == :phantom_stock
+  expect diagnosis(12, [(160, :write_off, 12), (170, :count, 1)]).reason == :written_off(160)
+}
+
+test "only a count of more than a remnant overrules a count of none, or of a remnant" {
+  earlier: List<(Time, Kind, Units)> = [(120, :count, each(0, 1)), (130, :count, 2)]
+  expect diagnosis(1, earlier).cause == :out_of_stock
+  expect diagnosis(1, earlier + [(150, :count, 3)])
+    is Diagnosis { cause: :back_room, reason: :counted(Count { time: 150, .. }), .. }
+}
+
+test "a delivery that waits after a remnant is split off, unless most of it never came" {
+  records: List<(Time, Kind, Units)> = [(120, :count, 2), (150, :delivery, 4)]
+  expect diagnosis(2, records) is Diagnosis { cause: :out_of_stock, unshelved: some(_), .. }
+
+  // The remnant was there too, and one unit has sold.
+  expect diagnosis(2, records + [(300, :count, 3)]).unshelved == Wait { since: 150 }
+  expect diagnosis(2, records + [(300, :count, 2)]).unshelved is none
+}
+
+type Stocked = Int where 0 <= it <= 30
+type Sooner = Int where 101 <= it <= 180
+
+test "nobody is sent to the back room when the last count found a remnant, whatever came before" (
+  stock: Stocked?,
+  earlier: List<(Sooner, Kind, Stocked)>,
+  is_over: Bool,
+) {
+  records = earlier.filter(r => r.1 != :sale).map(r => (Time(r.0), r.1, Units(r.2)))
+  found =
+    diagnosis(stock.map(units => Units(units)), records + [(185, :count, each(1, 2))], is_over)
+  expect found.cause is not :back_room | :unrecorded_stock and found.unshelved is none
 }
 
 type Few = Int where 0 <= it <= 3

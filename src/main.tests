@@ -673,3 +673,91 @@ test "a bulk order counts toward the lost units, even if another receipt takes i
     expect files.run().lines()[3] == "  Lost      about 367 units, in 41 purchases"
   })
 }
+
+test "a count that finds the book's last unit doesn't put the loss in the back room"
+    with scenarios {
+  files = Files {
+    sales: dairy_sales([milk()]),
+    deliveries: ["2026-09-28 07:00,milk,60"],
+    counts: ["2026-09-07 07:00,milk,85", "2026-09-24 21:00,milk,1"],
+  }
+
+  with_small_store(() => {
+    expect files.run() == """
+      milk: no sale from 2026-09-20 18:30 to 2026-09-28 08:30, in 85 baskets
+        Cause     out of stock: the count at 2026-09-24 21:00 found 1, when the book said 1
+        Ended by  a delivery at 2026-09-28 07:00
+        Lost      about 41 units, in 41 purchases
+
+      likely cause  episodes  lost units
+      out of stock         1          41
+
+      Read 336 baskets and 2 products.
+
+      """
+  })
+}
+
+test "a remnant is at most twice the product's own mean purchase" with scenarios {
+  var files = Files {
+    sales: dairy_sales([Good { name: "ham", units: 200 }, milk(), Good { name: "tea" }]),
+  }
+
+  for (name, units, left) in [("ham", 200, 400), ("milk", 1, 2), ("tea", 1, 3)] {
+    files.deliveries.push("2026-09-28 07:00,{name},{60 * units}")
+    files.counts.push("2026-09-07 07:00,{name},{84 * units + left}")
+    files.counts.push("2026-09-24 21:00,{name},{left}")
+  }
+
+  with_small_store(() => {
+    expect files.run() == """
+      ham: no sale from 2026-09-20 18:30 to 2026-09-28 08:30, in 85 baskets
+        Cause     out of stock: the count at 2026-09-24 21:00 found 400, when the book said 400
+        Ended by  a delivery at 2026-09-28 07:00
+        Lost      about 8,220 units, in 41 purchases
+
+      milk: no sale from 2026-09-20 18:30 to 2026-09-28 08:30, in 85 baskets
+        Cause     out of stock: the count at 2026-09-24 21:00 found 2, when the book said 2
+        Ended by  a delivery at 2026-09-28 07:00
+        Lost      about 41 units, in 41 purchases
+
+      tea: no sale from 2026-09-20 18:30 to 2026-09-28 08:30, in 85 baskets
+        Cause     back room: the count at 2026-09-24 21:00 found 3, when the book said 3
+        Ended by  a delivery at 2026-09-28 07:00
+        Lost      about 41 units, in 41 purchases
+
+      likely cause  episodes  lost units
+      out of stock         2       8,261
+      back room            1          41
+
+      Read 336 baskets and 4 products.
+
+      """
+  })
+}
+
+test "a remnant that a later count confirms is out of stock, until a delivery waits"
+    with scenarios {
+  files = Files {
+    sales: dairy_sales([milk()]),
+    deliveries: ["2026-09-23 07:00,milk,60"],
+    counts: ["2026-09-07 07:00,milk,85", "2026-10-04 21:00,milk,19"],
+  }
+
+  with_small_store(() => {
+    expect files.run() == """
+      milk: no sale from 2026-09-20 18:30 to 2026-09-28 08:30, in 85 baskets
+        Cause     out of stock: the book said 1
+        Then      back room: the delivery at 2026-09-23 07:00 wasn't shelved, which cost 29 of the lost units
+        Ended by  a sale, with nothing recorded just before it
+        Lost      about 41 units, in 41 purchases
+
+      likely cause  episodes  lost units
+      out of stock         1          12
+      back room            0          29
+
+      Read 336 baskets and 2 products.
+
+      """
+  })
+}

@@ -30,6 +30,13 @@ pub fn Product.units_per_purchase(self, traffic: Traffic) -> F64 {
   F64(sold) / F64(purchases)
 }
 
+// The most units that are only a remnant: twice the mean purchase.
+pub fn largest_remnant(units_per_purchase: F64) -> Size {
+  (2.0 * units_per_purchase).floor().to_int() else panic("a mean is no more than what was sold")
+}
+
+expect [1.0, 1.49, 1.5, 200.0].map(mean => largest_remnant(mean)) == [2, 2, 3, 400]
+
 // Whether the products are in order of their names, with none repeated.
 pub spec fn are_by_name(products: [Product]) -> Bool {
   every i in 0..products.size {

@@ -59,7 +59,7 @@ fn reason_text(diagnosis: Diagnosis) -> Text {
   book = book_text(diagnosis.book)
   match diagnosis.reason {
     :counted(count) => count_text(count)
-    :book_was_empty => book
+    :book_was_empty | :book_had_remnant => book
     :written_off(time) => "{book}, until the write-off at {wall_time.format(time)}"
     :resumed_without_delivery => "{book}, and sales began again with no delivery"
     :resumed_on_arrival => "{book}, and nothing sold until more arrived"
