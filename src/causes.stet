@@ -1,7 +1,7 @@
 // Works out why a shelf was empty, from the deliveries and counts around the episode.
 import ./book { Book, Entry, Kind }
 import ./traffic { Range, Span }
-import ./wall_time { Time }
+import ./wall_time { Time, day_of }
 
 pub table Cause    | title: Str         | is_missing: Bool {
   out_of_stock     | "out of stock"     | true
@@ -137,8 +137,29 @@ fn Records.lowest_book(self) -> Int? {
   lowest
 }
 
+// The delivery that's judged to have come just before the sale that ended the episode, though it
+// was booked later that day. The book keeps it at its booked time.
+fn Records.late_booking(self) -> Entry? {
+  day = day_of(try @span.to)
+  if (try @book.stock_before(@during.end)) > @remnant { return none }
+  if @first(@during.first, entry => entry.kind == :delivery) is not none { return none }
+  for entry in @book.entries[@during.end..] {
+    if day_of(entry.time) != day { break }
+    if entry.kind == :delivery { return entry }
+  }
+
+  none
+}
+
+// The units of such a delivery that had come before the entry at this position, and weren't booked.
+fn Records.unbooked_before(self, position: Size) -> Int {
+  late = @late_booking() else return 0
+  if position >= @during.end and @book.entries[position].time < late.time { late.units } else { 0 }
+}
+
 fn Records.ending(self, is_stalled: fn(Wait) -> Bool) -> Ending {
   if @span.to is none { return :ongoing }
+  if @late_booking() is some(late) { return :delivery(late.time) }
   for kind in [Kind.delivery, :count, :customer_return] {
     at = @last(entry => entry.kind == kind) else continue
     time = @book.entries[at].time
@@ -261,8 +282,10 @@ fn Records.judge_confirmed_book(self, units: Int, at: Size, delivery: Size?) -> 
 fn Records.judge(self, ending: Ending, is_stalled: fn(Wait) -> Bool) -> Verdict {
   book = @lowest_book()
   delivery = @lasting_delivery(is_stalled)
-  resumed_unaided =
-    delivery is none and ending is not :ongoing | :customer_return(_) and not @sold_only_returns()
+  resumed_unaided = delivery is none
+    and @late_booking() is none
+    and ending is not :ongoing | :customer_return(_)
+    and not @sold_only_returns()
 
   // Goods that were counted before any delivery were in the store while the shelf was empty.
   if @first(@during.first, is_delivery_or_count) is some(at) and @book.entries[at].kind == :count {
@@ -284,7 +307,7 @@ fn Records.judge(self, ending: Ending, is_stalled: fn(Wait) -> Bool) -> Verdict 
       and @next_count(@during.first) is some(at)
       and @book.stock_before(at) is some(expected) {
     count = @count_at(at)
-    if 2 * (expected - count.found) > units {
+    if 2 * (expected + @unbooked_before(at) - count.found) > units {
       return Verdict { cause: :phantom_stock, reason: :counted(count), delivery }
     }
 
@@ -309,7 +332,7 @@ fn Records.judge(self, ending: Ending, is_stalled: fn(Wait) -> Bool) -> Verdict 
 // The count that found a remnant or less, if the episode has no delivery or count after it.
 fn Records.closing_remnant(self) -> Size? {
   at = try @last(is_delivery_or_count)
-  if @is_remnant_count(at) { at } else { none }
+  if @is_remnant_count(at) and @late_booking() is none { at } else { none }
 }
 
 // The write-off that emptied the book before any delivery or count, if it came after `halfway`.

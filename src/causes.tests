@@ -229,6 +229,64 @@ test "nobody is sent to the back room when the last count found a remnant, whate
   expect found.cause is not :back_room | :unrecorded_stock and found.unshelved is none
 }
 
+test "a delivery that's booked later that day ended the episode, if the book had a remnant or less" {
+  late: List<(Time, Kind, Units)> = [(250, :delivery, 24), (260, :delivery, 24)]
+  expect diagnosis(0, late) is Diagnosis {
+    cause: :out_of_stock,
+    ending: :delivery(250),
+    book: some(0),
+    unshelved: none,
+    ..,
+  }
+
+  expect diagnosis(2, late) is Diagnosis { cause: :phantom_stock, ending: :delivery(250), .. }
+  expect diagnosis(each(none, some(Units(3))), late)
+    is Diagnosis { cause: :back_room, ending: :nothing_recorded, .. }
+}
+
+test "a late booking has to be on the sale's date, with no delivery during the episode" {
+  expect diagnosis(0, [(86_399, :delivery, 24)]).ending == :delivery(86_399)
+  expect diagnosis(0, [(86_400, :delivery, 24)]).cause == :unrecorded_stock
+  expect diagnosis(0, [(120, :delivery, 24), (121, :write_off, 24), (250, :delivery, 24)]).cause
+    == :unrecorded_stock
+}
+
+test "a count between a sale and its late booking has to find the delivery too" {
+  expect diagnosis(2, [(220, :count, 25), (250, :delivery, 24)]).cause == :out_of_stock
+  expect diagnosis(2, [(220, :count, 23), (250, :delivery, 24)])
+    is Diagnosis { cause: :phantom_stock, reason: :counted(Count { book: some(1), .. }), .. }
+}
+
+type Around = Int where 101 <= it <= 260
+type Booked = Int where 201 <= it <= 250
+
+test "a late booking gets the cause of a delivery that came just before the sale" (
+  stock: Few,
+  others: List<(Around, Kind, Few)>,
+  booked: Booked,
+  units: Stocked,
+) {
+  var records = List<(Time, Kind, Units)>()
+  for (time, kind, amount) in others {
+    if (kind == :sale and time < 200) or (kind == :delivery and time <= booked) { continue }
+    records.push((time, kind, amount))
+  }
+
+  late = diagnosis(stock, records + [(booked, :delivery, units)])
+  on_time = diagnosis(stock, records + [(200, :delivery, units)])
+  before_sale = records.filter(r => r.0 < 200 or (r.0 == 200 and r.1 == :customer_return))
+  book = Book(
+    before_sale.map(r => Entry { time: r.0, kind: r.1, units: r.2 })
+      + [Entry { time: 100, kind: :count, units: stock }]
+  )
+  if book.stock_at(200) is some(left) and left <= 2 {
+    expect late.cause == on_time.cause and late.book == on_time.book
+    expect late.ending == :delivery(booked) and late.unshelved is none
+  } else {
+    expect late.ending is not :delivery(_)
+  }
+}
+
 type Few = Int where 0 <= it <= 3
 type Nearby = Int where 90 <= it <= 210
 

@@ -761,3 +761,49 @@ test "a remnant that a later count confirms is out of stock, until a delivery wa
       """
   })
 }
+
+test "a delivery that's booked hours after its goods began to sell ended the episode"
+    with scenarios {
+  files = Files {
+    sales: dairy_sales([Good { name: "jam" }, milk(), Good { name: "tea" }]),
+    deliveries: ["2026-09-28 11:00,jam,60", "2026-09-28 11:00,milk,60", "2026-09-29 07:00,tea,60"],
+    counts: ["2026-09-07 07:00,jam,96", "2026-09-07 07:00,milk,84", "2026-09-07 07:00,tea,84"],
+  }
+
+  with_small_store(() => {
+    expect files.run() == """
+      jam: no sale from 2026-09-20 18:30 to 2026-09-28 08:30, in 85 baskets
+        Cause     back room: the book said 12, and sales began again with no delivery
+        Ended by  a sale, with nothing recorded just before it
+        Lost      about 41 units, in 41 purchases
+
+      milk: no sale from 2026-09-20 18:30 to 2026-09-28 08:30, in 85 baskets
+        Cause     out of stock: the book said 0
+        Ended by  a delivery at 2026-09-28 11:00
+        Lost      about 41 units, in 41 purchases
+
+      tea: no sale from 2026-09-20 18:30 to 2026-09-28 08:30, in 85 baskets
+        Cause     unrecorded stock: the book said 0, and sales began again with no delivery
+        Ended by  a sale, with nothing recorded just before it
+        Lost      about 41 units, in 41 purchases
+
+      likely cause      episodes  lost units
+      out of stock             1          41
+      back room                1          41
+      unrecorded stock         1          41
+
+      Read 336 baskets and 4 products.
+
+      """
+
+    // The book still goes by the booked time.
+    expect files.run("stock store --at 2026-09-28T10:45") == """
+      product   book stock
+      bag      not counted
+      jam               10
+      milk              -2
+      tea               -2
+
+      """
+  })
+}
