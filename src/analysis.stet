@@ -1,4 +1,5 @@
 // Finds every product's episodes, and what they cost.
+import ./book { Book }
 import ./calendar { Calendar }
 import ./causes { Cause, Diagnosis, was_counted_missing }
 import ./episodes { Episode, Odds }
@@ -146,6 +147,19 @@ fn describe(
   }
 }
 
+// A stray sale isn't a restocked shelf, so an episode that one ended takes the next one's cause.
+// `findings` are one product's, in order of time, and a cause passes back through a run of them.
+fn look_past_strays(edit findings: List<Finding>, book: Book, remnant: Size) {
+  for at in reverse 1..findings.size {
+    (first, second) = (findings[at - 1], findings[at])
+    if first.diagnosis.rests_on_resumed_sales()
+        and causes.are_split_by_strays(first.silence.span, second.silence.span, book, remnant) {
+      Diagnosis { cause, reason, reason_book, .. } = second.diagnosis
+      findings[at - 1].diagnosis = Diagnosis { ..first.diagnosis, cause, reason, reason_book }
+    }
+  }
+}
+
 spec fn Finding.keeps_rules(self, products: [Product], traffic: Traffic) -> Bool {
   product = products.get(@product) else return false
   @silence.baskets == traffic.times.count(time => @silence.span.has(time))
@@ -186,8 +200,9 @@ fn find_all(products: [Product], traffic: Traffic, odds: Odds) -> List<Finding> 
     if found.is_empty() { continue }
 
     units_per_purchase = product.units_per_purchase(traffic)
-    described =
+    var described =
       found.map(episode => describe(position, product, units_per_purchase, episode, traffic))
+    look_past_strays(edit described, product.book, largest_remnant(units_per_purchase))
     prove silences_of(position, described) == found.map(episode => episode.silence)
     prove silences_of(position, findings) == []
     prove every earlier in 0..position { silences_of(earlier, described) == [] }

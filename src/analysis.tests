@@ -1,5 +1,5 @@
 import random
-import ./book { Book, Kind, Units }
+import ./book { Entry, Kind, Units }
 import ./calendar { Period }
 import ./shop { at, baskets, entry, goods, opening_hours }
 import ./traffic { Span }
@@ -126,4 +126,42 @@ test "how much was sold in a closed night changes no verdict or estimate" (seed:
   }) else panic("there are two")
 
   expect busy == quiet
+}
+
+// The causes of tea's episodes, if it sells only in the `strays` baskets from day 10 until a
+// delivery on day 19. The book has 12 as that begins.
+fn causes_around(strays: [Int], records: [Entry]) -> List<Cause> {
+  stocked = records + [entry(at(0), :count, 372), entry(at(19, 7), :delivery, 999)]
+  tea = goods(42, stocked, b => if 10 <= b.day < 19 {
+    strays.has(b.number)
+  } else {
+    b.number % 10 == 0
+  })
+
+  analyze(store_of(42, [tea]), episodes.usual_odds).findings.map(f => f.diagnosis.cause)
+}
+
+test "sales are strays if they come to no more than a remnant" {
+  expect causes_around([4700, 4710], []) == [:phantom_stock, :phantom_stock]
+  expect causes_around([4700, 4710, 4720], []) == [:back_room, :phantom_stock]
+}
+
+test "a cause passes back through a run of stray sales" {
+  expect causes_around([4700, 4710, 5800], []) == [:phantom_stock, :phantom_stock, :phantom_stock]
+}
+
+test "a delivery or a count between two episodes keeps their causes apart, and nothing else does" {
+  (kind, cause) = each(
+    (Kind.delivery, Cause.back_room),
+    (Kind.count, Cause.back_room),
+    (Kind.write_off, Cause.phantom_stock),
+    (Kind.customer_return, Cause.phantom_stock),
+  )
+
+  expect causes_around([4700, 4710], [entry(baskets(42)[4705].time, kind, 5)])
+    == [cause, :phantom_stock]
+}
+
+test "goods that were counted before a stray sale stay in the back room" {
+  expect causes_around([4700], [entry(at(11), :count, 12)]) == [:back_room, :phantom_stock]
 }

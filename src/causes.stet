@@ -35,9 +35,17 @@ pub type Ending =
   | ongoing
 
 // `book` is the lowest book stock before any delivery or count, or before a write-off that's the
-// reason. If goods were missing at first,
-// `unshelved` is the wait of a delivery that then didn't reach the shelf.
-pub data Diagnosis { cause: Cause, reason: Reason, ending: Ending, book: Int?, unshelved: Wait? }
+// reason. `reason_book` is that of the episode that the reason came from, which may be a later one.
+// If goods were missing at first, `unshelved` is the wait of a delivery that then didn't reach the
+// shelf.
+pub data Diagnosis {
+  cause: Cause,
+  reason: Reason,
+  reason_book: Int?,
+  ending: Ending,
+  book: Int?,
+  unshelved: Wait?,
+}
 
 // The rest of an episode after a time, apart from the spans in which its goods were `gone`.
 pub data Wait { since: Time, gone: List<Span> = [] }
@@ -437,6 +445,7 @@ pub fn diagnose(
   Diagnosis {
     cause: verdict.cause,
     reason: verdict.reason,
+    reason_book: stock,
     ending,
     book: stock,
     unshelved: if verdict.cause.is_missing and verdict.delivery is some(at) {
@@ -445,4 +454,16 @@ pub fn diagnose(
       none
     },
   }
+}
+
+// Whether the goods are taken to have been in the store only because sales began again.
+pub fn Diagnosis.rests_on_resumed_sales(self) -> Bool {
+  @cause is :back_room | :unrecorded_stock and @reason is :resumed_without_delivery
+}
+
+// Whether no more than a remnant sold between two episodes, with no delivery or count.
+pub fn are_split_by_strays(first: Span, second: Span, book: Book, remnant: Size) -> Bool {
+  between = book.entries[entries_during(first, book).end..book.position_at(second.from)]
+  not between.any(is_delivery_or_count)
+    and between.sum(entry => if entry.kind == :sale { entry.units } else { 0 }) <= remnant
 }

@@ -807,3 +807,48 @@ test "a delivery that's booked hours after its goods began to sell ended the epi
       """
   })
 }
+
+// Two weeks without milk, apart from one unit in the middle. The book has `left` as they begin.
+fn dairy_with_stray_sale(left: Int) -> Files {
+  Files {
+    sales: dairy_sales([milk()], empty_weeks: 2) + ["2026-09-27 18:30,11,milk,1"],
+    deliveries: ["2026-10-05 07:00,milk,120"],
+    counts: ["2026-09-07 07:00,milk,{84 + left}"],
+  }
+}
+
+test "a stray sale in two empty weeks doesn't put the first in the back room" with scenarios {
+  var files = dairy_with_stray_sale(12)
+  files.counts.push("2026-10-02 21:00,milk,0")
+  with_small_store(() => {
+    expect files.run() == """
+      milk: no sale from 2026-09-27 18:30 to 2026-10-05 08:30, in 85 baskets
+        Cause     phantom stock: the count at 2026-10-02 21:00 found 0, when the book said 11
+        Ended by  a delivery at 2026-10-05 07:00
+        Lost      about 41 units, in 41 purchases
+
+      milk: no sale from 2026-09-20 18:30 to 2026-09-27 18:30, in 83 baskets
+        Cause     phantom stock: the count at 2026-10-02 21:00 found 0, when the book said 11
+        Ended by  a sale, with nothing recorded just before it
+        Lost      about 40 units, in 40 purchases
+
+      likely cause   episodes  lost units
+      phantom stock         2          81
+
+      Read 504 baskets and 2 products.
+
+      """
+  })
+}
+
+test "the week before a stray sale has the next one's evidence, but its own book and loss"
+    with scenarios {
+  files = Files { ..dairy_with_stray_sale(0), deliveries: ["2026-09-30 07:00,milk,120"] }
+  with_small_store(() => {
+    // The CSV writer quotes every cell of these rows.
+    expect files.run("episodes store --csv").replace(`"`, "").lines()[1..] == [
+      "milk,2026-09-27 18:30,2026-10-05 08:30,85,out_of_stock,nothing_recorded,-1,41,29,41,0,,the book said -1",
+      "milk,2026-09-20 18:30,2026-09-27 18:30,83,out_of_stock,nothing_recorded,0,40,0,40,0,,the book said -1",
+    ]
+  })
+}

@@ -56,7 +56,7 @@ fn count_text(count: Count) -> Text {
 }
 
 fn reason_text(diagnosis: Diagnosis) -> Text {
-  book = book_text(diagnosis.book)
+  book = book_text(diagnosis.reason_book)
   match diagnosis.reason {
     :counted(count) => count_text(count)
     :book_was_empty | :book_had_remnant => book

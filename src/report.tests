@@ -13,7 +13,14 @@ fn finding(product: Size, lost_units: Size, reason: Reason, ending: Ending) -> F
   Finding {
     product,
     silence: Silence { span: days(0, 1), baskets: 360 },
-    diagnosis: Diagnosis { cause: :back_room, reason, ending, book: 12, unshelved: none },
+    diagnosis: Diagnosis {
+      cause: :back_room,
+      reason,
+      reason_book: 12,
+      ending,
+      book: 12,
+      unshelved: none,
+    },
     lost_purchases: 20,
     lost_units,
     unshelved_units: 0,
