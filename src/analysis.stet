@@ -1,7 +1,7 @@
 // Finds every product's episodes, and what they cost.
 import ./book { Book }
 import ./calendar { Calendar }
-import ./causes { Cause, Diagnosis, was_counted_missing }
+import ./causes { Cause, Diagnosis, was_counted_low, was_counted_missing }
 import ./episodes { Episode, Odds }
 import ./floats { rounding_keeps_order, scaling_keeps_order }
 import ./product { Product, are_by_name, largest_remnant }
@@ -105,6 +105,10 @@ spec fn Finding.blames_only_missing_goods(self) -> Bool {
     and @unshelved_units == 0
 }
 
+spec fn Finding.spares_back_room(self) -> Bool {
+  not @diagnosis.starts_a_search() and @unshelved_units == 0
+}
+
 fn describe(
   position: Size,
   product: Product,
@@ -117,6 +121,14 @@ fn describe(
   claim result.unshelved_units <= result.lost_units
   claim if was_counted_missing(episode.silence.span, product.book) {
     result.blames_only_missing_goods()
+  }
+
+  claim if was_counted_low(
+    episode.silence.span,
+    product.book,
+    largest_remnant(units_per_purchase),
+  ) {
+    result.spares_back_room()
   }
 
   span = episode.silence.span
@@ -147,10 +159,26 @@ fn describe(
   }
 }
 
+// Whether only the cause and its evidence differ, and those only if the goods seemed to be in the
+// store.
+spec fn Finding.is_same_loss_as(self, before: Finding) -> Bool {
+  Diagnosis { cause, reason, reason_book, .. } = @diagnosis
+  self == Finding {
+    ..before,
+    diagnosis: Diagnosis { ..before.diagnosis, cause, reason, reason_book },
+  } and (self == before or before.diagnosis.cause is :back_room | :unrecorded_stock)
+}
+
 // A stray sale isn't a restocked shelf, so an episode that one ended takes the next one's cause.
 // `findings` are one product's, in order of time, and a cause passes back through a run of them.
 fn look_past_strays(edit findings: List<Finding>, book: Book, remnant: Size) {
+  claim findings.size == (old findings).size
+  claim every at, finding in findings { finding.is_same_loss_as((old findings)[at]) }
+
   for at in reverse 1..findings.size {
+    invariant findings.size == (old findings).size
+    invariant every i, finding in findings { finding.is_same_loss_as((old findings)[i]) }
+
     (first, second) = (findings[at - 1], findings[at])
     if first.diagnosis.rests_on_resumed_sales()
         and causes.are_split_by_strays(first.silence.span, second.silence.span, book, remnant) {
@@ -184,6 +212,12 @@ fn find_all(products: [Product], traffic: Traffic, odds: Odds) -> List<Finding> 
   }
 
   claim every finding in result { finding.keeps_rules(products, traffic) }
+  claim every finding in result {
+    product = products[finding.product]
+    remnant = largest_remnant(product.units_per_purchase(traffic))
+    if was_counted_low(finding.silence.span, product.book, remnant) { finding.spares_back_room() }
+  }
+
   claim every finding in result {
     is_long(finding.silence.baskets, trading_silences(products[finding.product].book, traffic))
   }
@@ -303,6 +337,13 @@ pub fn analyze(store: Store, odds: Odds) -> Analysis {
     if was_counted_missing(finding.silence.span, store.products[finding.product].book) {
       finding.blames_only_missing_goods()
     }
+  }
+
+  // Nor for a remnant that a count found.
+  claim every finding in result.findings {
+    product = store.products[finding.product]
+    remnant = largest_remnant(product.units_per_purchase(Traffic(store.baskets, store.calendar)))
+    if was_counted_low(finding.silence.span, product.book, remnant) { finding.spares_back_room() }
   }
 
   // The back room's part of a loss is within it.

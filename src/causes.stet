@@ -393,6 +393,28 @@ pub spec fn was_counted_missing(span: Span, book: Book) -> Bool {
   }
 }
 
+// Whether a count in the span found a remnant or less, and neither a count in the span nor a
+// delivery by the end of its last day came after it.
+pub spec fn was_counted_low(span: Span, book: Book, remnant: Int) -> Bool {
+  any at, entry in book.entries {
+    span.has(entry.time)
+      and entry.kind == :count
+      and entry.units <= remnant
+      and every later in book.entries[at + 1..] {
+        match later.kind {
+          :count => not span.has(later.time)
+          :delivery => span.to is some(to) and later.time.floor_div(86_400) > to.floor_div(86_400)
+          else => true
+        }
+      }
+  }
+}
+
+// Whether staff would go looking for goods in the store.
+pub spec fn Diagnosis.starts_a_search(self) -> Bool {
+  @cause is :back_room | :unrecorded_stock or @unshelved is not none
+}
+
 // `remnant` is the most units that make one. Half of the span's baskets had passed at `halfway`.
 // `is_stalled` says whether a wait was improbably long for a stocked shelf.
 pub fn diagnose(
@@ -406,6 +428,9 @@ pub fn diagnose(
   claim if was_counted_missing(span, book) {
     result.cause is :out_of_stock | :phantom_stock and result.unshelved is none
   }
+
+  // Nor for a remnant.
+  claim if was_counted_low(span, book, remnant) { not result.starts_a_search() }
 
   // Only a delivery during the episode can have waited in the back room.
   claim if result.unshelved is some(wait) {

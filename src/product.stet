@@ -27,6 +27,7 @@ pub fn Product.units_per_purchase(self, traffic: Traffic) -> F64 {
     @book.entries.sum(e => if e.kind == :sale and traffic.has(e.time) { Int(e.units) } else { 0 })
   sold: Size =
     rung_up - corrections.sum(correction => min(correction.taken_off, correction.rung_up))
+  prove F64(sold) >= 0.0 and 1.0 <= F64(purchases) < F64.infinity()
   F64(sold) / F64(purchases)
 }
 
