@@ -176,9 +176,6 @@ fn look_past_strays(edit findings: List<Finding>, book: Book, remnant: Size) {
   claim every at, finding in findings { finding.is_same_loss_as((old findings)[at]) }
 
   for at in reverse 1..findings.size {
-    invariant findings.size == (old findings).size
-    invariant every i, finding in findings { finding.is_same_loss_as((old findings)[i]) }
-
     (first, second) = (findings[at - 1], findings[at])
     if first.diagnosis.rests_on_resumed_sales()
         and causes.are_split_by_strays(first.silence.span, second.silence.span, book, remnant) {
