@@ -35,7 +35,7 @@ Units are whole numbers, so give weighed goods in grams.
 | File | Columns | |
 |-|-|-|
 | sales.csv | time, receipt, product, units | All of the store's sales, since they measure its traffic. Rows with one time and receipt are a basket. Negative units are a return. |
-| deliveries.csv | time, product, units | Negative units are a write-off, or goods sent away. |
+| deliveries.csv | time, product, units | A product's rows with one time are one delivery. Negative units are a write-off, or goods sent away. |
 | counts.csv | time, product, units | What was found in the whole store, back room included. |
 | hours.csv | day, opens, closes | As in `mon,08:00,21:00` or `fri,18:00,02:00`. A day may have several rows, or none if it's closed. A date's rows replace its weekday's, and `2026-12-25,,` is a holiday. |
 | outages.csv (optional) | from, to | When the registers were down. |
@@ -92,9 +92,9 @@ aren't. This has limits:
 ### Causes
 | Cause | Where the goods were | What shows it |
 |-|-|-|
-| out of stock | missing | The book had none, and no count said otherwise. |
+| out of stock | missing | The book had none, and no count said otherwise. Or a count found or confirmed only a remnant. |
 | phantom stock | missing, though the book had them | A count found none, or found most of them gone, or they were written off late. With no count, nothing sold until more arrived. |
-| back room | in the store | A count found them, sales began again with no delivery, or a delivery didn't bring sales back. |
+| back room | in the store | A count found more than a remnant, sales began again with no delivery, or a delivery didn't bring sales back. |
 | unrecorded stock | in the store, though the book had none | Sales began again with no delivery. |
 | unexplained | unknown | It's still going on, and no record explains it. Go and count. |
 
@@ -104,9 +104,27 @@ two causes. Until the next count, a delivery that was booked and never came look
 A count of none is believed, even if sales then begin again with no delivery. It may have overlooked the
 back room instead.
 
+A *remnant* is at most twice the product's mean units per purchase. Three rules use it, and each can
+guess wrong:
+- **A remnant isn't a stocked back room.** If a count found or confirmed no more than that, the cause is
+  out of stock. Those few units may really have been in the back room, or the count may have overlooked
+  more. One unit over a remnant still puts the whole loss down to the back room. A bulk order raises the
+  mean, and so makes a larger stock pass for a remnant.
+- **A stray sale isn't a restocked shelf.** An episode may be back room or unrecorded stock only because
+  sales began again. If no more than a remnant then sold before the next episode, with no delivery or count
+  between, it takes that one's cause and evidence. That's wrong if the goods were in the store at first,
+  and vanished later. A stray sale still passes for restocking if the silence after it isn't an episode,
+  as when it's short.
+- **A delivery may be booked after it's shelved.** If the book had a remnant or less just before the sale
+  that ended an episode, and nothing was delivered during it, the first delivery that's booked later on
+  that date is taken to have ended it. That hides goods that really turned up unrecorded that day. A
+  delivery that's booked after midnight isn't recognized, nor one of a product that has more on its book,
+  or has never been counted. The report and the book stock go by the booked time.
+
 ## What's proved, and what's tested
 The proofs hold for every store, if the run finishes. They begin with the records as they were
-read, so reading the files is only tested, and so is which weekday a date is.
+read, so reading the files is only tested, and so is which weekday a date is. That the order of a file's
+rows changes no answer is only tested too.
 
 **Episodes**
 - An episode's baskets are exactly those rung up during it in open hours and outside outages.
@@ -128,14 +146,18 @@ product's full shelf isn't reported, within the limits under Seasons.
 **Causes and losses**
 - If a count during an episode found 0, and no delivery or count followed before it ended, the
   cause is out of stock or phantom stock, and none of the loss is put down to the back room.
+- If a count during an episode found a remnant, no count followed before it ended, and no delivery did by
+  the end of that date, the cause isn't back room or unrecorded stock, and none of the loss is put down
+  to the back room. Working out the mean units per purchase, and so how large a remnant is, is only tested.
 - The back room's units are never more than the episode's lost units.
 - An episode's shifted purchases never add up to more than its lost purchases.
 - Purchases shift only to a listed substitute, and no more than it had during the episode. Over the
   whole report, no more shift to a product than it had during the episodes.
 
 These only set limits, which a report that never named the back room or a substitute would meet. The
-other rules for causes are only tested, and so is how near the estimates are. That no estimate is
-negative is checked on every run, and the program stops if one is.
+other rules for causes, such as those for stray sales and late bookings, are only tested, and so is how
+near the estimates are. That no estimate is negative is checked on every run, and the program stops if
+one is.
 
 **Book stock and the reports**
 - Book stock at any time is the last count plus the deliveries and returns since, less the sales and
