@@ -1,5 +1,12 @@
 # Notes
 
+## Open questions
+- Does a sale in delisted time count toward the mean units per purchase? The ticket calls that time like
+  an outage, and also leaves the rules for the mean alone. It doesn't count, as one in an outage doesn't,
+  so a clearance can't raise the lost units. A sale in a promotion does.
+- Does `2026-09-22,2026-09-21` end before it begins? As times, it ends just as it begins. It's refused,
+  since it's most likely two days that were swapped.
+
 ## Rules that must always hold
 1. Closed hours and register outages never count as evidence that a shelf was empty.
 2. A sale always ends an episode.
@@ -15,11 +22,14 @@
 9. The order of a file's rows never changes an answer.
 10. Nobody is sent to the back room for a remnant that an episode's count found, unless a delivery or
     another count has come since. A remnant is at most twice the product's mean units per purchase.
+11. Delisted time never counts as evidence of an empty shelf, and nothing is lost in it.
+12. An episode's promoted units are never more than its lost units.
+13. One product's promotions and delistings never change another's episodes, causes or lost units.
 
 ## Other rules
 - A silence is ordinary unless it's both long and improbable, as README.md defines them. One that's
   judged by the slow weeks is compared with just their silences, so it's ordinary if they have fewer
-  than ten.
+  than ten, unless its part in a promotion is long for that promotion.
 - If a product has seasons of different paces, a silence is judged by each slower pace in turn, until
   one that was kept around it, or the slowest.
 - A gap in a season keeps the usual share's verdict and estimate, unless the season's pace is at least a
@@ -36,17 +46,32 @@
 - A product has no book stock until its first count. Book stock may be negative. If a product with none
   sells again right after a delivery, it was out of stock.
 - A sale in closed hours or an outage ends an episode and moves the book, but isn't traffic. It
-  doesn't count toward the product's usual silences, or its units per purchase. A return moves the book,
-  and is neither a sale nor traffic. A row with zero units is nothing.
+  doesn't count toward the product's usual silences, or its units per purchase. The same goes for a sale
+  in delisted time, except that it's traffic for other products. A return moves the book, and is neither
+  a sale nor traffic. A row with zero units is nothing.
 - Opening hours and outages include their start, and not their end. Equal opening and closing times are
   refused, as they could mean always or never.
 - Whole weeks with no traffic don't count as weeks of records, whether the store was shut or a basket
   was misdated.
 - Times have no zone. When the clocks go back, the repeated hour is read as one.
 - Before its first sale, a product can have an episode only from its first delivery or its first count
-  of some goods, and from the store's first basket.
-- Nothing is estimated as lost during closed hours or an outage. An episode during a promotion that's too
-  short to be a season is estimated at the usual share, so its loss is understated.
+  of some goods, and from the store's first basket in which it wasn't delisted.
+- Nothing is estimated as lost during closed hours or an outage. An episode during a promotion that isn't
+  listed, and is too short to be a season, is estimated at the usual share, so its loss is understated.
+- A bad period in promotions.csv or delistings.csv is refused even if no record names its product. One
+  whose two times are equal is nothing.
+- Whether a product has left the range goes by the store's last basket in trading time.
+- A promotion that a delisting interrupts is still one promotion.
+- The usual silences run from one sale outside promotions to the next, and count only the baskets outside
+  them. A promotion's own silences are the parts that fall in it, with those at its start and end.
+- A product has sold too seldom to judge if it has fewer than ten usual silences, and so has each of its
+  promotions. That includes one that was delisted all along.
+- Whether a promotion's pace is lower than the usual share goes by what each expects of the whole
+  promotion. Time in which the usual share stands in still counts toward the promoted units.
+- Hours of the week in which a product is never sold stay so in a promotion, unless that sold in such
+  an hour at the same time of day.
+- A silence with several paces is as likely as all of its parts being silent, since each pace has its own
+  bursts and certainty.
 - A delivery, count or return ended an episode if the wait from it to the next sale had a chance of at
   least 1 in 100. If several did, a delivery is named first, and then a count.
 - If goods arrived during an episode, the next count shows whether the book's goods existed, even if it
@@ -81,8 +106,8 @@
   A purchase that comes to nothing or less is left out, and the mean is 1 if none is left. For every
   other purpose, the rows are still a sale and a return.
 - A substitute's rise counts only if it's more than two standard deviations, so small shifts to a big
-  seller aren't shown. Shelves that are empty at once share the rise by what each lost. Substitutes
-  are listed by name.
+  seller aren't shown. Shelves that are empty at once share the rise by what each lost in the baskets
+  that are measured, taking a loss to follow its product's traffic. Substitutes are listed by name.
 - A row of substitutes.csv is passed over if no record names one of its products.
 - With --csv, the notes on what was read go to standard error, and a name that a spreadsheet would run
   as a formula gets a ' before it.
