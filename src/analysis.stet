@@ -187,7 +187,7 @@ fn look_past_strays(edit findings: List<Finding>, book: Book, remnant: Size) {
 
 spec fn Finding.keeps_rules(self, products: [Product], traffic: Traffic) -> Bool {
   product = products.get(@product) else return false
-  @silence.baskets == traffic.times.count(time => @silence.span.has(time))
+  @silence.baskets == traffic.times.list().count(time => @silence.span.has(time))
     and ends_at_next_sale(@silence.span, product.book)
     and @unshelved_units <= @lost_units
     and if was_counted_missing(@silence.span, product.book) {
@@ -380,7 +380,7 @@ pub fn analyze(store: Store, odds: Odds) -> Analysis {
 
   Analysis {
     findings: with_shifted(find_all(store.products, traffic, odds), store, traffic),
-    trading_baskets: traffic.times.size,
+    trading_baskets: traffic.times.size(),
     unjudged,
   }
 }

@@ -1,6 +1,6 @@
 import random
 import ./book { Entry, Kind, Units }
-import ./calendar { Period }
+import ./period { Period }
 import ./shop { at, baskets, entry, goods, opening_hours }
 import ./traffic { Span }
 import ./wall_time { Time, seconds_per_day }

@@ -1,4 +1,5 @@
 // When the store was trading: open, with its registers working.
+import ./period { Period }
 import ./wall_time { Day, Time, Weekday, seconds_per_day }
 
 pub type Days = weekly(Weekday) | date(Day)
@@ -9,11 +10,6 @@ pub type Offset = Int where 0 <= it <= 2 * seconds_per_day
 // One stretch of opening hours. A date's shifts replace its weekday's, so an empty one closes the
 // store for that date.
 pub data Shift { days: Days, opens: Offset, closes: Offset }
-
-// It includes `from`, and not `to`.
-pub data Period { from: Int, to: Int }
-
-fn Period.has(self, time: Time) -> Bool { @from <= time < @to }
 
 pub data Calendar { shifts: List<Shift>, outages: List<Period> }
 

@@ -72,7 +72,7 @@ pub fn History.new(product: Product, traffic: Traffic) -> History {
   // Until it's first stocked or sold, the store may not have carried it.
   stocked = silences.first_stocked(product.book, traffic)
   for at, hour in traffic.hours {
-    if stocked is some(time) and time < traffic.times[hour.baskets.first] { break }
+    if stocked is some(time) and time < traffic.times.at(hour.baskets.first) { break }
     history.samples[at].shows_demand = false
     if history.samples[at].purchases > 0 { break }
   }
@@ -140,7 +140,7 @@ pub fn History.leave_out_silence(edit self, span: Span, traffic: Traffic) {
 // Takes the baskets of a span with no purchases out of the hours in which it begins and ends. A
 // usual wait is left in, or the purchase that ends the span would seem to have taken no baskets.
 fn History.trim_ends(edit self, span: Span, traffic: Traffic) {
-  baskets = span.range_in(traffic.times)
+  baskets = traffic.range_of(span)
   if baskets.size() <= @usual_wait { return }
   silent = Range { ..baskets, first: baskets.first + @usual_wait }
   for position in [silent.first, silent.end - 1] {
@@ -388,15 +388,14 @@ pub proof fn less_is_left(demand: Demand, span: Span, time: Time, traffic: Traff
     demand.expected(span, traffic),
   )
 
-  (rest, whole) =
-    (Span { ..span, from: time }.range_in(traffic.times), span.range_in(traffic.times))
+  (rest, whole) = (traffic.range_of(Span { ..span, from: time }), traffic.range_of(span))
   fewer_weigh_less(traffic.hours, traffic.hours.size, rest, whole, demand.shares)
 }
 
 pub proof fn none_is_negative(demand: Demand, span: Span, traffic: Traffic) {
   claim is_not_negative(demand.expected(span, traffic))
 
-  baskets = span.range_in(traffic.times)
+  baskets = traffic.range_of(span)
   fewer_weigh_less(traffic.hours, traffic.hours.size, baskets, baskets, demand.shares)
 }
 

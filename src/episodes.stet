@@ -251,7 +251,7 @@ fn final_history(product: Product, traffic: Traffic, odds: Odds) -> History {
 pub fn find(product: Product, traffic: Traffic, odds: Odds) -> List<Episode> {
   // Only trading time is evidence.
   claim every episode in result {
-    episode.silence.baskets == traffic.times.count(time => episode.silence.span.has(time))
+    episode.silence.baskets == traffic.times.list().count(time => episode.silence.span.has(time))
   }
 
   // A sale always ends an episode.

@@ -1,6 +1,7 @@
 import random
 import ./book { Book, Units }
-import ./calendar { Calendar, Period }
+import ./calendar { Calendar }
+import ./period { Period }
 import ./shop { Basket, at, baskets, entry, footfall, goods, opening_hours }
 import ./traffic { Span }
 import ./wall_time { Time }

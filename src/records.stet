@@ -2,7 +2,8 @@
 import csv
 import time
 import ./book { Book, Entry, Units }
-import ./calendar { Days, Offset, Period, Shift }
+import ./calendar { Days, Offset, Shift }
+import ./period { Period }
 import ./product { Correction, Product, are_by_name }
 import ./substitutes { Pair }
 import ./wall_time { Time, Weekday, seconds_per_day }

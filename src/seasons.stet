@@ -31,9 +31,9 @@ fn Pace.span_of(self, first: Size, last: Size) -> Span {
     from: if first == 0 {
       wall_time.earliest
     } else {
-      @traffic.times[@history.purchases[first - 1]]
+      @traffic.times.at(@history.purchases[first - 1])
     },
-    to: @history.purchases.get(last).map(position => @traffic.times[position]),
+    to: @history.purchases.get(last).map(position => @traffic.times.at(position)),
   }
 }
 
@@ -45,7 +45,7 @@ fn Pace.slowness(self, wait: Size) -> F64 {
     end: if @history.purchases.get(wait) is some(position) {
       position + 1
     } else {
-      @traffic.times.size
+      @traffic.times.size()
     },
   }
 
@@ -67,7 +67,7 @@ fn Pace.is_kept_from(self, start: Int, step: Int) -> Bool {
 
 // Whether the product sold at this pace just before a silence and, if it has ended, just after it.
 pub fn Pace.is_kept_around(self, silence: Span) -> Bool {
-  start = silence.range_in(@traffic.times).first
+  start = @traffic.range_of(silence).first
   wait = @history.purchases.partition_point(position => position < start)
   @is_kept_from(wait - 1, -1) and (silence.to is none or @is_kept_from(wait + 1, 1))
 }

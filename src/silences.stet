@@ -34,7 +34,7 @@ pub spec fn are_apart(all: [Silence]) -> Bool { all.sorted((a, b) => ends_before
 pub fn first_stocked(book: Book, traffic: Traffic) -> Time? {
   entry =
     try book.entries.first_where(entry => entry.kind is :delivery | :count and entry.units > 0)
-  max(entry.time, try traffic.times.first())
+  max(entry.time, try traffic.times.get(0))
 }
 
 // Returns the spans between a product's sales, in order, with those before the first sale and after
@@ -60,7 +60,7 @@ fn spans_between_sales(book: Book, start: Time?) -> List<Span> {
 pub fn all_silences(book: Book, traffic: Traffic) -> List<Silence> {
   claim every silence in result {
     ends_at_next_sale(silence.span, book)
-      and silence.baskets == traffic.times.count(time => silence.span.has(time))
+      and silence.baskets == traffic.times.list().count(time => silence.span.has(time))
   }
 
   claim every entry in book.entries {
@@ -77,7 +77,7 @@ pub fn all_silences(book: Book, traffic: Traffic) -> List<Silence> {
 // that says nothing of how often it's wanted.
 pub fn trading_spans(book: Book, traffic: Traffic) -> List<Span> {
   claim every span in result {
-    if span.to is some(to) { traffic.times.has(to) }
+    if span.to is some(to) { traffic.times.list().has(to) }
   }
 
   traded = Book(book.entries.filter(entry => entry.kind != :sale or traffic.has(entry.time)))
@@ -88,7 +88,7 @@ pub fn trading_spans(book: Book, traffic: Traffic) -> List<Span> {
 pub fn trading_silences(book: Book, traffic: Traffic) -> List<Silence> {
   claim result.size == trading_spans(book, traffic).size
   claim every silence in result {
-    if silence.span.to is some(to) { traffic.times.has(to) }
+    if silence.span.to is some(to) { traffic.times.list().has(to) }
   }
 
   trading_spans(book, traffic).map(span => Silence { span, baskets: traffic.baskets_in(span) })

@@ -1,5 +1,6 @@
 import ./book { Entry, Kind }
-import ./calendar { Calendar, Period, Shift }
+import ./calendar { Calendar, Shift }
+import ./period { Period }
 
 // Day 0 is open from second 100 to second 200, with an outage from 150 to 160. A basket passes
 // every second, even outside those hours.

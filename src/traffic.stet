@@ -2,7 +2,9 @@
 // these baskets and never by the clock, so a night or an outage adds nothing to one.
 import ./calendar { Calendar }
 import ./floats { is_not_negative, is_part_of, parts_add_up, parts_scale }
-import ./wall_time { Time, seconds_per_hour }
+import ./period { Period, covers }
+import ./timeline { Timeline }
+import ./wall_time { Day, Time, seconds_per_hour }
 
 // The time after `from` and before `to`. Without `to`, it lasts to the end of the records.
 pub data Span { from: Time, to: Time? }
@@ -66,7 +68,7 @@ pub type Slot = Int where 0 <= it < hours_per_week
 pub type Shares = [F64; hours_per_week]
 
 // An hour on the clock that had traffic. `baskets` has their positions in the traffic's times.
-pub data Hour { slot: Slot, baskets: Range }
+pub data Hour { day: Day, slot: Slot, baskets: Range }
 
 spec fn are_in_order(hours: [Hour]) -> Bool {
   hours.sorted((a, b) => a.baskets.end < b.baskets.end)
@@ -78,9 +80,10 @@ fn hours_of(times: [Time]) -> List<Hour> {
 
   var hours = List<Hour>(), first: Size = 0
   for chunk in times.chunks_by(time => time.floor_div(seconds_per_hour)) {
-    weekday = wall_time.weekday(wall_time.day_of(chunk[0]))
+    day = wall_time.day_of(chunk[0])
+    weekday = wall_time.weekday(day)
     slot = Int(weekday) * 24 + chunk[0].floor_div(seconds_per_hour).floor_mod(24)
-    hours.push(Hour { slot, baskets: Range { first, end: first + chunk.size } })
+    hours.push(Hour { day, slot, baskets: Range { first, end: first + chunk.size } })
     first += chunk.size
   }
 
@@ -89,61 +92,106 @@ fn hours_of(times: [Time]) -> List<Hour> {
 
 // The mean traffic of seven days on the calendar. Whole weeks with none are left out, or a long
 // closure or one misdated basket would make a few hours pass for a week.
-fn weekly_mean(times: [Time]) -> Int {
-  [first, ..] = times else return 0
-  var days = 1, last_day = wall_time.day_of(first)
-  for time in times {
-    day = wall_time.day_of(time)
-    if day > last_day { days += (day - last_day - 1) % 7 + 1 }
-    last_day = day
+fn weekly_mean(hours: [Hour]) -> Int {
+  [first, ..] = hours else return 0
+  var days = 1, last_day = first.day
+  for hour in hours {
+    if hour.day > last_day { days += (hour.day - last_day - 1) % 7 + 1 }
+    last_day = hour.day
   }
 
-  (7 * times.size).ceil_div(days)
+  (7 * hours.sum(hour => hour.baskets.size())).ceil_div(days)
 }
 
+// All of a store's traffic, or what's left of it without some periods. `store_hours` are those of
+// all of it.
 pub type Traffic {
-  pub readonly times: List<Time>,
-  pub readonly hours: List<Hour>,
+  pub readonly times: Timeline,
+  pub readonly hours: Frozen<List<Hour>>,
   pub readonly baskets_per_week: Int,
+  store_hours: Frozen<List<Hour>>,
 }
-  claim @times.is_sorted()
-  claim are_in_order(@hours)
+  claim are_in_order(@hours.value)
 
 // `baskets` has the time of every basket, in any order.
 pub fn Traffic.new(take baskets: List<Time>, calendar: Calendar) -> Traffic {
-  claim is_permutation(result.times, (old baskets).filter(time => calendar.is_trading(time)))
+  claim is_permutation(result.times.list(), (old baskets).filter(time => calendar.is_trading(time)))
   claim every span: Span {
-    result.times.count(time => span.has(time))
+    result.times.list().count(time => span.has(time))
       == (old baskets).count(time => span.has(time) and calendar.is_trading(time))
   }
 
   baskets.sort_by_int(time => time)
   times = calendar.trading_times(baskets)
-  Traffic { hours: hours_of(times), baskets_per_week: weekly_mean(times), times }
+  hours = Frozen.of(hours_of(times))
+  Traffic {
+    times: Timeline(times),
+    baskets_per_week: weekly_mean(hours.value),
+    hours,
+    store_hours: hours,
+  }
+}
+
+// What a timeline keeps of the store's hours.
+fn hours_kept(store_hours: [Hour], times: Timeline) -> List<Hour> {
+  claim are_in_order(result)
+
+  (earliest, latest) = times.extent() else return []
+  var hours = List<Hour>(), first: Size = 0
+  for hour in store_hours[store_hours.partition_point(hour => hour.baskets.end <= earliest)..] {
+    if hour.baskets.first > latest { break }
+    end = times.kept_before(hour.baskets.end)
+    if end <= first { continue }
+    hours.push(Hour { ..hour, baskets: Range { first, end } })
+    first = end
+  }
+
+  hours
+}
+
+// The traffic as it would be if these periods were outages too.
+pub fn Traffic.without(self, periods: [Period]) -> Traffic {
+  claim result.times.list() == @times.list().filter(time => not covers(periods, time))
+
+  if periods.is_empty() { return self }
+  times = @times.without(periods)
+  hours = hours_kept(@store_hours.value, times)
+  Traffic {
+    times,
+    baskets_per_week: weekly_mean(hours),
+    hours: Frozen.of(hours),
+    store_hours: @store_hours,
+  }
+}
+
+// The positions in `times` of the baskets that are inside the span.
+pub fn Traffic.range_of(self, span: Span) -> Range {
+  claim result.size() == @times.list().count(time => span.has(time))
+
+  first = @times.count_before(span.from + 1)
+  end = if span.to is some(to) { @times.count_before(to) } else { @times.size() }
+  Range { first, end: max(first, end) }
 }
 
 pub fn Traffic.baskets_in(self, span: Span) -> Size {
-  claim result == @times.count(time => span.has(time))
+  claim result == @times.list().count(time => span.has(time))
 
-  span.range_in(@times).size()
+  @range_of(span).size()
 }
 
 // The time of the middle basket in a span that has some.
 pub fn Traffic.halfway_through(self, span: Span) -> Time {
-  baskets = span.range_in(@times)
-  @times[baskets.first + baskets.size() / 2]
+  baskets = @range_of(span)
+  @times.at(baskets.first + baskets.size() / 2)
 }
 
 // The position in `times` of the first basket that was rung up at this time, or none if it isn't
 // traffic.
-pub fn Traffic.position_of(self, time: Time) -> Size? {
-  position = @times.partition_point(earlier => earlier < time)
-  if @times.get(position) == time { position } else { none }
-}
+pub fn Traffic.position_of(self, time: Time) -> Size? { @times.position_of(time) }
 
 // Whether a basket that was rung up at this time is traffic.
 pub fn Traffic.has(self, time: Time) -> Bool {
-  claim result == @times.has(time)
+  claim result == @times.list().has(time)
 
   @position_of(time) is not none
 }
@@ -155,7 +203,7 @@ pub fn Traffic.hour_at(self, position: Size) -> Size {
 
 // The positions in `hours` of those whose first basket is in the span.
 pub fn Traffic.hours_beginning_in(self, span: Span) -> Range {
-  baskets = span.range_in(@times)
+  baskets = @range_of(span)
   Range {
     first: @hours.partition_point(hour => hour.baskets.first < baskets.first),
     end: @hours.partition_point(hour => hour.baskets.first < baskets.end),
@@ -172,9 +220,9 @@ pub spec fn weight_of(hours: [Hour], count: Int, baskets: Range, shares: Shares)
 
 // Adds up the share of each basket in the span.
 pub fn Traffic.weigh(self, span: Span, shares: Shares) -> F64 {
-  claim identical(result, weight_of(@hours, @hours.size, span.range_in(@times), shares))
+  claim identical(result, weight_of(@hours, @hours.size, @range_of(span), shares))
 
-  baskets = span.range_in(@times)
+  baskets = @range_of(span)
   start = @hour_at(baskets.first)
   var total = 0.0
   for at in start..@hours.size {

@@ -1,3 +1,4 @@
+import random
 import ./calendar { Shift }
 import ./shop
 
@@ -42,4 +43,19 @@ test "a week's traffic takes in the days with none, but not whole weeks of them"
   expect week_of([0, 1, 2, 3, 4, 707, 708, 709, 710, 713]) == 5
   expect week_of([0, 7, 14]) == 2 and week_of([0, 8, 16]) == 7
   expect week_of([]) == 0
+}
+
+test "traffic without some periods is what it would be if they were outages" (seed: u32) {
+  var rng = random.new(seed)
+  times = List.filled_by(rng.below(300), _ => Time(shop.at(rng.below(28)) + 900 * rng.below(96)))
+  outages = List.filled_by(rng.below(5), _ => {
+    from = shop.at(rng.below(28)) + 900 * rng.below(96)
+    Period { from, to: from + 900 * rng.below([4, 96, 2000][rng.below(3)]) }
+  })
+
+  rest = Traffic(times, shop.opening_hours()).without(outages)
+  expected = Traffic(times, Calendar { ..shop.opening_hours(), outages })
+  expect rest.hours.value == expected.hours.value
+  expect rest.baskets_per_week == expected.baskets_per_week
+  for at in 0..=times.size { expect rest.times.get(at) == expected.times.get(at) }
 }

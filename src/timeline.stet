@@ -1,0 +1,107 @@
+// The times of a store's baskets, apart from those in some periods. A store has millions, and each
+// product may leave out its own, so the times are shared and never copied.
+import ./period { Period, covers }
+import ./wall_time { Time }
+
+// The store's baskets from position `first` up to `end` are kept, and so are `before` earlier ones.
+data Run { first: Size, end: Size, before: Size } where first <= end
+
+spec fn kept(times: [Time], left_out: [Period]) -> [Time] {
+  times.filter(time => not covers(left_out, time))
+}
+
+// Whether the runs have just the baskets that are kept, up to position `end`.
+spec fn are_runs_of(runs: [Run], store: [Time], left_out: [Period], end: Int) -> Bool {
+  0 <= end <= store.size
+    and runs.sorted((a, b) => a.first < b.first)
+    and runs.sorted((a, b) => a.first < b.end)
+    and (every run in runs {
+      run.first < run.end <= end and run.before == kept(store[..run.first], left_out).size
+    })
+    and every at in 0..end {
+      covers(left_out, store[at]) != runs.any(run => run.first <= at < run.end)
+    }
+}
+
+pub type Timeline { store: Frozen<List<Time>>, left_out: List<Period>, runs: List<Run> }
+  claim @store.value.is_sorted()
+  claim are_runs_of(@runs, @store.value, @left_out, @store.size)
+
+pub spec fn Timeline.list(self) -> [Time] { kept(@store.value, @left_out) }
+
+fn runs_of(store: [Time], left_out: [Period]) -> List<Run> {
+  proved require store.is_sorted()
+  claim are_runs_of(result, store, left_out, store.size)
+
+  var runs = List<Run>(), first: Size = 0, before: Size = 0
+  for period in left_out.sorted_by(period => period.from) {
+    end = store.partition_point(time => time < period.from)
+    if first < end {
+      runs.push(Run { first, end, before })
+      before += end - first
+    }
+
+    first = max(max(first, end), store.partition_point(time => time < period.to))
+  }
+
+  if first < store.size { runs.push(Run { first, end: store.size, before }) }
+  runs
+}
+
+pub fn Timeline.new(take times: List<Time>) -> Timeline {
+  proved require times.is_sorted()
+  claim result.list() == old times
+
+  Timeline { runs: runs_of(times, []), store: Frozen.of(times), left_out: [] }
+}
+
+// The periods may overlap, and be in any order.
+pub fn Timeline.without(self, periods: [Period]) -> Timeline {
+  claim result.list() == @list().filter(time => not covers(periods, time))
+
+  left_out = @left_out + periods
+  Timeline { store: @store, runs: runs_of(@store.value, left_out), left_out }
+}
+
+// How many are kept of the store's baskets before this position among them.
+pub fn Timeline.kept_before(self, position: Size) -> Size {
+  claim if position <= @store.size { result == kept(@store.value[..position], @left_out).size }
+
+  run = @runs.get(@runs.partition_point(run => run.first < position) - 1) else return 0
+  run.before + min(position, run.end) - run.first
+}
+
+// The positions among the store's baskets of the first and the last that are kept.
+pub fn Timeline.extent(self) -> (Size, Size)? {
+  ((try @runs.first()).first, (try @runs.last()).end - 1)
+}
+
+pub fn Timeline.count_before(self, time: Int) -> Size {
+  claim result == @list().count(earlier => earlier < time)
+
+  @kept_before(@store.value.partition_point(earlier => earlier < time))
+}
+
+pub fn Timeline.size(self) -> Size {
+  claim result == @list().size
+
+  @kept_before(@store.size)
+}
+
+pub fn Timeline.get(self, position: Int) -> Time? {
+  run = try @runs.get(@runs.partition_point(run => run.before <= position) - 1)
+  @store.value[run.first..run.end].get(position - run.before)
+}
+
+pub fn Timeline.at(self, position: Size) -> Time {
+  @get(position) else panic("the position is a basket's")
+}
+
+// The position of the first basket that has this time, if any is kept.
+pub fn Timeline.position_of(self, time: Time) -> Size? {
+  claim (result is not none) == @list().has(time)
+
+  at = @store.value.partition_point(earlier => earlier < time)
+  position = @kept_before(at)
+  if @store.value.get(at) == time and @kept_before(at + 1) > position { position } else { none }
+}
