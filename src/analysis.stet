@@ -4,6 +4,7 @@ import ./calendar { Calendar }
 import ./causes { Cause, Diagnosis, was_counted_low, was_counted_missing }
 import ./episodes { Episode, Odds }
 import ./floats { rounding_keeps_order, scaling_keeps_order }
+import ./period { covers }
 import ./product { Product, are_by_name, largest_remnant }
 import ./silences { Silence, trading_silences, ends_at_next_sale, is_long, min_silences }
 import ./substitutes { Gain, Loss, Pair, made_during, total_to }
@@ -16,6 +17,10 @@ pub data Store {
   baskets: List<Time>,
   calendar: Calendar,
   substitutes: List<Pair>,
+}
+
+spec fn Store.traffic_for(self, product: Product) -> Traffic {
+  product.listed_traffic(Traffic(@baskets, @calendar))
 }
 
 // An episode as a planner sees it. `product` is a position in the store's products.
@@ -187,7 +192,8 @@ fn look_past_strays(edit findings: List<Finding>, book: Book, remnant: Size) {
 
 spec fn Finding.keeps_rules(self, products: [Product], traffic: Traffic) -> Bool {
   product = products.get(@product) else return false
-  @silence.baskets == traffic.times.list().count(time => @silence.span.has(time))
+  @silence.baskets
+      == product.listed_traffic(traffic).times.list().count(time => @silence.span.has(time))
     and ends_at_next_sale(@silence.span, product.book)
     and @unshelved_units <= @lost_units
     and if was_counted_missing(@silence.span, product.book) {
@@ -205,18 +211,23 @@ spec fn silences_of(product: Int, findings: [Finding]) -> [Silence] {
 fn find_all(products: [Product], traffic: Traffic, odds: Odds) -> List<Finding> {
   claim every position, product in products {
     silences_of(position, result)
-      == episodes.find(product, traffic, odds).map(episode => episode.silence)
+      == episodes.find(product, product.listed_traffic(traffic), odds)
+        .map(episode => episode.silence)
   }
 
   claim every finding in result { finding.keeps_rules(products, traffic) }
   claim every finding in result {
     product = products[finding.product]
-    remnant = largest_remnant(product.units_per_purchase(traffic))
+    remnant = largest_remnant(product.units_per_purchase(product.listed_traffic(traffic)))
     if was_counted_low(finding.silence.span, product.book, remnant) { finding.spares_back_room() }
   }
 
   claim every finding in result {
-    is_long(finding.silence.baskets, trading_silences(products[finding.product].book, traffic))
+    product = products[finding.product]
+    is_long(
+      finding.silence.baskets,
+      trading_silences(product.book, product.listed_traffic(traffic)),
+    )
   }
 
   var findings = List<Finding>()
@@ -224,15 +235,17 @@ fn find_all(products: [Product], traffic: Traffic, odds: Odds) -> List<Finding> 
     invariant every finding in findings { finding.product < position }
     invariant every earlier in 0..position {
       silences_of(earlier, findings)
-        == episodes.find(products[earlier], traffic, odds).map(episode => episode.silence)
+        == episodes.find(products[earlier], products[earlier].listed_traffic(traffic), odds)
+          .map(episode => episode.silence)
     }
 
-    found = episodes.find(product, traffic, odds)
+    listed = product.listed_traffic(traffic)
+    found = episodes.find(product, listed, odds)
     if found.is_empty() { continue }
 
-    units_per_purchase = product.units_per_purchase(traffic)
+    units_per_purchase = product.units_per_purchase(listed)
     var described =
-      found.map(episode => describe(position, product, units_per_purchase, episode, traffic))
+      found.map(episode => describe(position, product, units_per_purchase, episode, listed))
     look_past_strays(edit described, product.book, largest_remnant(units_per_purchase))
     prove silences_of(position, described) == found.map(episode => episode.silence)
     prove silences_of(position, findings) == []
@@ -307,14 +320,16 @@ pub fn analyze(store: Store, odds: Odds) -> Analysis {
   // Each product's findings are just its episodes, so all that `episodes.find` claims is true of
   // them.
   claim every position, product in store.products {
-    found = episodes.find(product, Traffic(store.baskets, store.calendar), odds)
+    found = episodes.find(product, store.traffic_for(product), odds)
     silences_of(position, result.findings) == found.map(episode => episode.silence)
   }
 
-  // Closed hours and outages are no evidence.
+  // Closed hours, outages and delisted time are no evidence.
   claim every finding in result.findings {
     finding.silence.baskets == store.baskets.count(
-      time => finding.silence.span.has(time) and store.calendar.is_trading(time)
+      time => finding.silence.span.has(time)
+        and store.calendar.is_trading(time)
+        and not covers(store.products[finding.product].delistings, time)
     )
   }
 
@@ -325,8 +340,8 @@ pub fn analyze(store: Store, odds: Odds) -> Analysis {
 
   // It's long beside the product's silences as a whole, of which a busy season may supply most.
   claim every finding in result.findings {
-    book = store.products[finding.product].book
-    is_long(finding.silence.baskets, trading_silences(book, Traffic(store.baskets, store.calendar)))
+    product = store.products[finding.product]
+    is_long(finding.silence.baskets, trading_silences(product.book, store.traffic_for(product)))
   }
 
   // Nobody is sent to the back room for goods that a count found missing.
@@ -339,7 +354,7 @@ pub fn analyze(store: Store, odds: Odds) -> Analysis {
   // Nor for a remnant that a count found.
   claim every finding in result.findings {
     product = store.products[finding.product]
-    remnant = largest_remnant(product.units_per_purchase(Traffic(store.baskets, store.calendar)))
+    remnant = largest_remnant(product.units_per_purchase(store.traffic_for(product)))
     if was_counted_low(finding.silence.span, product.book, remnant) { finding.spares_back_room() }
   }
 
@@ -368,14 +383,16 @@ pub fn analyze(store: Store, odds: Odds) -> Analysis {
 
   // The report names each product that has too few silences to be judged.
   claim every position, product in store.products {
-    silence_count = trading_silences(product.book, Traffic(store.baskets, store.calendar)).size
+    silence_count = trading_silences(product.book, store.traffic_for(product)).size
     result.unjudged.has(position) == (silence_count < 10)
   }
 
   traffic = Traffic(store.baskets, store.calendar)
   var unjudged = List<Size>()
   for position, product in store.products {
-    if silences.trading_spans(product.book, traffic).size < min_silences { unjudged.push(position) }
+    if silences.trading_spans(product.book, product.listed_traffic(traffic)).size < min_silences {
+      unjudged.push(position)
+    }
   }
 
   Analysis {

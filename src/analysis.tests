@@ -165,3 +165,29 @@ test "a delivery or a count between two episodes keeps their causes apart, and n
 test "goods that were counted before a stray sale stay in the back room" {
   expect causes_around([4700], [entry(at(11), :count, 12)]) == [:back_room, :phantom_stock]
 }
+
+// Up to three periods in the unruly store's four weeks, which may begin and end within an hour.
+fn some_periods(edit rng: random.Rng) -> List<Period> {
+  List.filled_by(rng.below(4), _ => {
+    from = at(rng.below(28), rng.below(24)) + 600 * rng.below(6)
+    Period { from, to: from + 600 * rng.below([12, 300, 1500][rng.below(3)]) }
+  })
+}
+
+// What was found of one product, apart from where its purchases shifted.
+fn own_findings(position: Int, store: Store) -> List<Finding> {
+  analyze(store, 2).findings
+    .filter(finding => finding.product == position)
+    .map(finding => Finding { ..finding, shifted: [] })
+}
+
+test "a delisting is an outage for its product, and nothing for any other" (seed: u32) {
+  set_time_limit(120s)
+  var rng = random.new(seed)
+  (store, delistings) = (unruly_store(edit rng), period.joined(some_periods(edit rng)))
+  var delisted = copy store, interrupted = copy store
+  delisted.products[2].delistings = delistings
+  interrupted.calendar.outages.extend(delistings)
+  expect own_findings(2, delisted) == own_findings(2, interrupted)
+  expect own_findings(0, delisted) == own_findings(0, store)
+}

@@ -62,7 +62,13 @@ fn read_store(folder: Path) -> Store {
     :optional,
     text => calendar.outages = records.parse_outages(text),
   )
-  (products, baskets) = read_records(folder).finish()
+  var (products, baskets) = read_records(folder).finish()
+  read_file(folder, "delistings.csv", :optional, text => {
+    for at, periods in records.parse_delistings(text, products) {
+      products[at].delistings = periods
+    }
+  })
+
   var pairs = List<Pair>()
   read_file(
     folder,

@@ -491,6 +491,7 @@ data Files {
   substitutes: List<Text> = [],
   hours: List<Text> = every_day.map(day => "{day},08:00,20:00"),
   outages: List<Text> = [],
+  delistings: List<Text> = [],
 }
 
 fn Files.run(self, command: Str = "episodes store") -> Text {
@@ -500,6 +501,7 @@ fn Files.run(self, command: Str = "episodes store") -> Text {
   write_file("store/substitutes.csv", "product,substitute\n{@substitutes.join("\n")}")
   write_file("store/hours.csv", "day,opens,closes\n{@hours.join("\n")}")
   write_file("store/outages.csv", "from,to\n{@outages.join("\n")}")
+  write_file("store/delistings.csv", "product,from,to\n{@delistings.join("\n")}")
   result = run_command(command)
   expect result.exit_code == 0
   result.stdout
@@ -850,5 +852,47 @@ test "the week before a stray sale has the next one's evidence, but its own book
       "milk,2026-09-27 18:30,2026-10-05 08:30,85,out_of_stock,nothing_recorded,-1,41,29,41,0,,the book said -1",
       "milk,2026-09-20 18:30,2026-09-27 18:30,83,out_of_stock,nothing_recorded,0,40,0,40,0,,the book said -1",
     ]
+  })
+}
+
+// The kiosk has four baskets in each of its six hours, and all have a bag. `buys` says whether a
+// product is in one, given the day and the basket's place in it. The first day is 2026-09-07.
+fn kiosk(day_count: Int, names: [Str], buys: fn(Str, Int, Int) -> Bool) -> Files {
+  var rows = List<Text>()
+  for day in 0..day_count {
+    for place in 0..24 {
+      time = shop.at(day - 119, 8 + place / 4) + 600 * (1 + place % 4)
+      start = "{wall_time.format(time)},{place + 1}"
+      rows.push("{start},bag,1")
+      for name in names {
+        if buys(name, day, place) { rows.push("{start},{name},1") }
+      }
+    }
+  }
+
+  Files { sales: rows, hours: every_day.map(day => "{day},08:00,14:00") }
+}
+
+test "a delisted week isn't a loss, and its silence stays whole" with scenarios {
+  files = Files {
+    ..kiosk(42, ["milk"], (_, day, place) => place % 4 == 3 and not (14 <= day < 25)),
+    delistings: ["milk,2026-09-21,2026-09-27"],
+  }
+
+  with_small_store(() => {
+    lines = files.run().lines().map(line => "{line}")
+    expect lines[0] == "milk: no sale from 2026-09-20 13:40 to 2026-10-02 08:40, in 99 baskets"
+    expect lines[3] == "  Lost      about 24 units, in 24 purchases"
+    expect Files { ..files, delistings: ["milk,2026-09-21,2026-10-01"] }.run()
+      == "No episodes were found.\n\nRead 1,008 baskets and 2 products.\n"
+  })
+}
+
+test "a bad delisting stops episodes, and not stock" with scenarios {
+  with_tea_shop(() => {
+    write_file("store/delistings.csv", "product,from,to\ntea,2027-01-09,2027-01-04\n")
+    expect run_command("episodes store")
+      == refusal("delistings.csv: the period ends before it begins, on line 2")
+    expect run_command("stock store").exit_code == 0
   })
 }

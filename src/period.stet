@@ -1,11 +1,31 @@
-// Stretches of time that a file lists, such as outages.
+// Stretches of time that a file lists, such as outages and delistings.
 import ./wall_time { Time }
 
 // It includes `from`, and not `to`.
 pub data Period { from: Int, to: Int }
 
+// The end of a period that never ends.
+pub const never_ends = wall_time.latest + 1
+
 pub fn Period.has(self, time: Time) -> Bool { @from <= time < @to }
 
 pub spec fn covers(periods: [Period], time: Time) -> Bool {
   any period in periods { period.from <= time < period.to }
+}
+
+// Returns the periods in order, with those that overlap or touch made one.
+pub fn joined(periods: [Period]) -> List<Period> {
+  claim every time: Time { covers(result, time) == covers(periods, time) }
+
+  var all = List<Period>()
+  for period in periods.sorted_by(period => period.from) {
+    if period.to <= period.from { continue }
+    if edit all.last() is some(last) and period.from <= last.to {
+      last.to = max(last.to, period.to)
+    } else {
+      all.push(period)
+    }
+  }
+
+  all
 }

@@ -1,5 +1,6 @@
 // What the records say about one product.
 import ./book { Book }
+import ./period { Period }
 import ./traffic { Traffic }
 import ./wall_time { Time }
 
@@ -7,11 +8,18 @@ import ./wall_time { Time }
 pub data Correction { time: Time, rung_up: Size = 0, taken_off: Size = 0 }
 
 // A purchase is a basket that had the product in it. `purchases` has their times, in any order.
+// `delistings` are in order, and apart.
 pub data Product {
   name: Text,
   book: Book,
   purchases: List<Time>,
   corrections: List<Correction> = [],
+  delistings: List<Period> = [],
+}
+
+// For this product alone, delisted time is like an outage.
+pub fn Product.listed_traffic(self, store_traffic: Traffic) -> Traffic {
+  store_traffic.without(@delistings)
 }
 
 // The mean of its purchases in trading time, as they were corrected. Those that came to nothing or

@@ -3,7 +3,7 @@ import csv
 import time
 import ./book { Book, Entry, Units }
 import ./calendar { Days, Offset, Shift }
-import ./period { Period }
+import ./period { Period, never_ends }
 import ./product { Correction, Product, are_by_name }
 import ./substitutes { Pair }
 import ./wall_time { Time, Weekday, seconds_per_day }
@@ -29,6 +29,7 @@ data CountRow { time: Stamp, product: Name, units: Units }
 data HoursRow { day: Name, opens: Text, closes: Text }
 data OutageRow { from: Stamp, to: Stamp }
 data SubstituteRow { product: Name, substitute: Name }
+data PeriodRow { product: Name, from: Text, to: Text }
 
 SaleRow is csv.Csv
 DeliveryRow is csv.Csv
@@ -36,6 +37,7 @@ CountRow is csv.Csv
 HoursRow is csv.Csv
 OutageRow is csv.Csv
 SubstituteRow is csv.Csv
+PeriodRow is csv.Csv
 
 fn problem_on(line: Int, message: Str) -> Problem {
   Problem { message: "{message}, on line {line}" }
@@ -220,4 +222,35 @@ pub fn parse_substitutes(text: Str, products: [Product]) -> List<Pair> {
 
   // Ties and rounding go by this order, so it can't be the file's.
   pairs.keys().sorted_by(pair => (pair.substitute, pair.product))
+}
+
+// Reads the time at which a period ends, or else begins. A bare date means that whole day.
+fn parse_bound(text: Str, is_end: Bool) -> Int? {
+  date = time.Date.parse(text) else return try wall_time.parse(text)
+  (date.day_number() + Int(is_end)) * seconds_per_day
+}
+
+fn parse_period(row: PeriodRow, line: Int) -> Period {
+  misfit = "must be a date such as 2027-01-04, or a local time such as 2027-01-04 09:30"
+  from = parse_bound(row.from, is_end: false) else fail problem_on(line, "from: {misfit}")
+  if row.to.is_empty() { return Period { from, to: never_ends } }
+  to = parse_bound(row.to, is_end: true) else fail problem_on(line, "to: {misfit}")
+
+  // A last day that's over as the period begins is before its first.
+  if to < from or (to == from and time.Date.parse(row.to) is not none) {
+    fail problem_on(line, "the period ends before it begins")
+  }
+
+  Period { from, to }
+}
+
+// Returns each product's delistings. A row about a product that this store lacks is passed over.
+pub fn parse_delistings(text: Str, products: [Product]) -> List<List<Period>> {
+  var listed = List.filled(products.size, List<Period>())
+  each_row<PeriodRow>(text, (row, line) => {
+    delisting = parse_period(row, line)
+    if product.find(products, row.product) is some(at) { listed[at].push(delisting) }
+  })
+
+  listed.map(periods => period.joined(periods))
 }

@@ -115,3 +115,46 @@ test "the mean purchase is of what shoppers took away in trading time" (rows: Li
   expect products[0].units_per_purchase(Traffic(baskets, shop.opening_hours()))
     == if taken_away.is_empty() { 1.0 } else { F64(taken_away.sum()) / F64(taken_away.size) }
 }
+
+fn delistings_of_tea(rows: Str) -> List<Period> {
+  products = [Product { name: "tea", book: Book([]), purchases: [] }]
+  parse_delistings("product,from,to\n{rows}", products)[0]
+}
+
+fn days(from: Int, to: Int) -> Period { Period { from: shop.at(from), to: shop.at(to) } }
+
+test "a bare date is that whole day, and a delisting with no end never ends" {
+  expect delistings_of_tea("tea,2027-01-04,2027-01-10") == [days(0, 7)]
+  expect delistings_of_tea("tea,2027-01-04,2027-01-04") == [days(0, 1)]
+  expect delistings_of_tea("tea,2027-01-04 09:00,2027-01-05T00:00")
+    == [Period { from: shop.at(0, 9), to: shop.at(1) }]
+  expect delistings_of_tea("tea,2027-01-04,{each("", "9999-12-31")}")
+    == [Period { from: shop.at(0), to: never_ends }]
+}
+
+test "delistings are one if they overlap or touch, and others' or empty ones are passed over" {
+  expect delistings_of_tea("""
+    tea,2027-01-09,2027-01-09
+    tea,2027-01-07,2027-01-07
+    kale,2027-01-08,
+    tea,2027-01-04,2027-01-06
+    tea,2027-01-05,2027-01-05
+    tea,2027-01-20 09:00,2027-01-20 09:00
+    """)
+    == [days(0, 4), days(5, 6)]
+}
+
+test "a period can't run backward, whichever product it names" {
+  dates =
+    each("2027-01-10,2027-01-04", "2027-01-05,2027-01-04", "2027-01-04 09:01,2027-01-04 09:00")
+  expect delistings_of_tea("{each("tea", "kale")},{dates}") fails Problem {
+    message: "the period ends before it begins, on line 2",
+  }
+}
+
+test "a period that can't be read is refused with its line and column" {
+  (dates, column) = each((",2027-01-04", "from"), ("2027-01-04,2027-02-30", "to"))
+  expect delistings_of_tea("tea,{dates}") fails Problem {
+    message: "{column}: must be a date such as 2027-01-04, or a local time such as 2027-01-04 09:30, on line 2",
+  }
+}
