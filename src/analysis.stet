@@ -118,6 +118,7 @@ fn describe(
   position: Size,
   product: Product,
   units_per_purchase: F64,
+  left_range_at: Time?,
   episode: Episode,
   traffic: Traffic,
 ) -> Finding {
@@ -157,7 +158,7 @@ fn describe(
   Finding {
     product: position,
     silence: episode.silence,
-    diagnosis,
+    diagnosis: diagnosis.ended_by_leaving(left_range_at),
     lost_purchases: rounded(lost),
     lost_units: rounded(lost * units_per_purchase),
     unshelved_units,
@@ -244,8 +245,10 @@ fn find_all(products: [Product], traffic: Traffic, odds: Odds) -> List<Finding> 
     if found.is_empty() { continue }
 
     units_per_purchase = product.units_per_purchase(listed)
-    var described =
-      found.map(episode => describe(position, product, units_per_purchase, episode, listed))
+    left_at = product.left_range_at(traffic)
+    var described = found.map(
+      episode => describe(position, product, units_per_purchase, left_at, episode, listed)
+    )
     look_past_strays(edit described, product.book, largest_remnant(units_per_purchase))
     prove silences_of(position, described) == found.map(episode => episode.silence)
     prove silences_of(position, findings) == []

@@ -188,6 +188,14 @@ test "a delisting is an outage for its product, and nothing for any other" (seed
   var delisted = copy store, interrupted = copy store
   delisted.products[2].delistings = delistings
   interrupted.calendar.outages.extend(delistings)
-  expect own_findings(2, delisted) == own_findings(2, interrupted)
+  var expected = own_findings(2, interrupted)
+  last_basket = store.calendar.trading_times(store.baskets).max() else panic("it has baskets")
+  if edit expected.last() is some(last) and last.silence.span.to is none {
+    for delisting in delistings {
+      if delisting.has(last_basket) { last.diagnosis.ending = :left_range(delisting.from) }
+    }
+  }
+
+  expect own_findings(2, delisted) == expected
   expect own_findings(0, delisted) == own_findings(0, store)
 }

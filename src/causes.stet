@@ -25,13 +25,14 @@ pub type Reason =
   | delivery_did_not_help
   | no_record
 
-// The record that came just before sales began again.
+// The record that came just before sales began again, or the delisting that kept them from it.
 pub type Ending =
   | delivery(Time)
   | count_correction(Time)
   | count(Time)
   | customer_return(Time)
   | nothing_recorded
+  | left_range(Time)
   | ongoing
 
 // `book` is the lowest book stock before any delivery or count, or before a write-off that's the
@@ -478,6 +479,17 @@ pub fn diagnose(
     } else {
       none
     },
+  }
+}
+
+// An episode that no sale ended is over once its product has left the range. Its cause stays.
+pub fn Diagnosis.ended_by_leaving(self, left_at: Time?) -> Diagnosis {
+  claim result == Diagnosis { ..self, ending: result.ending }
+
+  if @ending is :ongoing and left_at is some(time) {
+    Diagnosis { ..self, ending: :left_range(time) }
+  } else {
+    self
   }
 }
 

@@ -896,3 +896,55 @@ test "a bad delisting stops episodes, and not stock" with scenarios {
     expect run_command("stock store").exit_code == 0
   })
 }
+
+test "an episode that no sale ended is ended by leaving the range" with scenarios {
+  files = Files {
+    ..kiosk(28, ["jam", "milk", "tea"], (name, day, place) => {
+      place % 4 == 3 and day < if name == "jam" { 17 } else { 21 }
+    }),
+    counts: ["2026-09-07 07:00,jam,102", "2026-09-07 07:00,milk,138", "2026-09-07 07:00,tea,138"],
+    delistings: [
+      "milk,2026-09-28,",
+      "jam,2026-10-01,",
+      "jam,2026-09-28,2026-09-30",
+      "caviar,2026-09-01,",
+    ],
+  }
+
+  with_small_store(() => {
+    expect files.run() == """
+      tea: no sale since 2026-09-27 13:40, in 168 baskets
+        Cause     unexplained: the book said 12, so go and count it
+        Ended by  nothing yet
+        Lost      about 42 units, in 42 purchases
+
+      jam: no sale since 2026-09-23 13:40, in 96 baskets
+        Cause     out of stock: the book said 0
+        Ended by  leaving the range at 2026-09-28 00:00
+        Lost      about 24 units, in 24 purchases
+
+      likely cause  episodes  lost units
+      out of stock         1          24
+      unexplained          1          42
+
+      Read 672 baskets and 4 products.
+
+      """
+  })
+}
+
+test "a product has left the range only if it's delisted at the last basket" with scenarios {
+  (dates, ending) = each(
+    ("2026-10-02,2026-10-04 13:40", "nothing yet"),
+    ("2026-10-02,2026-10-04 13:41", "leaving the range at 2026-10-02 00:00"),
+    ("2026-10-04 13:40,", "leaving the range at 2026-10-04 13:40"),
+    ("2026-10-04 13:41,", "nothing yet"),
+  )
+
+  files = Files {
+    ..kiosk(28, ["milk"], (_, day, place) => place % 4 == 3 and day < 17),
+    delistings: ["milk,{dates}"],
+  }
+
+  with_small_store(() => { expect files.run().lines()[2] == "  Ended by  {ending}" })
+}

@@ -22,6 +22,12 @@ pub fn Product.listed_traffic(self, store_traffic: Traffic) -> Traffic {
   store_traffic.without(@delistings)
 }
 
+// When it left the range, if it's delisted at the store's last basket.
+pub fn Product.left_range_at(self, store_traffic: Traffic) -> Time? {
+  last = try store_traffic.times.get(store_traffic.times.size() - 1)
+  Time((try @delistings.first_where(delisting => delisting.has(last))).from)
+}
+
 // The mean of its purchases in trading time, as they were corrected. Those that came to nothing or
 // less are left out.
 pub fn Product.units_per_purchase(self, traffic: Traffic) -> F64 {

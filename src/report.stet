@@ -75,6 +75,7 @@ fn ending_text(ending: Ending) -> Text {
     :count(time) => "a count at {wall_time.format(time)}"
     :customer_return(time) => "a customer's return at {wall_time.format(time)}"
     :nothing_recorded => "a sale, with nothing recorded just before it"
+    :left_range(time) => "leaving the range at {wall_time.format(time)}"
     :ongoing => "nothing yet"
   }
 }
@@ -202,6 +203,7 @@ fn ending_name(ending: Ending) -> Str {
     :count(_) => "count"
     :customer_return(_) => "customer_return"
     :nothing_recorded => "nothing_recorded"
+    :left_range(_) => "left_range"
     :ongoing => "ongoing"
   }
 }

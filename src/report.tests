@@ -40,6 +40,7 @@ test "each ending has its own words, and its own name in the CSV" {
     (Ending.count(at(1)), "a count at 2027-01-05 00:00", "count"),
     (Ending.customer_return(at(1)), "a customer's return at 2027-01-05 00:00", "customer_return"),
     (Ending.nothing_recorded, "a sale, with nothing recorded just before it", "nothing_recorded"),
+    (Ending.left_range(at(1)), "leaving the range at 2027-01-05 00:00", "left_range"),
     (Ending.ongoing, "nothing yet", "ongoing"),
   )
 
