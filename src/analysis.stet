@@ -6,7 +6,7 @@ import ./episodes { Episode, Odds }
 import ./floats { rounding_keeps_order, scaling_keeps_order }
 import ./period { covers }
 import ./product { Product, are_by_name, largest_remnant }
-import ./silences { Silence, trading_silences, ends_at_next_sale, is_long, min_silences }
+import ./silences { Silence, usual_silences, ends_at_next_sale, is_long, min_silences }
 import ./substitutes { Gain, Loss, Pair, made_during, total_to }
 import ./traffic { Traffic }
 import ./wall_time { Time }
@@ -225,10 +225,7 @@ fn find_all(products: [Product], traffic: Traffic, odds: Odds) -> List<Finding> 
 
   claim every finding in result {
     product = products[finding.product]
-    is_long(
-      finding.silence.baskets,
-      trading_silences(product.book, product.listed_traffic(traffic)),
-    )
+    is_long(finding.silence.baskets, usual_silences(product, product.listed_traffic(traffic)))
   }
 
   var findings = List<Finding>()
@@ -344,7 +341,7 @@ pub fn analyze(store: Store, odds: Odds) -> Analysis {
   // It's long beside the product's silences as a whole, of which a busy season may supply most.
   claim every finding in result.findings {
     product = store.products[finding.product]
-    is_long(finding.silence.baskets, trading_silences(product.book, store.traffic_for(product)))
+    is_long(finding.silence.baskets, usual_silences(product, store.traffic_for(product)))
   }
 
   // Nobody is sent to the back room for goods that a count found missing.
@@ -386,14 +383,14 @@ pub fn analyze(store: Store, odds: Odds) -> Analysis {
 
   // The report names each product that has too few silences to be judged.
   claim every position, product in store.products {
-    silence_count = trading_silences(product.book, store.traffic_for(product)).size
+    silence_count = usual_silences(product, store.traffic_for(product)).size
     result.unjudged.has(position) == (silence_count < 10)
   }
 
   traffic = Traffic(store.baskets, store.calendar)
   var unjudged = List<Size>()
   for position, product in store.products {
-    if silences.trading_spans(product.book, product.listed_traffic(traffic)).size < min_silences {
+    if silences.trading_spans(product.book, product.usual_traffic(traffic)).size < min_silences {
       unjudged.push(position)
     }
   }

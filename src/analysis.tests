@@ -184,7 +184,7 @@ fn own_findings(position: Int, store: Store) -> List<Finding> {
 test "a delisting is an outage for its product, and nothing for any other" (seed: u32) {
   set_time_limit(120s)
   var rng = random.new(seed)
-  (store, delistings) = (unruly_store(edit rng), period.joined(some_periods(edit rng)))
+  (store, delistings) = (unruly_store(edit rng), period.joined(some_periods(edit rng), true))
   var delisted = copy store, interrupted = copy store
   delisted.products[2].delistings = delistings
   interrupted.calendar.outages.extend(delistings)

@@ -58,26 +58,50 @@ fn known_empty_spans(book: Book) -> List<Span> {
   spans
 }
 
+// What a product's history needs from its records, whichever part of its traffic that's about. Up
+// to `carried_since`, when it was first stocked or sold, the store may not have carried it.
+pub type Background { purchases: List<Time>, empty_spans: List<Span>, carried_since: Time? }
+  claim @purchases.is_sorted()
+
+pub fn Background.new(product: Product, traffic: Traffic) -> Background {
+  var purchases = copy product.purchases
+  purchases.sort_by_int(time => time)
+  first_sold = purchases.first_where(time => traffic.has(time)).map(time => time)
+  firsts = [first_sold, silences.first_stocked(product.book, traffic)].filter_map(time => time)
+  Background {
+    purchases,
+    empty_spans: known_empty_spans(product.book),
+    carried_since: firsts.min(),
+  }
+}
+
+// The positions of the purchases that are in this traffic, in order.
+fn Background.positions_in(self, traffic: Traffic) -> List<Size> {
+  (some(first), some(last)) = (traffic.times.first(), traffic.times.last()) else return []
+  from = @purchases.partition_point(time => time < first)
+  end = @purchases.partition_point(time => time <= last)
+  @purchases[from..end].filter_map(time => traffic.position_of(time))
+}
+
+pub fn History.new(product: Product, traffic: Traffic) -> History {
+  History.in_part(Background(product, traffic), traffic)
+}
+
 // Hours without goods say nothing about demand. If they were learned from, a product that sells out
 // every Sunday would seem not to be wanted on Sundays.
-pub fn History.new(product: Product, traffic: Traffic) -> History {
+pub fn History.in_part(background: Background, traffic: Traffic) -> History {
+  Background { empty_spans, carried_since, .. } = background
   var history = History {
     samples: traffic.hours.map(hour => Sample { slot: hour.slot, seen: hour.baskets }),
-    purchases: product.purchases.filter_map(time => traffic.position_of(time)),
+    purchases: background.positions_in(traffic),
   }
 
-  history.purchases.sort_by_int(position => position)
   for position in history.purchases { history.samples[traffic.hour_at(position)].purchases += 1 }
-
-  // Until it's first stocked or sold, the store may not have carried it.
-  stocked = silences.first_stocked(product.book, traffic)
   for at, hour in traffic.hours {
-    if stocked is some(time) and time < traffic.times.at(hour.baskets.first) { break }
+    if carried_since is some(time) and time < traffic.times.at(hour.baskets.first) { break }
     history.samples[at].shows_demand = false
-    if history.samples[at].purchases > 0 { break }
   }
 
-  empty_spans = known_empty_spans(product.book)
   for span in empty_spans { history.leave_out(span, traffic) }
   history.usual_wait = history.mean_wait()
   for span in empty_spans { history.trim_ends(span, traffic) }

@@ -1,10 +1,11 @@
 // Decides which of a product's silences were an empty shelf.
 import ./causes { Wait }
-import ./demand { Demand, History }
+import ./demand { Demand }
+import ./forecast { Outlook }
 import ./product { Product }
-import ./seasons { Pace }
+import ./seasons
 import ./silences {
-  Silence, all_silences, are_apart, ends_at_next_sale, is_long, long_silences, trading_silences,
+  Silence, all_silences, are_apart, ends_at_next_sale, is_long, long_silences, usual_silences,
   within,
 }
 import ./traffic { Span, Traffic }
@@ -30,16 +31,16 @@ const stall_chance = 0.01
 pub data Episode { silence: Silence, demand: Demand, expected: F64 }
 
 // Every wait for a purchase is a try, and among thousands a rare silence is to be expected.
-fn Episode.is_improbable(self, history: History, odds: Odds) -> Bool {
-  tries = history.purchases.size + 1
+fn Episode.is_improbable(self, outlook: Outlook, odds: Odds) -> Bool {
+  tries = outlook.purchases() + 1
   @demand.chance_of_silence(@expected) * F64(tries) * F64(odds) < 1.0
 }
 
-fn measure(silence: Silence, history: History, traffic: Traffic) -> Episode {
+fn measure(silence: Silence, outlook: Outlook) -> Episode {
   claim result.silence == silence
 
-  demand = history.demand_around(silence.span, traffic)
-  Episode { silence, expected: demand.expected(silence.span, traffic), demand }
+  demand = outlook.history.demand_around(silence.span, outlook.usual)
+  Episode { silence, expected: demand.expected(silence.span, outlook.listed), demand }
 }
 
 // Whether a silence passes both tests in the weeks that were slow beside its usual pace, if there
@@ -47,64 +48,57 @@ fn measure(silence: Silence, history: History, traffic: Traffic) -> Episode {
 spec fn stands_in_slow_weeks(
   silence: Silence,
   yardstick: [Silence],
-  history: History,
-  traffic: Traffic,
+  outlook: Outlook,
   odds: Odds,
 ) -> Bool {
-  usual = measure(silence, history, traffic)
-  slow_weeks = Pace { history, demand: usual.demand, traffic }.slow_weeks() else return true
+  usual = measure(silence, outlook)
+  slow_weeks = outlook.pace(usual.demand).slow_weeks() else return true
   is_long(silence.baskets, within(slow_weeks, yardstick))
-    and measure(silence, history.only(slow_weeks, traffic), traffic).is_improbable(history, odds)
+    and measure(silence, outlook.only(slow_weeks)).is_improbable(outlook, odds)
 }
 
 // Whether the product sold on each side of an episode at the pace that makes it improbable.
-spec fn Episode.is_amid_brisk_sales(self, history: History, traffic: Traffic) -> Bool {
-  Pace { history, demand: @demand, traffic }.is_kept_around(@silence.span)
+spec fn Episode.is_amid_brisk_sales(self, outlook: Outlook) -> Bool {
+  outlook.pace(@demand).is_kept_around(@silence.span)
 }
 
 // Whether a silence is improbable at the usual share, and no season can explain it.
-spec fn is_plain_gap(silence: Silence, history: History, traffic: Traffic, odds: Odds) -> Bool {
-  usual = measure(silence, history, traffic)
-  pace = Pace { history, demand: usual.demand, traffic }
-  usual.is_improbable(history, odds)
+spec fn is_plain_gap(silence: Silence, outlook: Outlook, odds: Odds) -> Bool {
+  usual = measure(silence, outlook)
+  pace = outlook.pace(usual.demand)
+  usual.is_improbable(outlook, odds)
     and (pace.is_kept_around(silence.span) or pace.slow_weeks() is none)
 }
 
 // Returns the episode, if the silence is one. A busy spell may have set the pace that makes it
 // improbable. So unless the product kept that pace around it, it has to pass both tests again in
 // the product's slow weeks. That's repeated, since those may have a lesser season among them.
-fn judge(
-  silence: Silence,
-  yardstick: [Silence],
-  history: History,
-  traffic: Traffic,
-  odds: Odds,
-) -> Episode? {
+fn judge(silence: Silence, yardstick: [Silence], outlook: Outlook, odds: Odds) -> Episode? {
   claim if result is some(episode) {
-    episode.silence == silence and episode.is_improbable(history, odds)
+    episode.silence == silence and episode.is_improbable(outlook, odds)
   }
 
   claim if result is not none {
-    measure(silence, history, traffic).is_amid_brisk_sales(history, traffic)
-      or stands_in_slow_weeks(silence, yardstick, history, traffic, odds)
+    measure(silence, outlook).is_amid_brisk_sales(outlook)
+      or stands_in_slow_weeks(silence, yardstick, outlook, odds)
   }
 
-  claim if is_plain_gap(silence, history, traffic, odds) { result is not none }
+  claim if is_plain_gap(silence, outlook, odds) { result is not none }
 
-  var episode = measure(silence, history, traffic)
+  var episode = measure(silence, outlook)
   spec usual = episode
-  while episode.is_improbable(history, odds) {
-    invariant identical(episode, usual) or not is_plain_gap(silence, history, traffic, odds)
+  while episode.is_improbable(outlook, odds) {
+    invariant identical(episode, usual) or not is_plain_gap(silence, outlook, odds)
     invariant identical(episode, usual)
-      or not episode.is_improbable(history, odds)
-      or stands_in_slow_weeks(silence, yardstick, history, traffic, odds)
+      or not episode.is_improbable(outlook, odds)
+      or stands_in_slow_weeks(silence, yardstick, outlook, odds)
 
-    pace = Pace { history, demand: episode.demand, traffic }
+    pace = outlook.pace(episode.demand)
     if pace.is_kept_around(silence.span) { return episode }
     slow_weeks = pace.slow_weeks() else return episode
     if not silences.is_long_for(slow_weeks, silence, yardstick) { break }
-    slower = measure(silence, history.only(slow_weeks, traffic), traffic)
-    if slower.expected >= episode.expected and slower.is_improbable(history, odds) {
+    slower = measure(silence, outlook.only(slow_weeks))
+    if slower.expected >= episode.expected and slower.is_improbable(outlook, odds) {
       return episode
     }
 
@@ -119,40 +113,31 @@ fn judge(
 fn judge_in_season(
   silence: Silence,
   busy_spells: [Span],
-  history: History,
-  traffic: Traffic,
+  outlook: Outlook,
   odds: Odds,
 ) -> Episode? {
   claim if result is some(episode) {
     episode.silence == silence
-      and episode.is_improbable(history, odds)
-      and episode.is_amid_brisk_sales(history, traffic)
+      and episode.is_improbable(outlook, odds)
+      and episode.is_amid_brisk_sales(outlook)
   }
 
-  season = try seasons.season_around(silence, busy_spells, traffic)
-  episode = measure(silence, history.only([season], traffic), traffic)
-  if episode.demand.is_bursty() or not episode.is_improbable(history, odds) { return none }
+  season = try seasons.season_around(silence, busy_spells, outlook.usual)
+  episode = measure(silence, outlook.only([season]))
+  if episode.demand.is_bursty() or not episode.is_improbable(outlook, odds) { return none }
 
-  if episode.expected < min_season_rise * measure(silence, history, traffic).expected {
-    return none
-  }
+  if episode.expected < min_season_rise * measure(silence, outlook).expected { return none }
 
-  pace = Pace { history, demand: episode.demand, traffic }
+  pace = outlook.pace(episode.demand)
   if pace.is_kept_around(silence.span) { episode } else { none }
 }
 
 // The rule that keeps a slow seller's ordinary silences out, even if it has a season.
-spec fn Episode.is_warranted(
-  self,
-  yardstick: [Silence],
-  history: History,
-  traffic: Traffic,
-  odds: Odds,
-) -> Bool {
-  @is_improbable(history, odds)
-    and (@is_amid_brisk_sales(history, traffic)
-      or measure(@silence, history, traffic).is_amid_brisk_sales(history, traffic)
-      or stands_in_slow_weeks(@silence, yardstick, history, traffic, odds))
+spec fn Episode.is_warranted(self, yardstick: [Silence], outlook: Outlook, odds: Odds) -> Bool {
+  @is_improbable(outlook, odds)
+    and (@is_amid_brisk_sales(outlook)
+      or measure(@silence, outlook).is_amid_brisk_sales(outlook)
+      or stands_in_slow_weeks(@silence, yardstick, outlook, odds))
 }
 
 // Whether `found` has every plain gap among the candidates, and only what the rules warrant.
@@ -160,17 +145,14 @@ spec fn is_outcome(
   found: [Episode],
   candidates: [Silence],
   yardstick: [Silence],
-  history: History,
-  traffic: Traffic,
+  outlook: Outlook,
   odds: Odds,
 ) -> Bool {
   (every episode in found {
-    candidates.has(episode.silence) and episode.is_warranted(yardstick, history, traffic, odds)
+    candidates.has(episode.silence) and episode.is_warranted(yardstick, outlook, odds)
   })
     and (every silence in candidates {
-      if is_plain_gap(silence, history, traffic, odds) {
-        found.any(episode => episode.silence == silence)
-      }
+      if is_plain_gap(silence, outlook, odds) { found.any(episode => episode.silence == silence) }
     })
     and (not are_apart(candidates) or are_apart(found.map(episode => episode.silence)))
 }
@@ -179,38 +161,34 @@ fn judge_each(
   candidates: [Silence],
   yardstick: [Silence],
   busy_spells: [Span],
-  history: History,
-  traffic: Traffic,
+  outlook: Outlook,
   odds: Odds,
 ) -> List<Episode> {
-  claim is_outcome(result, candidates, yardstick, history, traffic, odds)
+  claim is_outcome(result, candidates, yardstick, outlook, odds)
 
   var found = List<Episode>()
   for at, silence in candidates {
     invariant every episode in found {
-      candidates[..at].has(episode.silence)
-        and episode.is_warranted(yardstick, history, traffic, odds)
+      candidates[..at].has(episode.silence) and episode.is_warranted(yardstick, outlook, odds)
     }
 
     // No plain gap has been passed over.
     invariant every earlier in candidates[..at] {
-      if is_plain_gap(earlier, history, traffic, odds) {
-        found.any(episode => episode.silence == earlier)
-      }
+      if is_plain_gap(earlier, outlook, odds) { found.any(episode => episode.silence == earlier) }
     }
 
     invariant if are_apart(candidates) { are_apart(found.map(episode => episode.silence)) }
 
-    verdict = judge_in_season(silence, busy_spells, history, traffic, odds)
-      else judge(silence, yardstick, history, traffic, odds)
+    verdict = judge_in_season(silence, busy_spells, outlook, odds)
+      else judge(silence, yardstick, outlook, odds)
     if verdict is some(episode) { found.push(episode) }
   }
 
   found
 }
 
-// The last round of a search: the history that it went by, and what it found.
-data Search { history: History, episodes: List<Episode> }
+// The last round of a search: the outlook that it went by, and what it found.
+data Search { outlook: Outlook, episodes: List<Episode> }
 
 fn search(
   product: Product,
@@ -219,35 +197,35 @@ fn search(
   traffic: Traffic,
   odds: Odds,
 ) -> Search {
-  claim is_outcome(result.episodes, candidates, yardstick, result.history, traffic, odds)
+  claim is_outcome(result.episodes, candidates, yardstick, result.outlook, odds)
 
-  var history = History(product, traffic), found = List<Episode>()
-  busy_spells = seasons.busy_spells(history, yardstick, traffic)
+  var outlook = Outlook(product, traffic), found = List<Episode>()
+  busy_spells = seasons.busy_spells(outlook.history, yardstick, outlook.usual)
   for round in 0..rounds {
-    invariant round == 0 or is_outcome(found, candidates, yardstick, history, traffic, odds)
+    invariant round == 0 or is_outcome(found, candidates, yardstick, outlook, odds)
 
-    for episode in found { history.leave_out_silence(episode.silence.span, traffic) }
+    for episode in found { outlook.leave_out_silence(episode.silence.span) }
     found_before = found.size
-    found = judge_each(candidates, yardstick, busy_spells, history, traffic, odds)
+    found = judge_each(candidates, yardstick, busy_spells, outlook, odds)
     if found.size == found_before { break }
   }
 
-  Search { history, episodes: found }
+  Search { outlook, episodes: found }
 }
 
 // What the search learned about a product's demand, for the claims to name.
-fn final_history(product: Product, traffic: Traffic, odds: Odds) -> History {
-  yardstick = trading_silences(product.book, traffic)
+fn final_outlook(product: Product, traffic: Traffic, odds: Odds) -> Outlook {
+  yardstick = usual_silences(product, traffic)
   search(
     product,
     yardstick,
     long_silences(all_silences(product.book, traffic), yardstick),
     traffic,
     odds,
-  ).history
+  ).outlook
 }
 
-// Returns the product's episodes, in order of time.
+// Returns the product's episodes, in order of time. `traffic` is that in which it was listed.
 pub fn find(product: Product, traffic: Traffic, odds: Odds) -> List<Episode> {
   // Only trading time is evidence.
   claim every episode in result {
@@ -259,23 +237,22 @@ pub fn find(product: Product, traffic: Traffic, odds: Odds) -> List<Episode> {
 
   // It's long beside the product's silences as a whole, of which a busy season may supply most.
   claim every episode in result {
-    is_long(episode.silence.baskets, trading_silences(product.book, traffic))
+    is_long(episode.silence.baskets, usual_silences(product, traffic))
   }
 
   // So unless brisk sales surround it, it's also long and improbable for the slow weeks.
   claim every episode in result {
     episode.is_warranted(
-      trading_silences(product.book, traffic),
-      final_history(product, traffic, odds),
-      traffic,
+      usual_silences(product, traffic),
+      final_outlook(product, traffic, odds),
       odds,
     )
   }
 
   // A plain gap is found, if it's long.
   claim every silence in all_silences(product.book, traffic) {
-    if is_long(silence.baskets, trading_silences(product.book, traffic))
-        and is_plain_gap(silence, final_history(product, traffic, odds), traffic, odds) {
+    if is_long(silence.baskets, usual_silences(product, traffic))
+        and is_plain_gap(silence, final_outlook(product, traffic, odds), odds) {
       result.any(episode => episode.silence == silence)
     }
   }
@@ -283,7 +260,7 @@ pub fn find(product: Product, traffic: Traffic, odds: Odds) -> List<Episode> {
   // No time is in two episodes.
   claim are_apart(result.map(episode => episode.silence))
 
-  yardstick = trading_silences(product.book, traffic)
+  yardstick = usual_silences(product, traffic)
   candidates = long_silences(all_silences(product.book, traffic), yardstick)
   if candidates.is_empty() { return [] }
   search(product, yardstick, candidates, traffic, odds).episodes

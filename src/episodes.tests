@@ -460,8 +460,7 @@ test "a season's pace replaces the usual share only if it's a quarter higher" {
   )
   silence =
     all_silences(tea.book, traffic).max_by(silence => silence.baskets) else panic("it has silences")
-  verdict =
-    judge_in_season(silence, [shop.days(35, 56)], History(tea, traffic), traffic, usual_odds)
+  verdict = judge_in_season(silence, [shop.days(35, 56)], Outlook(tea, traffic), usual_odds)
   expect (verdict is not none) == is_replaced
 }
 
@@ -478,4 +477,17 @@ test "a slow seller's pauses between rushes aren't gaps in a season" {
   })
 
   expect spans(product, footfall(91)) == []
+}
+
+// The product, with a promotion from the start of one day to the start of another for each pair.
+fn promoted(take product: Product, days: [(Int, Int)]) -> Product {
+  product.promotions = days.map(((from, to)) => Period { from: at(from), to: at(to) })
+  product
+}
+
+test "the usual share is learned outside promotions, however long they are" {
+  tea = goods(56, [], b => b.number % (if b.day < 46 { 8 } else { 10 }) == 0 and b.day != 50)
+  [episode] =
+    find(promoted(tea, [(0, 46)]), footfall(56), usual_odds) else panic("there's one episode")
+  expect episode.expected.round() == 37.0
 }

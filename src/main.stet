@@ -63,8 +63,14 @@ fn read_store(folder: Path) -> Store {
     text => calendar.outages = records.parse_outages(text),
   )
   var (products, baskets) = read_records(folder).finish()
+  read_file(folder, "promotions.csv", :optional, text => {
+    for at, periods in records.parse_periods(text, :promotions, products) {
+      products[at].promotions = periods
+    }
+  })
+
   read_file(folder, "delistings.csv", :optional, text => {
-    for at, periods in records.parse_delistings(text, products) {
+    for at, periods in records.parse_periods(text, :delistings, products) {
       products[at].delistings = periods
     }
   })

@@ -491,6 +491,7 @@ data Files {
   substitutes: List<Text> = [],
   hours: List<Text> = every_day.map(day => "{day},08:00,20:00"),
   outages: List<Text> = [],
+  promotions: List<Text> = [],
   delistings: List<Text> = [],
 }
 
@@ -501,6 +502,7 @@ fn Files.run(self, command: Str = "episodes store") -> Text {
   write_file("store/substitutes.csv", "product,substitute\n{@substitutes.join("\n")}")
   write_file("store/hours.csv", "day,opens,closes\n{@hours.join("\n")}")
   write_file("store/outages.csv", "from,to\n{@outages.join("\n")}")
+  write_file("store/promotions.csv", "product,from,to\n{@promotions.join("\n")}")
   write_file("store/delistings.csv", "product,from,to\n{@delistings.join("\n")}")
   result = run_command(command)
   expect result.exit_code == 0
@@ -947,4 +949,31 @@ test "a product has left the range only if it's delisted at the last basket" wit
   }
 
   with_small_store(() => { expect files.run().lines()[2] == "  Ended by  {ending}" })
+}
+
+test "a promotion has to end" with scenarios {
+  with_tea_shop(() => {
+    write_file("store/promotions.csv", "product,from,to\ntea,2027-01-04,\n")
+    expect run_command("episodes store")
+      == refusal("promotions.csv: to: can't be blank, since a promotion has to end, on line 2")
+    expect run_command("stock store").exit_code == 0
+  })
+}
+
+test "a long promotion doesn't make the slow week after it look empty" with scenarios {
+  last_week: List<List<Int>> = [[6, 19], [4, 15], [2, 13], [], [14], [1, 10, 21], [7, 14, 22]]
+  files = Files {
+    ..kiosk(28, ["saffron"], (_, day, place) => if day < 21 {
+      place % 2 == 1
+    } else {
+      last_week[day - 21].has(place)
+    }),
+    counts: ["2026-09-07 07:00,saffron,500"],
+  }
+
+  with_small_store(() => {
+    expect files.run().starts_with("saffron: no sale")
+    expect Files { ..files, promotions: ["saffron,2026-09-07,2026-09-27"] }.run()
+      == "No episodes were found.\n\nRead 672 baskets and 2 products.\n"
+  })
 }

@@ -1,4 +1,4 @@
-// Stretches of time that a file lists, such as outages and delistings.
+// Stretches of time that a file lists, such as outages, promotions and delistings.
 import ./wall_time { Time }
 
 // It includes `from`, and not `to`.
@@ -13,14 +13,15 @@ pub spec fn covers(periods: [Period], time: Time) -> Bool {
   any period in periods { period.from <= time < period.to }
 }
 
-// Returns the periods in order, with those that overlap or touch made one.
-pub fn joined(periods: [Period]) -> List<Period> {
+// Returns the periods in order, with those that overlap made one.
+pub fn joined(periods: [Period], joins_touching: Bool) -> List<Period> {
   claim every time: Time { covers(result, time) == covers(periods, time) }
 
   var all = List<Period>()
   for period in periods.sorted_by(period => period.from) {
     if period.to <= period.from { continue }
-    if edit all.last() is some(last) and period.from <= last.to {
+    if edit all.last() is some(last)
+        and (period.from < last.to or (joins_touching and period.from == last.to)) {
       last.to = max(last.to, period.to)
     } else {
       all.push(period)

@@ -8,12 +8,13 @@ import ./wall_time { Time }
 pub data Correction { time: Time, rung_up: Size = 0, taken_off: Size = 0 }
 
 // A purchase is a basket that had the product in it. `purchases` has their times, in any order.
-// `delistings` are in order, and apart.
+// `promotions` are in order and don't overlap, and nor do `delistings`.
 pub data Product {
   name: Text,
   book: Book,
   purchases: List<Time>,
   corrections: List<Correction> = [],
+  promotions: List<Period> = [],
   delistings: List<Period> = [],
 }
 
@@ -22,9 +23,14 @@ pub fn Product.listed_traffic(self, store_traffic: Traffic) -> Traffic {
   store_traffic.without(@delistings)
 }
 
+// The traffic in which it was neither promoted nor delisted.
+pub fn Product.usual_traffic(self, store_traffic: Traffic) -> Traffic {
+  store_traffic.without(@delistings + @promotions)
+}
+
 // When it left the range, if it's delisted at the store's last basket.
 pub fn Product.left_range_at(self, store_traffic: Traffic) -> Time? {
-  last = try store_traffic.times.get(store_traffic.times.size() - 1)
+  last = try store_traffic.times.last()
   Time((try @delistings.first_where(delisting => delisting.has(last))).from)
 }
 

@@ -244,13 +244,20 @@ fn parse_period(row: PeriodRow, line: Int) -> Period {
   Period { from, to }
 }
 
-// Returns each product's delistings. A row about a product that this store lacks is passed over.
-pub fn parse_delistings(text: Str, products: [Product]) -> List<List<Period>> {
-  var listed = List.filled(products.size, List<Period>())
+pub type PeriodList = promotions | delistings
+
+// Returns each product's periods. A row about a product that this store lacks is passed over.
+pub fn parse_periods(text: Str, list: PeriodList, products: [Product]) -> List<List<Period>> {
+  var by_product = List.filled(products.size, List<Period>())
   each_row<PeriodRow>(text, (row, line) => {
-    delisting = parse_period(row, line)
-    if product.find(products, row.product) is some(at) { listed[at].push(delisting) }
+    if list == :promotions and row.to.is_empty() {
+      fail problem_on(line, "to: can't be blank, since a promotion has to end")
+    }
+
+    listed = parse_period(row, line)
+    if product.find(products, row.product) is some(at) { by_product[at].push(listed) }
   })
 
-  listed.map(periods => period.joined(periods))
+  // One promotion may follow another, at a different pace.
+  by_product.map(periods => period.joined(periods, joins_touching: list == :delistings))
 }

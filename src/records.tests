@@ -116,10 +116,12 @@ test "the mean purchase is of what shoppers took away in trading time" (rows: Li
     == if taken_away.is_empty() { 1.0 } else { F64(taken_away.sum()) / F64(taken_away.size) }
 }
 
-fn delistings_of_tea(rows: Str) -> List<Period> {
+fn periods_of_tea(list: PeriodList, rows: Str) -> List<Period> {
   products = [Product { name: "tea", book: Book([]), purchases: [] }]
-  parse_delistings("product,from,to\n{rows}", products)[0]
+  parse_periods("product,from,to\n{rows}", list, products)[0]
 }
+
+fn delistings_of_tea(rows: Str) -> List<Period> { periods_of_tea(:delistings, rows) }
 
 fn days(from: Int, to: Int) -> Period { Period { from: shop.at(from), to: shop.at(to) } }
 
@@ -147,7 +149,7 @@ test "delistings are one if they overlap or touch, and others' or empty ones are
 test "a period can't run backward, whichever product it names" {
   dates =
     each("2027-01-10,2027-01-04", "2027-01-05,2027-01-04", "2027-01-04 09:01,2027-01-04 09:00")
-  expect delistings_of_tea("{each("tea", "kale")},{dates}") fails Problem {
+  expect periods_of_tea(each(PeriodList.all), "{each("tea", "kale")},{dates}") fails Problem {
     message: "the period ends before it begins, on line 2",
   }
 }
@@ -157,4 +159,13 @@ test "a period that can't be read is refused with its line and column" {
   expect delistings_of_tea("tea,{dates}") fails Problem {
     message: "{column}: must be a date such as 2027-01-04, or a local time such as 2027-01-04 09:30, on line 2",
   }
+}
+
+test "promotions are one if they overlap, and not if they only touch" {
+  expect periods_of_tea(:promotions, """
+    tea,2027-01-09,2027-01-10
+    tea,2027-01-06,2027-01-08
+    tea,2027-01-04,2027-01-06
+    """)
+    == [days(0, 5), days(5, 7)]
 }

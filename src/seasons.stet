@@ -110,8 +110,7 @@ pub fn Pace.slow_weeks(self) -> List<Span>? {
 // The spells before, between and after a product's slow weeks. There are none if it has no slow
 // weeks. The busy pace is taken from the median silence, since a season supplies most of them.
 pub fn busy_spells(history: History, all: [Silence], traffic: Traffic) -> List<Span> {
-  require not all.is_empty()
-
+  if all.is_empty() { return [] }
   demand = Demand.flat(F64(2).ln() / F64(silences.median_length(all) + 1))
   slow_weeks = Pace { history, demand, traffic }.slow_weeks() else return []
   var spells = List<Span>(), from = wall_time.earliest
@@ -128,6 +127,6 @@ pub fn busy_spells(history: History, all: [Silence], traffic: Traffic) -> List<S
 pub fn season_around(silence: Silence, busy_spells: [Span], traffic: Traffic) -> Span? {
   if silence.span.to is none { return none }
   spell = try busy_spells.first_where(spell => spell.overlap(silence.span) == silence.span)
-  rest = traffic.baskets_in(spell) - silence.baskets
+  rest = traffic.baskets_in(spell) - traffic.baskets_in(silence.span)
   if rest >= min_weeks * traffic.baskets_per_week { spell } else { none }
 }

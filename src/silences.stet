@@ -1,5 +1,6 @@
 // The pauses in a product's sales, and which of them are long for that product.
 import ./book { Book }
+import ./product { Product }
 import ./traffic { Span, Traffic }
 import ./wall_time { Time }
 
@@ -34,7 +35,7 @@ pub spec fn are_apart(all: [Silence]) -> Bool { all.sorted((a, b) => ends_before
 pub fn first_stocked(book: Book, traffic: Traffic) -> Time? {
   entry =
     try book.entries.first_where(entry => entry.kind is :delivery | :count and entry.units > 0)
-  max(entry.time, try traffic.times.get(0))
+  max(entry.time, try traffic.times.first())
 }
 
 // Returns the spans between a product's sales, in order, with those before the first sale and after
@@ -92,6 +93,11 @@ pub fn trading_silences(book: Book, traffic: Traffic) -> List<Silence> {
   }
 
   trading_spans(book, traffic).map(span => Silence { span, baskets: traffic.baskets_in(span) })
+}
+
+// Those outside its promotions, which are passed over as an outage is.
+pub fn usual_silences(product: Product, listed: Traffic) -> List<Silence> {
+  trading_silences(product.book, listed.without(product.promotions))
 }
 
 // Whether a silence of this many baskets is at least eight times as long as most of `all`. Each of

@@ -93,6 +93,9 @@ pub fn Timeline.get(self, position: Int) -> Time? {
   @store.value[run.first..run.end].get(position - run.before)
 }
 
+pub fn Timeline.first(self) -> Time? { @get(0) }
+pub fn Timeline.last(self) -> Time? { @get(@size() - 1) }
+
 pub fn Timeline.at(self, position: Size) -> Time {
   @get(position) else panic("the position is a basket's")
 }
