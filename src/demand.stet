@@ -374,12 +374,27 @@ fn Demand.learned(samples: [Sample], idle: [Slot], traffic: Traffic) -> Demand {
   Demand { shares, purchases, clump_size }
 }
 
+// The hours of the week in which `usual` expects nothing, unless this history has a purchase in one
+// of them at the same time of day.
+pub fn History.still_idle(self, usual: Demand) -> List<Slot> {
+  if usual.purchases == 0 { return [] }
+  sold = @samples.filter(sample => sample.purchases > 0 and usual.shares[sample.slot] == 0.0)
+  List
+    .filled_by(hours_per_week, slot => Slot(slot))
+    .filter(slot => usual.shares[slot] == 0.0 and not sold.any(s => s.slot % 24 == slot % 24))
+}
+
 // Learns the demand from the weeks around a span, and not from the span itself.
-pub fn History.demand_around(self, span: Span, traffic: Traffic) -> Demand {
+pub fn History.demand_around(
+  self,
+  span: Span,
+  traffic: Traffic,
+  known_idle: [Slot] = [],
+) -> Demand {
   stretches = @stretches_around(span, traffic)
   samples = ordinary_samples(stretches)
   overall = Demand.learned(samples, [], traffic)
-  idle = idle_slots(stretches, overall.shares)
+  idle = idle_slots(stretches, overall.shares) + known_idle
   if idle.is_empty() { return overall }
 
   habitual = Demand.learned(samples, idle, traffic)
@@ -402,25 +417,20 @@ pub fn Demand.is_bursty(self) -> Bool { @clump_size >= 1.5 }
 pub fn Demand.is_thin(self) -> Bool { @purchases < purchases_per_stretch }
 
 // The purchases that the span's traffic would usually bring.
-pub fn Demand.expected(self, span: Span, traffic: Traffic) -> F64 { traffic.weigh(span, @shares) }
-
-// No more is expected of the rest of a span than of all of it.
-pub proof fn less_is_left(demand: Demand, span: Span, time: Time, traffic: Traffic) {
-  require span.reaches(time)
-  claim is_part_of(
-    demand.expected(Span { ..span, from: time }, traffic),
-    demand.expected(span, traffic),
-  )
-
-  (rest, whole) = (traffic.range_of(Span { ..span, from: time }), traffic.range_of(span))
-  fewer_weigh_less(traffic.hours, traffic.hours.size, rest, whole, demand.shares)
+pub fn Demand.expected(self, span: Span, traffic: Traffic) -> F64 {
+  @expected_of(traffic.range_of(span), traffic)
 }
 
-pub proof fn none_is_negative(demand: Demand, span: Span, traffic: Traffic) {
-  claim is_not_negative(demand.expected(span, traffic))
+pub fn Demand.expected_of(self, baskets: Range, traffic: Traffic) -> F64 {
+  traffic.weigh(baskets, @shares)
+}
 
-  baskets = traffic.range_of(span)
-  fewer_weigh_less(traffic.hours, traffic.hours.size, baskets, baskets, demand.shares)
+// No more is expected of some baskets than of all of them.
+pub proof fn fewer_bring_less(demand: Demand, part: Range, whole: Range, traffic: Traffic) {
+  require part.size() == 0 or (whole.first <= part.first and part.end <= whole.end)
+  claim is_part_of(demand.expected_of(part, traffic), demand.expected_of(whole, traffic))
+
+  fewer_weigh_less(traffic.hours, traffic.hours.size, part, whole, demand.shares)
 }
 
 // What `demand` expects of these baskets, leaving out the hours that say nothing about demand.

@@ -1,7 +1,6 @@
 // Decides which of a product's silences were an empty shelf.
 import ./causes { Wait }
-import ./demand { Demand }
-import ./forecast { Outlook }
+import ./forecast { Forecast, Outlook }
 import ./product { Product }
 import ./seasons
 import ./silences {
@@ -27,20 +26,26 @@ const min_season_rise = 1.25
 // The bar for a silence after a delivery or a count, where there's only the one silence to test.
 const stall_chance = 0.01
 
-// `expected` is the purchases that the silence's traffic would usually have brought.
-pub data Episode { silence: Silence, demand: Demand, expected: F64 }
+// `expected` is the purchases that the silence's traffic would have brought to a stocked shelf, and
+// `chance` is how likely that was to sell nothing.
+pub data Episode { silence: Silence, forecast: Forecast, expected: F64, chance: F64 }
 
 // Every wait for a purchase is a try, and among thousands a rare silence is to be expected.
 fn Episode.is_improbable(self, outlook: Outlook, odds: Odds) -> Bool {
   tries = outlook.purchases() + 1
-  @demand.chance_of_silence(@expected) * F64(tries) * F64(odds) < 1.0
+  @chance * F64(tries) * F64(odds) < 1.0
 }
 
 fn measure(silence: Silence, outlook: Outlook) -> Episode {
   claim result.silence == silence
 
-  demand = outlook.history.demand_around(silence.span, outlook.usual)
-  Episode { silence, expected: demand.expected(silence.span, outlook.listed), demand }
+  forecast = outlook.forecast(silence.span)
+  Episode {
+    silence,
+    expected: forecast.expected(silence.span, outlook.listed),
+    chance: forecast.chance_of_silence(silence.span, [], outlook.listed),
+    forecast,
+  }
 }
 
 // Whether a silence passes both tests in the weeks that were slow beside its usual pace, if there
@@ -52,20 +57,20 @@ spec fn stands_in_slow_weeks(
   odds: Odds,
 ) -> Bool {
   usual = measure(silence, outlook)
-  slow_weeks = outlook.pace(usual.demand).slow_weeks() else return true
+  slow_weeks = outlook.pace(usual.forecast.usual).slow_weeks() else return true
   is_long(silence.baskets, within(slow_weeks, yardstick))
     and measure(silence, outlook.only(slow_weeks)).is_improbable(outlook, odds)
 }
 
 // Whether the product sold on each side of an episode at the pace that makes it improbable.
 spec fn Episode.is_amid_brisk_sales(self, outlook: Outlook) -> Bool {
-  outlook.pace(@demand).is_kept_around(@silence.span)
+  outlook.pace(@forecast.usual).is_kept_around(@silence.span)
 }
 
 // Whether a silence is improbable at the usual share, and no season can explain it.
 spec fn is_plain_gap(silence: Silence, outlook: Outlook, odds: Odds) -> Bool {
   usual = measure(silence, outlook)
-  pace = outlook.pace(usual.demand)
+  pace = outlook.pace(usual.forecast.usual)
   usual.is_improbable(outlook, odds)
     and (pace.is_kept_around(silence.span) or pace.slow_weeks() is none)
 }
@@ -93,7 +98,7 @@ fn judge(silence: Silence, yardstick: [Silence], outlook: Outlook, odds: Odds) -
       or not episode.is_improbable(outlook, odds)
       or stands_in_slow_weeks(silence, yardstick, outlook, odds)
 
-    pace = outlook.pace(episode.demand)
+    pace = outlook.pace(episode.forecast.usual)
     if pace.is_kept_around(silence.span) { return episode }
     slow_weeks = pace.slow_weeks() else return episode
     if not silences.is_long_for(slow_weeks, silence, yardstick) { break }
@@ -124,11 +129,13 @@ fn judge_in_season(
 
   season = try seasons.season_around(silence, busy_spells, outlook.usual)
   episode = measure(silence, outlook.only([season]))
-  if episode.demand.is_bursty() or not episode.is_improbable(outlook, odds) { return none }
+  if episode.forecast.usual.is_bursty() or not episode.is_improbable(outlook, odds) { return none }
 
-  if episode.expected < min_season_rise * measure(silence, outlook).expected { return none }
+  in_season = episode.forecast.usual.expected(silence.span, outlook.listed)
+  usually = outlook.forecast(silence.span).usual.expected(silence.span, outlook.listed)
+  if in_season < min_season_rise * usually { return none }
 
-  pace = outlook.pace(episode.demand)
+  pace = outlook.pace(episode.forecast.usual)
   if pace.is_kept_around(silence.span) { episode } else { none }
 }
 
@@ -268,18 +275,18 @@ pub fn find(product: Product, traffic: Traffic, odds: Odds) -> List<Episode> {
 
 fn Episode.expected_in(self, wait: Wait, traffic: Traffic) -> F64 {
   claim if @silence.span.reaches(wait.since) {
-    not (result > @demand.expected(@silence.span, traffic))
+    not (result > @forecast.expected(@silence.span, traffic))
   }
 
   rest = Span { ..@silence.span, from: wait.since }
-  var expected = @demand.expected(rest, traffic)
+  var expected = @forecast.expected(rest, traffic)
   proof if @silence.span.reaches(wait.since) {
-    demand.less_is_left(@demand, @silence.span, wait.since, traffic)
+    forecast.less_is_left(@forecast, @silence.span, wait.since, traffic)
   }
 
   for span in wait.gone {
-    proof demand.none_is_negative(@demand, span, traffic)
-    expected -= @demand.expected(span, traffic)
+    proof forecast.none_is_negative(@forecast, span, traffic)
+    expected -= @forecast.expected(span, traffic)
   }
 
   expected
@@ -287,7 +294,8 @@ fn Episode.expected_in(self, wait: Wait, traffic: Traffic) -> F64 {
 
 // Whether a wait lasted so long that the shelf was probably still empty.
 pub fn Episode.is_stalled(self, wait: Wait, traffic: Traffic) -> Bool {
-  @demand.chance_of_silence(@expected_in(wait, traffic)) < stall_chance
+  @forecast.chance_of_silence(Span { ..@silence.span, from: wait.since }, wait.gone, traffic)
+    < stall_chance
 }
 
 // The purchase that ends an episode is one of those that were expected, and wasn't lost.
@@ -296,7 +304,7 @@ fn Episode.lost_of(self, expected: F64) -> F64 {
 }
 
 pub fn Episode.lost_purchases(self, traffic: Traffic) -> F64 {
-  @lost_of(@demand.expected(@silence.span, traffic))
+  @lost_of(@forecast.expected(@silence.span, traffic))
 }
 
 pub fn Episode.lost_purchases_in(self, wait: Wait, traffic: Traffic) -> F64 {

@@ -491,3 +491,65 @@ test "the usual share is learned outside promotions, however long they are" {
     find(promoted(tea, [(0, 46)]), footfall(56), usual_odds) else panic("there's one episode")
   expect episode.expected.round() == 37.0
 }
+
+// Eight weeks of tea, which is in one basket of twenty. In the fourth it's promoted, and is in
+// those that `buys` picks.
+fn promoted_tea(buys: fn(Basket) -> Bool) -> Product {
+  promoted(goods(56, [], b => if b.day / 7 == 3 { buys(b) } else { b.number % 20 == 0 }), [
+    (21, 28),
+  ])
+}
+
+// The purchases that were expected in each episode of eight weeks.
+fn expected_in_each(product: Product) -> List<F64> {
+  find(product, footfall(56), usual_odds).map(episode => episode.expected.round())
+}
+
+test "a promotion's pace leaves out its other empty days" {
+  expect expected_in_each(promoted_tea(b => b.number % 5 == 0 and b.day is not 22 | 24))
+    == [73.0, 73.0]
+}
+
+test "a promotion has its own pace from its tenth purchase" {
+  // One basket in three has tea, until it sells out. The usual share expects 2 of that hour, and
+  // 126 of the week.
+  (sold, expected) = each((9, 124.0), (10, 831.0))
+  expect expected_in_each(promoted_tea(b => b.number % 3 == 0 and b.number % 2520 < 3 * sold))
+    == [expected]
+}
+
+test "the usual share stands in for a promotion's lower pace" {
+  expect expected_in_each(promoted_tea(b => b.number % 30 == 0 and b.day is not 23 | 24)) == [37.0]
+}
+
+test "promotions that touch each have their own pace" {
+  tea = goods(56, [], b => match b.day {
+    27 | 28 => false
+    21..=26 => b.number % 2 == 0
+    29..=34 => b.number % 5 == 0
+    else => b.number % 20 == 0
+  })
+
+  expect expected_in_each(promoted(tea, [(21, 28), (28, 35)])) == [181.0 + 72.0]
+}
+
+test "a wait is judged at the pace of the promotion that it's in" {
+  tea = promoted_tea(b => b.number % 2 == 0 and b.day != 24)
+  [episode] = find(tea, footfall(56), usual_odds) else panic("there's one episode")
+  expect episode.is_stalled(Wait { since: at(24, 19) }, footfall(56))
+  expect not episode.is_stalled(Wait { since: at(24, 20) - 600 }, footfall(56))
+}
+
+test "a product that's never sold on Sunday mornings isn't reported on a promotion's" {
+  expect spans(promoted(beer(_ => false), [(22, 29)]), footfall(56)) == []
+}
+
+test "a promotion that sells in hours that are usually idle is missed in them" {
+  tea = goods(56, [], b => if b.day / 7 == 3 {
+    b.day != 24
+  } else {
+    b.number % 2 == 0 and b.hour < 17
+  })
+
+  expect expected_in_each(promoted(tea, [(21, 28)])) == [360.0]
+}

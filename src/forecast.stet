@@ -1,29 +1,127 @@
 // Says what a product would have sold, from its usual share and its promotions.
 import ./demand { Background, Demand, History }
+import ./floats { is_not_negative, is_part_of }
 import ./product { Product }
 import ./seasons { Pace }
-import ./traffic { Span, Traffic }
+import ./traffic { Range, Span, Traffic }
+import ./wall_time { Time }
+
+// A promotion with fewer purchases than this has no pace of its own.
+const min_purchases = 10
+
+// `baskets` has the positions of its `traffic` in the product's listed traffic.
+data Promotion { baskets: Range, traffic: Traffic, history: History }
 
 // What's known of a product's demand. `listed` is the traffic in which it could be bought, and
 // `usual` is the part of that outside its promotions, which is all that `history` has.
-pub data Outlook { listed: Traffic, usual: Traffic, history: History }
+pub type Outlook {
+  pub readonly listed: Traffic,
+  pub readonly usual: Traffic,
+  pub readonly history: History,
+  promotions: List<Promotion>,
+}
 
 pub fn Outlook.new(product: Product, listed: Traffic) -> Outlook {
+  background = Background(product, listed)
+  promotions = product.promotions.map(period => {
+    traffic = listed.during(period)
+    history = History.in_part(background, traffic)
+    Promotion { baskets: listed.range_during(period), traffic, history }
+  })
+
   usual = listed.without(product.promotions)
-  Outlook { listed, history: History.in_part(Background(product, listed), usual), usual }
+  Outlook { listed, history: History.in_part(background, usual), usual, promotions }
 }
 
 // The same, with a usual share that's learned only from these spells.
 pub fn Outlook.only(self, spells: [Span]) -> Outlook {
-  Outlook { listed: @listed, usual: @usual, history: @history.only(spells, @usual) }
+  Outlook { ..self, history: @history.only(spells, @usual) }
 }
 
 // Stops learning from an episode.
-pub fn Outlook.leave_out_silence(edit self, span: Span) { @history.leave_out_silence(span, @usual) }
+pub fn Outlook.leave_out_silence(edit self, span: Span) {
+  @history.leave_out_silence(span, @usual)
+  for edit promotion in @promotions { promotion.history.leave_out_silence(span, promotion.traffic) }
+}
 
-pub fn Outlook.purchases(self) -> Size { @history.purchases.size }
+pub fn Outlook.purchases(self) -> Size {
+  @history.purchases.size + @promotions.sum(promotion => promotion.history.purchases.size)
+}
 
 // The purchases outside promotions, as they compare with `demand`.
 pub fn Outlook.pace(self, demand: Demand) -> Pace {
   Pace { history: @history, demand, traffic: @usual }
+}
+
+// Its pace around a silence, or none if the usual share stands in. A week is too short to show the
+// hours in which the product is never sold, so those come from the usual share.
+fn Promotion.own_pace(self, silence: Span, usual: Demand, listed: Traffic) -> Demand? {
+  if @history.purchases.size < min_purchases { return none }
+  own = @history.demand_around(silence, @traffic, @history.still_idle(usual))
+  if own.expected_of(@baskets, listed) < usual.expected_of(@baskets, listed) { none } else { own }
+}
+
+// Some of a silence's baskets. Without a pace of their `own`, they have the usual share.
+data Part { baskets: Range, own: Demand? = none }
+
+// What a stocked shelf would have sold during a silence, part by part.
+pub type Forecast { pub readonly usual: Demand, parts: List<Part> }
+
+// Learns each pace from the time around a silence, and not from the silence itself.
+pub fn Outlook.forecast(self, silence: Span) -> Forecast {
+  usual = @history.demand_around(silence, @usual)
+  var parts = List<Part>(), rest = @listed.range_of(silence)
+  for promotion in @promotions {
+    baskets = rest.overlap(promotion.baskets)
+    if baskets.size() == 0 { continue }
+    parts.push(Part { baskets: Range { ..rest, end: baskets.first } })
+    parts.push(Part { baskets, own: promotion.own_pace(silence, usual, @listed) })
+    rest = Range { ..rest, first: baskets.end }
+  }
+
+  parts.push(Part { baskets: rest })
+  Forecast { usual, parts }
+}
+
+// The purchases that are expected of those of the baskets that are in a part.
+fn Forecast.expected_in(self, part: Part, baskets: Range, listed: Traffic) -> F64 {
+  (part.own else @usual).expected_of(part.baskets.overlap(baskets), listed)
+}
+
+// The purchases that are expected of a span within the silence.
+pub fn Forecast.expected(self, span: Span, listed: Traffic) -> F64 {
+  baskets = listed.range_of(span)
+  var total = 0.0
+  for part in @parts { total += @expected_in(part, baskets, listed) }
+  total
+}
+
+// The chance that a stocked shelf sells nothing in such a span, apart from the `gaps` in it. Each
+// pace was learned from other purchases, so their errors are independent.
+pub fn Forecast.chance_of_silence(self, span: Span, gaps: [Span], listed: Traffic) -> F64 {
+  var chance = 1.0, at_usual_share = 0.0
+  for part in @parts {
+    var expected = @expected_in(part, listed.range_of(span), listed)
+    for gap in gaps { expected -= @expected_in(part, listed.range_of(gap), listed) }
+    if part.own is some(own) {
+      chance *= own.chance_of_silence(expected)
+    } else {
+      at_usual_share += expected
+    }
+  }
+
+  chance * @usual.chance_of_silence(at_usual_share)
+}
+
+// No more is expected of the rest of a span than of all of it.
+pub proof fn less_is_left(forecast: Forecast, span: Span, time: Time, listed: Traffic) {
+  require span.reaches(time)
+  claim is_part_of(
+    forecast.expected(Span { ..span, from: time }, listed),
+    forecast.expected(span, listed),
+  )
+}
+
+pub proof fn none_is_negative(forecast: Forecast, span: Span, listed: Traffic) {
+  claim is_not_negative(forecast.expected(span, listed))
 }

@@ -2,7 +2,7 @@
 // these baskets and never by the clock, so a night or an outage adds nothing to one.
 import ./calendar { Calendar }
 import ./floats { is_not_negative, is_part_of, parts_add_up, parts_scale }
-import ./period { Period, covers }
+import ./period { Period, covers, never_ends }
 import ./timeline { Timeline }
 import ./wall_time { Day, Time, seconds_per_hour }
 
@@ -45,6 +45,12 @@ pub fn Range.size(self) -> Size { @end - @first }
 // How many positions are in both ranges.
 fn Range.shared_with(self, other: Range) -> Size {
   max(min(@end, other.end) - max(@first, other.first), 0)
+}
+
+// The positions that are in both ranges.
+pub fn Range.overlap(self, other: Range) -> Range {
+  first = max(@first, other.first)
+  Range { first, end: first + @shared_with(other) }
 }
 
 // Finds the times that are inside the span. They have to be in order.
@@ -164,6 +170,20 @@ pub fn Traffic.without(self, periods: [Period]) -> Traffic {
   }
 }
 
+// The traffic as it would be if all other time were an outage.
+pub fn Traffic.during(self, period: Period) -> Traffic {
+  @without([
+    Period { from: wall_time.earliest, to: period.from },
+    Period { from: period.to, to: never_ends },
+  ])
+}
+
+// The positions in `times` of the baskets that are in the period.
+pub fn Traffic.range_during(self, period: Period) -> Range {
+  first = @times.count_before(period.from)
+  Range { first, end: max(first, @times.count_before(period.to)) }
+}
+
 // The positions in `times` of the baskets that are inside the span.
 pub fn Traffic.range_of(self, span: Span) -> Range {
   claim result.size() == @times.list().count(time => span.has(time))
@@ -218,11 +238,10 @@ pub spec fn weight_of(hours: [Hour], count: Int, baskets: Range, shares: Shares)
   before + F64(hour.baskets.shared_with(baskets)) * shares[hour.slot]
 }
 
-// Adds up the share of each basket in the span.
-pub fn Traffic.weigh(self, span: Span, shares: Shares) -> F64 {
-  claim identical(result, weight_of(@hours, @hours.size, @range_of(span), shares))
+// Adds up the share of each basket at these positions.
+pub fn Traffic.weigh(self, baskets: Range, shares: Shares) -> F64 {
+  claim identical(result, weight_of(@hours, @hours.size, baskets, shares))
 
-  baskets = @range_of(span)
   start = @hour_at(baskets.first)
   var total = 0.0
   for at in start..@hours.size {
@@ -241,7 +260,7 @@ pub fn Traffic.weigh(self, span: Span, shares: Shares) -> F64 {
   total
 }
 
-// The same for the baskets at these positions, where the weight goes by a position in `hours`.
+// The same, where the weight goes by a position in `hours`.
 pub fn Traffic.weigh_hours(self, baskets: Range, weight: fn(Size) -> F64) -> F64 {
   var total = 0.0
   for at in @hour_at(baskets.first)..@hours.size {

@@ -23,7 +23,7 @@ test "a span takes in only its own baskets" {
   var shares = [10.0; hours_per_week]
   shares[73] = 1.0
   expect sample().hours_beginning_in(span) == Range { first: 1, end: 2 }
-  expect sample().weigh(span, shares) == 12.0
+  expect sample().weigh(sample().range_of(span), shares) == 12.0
 }
 
 test "spans overlap where both last, and one without an end lasts on" {
