@@ -6,7 +6,7 @@ import ./episodes { Episode, Odds }
 import ./floats { rounding_keeps_order, scaling_keeps_order }
 import ./period { covers }
 import ./product { Product, are_by_name, largest_remnant }
-import ./silences { Silence, usual_silences, ends_at_next_sale, is_long, min_silences }
+import ./silences { Silence, Yardstick, ends_at_next_sale }
 import ./substitutes { Gain, Loss, Pair, made_during, total_to }
 import ./traffic { Traffic }
 import ./wall_time { Time }
@@ -225,7 +225,8 @@ fn find_all(products: [Product], traffic: Traffic, odds: Odds) -> List<Finding> 
 
   claim every finding in result {
     product = products[finding.product]
-    is_long(finding.silence.baskets, usual_silences(product, product.listed_traffic(traffic)))
+    listed = product.listed_traffic(traffic)
+    Yardstick(product, listed).is_long(finding.silence, listed)
   }
 
   var findings = List<Finding>()
@@ -338,10 +339,12 @@ pub fn analyze(store: Store, odds: Odds) -> Analysis {
     ends_at_next_sale(finding.silence.span, store.products[finding.product].book)
   }
 
-  // It's long beside the product's silences as a whole, of which a busy season may supply most.
+  // It's long beside a promotion's silences, or beside the usual ones as a whole, of which a busy
+  // season may supply most.
   claim every finding in result.findings {
     product = store.products[finding.product]
-    is_long(finding.silence.baskets, usual_silences(product, store.traffic_for(product)))
+    listed = store.traffic_for(product)
+    Yardstick(product, listed).is_long(finding.silence, listed)
   }
 
   // Nobody is sent to the back room for goods that a count found missing.
@@ -383,14 +386,15 @@ pub fn analyze(store: Store, odds: Odds) -> Analysis {
 
   // The report names each product that has too few silences to be judged.
   claim every position, product in store.products {
-    silence_count = usual_silences(product, store.traffic_for(product)).size
-    result.unjudged.has(position) == (silence_count < 10)
+    Yardstick { usual, promoted } = Yardstick(product, store.traffic_for(product))
+    result.unjudged.has(position)
+      == (usual.size < 10 and promoted.all(own => own.silences.size < 10))
   }
 
   traffic = Traffic(store.baskets, store.calendar)
   var unjudged = List<Size>()
   for position, product in store.products {
-    if silences.trading_spans(product.book, product.usual_traffic(traffic)).size < min_silences {
+    if not silences.can_be_judged(product, product.listed_traffic(traffic)) {
       unjudged.push(position)
     }
   }

@@ -4,8 +4,7 @@ import ./forecast { Forecast, Outlook }
 import ./product { Product }
 import ./seasons
 import ./silences {
-  Silence, all_silences, are_apart, ends_at_next_sale, is_long, long_silences, usual_silences,
-  within,
+  Silence, all_silences, are_apart, ends_at_next_sale, is_long, long_silences, Yardstick, within,
 }
 import ./traffic { Span, Traffic }
 
@@ -49,16 +48,17 @@ fn measure(silence: Silence, outlook: Outlook) -> Episode {
 }
 
 // Whether a silence passes both tests in the weeks that were slow beside its usual pace, if there
-// are any.
+// are any. A part that's long for its promotion is long whatever the season.
 spec fn stands_in_slow_weeks(
   silence: Silence,
-  yardstick: [Silence],
+  yardstick: Yardstick,
   outlook: Outlook,
   odds: Odds,
 ) -> Bool {
   usual = measure(silence, outlook)
   slow_weeks = outlook.pace(usual.forecast.usual).slow_weeks() else return true
-  is_long(silence.baskets, within(slow_weeks, yardstick))
+  (is_long(silence.baskets, within(slow_weeks, yardstick.usual))
+      or yardstick.is_long_in_promotion(silence.span, outlook.listed))
     and measure(silence, outlook.only(slow_weeks)).is_improbable(outlook, odds)
 }
 
@@ -78,7 +78,7 @@ spec fn is_plain_gap(silence: Silence, outlook: Outlook, odds: Odds) -> Bool {
 // Returns the episode, if the silence is one. A busy spell may have set the pace that makes it
 // improbable. So unless the product kept that pace around it, it has to pass both tests again in
 // the product's slow weeks. That's repeated, since those may have a lesser season among them.
-fn judge(silence: Silence, yardstick: [Silence], outlook: Outlook, odds: Odds) -> Episode? {
+fn judge(silence: Silence, yardstick: Yardstick, outlook: Outlook, odds: Odds) -> Episode? {
   claim if result is some(episode) {
     episode.silence == silence and episode.is_improbable(outlook, odds)
   }
@@ -101,7 +101,11 @@ fn judge(silence: Silence, yardstick: [Silence], outlook: Outlook, odds: Odds) -
     pace = outlook.pace(episode.forecast.usual)
     if pace.is_kept_around(silence.span) { return episode }
     slow_weeks = pace.slow_weeks() else return episode
-    if not silences.is_long_for(slow_weeks, silence, yardstick) { break }
+    if not silences.is_long_for(slow_weeks, silence, yardstick.usual)
+        and not yardstick.has_long_promoted_part(silence.span, outlook.listed) {
+      break
+    }
+
     slower = measure(silence, outlook.only(slow_weeks))
     if slower.expected >= episode.expected and slower.is_improbable(outlook, odds) {
       return episode
@@ -140,7 +144,7 @@ fn judge_in_season(
 }
 
 // The rule that keeps a slow seller's ordinary silences out, even if it has a season.
-spec fn Episode.is_warranted(self, yardstick: [Silence], outlook: Outlook, odds: Odds) -> Bool {
+spec fn Episode.is_warranted(self, yardstick: Yardstick, outlook: Outlook, odds: Odds) -> Bool {
   @is_improbable(outlook, odds)
     and (@is_amid_brisk_sales(outlook)
       or measure(@silence, outlook).is_amid_brisk_sales(outlook)
@@ -151,7 +155,7 @@ spec fn Episode.is_warranted(self, yardstick: [Silence], outlook: Outlook, odds:
 spec fn is_outcome(
   found: [Episode],
   candidates: [Silence],
-  yardstick: [Silence],
+  yardstick: Yardstick,
   outlook: Outlook,
   odds: Odds,
 ) -> Bool {
@@ -166,7 +170,7 @@ spec fn is_outcome(
 
 fn judge_each(
   candidates: [Silence],
-  yardstick: [Silence],
+  yardstick: Yardstick,
   busy_spells: [Span],
   outlook: Outlook,
   odds: Odds,
@@ -199,7 +203,7 @@ data Search { outlook: Outlook, episodes: List<Episode> }
 
 fn search(
   product: Product,
-  yardstick: [Silence],
+  yardstick: Yardstick,
   candidates: [Silence],
   traffic: Traffic,
   odds: Odds,
@@ -207,7 +211,7 @@ fn search(
   claim is_outcome(result.episodes, candidates, yardstick, result.outlook, odds)
 
   var outlook = Outlook(product, traffic), found = List<Episode>()
-  busy_spells = seasons.busy_spells(outlook.history, yardstick, outlook.usual)
+  busy_spells = seasons.busy_spells(outlook.history, yardstick.usual, outlook.usual)
   for round in 0..rounds {
     invariant round == 0 or is_outcome(found, candidates, yardstick, outlook, odds)
 
@@ -222,11 +226,11 @@ fn search(
 
 // What the search learned about a product's demand, for the claims to name.
 fn final_outlook(product: Product, traffic: Traffic, odds: Odds) -> Outlook {
-  yardstick = usual_silences(product, traffic)
+  yardstick = Yardstick(product, traffic)
   search(
     product,
     yardstick,
-    long_silences(all_silences(product.book, traffic), yardstick),
+    long_silences(all_silences(product.book, traffic), yardstick, traffic),
     traffic,
     odds,
   ).outlook
@@ -242,23 +246,20 @@ pub fn find(product: Product, traffic: Traffic, odds: Odds) -> List<Episode> {
   // A sale always ends an episode.
   claim every episode in result { ends_at_next_sale(episode.silence.span, product.book) }
 
-  // It's long beside the product's silences as a whole, of which a busy season may supply most.
+  // It's long beside a promotion's silences, or beside the usual ones as a whole, of which a busy
+  // season may supply most.
   claim every episode in result {
-    is_long(episode.silence.baskets, usual_silences(product, traffic))
+    Yardstick(product, traffic).is_long(episode.silence, traffic)
   }
 
   // So unless brisk sales surround it, it's also long and improbable for the slow weeks.
   claim every episode in result {
-    episode.is_warranted(
-      usual_silences(product, traffic),
-      final_outlook(product, traffic, odds),
-      odds,
-    )
+    episode.is_warranted(Yardstick(product, traffic), final_outlook(product, traffic, odds), odds)
   }
 
   // A plain gap is found, if it's long.
   claim every silence in all_silences(product.book, traffic) {
-    if is_long(silence.baskets, usual_silences(product, traffic))
+    if Yardstick(product, traffic).is_long(silence, traffic)
         and is_plain_gap(silence, final_outlook(product, traffic, odds), odds) {
       result.any(episode => episode.silence == silence)
     }
@@ -267,8 +268,8 @@ pub fn find(product: Product, traffic: Traffic, odds: Odds) -> List<Episode> {
   // No time is in two episodes.
   claim are_apart(result.map(episode => episode.silence))
 
-  yardstick = usual_silences(product, traffic)
-  candidates = long_silences(all_silences(product.book, traffic), yardstick)
+  yardstick = Yardstick(product, traffic)
+  candidates = long_silences(all_silences(product.book, traffic), yardstick, traffic)
   if candidates.is_empty() { return [] }
   search(product, yardstick, candidates, traffic, odds).episodes
 }

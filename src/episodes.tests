@@ -553,3 +553,47 @@ test "a promotion that sells in hours that are usually idle is missed in them" {
 
   expect expected_in_each(promoted(tea, [(21, 28)])) == [360.0]
 }
+
+test "a gap that's ordinary outside a promotion is an episode inside it" {
+  tea = goods(56, [], b => if b.day / 7 == 3 {
+    b.number % 10 == 0 and b.day != 24
+  } else {
+    b.number % 360 == 0
+  })
+
+  expect expected_in_each(tea) == []
+  expect expected_in_each(promoted(tea, [(21, 28)])) == [37.0]
+}
+
+test "a line that only sells on promotion is judged there, and loses nothing between them" {
+  tea = goods(56, [], b => b.number % 10 == 0 and b.day is 7..=12 | 35..=41)
+  expect expected_in_each(promoted(tea, [(7, 14), (35, 42)])) == [37.0]
+}
+
+test "a gap in a promotion is found in a seasonal product's slow weeks" {
+  tea = goods(91, [], b => match b.day {
+    24 => false
+    21..=27 => b.number % 10 == 0
+    42..=90 => b.number % 30 == 0
+    else => b.number % 2520 is 400 | 1000
+  })
+
+  expect spans(promoted(tea, [(21, 28)]), footfall(91))
+    == [Span { from: at(23, 20) - 1200, to: at(25, 8) }]
+}
+
+test "a full shelf has no episodes, however much its listed promotions sell" {
+  set_time_limit(120s)
+  (per_day, lift) = (each(0.0, 0.3, 3.0, 12.0), each(1.0, 4.0, 25.0))
+  traffic = footfall(56)
+  var rng = random.new(1)
+  for first in 0..=21 by 3 {
+    days = [(first, first + 1 + rng.below(14)), (42, 43 + rng.below(14))]
+    tea = goods(56, [entry(at(0), :count, 99_999)], b => {
+      is_promoted = days.any(((from, to)) => from <= b.day < to)
+      rng.chance((if is_promoted { lift * max(per_day, 1.0) } else { per_day }) / 360.0)
+    })
+
+    expect spans(promoted(tea, days), traffic) == []
+  }
+}

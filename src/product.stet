@@ -23,11 +23,6 @@ pub fn Product.listed_traffic(self, store_traffic: Traffic) -> Traffic {
   store_traffic.without(@delistings)
 }
 
-// The traffic in which it was neither promoted nor delisted.
-pub fn Product.usual_traffic(self, store_traffic: Traffic) -> Traffic {
-  store_traffic.without(@delistings + @promotions)
-}
-
 // When it left the range, if it's delisted at the store's last basket.
 pub fn Product.left_range_at(self, store_traffic: Traffic) -> Time? {
   last = try store_traffic.times.last()

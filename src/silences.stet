@@ -1,11 +1,12 @@
 // The pauses in a product's sales, and which of them are long for that product.
 import ./book { Book }
+import ./period { Period }
 import ./product { Product }
 import ./traffic { Span, Traffic }
 import ./wall_time { Time }
 
 // A product with fewer silences than this has no ordinary one to compare with.
-pub const min_silences = 10
+const min_silences = 10
 
 // A silence is ordinary until it's this many times as long as most of the product's.
 const long_factor = 8
@@ -119,12 +120,83 @@ pub fn is_long_for(spells: [Span], silence: Silence, all: [Silence]) -> Bool {
   shortest_long(others) is some(shortest) and silence.baskets >= shortest
 }
 
-// Returns those of `all` that are long beside the yardstick. No other can become an episode.
-pub fn long_silences(all: [Silence], yardstick: [Silence]) -> List<Silence> {
-  claim result == all.filter(silence => is_long(silence.baskets, yardstick))
+// A promotion's own silences, which are the parts of the product's that fell in it.
+pub type Promoted {
+  pub readonly period: Period,
+  pub readonly silences: List<Silence>,
+  shortest_long: Int?,
+}
+  claim every baskets: Size {
+    is_long(baskets, @silences) == (@shortest_long is some(shortest) and baskets >= shortest)
+  }
 
-  shortest = shortest_long(yardstick) else return []
-  all.filter(silence => silence.baskets >= shortest)
+fn Promoted.new(period: Period, spans: [Span], listed: Traffic) -> Promoted {
+  claim result.period == period
+
+  first = spans.partition_point(span => span.to is some(to) and to < period.from)
+  end = spans.partition_point(span => span.from < period.to)
+  silences =
+    spans[first..end].map(span => Silence { span, baskets: listed.baskets_in_both(span, period) })
+  Promoted { period, shortest_long: shortest_long(silences), silences }
+}
+
+pub fn promoted_silences(product: Product, listed: Traffic) -> List<Promoted> {
+  claim result.map(promoted => promoted.period) == product.promotions
+
+  if product.promotions.is_empty() { return [] }
+  spans = trading_spans(product.book, listed)
+  product.promotions.map(period => Promoted(period, spans, listed))
+}
+
+// What a product's silences are compared with.
+pub data Yardstick { usual: List<Silence>, promoted: List<Promoted> }
+
+pub fn Yardstick.new(product: Product, listed: Traffic) -> Yardstick {
+  Yardstick { usual: usual_silences(product, listed), promoted: promoted_silences(product, listed) }
+}
+
+// Whether a silence's part in a promotion is long beside that promotion's own silences.
+pub spec fn Yardstick.is_long_in_promotion(self, span: Span, listed: Traffic) -> Bool {
+  any promoted in @promoted {
+    is_long(
+      listed.times.list().count(time => span.has(time) and promoted.period.has(time)),
+      promoted.silences,
+    )
+  }
+}
+
+pub spec fn Yardstick.is_long(self, silence: Silence, listed: Traffic) -> Bool {
+  is_long(silence.baskets, @usual) or @is_long_in_promotion(silence.span, listed)
+}
+
+pub fn Yardstick.has_long_promoted_part(self, span: Span, listed: Traffic) -> Bool {
+  claim result == @is_long_in_promotion(span, listed)
+
+  @promoted.any(promoted => {
+    promoted.shortest_long is some(shortest)
+      and listed.baskets_in_both(span, promoted.period) >= shortest
+  })
+}
+
+// Returns those of `all` that are long beside the yardstick. No other can become an episode.
+pub fn long_silences(all: [Silence], yardstick: Yardstick, listed: Traffic) -> List<Silence> {
+  claim result == all.filter(silence => yardstick.is_long(silence, listed))
+
+  usual = shortest_long(yardstick.usual)
+  all.filter(silence => {
+    (usual is some(shortest) and silence.baskets >= shortest)
+      or yardstick.has_long_promoted_part(silence.span, listed)
+  })
+}
+
+// Whether the product has enough silences to compare with, outside promotions or in one.
+pub fn can_be_judged(product: Product, listed: Traffic) -> Bool {
+  claim result
+    == (usual_silences(product, listed).size >= 10
+      or promoted_silences(product, listed).any(promoted => promoted.silences.size >= 10))
+
+  trading_spans(product.book, listed.without(product.promotions)).size >= min_silences
+    or promoted_silences(product, listed).any(promoted => promoted.silences.size >= min_silences)
 }
 
 // The fewest baskets that make a silence long beside `all`, or none if they're too few to compare.

@@ -42,11 +42,37 @@ test "a count of none doesn't begin the first silence" {
 
 fn long_lengths(lengths: [Size]) -> List<Size> {
   all = lengths.map(baskets => Silence { span: Span { from: 0, to: none }, baskets })
-  long_silences(all, all).map(silence => silence.baskets)
+  long_silences(all, Yardstick { usual: all, promoted: [] }, steady_traffic())
+    .map(silence => silence.baskets)
 }
 
 test "a silence is long at eight times the usual, once there are ten to compare" {
   expect long_lengths([9, 9, 9, 9, 9, 9, 9, 9, 79, 80]) == [80]
   expect long_lengths([9, 9, 9, 9, 9, 9, 9, 9, 9999]).is_empty()
   expect long_lengths([9, 9, 9, 9, 9, 80, 80, 80, 80, 80]).is_empty()
+}
+
+// A product that's promoted from second 110 to second 150, and sold at these times.
+fn promoted_goods(sales: [Time]) -> Product {
+  Product {
+    name: "tea",
+    book: Book(sales.map(time => Entry { time, kind: :sale, units: 1 })),
+    purchases: sales,
+    promotions: [Period { from: 110, to: 150 }],
+  }
+}
+
+test "a promotion has the parts of silences that fell in it, and the usual ones pass over it" {
+  yardstick = Yardstick(promoted_goods([101, 105, 113, 120, 145, 170]), steady_traffic())
+  expect yardstick.promoted[0].silences.map(silence => silence.baskets) == [3, 6, 24, 4]
+  expect yardstick.usual.map(silence => silence.baskets) == [3, 4 + 10, 29]
+}
+
+test "only a silence's part in a promotion can be long for it, and that takes ten to compare" {
+  (first, last, is_found) = each((133, 141, true), (134, 141, false), (134, 142, false))
+  tea = promoted_goods([Time(101)][..] + List.filled_by(last - first + 1, n => Time(first + n)))
+  traffic = steady_traffic()
+  long = long_silences(all_silences(tea.book, traffic), Yardstick(tea, traffic), traffic)
+  expect long.any(silence => silence.span.from == last) == is_found
+  expect can_be_judged(tea, traffic) == (last - first >= 8)
 }

@@ -199,6 +199,13 @@ pub fn Traffic.baskets_in(self, span: Span) -> Size {
   @range_of(span).size()
 }
 
+pub fn Traffic.baskets_in_both(self, span: Span, period: Period) -> Size {
+  claim result == @times.list().count(time => span.has(time) and period.has(time))
+
+  (from, to) = (max(span.from + 1, period.from), min(span.to else never_ends, period.to))
+  if to <= from { 0 } else { @range_during(Period { from, to }).size() }
+}
+
 // The time of the middle basket in a span that has some.
 pub fn Traffic.halfway_through(self, span: Span) -> Time {
   baskets = @range_of(span)
