@@ -24,7 +24,8 @@ spec fn Store.traffic_for(self, product: Product) -> Traffic {
 }
 
 // An episode as a planner sees it. `product` is a position in the store's products.
-// `unshelved_units` is the part of `lost_units` that came in the diagnosis's `unshelved` wait.
+// `unshelved_units` is the part of `lost_units` that came in the diagnosis's `unshelved` wait, and
+// `promoted_units` is the part that came in promotions.
 pub data Finding {
   product: Size,
   silence: Silence,
@@ -32,6 +33,7 @@ pub data Finding {
   lost_purchases: Size,
   lost_units: Size,
   unshelved_units: Size,
+  promoted_units: Size,
   shifted: List<Gain> = [],
 }
 
@@ -124,7 +126,7 @@ fn describe(
 ) -> Finding {
   require units_per_purchase >= 0.0
   claim result.product == position and result.silence == episode.silence
-  claim result.unshelved_units <= result.lost_units
+  claim result.unshelved_units <= result.lost_units and result.promoted_units <= result.lost_units
   claim if was_counted_missing(episode.silence.span, product.book) {
     result.blames_only_missing_goods()
   }
@@ -155,13 +157,15 @@ fn describe(
     0
   }
 
+  lost_units = rounded(lost * units_per_purchase)
   Finding {
     product: position,
     silence: episode.silence,
     diagnosis: diagnosis.ended_by_leaving(left_range_at),
     lost_purchases: rounded(lost),
-    lost_units: rounded(lost * units_per_purchase),
+    lost_units,
     unshelved_units,
+    promoted_units: rounded(F64(lost_units) * episode.forecast.promoted_fraction(span, traffic)),
   }
 }
 
@@ -197,6 +201,7 @@ spec fn Finding.keeps_rules(self, products: [Product], traffic: Traffic) -> Bool
       == product.listed_traffic(traffic).times.list().count(time => @silence.span.has(time))
     and ends_at_next_sale(@silence.span, product.book)
     and @unshelved_units <= @lost_units
+    and @promoted_units <= @lost_units
     and if was_counted_missing(@silence.span, product.book) {
       @blames_only_missing_goods()
     } else {
@@ -363,6 +368,9 @@ pub fn analyze(store: Store, odds: Odds) -> Analysis {
 
   // The back room's part of a loss is within it.
   claim every finding in result.findings { 0 <= finding.lost_to(:back_room) <= finding.lost_units }
+
+  // So is the part that was promoted.
+  claim every finding in result.findings { finding.promoted_units <= finding.lost_units }
 
   // No more purchases shift than were lost.
   claim every finding in result.findings {

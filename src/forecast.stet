@@ -62,7 +62,7 @@ fn Promotion.own_pace(self, silence: Span, usual: Demand, listed: Traffic) -> De
 }
 
 // Some of a silence's baskets. Without a pace of their `own`, they have the usual share.
-data Part { baskets: Range, own: Demand? = none }
+data Part { baskets: Range, is_promoted: Bool = false, own: Demand? = none }
 
 // What a stocked shelf would have sold during a silence, part by part.
 pub type Forecast { pub readonly usual: Demand, parts: List<Part> }
@@ -75,7 +75,12 @@ pub fn Outlook.forecast(self, silence: Span) -> Forecast {
     baskets = rest.overlap(promotion.baskets)
     if baskets.size() == 0 { continue }
     parts.push(Part { baskets: Range { ..rest, end: baskets.first } })
-    parts.push(Part { baskets, own: promotion.own_pace(silence, usual, @listed) })
+    parts.push(Part {
+      baskets,
+      is_promoted: true,
+      own: promotion.own_pace(silence, usual, @listed),
+    })
+
     rest = Range { ..rest, first: baskets.end }
   }
 
@@ -94,6 +99,21 @@ pub fn Forecast.expected(self, span: Span, listed: Traffic) -> F64 {
   var total = 0.0
   for part in @parts { total += @expected_in(part, baskets, listed) }
   total
+}
+
+// The fraction of those purchases that fall in promotions.
+pub fn Forecast.promoted_fraction(self, span: Span, listed: Traffic) -> F64 {
+  claim is_part_of(result, 1.0)
+
+  baskets = listed.range_of(span)
+  var promoted = 0.0, total = 0.0
+  for part in @parts {
+    expected = @expected_in(part, baskets, listed)
+    total += expected
+    if part.is_promoted { promoted += expected }
+  }
+
+  promoted / total
 }
 
 // The chance that a stocked shelf sells nothing in such a span, apart from the `gaps` in it. Each

@@ -254,8 +254,8 @@ test "--csv prints a row for each episode, and keeps its notes apart" with scena
     write_file("store/substitutes.csv", "product,substitute\ntea,coffee\n")
     result = run_command("episodes store --csv")
     expect result.stdout.lines() == [
-      "product,from,to,baskets,cause,ended_by,book_stock,lost_units,back_room_units,lost_purchases,shifted_purchases,shifted_to,evidence",
-      `tea,2027-01-05 19:40,2027-01-08 08:00,729,phantom_stock,delivery,12,144,0,72,36,coffee: 36,"the book said 12, and nothing sold until more arrived"`,
+      "product,from,to,baskets,cause,ended_by,book_stock,lost_units,back_room_units,lost_purchases,shifted_purchases,shifted_to,evidence,promoted_units",
+      `tea,2027-01-05 19:40,2027-01-08 08:00,729,phantom_stock,delivery,12,144,0,72,36,coffee: 36,"the book said 12, and nothing sold until more arrived",0`,
     ]
     expect result.stderr == "Read 2,520 baskets and 3 products.\n"
   })
@@ -851,8 +851,8 @@ test "the week before a stray sale has the next one's evidence, but its own book
   with_small_store(() => {
     // The CSV writer quotes every cell of these rows.
     expect files.run("episodes store --csv").replace(`"`, "").lines()[1..] == [
-      "milk,2026-09-27 18:30,2026-10-05 08:30,85,out_of_stock,nothing_recorded,-1,41,29,41,0,,the book said -1",
-      "milk,2026-09-20 18:30,2026-09-27 18:30,83,out_of_stock,nothing_recorded,0,40,0,40,0,,the book said -1",
+      "milk,2026-09-27 18:30,2026-10-05 08:30,85,out_of_stock,nothing_recorded,-1,41,29,41,0,,the book said -1,0",
+      "milk,2026-09-20 18:30,2026-09-27 18:30,83,out_of_stock,nothing_recorded,0,40,0,40,0,,the book said -1,0",
     ]
   })
 }
@@ -975,5 +975,115 @@ test "a long promotion doesn't make the slow week after it look empty" with scen
     expect files.run().starts_with("saffron: no sale")
     expect Files { ..files, promotions: ["saffron,2026-09-07,2026-09-27"] }.run()
       == "No episodes were found.\n\nRead 672 baskets and 2 products.\n"
+  })
+}
+
+// Milk is in one basket of four, and in every one of the third week's, but not on its `empty` days.
+// Its book has nothing as they begin, and a delivery ends them.
+fn promoted_milk(day_count: Int, empty: (Int, Int), stock: Int) -> Files {
+  Files {
+    ..kiosk(day_count, ["milk"], (_, day, place) => {
+      (place % 4 == 3 or day / 7 == 2) and not (empty.0 <= day < empty.1)
+    }),
+    deliveries: ["{wall_time.format(shop.at(empty.1 - 119, 7))},milk,300"],
+    counts: ["2026-09-07 07:00,milk,{stock}"],
+    promotions: ["milk,2026-09-21,2026-09-27"],
+  }
+}
+
+test "a day's gap in a promotion is found, and lost at its pace" with scenarios {
+  files = Files {
+    ..promoted_milk(35, (17, 18), 156),
+    promotions: ["milk,2026-09-21,2026-09-24", "milk,2026-09-23,2026-09-27"],
+  }
+
+  with_small_store(() => {
+    expect files.run() == """
+      milk: no sale from 2026-09-23 13:40 to 2026-09-25 08:10, in 24 baskets
+        Cause     out of stock: the book said 0
+        Ended by  a delivery at 2026-09-25 07:00
+        Lost      about 23 units, in 23 purchases
+        Promoted  23 of the lost units
+
+      likely cause  episodes  lost units
+      out of stock         1          23
+      Lost in promotions: 23 units.
+
+      Read 840 baskets and 2 products.
+
+      """
+    expect files.run("episodes store --product milk") == files.run()
+    expect not files.run("episodes store --product bag").contains("promotions")
+  })
+}
+
+test "a silence that outlasts a promotion is one episode, with each part at its own pace"
+    with scenarios {
+  with_small_store(() => {
+    expect promoted_milk(42, (20, 27), 228).run() == """
+      milk: no sale from 2026-09-26 13:40 to 2026-10-04 08:40, in 171 baskets
+        Cause     out of stock: the book said 0
+        Ended by  a delivery at 2026-10-04 07:00
+        Lost      about 60 units, in 60 purchases
+        Promoted  24 of the lost units
+
+      likely cause  episodes  lost units
+      out of stock         1          60
+      Lost in promotions: 24 units.
+
+      Read 1,008 baskets and 2 products.
+
+      """
+  })
+}
+
+const csv_header = "product,from,to,baskets,cause,ended_by,book_stock,lost_units,back_room_units,lost_purchases,shifted_purchases,shifted_to,evidence,promoted_units"
+
+test "a promotion that never sold is lost at the usual share" with scenarios {
+  with_small_store(() => {
+    expect promoted_milk(35, (14, 21), 84).run("episodes store --csv").lines() == [
+      csv_header,
+      "milk,2026-09-20 13:40,2026-09-28 08:40,171,out_of_stock,delivery,0,42,0,42,0,,the book said 0,41",
+    ]
+  })
+}
+
+test "time that's both promoted and delisted is delisted" with scenarios {
+  files = Files { ..promoted_milk(35, (16, 19), 132), delistings: ["milk,2026-09-24,2026-09-24"] }
+  with_small_store(() => {
+    expect files.run("episodes store --csv").lines()[1..] == [
+      "milk,2026-09-22 13:40,2026-09-26 08:10,48,out_of_stock,delivery,0,47,0,47,0,,the book said 0,47",
+    ]
+  })
+}
+
+test "a delivery that waits in a promotion costs the back room its pace" with scenarios {
+  files = Files { ..promoted_milk(35, (17, 19), 156), deliveries: ["2026-09-25 12:00,milk,300"] }
+  with_small_store(() => {
+    expect files.run().lines()[2]
+      == "  Then      back room: the delivery at 2026-09-25 12:00 wasn't shelved, which cost 7 of the lost units"
+  })
+}
+
+test "the CSV has episodes that left the range, outlasted a delisting or ended in one"
+    with scenarios {
+  files = Files {
+    ..kiosk(42, ["jam", "milk", "tea"], (name, day, place) => match name {
+      "jam" => place % 4 == 3 and day < 16
+      "milk" => place % 4 == 3 and not (14 <= day < 25)
+      else => (place % 4 == 3 and day < 14) or (day, place) == (22, 23)
+    }),
+    deliveries: ["2026-10-02 07:00,milk,200"],
+    counts: ["2026-09-07 07:00,jam,96", "2026-09-07 07:00,milk,84", "2026-09-07 07:00,tea,96"],
+    delistings: ["milk,2026-09-21,2026-09-27", "tea,2026-09-25,", "jam,2026-09-28 08:00,"],
+  }
+
+  with_small_store(() => {
+    expect files.run("episodes store --csv").lines() == [
+      csv_header,
+      "jam,2026-09-22 13:40,,120,out_of_stock,left_range,0,30,0,30,0,,the book said 0,0",
+      "milk,2026-09-20 13:40,2026-10-02 08:40,99,out_of_stock,delivery,0,24,0,24,0,,the book said 0,0",
+      `tea,2026-09-20 13:40,2026-09-29 13:40,96,back_room,nothing_recorded,12,23,23,23,0,,"the book said 12, and sales began again with no delivery",0`,
+    ]
   })
 }

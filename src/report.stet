@@ -100,6 +100,10 @@ fn paragraph(finding: Finding, store: Store) -> Text {
   text += "  Ended by  {ending_text(diagnosis.ending)}\n"
   text += "  Lost      about {counted(finding.lost_units, "unit")}, "
   text += "in {counted(finding.lost_purchases, "purchase")}\n"
+  if finding.promoted_units > 0 {
+    text += "  Promoted  {finding.promoted_units.with_commas()} of the lost units\n"
+  }
+
   for gain in finding.shifted {
     if gain.purchases == 0 { continue }
     substitute = name_of(gain.substitute, store)
@@ -175,6 +179,8 @@ pub fn episodes_text(analysis: Analysis, store: Store) -> Text {
     totals_table(analysis.findings)
   }
 
+  promoted = analysis.findings.sum(finding => finding.promoted_units)
+  if promoted > 0 { text += "Lost in promotions: {counted(promoted, "unit")}.\n" }
   "{text}\n{coverage(analysis, store)}"
 }
 
@@ -192,6 +198,7 @@ data EpisodeRow {
   shifted_purchases: Int,
   shifted_to: Text,
   evidence: Text,
+  promoted_units: Int,
 }
 
 EpisodeRow is csv.Csv
@@ -227,6 +234,7 @@ fn episode_row(finding: Finding, store: Store) -> EpisodeRow {
       .map(gain => "{store.products[gain.substitute].name}: {gain.purchases}")
       .join("; "),
     evidence: reason_text(diagnosis),
+    promoted_units: finding.promoted_units,
   }
 }
 

@@ -24,6 +24,7 @@ fn finding(product: Size, lost_units: Size, reason: Reason, ending: Ending) -> F
     lost_purchases: 20,
     lost_units,
     unshelved_units: 0,
+    promoted_units: 0,
   }
 }
 
@@ -77,4 +78,15 @@ test "only the first few products that can't be judged are named" {
   found = Analysis { findings: [], trading_baskets: 0, unjudged: [0, 1, 2, 3, 4, 5, 6] }
   expect coverage(found, store_of(["a", "b", "c", "d", "e", "f", "g"]))
     .ends_with("Sold too seldom to judge: a, b, c, d, e and 2 more.\n")
+}
+
+test "promoted units come between the loss and its shifts, and are added up under the totals" {
+  shifted = [Gain { substitute: 0, purchases: 3 }]
+  (text, _) = reports([
+    Finding { ..finding(2, 3000, :no_record, :ongoing), promoted_units: 1200, shifted },
+    Finding { ..finding(1, 30, :no_record, :ongoing), promoted_units: 1 },
+  ])
+
+  expect text.contains("purchases\n  Promoted  1,200 of the lost units\n  Shifted ")
+  expect text.contains("3,030\nLost in promotions: 1,201 units.\n\nRead ")
 }
