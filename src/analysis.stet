@@ -7,7 +7,7 @@ import ./floats { rounding_keeps_order, scaling_keeps_order }
 import ./period { covers }
 import ./product { Product, are_by_name, largest_remnant }
 import ./silences { Silence, Yardstick, ends_at_next_sale }
-import ./substitutes { Gain, Loss, Pair, made_during, total_to }
+import ./substitutes { Gain, Loss, Pair, measured_purchases, total_to }
 import ./traffic { Traffic }
 import ./wall_time { Time }
 
@@ -262,8 +262,13 @@ fn find_all(products: [Product], traffic: Traffic, odds: Odds) -> List<Finding> 
   findings
 }
 
-fn Finding.loss(self) -> Loss {
-  Loss { product: @product, span: @silence.span, purchases: @lost_purchases }
+fn Finding.loss(self, products: [Product]) -> Loss {
+  Loss {
+    product: @product,
+    span: @silence.span,
+    purchases: @lost_purchases,
+    delistings: products[@product].delistings,
+  }
 }
 
 // Whether no more purchases shifted to a product than it had during the findings.
@@ -281,7 +286,7 @@ fn with_shifted(findings: [Finding], store: Store, traffic: Traffic) -> List<Fin
 
   claim every finding in result {
     every gain in finding.shifted {
-      gain.is_possible(finding.loss(), store.products, store.substitutes)
+      gain.is_possible(finding.loss(store.products), store.products, store.substitutes)
     }
   }
 
@@ -290,7 +295,7 @@ fn with_shifted(findings: [Finding], store: Store, traffic: Traffic) -> List<Fin
     silences_of(position, result) == silences_of(position, findings)
   }
 
-  losses = findings.map(finding => finding.loss())
+  losses = findings.map(finding => finding.loss(store.products))
   gains = substitutes.gains(store.products, store.substitutes, losses, traffic)
   shifted = List.filled_by(findings.size, at => Finding {
     ..findings[at],
@@ -377,17 +382,21 @@ pub fn analyze(store: Store, odds: Odds) -> Analysis {
     finding.shifted.sum(gain => gain.purchases) <= finding.lost_purchases
   }
 
-  // They shift only to a listed substitute, and no more than it sold during the episode.
+  // They shift only to a listed substitute, and no more than it sold during the episode, while
+  // neither product was delisted and it wasn't promoted.
   claim every finding in result.findings {
     every gain in finding.shifted {
       store.substitutes.has(Pair { product: finding.product, substitute: gain.substitute })
         and gain.substitute < store.products.size
-        and gain.purchases
-          <= store.products[gain.substitute].purchases.count(time => finding.silence.span.has(time))
+        and gain.purchases <= measured_purchases(
+          store.products[gain.substitute],
+          finding.silence.span,
+          store.products[finding.product].delistings,
+        )
     }
   }
 
-  // That holds for all of the episodes together, too.
+  // Over all of the episodes together, no more shift to a product than it sold during them.
   claim every position, product in store.products {
     is_within_sales(result.findings, position, product)
   }

@@ -4,6 +4,7 @@
 // full shelf.
 import ./book { Book }
 import ./floats { is_not_negative, is_part_of }
+import ./period { Period }
 import ./product { Product }
 import ./silences
 import ./traffic { Range, Shares, Slot, Span, Traffic, fewer_weigh_less, hours_per_week }
@@ -145,9 +146,12 @@ fn History.baskets_for_a_stretch(self, traffic: Traffic) -> Int {
 }
 
 // Stops learning from a span, in which something other than demand set the sales.
-pub fn History.leave_out(edit self, span: Span, traffic: Traffic) {
+pub fn History.leave_out(edit self, span: Span, traffic: Traffic, except: [Period] = []) {
   hours = traffic.hours_beginning_in(span)
-  for edit sample in @samples[hours.first..hours.end] { sample.shows_demand = false }
+  for edit sample in @samples[hours.first..hours.end] {
+    if except.any(period => period.has(traffic.times.at(sample.seen.first))) { continue }
+    sample.shows_demand = false
+  }
 }
 
 // Stops learning from an episode. The rest of the hour in which sales began again is kept, or a

@@ -1,5 +1,6 @@
 // Estimates how many lost purchases went to a product's listed substitutes.
-import ./demand { History }
+import ./demand { Background, History }
+import ./period { Period, covers }
 import ./product { Product }
 import ./traffic { Span, Traffic }
 import ./wall_time { Time }
@@ -7,22 +8,43 @@ import ./wall_time { Time }
 // Shoppers who miss `product` may take `substitute`. Both are positions in the store's products.
 pub data Pair { product: Size, substitute: Size }
 
-// One episode, and the purchases that it lost.
-pub data Loss { product: Size, span: Span, purchases: Size }
+// One episode, and the purchases that it lost. `delistings` are its product's.
+pub data Loss { product: Size, span: Span, purchases: Size, delistings: List<Period> = [] }
 
 // Purchases that shifted to a substitute.
 pub data Gain { substitute: Size, purchases: Size }
 
-// The purchases that were lost while `span` lasted, taking them to follow the traffic.
-fn Loss.during(self, span: Span, traffic: Traffic) -> F64 {
+fn Loss.is_listed_at(self, time: Time) -> Bool {
+  claim result == not covers(@delistings, time)
+
+  not @delistings.any(delisting => delisting.has(time))
+}
+
+// How many of these purchases were made while it was being lost. They have to be in order.
+fn Loss.count_in(self, times: [Time]) -> Size {
+  proved require times.is_sorted()
+  claim result == times.count(time => @span.has(time) and not covers(@delistings, time))
+
+  during = @span.range_in(times)
+  times[during.first..during.end].count(time => @is_listed_at(time))
+}
+
+fn Loss.listed_baskets(self, span: Span, traffic: Traffic) -> Int {
+  traffic.baskets_in(span) - @delistings.sum(delisting => traffic.baskets_in_both(span, delisting))
+}
+
+// The purchases that were lost in the `measured` baskets of `span`, taking them to follow the
+// store's traffic.
+fn Loss.during(self, span: Span, measured: Traffic, traffic: Traffic) -> F64 {
   shared = @span.overlap(span) else return 0.0
-  F64(@purchases) * F64(traffic.baskets_in(shared)) / F64(traffic.baskets_in(@span))
+  F64(@purchases) * F64(@listed_baskets(shared, measured)) / F64(@listed_baskets(@span, traffic))
 }
 
 // Shelves that are empty at once share a substitute's rise.
-fn Loss.part_of(self, all: [Loss], traffic: Traffic) -> F64 {
-  if @purchases == 0 { return 0.0 }
-  F64(@purchases) / all.sum(other => other.during(@span, traffic))
+fn Loss.part_of(self, all: [Loss], measured: Traffic, traffic: Traffic) -> F64 {
+  own = @during(@span, measured, traffic)
+  if own == 0.0 { return 0.0 }
+  own / all.sum(other => other.during(@span, measured, traffic))
 }
 
 // How many of these purchases were made during at least one of the losses.
@@ -37,7 +59,7 @@ fn share_out(times: [Time], losses: [Loss], estimates: [Size]) -> List<Size> {
   proved require times.is_sorted()
   claim result.size == losses.size
   claim every at, given in result {
-    given <= estimates[at] and given <= times.count(time => losses[at].span.has(time))
+    given <= estimates[at] and given <= losses[at].count_in(times)
   }
 
   claim result.sum() <= made_during(losses, times)
@@ -53,15 +75,26 @@ fn share_out(times: [Time], losses: [Loss], estimates: [Size]) -> List<Size> {
     }
 
     during = losses[at].span.range_in(times)
+    most = min(estimates[at], losses[at].count_in(times))
     for purchase in during.first..during.end {
-      if given[at] >= min(estimates[at], during.size()) { break }
-      if is_taken[purchase] { continue }
+      if given[at] >= most { break }
+      if is_taken[purchase] or not losses[at].is_listed_at(times[purchase]) { continue }
       is_taken[purchase] = true
       given[at] += 1
     }
   }
 
   given
+}
+
+// A substitute's purchases during a loss, while both products were listed and it wasn't promoted.
+pub spec fn measured_purchases(substitute: Product, span: Span, delistings: [Period]) -> Int {
+  substitute.purchases.count(
+    time => span.has(time)
+      and not covers(delistings, time)
+      and not covers(substitute.delistings, time)
+      and not covers(substitute.promotions, time)
+  )
 }
 
 // What a substitute sold beyond its usual share during each of the `losses` that it may have
@@ -74,30 +107,38 @@ fn extra_purchases(
 ) -> List<Size> {
   claim result.size == losses.size
   claim every at, extra in result {
-    extra <= substitute.purchases.count(time => losses[at].span.has(time))
+    extra <= measured_purchases(substitute, losses[at].span, losses[at].delistings)
   }
 
   claim result.sum() <= made_during(losses, substitute.purchases)
 
-  var history = History(substitute, traffic)
-  for gap in own_gaps { history.leave_out_silence(gap, traffic) }
+  listed = substitute.listed_traffic(traffic)
+  usual = listed.without(substitute.promotions)
+  var history = History.in_part(Background(substitute, listed), usual)
+  for gap in own_gaps { history.leave_out_silence(gap, usual) }
+
+  // What it gains once a product is delisted becomes part of its usual share.
   var undisturbed = copy history
-  for loss in losses { undisturbed.leave_out(loss.span, traffic) }
-  times = substitute.purchases.filter(time => traffic.has(time)).sorted()
+  for loss in losses {
+    undisturbed.leave_out(loss.span, usual, except: loss.delistings)
+  }
+
+  times = substitute.purchases.filter(time => usual.has(time)).sorted()
 
   var extras = List<Size>()
   for loss in losses {
     // If some shelf was nearly always empty, a share that's too high is safer than none.
-    var demand = undisturbed.demand_around(loss.span, traffic)
-    if demand.is_thin() { demand = history.demand_around(loss.span, traffic) }
+    var demand = undisturbed.demand_around(loss.span, usual)
+    if demand.is_thin() { demand = history.demand_around(loss.span, usual) }
 
-    var expected = demand.expected(loss.span, traffic)
+    measured = usual.without(loss.delistings)
+    var expected = demand.expected(loss.span, measured)
     for gap in own_gaps {
-      if gap.overlap(loss.span) is some(shared) { expected -= demand.expected(shared, traffic) }
+      if gap.overlap(loss.span) is some(shared) { expected -= demand.expected(shared, measured) }
     }
 
-    excess = demand.excess(loss.span.range_in(times).size(), expected)
-    extra = (excess * loss.part_of(losses, traffic)).round().to_int()
+    excess = demand.excess(loss.count_in(times), expected)
+    extra = (excess * loss.part_of(losses, measured, traffic)).round().to_int()
     extras.push(extra else panic("it's about what was sold, at most"))
   }
 
@@ -108,7 +149,7 @@ fn extra_purchases(
 pub spec fn Gain.is_possible(self, loss: Loss, products: [Product], pairs: [Pair]) -> Bool {
   substitute = products.get(@substitute) else return false
   pairs.has(Pair { product: loss.product, substitute: @substitute })
-    and @purchases <= substitute.purchases.count(time => loss.span.has(time))
+    and @purchases <= measured_purchases(substitute, loss.span, loss.delistings)
 }
 
 pub spec fn total_to(substitute: Int, gains: [Gain]) -> Int {

@@ -1,10 +1,14 @@
-import ./shop { Basket, days, footfall, goods }
+import ./shop { Basket, at, days, footfall, goods }
 
 // Products 0 and 1 both list product 2, whose purchases `buys` decides.
 fn shifted(losses: [Loss], buys: fn(Basket) -> Bool) -> List<Int> {
+  shifted_to(goods(28, [], buys), losses)
+}
+
+fn shifted_to(substitute: Product, losses: [Loss]) -> List<Int> {
   other = goods(28, [], _ => false)
   pairs = [Pair { product: 0, substitute: 2 }, Pair { product: 1, substitute: 2 }]
-  gains([other, other, goods(28, [], buys)], pairs, losses, footfall(28))
+  gains([other, other, substitute], pairs, losses, footfall(28))
     .map(found => found.sum(gain => gain.purchases))
 }
 
@@ -60,4 +64,40 @@ test "gains are scaled down to what was lost" {
   found = [Gain { substitute: 1, purchases: 30 }, Gain { substitute: 2, purchases: 10 }]
   expect limited_to(20, found).map(gain => gain.purchases) == [15, 5]
   expect limited_to(50, found) == found
+}
+
+fn listed(from: Int, to: Int) -> List<Period> { [Period { from: at(from), to: at(to) }] }
+
+test "a rise isn't a shift while the substitute is promoted or delisted" {
+  soy = goods(28, [], with_rise)
+  (period, expected) = each((listed(10, 12), 0), (listed(11, 12), 36))
+  expect shifted_to(Product { ..soy, promotions: period }, [loss(0, 10, 12, 100)]) == [expected]
+  expect shifted_to(Product { ..soy, delistings: period }, [loss(0, 10, 12, 100)]) == [expected]
+}
+
+test "a substitute's usual share leaves out its promotions and delistings" {
+  busy = goods(28, [], b => with_rise(b) or (b.day >= 12 and b.number % 50 == 1))
+  expect shifted_to(Product { ..busy, promotions: listed(12, 28) }, [loss(0, 10, 12, 100)]) == [72]
+  dropped = goods(28, [], b => with_rise(b) and b.day < 12)
+  expect shifted_to(Product { ..dropped, delistings: listed(12, 28) }, [loss(0, 10, 12, 100)])
+    == [72]
+}
+
+test "nothing shifts from a product while it's delisted, so others have all of that rise" {
+  delisted = Loss { ..loss(0, 10, 12, 100), delistings: listed(11, 28) }
+  expect shifted([delisted], with_rise) == [36]
+  expect shifted([delisted, loss(1, 11, 12, 100)], with_rise) == [36, 36]
+}
+
+test "shelves share a rise by what each lost while it was measured" {
+  soy = Product { ..goods(28, [], with_rise), promotions: listed(12, 20) }
+  expect shifted_to(soy, [loss(0, 10, 20, 500), loss(1, 10, 12, 100)]) == [36, 36]
+}
+
+test "what a substitute gained for good from a dropped line isn't a later episode's shift" {
+  dropped = Loss { ..loss(0, 3, 28, 100), delistings: listed(5, 28) }
+  expect shifted(
+    [dropped, loss(1, 20, 22, 100)],
+    b => b.number % (if b.day < 3 { 10 } else { 5 }) == 0,
+  ) == [72, 0]
 }
