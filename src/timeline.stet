@@ -3,6 +3,25 @@
 import ./period { Period, covers }
 import ./wall_time { Time }
 
+const block_size = 64
+
+// The times of all of a store's baskets. Searching them is most of a run's work, and waits on
+// memory. So it begins in `marks`, which has the first of each block, and is small enough to stay
+// in a cache.
+type Baskets { times: List<Time>, marks: List<Time> }
+  claim @times.is_sorted() and @marks.size == @times.size.ceil_div(block_size)
+  claim every at, mark in @marks { mark == @times[at * block_size] }
+
+fn Baskets.count_before(self, time: Int) -> Size {
+  claim result <= @times.size
+  claim every at, other in @times { (at < result) == (other < time) }
+
+  block = @marks.partition_point(mark => mark < time)
+  if block == 0 { return 0 }
+  first = (block - 1) * block_size
+  first + @times[first..min(first + block_size, @times.size)].partition_point(other => other < time)
+}
+
 // The store's baskets from position `first` up to `end` are kept, and so are `before` earlier ones.
 data Run { first: Size, end: Size, before: Size } where first <= end
 
@@ -23,11 +42,10 @@ spec fn are_runs_of(runs: [Run], store: [Time], left_out: [Period], end: Int) ->
     }
 }
 
-pub type Timeline { store: Frozen<List<Time>>, left_out: List<Period>, runs: List<Run> }
-  claim @store.value.is_sorted()
-  claim are_runs_of(@runs, @store.value, @left_out, @store.size)
+pub type Timeline { store: Frozen<Baskets>, left_out: List<Period>, runs: List<Run> }
+  claim are_runs_of(@runs, @store.times, @left_out, @store.times.size)
 
-pub spec fn Timeline.list(self) -> [Time] { kept(@store.value, @left_out) }
+pub spec fn Timeline.list(self) -> [Time] { kept(@store.times, @left_out) }
 
 fn runs_of(store: [Time], left_out: [Period]) -> List<Run> {
   proved require store.is_sorted()
@@ -52,7 +70,8 @@ pub fn Timeline.new(take times: List<Time>) -> Timeline {
   proved require times.is_sorted()
   claim result.list() == old times
 
-  Timeline { runs: runs_of(times, []), store: Frozen.of(times), left_out: [] }
+  marks = List.filled_by(times.size.ceil_div(block_size), at => times[at * block_size])
+  Timeline { runs: runs_of(times, []), store: Frozen.of(Baskets { times, marks }), left_out: [] }
 }
 
 // The periods may overlap, and be in any order.
@@ -60,12 +79,14 @@ pub fn Timeline.without(self, periods: [Period]) -> Timeline {
   claim result.list() == @list().filter(time => not covers(periods, time))
 
   left_out = @left_out + periods
-  Timeline { store: @store, runs: runs_of(@store.value, left_out), left_out }
+  Timeline { store: @store, runs: runs_of(@store.times, left_out), left_out }
 }
 
 // How many are kept of the store's baskets before this position among them.
 pub fn Timeline.kept_before(self, position: Size) -> Size {
-  claim if position <= @store.size { result == kept(@store.value[..position], @left_out).size }
+  claim if position <= @store.times.size {
+    result == kept(@store.times[..position], @left_out).size
+  }
 
   run = @runs.get(@runs.partition_point(run => run.first < position) - 1) else return 0
   run.before + min(position, run.end) - run.first
@@ -79,18 +100,18 @@ pub fn Timeline.extent(self) -> (Size, Size)? {
 pub fn Timeline.count_before(self, time: Int) -> Size {
   claim result == @list().count(earlier => earlier < time)
 
-  @kept_before(@store.value.partition_point(earlier => earlier < time))
+  @kept_before(@store.count_before(time))
 }
 
 pub fn Timeline.size(self) -> Size {
   claim result == @list().size
 
-  @kept_before(@store.size)
+  @kept_before(@store.times.size)
 }
 
 pub fn Timeline.get(self, position: Int) -> Time? {
   run = try @runs.get(@runs.partition_point(run => run.before <= position) - 1)
-  @store.value[run.first..run.end].get(position - run.before)
+  @store.times[run.first..run.end].get(position - run.before)
 }
 
 pub fn Timeline.first(self) -> Time? { @get(0) }
@@ -104,7 +125,7 @@ pub fn Timeline.at(self, position: Size) -> Time {
 pub fn Timeline.position_of(self, time: Time) -> Size? {
   claim (result is not none) == @list().has(time)
 
-  at = @store.value.partition_point(earlier => earlier < time)
+  at = @store.count_before(time)
   position = @kept_before(at)
-  if @store.value.get(at) == time and @kept_before(at + 1) > position { position } else { none }
+  if @store.times.get(at) == time and @kept_before(at + 1) > position { position } else { none }
 }

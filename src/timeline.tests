@@ -19,3 +19,13 @@ test "a timeline answers as a list of the times that are kept would" (
     }
   }
 }
+
+test "a time is found on either side of a block's edge, even if its baskets straddle it" {
+  (count, per_second) = (each(63, 64, 65, 200), each(1, 3, 150))
+  times = List.filled_by(count, at => Time(2 * (at / per_second)))
+  timeline = Timeline(times)
+  for time in -1..=400 {
+    expect timeline.count_before(time) == times.count(earlier => earlier < time)
+    expect timeline.position_of(time) == times.find(time)
+  }
+}
