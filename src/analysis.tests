@@ -199,3 +199,85 @@ test "a delisting is an outage for its product, and nothing for any other" (seed
   expect own_findings(2, delisted) == expected
   expect own_findings(0, delisted) == own_findings(0, store)
 }
+
+// An unruly store in which each product may have promotions and delistings, which may overlap.
+fn unruly_store_with_lists(edit rng: random.Rng) -> Store {
+  var store = unruly_store(edit rng)
+  for edit product in store.products {
+    product.promotions = period.joined(some_periods(edit rng) + some_periods(edit rng), false)
+    product.delistings = period.joined(some_periods(edit rng), true)
+  }
+
+  store
+}
+
+test "with any lists, an episode has promoted units only for its baskets in promotions" (
+  seed: u32,
+) {
+  set_time_limit(120s)
+  var rng = random.new(seed)
+  store = unruly_store_with_lists(edit rng)
+  traded = store.calendar.trading_times(store.baskets)
+  for finding in analyze(store, 2).findings {
+    (product, span) = (store.products[finding.product], finding.silence.span)
+    baskets = traded.filter(time => {
+      span.from < time < (span.to else wall_time.latest)
+        and not product.delistings.any(p => p.has(time))
+    })
+
+    promoted = baskets.count(time => product.promotions.any(p => p.has(time)))
+    expect finding.silence.baskets == baskets.size
+    expect 0 < finding.lost_purchases and finding.promoted_units <= finding.lost_units
+    expect promoted > 0 or finding.promoted_units == 0
+    expect promoted < baskets.size or finding.promoted_units == finding.lost_units
+  }
+}
+
+test "with promotions too, delisted time is as an outage, and others' lists change nothing" (
+  seed: u32,
+) {
+  set_time_limit(120s)
+  var rng = random.new(seed)
+  store = unruly_store_with_lists(edit rng)
+  var alone = copy store
+  alone.calendar.outages.extend(store.products[2].delistings)
+  for at, edit product in alone.products {
+    product.delistings = []
+    if at != 2 { product.promotions = [] }
+  }
+
+  var found = own_findings(2, store)
+  for edit finding in found {
+    if finding.diagnosis.ending is :left_range(_) { finding.diagnosis.ending = :ongoing }
+  }
+
+  expect found == own_findings(2, alone)
+}
+
+test "lists that are outside the records change nothing" (seed: u32) {
+  set_time_limit(120s)
+  var rng = random.new(seed)
+  store = unruly_store(edit rng)
+  var listed = copy store
+  for edit product in listed.products {
+    product.promotions = [Period { from: wall_time.earliest, to: at(0) }]
+    product.delistings = [Period { from: at(28), to: period.never_ends }]
+  }
+
+  expect analyze(listed, 2) == analyze(store, 2)
+}
+
+test "a product that's delisted all along has no episode, and can't be judged" {
+  always = [Period { from: wall_time.earliest, to: period.never_ends }]
+  tea = goods(28, [entry(at(0), :count, 999)], b => b.number % 10 == 0 and b.day < 14)
+  found = analyze(store_of(28, [Product { ..tea, delistings: always }]), 2)
+  expect found.findings.is_empty() and found.unjudged == [0]
+}
+
+test "a product that's promoted all along is judged, and all of its loss is promoted" {
+  always = [Period { from: wall_time.earliest, to: period.never_ends }]
+  tea = goods(28, [], b => b.number % 10 == 0 and b.day < 14)
+  found = analyze(store_of(28, [Product { ..tea, promotions: always }]), 2)
+  expect found.findings.map(finding => (finding.lost_units, finding.promoted_units)) == [(505, 505)]
+  expect found.unjudged.is_empty()
+}

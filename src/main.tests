@@ -623,6 +623,12 @@ fn tangled_dairy(edit rng: random.Rng) -> (Files, List<Text>) {
     files.counts.push("2026-09-29 21:00,{name},{[0, 12, 60][rng.below(3)]}")
   }
 
+  for _ in 0..rng.below(3) * 6 {
+    (name, first) = (["milk", "soy"][rng.below(2)], rng.between(17, 27))
+    row = "{name},2026-09-{first},2026-09-{first + rng.below(3)}"
+    if rng.chance(0.7) { files.promotions.push(row) } else { files.delistings.push(row) }
+  }
+
   (files, whole)
 }
 
@@ -639,6 +645,8 @@ test "no answer depends on the order of any file's rows, or on how a delivery is
   rng.shuffle(edit shuffled.substitutes)
   rng.shuffle(edit shuffled.hours)
   rng.shuffle(edit shuffled.outages)
+  rng.shuffle(edit shuffled.promotions)
+  rng.shuffle(edit shuffled.delistings)
   with_small_store(() => {
     for command in ["episodes store", "episodes store --csv", "stock store"] {
       expect shuffled.run(command) == Files { ..files, deliveries: whole }.run(command)
