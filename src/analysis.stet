@@ -19,10 +19,6 @@ pub data Store {
   substitutes: List<Pair>,
 }
 
-spec fn Store.traffic_for(self, product: Product) -> Traffic {
-  product.listed_traffic(Traffic(@baskets, @calendar))
-}
-
 // An episode as a planner sees it. `product` is a position in the store's products.
 // `unshelved_units` is the part of `lost_units` that came in the diagnosis's `unshelved` wait, and
 // `promoted_units` is the part that came in promotions.
@@ -158,6 +154,7 @@ fn describe(
   }
 
   lost_units = rounded(lost * units_per_purchase)
+  promoted = F64(lost_units) * episode.forecast.promoted_fraction(span, traffic)
   Finding {
     product: position,
     silence: episode.silence,
@@ -165,7 +162,7 @@ fn describe(
     lost_purchases: rounded(lost),
     lost_units,
     unshelved_units,
-    promoted_units: rounded(F64(lost_units) * episode.forecast.promoted_fraction(span, traffic)),
+    promoted_units: promoted.round().to_int(0, lost_units) else panic("a fraction is at most 1"),
   }
 }
 
@@ -195,8 +192,7 @@ fn look_past_strays(edit findings: List<Finding>, book: Book, remnant: Size) {
   }
 }
 
-spec fn Finding.keeps_rules(self, products: [Product], traffic: Traffic) -> Bool {
-  product = products.get(@product) else return false
+spec fn Finding.keeps_rules(self, product: Product, traffic: Traffic) -> Bool {
   @silence.baskets
       == product.listed_traffic(traffic).times.list().count(time => @silence.span.has(time))
     and ends_at_next_sale(@silence.span, product.book)
@@ -214,14 +210,60 @@ spec fn silences_of(product: Int, findings: [Finding]) -> [Silence] {
   findings.filter(finding => finding.product == product).map(finding => finding.silence)
 }
 
+// The findings themselves, without what shifted.
+spec fn unshifted_of(product: Int, findings: [Finding]) -> [Finding] {
+  findings
+    .filter(finding => finding.product == product)
+    .map(finding => Finding { ..finding, shifted: [] })
+}
+
+// One product's findings, in order of time. `traffic` is the store's.
+fn findings_of(position: Size, product: Product, traffic: Traffic, odds: Odds) -> List<Finding> {
+  claim result.map(finding => finding.silence)
+    == episodes.find(product, product.listed_traffic(traffic), odds).map(episode => episode.silence)
+  claim every finding in result {
+    finding.product == position
+      and finding.shifted.is_empty()
+      and finding.keeps_rules(product, traffic)
+  }
+
+  claim every finding in result {
+    remnant = largest_remnant(product.units_per_purchase(product.listed_traffic(traffic)))
+    if was_counted_low(finding.silence.span, product.book, remnant) { finding.spares_back_room() }
+  }
+
+  claim every finding in result {
+    listed = product.listed_traffic(traffic)
+    Yardstick(product, listed).is_long(finding.silence, listed)
+  }
+
+  listed = product.listed_traffic(traffic)
+  found = episodes.find(product, listed, odds)
+  if found.is_empty() { return [] }
+
+  units_per_purchase = product.units_per_purchase(listed)
+  left_at = product.left_range_at(traffic)
+  var described =
+    found.map(episode => describe(position, product, units_per_purchase, left_at, episode, listed))
+  look_past_strays(edit described, product.book, largest_remnant(units_per_purchase))
+  described
+}
+
 fn find_all(products: [Product], traffic: Traffic, odds: Odds) -> List<Finding> {
+  claim every position, product in products {
+    unshifted_of(position, result) == findings_of(position, product, traffic, odds)
+  }
+
   claim every position, product in products {
     silences_of(position, result)
       == episodes.find(product, product.listed_traffic(traffic), odds)
         .map(episode => episode.silence)
   }
 
-  claim every finding in result { finding.keeps_rules(products, traffic) }
+  claim every finding in result {
+    finding.product < products.size and finding.keeps_rules(products[finding.product], traffic)
+  }
+
   claim every finding in result {
     product = products[finding.product]
     remnant = largest_remnant(product.units_per_purchase(product.listed_traffic(traffic)))
@@ -238,25 +280,24 @@ fn find_all(products: [Product], traffic: Traffic, odds: Odds) -> List<Finding> 
   for position, product in products {
     invariant every finding in findings { finding.product < position }
     invariant every earlier in 0..position {
+      unshifted_of(earlier, findings) == findings_of(earlier, products[earlier], traffic, odds)
+    }
+
+    invariant every earlier in 0..position {
       silences_of(earlier, findings)
         == episodes.find(products[earlier], products[earlier].listed_traffic(traffic), odds)
           .map(episode => episode.silence)
     }
 
-    listed = product.listed_traffic(traffic)
-    found = episodes.find(product, listed, odds)
-    if found.is_empty() { continue }
+    own = findings_of(position, product, traffic, odds)
+    prove unshifted_of(position, own) == own
+    prove silences_of(position, own) == own.map(finding => finding.silence)
+    prove unshifted_of(position, findings) == [] and silences_of(position, findings) == []
+    prove every earlier in 0..position {
+      unshifted_of(earlier, own) == [] and silences_of(earlier, own) == []
+    }
 
-    units_per_purchase = product.units_per_purchase(listed)
-    left_at = product.left_range_at(traffic)
-    var described = found.map(
-      episode => describe(position, product, units_per_purchase, left_at, episode, listed)
-    )
-    look_past_strays(edit described, product.book, largest_remnant(units_per_purchase))
-    prove silences_of(position, described) == found.map(episode => episode.silence)
-    prove silences_of(position, findings) == []
-    prove every earlier in 0..position { silences_of(earlier, described) == [] }
-    findings.append(described)
+    findings.append(own)
   }
 
   findings
@@ -292,6 +333,10 @@ fn with_shifted(findings: [Finding], store: Store, traffic: Traffic) -> List<Fin
 
   claim every position, product in store.products { is_within_sales(result, position, product) }
   claim every position in 0..store.products.size {
+    unshifted_of(position, result) == unshifted_of(position, findings)
+  }
+
+  claim every position in 0..store.products.size {
     silences_of(position, result) == silences_of(position, findings)
   }
 
@@ -314,6 +359,14 @@ fn with_shifted(findings: [Finding], store: Store, traffic: Traffic) -> List<Fin
   }
 
   prove every position in 0..store.products.size {
+    unshifted_of(position, shifted) == unshifted_of(position, findings)
+  } by {
+    prove every n in 0..=findings.size {
+      unshifted_of(position, shifted[..n]) == unshifted_of(position, findings[..n])
+    }
+  }
+
+  prove every position in 0..store.products.size {
     silences_of(position, shifted) == silences_of(position, findings)
   } by {
     prove every n in 0..=findings.size {
@@ -324,6 +377,21 @@ fn with_shifted(findings: [Finding], store: Store, traffic: Traffic) -> List<Fin
   shifted
 }
 
+fn unjudged_among(products: [Product], traffic: Traffic) -> List<Size> {
+  claim every position, product in products {
+    result.has(position) != silences.can_be_judged(product, product.listed_traffic(traffic))
+  }
+
+  var unjudged = List<Size>()
+  for position, product in products {
+    if not silences.can_be_judged(product, product.listed_traffic(traffic)) {
+      unjudged.push(position)
+    }
+  }
+
+  unjudged
+}
+
 // Returns the findings in order of product, and then of time.
 pub fn analyze(store: Store, odds: Odds) -> Analysis {
   claim every finding in result.findings { finding.product < store.products.size }
@@ -331,8 +399,16 @@ pub fn analyze(store: Store, odds: Odds) -> Analysis {
   // Each product's findings are just its episodes, so all that `episodes.find` claims is true of
   // them.
   claim every position, product in store.products {
-    found = episodes.find(product, store.traffic_for(product), odds)
+    found =
+      episodes.find(product, product.listed_traffic(Traffic(store.baskets, store.calendar)), odds)
     silences_of(position, result.findings) == found.map(episode => episode.silence)
+  }
+
+  // Apart from what shifted, they come from the store's traffic and that product alone. So no other
+  // product's promotions or delistings can change them.
+  claim every position, product in store.products {
+    unshifted_of(position, result.findings)
+      == findings_of(position, product, Traffic(store.baskets, store.calendar), odds)
   }
 
   // Closed hours, outages and delisted time are no evidence.
@@ -353,7 +429,7 @@ pub fn analyze(store: Store, odds: Odds) -> Analysis {
   // season may supply most.
   claim every finding in result.findings {
     product = store.products[finding.product]
-    listed = store.traffic_for(product)
+    listed = product.listed_traffic(Traffic(store.baskets, store.calendar))
     Yardstick(product, listed).is_long(finding.silence, listed)
   }
 
@@ -367,7 +443,9 @@ pub fn analyze(store: Store, odds: Odds) -> Analysis {
   // Nor for a remnant that a count found.
   claim every finding in result.findings {
     product = store.products[finding.product]
-    remnant = largest_remnant(product.units_per_purchase(store.traffic_for(product)))
+    remnant = largest_remnant(
+      product.units_per_purchase(product.listed_traffic(Traffic(store.baskets, store.calendar)))
+    )
     if was_counted_low(finding.silence.span, product.book, remnant) { finding.spares_back_room() }
   }
 
@@ -401,25 +479,38 @@ pub fn analyze(store: Store, odds: Odds) -> Analysis {
     is_within_sales(result.findings, position, product)
   }
 
-  // The report names each product that has too few silences to be judged.
+  // The report names each product that has too few silences to be judged. `can_be_judged` claims
+  // how many that takes.
   claim every position, product in store.products {
-    Yardstick { usual, promoted } = Yardstick(product, store.traffic_for(product))
-    result.unjudged.has(position)
-      == (usual.size < 10 and promoted.all(own => own.silences.size < 10))
+    listed = product.listed_traffic(Traffic(store.baskets, store.calendar))
+    result.unjudged.has(position) != silences.can_be_judged(product, listed)
   }
 
   traffic = Traffic(store.baskets, store.calendar)
-  var unjudged = List<Size>()
-  for position, product in store.products {
-    if not silences.can_be_judged(product, product.listed_traffic(traffic)) {
-      unjudged.push(position)
-    }
+  findings = with_shifted(find_all(store.products, traffic, odds), store, traffic)
+  prove every finding in findings {
+    finding.product < store.products.size
+      and finding.keeps_rules(store.products[finding.product], traffic)
+  }
+
+  prove every finding in findings {
+    finding.silence.baskets == store.baskets.count(
+      time => finding.silence.span.has(time)
+        and store.calendar.is_trading(time)
+        and not covers(store.products[finding.product].delistings, time)
+    )
+  } by {
+    (span, delistings) = (finding.silence.span, store.products[finding.product].delistings)
+    prove traffic.times.list()
+        .filter(time => not covers(delistings, time))
+        .count(time => span.has(time))
+      == traffic.times.list().count(time => span.has(time) and not covers(delistings, time))
   }
 
   Analysis {
-    findings: with_shifted(find_all(store.products, traffic, odds), store, traffic),
+    findings,
     trading_baskets: traffic.times.size(),
-    unjudged,
+    unjudged: unjudged_among(store.products, traffic),
   }
 }
 

@@ -19,6 +19,11 @@ pub proof fn parts_scale(part: Size, whole: Size, share: F64) {
   claim is_part_of(F64(part) * share, F64(whole) * share)
 }
 
+pub proof fn parts_divide(part: F64, whole: F64) {
+  require is_part_of(part, whole)
+  claim not (part / whole > 1.0)
+}
+
 pub proof fn rounding_keeps_order(low: F64, high: F64) {
   require not (low > high)
   claim if low.round().to_int() is some(less) and high.round().to_int() is some(more) {

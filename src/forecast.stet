@@ -1,6 +1,6 @@
 // Says what a product would have sold, from its usual share and its promotions.
 import ./demand { Background, Demand, History }
-import ./floats { is_not_negative, is_part_of }
+import ./floats { is_not_negative, is_part_of, parts_add_up, parts_divide }
 import ./product { Product }
 import ./seasons { Pace }
 import ./traffic { Range, Span, Traffic }
@@ -93,26 +93,50 @@ fn Forecast.expected_in(self, part: Part, baskets: Range, listed: Traffic) -> F6
   (part.own else @usual).expected_of(part.baskets.overlap(baskets), listed)
 }
 
+// The same, added up over the first `count` parts.
+spec fn Forecast.total_of(self, count: Int, baskets: Range, listed: Traffic) -> F64 {
+  if not (0 < count <= @parts.size) { return 0.0 }
+  @total_of(count - 1, baskets, listed) + @expected_in(@parts[count - 1], baskets, listed)
+}
+
 // The purchases that are expected of a span within the silence.
 pub fn Forecast.expected(self, span: Span, listed: Traffic) -> F64 {
+  claim identical(result, @total_of(@parts.size, listed.range_of(span), listed))
+
   baskets = listed.range_of(span)
   var total = 0.0
-  for part in @parts { total += @expected_in(part, baskets, listed) }
+  for at, part in @parts {
+    invariant identical(total, @total_of(at, baskets, listed))
+
+    total += @expected_in(part, baskets, listed)
+  }
+
   total
 }
 
 // The fraction of those purchases that fall in promotions.
 pub fn Forecast.promoted_fraction(self, span: Span, listed: Traffic) -> F64 {
-  claim is_part_of(result, 1.0)
+  claim not (result > 1.0)
 
   baskets = listed.range_of(span)
   var promoted = 0.0, total = 0.0
   for part in @parts {
+    invariant is_part_of(promoted, total)
+
     expected = @expected_in(part, baskets, listed)
+    proof demand.fewer_bring_less(
+      part.own else @usual,
+      part.baskets.overlap(baskets),
+      part.baskets.overlap(baskets),
+      listed,
+    )
+    proof parts_add_up(promoted, total, expected, expected)
+    prove is_part_of(promoted, total + expected)
     total += expected
     if part.is_promoted { promoted += expected }
   }
 
+  proof parts_divide(promoted, total)
   promoted / total
 }
 
@@ -133,6 +157,34 @@ pub fn Forecast.chance_of_silence(self, span: Span, gaps: [Span], listed: Traffi
   chance * @usual.chance_of_silence(at_usual_share)
 }
 
+proof fn fewer_total_less(
+  forecast: Forecast,
+  count: Int,
+  few: Range,
+  many: Range,
+  listed: Traffic,
+) {
+  require few.size() == 0 or (many.first <= few.first and few.end <= many.end)
+  claim is_part_of(forecast.total_of(count, few, listed), forecast.total_of(count, many, listed))
+
+  if 0 < count <= forecast.parts.size {
+    fewer_total_less(forecast, count - 1, few, many, listed)
+    part = forecast.parts[count - 1]
+    demand.fewer_bring_less(
+      part.own else forecast.usual,
+      part.baskets.overlap(few),
+      part.baskets.overlap(many),
+      listed,
+    )
+    parts_add_up(
+      forecast.total_of(count - 1, few, listed),
+      forecast.total_of(count - 1, many, listed),
+      forecast.expected_in(part, few, listed),
+      forecast.expected_in(part, many, listed),
+    )
+  }
+}
+
 // No more is expected of the rest of a span than of all of it.
 pub proof fn less_is_left(forecast: Forecast, span: Span, time: Time, listed: Traffic) {
   require span.reaches(time)
@@ -140,8 +192,14 @@ pub proof fn less_is_left(forecast: Forecast, span: Span, time: Time, listed: Tr
     forecast.expected(Span { ..span, from: time }, listed),
     forecast.expected(span, listed),
   )
+
+  rest = listed.range_of(Span { ..span, from: time })
+  fewer_total_less(forecast, forecast.parts.size, rest, listed.range_of(span), listed)
 }
 
 pub proof fn none_is_negative(forecast: Forecast, span: Span, listed: Traffic) {
   claim is_not_negative(forecast.expected(span, listed))
+
+  baskets = listed.range_of(span)
+  fewer_total_less(forecast, forecast.parts.size, baskets, baskets, listed)
 }

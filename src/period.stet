@@ -18,7 +18,13 @@ pub fn joined(periods: [Period], joins_touching: Bool) -> List<Period> {
   claim every time: Time { covers(result, time) == covers(periods, time) }
 
   var all = List<Period>()
-  for period in periods.sorted_by(period => period.from) {
+  in_order = periods.sorted_by(period => period.from)
+  for at, period in in_order {
+    invariant every time: Time { covers(all, time) == covers(in_order[..at], time) }
+    invariant every earlier in all {
+      every later in in_order[at..] { earlier.from <= later.from }
+    }
+
     if period.to <= period.from { continue }
     if edit all.last() is some(last)
         and (period.from < last.to or (joins_touching and period.from == last.to)) {

@@ -125,6 +125,16 @@ fn extra_purchases(
 
   times = substitute.purchases.filter(time => usual.has(time)).sorted()
 
+  prove every time: Time {
+    if usual.has(time) {
+      not covers(substitute.delistings, time) and not covers(substitute.promotions, time)
+    }
+  }
+
+  prove every loss in losses {
+    loss.count_in(times) <= measured_purchases(substitute, loss.span, loss.delistings)
+  }
+
   var extras = List<Size>()
   for loss in losses {
     // If some shelf was nearly always empty, a share that's too high is safer than none.

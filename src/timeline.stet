@@ -33,7 +33,7 @@ spec fn kept(times: [Time], left_out: [Period]) -> [Time] {
 spec fn are_runs_of(runs: [Run], store: [Time], left_out: [Period], end: Int) -> Bool {
   0 <= end <= store.size
     and runs.sorted((a, b) => a.first < b.first)
-    and runs.sorted((a, b) => a.first < b.end)
+    and runs.sorted((a, b) => a.end < b.end)
     and (every run in runs {
       run.first < run.end <= end and run.before == kept(store[..run.first], left_out).size
     })
@@ -47,21 +47,45 @@ pub type Timeline { store: Frozen<Baskets>, left_out: List<Period>, runs: List<R
 
 pub spec fn Timeline.list(self) -> [Time] { kept(@store.times, @left_out) }
 
+proof fn keeps_all_or_none(store: [Time], left_out: [Period], first: Int, end: Int) {
+  require 0 <= first <= end <= store.size
+  claim if every at in first..end { not covers(left_out, store[at]) } {
+    kept(store[..end], left_out).size == kept(store[..first], left_out).size + end - first
+  }
+
+  claim if every at in first..end { covers(left_out, store[at]) } {
+    kept(store[..end], left_out).size == kept(store[..first], left_out).size
+  }
+
+  if first < end { keeps_all_or_none(store, left_out, first, end - 1) }
+}
+
 fn runs_of(store: [Time], left_out: [Period]) -> List<Run> {
   proved require store.is_sorted()
   claim are_runs_of(result, store, left_out, store.size)
 
   var runs = List<Run>(), first: Size = 0, before: Size = 0
-  for period in left_out.sorted_by(period => period.from) {
-    end = store.partition_point(time => time < period.from)
-    if first < end {
-      runs.push(Run { first, end, before })
-      before += end - first
+  in_order = left_out.sorted_by(period => period.from)
+  prove every time: Time { covers(in_order, time) == covers(left_out, time) }
+  for done, period in in_order {
+    invariant are_runs_of(runs, store, left_out, first)
+    invariant before == kept(store[..first], left_out).size
+    invariant every earlier in in_order[..done] {
+      every at in first..store.size { store[at] >= earlier.to }
     }
 
-    first = max(max(first, end), store.partition_point(time => time < period.to))
+    end = max(first, store.partition_point(time => time < period.from))
+    next = max(end, store.partition_point(time => time < period.to))
+    prove every at in first..end { not covers(in_order, store[at]) }
+    prove every at in end..next { covers(in_order, store[at]) }
+    proof keeps_all_or_none(store, left_out, first, end)
+    proof keeps_all_or_none(store, left_out, end, next)
+    if first < end { runs.push(Run { first, end, before }) }
+    before += end - first
+    first = next
   }
 
+  prove every at in first..store.size { not covers(in_order, store[at]) }
   if first < store.size { runs.push(Run { first, end: store.size, before }) }
   runs
 }
@@ -74,11 +98,22 @@ pub fn Timeline.new(take times: List<Time>) -> Timeline {
   Timeline { runs: runs_of(times, []), store: Frozen.of(Baskets { times, marks }), left_out: [] }
 }
 
+proof fn leave_out_both(times: [Time], first: [Period], second: [Period]) {
+  claim kept(times, first + second) == kept(kept(times, first), second)
+
+  prove every time: Time {
+    covers(first + second, time) == (covers(first, time) or covers(second, time))
+  }
+
+  if times.size > 0 { leave_out_both(times[..times.size - 1], first, second) }
+}
+
 // The periods may overlap, and be in any order.
 pub fn Timeline.without(self, periods: [Period]) -> Timeline {
   claim result.list() == @list().filter(time => not covers(periods, time))
 
   left_out = @left_out + periods
+  proof leave_out_both(@store.times, @left_out, periods)
   Timeline { store: @store, runs: runs_of(@store.times, left_out), left_out }
 }
 
@@ -88,7 +123,19 @@ pub fn Timeline.kept_before(self, position: Size) -> Size {
     result == kept(@store.times[..position], @left_out).size
   }
 
-  run = @runs.get(@runs.partition_point(run => run.first < position) - 1) else return 0
+  started = @runs.partition_point(run => run.first < position)
+  proof if position <= @store.times.size {
+    if started == 0 {
+      keeps_all_or_none(@store.times, @left_out, 0, position)
+    } else {
+      last = @runs[started - 1]
+      prove every at in min(position, last.end)..position { covers(@left_out, @store.times[at]) }
+      keeps_all_or_none(@store.times, @left_out, last.first, min(position, last.end))
+      keeps_all_or_none(@store.times, @left_out, min(position, last.end), position)
+    }
+  }
+
+  run = @runs.get(started - 1) else return 0
   run.before + min(position, run.end) - run.first
 }
 
@@ -100,7 +147,18 @@ pub fn Timeline.extent(self) -> (Size, Size)? {
 pub fn Timeline.count_before(self, time: Int) -> Size {
   claim result == @list().count(earlier => earlier < time)
 
+  proof come_first(@store.times, @left_out, time, @store.count_before(time))
   @kept_before(@store.count_before(time))
+}
+
+proof fn come_first(store: [Time], left_out: [Period], time: Int, count: Int) {
+  require 0 <= count <= store.size
+  require every at, other in store { (at < count) == (other < time) }
+  claim kept(store, left_out).count(other => other < time) == kept(store[..count], left_out).size
+
+  if store.size > 0 {
+    come_first(store[..store.size - 1], left_out, time, min(count, store.size - 1))
+  }
 }
 
 pub fn Timeline.size(self) -> Size {

@@ -123,8 +123,12 @@ pub type Traffic {
 pub fn Traffic.new(take baskets: List<Time>, calendar: Calendar) -> Traffic {
   claim is_permutation(result.times.list(), (old baskets).filter(time => calendar.is_trading(time)))
   claim every span: Span {
-    result.times.list().count(time => span.has(time))
-      == (old baskets).count(time => span.has(time) and calendar.is_trading(time))
+    every left_out: List<Period> {
+      result.times.list().count(time => span.has(time) and not covers(left_out, time))
+        == (old baskets).count(
+          time => span.has(time) and calendar.is_trading(time) and not covers(left_out, time)
+        )
+    }
   }
 
   baskets.sort_by_int(time => time)
