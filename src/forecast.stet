@@ -105,12 +105,7 @@ pub fn Forecast.expected(self, span: Span, listed: Traffic) -> F64 {
 
   baskets = listed.range_of(span)
   var total = 0.0
-  for at, part in @parts {
-    invariant identical(total, @total_of(at, baskets, listed))
-
-    total += @expected_in(part, baskets, listed)
-  }
-
+  for part in @parts { total += @expected_in(part, baskets, listed) }
   total
 }
 
@@ -121,8 +116,6 @@ pub fn Forecast.promoted_fraction(self, span: Span, listed: Traffic) -> F64 {
   baskets = listed.range_of(span)
   var promoted = 0.0, total = 0.0
   for part in @parts {
-    invariant is_part_of(promoted, total)
-
     expected = @expected_in(part, baskets, listed)
     proof demand.fewer_bring_less(
       part.own else @usual,

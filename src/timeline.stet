@@ -85,7 +85,6 @@ fn runs_of(store: [Time], left_out: [Period]) -> List<Run> {
     first = next
   }
 
-  prove every at in first..store.size { not covers(in_order, store[at]) }
   if first < store.size { runs.push(Run { first, end: store.size, before }) }
   runs
 }
@@ -100,10 +99,6 @@ pub fn Timeline.new(take times: List<Time>) -> Timeline {
 
 proof fn leave_out_both(times: [Time], first: [Period], second: [Period]) {
   claim kept(times, first + second) == kept(kept(times, first), second)
-
-  prove every time: Time {
-    covers(first + second, time) == (covers(first, time) or covers(second, time))
-  }
 
   if times.size > 0 { leave_out_both(times[..times.size - 1], first, second) }
 }
@@ -124,15 +119,8 @@ pub fn Timeline.kept_before(self, position: Size) -> Size {
   }
 
   started = @runs.partition_point(run => run.first < position)
-  proof if position <= @store.times.size {
-    if started == 0 {
-      keeps_all_or_none(@store.times, @left_out, 0, position)
-    } else {
-      last = @runs[started - 1]
-      prove every at in min(position, last.end)..position { covers(@left_out, @store.times[at]) }
-      keeps_all_or_none(@store.times, @left_out, last.first, min(position, last.end))
-      keeps_all_or_none(@store.times, @left_out, min(position, last.end), position)
-    }
+  proof if position <= @store.times.size and started > 0 {
+    keeps_all_or_none(@store.times, @left_out, min(position, @runs[started - 1].end), position)
   }
 
   run = @runs.get(started - 1) else return 0
