@@ -68,7 +68,7 @@
   promotions. That includes one that was delisted all along.
 - Whether a promotion's pace is lower than the usual share goes by what each expects of the whole
   promotion. Time in which the usual share stands in still counts toward the promoted units.
-- Hours of the week in which a product is never sold stay so in a promotion, unless that sold in such
+- Hours of the day or of the week in which a product is never sold stay so in a promotion, unless that sold in such
   an hour at the same time of day.
 - A silence with several paces is as likely as all of its parts being silent, since each pace has its own
   bursts and certainty.

@@ -23,6 +23,10 @@ const rhythm_prior = 3.0
 const min_idle_weeks = 2
 const min_idle_purchases = 5.0
 
+// Nor is it sold at times of day that had no purchase, though they should have brought this many in
+// all of its history.
+const min_unsold_purchases = 10
+
 // Demand drifts, so no history makes a share more certain than this many purchases would.
 const max_certainty = 50.0
 
@@ -378,14 +382,32 @@ fn Demand.learned(samples: [Sample], idle: [Slot], traffic: Traffic) -> Demand {
   Demand { shares, purchases, clump_size }
 }
 
-// The hours of the week in which `usual` expects nothing, unless this history has a purchase in one
-// of them at the same time of day.
-pub fn History.still_idle(self, usual: Demand) -> List<Slot> {
-  if usual.purchases == 0 { return [] }
-  sold = @samples.filter(sample => sample.purchases > 0 and usual.shares[sample.slot] == 0.0)
+// The hours of the day in which the product isn't sold, such as the afternoon for rolls.
+pub fn History.unsold_hours(self) -> List<Int> {
+  Stretch { samples, baskets, purchases } = @usable()
+  if purchases == 0 { return [] }
+  var sold = [0; 24], seen = [0; 24]
+  for sample in samples {
+    sold[sample.slot % 24] += sample.purchases
+    seen[sample.slot % 24] += sample.baskets()
+  }
+
+  var unsold = List<Int>()
+  for run in List.filled_by(24, hour => Int(hour)).chunks_by(hour => sold[hour] == 0) {
+    is_telling = purchases * run.sum(hour => seen[hour]) >= min_unsold_purchases * baskets
+    if sold[run[0]] == 0 and is_telling { unsold.extend(run) }
+  }
+
+  unsold
+}
+
+// The hours of the week that `was_idle` picks, unless this history has a purchase in one of them at
+// the same time of day.
+pub fn History.still_idle(self, was_idle: fn(Slot) -> Bool) -> List<Slot> {
+  sold = @samples.filter(sample => sample.purchases > 0 and was_idle(sample.slot))
   List
     .filled_by(hours_per_week, slot => Slot(slot))
-    .filter(slot => usual.shares[slot] == 0.0 and not sold.any(s => s.slot % 24 == slot % 24))
+    .filter(slot => was_idle(slot) and not sold.any(sample => sample.slot % 24 == slot % 24))
 }
 
 // Learns the demand from the weeks around a span, and not from the span itself.
@@ -417,6 +439,8 @@ pub fn Demand.flat(share: F64) -> Demand {
 
 // Whether purchases come in bursts, well beyond what chance gives a steady seller.
 pub fn Demand.is_bursty(self) -> Bool { @clump_size >= 1.5 }
+
+pub fn Demand.is_idle(self, slot: Slot) -> Bool { @purchases > 0 and @shares[slot] == 0.0 }
 
 pub fn Demand.is_thin(self) -> Bool { @purchases < purchases_per_stretch }
 

@@ -597,3 +597,13 @@ test "a full shelf has no episodes, however much its listed promotions sell" {
     expect spans(promoted(tea, days), traffic) == []
   }
 }
+
+test "a product that only sells in the morning isn't missed on a short promotion's afternoon" {
+  day_count = each(1, 2)
+  rolls = goods(
+    56,
+    [],
+    b => b.hour < 12 and b.number % (if 0 <= b.day - 24 < day_count { 3 } else { 15 }) == 0,
+  )
+  expect spans(promoted(rolls, [(24, 24 + day_count)]), footfall(56)) == []
+}

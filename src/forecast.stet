@@ -14,11 +14,13 @@ data Promotion { baskets: Range, traffic: Traffic, history: History }
 
 // What's known of a product's demand. `listed` is the traffic in which it could be bought, and
 // `usual` is the part of that outside its promotions, which is all that `history` has.
+// `unsold_hours` are that history's, if there are promotions to need them.
 pub type Outlook {
   pub readonly listed: Traffic,
   pub readonly usual: Traffic,
   pub readonly history: History,
   promotions: List<Promotion>,
+  unsold_hours: List<Int>,
 }
 
 pub fn Outlook.new(product: Product, listed: Traffic) -> Outlook {
@@ -30,7 +32,9 @@ pub fn Outlook.new(product: Product, listed: Traffic) -> Outlook {
   })
 
   usual = listed.without(product.promotions)
-  Outlook { listed, history: History.in_part(background, usual), usual, promotions }
+  history = History.in_part(background, usual)
+  unsold_hours: List<Int> = if promotions.is_empty() { [] } else { history.unsold_hours() }
+  Outlook { listed, usual, history, promotions, unsold_hours }
 }
 
 // The same, with a usual share that's learned only from these spells.
@@ -53,12 +57,14 @@ pub fn Outlook.pace(self, demand: Demand) -> Pace {
   Pace { history: @history, demand, traffic: @usual }
 }
 
-// Its pace around a silence, or none if the usual share stands in. A week is too short to show the
-// hours in which the product is never sold, so those come from the usual share.
-fn Promotion.own_pace(self, silence: Span, usual: Demand, listed: Traffic) -> Demand? {
-  if @history.purchases.size < min_purchases { return none }
-  own = @history.demand_around(silence, @traffic, @history.still_idle(usual))
-  if own.expected_of(@baskets, listed) < usual.expected_of(@baskets, listed) { none } else { own }
+// A promotion's pace around a silence, or none if the usual share stands in. It may be too short to
+// show the hours in which the product is never sold, so those come from outside it.
+fn Outlook.own_pace(self, promotion: Promotion, silence: Span, usual: Demand) -> Demand? {
+  Promotion { baskets, traffic, history } = promotion
+  if history.purchases.size < min_purchases { return none }
+  idle = history.still_idle(slot => usual.is_idle(slot) or @unsold_hours.has(slot % 24))
+  own = history.demand_around(silence, traffic, idle)
+  if own.expected_of(baskets, @listed) < usual.expected_of(baskets, @listed) { none } else { own }
 }
 
 // Some of a silence's baskets. Without a pace of their `own`, they have the usual share.
@@ -75,11 +81,7 @@ pub fn Outlook.forecast(self, silence: Span) -> Forecast {
     baskets = rest.overlap(promotion.baskets)
     if baskets.size() == 0 { continue }
     parts.push(Part { baskets: Range { ..rest, end: baskets.first } })
-    parts.push(Part {
-      baskets,
-      is_promoted: true,
-      own: promotion.own_pace(silence, usual, @listed),
-    })
+    parts.push(Part { baskets, is_promoted: true, own: @own_pace(promotion, silence, usual) })
 
     rest = Range { ..rest, first: baskets.end }
   }
