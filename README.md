@@ -25,7 +25,8 @@ Other ways to run it:
     out/shelf stock tmp/demo --at "2026-11-24 12:00"   # book stock
 
 It exits with 0 whether or not it finds episodes, and with 2 for a bad option or file. A year of a
-supermarket, with 10 million rows of sales and 20,000 products, takes about 20 seconds and 1 GB.
+supermarket, with 10 million rows of sales and 20,000 products, takes about 20 seconds and 1 GB, or up
+to 30 seconds with 100,000 promotions.
 
 ## The files
 A folder holds one store's CSV files. Columns are found by name, other columns are ignored, and rows
@@ -40,12 +41,21 @@ Units are whole numbers, so give weighed goods in grams.
 | hours.csv | day, opens, closes | As in `mon,08:00,21:00` or `fri,18:00,02:00`. A day may have several rows, or none if it's closed. A date's rows replace its weekday's, and `2026-12-25,,` is a holiday. |
 | outages.csv (optional) | from, to | When the registers were down. |
 | substitutes.csv (optional) | product, substitute | What shoppers take when `product` is missing. It goes one way. |
+| promotions.csv (optional) | product, from, to | When it was promoted. Promotions that overlap are one, and those that only touch aren't. |
+| delistings.csv (optional) | product, from, to | When it wasn't carried. An empty `to` never ends. Delistings that overlap or touch are one. |
+
+A period in the last two includes its start, and not its end. A bare date means that whole day, so
+`2026-09-21,2026-09-27` is a week. Time that's in both lists is delisted. A promotion with no end, or a
+period that ends before it begins, is refused. A row for a product that no other record names is passed
+over, so check the spelling if a row seems to do nothing.
 
 ## How it decides
 A silence runs from one sale of a product to the next. It's measured in the baskets that were rung up
-while the store was open and its registers worked. It's an episode if it passes two tests:
-- **It's long.** The product has had at least ten silences between its sales in trading time, and this
-  one is at least eight times as long as most of them.
+while the store was open, its registers worked and the product wasn't delisted. It's an episode if it
+passes two tests:
+- **It's long.** The product has had at least ten silences between its sales in trading time outside
+  promotions, and this one is at least eight times as long as most of them. Or its part in a promotion
+  is that long beside the promotion's own silences, of which there are at least ten.
 - **It's improbable.** The share comes from about four weeks on each side, or more for a slow seller,
   by hour and weekday. It leaves out promotions, times without stock and the hours in which the product
   is never sold, and allows for purchases that come in bursts. A steady seller that was never out
@@ -60,12 +70,43 @@ while the book shows stock, and nor does a daily sell-out that leaves the book a
 
 A slow seller is judged even on under five weeks of records, which gives false alarms. With a rush of up
 to a week in them, 100 full shelves get about 44 episodes on three weeks, 11 on four, 4 on five and none
-on eight. A product can't be marked as no longer carried, so it stays an ongoing episode whose loss keeps
-growing.
+on eight. A product that's no longer carried stays an ongoing episode, whose loss keeps growing, until
+it's put in delistings.csv.
 
 The lost units are the lost purchases times the product's mean units per purchase. A slip that's taken
 off with the same time and receipt doesn't count toward that mean. A real bulk order does, and so does a
 slip that's put right later, so one order of 999 can make 41 lost units 367.
+
+### Promotions and delistings
+For its product alone, delisted time is like an outage: its baskets aren't counted or learned from, and
+nothing is lost in it. A sale there still ends an episode and moves the book. If no sale ended an episode,
+and the product is delisted at the store's last basket, it's ended by "leaving the range", or `left_range`
+in the CSV. Its cause is judged as if it were still going on.
+
+The usual share, the usual silences and seasons are learned outside promotions. Each promotion has its own
+pace, which is learned in the same way. The usual share stands in if it has fewer than ten purchases, or
+a lower pace. A silence stays whole across the start or end of either kind of period, and each part of it
+is expected at its own pace.
+
+An episode's *promoted units* are its lost units times the fraction of its expected purchases that fell
+in promotions. They're on its Promoted line, in a sum under the totals, and in the CSV's last column,
+`promoted_units`. A shift is measured only while the missing product was listed, and the substitute was
+neither promoted nor delisted, so one to a substitute that was promoted throughout isn't shown.
+
+The lists are believed, which has limits:
+- **A promotion that hardly sold has its loss understated.** If its shelf was empty from the start, its
+  loss is estimated at the usual share. For a line that only sells on promotion that's nothing, so it
+  isn't reported at all.
+- **A promotion that's listed for too long can look like an empty shelf.** The ordinary days at its start
+  or end are judged at its pace, and they lower that pace for its real gaps.
+- **One that's listed for too short a time raises the usual share,** unless the days left out stand far
+  enough above the rest to be dropped. A gap in those days may be missed, and a substitute's may pass for
+  a shift.
+- **A delisting that's too early or too long hides real losses.** One that's too late, or ends too soon,
+  has the time when the product wasn't carried reported as an empty shelf.
+- **A promotion has one pace.** If it opens with a rush and then fades, its last days' pauses may be
+  reported. In simulation, where the rush was eight times the usual and had faded within the week, about
+  1 such promotion in 100 had a false alarm.
 
 ### Seasons
 A silence is judged at a busy spell's pace only if the product sold at that pace just before it and,
@@ -82,9 +123,10 @@ aren't. This has limits:
   stray sales, and its pauses may be reported. In turn, two weeks of an empty shelf with that many stray
   sales may be taken for slow weeks. In simulation, at 0.4 purchases a day, up to 2 in 100 products had
   a false alarm with four slow weeks, and up to 8 in 100 with three.
-- **A short season is taken for a promotion.** A gap in it is judged at the usual share, and may be
-  missed, if the rest of it is under two weeks, or has only a small part of the product's purchases.
-  A gap of three days inside a week's promotion is nearly always missed.
+- **A short season is taken for a promotion that isn't listed.** A gap in it is judged at the usual
+  share, and may be missed, if the rest of it is under two weeks, or has only a small part of the
+  product's purchases. A gap of three days inside a week's promotion is nearly always missed, unless the
+  promotion is listed.
 - **A mild season may not be told apart.** At two or three times the slow pace, up to 3 in 100 slow
   sellers had a false alarm in simulation. At ten times, for four weeks of thirteen, about 1 in 1,000
   had one, leaving aside the silences at a season's end.
@@ -127,21 +169,24 @@ read, so reading the files is only tested, and so is which weekday a date is. Th
 rows changes no answer is only tested too.
 
 **Episodes**
-- An episode's baskets are exactly those rung up during it in open hours and outside outages.
+- An episode's baskets are exactly those rung up during it in open hours, outside outages, and while its
+  product wasn't delisted.
 - No sale falls inside an episode, and one that has ended did so at a sale. No two of a product's
   episodes overlap.
-- Every episode is at least eight times as long, in those baskets, as most of the product's silences
-  in the whole of the records, of which there are at least ten. None of those ends at a sale in closed
-  hours or an outage.
+- Every episode is at least eight times as long, in those baskets, as most of the product's usual
+  silences in the whole of the records, of which there are at least ten. None of those ends at a sale in
+  closed hours, an outage, a delisting or a promotion. Or else its part in a promotion is that long beside
+  ten or more of the promotion's own silences. Finding those is only tested.
 - Unless brisk sales were found around it, an episode also passes both tests in the slow weeks, if any
-  were found. So it's eight times as long as most of their silences, of which there are at least ten.
-- Every long silence that's judged improbable at the usual share is an episode, if brisk sales were
-  found around it or no slow weeks were.
+  were found. So it's eight times as long as most of their silences, of which there are at least ten,
+  unless its part in a promotion is long.
+- Every long silence that's judged improbable, at the usual share and its promotions' paces, is an episode,
+  if brisk sales were found around it or no slow weeks were.
 
-The last two prove what's done with each judgment, and not that the judgment is right. Learning the
-share, working out how improbable a silence is, and finding brisk sales and slow weeks are only tested.
-So it's tests that show that a steady seller's gap of thirty purchases is found, and that a seasonal
-product's full shelf isn't reported, within the limits under Seasons.
+The last two prove what's done with each judgment, and not that the judgment is right. Learning the share
+and the paces, working out how improbable a silence is, and finding brisk sales and slow weeks are only
+tested. So it's tests that show that a steady seller's gap of thirty purchases is found, and that a
+seasonal product's full shelf isn't reported, within the limits under Seasons.
 
 **Causes and losses**
 - If a count during an episode found 0, and no delivery or count followed before it ended, the
@@ -150,14 +195,18 @@ product's full shelf isn't reported, within the limits under Seasons.
   the end of that date, the cause isn't back room or unrecorded stock, and none of the loss is put down
   to the back room. Working out the mean units per purchase, and so how large a remnant is, is only tested.
 - The back room's units are never more than the episode's lost units.
+- A product's episodes, causes and lost units come from the store's traffic and its own records, so no other
+  product's promotions or delistings can change them.
 - An episode's shifted purchases never add up to more than its lost purchases.
-- Purchases shift only to a listed substitute, and no more than it had during the episode. Over the
-  whole report, no more shift to a product than it had during the episodes.
+- Purchases shift only to a listed substitute, and no more than it had during the episode while neither
+  product was delisted and it wasn't promoted. Over the whole report, no more shift to a product than it
+  had during the episodes.
 
 These only set limits, which a report that never named the back room or a substitute would meet. The
 other rules for causes, such as those for stray sales and late bookings, are only tested, and so is how
-near the estimates are. That no estimate is negative is checked on every run, and the program stops if
-one is.
+near the estimates are. So is that nothing is lost in delisted time, by comparing it with an outage, and
+when a product has left the range. That no estimate is negative, and that an episode's promoted units are
+never more than its lost units, is checked on every run, and the program stops if either fails.
 
 **Book stock and the reports**
 - Book stock at any time is the last count plus the deliveries and returns since, less the sales and
@@ -168,10 +217,12 @@ one is.
   cause, apart from what an unshelved delivery cost, which is under the back room.
 
 These stop at the tables' cells, and at the episodes that are handed over to be printed. Reading the
-options, laying out the tables, and writing each episode as text or CSV are only tested.
+options, laying out the tables, writing each episode as text or CSV, and adding up the promoted units are
+only tested.
 
-**Simulated supermarkets.** Two scripts compare the built program's report with what really happened.
-test/accuracy.py has promotions, an outage and substitutes. test/reordering.py reorders and counts
-regularly, and has late suppliers, theft, lost deliveries and goods that aren't shelved. There, about
-1 in 100 deliveries that were shelved at once is still said to have waited, as the next shopper was
-slow to come. Goods that vanish just after a count found them may be put down to the back room.
+**Simulated supermarkets.** Three scripts compare the built program's report with what really happened.
+test/accuracy.py has promotions that aren't listed, an outage and substitutes. test/lists.py has listed
+promotions and dropped lines. test/reordering.py reorders and counts regularly, and has late suppliers,
+theft, lost deliveries and goods that aren't shelved. There, about 1 in 100 deliveries that were shelved
+at once is still said to have waited, as the next shopper was slow to come. Goods that vanish just after
+a count found them may be put down to the back room.

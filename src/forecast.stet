@@ -82,7 +82,6 @@ pub fn Outlook.forecast(self, silence: Span) -> Forecast {
     if baskets.size() == 0 { continue }
     parts.push(Part { baskets: Range { ..rest, end: baskets.first } })
     parts.push(Part { baskets, is_promoted: true, own: @own_pace(promotion, silence, usual) })
-
     rest = Range { ..rest, first: baskets.end }
   }
 

@@ -1,6 +1,6 @@
 // The pauses in a product's sales, and which of them are long for that product.
 import ./book { Book }
-import ./period { Period }
+import ./period { Period, covers }
 import ./product { Product }
 import ./traffic { Span, Traffic }
 import ./wall_time { Time }
@@ -98,6 +98,12 @@ pub fn trading_silences(book: Book, traffic: Traffic) -> List<Silence> {
 
 // Those outside its promotions, which are passed over as an outage is.
 pub fn usual_silences(product: Product, listed: Traffic) -> List<Silence> {
+  claim every silence in result {
+    if silence.span.to is some(to) {
+      listed.times.list().has(to) and not covers(product.promotions, to)
+    }
+  }
+
   trading_silences(product.book, listed.without(product.promotions))
 }
 
