@@ -25,8 +25,8 @@ Other ways to run it:
     out/shelf stock tmp/demo --at "2026-11-24 12:00"   # book stock
 
 It exits with 0 whether or not it finds episodes, and with 2 for a bad option or file. A year of a
-supermarket, with 10 million rows of sales and 20,000 products, takes about 20 seconds and 1 GB, or up
-to 30 seconds with 100,000 promotions.
+supermarket, with 10 million rows of sales and 20,000 products, takes about 20 seconds and 1 GB, and up
+to half as long again with 100,000 promotions.
 
 ## The files
 A folder holds one store's CSV files. Columns are found by name, other columns are ignored, and rows
