@@ -1,11 +1,10 @@
 # Notes
 
 ## Open questions
-- Does a sale in delisted time count toward the mean units per purchase? The ticket calls that time like
-  an outage, and also leaves the rules for the mean alone. It doesn't count, as one in an outage doesn't,
-  so a clearance can't raise the lost units. A sale in a promotion does.
-- Does `2026-09-22,2026-09-21` end before it begins? As times, it ends just as it begins. It's refused,
-  since it's most likely two days that were swapped.
+- Should a lift also help to decide whether a silence is an episode, and what caused or ended it? The
+  ticket names only the losses, and what follows from them. So it doesn't: a plan isn't evidence, and one
+  that's too high would turn a slow seller's ordinary silence into an episode. The cost is that an empty
+  promotion is still missed if the usual share expects under 15 to 20 purchases of the silence.
 
 ## Rules that must always hold
 1. Closed hours and register outages never count as evidence that a shelf was empty.
@@ -25,6 +24,8 @@
 11. Delisted time never counts as evidence of an empty shelf, and nothing is lost in it.
 12. An episode's promoted units are never more than its lost units.
 13. One product's promotions and delistings never change another's episodes, causes or lost units.
+14. Without lifts, every answer is as it was before promotions had them.
+15. A lift never makes an episode lose more purchases than it has baskets.
 
 ## Other rules
 - A silence is ordinary unless it's both long and improbable, as README.md defines them. One that's
@@ -59,7 +60,17 @@
 - Nothing is estimated as lost during closed hours or an outage. An episode during a promotion that isn't
   listed, and is too short to be a season, is estimated at the usual share, so its loss is understated.
 - A bad period in promotions.csv or delistings.csv is refused even if no record names its product. One
-  whose two times are equal is nothing.
+  whose two times are equal is nothing, and nor is its lift. Swapped days, as in `2026-09-22,2026-09-21`,
+  are refused, although as times they're equal.
+- A lift is a number from 1 to 100, or blank. It may be written as `+3`, `3.` or `1e1` too. Promotions that
+  overlap have the highest of their lifts. In delistings.csv, the column is ignored.
+- A promotion with a lift and fewer than ten purchases is lost at its planned pace: the lift times the usual
+  share, but at most one purchase a basket in each hour. Only its purchases in trading time count toward the
+  ten, and not those in delisted time. If a season's or the slow weeks' pace has replaced the usual share for
+  an episode, the lift multiplies that.
+- A learned share can be over one purchase a basket in some hours. If an episode has a planned pace in any
+  part, its whole loss is limited to its baskets all the same.
+- The back room's part of a loss goes by the planned pace too, and so does the limit on what shifted.
 - Whether a product has left the range goes by the store's last basket in trading time.
 - A promotion that a delisting interrupts is still one promotion.
 - The usual silences run from one sale outside promotions to the next, and count only the baskets outside
