@@ -1,7 +1,7 @@
 import random
 import ./book { Entry, Kind, Units }
 import ./period { Period }
-import ./shop { at, baskets, entry, goods, opening_hours }
+import ./shop { at, baskets, entry, goods, opening_hours, unplanned }
 import ./traffic { Span }
 import ./wall_time { Time, seconds_per_day }
 
@@ -204,7 +204,8 @@ test "a delisting is an outage for its product, and nothing for any other" (seed
 fn unruly_store_with_lists(edit rng: random.Rng) -> Store {
   var store = unruly_store(edit rng)
   for edit product in store.products {
-    product.promotions = period.joined(some_periods(edit rng) + some_periods(edit rng), false)
+    product.promotions =
+      unplanned(period.joined(some_periods(edit rng) + some_periods(edit rng), false))
     product.delistings = period.joined(some_periods(edit rng), true)
   }
 
@@ -225,7 +226,7 @@ test "with any lists, an episode has promoted units only for its baskets in prom
         and not product.delistings.any(p => p.has(time))
     })
 
-    promoted = baskets.count(time => product.promotions.any(p => p.has(time)))
+    promoted = baskets.count(time => product.promotions.any(p => p.period.has(time)))
     expect finding.silence.baskets == baskets.size
     expect 0 < finding.lost_purchases and finding.promoted_units <= finding.lost_units
     expect promoted > 0 or finding.promoted_units == 0
@@ -260,7 +261,7 @@ test "lists that are outside the records change nothing" (seed: u32) {
   store = unruly_store(edit rng)
   var listed = copy store
   for edit product in listed.products {
-    product.promotions = [Period { from: wall_time.earliest, to: at(0) }]
+    product.promotions = unplanned([Period { from: wall_time.earliest, to: at(0) }])
     product.delistings = [Period { from: at(28), to: period.never_ends }]
   }
 
@@ -277,7 +278,7 @@ test "a product that's delisted all along has no episode, and can't be judged" {
 test "a product that's promoted all along is judged, and all of its loss is promoted" {
   always = [Period { from: wall_time.earliest, to: period.never_ends }]
   tea = goods(28, [], b => b.number % 10 == 0 and b.day < 14)
-  found = analyze(store_of(28, [Product { ..tea, promotions: always }]), 2)
+  found = analyze(store_of(28, [Product { ..tea, promotions: unplanned(always) }]), 2)
   expect found.findings.map(finding => (finding.lost_units, finding.promoted_units)) == [(505, 505)]
   expect found.unjudged.is_empty()
 }

@@ -2,7 +2,7 @@ import random
 import ./book { Book, Units }
 import ./calendar { Calendar }
 import ./period { Period }
-import ./shop { Basket, at, baskets, entry, footfall, goods, opening_hours }
+import ./shop { Basket, at, baskets, entry, footfall, goods, opening_hours, unplanned }
 import ./traffic { Span }
 import ./wall_time { Time }
 
@@ -481,7 +481,7 @@ test "a slow seller's pauses between rushes aren't gaps in a season" {
 
 // The product, with a promotion from the start of one day to the start of another for each pair.
 fn promoted(take product: Product, days: [(Int, Int)]) -> Product {
-  product.promotions = days.map(((from, to)) => Period { from: at(from), to: at(to) })
+  product.promotions = unplanned(days.map(((from, to)) => Period { from: at(from), to: at(to) }))
   product
 }
 

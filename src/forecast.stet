@@ -9,8 +9,9 @@ import ./wall_time { Time }
 // A promotion with fewer purchases than this has no pace of its own.
 const min_purchases = 10
 
-// `baskets` has the positions of its `traffic` in the product's listed traffic.
-data Promotion { baskets: Range, traffic: Traffic, history: History }
+// How a promotion went. `baskets` has the positions of its `traffic` in the product's listed
+// traffic.
+data Campaign { baskets: Range, traffic: Traffic, history: History }
 
 // What's known of a product's demand. `listed` is the traffic in which it could be bought, and
 // `usual` is the part of that outside its promotions, which is all that `history` has.
@@ -19,19 +20,20 @@ pub type Outlook {
   pub readonly listed: Traffic,
   pub readonly usual: Traffic,
   pub readonly history: History,
-  promotions: List<Promotion>,
+  promotions: List<Campaign>,
   unsold_hours: List<Int>,
 }
 
 pub fn Outlook.new(product: Product, listed: Traffic) -> Outlook {
   background = Background(product, listed)
-  promotions = product.promotions.map(period => {
+  promotions = product.promotions.map(promotion => {
+    period = promotion.period
     traffic = listed.during(period)
     history = History.in_part(background, traffic)
-    Promotion { baskets: listed.range_during(period), traffic, history }
+    Campaign { baskets: listed.range_during(period), traffic, history }
   })
 
-  usual = listed.without(product.promotions)
+  usual = listed.without(product.promoted_periods())
   history = History.in_part(background, usual)
   unsold_hours: List<Int> = if promotions.is_empty() { [] } else { history.unsold_hours() }
   Outlook { listed, usual, history, promotions, unsold_hours }
@@ -59,8 +61,8 @@ pub fn Outlook.pace(self, demand: Demand) -> Pace {
 
 // A promotion's pace around a silence, or none if the usual share stands in. It may be too short to
 // show the hours in which the product is never sold, so those come from outside it.
-fn Outlook.own_pace(self, promotion: Promotion, silence: Span, usual: Demand) -> Demand? {
-  Promotion { baskets, traffic, history } = promotion
+fn Outlook.own_pace(self, promotion: Campaign, silence: Span, usual: Demand) -> Demand? {
+  Campaign { baskets, traffic, history } = promotion
   if history.purchases.size < min_purchases { return none }
   idle = history.still_idle(slot => usual.is_idle(slot) or @unsold_hours.has(slot % 24))
   own = history.demand_around(silence, traffic, idle)

@@ -64,13 +64,13 @@ fn read_store(folder: Path) -> Store {
   )
   var (products, baskets) = read_records(folder).finish()
   read_file(folder, "promotions.csv", :optional, text => {
-    for at, periods in records.parse_periods(text, :promotions, products) {
-      products[at].promotions = periods
+    for at, promotions in records.parse_promotions(text, products) {
+      products[at].promotions = promotions
     }
   })
 
   read_file(folder, "delistings.csv", :optional, text => {
-    for at, periods in records.parse_periods(text, :delistings, products) {
+    for at, periods in records.parse_delistings(text, products) {
       products[at].delistings = periods
     }
   })

@@ -1125,3 +1125,15 @@ test "a promoted substitute doesn't pass for a shift" with scenarios {
       """
   })
 }
+
+test "a lift that's out of range stops episodes, and not stock" with scenarios {
+  with_tea_shop(() => {
+    write_file(
+      "store/promotions.csv",
+      "product,from,to,lift\ntea,2027-01-04,2027-01-10,{each("0.5", "300")}\n",
+    )
+    expect run_command("episodes store")
+      == refusal("promotions.csv: lift: must be a number from 1 to 100, or blank, on line 2")
+    expect run_command("stock store").exit_code == 0
+  })
+}

@@ -1,6 +1,7 @@
 // What the records say about one product.
 import ./book { Book }
 import ./period { Period }
+import ./promotion { Promotion }
 import ./traffic { Traffic }
 import ./wall_time { Time }
 
@@ -14,8 +15,12 @@ pub data Product {
   book: Book,
   purchases: List<Time>,
   corrections: List<Correction> = [],
-  promotions: List<Period> = [],
+  promotions: List<Promotion> = [],
   delistings: List<Period> = [],
+}
+
+pub fn Product.promoted_periods(self) -> List<Period> {
+  @promotions.map(promotion => promotion.period)
 }
 
 // For this product alone, delisted time is like an outage.

@@ -5,6 +5,7 @@ import ./book { Book, Entry, Units }
 import ./calendar { Days, Offset, Shift }
 import ./period { Period, never_ends }
 import ./product { Correction, Product, are_by_name }
+import ./promotion { Lift, Promotion }
 import ./substitutes { Pair }
 import ./wall_time { Time, Weekday, seconds_per_day }
 
@@ -29,7 +30,8 @@ data CountRow { time: Stamp, product: Name, units: Units }
 data HoursRow { day: Name, opens: Text, closes: Text }
 data OutageRow { from: Stamp, to: Stamp }
 data SubstituteRow { product: Name, substitute: Name }
-data PeriodRow { product: Name, from: Text, to: Text }
+data DelistingRow { product: Name, from: Text, to: Text }
+data PromotionRow { product: Name, from: Text, to: Text, lift: Text = "" }
 
 SaleRow is csv.Csv
 DeliveryRow is csv.Csv
@@ -37,24 +39,27 @@ CountRow is csv.Csv
 HoursRow is csv.Csv
 OutageRow is csv.Csv
 SubstituteRow is csv.Csv
-PeriodRow is csv.Csv
+DelistingRow is csv.Csv
+PromotionRow is csv.Csv
 
 fn problem_on(line: Int, message: Str) -> Problem {
   Problem { message: "{message}, on line {line}" }
 }
 
-// Passes each row to `handle`, with the number of its line.
-fn each_row<T: csv.Csv + Owned>(text: Str, handle: fn(T, Int) fails Problem) {
+// Passes each row to `handle`, with the number of its line. The file may lack the `optional`
+// columns.
+fn each_row<T: csv.Csv + Owned>(text: Str, optional: [Str] = [], handle: fn(T, Int) fails Problem) {
   {
     var reader = csv.named_reader(text, ',')
     reader.rename_columns(name => name.trim().lower_ascii())
     for column in csv.column_names<T>() {
-      if not reader.names.has(column) { fail Problem { message: "there's no column \"{column}\"" } }
+      if not reader.names.has(column) and not optional.has(column) {
+        fail Problem { message: "there's no column \"{column}\"" }
+      }
     }
 
-    while reader.next() {
-      handle(reader.decode<T>(csv.RecordOptions { trim_cells: true }), reader.line)
-    }
+    options = csv.RecordOptions { trim_cells: true, allow_missing: optional }
+    while reader.next() { handle(reader.decode<T>(options), reader.line) }
   } catch e {
     fail match e {
       Problem(problem) => problem
@@ -230,34 +235,52 @@ fn parse_bound(text: Str, is_end: Bool) -> Int? {
   (date.day_number() + Int(is_end)) * seconds_per_day
 }
 
-fn parse_period(row: PeriodRow, line: Int) -> Period {
+fn parse_period(start: Str, end: Str, line: Int) -> Period {
   misfit = "must be a date such as 2027-01-04, or a local time such as 2027-01-04 09:30"
-  from = parse_bound(row.from, is_end: false) else fail problem_on(line, "from: {misfit}")
-  if row.to.is_empty() { return Period { from, to: never_ends } }
-  to = parse_bound(row.to, is_end: true) else fail problem_on(line, "to: {misfit}")
+  from = parse_bound(start, is_end: false) else fail problem_on(line, "from: {misfit}")
+  if end.is_empty() { return Period { from, to: never_ends } }
+  to = parse_bound(end, is_end: true) else fail problem_on(line, "to: {misfit}")
 
   // A last day that's over as the period begins is before its first.
-  if to < from or (to == from and time.Date.parse(row.to) is not none) {
+  if to < from or (to == from and time.Date.parse(end) is not none) {
     fail problem_on(line, "the period ends before it begins")
   }
 
   Period { from, to }
 }
 
-pub type PeriodList = promotions | delistings
-
-// Returns each product's periods. A row about a product that this store lacks is passed over.
-pub fn parse_periods(text: Str, list: PeriodList, products: [Product]) -> List<List<Period>> {
+// Returns each product's delistings. A row about a product that this store lacks is passed over.
+pub fn parse_delistings(text: Str, products: [Product]) -> List<List<Period>> {
   var by_product = List.filled(products.size, List<Period>())
-  each_row<PeriodRow>(text, (row, line) => {
-    if list == :promotions and row.to.is_empty() {
+  each_row<DelistingRow>(text, (row, line) => {
+    delisting = parse_period(row.from, row.to, line)
+    if product.find(products, row.product) is some(at) { by_product[at].push(delisting) }
+  })
+
+  by_product.map(periods => period.joined(periods, joins_touching: true))
+}
+
+fn parse_lift(text: Str, line: Int) -> Lift? {
+  if text.is_empty() { return none }
+  if text.to_float() is some(number) and Lift.of(number) is some(lift) { return lift }
+  fail problem_on(line, "lift: must be a number from 1 to 100, or blank")
+}
+
+// Returns each product's promotions. A row about a product that this store lacks is passed over.
+pub fn parse_promotions(text: Str, products: [Product]) -> List<List<Promotion>> {
+  var by_product = List.filled(products.size, List<Promotion>())
+  each_row<PromotionRow>(text, optional: ["lift"], (row, line) => {
+    if row.to.is_empty() {
       fail problem_on(line, "to: can't be blank, since a promotion has to end")
     }
 
-    listed = parse_period(row, line)
+    listed = Promotion {
+      period: parse_period(row.from, row.to, line),
+      lift: parse_lift(row.lift, line),
+    }
+
     if product.find(products, row.product) is some(at) { by_product[at].push(listed) }
   })
 
-  // One promotion may follow another, at a different pace.
-  by_product.map(periods => period.joined(periods, joins_touching: list == :delistings))
+  by_product.map(rows => promotion.joined(rows))
 }

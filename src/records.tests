@@ -116,9 +116,16 @@ test "the mean purchase is of what shoppers took away in trading time" (rows: Li
     == if taken_away.is_empty() { 1.0 } else { F64(taken_away.sum()) / F64(taken_away.size) }
 }
 
+fn only_tea() -> List<Product> { [Product { name: "tea", book: Book([]), purchases: [] }] }
+
+type PeriodList = promotions | delistings
+
 fn periods_of_tea(list: PeriodList, rows: Str) -> List<Period> {
-  products = [Product { name: "tea", book: Book([]), purchases: [] }]
-  parse_periods("product,from,to\n{rows}", list, products)[0]
+  text = "product,from,to\n{rows}"
+  match list {
+    :promotions => parse_promotions(text, only_tea())[0].map(listed => listed.period)
+    :delistings => parse_delistings(text, only_tea())[0]
+  }
 }
 
 fn delistings_of_tea(rows: Str) -> List<Period> { periods_of_tea(:delistings, rows) }
@@ -168,4 +175,35 @@ test "promotions are one if they overlap, and not if they only touch" {
     tea,2027-01-04,2027-01-06
     """)
     == [days(0, 5), days(5, 7)]
+}
+
+fn lifts_of_tea(rows: Str) -> List<Lift?> {
+  parse_promotions("product,from,to, Lift\n{rows}", only_tea())[0].map(listed => listed.lift)
+}
+
+test "a lift is a number from 1 to 100, or blank" {
+  (cell, lift) = each(("1", 1.0), (" 2.5 ", 2.5), ("100", 100.0), ("+3", 3.0), ("1e1", 10.0))
+  expect lifts_of_tea("tea,2027-01-04,2027-01-10,{cell}") == [Lift.of(lift)]
+  expect lifts_of_tea("tea,2027-01-04,2027-01-10,{each("", " ")}") == [none]
+}
+
+test "any other lift is refused with its line, whichever product it names" {
+  cell = each("0", "0.99", "100.01", "-3", "3x", "300%", `"2,5"`, "nan", "inf", "1e999", ".")
+  expect lifts_of_tea(
+    "tea,2027-01-04,2027-01-10,3\n{each("tea", "kale")},2027-01-04,2027-01-10,{cell}"
+  ) fails Problem { message: "lift: must be a number from 1 to 100, or blank, on line 3" }
+}
+
+test "a lift with a decimal comma isn't read as its whole part" {
+  expect lifts_of_tea("tea,2027-01-04,2027-01-10,2,5") fails Problem { .. }
+}
+
+test "a promotion that lasts no time has no say in another's lift" {
+  expect lifts_of_tea("tea,2027-01-04,2027-01-10,2\ntea,2027-01-05 09:00,2027-01-05 09:00,9")
+    == [2.0]
+}
+
+test "a lift column is ignored in the delistings" {
+  expect parse_delistings("product,from,to,lift\ntea,2027-01-04,2027-01-10,x", only_tea())
+    == [[days(0, 7)]]
 }

@@ -1,7 +1,9 @@
 // A made-up shop for the tests. It's open from 08:00 to 20:00, and has a basket every two minutes.
 import ./book { Book, Entry, Kind, Units }
 import ./calendar { Calendar, Shift }
+import ./period { Period }
 import ./product { Product }
+import ./promotion { Promotion }
 import ./traffic { Span, Traffic }
 import ./wall_time { Time, Weekday, seconds_per_day, seconds_per_hour }
 
@@ -45,4 +47,9 @@ pub fn goods(day_count: Int, records: [Entry], buys: fn(Basket) -> Bool) -> Prod
   purchases = baskets(day_count).filter(buys).map(basket => basket.time)
   sales = purchases.map(time => entry(time, :sale, 1))
   Product { name: "tea", book: Book(sales + records), purchases }
+}
+
+// Promotions with no lifts.
+pub fn unplanned(periods: [Period]) -> List<Promotion> {
+  periods.map(period => Promotion { period })
 }

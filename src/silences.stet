@@ -100,11 +100,11 @@ pub fn trading_silences(book: Book, traffic: Traffic) -> List<Silence> {
 pub fn usual_silences(product: Product, listed: Traffic) -> List<Silence> {
   claim every silence in result {
     if silence.span.to is some(to) {
-      listed.times.list().has(to) and not covers(product.promotions, to)
+      listed.times.list().has(to) and not covers(product.promoted_periods(), to)
     }
   }
 
-  trading_silences(product.book, listed.without(product.promotions))
+  trading_silences(product.book, listed.without(product.promoted_periods()))
 }
 
 // Whether a silence of this many baskets is at least eight times as long as most of `all`. Each of
@@ -147,11 +147,11 @@ fn Promoted.new(period: Period, spans: [Span], listed: Traffic) -> Promoted {
 }
 
 pub fn promoted_silences(product: Product, listed: Traffic) -> List<Promoted> {
-  claim result.map(promoted => promoted.period) == product.promotions
+  claim result.map(promoted => promoted.period) == product.promoted_periods()
 
   if product.promotions.is_empty() { return [] }
   spans = trading_spans(product.book, listed)
-  product.promotions.map(period => Promoted(period, spans, listed))
+  product.promotions.map(promotion => Promoted(promotion.period, spans, listed))
 }
 
 // What a product's silences are compared with.
@@ -201,7 +201,7 @@ pub fn can_be_judged(product: Product, listed: Traffic) -> Bool {
     == (usual_silences(product, listed).size >= 10
       or promoted_silences(product, listed).any(promoted => promoted.silences.size >= 10))
 
-  trading_spans(product.book, listed.without(product.promotions)).size >= min_silences
+  trading_spans(product.book, listed.without(product.promoted_periods())).size >= min_silences
     or promoted_silences(product, listed).any(promoted => promoted.silences.size >= min_silences)
 }
 

@@ -1,6 +1,7 @@
 import ./book { Entry, Kind }
 import ./calendar { Calendar, Shift }
 import ./period { Period }
+import ./promotion { Promotion }
 
 // Day 0 is open from second 100 to second 200, with an outage from 150 to 160. A basket passes
 // every second, even outside those hours.
@@ -58,7 +59,7 @@ fn promoted_goods(sales: [Time]) -> Product {
     name: "tea",
     book: Book(sales.map(time => Entry { time, kind: :sale, units: 1 })),
     purchases: sales,
-    promotions: [Period { from: 110, to: 150 }],
+    promotions: [Promotion { period: Period { from: 110, to: 150 } }],
   }
 }
 

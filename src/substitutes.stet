@@ -93,7 +93,7 @@ pub spec fn measured_purchases(substitute: Product, span: Span, delistings: [Per
     time => span.has(time)
       and not covers(delistings, time)
       and not covers(substitute.delistings, time)
-      and not covers(substitute.promotions, time)
+      and not covers(substitute.promoted_periods(), time)
   )
 }
 
@@ -113,7 +113,7 @@ fn extra_purchases(
   claim result.sum() <= made_during(losses, substitute.purchases)
 
   listed = substitute.listed_traffic(traffic)
-  usual = listed.without(substitute.promotions)
+  usual = listed.without(substitute.promoted_periods())
   var history = History.in_part(Background(substitute, listed), usual)
   for gap in own_gaps { history.leave_out_silence(gap, usual) }
 
@@ -127,7 +127,7 @@ fn extra_purchases(
 
   prove every time: Time {
     if usual.has(time) {
-      not covers(substitute.delistings, time) and not covers(substitute.promotions, time)
+      not covers(substitute.delistings, time) and not covers(substitute.promoted_periods(), time)
     }
   }
 

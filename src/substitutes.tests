@@ -1,4 +1,4 @@
-import ./shop { Basket, at, days, footfall, goods }
+import ./shop { Basket, at, days, footfall, goods, unplanned }
 
 // Products 0 and 1 both list product 2, whose purchases `buys` decides.
 fn shifted(losses: [Loss], buys: fn(Basket) -> Bool) -> List<Int> {
@@ -71,13 +71,16 @@ fn listed(from: Int, to: Int) -> List<Period> { [Period { from: at(from), to: at
 test "a rise isn't a shift while the substitute is promoted or delisted" {
   soy = goods(28, [], with_rise)
   (period, expected) = each((listed(10, 12), 0), (listed(11, 12), 36))
-  expect shifted_to(Product { ..soy, promotions: period }, [loss(0, 10, 12, 100)]) == [expected]
+  expect shifted_to(Product { ..soy, promotions: unplanned(period) }, [loss(0, 10, 12, 100)])
+    == [expected]
   expect shifted_to(Product { ..soy, delistings: period }, [loss(0, 10, 12, 100)]) == [expected]
 }
 
 test "a substitute's usual share leaves out its promotions and delistings" {
   busy = goods(28, [], b => with_rise(b) or (b.day >= 12 and b.number % 50 == 1))
-  expect shifted_to(Product { ..busy, promotions: listed(12, 28) }, [loss(0, 10, 12, 100)]) == [72]
+  expect shifted_to(Product { ..busy, promotions: unplanned(listed(12, 28)) }, [
+    loss(0, 10, 12, 100),
+  ]) == [72]
   dropped = goods(28, [], b => with_rise(b) and b.day < 12)
   expect shifted_to(Product { ..dropped, delistings: listed(12, 28) }, [loss(0, 10, 12, 100)])
     == [72]
@@ -90,7 +93,7 @@ test "nothing shifts from a product while it's delisted, so others have all of t
 }
 
 test "shelves share a rise by what each lost while it was measured" {
-  soy = Product { ..goods(28, [], with_rise), promotions: listed(12, 20) }
+  soy = Product { ..goods(28, [], with_rise), promotions: unplanned(listed(12, 20)) }
   expect shifted_to(soy, [loss(0, 10, 20, 500), loss(1, 10, 12, 100)]) == [36, 36]
 }
 
