@@ -154,7 +154,7 @@ fn describe(
   }
 
   lost_units = rounded(lost * units_per_purchase)
-  promoted = F64(lost_units) * episode.forecast.promoted_fraction(span, traffic)
+  promoted = F64(lost_units) * episode.forecast.as_planned().promoted_fraction(span, traffic)
   Finding {
     product: position,
     silence: episode.silence,

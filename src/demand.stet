@@ -2,10 +2,12 @@
 //
 // Every choice here leans toward calling a silence ordinary, since a false alarm sends someone to a
 // full shelf.
+import arrays
 import ./book { Book }
 import ./floats { is_not_negative, is_part_of }
 import ./period { Period }
 import ./product { Product }
+import ./promotion { Lift }
 import ./silences
 import ./traffic { Range, Shares, Slot, Span, Traffic, fewer_weigh_less, hours_per_week }
 import ./wall_time { Time }
@@ -435,6 +437,11 @@ pub fn Demand.flat(share: F64) -> Demand {
   require share >= 0.0
 
   Demand { shares: [share; hours_per_week], purchases: 0, clump_size: 1.0 }
+}
+
+// This many times the share, but at most one purchase a basket in each hour.
+pub fn Demand.lifted(self, lift: Lift) -> Demand {
+  Demand { ..self, shares: arrays.map(@shares, share => min(share * lift, 1.0)) }
 }
 
 // Whether purchases come in bursts, well beyond what chance gives a steady seller.

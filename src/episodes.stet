@@ -26,7 +26,8 @@ const min_season_rise = 1.25
 const stall_chance = 0.01
 
 // `expected` is the purchases that the silence's traffic would have brought to a stocked shelf, and
-// `chance` is how likely that was to sell nothing.
+// `chance` is how likely that was to sell nothing. Both go by sales alone, and only the losses go
+// by a promotion's lift.
 pub data Episode { silence: Silence, forecast: Forecast, expected: F64, chance: F64 }
 
 // Every wait for a purchase is a try, and among thousands a rare silence is to be expected.
@@ -276,18 +277,19 @@ pub fn find(product: Product, traffic: Traffic, odds: Odds) -> List<Episode> {
 
 fn Episode.expected_in(self, wait: Wait, traffic: Traffic) -> F64 {
   claim if @silence.span.reaches(wait.since) {
-    not (result > @forecast.expected(@silence.span, traffic))
+    not (result > @forecast.as_planned().expected(@silence.span, traffic))
   }
 
+  planned = @forecast.as_planned()
   rest = Span { ..@silence.span, from: wait.since }
-  var expected = @forecast.expected(rest, traffic)
+  var expected = planned.expected(rest, traffic)
   proof if @silence.span.reaches(wait.since) {
-    forecast.less_is_left(@forecast, @silence.span, wait.since, traffic)
+    forecast.less_is_left(planned, @silence.span, wait.since, traffic)
   }
 
   for span in wait.gone {
-    proof forecast.none_is_negative(@forecast, span, traffic)
-    expected -= @forecast.expected(span, traffic)
+    proof forecast.none_is_negative(planned, span, traffic)
+    expected -= planned.expected(span, traffic)
   }
 
   expected
@@ -305,7 +307,7 @@ fn Episode.lost_of(self, expected: F64) -> F64 {
 }
 
 pub fn Episode.lost_purchases(self, traffic: Traffic) -> F64 {
-  @lost_of(@forecast.expected(@silence.span, traffic))
+  @lost_of(@forecast.as_planned().expected(@silence.span, traffic))
 }
 
 pub fn Episode.lost_purchases_in(self, wait: Wait, traffic: Traffic) -> F64 {

@@ -2,6 +2,7 @@ import random
 import ./book { Book, Units }
 import ./calendar { Calendar }
 import ./period { Period }
+import ./promotion { Lift }
 import ./shop { Basket, at, baskets, entry, footfall, goods, opening_hours, unplanned }
 import ./traffic { Span }
 import ./wall_time { Time }
@@ -606,4 +607,42 @@ test "a product that only sells in the morning isn't missed on a short promotion
     b => b.hour < 12 and b.number % (if 0 <= b.day - 24 < day_count { 3 } else { 15 }) == 0,
   )
   expect spans(promoted(rolls, [(24, 24 + day_count)]), footfall(56)) == []
+}
+
+// The purchases that were lost in each episode of eight weeks, if every promotion has this lift.
+fn lost_in_each(take product: Product, lift: Lift?) -> List<F64> {
+  for edit promotion in product.promotions { promotion.lift = lift }
+  traffic = footfall(56)
+  find(product, traffic, usual_odds).map(episode => episode.lost_purchases(traffic).round())
+}
+
+test "a lift is used until a promotion's tenth purchase" {
+  // The usual share expects 124.3 after nine purchases, and the one that ends the gap isn't lost.
+  (sold, lost) = each((9, 248.0), (10, 830.0))
+  expect lost_in_each(promoted_tea(b => b.number % 3 == 0 and b.number % 2520 < 3 * sold), 2.0)
+    == [lost]
+}
+
+test "a lift isn't used for a promotion that sold, even at less than the usual share" {
+  expect lost_in_each(promoted_tea(b => b.number % 30 == 0 and b.day is not 23 | 24), 5.0) == [36.0]
+}
+
+test "a planned pace follows the hours of the day, and is limited in each" {
+  // Mornings are 120 baskets, with tea in half of them. Afternoons are 240, with it in a tenth.
+  tea = goods(56, [], b => b.day / 7 != 3 and b.number % (if b.hour < 12 { 2 } else { 10 }) == 0)
+  [lost] = lost_in_each(promoted(tea, [(21, 28)]), 4.0) else panic("there's one episode")
+  expect (lost - 7.0 * (120.0 + 96.0)).abs() < 10.0
+}
+
+test "a lift can't help a line that only sells on promotion" {
+  tea = goods(56, [], b => b.number % 10 == 0 and 7 <= b.day < 14)
+  expect lost_in_each(promoted(tea, [(7, 14), (35, 42)]), 100.0) == []
+}
+
+test "a lift doesn't make an episode of a slow seller's ordinary silence, even a long one" {
+  // It sells once a day, and its nine days' pause is long, but not improbable.
+  tea = promoted(goods(56, [], b => b.number % 360 == 0 and not (21 <= b.day < 29)), [(21, 28)])
+  traffic = footfall(56)
+  expect long_silences(all_silences(tea.book, traffic), Yardstick(tea, traffic), traffic).size == 1
+  expect lost_in_each(tea, 100.0) == []
 }

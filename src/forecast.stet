@@ -2,6 +2,7 @@
 import ./demand { Background, Demand, History }
 import ./floats { is_not_negative, is_part_of, parts_add_up, parts_divide }
 import ./product { Product }
+import ./promotion { Lift, Promotion }
 import ./seasons { Pace }
 import ./traffic { Range, Span, Traffic }
 import ./wall_time { Time }
@@ -11,7 +12,9 @@ const min_purchases = 10
 
 // How a promotion went. `baskets` has the positions of its `traffic` in the product's listed
 // traffic.
-data Campaign { baskets: Range, traffic: Traffic, history: History }
+data Campaign { baskets: Range, traffic: Traffic, history: History, lift: Lift? }
+
+fn Campaign.hardly_sold(self) -> Bool { @history.purchases.size < min_purchases }
 
 // What's known of a product's demand. `listed` is the traffic in which it could be bought, and
 // `usual` is the part of that outside its promotions, which is all that `history` has.
@@ -27,10 +30,10 @@ pub type Outlook {
 pub fn Outlook.new(product: Product, listed: Traffic) -> Outlook {
   background = Background(product, listed)
   promotions = product.promotions.map(promotion => {
-    period = promotion.period
+    Promotion { period, lift } = promotion
     traffic = listed.during(period)
     history = History.in_part(background, traffic)
-    Campaign { baskets: listed.range_during(period), traffic, history }
+    Campaign { baskets: listed.range_during(period), traffic, history, lift }
   })
 
   usual = listed.without(product.promoted_periods())
@@ -62,15 +65,16 @@ pub fn Outlook.pace(self, demand: Demand) -> Pace {
 // A promotion's pace around a silence, or none if the usual share stands in. It may be too short to
 // show the hours in which the product is never sold, so those come from outside it.
 fn Outlook.own_pace(self, promotion: Campaign, silence: Span, usual: Demand) -> Demand? {
-  Campaign { baskets, traffic, history } = promotion
-  if history.purchases.size < min_purchases { return none }
+  Campaign { baskets, traffic, history, .. } = promotion
+  if promotion.hardly_sold() { return none }
   idle = history.still_idle(slot => usual.is_idle(slot) or @unsold_hours.has(slot % 24))
   own = history.demand_around(silence, traffic, idle)
   if own.expected_of(baskets, @listed) < usual.expected_of(baskets, @listed) { none } else { own }
 }
 
-// Some of a silence's baskets. Without a pace of their `own`, they have the usual share.
-data Part { baskets: Range, is_promoted: Bool = false, own: Demand? = none }
+// Some of a silence's baskets. Without a pace of their `own`, they have the usual share. They have
+// a `lift` only in a promotion that hardly sold.
+data Part { baskets: Range, is_promoted: Bool = false, own: Demand? = none, lift: Lift? = none }
 
 // What a stocked shelf would have sold during a silence, part by part.
 pub type Forecast { pub readonly usual: Demand, parts: List<Part> }
@@ -83,12 +87,30 @@ pub fn Outlook.forecast(self, silence: Span) -> Forecast {
     baskets = rest.overlap(promotion.baskets)
     if baskets.size() == 0 { continue }
     parts.push(Part { baskets: Range { ..rest, end: baskets.first } })
-    parts.push(Part { baskets, is_promoted: true, own: @own_pace(promotion, silence, usual) })
+    parts.push(Part {
+      baskets,
+      is_promoted: true,
+      own: @own_pace(promotion, silence, usual),
+      lift: if promotion.hardly_sold() { promotion.lift } else { none },
+    })
+
     rest = Range { ..rest, first: baskets.end }
   }
 
   parts.push(Part { baskets: rest })
   Forecast { usual, parts }
+}
+
+// The same, with the planned pace in each part that has a lift. This is for estimating a loss, and
+// not for judging a silence: a plan that's too high would make an ordinary one look improbable.
+pub fn Forecast.as_planned(self) -> Forecast {
+  parts = @parts.map(part => if part.lift is some(lift) {
+    Part { ..part, own: @usual.lifted(lift) }
+  } else {
+    part
+  })
+
+  Forecast { usual: @usual, parts }
 }
 
 // The purchases that are expected of those of the baskets that are in a part.
