@@ -1,6 +1,7 @@
 import random
 import ./book { Entry, Kind, Units }
 import ./period { Period }
+import ./promotion { Lift }
 import ./shop { at, baskets, entry, goods, opening_hours, unplanned }
 import ./traffic { Span }
 import ./wall_time { Time, seconds_per_day }
@@ -281,4 +282,50 @@ test "a product that's promoted all along is judged, and all of its loss is prom
   found = analyze(store_of(28, [Product { ..tea, promotions: unplanned(always) }]), 2)
   expect found.findings.map(finding => (finding.lost_units, finding.promoted_units)) == [(505, 505)]
   expect found.unjudged.is_empty()
+}
+
+// The same store, with a lift for most of its promotions.
+fn with_lifts(take store: Store, edit rng: random.Rng) -> Store {
+  for edit product in store.products {
+    for edit promotion in product.promotions {
+      promotion.lift = Lift.of([0.0, 1.0, 1.0 + 4.0 * rng.float(), 100.0][rng.below(4)])
+    }
+  }
+
+  store
+}
+
+// Whether a finding has a basket in a promotion that has a lift and fewer than ten purchases.
+fn is_planned(finding: Finding, store: Store) -> Bool {
+  (product, span) = (store.products[finding.product], finding.silence.span)
+  [baskets, purchases] = [store.baskets, product.purchases].map(times => {
+    store.calendar.trading_times(times).filter(time => not product.delistings.any(p => p.has(time)))
+  }) else panic("there are two")
+
+  product.promotions.any(listed => {
+    listed.lift is not none
+      and purchases.count(time => listed.period.has(time)) < 10
+      and baskets.any(time => {
+        span.from < time < (span.to else wall_time.latest) and listed.period.has(time)
+      })
+  })
+}
+
+test "lifts change only the losses in promotions that hardly sold, and keep them within the baskets" (
+  seed: u32,
+) {
+  set_time_limit(120s)
+  var rng = random.new(seed)
+  store = unruly_store_with_lists(edit rng)
+  lifted = with_lifts(store, edit rng)
+  (before, after) = (analyze(store, 2).findings, analyze(lifted, 2).findings)
+  expect after.map(f => (f.product, f.silence, f.diagnosis))
+    == before.map(f => (f.product, f.silence, f.diagnosis))
+  for at, finding in after {
+    if is_planned(finding, lifted) {
+      expect 0 < finding.lost_purchases <= finding.silence.baskets
+    } else {
+      expect Finding { ..finding, shifted: [] } == Finding { ..before[at], shifted: [] }
+    }
+  }
 }

@@ -646,3 +646,20 @@ test "a lift doesn't make an episode of a slow seller's ordinary silence, even a
   expect long_silences(all_silences(tea.book, traffic), Yardstick(tea, traffic), traffic).size == 1
   expect lost_in_each(tea, 100.0) == []
 }
+
+test "a lift doesn't take a loss over its baskets, even where the usual share is too high" {
+  // It's in every basket, but only one in ten on three days' afternoons. Hours and weekdays are
+  // learned apart, so its share on Thursday until 14:00 comes out at over one purchase a basket.
+  // It's then promoted, and its gap has 209 baskets.
+  (hour, without_lift) = each((13, 147.0), (8, 267.0))
+  tea = Product {
+    ..goods(56, [], b => {
+      not (at(24, hour) < b.time < at(24, hour + 7))
+        and (b.day % 7 > 2 or b.hour < 14 or b.number % 10 == 0)
+    }),
+    promotions: unplanned([Period { from: at(24, 14), to: at(24, hour + 7) }]),
+  }
+
+  expect lost_in_each(tea, 2.0) == [209.0]
+  expect lost_in_each(tea, none) == [without_lift]
+}
