@@ -3,7 +3,7 @@ import ./book { Book }
 import ./calendar { Calendar }
 import ./causes { Cause, Diagnosis, was_counted_low, was_counted_missing }
 import ./episodes { Episode, Odds }
-import ./floats { rounding_keeps_order, scaling_keeps_order }
+import ./floats { rounding_keeps_order, rounding_stays_within, scaling_keeps_order }
 import ./period { covers }
 import ./product { Product, are_by_name, largest_remnant }
 import ./silences { Silence, Yardstick, ends_at_next_sale }
@@ -112,6 +112,11 @@ spec fn Finding.spares_back_room(self) -> Bool {
   not @diagnosis.starts_a_search() and @unshelved_units == 0
 }
 
+// The prover can't follow the rounding of much larger numbers.
+spec fn Finding.is_within_baskets(self) -> Bool {
+  @lost_purchases <= @silence.baskets or @silence.baskets > 1_000_000_000_000
+}
+
 fn describe(
   position: Size,
   product: Product,
@@ -123,6 +128,7 @@ fn describe(
   require units_per_purchase >= 0.0
   claim result.product == position and result.silence == episode.silence
   claim result.unshelved_units <= result.lost_units and result.promoted_units <= result.lost_units
+  claim if episode.forecast.has_plan() { result.is_within_baskets() }
   claim if was_counted_missing(episode.silence.span, product.book) {
     result.blames_only_missing_goods()
   }
@@ -144,6 +150,10 @@ fn describe(
     wait => episode.is_stalled(wait, traffic),
   )
   lost = episode.lost_purchases(traffic)
+  proof if episode.forecast.has_plan() and episode.silence.baskets <= 1_000_000_000_000 {
+    rounding_stays_within(lost, episode.silence.baskets)
+  }
+
   unshelved_units = if diagnosis.unshelved is some(wait) {
     rest = episode.lost_purchases_in(wait, traffic)
     proof scaling_keeps_order(rest, lost, units_per_purchase)
@@ -235,6 +245,11 @@ fn findings_of(position: Size, product: Product, traffic: Traffic, odds: Odds) -
   claim every finding in result {
     listed = product.listed_traffic(traffic)
     Yardstick(product, listed).is_long(finding.silence, listed)
+  }
+
+  // A lift never makes an episode lose more purchases than it has baskets.
+  claim every at, episode in episodes.find(product, product.listed_traffic(traffic), odds) {
+    if episode.forecast.has_plan() { result[at].is_within_baskets() }
   }
 
   listed = product.listed_traffic(traffic)

@@ -441,6 +441,8 @@ pub fn Demand.flat(share: F64) -> Demand {
 
 // This many times the share, but at most one purchase a basket in each hour.
 pub fn Demand.lifted(self, lift: Lift) -> Demand {
+  claim every share in result.shares { not (share > 1.0) }
+
   Demand { ..self, shares: arrays.map(@shares, share => min(share * lift, 1.0)) }
 }
 

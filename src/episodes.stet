@@ -311,11 +311,26 @@ fn Episode.lost_of(self, expected: F64) -> F64 {
 }
 
 pub fn Episode.lost_purchases(self, traffic: Traffic) -> F64 {
+  claim if @forecast.has_plan() { not (result > F64(@silence.baskets)) }
+
   @lost_of(@forecast.as_planned().expected(@silence.span, traffic))
 }
 
 pub fn Episode.lost_purchases_in(self, wait: Wait, traffic: Traffic) -> F64 {
   claim if @silence.span.reaches(wait.since) { not (result > @lost_purchases(traffic)) }
 
-  @lost_of(@expected_in(wait, traffic))
+  rest = @expected_in(wait, traffic)
+  proof if @silence.span.reaches(wait.since) {
+    less_loses_less(self, rest, @forecast.as_planned().expected(@silence.span, traffic))
+  }
+
+  @lost_of(rest)
+}
+
+proof fn less_loses_less(episode: Episode, low: F64, high: F64) {
+  require not (low > high)
+  claim not (episode.lost_of(low) > episode.lost_of(high))
+
+  prove not (low - 1.0 > high - 1.0)
+  prove not (low - 0.0 > high - 0.0)
 }

@@ -37,3 +37,12 @@ pub proof fn scaling_keeps_order(low: F64, high: F64, factor: F64) {
   require not (low > high), factor >= 0.0
   claim not (low * factor > high * factor)
 }
+
+// The limit is far more baskets than a store's records could have.
+pub proof fn rounding_stays_within(x: F64, most: Size) {
+  require not (x > F64(most)), most <= 1_000_000_000_000
+  claim if x.round().to_int() is some(rounded) { rounded <= most }
+
+  rounding_keeps_order(x, F64(most))
+  prove F64(most).round().to_int() == most
+}

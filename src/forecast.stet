@@ -106,6 +106,8 @@ pub fn Forecast.has_plan(self) -> Bool { @parts.any(part => part.lift is not non
 // The same, with the planned pace in each part that has a lift. This is for estimating a loss, and
 // not for judging a silence: a plan that's too high would make an ordinary one look improbable.
 pub fn Forecast.as_planned(self) -> Forecast {
+  claim if not @has_plan() { identical(result, self) }
+
   parts = @parts.map(part => if part.lift is some(lift) {
     Part { ..part, own: @usual.lifted(lift) }
   } else {
