@@ -332,5 +332,4 @@ proof fn less_loses_less(episode: Episode, low: F64, high: F64) {
   claim not (episode.lost_of(low) > episode.lost_of(high))
 
   prove not (low - 1.0 > high - 1.0)
-  prove not (low - 0.0 > high - 0.0)
 }

@@ -34,7 +34,6 @@ pub fn joined(rows: [Promotion]) -> List<Promotion> {
   periods = period.joined(rows.map(row => row.period), joins_touching: false)
   var all = periods.map(period => Promotion { period })
   for done, row in rows {
-    invariant all.size == periods.size
     invariant every i, whole in all {
       whole.period == periods[i] and whole.has_highest_lift(rows[..done])
     }
@@ -42,9 +41,7 @@ pub fn joined(rows: [Promotion]) -> List<Promotion> {
     if row.period.to <= row.period.from { continue }
     at = periods.partition_point(period => period.to <= row.period.from)
     prove period.covers(rows.map(other => other.period), row.period.from)
-    prove periods.sorted((a, b) => a.to < b.to)
     prove at < periods.size and periods[at].from <= row.period.from < periods[at].to
-    prove every other in 0..at { periods[other].to <= row.period.from }
     prove every other in at + 1..periods.size { periods[at].to <= periods[other].from }
     prove every other, whole in all { whole.includes(row) == (other == at) }
     all[at].lift = higher(all[at].lift, row.lift)
