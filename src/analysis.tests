@@ -218,7 +218,8 @@ test "with any lists, an episode has promoted units only for its baskets in prom
 ) {
   set_time_limit(120s)
   var rng = random.new(seed)
-  store = unruly_store_with_lists(edit rng)
+  listed = unruly_store_with_lists(edit rng)
+  store = each(listed, with_lifts(listed, edit rng))
   traded = store.calendar.trading_times(store.baskets)
   for finding in analyze(store, 2).findings {
     (product, span) = (store.products[finding.product], finding.silence.span)
@@ -240,7 +241,8 @@ test "with promotions too, delisted time is as an outage, and others' lists chan
 ) {
   set_time_limit(120s)
   var rng = random.new(seed)
-  store = unruly_store_with_lists(edit rng)
+  listed = unruly_store_with_lists(edit rng)
+  store = each(listed, with_lifts(listed, edit rng))
   var alone = copy store
   alone.calendar.outages.extend(store.products[2].delistings)
   for at, edit product in alone.products {
