@@ -5,6 +5,9 @@
   ticket names only the losses, and what follows from them. So it doesn't: a plan isn't evidence, and one
   that's too high would turn a slow seller's ordinary silence into an episode. The cost is that an empty
   promotion is still missed if the usual share expects under 15 to 20 purchases of the silence.
+- Should every episode's lost purchases be limited to its baskets? A product that's in most baskets, with
+  quiet hours on only some weekdays, can have a learned share of over one. A made-up one lost 267 purchases
+  in 209 baskets. Answers without lifts mustn't change, so only episodes with a planned pace are limited.
 
 ## Rules that must always hold
 1. Closed hours and register outages never count as evidence that a shelf was empty.

@@ -41,13 +41,13 @@ Units are whole numbers, so give weighed goods in grams.
 | hours.csv | day, opens, closes | As in `mon,08:00,21:00` or `fri,18:00,02:00`. A day may have several rows, or none if it's closed. A date's rows replace its weekday's, and `2026-12-25,,` is a holiday. |
 | outages.csv (optional) | from, to | When the registers were down. |
 | substitutes.csv (optional) | product, substitute | What shoppers take when `product` is missing. It goes one way. |
-| promotions.csv (optional) | product, from, to | When it was promoted. Promotions that overlap are one, and those that only touch aren't. |
+| promotions.csv (optional) | product, from, to, lift (optional) | When it was promoted, and how many times its usual share it's planned to sell: a number from 1 to 100, such as `2.5`, or blank for no plan. Promotions that overlap are one, with the highest of their lifts, and those that only touch aren't. |
 | delistings.csv (optional) | product, from, to | When it wasn't carried. An empty `to` never ends. Delistings that overlap or touch are one. |
 
 A period in the last two includes its start, and not its end. A bare date means that whole day, so
-`2026-09-21,2026-09-27` is a week. Time that's in both lists is delisted. A promotion with no end, or a
-period that ends before it begins, is refused. A row for a product that no other record names is passed
-over, so check the spelling if a row seems to do nothing.
+`2026-09-21,2026-09-27` is a week. Time that's in both lists is delisted. A promotion with no end, a
+period that ends before it begins, or any other lift, is refused. A good row for a product that no other
+record names is passed over, so check the spelling if a row seems to do nothing.
 
 ## How it decides
 A silence runs from one sale of a product to the next. It's measured in the baskets that were rung up
@@ -88,15 +88,30 @@ pace, which is learned in the same way. The usual share stands in if it has fewe
 a lower pace. A silence stays whole across the start or end of either kind of period, and each part of it
 is expected at its own pace.
 
+If a promotion has a lift and fewer than ten purchases, its loss is estimated at its *planned pace*: the
+lift times the usual share, but at most one purchase a basket. Such an episode never loses more purchases
+than it has baskets. A lift only changes losses. Whether a silence is an episode, its cause and what ended
+it are still judged at the usual share. From its tenth purchase, a promotion goes by its sales, whatever
+its lift.
+
 An episode's *promoted units* are its lost units times the fraction of its expected purchases that fell
 in promotions. They're on its Promoted line, in a sum under the totals, and in the CSV's last column,
 `promoted_units`. A shift is measured only while the missing product was listed, and the substitute was
 neither promoted nor delisted, so one to a substitute that was promoted throughout isn't shown.
 
 The lists are believed, which has limits:
-- **A promotion that hardly sold has its loss understated.** If its shelf was empty from the start, its
-  loss is estimated at the usual share. For a line that only sells on promotion that's nothing, so it
-  isn't reported at all.
+- **Without a lift, a promotion that hardly sold has its loss understated.** If its shelf was empty from
+  the start, its loss is estimated at the usual share. In simulation, with promotions that sold two to six
+  times the usual, that was a quarter of the real loss. With the right lifts, it was within 2%.
+- **A wrong lift makes the loss wrong in proportion.** One that's twice the real lift doubles what's lost in
+  the promotion, up to one purchase a basket, and one that's too low understates it. The promoted units,
+  the back room's part, the report's order and its totals go wrong with it, and so may the shifts to a
+  substitute. It never adds or hides an episode.
+- **A lift can't help a line that only sells on promotion.** Its usual share is nothing, and so is any
+  multiple of that. If its promotion hardly sold, that isn't reported at all.
+- **A slow seller's empty promotion may be missed, even with a lift.** It has to miss about 15 to 20
+  purchases at its usual share. In that simulation, a quarter to a third of the empty weeks that cost 50
+  units or more weren't reported.
 - **A promotion that's listed for too long can look like an empty shelf.** The ordinary days at its start
   or end are judged at its pace, and they lower that pace for its real gaps.
 - **One that's listed for too short a time raises the usual share,** unless the days left out stand far
@@ -180,8 +195,8 @@ rows changes no answer is only tested too.
 - Unless brisk sales were found around it, an episode also passes both tests in the slow weeks, if any
   were found. So it's eight times as long as most of their silences, of which there are at least ten,
   unless its part in a promotion is long.
-- Every long silence that's judged improbable, at the usual share and its promotions' paces, is an episode,
-  if brisk sales were found around it or no slow weeks were.
+- Every long silence that's judged improbable, at the usual share and its promotions' own paces, is an
+  episode, if brisk sales were found around it or no slow weeks were.
 
 The last two prove what's done with each judgment, and not that the judgment is right. Learning the share
 and the paces, working out how improbable a silence is, and finding brisk sales and slow weeks are only
@@ -195,6 +210,11 @@ seasonal product's full shelf isn't reported, within the limits under Seasons.
   the end of that date, the cause isn't back room or unrecorded stock, and none of the loss is put down
   to the back room. Working out the mean units per purchase, and so how large a remnant is, is only tested.
 - The back room's units are never more than the episode's lost units.
+- Promotions that were made one have the highest lift of their rows, and none if no row has one.
+- A planned pace is at most one purchase a basket. An episode that has one in any part loses no more
+  purchases than it has baskets, if those are at most a trillion. Finding which parts have one is only
+  tested. So is that lifts change nothing in any other episode, apart from its shifts, and never change
+  which silences are episodes or their causes.
 - A product's episodes, causes and lost units come from the store's traffic and its own records, so no other
   product's promotions or delistings can change them.
 - An episode's shifted purchases never add up to more than its lost purchases.
@@ -220,9 +240,10 @@ These stop at the tables' cells, and at the episodes that are handed over to be 
 options, laying out the tables, writing each episode as text or CSV, and adding up the promoted units are
 only tested.
 
-**Simulated supermarkets.** Three scripts compare the built program's report with what really happened.
+**Simulated supermarkets.** Four scripts compare the built program's report with what really happened.
 test/accuracy.py has promotions that aren't listed, an outage and substitutes. test/lists.py has listed
-promotions and dropped lines. test/reordering.py reorders and counts regularly, and has late suppliers,
-theft, lost deliveries and goods that aren't shelved. There, about 1 in 100 deliveries that were shelved
-at once is still said to have waited, as the next shopper was slow to come. Goods that vanish just after
-a count found them may be put down to the back room.
+promotions and dropped lines. test/lifts.py has promotions whose goods never arrive. test/reordering.py
+reorders and counts regularly, and has late suppliers, theft, lost deliveries and goods that aren't
+shelved. There, about 1 in 100 deliveries that were shelved at once is still said to have waited, as the
+next shopper was slow to come. Goods that vanish just after a count found them may be put down to the back
+room.
