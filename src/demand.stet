@@ -2,7 +2,6 @@
 //
 // Every choice here leans toward calling a silence ordinary, since a false alarm sends someone to a
 // full shelf.
-import arrays
 import ./book { Book }
 import ./floats { is_not_negative, is_part_of }
 import ./period { Period }
@@ -443,7 +442,9 @@ pub fn Demand.flat(share: F64) -> Demand {
 pub fn Demand.lifted(self, lift: Lift) -> Demand {
   claim every share in result.shares { not (share > 1.0) }
 
-  Demand { ..self, shares: arrays.map(@shares, share => min(share * lift, 1.0)) }
+  var shares = @shares
+  for edit share in shares { share = min(share * lift, 1.0) }
+  Demand { ..self, shares }
 }
 
 // Whether purchases come in bursts, well beyond what chance gives a steady seller.
