@@ -180,41 +180,41 @@ guess wrong:
 
 ## What's proved, and what's tested
 The proofs hold for every store, if the run finishes. They begin with the records as they were
-read, so reading the files is only tested, and so is which weekday a date is. That the order of a file's
-rows changes no answer is only tested too.
+read. So reading the files, grouping sales into baskets and working out a date's weekday are only tested.
+That the order of a file's rows changes no answer is only tested too.
 
 **Episodes**
 - An episode's baskets are exactly those rung up during it in open hours, outside outages, and while its
   product wasn't delisted.
 - No sale falls inside an episode, and one that has ended did so at a sale. No two of a product's
   episodes overlap.
-- Every episode is at least eight times as long, in those baskets, as most of the product's usual
-  silences in the whole of the records, of which there are at least ten. None of those ends at a sale in
-  closed hours, an outage, a delisting or a promotion. Or else its part in a promotion is that long beside
-  ten or more of the promotion's own silences. Finding those is only tested.
-- Unless brisk sales were found around it, an episode also passes both tests in the slow weeks, if any
-  were found. So it's eight times as long as most of their silences, of which there are at least ten,
-  unless its part in a promotion is long.
-- Every long silence that's judged improbable, at the usual share and its promotions' own paces, is an
-  episode, if brisk sales were found around it or no slow weeks were.
+- Every episode is long: it has at least eight times the baskets of most of the product's usual silences,
+  or its part in a promotion has eight times those of most of that promotion's. Either way, there are at
+  least ten to compare it with.
+- No usual silence ends at a sale in closed hours, an outage, a delisting or a promotion.
+- If a product has slow weeks, an episode is long and improbable in those too, unless brisk sales surround
+  it. A part that's long for its promotion counts as long there.
+- A silence that's long and judged improbable is always an episode, unless the product has slow weeks and
+  no brisk sales surround it.
 
-The last two prove what's done with each judgment, and not that the judgment is right. Learning the share
-and the paces, working out how improbable a silence is, and finding brisk sales and slow weeks are only
-tested. So it's tests that show that a steady seller's gap of thirty purchases is found, and that a
-seasonal product's full shelf isn't reported, within the limits under Seasons.
+These prove what's done with each judgment, and not that the judgment is right. Collecting the silences to
+compare with, learning the share and the paces, working out how improbable a silence is, and finding brisk
+sales and slow weeks are only tested. So it isn't proved that an empty shelf is found, or that a full one
+isn't reported. Tests show that a steady seller's gap of thirty purchases is found, and that a seasonal
+product's full shelf isn't reported, within the limits under Seasons. But a listed promotion whose goods
+sold out in about an hour can hide a week of empty shelf, or understate it, as REVIEWS.md shows.
 
 **Causes and losses**
 - If a count during an episode found 0, and no delivery or count followed before it ended, the
   cause is out of stock or phantom stock, and none of the loss is put down to the back room.
-- If a count during an episode found a remnant, no count followed before it ended, and no delivery did by
-  the end of that date, the cause isn't back room or unrecorded stock, and none of the loss is put down
-  to the back room. Working out the mean units per purchase, and so how large a remnant is, is only tested.
+- If an episode's last count found a remnant, and no delivery followed by the end of the episode's last day,
+  the cause isn't back room or unrecorded stock, and none of the loss is put down to the back room. How
+  large a remnant is comes from the mean units per purchase, which is only tested.
 - The back room's units are never more than the episode's lost units.
 - Promotions that were made one have the highest lift of their rows, and none if no row has one.
-- A planned pace is at most one purchase a basket. An episode that has one in any part loses no more
-  purchases than it has baskets, if those are at most a trillion. Finding which parts have one is only
-  tested. So is that lifts change nothing in any other episode, apart from its shifts, and never change
-  which silences are episodes or their causes.
+- A planned pace is at most one purchase a basket.
+- An episode with a planned pace in any part loses no more purchases than it has baskets, up to a trillion
+  baskets. Other episodes have no such limit, and can go over it if the product is in most baskets.
 - A product's episodes, causes and lost units come from the store's traffic and its own records, so no other
   product's promotions or delistings can change them.
 - An episode's shifted purchases never add up to more than its lost purchases.
@@ -222,11 +222,18 @@ seasonal product's full shelf isn't reported, within the limits under Seasons.
   product was delisted and it wasn't promoted. Over the whole report, no more shift to a product than it
   had during the episodes.
 
-These only set limits, which a report that never named the back room or a substitute would meet. The
-other rules for causes, such as those for stray sales and late bookings, are only tested, and so is how
-near the estimates are. So is that nothing is lost in delisted time, by comparing it with an outage, and
-when a product has left the range. That no estimate is negative, and that an episode's promoted units are
-never more than its lost units, is checked on every run, and the program stops if either fails.
+These mostly set limits, which a report that ignored lifts, and never named the back room or a substitute,
+would meet. The rest is only tested:
+- The other rules for causes, such as those for write-offs, stray sales and late bookings. The back room
+  can still be blamed for goods that were written off, as REVIEWS.md shows.
+- How near the estimates are.
+- Which promotions get a planned pace, and that it's the lift times the usual share.
+- That lifts never change which silences are episodes, or their causes. In an episode with no planned pace,
+  they change only the shifts.
+- That nothing is lost in delisted time, and when a product has left the range.
+
+Two things are checked on every run, and the program stops if either fails: no estimate is negative, and an
+episode's promoted units are never more than its lost units.
 
 **Book stock and the reports**
 - Book stock at any time is the last count plus the deliveries and returns since, less the sales and
