@@ -1260,3 +1260,43 @@ test "a delivery that waits in a promotion that never sold costs the back room t
       == "  Then      back room: the delivery at 2026-09-25 07:00 wasn't shelved, which cost 54 of the lost units"
   })
 }
+
+// A row for each day from 2026-09-07, at a time of day such as "07:00".
+fn daily_rows(day_count: Int, time_of_day: Str, rest: Str) -> List<Text> {
+  List.filled_by(day_count, day => {
+    "{wall_time.format(shop.at(day - 119)).trim_suffix("00:00")}{time_of_day},{rest}"
+  })
+}
+
+// Three cakes come daily, and one sells, but not from day `first` up to day `end`. The rest are
+// thrown out with no write-off.
+fn cakes(first: Int, end: Int) -> Files {
+  Files {
+    ..kiosk(84, ["cake"], (_, day, place) => place == 7 and not (first <= day < end)),
+    deliveries: daily_rows(84, "07:00", "cake,3"),
+    counts: daily_rows(84, "21:00", "cake,0"),
+  }
+}
+
+test "nightly counts of none don't make an episode of a slow seller's eight days" with scenarios {
+  with_small_store(() => {
+    expect cakes(42, 50).run() == "No episodes were found.\n\nRead 2,016 baskets and 2 products.\n"
+  })
+}
+
+test "nightly counts of none don't raise what a slow seller's real gap lost" with scenarios {
+  with_small_store(() => {
+    expect cakes(30, 60).run() == """
+      cake: no sale from 2026-10-06 09:40 to 2026-11-06 09:40, in 743 baskets
+        Cause     phantom stock: the count at 2026-10-06 21:00 found 0, when the book said 2
+        Ended by  a delivery at 2026-11-06 07:00
+        Lost      about 30 units, in 30 purchases
+
+      likely cause   episodes  lost units
+      phantom stock         1          30
+
+      Read 2,016 baskets and 2 products.
+
+      """
+  })
+}
