@@ -353,6 +353,66 @@ test "a full shelf has no episodes if it has two seasons, of different paces" {
   }
 }
 
+// How the records deal with goods that come fresh after each count, and are thrown out before the
+// next.
+type Leftovers = written_off | not_written_off | written_off_after_count | never_delivered
+
+// The same sales, from a shelf that's never empty in open hours, though a count on every `period`th
+// night finds none.
+fn cleared_out(product: Product, day_count: Int, period: Int, leftovers: Leftovers) -> Product {
+  var entries = product.book.entries.filter(entry => entry.kind == :sale)
+  entries.push(entry(at(0), :count, 999))
+  for day in 0..day_count by period {
+    counted = at(day + period - 1, 21)
+    sold = product.purchases.count(time => at(day) < time < counted)
+    entries.push(entry(counted, :count, 0))
+    if leftovers != :never_delivered { entries.push(entry(at(day, 7), :delivery, sold + 2)) }
+    if leftovers == :written_off { entries.push(entry(counted - 60, :write_off, 2)) }
+    if leftovers == :written_off_after_count { entries.push(entry(counted + 60, :write_off, 2)) }
+  }
+
+  Product { ..product, book: Book(entries) }
+}
+
+type CountPeriod = Int where 1 <= it <= 7
+
+test "how often a slow seller is counted at none changes no episode or estimate" (
+  period: CountPeriod,
+  leftovers: Leftovers,
+  seed: u32,
+) {
+  set_time_limit(120s)
+  var rng = random.new(seed)
+
+  // It sells up to nine times a week, in the mornings of any days. It may have a real gap, and its
+  // last sale is in the last basket.
+  (per_week, gap_begins, gap_days) = (rng.between(2, 9), rng.below(84), rng.below(42))
+  places = List.filled_by(per_week, _ => 360 * rng.below(7) + rng.below(120))
+  cake = goods(84, [entry(at(0), :count, 999)], b => {
+    (places.has(b.number % 2520) and not (0 <= b.day - gap_begins < gap_days))
+      or b.number == 84 * 360 - 1
+  })
+
+  traffic = footfall(84)
+  [counted_once, counted_often] = [cake, cleared_out(cake, 84, period, leftovers)].map(product => {
+    find(product, traffic, 2).map(episode => (episode.silence, episode.expected))
+  }) else panic("there are two")
+
+  expect counted_often == counted_once
+}
+
+test "a full shelf with a season has no episodes, however often it's counted at none" {
+  set_time_limit(120s)
+  (period, leftovers, per_day) = (each(1, 7), each(Leftovers.all), each(4, 30))
+  traffic = footfall(91)
+  var rng = random.new(period * per_day)
+  for first in 0..=56 by 14 {
+    seasons = [Season { first, end: first + 28, per_day }]
+    product = cleared_out(seasonal_goods(seasons, 0.5, edit rng), 91, period, leftovers)
+    expect false_alarms(product, seasons, traffic) == []
+  }
+}
+
 // Twice a week until day `season_begins`, and from then on twelve a day.
 fn charcoal(season_begins: Int, is_in_gap: fn(Basket) -> Bool) -> Product {
   goods(
