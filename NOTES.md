@@ -12,7 +12,8 @@
 ## Rules that must always hold
 1. Closed hours and register outages never count as evidence that a shelf was empty.
 2. A sale always ends an episode.
-3. A slow seller's ordinary silence never starts an episode, even if the product also has a busy season.
+3. A slow seller's ordinary silence never starts an episode, however often it's counted, and even if the
+   product also has a busy season.
 4. Book stock always equals the last count plus the recorded movements since. It goes by the times that
    were booked.
 5. Nobody is sent to the back room for goods that a count found missing, unless a delivery or
@@ -39,7 +40,9 @@
 - A gap in a season keeps the usual share's verdict and estimate, unless the season's pace is at least a
   quarter higher. A string of one-day rushes isn't a season.
 - Hours in which the book or a count shows no stock aren't slow selling. A book below zero shows that
-  from the last sale before it's above zero again.
+  from the last sale before it's above zero again. README.md says when a count of none shows it.
+- For learning the share, a write-off that comes straight after a count of none is passed over, since the
+  count has already taken its goods off. The book still goes by it.
 - A product that's silent for over two fifths of the time, in silences of like length, or always at the
   same hours, is taken to sell that way. It isn't reported, unless the book or a count shows that it had
   no stock. Hours of one weekday, such as Sunday mornings, take three or four weeks of records to learn,

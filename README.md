@@ -68,6 +68,16 @@ out for over two fifths of the time, or at the same hours every week, may not be
 the book or a count shows that it had no stock. Three gaps of two weeks in a quarter give no episode
 while the book shows stock, and nor does a daily sell-out that leaves the book at 1.
 
+The records don't say when the goods went that a count found missing. So they're taken to have been on the
+shelf until the count, unless the time since the product's last record should have brought ten purchases,
+at the pace of the week up to its last sale. The same goes for the time after a count of none, if sales
+follow with no delivery booked that day. This only affects what the share is learned from, and it has limits:
+- **A small sell-out looks like leftovers.** If five of six cakes sell by noon each day, and the sixth has
+  vanished, a nightly count of none doesn't show the empty afternoons. A real gap is estimated at five a day.
+- **A brisk seller's leftovers look like a sell-out.** If forty rolls are wanted only in the morning, and the
+  rest are thrown out and counted at none, each afternoon is reported. So are a Saturday line's weekdays, if
+  it sells a dozen or more and is next counted on Friday. Book the write-offs to prevent that.
+
 A slow seller is judged even on under five weeks of records, which gives false alarms. With a rush of up
 to a week in them, 100 full shelves get about 44 episodes on three weeks, 11 on four, 4 on five and none
 on eight. A product that's no longer carried stays an ongoing episode, whose loss keeps growing, until

@@ -2,14 +2,14 @@
 //
 // Every choice here leans toward calling a silence ordinary, since a false alarm sends someone to a
 // full shelf.
-import ./book { Book }
+import ./book { Book, Entry }
 import ./floats { is_not_negative, is_part_of }
 import ./period { Period }
 import ./product { Product }
 import ./promotion { Lift }
 import ./silences
 import ./traffic { Range, Shares, Slot, Span, Traffic, fewer_weigh_less, hours_per_week }
-import ./wall_time { Time }
+import ./wall_time { Day, Time, day_of }
 
 // Demand is learned from this many stretches before a silence, and as many after it. A stretch is a
 // week of traffic, or for a slow seller, enough for about ten purchases.
@@ -27,6 +27,10 @@ const min_idle_purchases = 5.0
 // Nor is it sold at times of day that had no purchase, though they should have brought this many in
 // all of its history.
 const min_unsold_purchases = 10
+
+// Goods that a count found missing are taken to have been there until it, unless the time before it
+// should have brought this many purchases.
+const min_missed_purchases = 10
 
 // Demand drifts, so no history makes a share more certain than this many purchases would.
 const max_certainty = 50.0
@@ -46,27 +50,52 @@ pub type History {
   usual_wait: Int = 0,  // the mean number of baskets between two purchases
 }
 
-// The spans in which the records show no goods in the store. A book that's below zero is wrong by
-// some amount, so it shows that only once the sales have stopped until it's above zero again.
-fn known_empty_spans(book: Book) -> List<Span> {
-  var spans = List<Span>(), sells_before_restock = false
+// A span in which the records show no goods in the store. It's `is_doubtful` if only a count of
+// none at one end shows that, since the records don't say when those goods went or came.
+data Absence { span: Span, is_doubtful: Bool }
+
+fn is_count_of_none(entry: Entry) -> Bool { entry.kind == :count and entry.units == 0 }
+
+// A write-off straight after a count of none is of goods that the count has already taken off.
+fn without_late_write_offs(book: Book) -> Book {
+  var entries = List<Entry>()
+  for entry in book.entries {
+    is_late = entry.kind == :write_off and entries.last() is some(last) and is_count_of_none(last)
+    if not is_late { entries.push(entry) }
+  }
+
+  Book(entries)
+}
+
+// A book that's below zero is wrong by some amount, so it shows no goods only once the sales have
+// stopped until it's above zero again. A sale is unbooked if no delivery follows on its date.
+fn absences(book: Book) -> List<Absence> {
+  var found = List<Absence>(), sells_before_restock = false, sells_unbooked = false
+  var next_delivery: Day? = none
   for at, entry in reverse book.entries {
     (stock, next) = (book.stock_before(at + 1), book.entries.get(at + 1))
     if stock is some(units) and units > 0 { sells_before_restock = false }
-    is_overdrawn = stock is some(units) and units < 0 and not sells_before_restock
-    if stock == 0 or is_overdrawn or (next?.kind == :count and next?.units == 0) {
-      spans.push(Span { from: entry.time, to: next?.time })
+    span = Span { from: entry.time, to: next?.time }
+    if stock is some(units) and (units == 0 or (units < 0 and not sells_before_restock)) {
+      is_doubtful = entry.kind == :count and sells_before_restock and sells_unbooked
+      found.push(Absence { span, is_doubtful })
+    } else if next is some(count) and is_count_of_none(count) {
+      found.push(Absence { span, is_doubtful: true })
     }
 
-    if entry.kind == :sale { sells_before_restock = true }
+    if entry.kind == :delivery { next_delivery = day_of(entry.time) }
+    if entry.kind == :sale {
+      sells_before_restock = true
+      sells_unbooked = next_delivery != day_of(entry.time)
+    }
   }
 
-  spans
+  found
 }
 
 // What a product's history needs from its records, whichever part of its traffic that's about. Up
 // to `carried_since`, when it was first stocked or sold, the store may not have carried it.
-pub type Background { purchases: List<Time>, empty_spans: List<Span>, carried_since: Time? }
+pub type Background { purchases: List<Time>, absences: List<Absence>, carried_since: Time? }
   claim @purchases.is_sorted()
 
 pub fn Background.new(product: Product, traffic: Traffic) -> Background {
@@ -76,7 +105,7 @@ pub fn Background.new(product: Product, traffic: Traffic) -> Background {
   firsts = [first_sold, silences.first_stocked(product.book, traffic)].filter_map(time => time)
   Background {
     purchases,
-    empty_spans: known_empty_spans(product.book),
+    absences: absences(without_late_write_offs(product.book)),
     carried_since: firsts.min(),
   }
 }
@@ -96,7 +125,6 @@ pub fn History.new(product: Product, traffic: Traffic) -> History {
 // Hours without goods say nothing about demand. If they were learned from, a product that sells out
 // every Sunday would seem not to be wanted on Sundays.
 pub fn History.in_part(background: Background, traffic: Traffic) -> History {
-  Background { empty_spans, carried_since, .. } = background
   var history = History {
     samples: traffic.hours.map(hour => Sample { slot: hour.slot, seen: hour.baskets }),
     purchases: background.positions_in(traffic),
@@ -104,15 +132,31 @@ pub fn History.in_part(background: Background, traffic: Traffic) -> History {
 
   for position in history.purchases { history.samples[traffic.hour_at(position)].purchases += 1 }
   for at, hour in traffic.hours {
-    if carried_since is some(time) and time < traffic.times.at(hour.baskets.first) { break }
+    if background.carried_since is some(time) and time < traffic.times.at(hour.baskets.first) {
+      break
+    }
+
     history.samples[at].shows_demand = false
   }
 
+  empty_spans = background.absences
+    .filter(absence => not absence.is_doubtful or history.is_missed_in(absence.span, traffic))
+    .map(absence => absence.span)
   for span in empty_spans { history.leave_out(span, traffic) }
   history.usual_wait = history.mean_wait()
   for span in empty_spans { history.trim_ends(span, traffic) }
   history.stretch_baskets = history.baskets_for_a_stretch(traffic)
   history
+}
+
+// Whether a span should have had enough purchases to show that goods were missing, at the pace of
+// the week up to the last one. Leaving out a slow seller's pauses would make it seem a fast one.
+fn History.is_missed_in(self, span: Span, traffic: Traffic) -> Bool {
+  (baskets, week) = (traffic.range_of(span), traffic.baskets_per_week)
+  earlier = @purchases[..@purchases.partition_point(position => position < baskets.first)]
+  last = earlier.last() else return false
+  in_week = earlier.size - earlier.partition_point(position => position <= last - week)
+  in_week * baskets.size() >= min_missed_purchases * week
 }
 
 // A history that learns only from these spells. The hours in which each begins and ends are left

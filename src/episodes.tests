@@ -70,10 +70,13 @@ test "a product that sells out within an hour of each delivery has an episode ev
 }
 
 // Eight weeks of a product that's wanted by one basket in ten, and whose deliveries last `supplied`
-// days of every `period`. Its book begins `error` units too low.
+// days of every `period`. Its first delivery is booked `error` units too low.
 fn short_supply(period: Int, supplied: Int, error: Units) -> Product {
-  var records: List<book.Entry> = [entry(at(0), :count, 0), entry(at(0, 1), :write_off, error)]
-  for day in 0..56 by period { records.push(entry(at(day, 7), :delivery, 36 * supplied)) }
+  var records: List<book.Entry> = [entry(at(0), :count, 0)]
+  for day in 0..56 by period {
+    records.push(entry(at(day, 7), :delivery, 36 * supplied - if day == 0 { error } else { 0 }))
+  }
+
   goods(56, records, b => b.number % 10 == 0 and b.day % period < supplied)
 }
 
