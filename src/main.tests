@@ -1300,3 +1300,89 @@ test "nightly counts of none don't raise what a slow seller's real gap lost" wit
       """
   })
 }
+
+// The bakery is open for four hours, and has a basket every five minutes, all with a bag. `buys`
+// says whether one has the product, given the day and the basket's place in it.
+fn bakery(day_count: Int, name: Str, buys: fn(Int, Int) -> Bool) -> Files {
+  var rows = List<Text>()
+  for day in 0..day_count {
+    for place in 0..48 {
+      start = "{wall_time.format(shop.at(day - 119, 8) + 300 * place)},{place + 1}"
+      rows.push("{start},bag,1")
+      if buys(day, place) { rows.push("{start},{name},1") }
+    }
+  }
+
+  Files { sales: rows, hours: every_day.map(day => "{day},08:00,12:00") }
+}
+
+test "goods that come at 09:05 and sell out within the hour are missed every day" with scenarios {
+  files = Files {
+    ..bakery(14, "rolls", (_, place) => 13 <= place < 23),
+    deliveries: daily_rows(14, "09:05", "rolls,10"),
+    counts: ["2026-09-07 07:00,rolls,0"],
+  }
+
+  var expected = ""
+  for day in 7..20 {
+    (today, tomorrow) = ("2026-09-{day.zero_pad(2)}", "2026-09-{(day + 1).zero_pad(2)}")
+    expected += """
+      rolls: no sale from {today} 09:50 to {tomorrow} 09:05, in 38 baskets
+        Cause     out of stock: the book said 0
+        Ended by  a delivery at {tomorrow} 09:05
+        Lost      about 37 units, in 37 purchases
+
+
+      """
+  }
+
+  expected += """
+    rolls: no sale since 2026-09-20 09:50, in 25 baskets
+      Cause     out of stock: the book said 0
+      Ended by  nothing yet
+      Lost      about 25 units, in 25 purchases
+
+    likely cause  episodes  lost units
+    out of stock        14         506
+
+    Read 672 baskets and 2 products.
+
+    """
+  with_small_store(() => { expect files.run() == expected })
+}
+
+test "a promotion whose goods sell out within an hour is lost at its own pace" with scenarios {
+  files = Files {
+    ..bakery(28, "tea", (day, place) => match day / 7 {
+      2 => day == 16 and 13 <= place < 24
+      3 => place % 4 == 0
+      else => place % 4 == 3
+    }),
+    deliveries: ["2026-09-23 09:05,tea,11", "2026-09-28 07:00,tea,200"],
+    counts: ["2026-09-07 07:00,tea,168"],
+    promotions: ["tea,2026-09-21 00:00:00,2026-09-28 00:00:00"],
+  }
+
+  with_small_store(() => {
+    expect files.run() == """
+      tea: no sale from 2026-09-23 09:55 to 2026-09-28 08:00, in 216 baskets
+        Cause     out of stock: the book said 0
+        Ended by  a delivery at 2026-09-28 07:00
+        Lost      about 215 units, in 215 purchases
+        Promoted  215 of the lost units
+
+      tea: no sale from 2026-09-20 11:55 to 2026-09-23 09:05, in 109 baskets
+        Cause     out of stock: the book said 0
+        Ended by  a delivery at 2026-09-23 09:05
+        Lost      about 108 units, in 108 purchases
+        Promoted  108 of the lost units
+
+      likely cause  episodes  lost units
+      out of stock         2         323
+      Lost in promotions: 323 units.
+
+      Read 1,344 baskets and 2 products.
+
+      """
+  })
+}
