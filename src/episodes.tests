@@ -117,6 +117,71 @@ test "a daily sell-out is estimated at what was missed, whenever in the hour it 
   expect (lost_in_all(product, footfall(28)) / missed - 1.0).abs() < 0.05
 }
 
+// Goods that come with the day's basket number `first`, and are in every `period`th until they're
+// gone. Their delivery is booked then, or just after the first sale.
+data Batch { first: FirstBasket, period: BatchPeriod, units: BatchUnits, is_booked_late: Bool }
+
+type FirstBasket = Int where 30 <= it < 90
+type BatchPeriod = Int where 1 <= it <= 3
+type BatchUnits = Int where 10 <= it <= 20
+
+fn Batch.is_in(self, b: Basket) -> Bool {
+  since = b.number % 360 - @first
+  0 <= since < @period * @units and since % @period == 0
+}
+
+fn Batch.delivery(self, day: Int) -> book.Entry {
+  entry(at(day, 8) + 120 * @first + if @is_booked_late { 60 } else { 0 }, :delivery, @units)
+}
+
+// Whether the product has this many episodes, and they lose within a tenth of what was `missed`.
+fn loses_about(product: Product, day_count: Int, episode_count: Int, missed: Int) -> Bool {
+  traffic = footfall(day_count)
+  found = find(product, traffic, usual_odds)
+  lost = found.sum(episode => episode.lost_purchases(traffic))
+  found.size == episode_count and (lost / F64(missed) - 1.0).abs() < 0.1
+}
+
+test "a daily sell-out is found and estimated, at whatever minute its goods come" (batch: Batch) {
+  set_time_limit(120s)
+  records = List.filled_by(14, day => batch.delivery(day)) + [entry(at(0), :count, 0)]
+  missed = (14 * 360 - batch.first) / batch.period - 14 * batch.units
+  expect loses_about(goods(14, records, b => batch.is_in(b)), 14, 14, missed)
+}
+
+test "a promotion that sells out is lost at its own pace, at whatever minute its goods come" (
+  batch: Batch,
+) {
+  set_time_limit(120s)
+
+  // Its book is at 0 as the promotion begins, or has too many, or it has never been counted.
+  counts = each([126][..], [138][..], List<Int>()[..]).map(units => entry(at(0), :count, units))
+  records = counts + [batch.delivery(9), entry(at(14, 7), :delivery, 999)]
+  tea = goods(21, records, b => if b.day / 7 == 1 {
+    b.day == 9 and batch.is_in(b)
+  } else {
+    b.number % 20 == 0
+  })
+
+  expect loses_about(promoted(tea, [(7, 14)]), 21, 2, 7 * 360 / batch.period - batch.units)
+}
+
+test "a new line that sells out is missed, at whatever minute its first goods come" (batch: Batch) {
+  product = goods(7, [batch.delivery(2)], b => b.day == 2 and batch.is_in(b))
+  expect loses_about(product, 7, 1, (5 * 360 - batch.first) / batch.period - batch.units)
+}
+
+test "goods that come every hour and sell out are missed, at whatever minute they come" {
+  set_time_limit(120s)
+  first = each(0, 1, 15, 28, 29)
+  all = baskets(3).filter(b => b.number % 30 == first)
+  records = all.map(b => entry(b.time, :delivery, 4)) + [entry(at(0), :count, 0)]
+  rolls = goods(3, records, b => b.number >= first and (b.number - first) % 30 < 4)
+  whole =
+    find(rolls, footfall(3), usual_odds).filter(episode => episode.silence.span.to is not none)
+  expect whole.map(episode => episode.expected.round()) == List.filled(35, 26.0)
+}
+
 type Cycle = Int where 2 <= it <= 14
 type BookError = Int where 0 <= it < 36
 
