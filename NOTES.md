@@ -41,6 +41,9 @@
   quarter higher. A string of one-day rushes isn't a season.
 - Hours in which the book or a count shows no stock aren't slow selling. A book below zero shows that
   from the last sale before it's above zero again. README.md says when a count of none shows it.
+- The part of an hour in which there were goods is learned from, whenever they came. If a sale is all that
+  shows when they came, that's from just after it. The rest of such an hour is taken to sell at the
+  product's mean share, so a few minutes don't set the share of the whole hour.
 - For learning the share, a write-off that comes straight after a count of none is passed over, since the
   count has already taken its goods off. The book still goes by it.
 - A product that's silent for over two fifths of the time, in silences of like length, or always at the

@@ -58,7 +58,8 @@ passes two tests:
   is that long beside the promotion's own silences, of which there are at least ten.
 - **It's improbable.** The share comes from about four weeks on each side, or more for a slow seller,
   by hour and weekday. It leaves out promotions, times without stock and the hours in which the product
-  is never sold, and allows for purchases that come in bursts. A steady seller that was never out
+  is never sold, and allows for purchases that come in bursts. Goods that sell out in minutes are
+  learned from those minutes, whenever in the hour they come. A steady seller that was never out
   shows such a silence in about one run of 1,000, or of the number after `--odds`. A product whose
   demand swings widely from day to day does so far more often: about 40 times for every 100 such
   products in a simulated quarter, where the swings were as large as the demand itself.
@@ -129,6 +130,8 @@ The lists are believed, which has limits:
   a shift.
 - **A delisting that's too early or too long hides real losses.** One that's too late, or ends too soon,
   has the time when the product wasn't carried reported as an empty shelf.
+- **A promotion that sold out quickly has a rough pace.** In simulation, a dozen purchases at random gave
+  between half and twice the real loss, though the mean was right.
 - **A promotion has one pace.** If it opens with a rush and then fades, its last days' pauses may be
   reported. In simulation, where the rush was eight times the usual and had faded within the week, about
   1 such promotion in 100 had a false alarm.
@@ -211,8 +214,9 @@ These prove what's done with each judgment, and not that the judgment is right. 
 compare with, learning the share and the paces, working out how improbable a silence is, and finding brisk
 sales and slow weeks are only tested. So it isn't proved that an empty shelf is found, or that a full one
 isn't reported. Tests show that a steady seller's gap of thirty purchases is found, and that a seasonal
-product's full shelf isn't reported, within the limits under Seasons. But a listed promotion whose goods
-sold out in about an hour can hide a week of empty shelf, or understate it, as REVIEWS.md shows.
+product's full shelf isn't reported, within the limits under Seasons. They also show that counts of none
+change nothing for a slow seller, and that an even sell-out of ten to twenty units is estimated within a
+tenth, at whatever minute its goods come.
 
 **Causes and losses**
 - If a count during an episode found 0, and no delivery or count followed before it ended, the

@@ -36,10 +36,17 @@ const min_missed_purchases = 10
 const max_certainty = 50.0
 
 // One trading hour, as one product saw it. `seen` leaves out the baskets that came to an empty
-// shelf at its start or end.
-data Sample { slot: Slot, seen: Range, purchases: Size = 0, shows_demand: Bool = true }
+// shelf at its start or end, and `gap` is the longest run of them in between.
+data Sample {
+  slot: Slot,
+  all_baskets: Size,
+  seen: Range,
+  gap: Range = Range { first: 0, end: 0 },
+  purchases: Size = 0,
+  shows_demand: Bool = true,
+}
 
-fn Sample.baskets(self) -> Size { @seen.size() }
+fn Sample.baskets(self) -> Size { @seen.size() - @seen.overlap(@gap).size() }
 
 // A product's purchases, with a sample for each of the traffic's hours. `purchases` has the
 // positions in the traffic of those that were made in trading time, in order.
@@ -47,12 +54,11 @@ pub type History {
   samples: List<Sample>,
   pub readonly purchases: List<Size>,
   stretch_baskets: Int = 0,
-  usual_wait: Int = 0,  // the mean number of baskets between two purchases
 }
 
 // A span in which the records show no goods in the store. It's `is_doubtful` if only a count of
 // none at one end shows that, since the records don't say when those goods went or came.
-data Absence { span: Span, is_doubtful: Bool }
+data Absence { span: Span, ends_at_sale: Bool = false, is_doubtful: Bool }
 
 fn is_count_of_none(entry: Entry) -> Bool { entry.kind == :count and entry.units == 0 }
 
@@ -78,7 +84,7 @@ fn absences(book: Book) -> List<Absence> {
     span = Span { from: entry.time, to: next?.time }
     if stock is some(units) and (units == 0 or (units < 0 and not sells_before_restock)) {
       is_doubtful = entry.kind == :count and sells_before_restock and sells_unbooked
-      found.push(Absence { span, is_doubtful })
+      found.push(Absence { span, ends_at_sale: next?.kind == :sale, is_doubtful })
     } else if next is some(count) and is_count_of_none(count) {
       found.push(Absence { span, is_doubtful: true })
     }
@@ -126,25 +132,24 @@ pub fn History.new(product: Product, traffic: Traffic) -> History {
 // every Sunday would seem not to be wanted on Sundays.
 pub fn History.in_part(background: Background, traffic: Traffic) -> History {
   var history = History {
-    samples: traffic.hours.map(hour => Sample { slot: hour.slot, seen: hour.baskets }),
+    samples: traffic.hours.map(hour => Sample {
+      slot: hour.slot,
+      all_baskets: hour.baskets.size(),
+      seen: hour.baskets,
+    }),
     purchases: background.positions_in(traffic),
   }
 
   for position in history.purchases { history.samples[traffic.hour_at(position)].purchases += 1 }
-  for at, hour in traffic.hours {
-    if background.carried_since is some(time) and time < traffic.times.at(hour.baskets.first) {
-      break
-    }
-
-    history.samples[at].shows_demand = false
+  history.leave_out_until(background.carried_since, traffic)
+  empty = background.absences.filter(
+    absence => not absence.is_doubtful or history.is_missed_in(absence.span, traffic)
+  )
+  for absence in empty {
+    if absence.ends_at_sale { history.leave_out_ending_sale(absence.span, traffic) }
   }
 
-  empty_spans = background.absences
-    .filter(absence => not absence.is_doubtful or history.is_missed_in(absence.span, traffic))
-    .map(absence => absence.span)
-  for span in empty_spans { history.leave_out(span, traffic) }
-  history.usual_wait = history.mean_wait()
-  for span in empty_spans { history.trim_ends(span, traffic) }
+  history.leave_out_silences(empty.map(absence => absence.span), traffic)
   history.stretch_baskets = history.baskets_for_a_stretch(traffic)
   history
 }
@@ -183,7 +188,7 @@ fn History.usable(self) -> Stretch {
   }
 }
 
-// It's rounded to the nearest basket.
+// The mean number of baskets between two purchases, to the nearest basket.
 fn History.mean_wait(self) -> Int {
   Stretch { baskets, purchases, .. } = @usable()
   (baskets - purchases + purchases / 2) / max(purchases, 1)
@@ -203,29 +208,81 @@ pub fn History.leave_out(edit self, span: Span, traffic: Traffic, except: [Perio
   }
 }
 
-// Stops learning from an episode. The rest of the hour in which sales began again is kept, or a
-// product that sells out within an hour of each delivery would be left with no purchases at all.
-pub fn History.leave_out_silence(edit self, span: Span, traffic: Traffic) {
-  hours = traffic.hours_beginning_in(span)
-  for edit sample in @samples[hours.first..hours.end] {
-    if sample.purchases == 0 { sample.shows_demand = false }
-  }
-
-  @trim_ends(span, traffic)
+// What's left of an hour after a time. If a sale came then, its purchase goes with the wait for it.
+fn History.rest_of(self, hour: Size, time: Time, traffic: Traffic) -> Sample {
+  seen = @samples[hour].seen.overlap(traffic.range_of(Span { from: time, to: none }))
+  if seen.size() == 0 { return Sample { ..@samples[hour], shows_demand: false } }
+  first = @purchases.partition_point(position => position < seen.first)
+  end = @purchases.partition_point(position => position < seen.end)
+  Sample { ..@samples[hour], seen, purchases: end - first }
 }
 
-// Takes the baskets of a span with no purchases out of the hours in which it begins and ends. A
-// usual wait is left in, or the purchase that ends the span would seem to have taken no baskets.
-fn History.trim_ends(edit self, span: Span, traffic: Traffic) {
-  baskets = traffic.range_of(span)
-  if baskets.size() <= @usual_wait { return }
-  silent = Range { ..baskets, first: baskets.first + @usual_wait }
+// Whether the rest of an hour has purchases that are needed, beside this many `others`. Goods that
+// sold out within an hour may have no others.
+fn Sample.is_needed_beside(self, others: Int) -> Bool {
+  @shows_demand and @purchases > 0 and F64(others) < max_certainty
+}
+
+// Stops learning from the hours that began by the time when the product was first carried.
+fn History.leave_out_until(edit self, carried_since: Time?, traffic: Traffic) {
+  time = carried_since else wall_time.latest
+  begun = traffic.hours.partition_point(hour => traffic.times.at(hour.baskets.first) <= time)
+  if begun == 0 { return }
+  rest = @rest_of(begun - 1, time, traffic)
+  for edit sample in @samples[..begun] { sample.shows_demand = false }
+  if rest.is_needed_beside(@purchases.size - rest.purchases) { @samples[begun - 1] = rest }
+}
+
+// Stops learning from spans with no purchases. The rest of the hour in which each ends is kept, or
+// a product that sells out within an hour of each delivery would be left with no purchases at all.
+pub fn History.leave_out_silences(edit self, spans: [Span], traffic: Traffic) {
+  for span in spans {
+    (hours, end) = (traffic.hours_beginning_in(span), traffic.range_of(span).end)
+    for edit sample in @samples[hours.first..hours.end] {
+      if sample.seen.end <= end { sample.shows_demand = false }
+    }
+  }
+
+  @trim(spans, traffic)
+}
+
+// Nothing shows how long goods were there before the sale that ended an absence. If its hour is
+// kept, it's only from that sale on.
+fn History.leave_out_ending_sale(edit self, absence: Span, traffic: Traffic) {
+  sale = absence.to else return
+  hours = traffic.hours_beginning_in(Span { ..absence, to: Time.of(sale + 1) })
+  if hours.size() > 0 {
+    @samples[hours.end - 1] = @rest_of(hours.end - 1, sale, traffic)
+  }
+}
+
+// Takes spans with no purchases out of the hours in which they begin and end. The usual wait is
+// measured without them, or it would depend on how much of an hour a sell-out leaves.
+fn History.trim(edit self, spans: [Span], traffic: Traffic) {
+  silences = spans.map(span => traffic.range_of(span)).filter(baskets => baskets.size() > 0)
+  if silences.is_empty() { return }
+  var bare = copy self
+  for baskets in silences { bare.trim_ends(baskets, 0, traffic) }
+  usual_wait = bare.mean_wait()
+  for baskets in silences { @trim_ends(baskets, usual_wait, traffic) }
+}
+
+// A wait is left in, or the next purchase would seem to have taken no baskets. It's at the end as
+// far as that hour has room, and otherwise at the start.
+fn History.trim_ends(edit self, baskets: Range, wait: Int, traffic: Traffic) {
+  if baskets.size() <= wait { return }
+  next_hour = traffic.hours.get(traffic.hour_at(baskets.end))
+  at_end = min(wait, next_hour.map(hour => hour.baskets.overlap(baskets).size()) else 0)
+  silent = Range { first: baskets.first + wait - at_end, end: baskets.end - at_end }
   for position in [silent.first, silent.end - 1] {
-    edit seen = @samples[traffic.hour_at(position)].seen
-    if seen.first < silent.first < seen.end <= silent.end {
-      seen = Range { ..seen, end: silent.first }
-    } else if silent.first <= seen.first < silent.end < seen.end {
-      seen = Range { ..seen, first: silent.end }
+    edit sample = @samples[traffic.hour_at(position)]
+    Range { first, end } = sample.seen
+    if first < silent.first < end <= silent.end {
+      sample.seen = Range { first, end: silent.first }
+    } else if silent.first <= first < silent.end < end {
+      sample.seen = Range { first: silent.end, end }
+    } else if first < silent.first and silent.end < end and silent.size() > sample.gap.size() {
+      sample.gap = silent
     }
   }
 }
@@ -234,7 +291,8 @@ data Stretch { samples: List<Sample> = [], baskets: Int = 0, purchases: Int = 0 
 
 fn Stretch.share(self) -> F64 { F64(@purchases) / F64(@baskets) }
 
-// Returns the stretches that are nearest to the span on each side, in order of time.
+// Returns the stretches that are nearest to the span on each side, in order of time. If they have
+// few purchases, the rest of the hour in which it ended comes after them.
 fn History.stretches_around(self, span: Span, traffic: Traffic) -> List<Stretch> {
   inside = traffic.hours_beginning_in(span)
   var stretches = List<Stretch>()
@@ -254,6 +312,17 @@ fn History.stretches_around(self, span: Span, traffic: Traffic) -> List<Stretch>
       if stretch.baskets == 0 { break }
       if step < 0 { stretch.samples.reverse() }
       stretches.insert(if step < 0 { 0 } else { stretches.size }, stretch)
+    }
+  }
+
+  if inside.size() > 0 and span.to is some(end) {
+    rest = @rest_of(inside.end - 1, end, traffic)
+    if rest.is_needed_beside(stretches.sum(stretch => stretch.purchases)) {
+      stretches.push(Stretch {
+        baskets: rest.baskets(),
+        purchases: rest.purchases,
+        samples: [rest],
+      })
     }
   }
 
@@ -301,6 +370,22 @@ pub type Demand { shares: Shares, purchases: Int, clump_size: F64 }
 
 // The purchases and the baskets in each hour of the week.
 data Tally { purchases: [F64; hours_per_week], baskets: [F64; hours_per_week] }
+
+// The tally as it would be if the `unseen` baskets had bought at these shares. The few minutes at
+// either end of a sell-out then don't set the share of their whole hour.
+fn Tally.filled_in(self, unseen: [F64; hours_per_week], shares: Shares) -> Tally {
+  proved require has_no_negative(@purchases) and has_no_negative(@baskets)
+  proved require has_no_negative(unseen) and has_no_negative(shares)
+  claim has_no_negative(result.purchases) and has_no_negative(result.baskets)
+
+  var whole = copy self
+  for slot in 0..hours_per_week {
+    whole.purchases[slot] += shares[slot] * unseen[slot]
+    whole.baskets[slot] += unseen[slot]
+  }
+
+  whole
+}
 
 // Scales the shares of each group of hours toward what that group really sold.
 fn Tally.fit(self, edit shares: Shares, prior: F64, group_of: fn(Slot) -> Int) {
@@ -360,9 +445,11 @@ fn shares_by_hour(samples: [Sample], idle: [Slot], baskets_per_week: Int) -> Sha
   claim has_no_negative(result)
 
   var tally = Tally { purchases: [0.0; hours_per_week], baskets: [0.0; hours_per_week] }
+  var unseen = [0.0; hours_per_week]
   for sample in samples {
     tally.purchases[sample.slot] += F64(sample.purchases)
     tally.baskets[sample.slot] += F64(sample.baskets())
+    unseen[sample.slot] += F64(Size(sample.all_baskets - sample.baskets()))
   }
 
   var shares = cleared([1.0; hours_per_week], idle)
@@ -370,14 +457,15 @@ fn shares_by_hour(samples: [Sample], idle: [Slot], baskets_per_week: Int) -> Sha
 
   // Hours come before weekdays, or a day whose busy morning was left out would look like a slow
   // one.
-  tally.fit(edit shares, rhythm_prior, slot => slot % 24)
+  tally.filled_in(unseen, shares).fit(edit shares, rhythm_prior, slot => slot % 24)
 
   // One busy Tuesday isn't a habit, so weekdays are told apart only after two and a half weeks.
   if 2 * samples.sum(sample => sample.baskets()) >= 5 * baskets_per_week {
     tally.fit(edit shares, rhythm_prior, slot => slot / 24)
 
     // Saturday and Sunday may have hours of their own.
-    tally.fit(edit shares, rhythm_prior, slot => slot % 24 + if slot / 24 >= 5 { 24 } else { 0 })
+    tally.filled_in(unseen, shares)
+      .fit(edit shares, rhythm_prior, slot => slot % 24 + if slot / 24 >= 5 { 24 } else { 0 })
   }
 
   tally.fit(edit shares, 0.0, _ => 0)

@@ -216,7 +216,7 @@ fn search(
   for round in 0..rounds {
     invariant round == 0 or is_outcome(found, candidates, yardstick, outlook, odds)
 
-    for episode in found { outlook.leave_out_silence(episode.silence.span) }
+    outlook.leave_out_silences(found.map(episode => episode.silence.span))
     found_before = found.size
     found = judge_each(candidates, yardstick, busy_spells, outlook, odds)
     if found.size == found_before { break }

@@ -149,6 +149,29 @@ test "a daily sell-out is found and estimated, at whatever minute its goods come
   expect loses_about(goods(14, records, b => batch.is_in(b)), 14, 14, missed)
 }
 
+test "a sell-out that has just one sale in its first or last hour is estimated as well as others" {
+  (first, units) = each((33, 10), (57, 12))
+  batch = Batch { first, period: 3, units, is_booked_late: each(false, true) }
+  records = List.filled_by(14, day => batch.delivery(day)) + [entry(at(0), :count, 0)]
+  expect loses_about(
+    goods(14, records, b => batch.is_in(b)),
+    14,
+    14,
+    (5040 - first) / 3 - 14 * units,
+  )
+}
+
+test "a slow seller's eight days are ordinary, even if it sells before its delivery is booked" {
+  var records = List<book.Entry>()
+  for day in 0..84 {
+    records.extend([entry(at(day, 12), :delivery, 3), entry(at(day, 21), :count, 0)])
+  }
+
+  place = each(60, 65, 89)
+  cake = goods(84, records, b => b.number % 360 == place and not (42 <= b.day < 50))
+  expect spans(cake, footfall(84)) == []
+}
+
 test "a promotion that sells out is lost at its own pace, at whatever minute its goods come" (
   batch: Batch,
 ) {

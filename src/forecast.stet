@@ -47,10 +47,12 @@ pub fn Outlook.only(self, spells: [Span]) -> Outlook {
   Outlook { ..self, history: @history.only(spells, @usual) }
 }
 
-// Stops learning from an episode.
-pub fn Outlook.leave_out_silence(edit self, span: Span) {
-  @history.leave_out_silence(span, @usual)
-  for edit promotion in @promotions { promotion.history.leave_out_silence(span, promotion.traffic) }
+// Stops learning from episodes.
+pub fn Outlook.leave_out_silences(edit self, spans: [Span]) {
+  @history.leave_out_silences(spans, @usual)
+  for edit promotion in @promotions {
+    promotion.history.leave_out_silences(spans, promotion.traffic)
+  }
 }
 
 pub fn Outlook.purchases(self) -> Size {

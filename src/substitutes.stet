@@ -115,7 +115,7 @@ fn extra_purchases(
   listed = substitute.listed_traffic(traffic)
   usual = listed.without(substitute.promoted_periods())
   var history = History.in_part(Background(substitute, listed), usual)
-  for gap in own_gaps { history.leave_out_silence(gap, usual) }
+  history.leave_out_silences(own_gaps, usual)
 
   // What it gains once a product is delisted becomes part of its usual share.
   var undisturbed = copy history
