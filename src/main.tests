@@ -1386,3 +1386,47 @@ test "a promotion whose goods sell out within an hour is lost at its own pace" w
       """
   })
 }
+
+// Jam and milk are each in one basket of four, but not in the third week.
+fn jam_and_milk(day_count: Int) -> Files {
+  kiosk(day_count, ["jam", "milk"], (_, day, place) => place % 4 == 3 and day / 7 != 2)
+}
+
+test "goods that were written off as the shelf went empty aren't in the back room" with scenarios {
+  files = Files {
+    ..jam_and_milk(35),
+    deliveries: [
+      "2026-09-20 21:05,milk,-20",
+      "2026-09-28 07:00,milk,500",
+      "2026-09-28 07:00,jam,500",
+      "2026-09-20 21:00,jam,100",
+      "2026-09-20 22:00,jam,-120",
+    ],
+    counts: [
+      "2026-09-07 07:00,jam,104",
+      "2026-09-07 07:00,milk,104",
+      "2026-09-20 21:00,milk,20",
+      "2026-09-30 21:00,jam,482",
+    ],
+  }
+
+  with_small_store(() => {
+    expect files.run() == """
+      jam: no sale from 2026-09-20 13:40 to 2026-09-28 08:40, in 171 baskets
+        Cause     out of stock: the book said 0
+        Ended by  a delivery at 2026-09-28 07:00
+        Lost      about 42 units, in 42 purchases
+
+      milk: no sale from 2026-09-20 13:40 to 2026-09-28 08:40, in 171 baskets
+        Cause     out of stock: the book said 0
+        Ended by  a delivery at 2026-09-28 07:00
+        Lost      about 42 units, in 42 purchases
+
+      likely cause  episodes  lost units
+      out of stock         2          84
+
+      Read 840 baskets and 3 products.
+
+      """
+  })
+}
