@@ -411,6 +411,24 @@ pub spec fn was_counted_low(span: Span, book: Book, remnant: Int) -> Bool {
   }
 }
 
+// Whether a write-off in the span emptied the book by this time, with no count in the span after it
+// and no return in the span at all.
+pub spec fn was_written_off(span: Span, book: Book, time: Time) -> Bool {
+  (every entry in book.entries {
+    entry.kind != :customer_return or not span.reaches(entry.time)
+  })
+    and any at, entry in book.entries {
+      span.has(entry.time)
+        and entry.time <= time
+        and entry.kind == :write_off
+        and book.stock_before(at) is some(stock)
+        and 0 < stock <= entry.units
+        and every later in book.entries[at + 1..] {
+          later.kind != :count or not span.reaches(later.time)
+        }
+    }
+}
+
 // Whether staff would go looking for goods in the store.
 pub spec fn Diagnosis.starts_a_search(self) -> Bool {
   @cause is :back_room | :unrecorded_stock or @unshelved is not none
@@ -432,6 +450,9 @@ pub fn diagnose(
 
   // Nor for a remnant.
   claim if was_counted_low(span, book, remnant) { not result.starts_a_search() }
+
+  // Nor for goods that were written off before half of the baskets.
+  claim if was_written_off(span, book, halfway) { result.cause != :back_room }
 
   // Only a delivery during the episode can have waited in the back room.
   claim if result.unshelved is some(wait) {

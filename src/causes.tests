@@ -373,3 +373,72 @@ test "it's out of stock only if the book was empty for most of the silence" (
   expect diagnosis(3, records, is_over).cause
     == if early_units == 3 { :out_of_stock } else { :phantom_stock }
 }
+
+// A count of a remnant is left out, since nobody is sent to look for that whatever follows.
+type Arrival = counted(Stocked) | delivered(Stocked)
+type Arrivals = List<Arrival> where it.size <= 4
+type Later = Int where 151 <= it <= 199
+
+// The arrivals' records, from time `first`, and the book stock that they leave.
+fn arrive(stock: Int, arrivals: [Arrival], first: Int) -> (List<(Time, Kind, Units)>, Units) {
+  var records = List<(Time, Kind, Units)>(), left = stock
+  for turn, arrival in arrivals {
+    (kind, units) = match arrival {
+      :counted(found) => (Kind.count, found + 3)
+      :delivered(came) => (Kind.delivery, came + 1)
+    }
+
+    records.push((first + turn, kind, units))
+    left = units + if kind == :delivery { left } else { 0 }
+  }
+
+  (records, left)
+}
+
+test "once write-offs have emptied the book early, nothing that came before them matters" (
+  stock: Stocked,
+  arrivals: Arrivals,
+  later: List<(Later, Kind, Stocked)>,
+  next_count: Stocked?,
+  is_over: Bool,
+) {
+  emptied = each(109, 150)
+  (earlier, left) = arrive(stock + 1, arrivals, emptied - 8)
+  write_offs: List<(Time, Kind, Units)> = [
+    (emptied - 1, :write_off, left / 2),
+    (emptied, :write_off, left - left / 2),
+  ]
+  var rest = later.filter(r => r.1 != :sale).map(r => (Time(r.0), r.1, Units(r.2)))
+  if is_over and next_count is some(units) { rest.push((300, :count, units)) }
+  found = diagnosis(stock + 1, earlier + write_offs + rest, is_over)
+  empty = diagnosis(0, rest, is_over)
+  expect (found.cause, found.reason, found.book) == (empty.cause, empty.reason, empty.book)
+
+  // A delivery that soon went again may add its few moments to a later one's wait.
+  expect empty.unshelved is none or found.unshelved is not none
+}
+
+test "a delivery waits until the book is written off, whatever a count found of it" {
+  (counts, left) = each((List<Int>(), 36), ([36], 36), ([30], 30))
+  counted = counts.map(units => (Time(120), Kind.count, Units(units)))
+  found =
+    diagnosis(12, counted + [(110, :delivery, 24), (140, :write_off, left), (195, :delivery, 24)])
+  expect (found.cause, found.reason, found.book) == (:out_of_stock, :book_was_empty, 0)
+  expect found.unshelved == Wait { since: 110, gone: [Span { from: 140, to: 195 }] }
+}
+
+test "counted goods that are written off after half of the baskets were in the back room" {
+  (time, cause) = each((150, Cause.out_of_stock), (151, Cause.back_room))
+  expect diagnosis(20, [(110, :count, 20), (time, :write_off, 20), (195, :delivery, 24)]).cause
+    == cause
+}
+
+test "nobody looks for a counted remnant, even if it's written off and sales then begin again" {
+  expect diagnosis(2, [(110, :count, 2), (120, :write_off, 2)]).cause == :out_of_stock
+  expect diagnosis(2, [
+    (110, :count, 0),
+    (115, :customer_return, 1),
+    (120, :write_off, 1),
+    (210, :sale, 5),
+  ]).cause.is_missing
+}
