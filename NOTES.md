@@ -103,6 +103,10 @@
   loss goes to the first cause.
 - What customers return during an episode doesn't show that the store had goods. A count that finds no
   more than that is a count of none, and selling no more than that isn't a sign of other stock.
+- If write-offs empty the book by the middle one of an episode's baskets, its cause is judged as if the book
+  had been empty, whatever was counted or delivered before them. The book stock that's reported is from then
+  on. A delivery's wait before them still counts, so if it was long and sales begin again with no delivery,
+  the cause is out of stock, and not unrecorded stock. Rules 5 and 10 still hold.
 - If a write-off empties the book after half of an episode's baskets, and before any delivery or count,
   the cause is phantom stock rather than out of stock.
 - A count of none, or of a remnant, is overruled if a later count in the episode finds more than a

@@ -162,7 +162,7 @@ aren't. This has limits:
 ### Causes
 | Cause | Where the goods were | What shows it |
 |-|-|-|
-| out of stock | missing | The book had none, and no count said otherwise. Or a count found or confirmed only a remnant. |
+| out of stock | missing | The book had none, or was written off before half of the episode's baskets, and no count since said otherwise. Or a count found or confirmed only a remnant. |
 | phantom stock | missing, though the book had them | A count found none, or found most of them gone, or they were written off late. With no count, nothing sold until more arrived. |
 | back room | in the store | A count found more than a remnant, sales began again with no delivery, or a delivery didn't bring sales back. |
 | unrecorded stock | in the store, though the book had none | Sales began again with no delivery. |
@@ -224,6 +224,9 @@ tenth, at whatever minute its goods come.
 - If an episode's last count found a remnant, and no delivery followed by the end of the episode's last day,
   the cause isn't back room or unrecorded stock, and none of the loss is put down to the back room. How
   large a remnant is comes from the mean units per purchase, which is only tested.
+- If a write-off emptied the book before half of an episode's baskets, with no count after it and no return
+  during the episode, it isn't itself diagnosed as back room. A delivery's wait may still be put down to that,
+  and after a stray sale it may take the next episode's cause. Finding the middle basket is only tested.
 - The back room's units are never more than the episode's lost units.
 - Promotions that were made one have the highest lift of their rows, and none if no row has one.
 - A planned pace is at most one purchase a basket.
@@ -238,8 +241,7 @@ tenth, at whatever minute its goods come.
 
 These mostly set limits, which a report that ignored lifts, and never named the back room or a substitute,
 would meet. The rest is only tested:
-- The other rules for causes, such as those for write-offs, stray sales and late bookings. The back room
-  can still be blamed for goods that were written off, as REVIEWS.md shows.
+- The other rules for causes, such as those for counted goods, returns, stray sales and late bookings.
 - How near the estimates are.
 - Which promotions get a planned pace, and that it's the lift times the usual share.
 - That lifts never change which silences are episodes, or their causes. In an episode with no planned pace,

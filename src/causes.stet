@@ -36,9 +36,9 @@ pub type Ending =
   | ongoing
 
 // `book` is the lowest book stock before any delivery or count, or before a write-off that's the
-// reason. `reason_book` is that of the episode that the reason came from, which may be a later one.
-// If goods were missing at first, `unshelved` is the wait of a delivery that then didn't reach the
-// shelf.
+// reason. It starts afresh if write-offs emptied it early. `reason_book` is that of the episode
+// that the reason came from, which may be a later one. If goods were missing at first, `unshelved`
+// is the wait of a delivery that then didn't reach the shelf.
 pub data Diagnosis {
   cause: Cause,
   reason: Reason,
@@ -68,9 +68,10 @@ pub fn entries_during(span: Span, book: Book) -> Range {
   Range { first, end: max(first, end) }
 }
 
-// An episode's part of the book. Up to `remnant` units are too few to stock a shelf.
-data Records { book: read Book, span: Span, during: Range, remnant: Size }
-  where during.end <= book.entries.size
+// An episode's part of the book. Its cause goes by the book and the counts from position `start`.
+// Up to `remnant` units are too few to stock a shelf.
+data Records { book: read Book, span: Span, during: Range, start: Size, remnant: Size }
+  where during.first <= start <= during.end <= book.entries.size
 
 fn Records.first(self, from: Size, is_wanted: fn(Entry) -> Bool) -> Size? {
   from + try @book.entries[from..@during.end].find_where(is_wanted)
@@ -139,10 +140,41 @@ fn Records.sold_only_returns(self) -> Bool {
   left >= 0
 }
 
+fn Records.empties_book(self, at: Size) -> Bool {
+  @book.entries[at].kind == :write_off
+    and shows_goods(@book.stock_before(at))
+    and not shows_goods(@book.stock_before(at + 1))
+}
+
+spec fn Records.starts_empty(self) -> Bool {
+  @book.stock_before(@start) is some(units) and units <= 0
+}
+
+// The same records, starting after the last write-off that emptied the book by `halfway`.
+fn Records.after_early_write_offs(self, halfway: Time) -> Records {
+  claim identical(result, Records { ..self, start: result.start })
+  claim result.start == @start or result.starts_empty()
+  claim every at in @during.first..@during.end {
+    if @book.entries[at].time <= halfway and @empties_book(at) {
+      at < result.start and result.starts_empty()
+    }
+  }
+
+  for at in reverse @during.first..@during.end {
+    if @book.entries[at].time <= halfway and @empties_book(at) {
+      return Records { ..self, start: at + 1 }
+    }
+  }
+
+  self
+}
+
 fn Records.lowest_book(self) -> Int? {
-  end = @first(@during.first, is_delivery_or_count) else @during.end
+  claim if @starts_empty() { result is some(units) and units <= 0 }
+
+  end = @first(@start, is_delivery_or_count) else @during.end
   var lowest = try @book.stock_before(end)
-  for at in @during.first..end { lowest = min(lowest, try @book.stock_before(at)) }
+  for at in @start..end { lowest = min(lowest, try @book.stock_before(at)) }
   lowest
 }
 
@@ -196,7 +228,7 @@ fn Records.wait_after(self, delivery: Size) -> Wait {
     } else if entry.kind == :write_off and held > 0 {
       // One of more than was delivered is partly of older stock, so the book says what it left.
       left = if entry.units > held { @book.stock_before(at + 1) else 0 } else { held - entry.units }
-      held = left.clamp(0, held)
+      held = if at + 1 == @start { 0 } else { left.clamp(0, held) }
       if held == 0 { gone_since = entry.time }
     }
   }
@@ -205,9 +237,10 @@ fn Records.wait_after(self, delivery: Size) -> Wait {
   Wait { since: @book.entries[delivery].time, gone }
 }
 
-// The first delivery, unless all that came was soon written off or sent away.
+// The first delivery since any count of none, unless all that came was soon written off or sent
+// away.
 fn Records.lasting_delivery(self, is_stalled: fn(Wait) -> Bool) -> Size? {
-  delivery = try @first(@during.first, entry => entry.kind == :delivery)
+  delivery = try @first(@last_empty_count() else @during.first, entry => entry.kind == :delivery)
   wait = @wait_after(delivery)
   last = try @last(entry => entry.kind == :delivery)
   is_gone_at_end =
@@ -244,7 +277,7 @@ fn Records.judge_empty_count(self, last_empty: Size) -> Verdict {
   next = @first(last_empty + 1, is_delivery_or_count)
   if next is some(at) and @book.entries[at].kind == :count { return @judge_counted_goods(at) }
 
-  for at in @during.first..=last_empty {
+  for at in @start..=last_empty {
     if @is_empty_count(at)
         and @book.stock_before(at) is some(book)
         and book > @returned_before(at) {
@@ -274,7 +307,7 @@ fn Records.count_that_missed(self, delivery: Size, leftover: Int = 0) -> Count? 
 // were a remnant. A count that came before any delivery shows by itself how many there were.
 fn Records.judge_confirmed_book(self, units: Int, at: Size, delivery: Size?) -> Verdict {
   is_during = at < @during.end
-  if is_during and (@first(@during.first, is_delivery_or_count) == at or @is_remnant_count(at)) {
+  if is_during and (@first(@start, is_delivery_or_count) == at or @is_remnant_count(at)) {
     return @judge_counted_goods(at)
   }
 
@@ -287,7 +320,8 @@ fn Records.judge_confirmed_book(self, units: Int, at: Size, delivery: Size?) -> 
   }
 }
 
-// Judges an episode in which no count came up empty. The first rule that fits decides.
+// Judges an episode in which no count since `start` came up empty. The first rule that fits
+// decides.
 fn Records.judge(self, ending: Ending, is_stalled: fn(Wait) -> Bool) -> Verdict {
   book = @lowest_book()
   delivery = @lasting_delivery(is_stalled)
@@ -297,7 +331,7 @@ fn Records.judge(self, ending: Ending, is_stalled: fn(Wait) -> Bool) -> Verdict 
     and not @sold_only_returns()
 
   // Goods that were counted before any delivery were in the store while the shelf was empty.
-  if @first(@during.first, is_delivery_or_count) is some(at) and @book.entries[at].kind == :count {
+  if @first(@start, is_delivery_or_count) is some(at) and @book.entries[at].kind == :count {
     if resumed_unaided or not shows_goods(book) { return @judge_counted_goods(at) }
   }
 
@@ -313,7 +347,7 @@ fn Records.judge(self, ending: Ending, is_stalled: fn(Wait) -> Bool) -> Verdict 
 
   // An error in the book stays until the next count, which so shows whether the goods existed.
   if book is some(units)
-      and @next_count(@during.first) is some(at)
+      and @next_count(@start) is some(at)
       and @book.stock_before(at) is some(expected) {
     count = @count_at(at)
     if 2 * (expected + @unbooked_before(at) - count.found) > units {
@@ -346,7 +380,7 @@ fn Records.closing_remnant(self) -> Size? {
 
 // The write-off that emptied the book before any delivery or count, if it came after `halfway`.
 fn Records.late_write_off(self, halfway: Time) -> Size? {
-  for at in @during.first..@during.end {
+  for at in @start..@during.end {
     entry = @book.entries[at]
     if is_delivery_or_count(entry) or not shows_goods(@book.stock_before(at)) { break }
     if entry.time > halfway and not shows_goods(@book.stock_before(at + 1)) { return at }
@@ -461,9 +495,11 @@ pub fn diagnose(
       and book.entries.any(entry => entry.kind == :delivery and entry.time == wait.since)
   }
 
-  records = Records { book, span, during: entries_during(span, book), remnant }
+  during = entries_during(span, book)
+  records =
+    Records { book, span, during, start: during.first, remnant }.after_early_write_offs(halfway)
   ending = records.ending(is_stalled)
-  var verdict = if records.last_empty_count() is some(at) {
+  var verdict = if records.last_empty_count() is some(at) and at >= records.start {
     records.judge_empty_count(at)
   } else {
     records.judge(ending, is_stalled)

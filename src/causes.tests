@@ -412,10 +412,16 @@ test "once write-offs have emptied the book early, nothing that came before them
   if is_over and next_count is some(units) { rest.push((300, :count, units)) }
   found = diagnosis(stock + 1, earlier + write_offs + rest, is_over)
   empty = diagnosis(0, rest, is_over)
-  expect (found.cause, found.reason, found.book) == (empty.cause, empty.reason, empty.book)
+  expect found.book == empty.book and (empty.unshelved is none or found.unshelved is not none)
 
-  // A delivery that soon went again may add its few moments to a later one's wait.
-  expect empty.unshelved is none or found.unshelved is not none
+  // An earlier delivery's few moments still count, so a later one that also went again may stall.
+  waits_add_up = earlier.any(r => r.1 == :delivery)
+    and rest.any(came => came.1 == :delivery and rest.any(r => r.1 == :write_off and r.0 >= came.0))
+  if waits_add_up and found.reason == :book_was_empty {
+    expect found.cause == :out_of_stock and empty.cause is :out_of_stock | :unrecorded_stock
+  } else {
+    expect (found.cause, found.reason) == (empty.cause, empty.reason)
+  }
 }
 
 test "a delivery waits until the book is written off, whatever a count found of it" {
