@@ -1430,3 +1430,38 @@ test "goods that were written off as the shelf went empty aren't in the back roo
       """
   })
 }
+
+test "goods that a count found in the store aren't missing, however short it was" with scenarios {
+  files = Files {
+    ..jam_and_milk(21),
+    deliveries: ["2026-09-22 07:00,jam,500"],
+    counts: [
+      "2026-09-07 07:00,jam,84",
+      "2026-09-07 07:00,milk,484",
+      "2026-09-24 21:00,milk,190",
+      "2026-09-25 21:00,jam,240",
+    ],
+  }
+
+  with_small_store(() => {
+    expect files.run() == """
+      jam: no sale since 2026-09-20 13:40, in 168 baskets
+        Cause     out of stock: the book said 0
+        Then      back room: the delivery at 2026-09-22 07:00 wasn't shelved, which cost 36 of the lost units
+        Ended by  nothing yet
+        Lost      about 42 units, in 42 purchases
+
+      milk: no sale since 2026-09-20 13:40, in 168 baskets
+        Cause     back room: the count at 2026-09-24 21:00 found 190, when the book said 400
+        Ended by  nothing yet
+        Lost      about 42 units, in 42 purchases
+
+      likely cause  episodes  lost units
+      out of stock         1           6
+      back room            1          78
+
+      Read 504 baskets and 3 products.
+
+      """
+  })
+}
