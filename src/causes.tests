@@ -448,3 +448,73 @@ test "nobody looks for a counted remnant, even if it's written off and sales the
     (210, :sale, 5),
   ]).cause.is_missing
 }
+
+type Plenty = Int where 3 <= it <= 1000
+type Counts = List<Stocked> where it.size <= 3
+
+// Counts that find these units, at times from 130.
+fn counts_of(found: [Int]) -> List<(Time, Kind, Units)> {
+  List.filled_by(found.size, turn => (Time(130 + turn), Kind.count, Units(found[turn])))
+}
+
+test "goods that were counted before any delivery are in the back room, whatever the book said" (
+  stock: Units?,
+  earlier: Counts,
+  found: Plenty,
+  is_delivered: Bool,
+  is_over: Bool,
+) {
+  var records = counts_of(earlier.map(units => Int(units)) + [found])
+  if is_delivered { records.push((each(170, 195), :delivery, 24)) }
+  expect diagnosis(stock.map(units => Units(units / 2)), records, is_over).cause == :back_room
+}
+
+test "a delivery waited if a count found more than a remnant of it, however much was booked" (
+  booked: Plenty,
+  earlier: Counts,
+  found: Plenty,
+  is_over: Bool,
+) {
+  stock = each(none, some(Units(0)), some(Units(400)))
+  counts = counts_of(earlier.map(units => units + 1) + [found])
+  result = diagnosis(stock, counts + [(120, :delivery, booked)], is_over)
+  expect result.cause == :back_room or result.unshelved == Wait { since: 120 }
+}
+
+test "a short count shows that a delivery came only by more than a remnant of it" {
+  delivered: List<(Time, Kind, Units)> = [(120, :delivery, 500)]
+  (others, held) = each(
+    (List<(Time, Kind, Units)>(), 0),
+    ([(110, :count, 2)], 2),
+    ([(125, :customer_return, 4)], 4),
+  )
+
+  expect diagnosis(0, delivered + others + counts_of([held + 2])).unshelved is none
+  expect diagnosis(0, delivered + others + counts_of([held + 3])).unshelved == Wait { since: 120 }
+
+  // What a later delivery brought isn't part of it, and a count after the episode doesn't show it.
+  expect diagnosis(0, delivered + [(125, :delivery, 24), (130, :count, 26)]).unshelved?.since == 125
+  expect diagnosis(0, delivered + [(300, :count, 240)]).unshelved is none
+}
+
+test "what a count found of a delivery waits only until it's written off" {
+  time = each(140, 160)
+  found = diagnosis(0, [(120, :delivery, 500), (130, :count, 240), (time, :write_off, 240)], false)
+  expect found.unshelved == Wait { since: 120, gone: [Span { from: time, to: none }] }
+}
+
+test "a later count of none or a remnant overrules a short count" {
+  (last, is_over) = (each(0, 2), each(false, true))
+  ending: List<(Time, Kind, Units)> = if is_over { [(195, :delivery, 24)] } else { [] }
+  for result in [
+    diagnosis(400, counts_of([190, last]) + ending, is_over),
+    diagnosis(0, counts_of([240, last]) + ending + [(120, :delivery, 500)], is_over),
+  ] {
+    expect result.cause.is_missing and result.unshelved is none
+  }
+}
+
+test "a short count that finds a remnant apart from returns is still phantom stock" {
+  (found, cause) = each((7, Cause.phantom_stock), (8, Cause.back_room))
+  expect diagnosis(400, [(120, :customer_return, 5), (130, :count, found)], false).cause == cause
+}
