@@ -94,13 +94,17 @@
   bursts and certainty.
 - A delivery, count or return ended an episode if the wait from it to the next sale had a chance of at
   least 1 in 100. If several did, a delivery is named first, and then a count.
+- If a count during an episode, before any delivery, finds more than a remnant, the cause is back room,
+  however short of the book that is. If a recount finds only a remnant and a delivery follows, the next rule
+  decides.
 - If goods arrived during an episode, the next count shows whether the book's goods existed, even if it
   came after the end. They didn't if it's short by more than half of them.
 - A delivery isn't taken to have waited in the back room if the next count finds more than half of it
-  missing. The loss then stays with the first cause, until a later delivery waits. If a count is short
+  missing, unless that count is during the episode and finds more than a remnant of it. Of several counts
+  with no delivery between, the last has to find that much. The loss then stays with the first cause, until a later delivery waits. If a count is short
   after several deliveries, the earliest are taken to be the missing ones.
-- A delivery waits in the back room only until it has all been written off or sent away. The rest of the
-  loss goes to the first cause.
+- A delivery waits in the back room only until it has all been written off or sent away, or all that a count
+  found has. The rest of the loss goes to the first cause.
 - What customers return during an episode doesn't show that the store had goods. A count that finds no
   more than that is a count of none, and selling no more than that isn't a sign of other stock.
 - If write-offs empty the book by the middle one of an episode's baskets, its cause is judged as if the book

@@ -163,13 +163,15 @@ aren't. This has limits:
 | Cause | Where the goods were | What shows it |
 |-|-|-|
 | out of stock | missing | The book had none, or was written off before half of the episode's baskets, and no count since said otherwise. Or a count found or confirmed only a remnant. |
-| phantom stock | missing, though the book had them | A count found none, or found most of them gone, or they were written off late. With no count, nothing sold until more arrived. |
-| back room | in the store | A count found more than a remnant, sales began again with no delivery, or a delivery didn't bring sales back. |
+| phantom stock | missing, though the book had them | A count found none. Or it found most of them gone, and either left only a remnant or came after a delivery or the episode. Or they were written off late. With no count, nothing sold until more arrived. |
+| back room | in the store | A count found more than a remnant, however short of the book. Or sales began again with no delivery, or a delivery didn't bring sales back. |
 | unrecorded stock | in the store, though the book had none | Sales began again with no delivery. |
 | unexplained | unknown | It's still going on, and no record explains it. Go and count. |
 
 If goods were missing and their delivery then waited in the back room, the loss is split between the
-two causes. Until the next count, a delivery that was booked and never came looks the same.
+two causes. Until the next count, a delivery that was booked and never came looks the same. A count
+during the episode that finds more than a remnant of it shows that it came, so a few old units that turn up
+can pass for a delivery that was lost.
 
 A count of none is believed, even if sales then begin again with no delivery. It may have overlooked the
 back room instead.

@@ -219,16 +219,19 @@ fn Records.ending(self, is_stalled: fn(Wait) -> Bool) -> Ending {
 fn Records.wait_after(self, delivery: Size) -> Wait {
   claim result.since == @book.entries[delivery].time
 
-  var gone = List<Span>(), held = 0, gone_since: Time? = none
+  var gone = List<Span>(), held = 0, gone_since: Time? = none, is_counted = false
   for at in delivery..@during.end {
     entry = @book.entries[at]
     if entry.kind == :delivery {
       held += entry.units
       if gone_since.take() is some(from) { gone.push(Span { from, to: entry.time }) }
+    } else if entry.kind == :count {
+      is_counted = true
     } else if entry.kind == :write_off and held > 0 {
       // One of more than was delivered is partly of older stock, so the book says what it left.
       left = if entry.units > held { @book.stock_before(at + 1) else 0 } else { held - entry.units }
-      held = if at + 1 == @start { 0 } else { left.clamp(0, held) }
+      is_all_gone = at + 1 == @start or (is_counted and @empties_book(at))
+      held = if is_all_gone { 0 } else { left.clamp(0, held) }
       if held == 0 { gone_since = entry.time }
     }
   }
@@ -293,14 +296,33 @@ fn Records.next_count(self, from: Size) -> Size? {
   from + try @book.entries[from..].find_where(entry => entry.kind == :count)
 }
 
-// The next count, if it found most of a delivery missing. That came to a store with nothing but
-// returns and a `leftover`, so the count has to account for it, for them, and for all that has
-// moved since.
+// The position of the episode's last count before a delivery follows the one at this position.
+fn Records.last_recount(self, count: Size) -> Size {
+  end = @first(count, entry => entry.kind == :delivery) else @during.end
+  last = @book.entries[count..end].find_last_where(entry => entry.kind == :count)
+  count + (last else panic("the first is a count"))
+}
+
+// How many of a delivery's units a later count found. It came to a store with nothing but returns
+// and a `leftover`, so the count has to account first for them, and for all that has moved since.
+fn Records.found_of(self, delivery: Size, count: Size, leftover: Int) -> Int {
+  moved = @book.entries[delivery + 1..count].sum(entry => entry.movement())
+  @book.entries[count].units - leftover - @returned_before(delivery) - moved
+}
+
+// The next count, if it found most of a delivery missing. More than a remnant of it during the
+// episode shows that it came all the same.
 fn Records.count_that_missed(self, delivery: Size, leftover: Int = 0) -> Count? {
-  since = @book.entries[delivery..]
-  end = try since.find_where(entry => entry.kind == :count)
-  due = leftover + @returned_before(delivery) + since[..end].sum(entry => entry.movement())
-  if 2 * (due - since[end].units) > since[0].units { @count_at(delivery + end) } else { none }
+  count = try @next_count(delivery)
+  if count < @during.end {
+    last = @last_recount(count)
+    if not @is_remnant_count(last) and @found_of(delivery, last, leftover) > @remnant {
+      return none
+    }
+  }
+
+  is_mostly_found = 2 * @found_of(delivery, count, leftover) >= @book.entries[delivery].units
+  if is_mostly_found { none } else { @count_at(count) }
 }
 
 // The book's `units`, which the count at this position confirmed, were in the back room unless they
@@ -330,9 +352,16 @@ fn Records.judge(self, ending: Ending, is_stalled: fn(Wait) -> Bool) -> Verdict 
     and ending is not :ongoing | :customer_return(_)
     and not @sold_only_returns()
 
-  // Goods that were counted before any delivery were in the store while the shelf was empty.
+  // Goods that were counted before any delivery were in the store while the shelf was empty,
+  // however short of the book they were, unless only a remnant was left when it came.
   if @first(@start, is_delivery_or_count) is some(at) and @book.entries[at].kind == :count {
-    if resumed_unaided or not shows_goods(book) { return @judge_counted_goods(at) }
+    (verdict, last) = (@judge_counted_goods(at), @last_recount(at))
+    is_overruled = @is_remnant_count(last) and @closing_remnant() != last
+    if resumed_unaided
+        or not shows_goods(book)
+        or (verdict.cause == :back_room and not is_overruled) {
+      return verdict
+    }
   }
 
   is_book_empty = book is some(units) and units <= 0
