@@ -1465,3 +1465,43 @@ test "goods that a count found in the store aren't missing, however short it was
       """
   })
 }
+
+test "one returned unit doesn't change the cause, if more then sells" with scenarios {
+  var files = Files {
+    ..jam_and_milk(35),
+    counts: ["2026-09-07 07:00,jam,84", "2026-09-07 07:00,milk,484"],
+  }
+
+  files.sales.extend(["2026-09-27 13:45,30,jam,-1", "2026-09-27 13:45,30,milk,-1"])
+  with_small_store(() => {
+    expect files.run() == """
+      jam: no sale from 2026-09-20 13:40 to 2026-09-28 08:40, in 171 baskets
+        Cause     unrecorded stock: the book said 0, and sales began again with no delivery
+        Ended by  a customer's return at 2026-09-27 13:45
+        Lost      about 42 units, in 42 purchases
+
+      milk: no sale from 2026-09-20 13:40 to 2026-09-28 08:40, in 171 baskets
+        Cause     back room: the book said 400, and sales began again with no delivery
+        Ended by  a customer's return at 2026-09-27 13:45
+        Lost      about 42 units, in 42 purchases
+
+      likely cause      episodes  lost units
+      back room                1          42
+      unrecorded stock         1          42
+
+      Read 840 baskets and 3 products.
+
+      """
+  })
+}
+
+test "nor does a slip that's taken off at the till" with scenarios {
+  var files = Files { ..jam_and_milk(35), counts: ["2026-09-07 07:00,milk,484"] }
+  files.sales.extend(["2026-09-28 08:40,4,milk,1", "2026-09-28 08:40,4,milk,-1"])
+  with_small_store(() => {
+    expect files.run("episodes store --product milk").lines()[1..3] == [
+      "  Cause     back room: the book said 400, and sales began again with no delivery",
+      "  Ended by  a customer's return at 2026-09-28 08:40",
+    ]
+  })
+}
