@@ -147,6 +147,12 @@ test "sales are strays if they come to no more than a remnant" {
   expect causes_around([4700, 4710, 4720], []) == [:back_room, :phantom_stock]
 }
 
+test "a slip that's taken off at the till doesn't make a stray sale more than that" {
+  time = baskets(42)[each(4700, 4710)].time
+  slip = [entry(time, :sale, 5), entry(time, :customer_return, 5)]
+  expect causes_around([4700, 4710], slip) == [:phantom_stock, :phantom_stock]
+}
+
 test "a cause passes back through a run of stray sales" {
   expect causes_around([4700, 4710, 5800], []) == [:phantom_stock, :phantom_stock, :phantom_stock]
 }

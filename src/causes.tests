@@ -518,3 +518,55 @@ test "a short count that finds a remnant apart from returns is still phantom sto
   (found, cause) = each((7, Cause.phantom_stock), (8, Cause.back_room))
   expect diagnosis(400, [(120, :customer_return, 5), (130, :count, found)], false).cause == cause
 }
+
+// What else may happen to a book, at some time in an episode.
+type Event = counted | written_off | delivered
+type Events = List<(Sooner, Event)> where it.size <= 3
+type Returned = Int where 1 <= it <= 5
+type UntilSale = Int where 101 <= it <= 200
+
+test "a return changes no cause or evidence, whenever it comes, if more than that then sells" (
+  stock: Few?,
+  events: Events,
+  time: UntilSale,
+  returned: Returned,
+) {
+  is_booked_late = each(false, true)
+  var without: List<(Time, Kind, Units)> = [(210, :sale, returned)]
+  if is_booked_late { without.push((250, :delivery, 24)) }
+
+  // A count finds the book's goods, and a write-off takes all of them.
+  var with_return = without + [(Time(time), Kind.customer_return, Units(returned))]
+  var held: Int = stock else 0, last = 0
+  for (at, event) in events.sorted_by(pair => pair.0) {
+    if at == last or (event == :written_off and held == 0) { continue }
+    (kind, units) = match event {
+      :counted => (Kind.count, held)
+      :written_off => (Kind.write_off, held)
+      :delivered => (Kind.delivery, 24)
+    }
+
+    without.push((at, kind, units))
+    with_return.push((at, kind, units + if kind == :count and time <= at { returned } else { 0 }))
+    held += Entry { time: at, kind, units }.movement()
+    last = at
+  }
+
+  [plain, found] = [without, with_return].map(records => {
+    diagnosis(stock.map(units => Units(units)), records)
+  }) else panic("there are two")
+
+  expect (found.cause, found.unshelved?.since) == (plain.cause, plain.unshelved?.since)
+  expect found.reason == plain.reason or (found.reason, plain.reason) is (:counted(_), :counted(_))
+}
+
+test "a return that's written off again leaves the book as it was" {
+  stock = each(0, 12)
+  records: List<(Time, Kind, Units)> = [(120, :customer_return, 1), (121, :write_off, 1)]
+  expect diagnosis(stock, records + [(195, :delivery, 24), (210, :sale, 5)]).book == stock
+}
+
+test "a return that takes the book over a remnant still ended the episode, and not a late booking" {
+  found = diagnosis(0, [(195, :customer_return, 3), (210, :sale, 5), (250, :delivery, 24)])
+  expect (found.cause, found.ending) == (:out_of_stock, :customer_return(195))
+}
