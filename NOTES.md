@@ -107,6 +107,10 @@
   found has. The rest of the loss goes to the first cause.
 - What customers return during an episode doesn't show that the store had goods. A count that finds no
   more than that is a count of none, and selling no more than that isn't a sign of other stock.
+- If more sells before the next delivery or count than was returned, the cause is as it would be with no
+  return. The return may still be what ended the episode.
+- A book that write-offs leave with nothing but the episode's returns is empty, and is reported as 0. One that
+  has more is taken as it is, since it may be the returns that were written off.
 - If write-offs empty the book by the middle one of an episode's baskets, its cause is judged as if the book
   had been empty, whatever was counted or delivered before them. The book stock that's reported is from then
   on. A delivery's wait before them still counts, so if it was long and sales begin again with no delivery,
@@ -124,7 +128,7 @@
 - An episode that's back room or unrecorded stock only because sales began again with no delivery takes
   the next episode's cause and evidence, if no more than a remnant sold before that began, with no delivery
   or count between. It keeps its own ending, book stock and loss, and has no unshelved delivery. A run
-  of such episodes all take the last one's.
+  of such episodes all take the last one's. Units that are taken off at the time of a sale didn't sell.
 - If the book had a remnant or less just before the sale that ended an episode, and nothing was delivered
   during it, the first delivery that's booked later on that date is judged to have come just before the
   sale. The report gives its booked time. This isn't done for a product that has no book stock yet.

@@ -173,6 +173,9 @@ two causes. Until the next count, a delivery that was booked and never came look
 during the episode that finds more than a remnant of it shows that it came, so a few old units that turn up
 can pass for a delivery that was lost.
 
+A customer's return, or a slip that's taken off at the till, may be named as what ended an episode. It doesn't
+change the cause if more than that then sells before the next delivery or count.
+
 A count of none is believed, even if sales then begin again with no delivery. It may have overlooked the
 back room instead.
 

@@ -140,15 +140,19 @@ fn Records.sold_only_returns(self) -> Bool {
   left >= 0
 }
 
-fn Records.empties_book(self, at: Size) -> Bool {
-  @book.entries[at].kind == :write_off
-    and shows_goods(@book.stock_before(at))
-    and not shows_goods(@book.stock_before(at + 1))
+// The book stock before a position in the episode, which is 0 if it has nothing but returns.
+fn Records.stock_before(self, position: Size) -> Int? {
+  units = try @book.stock_before(position)
+  if 0 < units <= @returned_before(position) { 0 } else { units }
 }
 
-spec fn Records.starts_empty(self) -> Bool {
-  @book.stock_before(@start) is some(units) and units <= 0
+fn Records.empties_book(self, at: Size) -> Bool {
+  @book.entries[at].kind == :write_off
+    and shows_goods(@stock_before(at))
+    and not shows_goods(@stock_before(at + 1))
 }
+
+spec fn Records.starts_empty(self) -> Bool { @stock_before(@start) is some(units) and units <= 0 }
 
 // The same records, starting after the last write-off that emptied the book by `halfway`.
 fn Records.after_early_write_offs(self, halfway: Time) -> Records {
@@ -173,16 +177,22 @@ fn Records.lowest_book(self) -> Int? {
   claim if @starts_empty() { result is some(units) and units <= 0 }
 
   end = @first(@start, is_delivery_or_count) else @during.end
-  var lowest = try @book.stock_before(end)
-  for at in @start..end { lowest = min(lowest, try @book.stock_before(at)) }
+  var lowest = try @stock_before(end)
+  for at in @start..end {
+    invariant at == @start or not @starts_empty() or lowest <= 0
+
+    lowest = min(lowest, try @stock_before(at))
+  }
+
   lowest
 }
 
 // The delivery that's judged to have come just before the sale that ended the episode, though it
-// was booked later that day. The book keeps it at its booked time.
-fn Records.late_booking(self) -> Entry? {
+// was booked later that day. The book keeps it at its booked time, and had to have no more than a
+// remnant, apart from these `returns`.
+fn Records.late_booking_beside(self, returns: Int) -> Entry? {
   day = day_of(try @span.to)
-  if (try @book.stock_before(@during.end)) > @remnant { return none }
+  if (try @book.stock_before(@during.end)) - returns > @remnant { return none }
   if @first(@during.first, entry => entry.kind == :delivery) is not none { return none }
   for entry in @book.entries[@during.end..] {
     if day_of(entry.time) != day { break }
@@ -192,6 +202,8 @@ fn Records.late_booking(self) -> Entry? {
   none
 }
 
+fn Records.late_booking(self) -> Entry? { @late_booking_beside(@returned_before(@during.end)) }
+
 // The units of such a delivery that had come before the entry at this position, and weren't booked.
 fn Records.unbooked_before(self, position: Size) -> Int {
   late = @late_booking() else return 0
@@ -200,7 +212,7 @@ fn Records.unbooked_before(self, position: Size) -> Int {
 
 fn Records.ending(self, is_stalled: fn(Wait) -> Bool) -> Ending {
   if @span.to is none { return :ongoing }
-  if @late_booking() is some(late) { return :delivery(late.time) }
+  if @late_booking_beside(0) is some(late) { return :delivery(late.time) }
   for kind in [Kind.delivery, :count, :customer_return] {
     at = @last(entry => entry.kind == kind) else continue
     time = @book.entries[at].time
@@ -223,13 +235,14 @@ fn Records.wait_after(self, delivery: Size) -> Wait {
   for at in delivery..@during.end {
     entry = @book.entries[at]
     if entry.kind == :delivery {
+      if held == 0 { is_counted = false }
       held += entry.units
       if gone_since.take() is some(from) { gone.push(Span { from, to: entry.time }) }
     } else if entry.kind == :count {
       is_counted = true
     } else if entry.kind == :write_off and held > 0 {
       // One of more than was delivered is partly of older stock, so the book says what it left.
-      left = if entry.units > held { @book.stock_before(at + 1) else 0 } else { held - entry.units }
+      left = if entry.units > held { @stock_before(at + 1) else 0 } else { held - entry.units }
       is_all_gone = at + 1 == @start or (is_counted and @empties_book(at))
       held = if is_all_gone { 0 } else { left.clamp(0, held) }
       if held == 0 { gone_since = entry.time }
@@ -349,7 +362,7 @@ fn Records.judge(self, ending: Ending, is_stalled: fn(Wait) -> Bool) -> Verdict 
   delivery = @lasting_delivery(is_stalled)
   resumed_unaided = delivery is none
     and @late_booking() is none
-    and ending is not :ongoing | :customer_return(_)
+    and ending is not :ongoing
     and not @sold_only_returns()
 
   // Goods that were counted before any delivery were in the store while the shelf was empty,
@@ -411,8 +424,8 @@ fn Records.closing_remnant(self) -> Size? {
 fn Records.late_write_off(self, halfway: Time) -> Size? {
   for at in @start..@during.end {
     entry = @book.entries[at]
-    if is_delivery_or_count(entry) or not shows_goods(@book.stock_before(at)) { break }
-    if entry.time > halfway and not shows_goods(@book.stock_before(at + 1)) { return at }
+    if is_delivery_or_count(entry) or not shows_goods(@stock_before(at)) { break }
+    if entry.time > halfway and not shows_goods(@stock_before(at + 1)) { return at }
   }
 
   none
@@ -584,9 +597,19 @@ pub fn Diagnosis.rests_on_resumed_sales(self) -> Bool {
   @cause is :back_room | :unrecorded_stock and @reason is :resumed_without_delivery
 }
 
-// Whether no more than a remnant sold between two episodes, with no delivery or count.
+// Whether no more than a remnant sold between two episodes, with no delivery or count. A slip
+// that was taken off at the time of a sale didn't sell.
 pub fn are_split_by_strays(first: Span, second: Span, book: Book, remnant: Size) -> Bool {
-  between = book.entries[entries_during(first, book).end..book.position_at(second.from)]
-  not between.any(is_delivery_or_count)
-    and between.sum(entry => if entry.kind == :sale { entry.units } else { 0 }) <= remnant
+  end = book.position_at(second.from)
+  if book.entries[entries_during(first, book).end..end].any(is_delivery_or_count) { return false }
+
+  resumed = first.to else panic("another episode follows it")
+  var sold = 0
+  for moment in book.entries[book.position_at(resumed - 1)..end].chunks_by(entry => entry.time) {
+    at_till = moment.filter(entry => entry.kind is :sale | :customer_return)
+    sold += max(-at_till.sum(entry => entry.movement()), 0)
+    if sold > remnant { return false }
+  }
+
+  true
 }

@@ -503,6 +503,16 @@ test "what a count found of a delivery waits only until it's written off" {
   expect found.unshelved == Wait { since: 120, gone: [Span { from: time, to: none }] }
 }
 
+test "a count of goods that were all written off doesn't shorten a later delivery's wait" {
+  gone: List<(Time, Kind, Units)> = [(101, :delivery, 1), (102, :count, 3), (103, :write_off, 3)]
+  later: List<(Time, Kind, Units)> = [
+    (151, :write_off, 1),
+    (152, :delivery, 2),
+    (153, :write_off, 1),
+  ]
+  expect diagnosis(1, gone + later, is_over: false).unshelved == Wait { since: 152 }
+}
+
 test "a later count of none or a remnant overrules a short count" {
   (last, is_over) = (each(0, 2), each(false, true))
   ending: List<(Time, Kind, Units)> = if is_over { [(195, :delivery, 24)] } else { [] }
@@ -564,6 +574,16 @@ test "a return that's written off again leaves the book as it was" {
   stock = each(0, 12)
   records: List<(Time, Kind, Units)> = [(120, :customer_return, 1), (121, :write_off, 1)]
   expect diagnosis(stock, records + [(195, :delivery, 24), (210, :sale, 5)]).book == stock
+}
+
+test "writing off a return after a count of none doesn't start the book afresh" {
+  records: List<(Time, Kind, Units)> = [
+    (110, :count, 0),
+    (120, :customer_return, 1),
+    (121, :write_off, 1),
+  ]
+  expect diagnosis(12, records, is_over: each(false, true))
+    is Diagnosis { cause: :phantom_stock, book: some(12), .. }
 }
 
 test "a return that takes the book over a remnant still ended the episode, and not a late booking" {
