@@ -1505,3 +1505,25 @@ test "nor does a slip that's taken off at the till" with scenarios {
     ]
   })
 }
+
+test "an episode with no lift doesn't lose more purchases than it has baskets" with scenarios {
+  // Tea is in every basket, but only in one an hour from 10:00 on Monday to Wednesday.
+  files = bakery(28, "tea", (day, place) => {
+    (day % 7 > 2 or place < 24 or place % 12 == 11) and not (day == 17 and 0 < place < 23)
+  })
+
+  with_small_store(() => {
+    expect files.run() == """
+      tea: no sale from 2026-09-24 08:00 to 2026-09-24 09:55, in 22 baskets
+        Cause     back room: there was no book stock, and sales began again with no delivery
+        Ended by  a sale, with nothing recorded just before it
+        Lost      about 22 units, in 22 purchases
+
+      likely cause  episodes  lost units
+      back room            1          22
+
+      Read 1,344 baskets and 2 products.
+
+      """
+  })
+}
