@@ -128,7 +128,7 @@ fn describe(
   require units_per_purchase >= 0.0
   claim result.product == position and result.silence == episode.silence
   claim result.unshelved_units <= result.lost_units and result.promoted_units <= result.lost_units
-  claim if episode.forecast.has_plan() { result.is_within_baskets() }
+  claim result.is_within_baskets()
   claim if was_counted_missing(episode.silence.span, product.book) {
     result.blames_only_missing_goods()
   }
@@ -150,7 +150,7 @@ fn describe(
     wait => episode.is_stalled(wait, traffic),
   )
   lost = episode.lost_purchases(traffic)
-  proof if episode.forecast.has_plan() and episode.silence.baskets <= 1_000_000_000_000 {
+  proof if episode.silence.baskets <= 1_000_000_000_000 {
     rounding_stays_within(lost, episode.silence.baskets)
   }
 
@@ -206,6 +206,7 @@ spec fn Finding.keeps_rules(self, product: Product, traffic: Traffic) -> Bool {
   @silence.baskets
       == product.listed_traffic(traffic).times.list().count(time => @silence.span.has(time))
     and ends_at_next_sale(@silence.span, product.book)
+    and @is_within_baskets()
     and @unshelved_units <= @lost_units
     and @promoted_units <= @lost_units
     and if was_counted_missing(@silence.span, product.book) {
@@ -245,11 +246,6 @@ fn findings_of(position: Size, product: Product, traffic: Traffic, odds: Odds) -
   claim every finding in result {
     listed = product.listed_traffic(traffic)
     Yardstick(product, listed).is_long(finding.silence, listed)
-  }
-
-  // A lift never makes an episode lose more purchases than it has baskets.
-  claim every at, episode in episodes.find(product, product.listed_traffic(traffic), odds) {
-    if episode.forecast.has_plan() { result[at].is_within_baskets() }
   }
 
   listed = product.listed_traffic(traffic)
@@ -463,6 +459,9 @@ pub fn analyze(store: Store, odds: Odds) -> Analysis {
     )
     if was_counted_low(finding.silence.span, product.book, remnant) { finding.spares_back_room() }
   }
+
+  // No episode loses more purchases than it has baskets.
+  claim every finding in result.findings { finding.is_within_baskets() }
 
   // The back room's part of a loss is within it.
   claim every finding in result.findings { 0 <= finding.lost_to(:back_room) <= finding.lost_units }

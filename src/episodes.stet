@@ -311,7 +311,7 @@ fn Episode.lost_of(self, expected: F64) -> F64 {
 }
 
 pub fn Episode.lost_purchases(self, traffic: Traffic) -> F64 {
-  claim if @forecast.has_plan() { not (result > F64(@silence.baskets)) }
+  claim not (result > F64(@silence.baskets))
 
   @lost_of(@forecast.as_planned().expected(@silence.span, traffic))
 }
