@@ -1,13 +1,11 @@
 # Notes
 
 ## Open questions
-- Should a lift also help to decide whether a silence is an episode, and what caused or ended it? The
-  ticket names only the losses, and what follows from them. So it doesn't: a plan isn't evidence, and one
-  that's too high would turn a slow seller's ordinary silence into an episode. The cost is that an empty
-  promotion is still missed if the usual share expects under 15 to 20 purchases of the silence.
-- Should every episode's lost purchases be limited to its baskets? A product that's in most baskets, with
-  quiet hours on only some weekdays, can have a learned share of over one. A made-up one lost 267 purchases
-  in 209 baskets. Answers without lifts mustn't change, so only episodes with a planned pace are limited.
+- Should a recount of a remnant overrule an earlier count of more, if a delivery then follows? The ticket says
+  that such counts "still overrule", but they only did so if no delivery followed. So those records keep the
+  cause that they had: back room if the first count confirmed the book, and phantom stock if it was far short.
+- Should goods be sought if a counted remnant is written off early, and sales then begin again with no delivery?
+  An empty book would make that unrecorded stock, but rule 10 forbids it, so it's out of stock.
 
 ## Rules that must always hold
 1. Closed hours and register outages never count as evidence that a shelf was empty.
@@ -28,8 +26,7 @@
 11. Delisted time never counts as evidence of an empty shelf, and nothing is lost in it.
 12. An episode's promoted units are never more than its lost units.
 13. One product's promotions and delistings never change another's episodes, causes or lost units.
-14. Without lifts, every answer is as it was before promotions had them.
-15. A lift never makes an episode lose more purchases than it has baskets.
+14. No episode loses more purchases than it has baskets.
 
 ## Other rules
 - A silence is ordinary unless it's both long and improbable, as README.md defines them. One that's
@@ -77,8 +74,8 @@
   share, but at most one purchase a basket in each hour. Only its purchases in trading time count toward the
   ten, and not those in delisted time. If a season's or the slow weeks' pace has replaced the usual share for
   an episode, the lift multiplies that.
-- A learned share can be over one purchase a basket in some hours. If an episode has a planned pace in any
-  part, its whole loss is limited to its baskets all the same.
+- A learned share can be over one purchase a basket in some hours. It's an episode's whole loss that's cut to
+  its baskets, and whether it's an episode goes by the share as it was learned.
 - The back room's part of a loss goes by the planned pace too, and so does the limit on what shifted.
 - Whether a product has left the range goes by the store's last basket in trading time.
 - A promotion that a delisting interrupts is still one promotion.

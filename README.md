@@ -84,7 +84,8 @@ to a week in them, 100 full shelves get about 44 episodes on three weeks, 11 on 
 on eight. A product that's no longer carried stays an ongoing episode, whose loss keeps growing, until
 it's put in delistings.csv.
 
-The lost units are the lost purchases times the product's mean units per purchase. A slip that's taken
+An episode's lost purchases are cut to its baskets, with a lift or without. Its
+lost units are those purchases times the product's mean units per purchase. A slip that's taken
 off with the same time and receipt doesn't count toward that mean. A real bulk order does, and so does a
 slip that's put right later, so one order of 999 can make 41 lost units 367.
 
@@ -100,8 +101,7 @@ a lower pace. A silence stays whole across the start or end of either kind of pe
 is expected at its own pace.
 
 If a promotion has a lift and fewer than ten purchases, its loss is estimated at its *planned pace*: the
-lift times the usual share, but at most one purchase a basket. Such an episode never loses more purchases
-than it has baskets. A lift only changes losses. Whether a silence is an episode, its cause and what ended
+lift times the usual share, but at most one purchase a basket. A lift only changes losses. Whether a silence is an episode, its cause and what ended
 it are still judged at the usual share. From its tenth purchase, a promotion goes by its sales, whatever
 its lift.
 
@@ -235,8 +235,7 @@ tenth, at whatever minute its goods come.
 - The back room's units are never more than the episode's lost units.
 - Promotions that were made one have the highest lift of their rows, and none if no row has one.
 - A planned pace is at most one purchase a basket.
-- An episode with a planned pace in any part loses no more purchases than it has baskets, up to a trillion
-  baskets. Other episodes have no such limit, and can go over it if the product is in most baskets.
+- No episode loses more purchases than it has baskets, up to a trillion baskets.
 - A product's episodes, causes and lost units come from the store's traffic and its own records, so no other
   product's promotions or delistings can change them.
 - An episode's shifted purchases never add up to more than its lost purchases.

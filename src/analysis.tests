@@ -80,6 +80,7 @@ test "any store can be analyzed, and each of its episodes lost something" (seed:
   var rng = random.new(seed)
   store = unruly_store(edit rng)
   for finding in analyze(store, each(2, 1000)).findings {
+    expect finding.lost_purchases <= finding.silence.baskets
     expect 0 < finding.lost_purchases <= finding.lost_units <= 3 * finding.lost_purchases + 2
     expect (finding.unshelved_units > 0) == (finding.diagnosis.unshelved is not none)
   }

@@ -302,12 +302,11 @@ pub fn Episode.is_stalled(self, wait: Wait, traffic: Traffic) -> Bool {
 }
 
 // The purchase that ends an episode is one of those that were expected, and wasn't lost. A learned
-// share can be over one purchase a basket, so limiting the planned pace isn't enough to keep a lift
-// from taking the loss over its baskets.
+// share can be over one purchase a basket, so the loss is cut to the episode's baskets.
 fn Episode.lost_of(self, expected: F64) -> F64 {
   lost = expected - if @silence.span.to is none { 0.0 } else { 1.0 }
   baskets = F64(@silence.baskets)
-  if @forecast.has_plan() and lost > baskets { baskets } else { lost }
+  if lost > baskets { baskets } else { lost }
 }
 
 pub fn Episode.lost_purchases(self, traffic: Traffic) -> F64 {

@@ -798,11 +798,11 @@ test "a lift doesn't make an episode of a slow seller's ordinary silence, even a
   expect lost_in_each(tea, 100.0) == []
 }
 
-test "a lift doesn't take a loss over its baskets, even where the usual share is too high" {
+test "no loss is over its baskets, with a lift or without, even where the usual share is too high" {
   // It's in every basket, but only one in ten on three days' afternoons. Hours and weekdays are
   // learned apart, so its share on Thursday until 14:00 comes out at over one purchase a basket.
   // It's then promoted, and its gap has 209 baskets.
-  (hour, without_lift) = each((13, 147.0), (8, 267.0))
+  (hour, without_lift) = each((13, 147.0), (8, 209.0))
   tea = Product {
     ..goods(56, [], b => {
       not (at(24, hour) < b.time < at(24, hour + 7))

@@ -103,7 +103,7 @@ pub fn Outlook.forecast(self, silence: Span) -> Forecast {
   Forecast { usual, parts }
 }
 
-pub fn Forecast.has_plan(self) -> Bool { @parts.any(part => part.lift is not none) }
+pub spec fn Forecast.has_plan(self) -> Bool { @parts.any(part => part.lift is not none) }
 
 // The same, with the planned pace in each part that has a lift. This is for estimating a loss, and
 // not for judging a silence: a plan that's too high would make an ordinary one look improbable.
