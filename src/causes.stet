@@ -89,10 +89,24 @@ fn Records.count_at(self, position: Size) -> Count {
 fn is_delivery_or_count(entry: Entry) -> Bool { entry.kind is :delivery | :count }
 fn shows_goods(stock: Int?) -> Bool { stock is some(units) and units > 0 }
 
+spec fn Records.returns_until(self, position: Int) -> Int {
+  if not (@during.first <= position <= @book.entries.size) { return 0 }
+  @book.entries[@during.first..position].sum(e => if e.kind == :customer_return {
+    e.units
+  } else {
+    0
+  })
+}
+
+spec fn Records.has_no_returns(self) -> Bool {
+  every at in @during.first..@during.end { @book.entries[at].kind != :customer_return }
+}
+
 // The units that customers brought back during the episode, before this position. They weren't in
 // the store when the shelf went empty.
 fn Records.returned_before(self, position: Size) -> Int {
-  claim result >= 0
+  claim result >= 0 and result == @returns_until(position)
+  claim if @has_no_returns() and position <= @during.end { result == 0 }
 
   @book.entries[@during.first..position].sum(entry => if entry.kind == :customer_return {
     entry.units
@@ -152,14 +166,16 @@ fn Records.empties_book(self, at: Size) -> Bool {
     and not shows_goods(@stock_before(at + 1))
 }
 
-spec fn Records.starts_empty(self) -> Bool { @stock_before(@start) is some(units) and units <= 0 }
+spec fn Records.starts_empty(self) -> Bool {
+  @book.stock_before(@start) is some(units) and units <= @returns_until(@start)
+}
 
 // The same records, starting after the last write-off that emptied the book by `halfway`.
 fn Records.after_early_write_offs(self, halfway: Time) -> Records {
   claim identical(result, Records { ..self, start: result.start })
   claim result.start == @start or result.starts_empty()
   claim every at in @during.first..@during.end {
-    if @book.entries[at].time <= halfway and @empties_book(at) {
+    if @has_no_returns() and is_emptied_at(at, @book) and @book.entries[at].time <= halfway {
       at < result.start and result.starts_empty()
     }
   }
@@ -191,6 +207,13 @@ fn Records.lowest_book(self) -> Int? {
 // was booked later that day. The book keeps it at its booked time, and had to have no more than a
 // remnant, apart from these `returns`.
 fn Records.late_booking_beside(self, returns: Int) -> Entry? {
+  claim if result is not none {
+    @span.to is some(to) and any at in @during.end..@book.entries.size {
+      @book.entries[at].kind == :delivery
+        and @book.entries[at].time.floor_div(86_400) == to.floor_div(86_400)
+    }
+  }
+
   day = day_of(try @span.to)
   if (try @book.stock_before(@during.end)) - returns > @remnant { return none }
   if @first(@during.first, entry => entry.kind == :delivery) is not none { return none }
@@ -358,6 +381,14 @@ fn Records.judge_confirmed_book(self, units: Int, at: Size, delivery: Size?) -> 
 // Judges an episode in which no count since `start` came up empty. The first rule that fits
 // decides.
 fn Records.judge(self, ending: Ending, is_stalled: fn(Wait) -> Bool) -> Verdict {
+  claim if @starts_empty() and @book.entries[@start..@during.end].all(e => e.kind != :count) {
+    result.cause == :out_of_stock or (result.cause == :unrecorded_stock and @late_booking() is none)
+  }
+
+  claim if result.delivery is some(at) {
+    @during.first <= at < @during.end and @book.entries[at].kind == :delivery
+  }
+
   book = @lowest_book()
   delivery = @lasting_delivery(is_stalled)
   resumed_unaided = delivery is none
@@ -416,6 +447,10 @@ fn Records.judge(self, ending: Ending, is_stalled: fn(Wait) -> Bool) -> Verdict 
 
 // The count that found a remnant or less, if the episode has no delivery or count after it.
 fn Records.closing_remnant(self) -> Size? {
+  claim if @during == entries_during(@span, @book) and was_counted_low(@span, @book, @remnant) {
+    result is not none
+  }
+
   at = try @last(is_delivery_or_count)
   if @is_remnant_count(at) and @late_booking() is none { at } else { none }
 }
@@ -487,6 +522,13 @@ pub spec fn was_counted_low(span: Span, book: Book, remnant: Int) -> Bool {
   }
 }
 
+spec fn is_emptied_at(at: Int, book: Book) -> Bool {
+  0 <= at < book.entries.size
+    and book.entries[at].kind == :write_off
+    and (book.stock_before(at), book.stock_before(at + 1)) is (some(before), some(after))
+    and after <= 0 < before
+}
+
 // Whether a write-off in the span emptied the book by this time, with no count in the span after it
 // and no return in the span at all.
 pub spec fn was_written_off(span: Span, book: Book, time: Time) -> Bool {
@@ -496,9 +538,7 @@ pub spec fn was_written_off(span: Span, book: Book, time: Time) -> Bool {
     and any at, entry in book.entries {
       span.has(entry.time)
         and entry.time <= time
-        and entry.kind == :write_off
-        and book.stock_before(at) is some(stock)
-        and 0 < stock <= entry.units
+        and is_emptied_at(at, book)
         and every later in book.entries[at + 1..] {
           later.kind != :count or not span.reaches(later.time)
         }
@@ -540,6 +580,10 @@ pub fn diagnose(
   during = entries_during(span, book)
   records =
     Records { book, span, during, start: during.first, remnant }.after_early_write_offs(halfway)
+  prove if was_written_off(span, book, halfway) {
+    records.starts_empty() and book.entries[records.start..during.end].all(e => e.kind != :count)
+  }
+
   ending = records.ending(is_stalled)
   var verdict = if records.last_empty_count() is some(at) and at >= records.start {
     records.judge_empty_count(at)
