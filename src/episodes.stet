@@ -329,6 +329,4 @@ pub fn Episode.lost_purchases_in(self, wait: Wait, traffic: Traffic) -> F64 {
 proof fn less_loses_less(episode: Episode, low: F64, high: F64) {
   require not (low > high)
   claim not (episode.lost_of(low) > episode.lost_of(high))
-
-  prove not (low - 1.0 > high - 1.0)
 }
