@@ -111,7 +111,8 @@
 - If write-offs empty the book by the middle one of an episode's baskets, its cause is judged as if the book
   had been empty, whatever was counted or delivered before them. The book stock that's reported is from then
   on. A delivery's wait before them still counts, so if it was long and sales begin again with no delivery,
-  the cause is out of stock, and not unrecorded stock. Rules 5 and 10 still hold.
+  the cause is out of stock, and not unrecorded stock. A later count of none clears that wait, as it does any
+  other, and rules 5 and 10 still hold.
 - If a write-off empties the book after half of an episode's baskets, and before any delivery or count,
   the cause is phantom stock rather than out of stock.
 - A count of none, or of a remnant, is overruled if a later count in the episode finds more than a

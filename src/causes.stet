@@ -404,7 +404,8 @@ fn Records.judge(self, ending: Ending, is_stalled: fn(Wait) -> Bool) -> Verdict 
     if resumed_unaided
         or not shows_goods(book)
         or (verdict.cause == :back_room and not is_overruled) {
-      return verdict
+      // A delivery from before `start` may have waited too.
+      return Verdict { ..verdict, delivery: delivery else verdict.delivery }
     }
   }
 

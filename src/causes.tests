@@ -433,6 +433,12 @@ test "a delivery waits until the book is written off, whatever a count found of 
   expect found.unshelved == Wait { since: 110, gone: [Span { from: 140, to: 195 }] }
 }
 
+test "a delivery's wait before its write-off counts, even if a remnant then turns up" {
+  gone: List<(Time, Kind, Units)> = [(110, :delivery, 24), (140, :write_off, 24)]
+  expect diagnosis(0, gone + [(150, :count, 1), (195, :delivery, 24)]).unshelved
+    == Wait { since: 110, gone: [Span { from: 140, to: 195 }] }
+}
+
 test "counted goods that are written off after half of the baskets were in the back room" {
   (time, cause) = each((150, Cause.out_of_stock), (151, Cause.back_room))
   expect diagnosis(20, [(110, :count, 20), (time, :write_off, 20), (195, :delivery, 24)]).cause
