@@ -155,13 +155,14 @@ pub fn History.in_part(background: Background, traffic: Traffic) -> History {
 }
 
 // Whether a span should have had enough purchases to show that goods were missing, at the pace of
-// the week up to the last one. Leaving out a slow seller's pauses would make it seem a fast one.
+// the week up to the last one, or of the records so far. Leaving out a slow seller's pauses would
+// make it seem a fast one.
 fn History.is_missed_in(self, span: Span, traffic: Traffic) -> Bool {
   (baskets, week) = (traffic.range_of(span), traffic.baskets_per_week)
   earlier = @purchases[..@purchases.partition_point(position => position < baskets.first)]
   last = earlier.last() else return false
   in_week = earlier.size - earlier.partition_point(position => position <= last - week)
-  in_week * baskets.size() >= min_missed_purchases * week
+  in_week * baskets.size() >= min_missed_purchases * min(week, baskets.end)
 }
 
 // A history that learns only from these spells. The hours in which each begins and ends are left

@@ -465,6 +465,12 @@ fn cleared_out(product: Product, day_count: Int, period: Int, leftovers: Leftove
   Product { ..product, book: Book(entries) }
 }
 
+test "a brisk seller's daily sell-out is found by counts of none, though its book has some left" {
+  rolls = goods(56, [], b => b.hour < 12 and b.number % 3 == 0)
+  expect spans(cleared_out(rolls, 56, 1, :not_written_off), footfall(56)).size == 56
+  expect spans(cleared_out(rolls, 56, 1, :written_off), footfall(56)) == []
+}
+
 type CountPeriod = Int where 1 <= it <= 7
 
 test "how often a slow seller is counted at none changes no episode or estimate" (
