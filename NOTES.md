@@ -85,8 +85,8 @@
   promotions. That includes one that was delisted all along.
 - Whether a promotion's pace is lower than the usual share goes by what each expects of the whole
   promotion. Time in which the usual share stands in still counts toward the promoted units.
-- Hours of the day or of the week in which a product is never sold stay so in a promotion, unless that sold in such
-  an hour at the same time of day.
+- Hours of the day or of the week in which a product is never sold stay so in a promotion, unless that
+  sold in such an hour at the same time of day.
 - A silence with several paces is as likely as all of its parts being silent, since each pace has its own
   bursts and certainty.
 - A delivery, count or return ended an episode if the wait from it to the next sale had a chance of at
@@ -97,9 +97,10 @@
 - If goods arrived during an episode, the next count shows whether the book's goods existed, even if it
   came after the end. They didn't if it's short by more than half of them.
 - A delivery isn't taken to have waited in the back room if the next count finds more than half of it
-  missing, unless that count is during the episode and finds more than a remnant of it. Of several counts
-  with no delivery between, the last has to find that much. The loss then stays with the first cause, until a later delivery waits. If a count is short
-  after several deliveries, the earliest are taken to be the missing ones.
+  missing. The loss then stays with the first cause, until a later delivery waits. But it came if that count
+  is during the episode and finds more than a remnant of it. Of several counts with no delivery between,
+  the last has to find that much. If a count is short after several deliveries, the earliest are taken to
+  be the missing ones.
 - A delivery waits in the back room only until it has all been written off or sent away, or all that a count
   found has. The rest of the loss goes to the first cause.
 - What customers return during an episode doesn't show that the store had goods. A count that finds no

@@ -84,10 +84,10 @@ to a week in them, 100 full shelves get about 44 episodes on three weeks, 11 on 
 on eight. A product that's no longer carried stays an ongoing episode, whose loss keeps growing, until
 it's put in delistings.csv.
 
-An episode's lost purchases are cut to its baskets, with a lift or without. Its
-lost units are those purchases times the product's mean units per purchase. A slip that's taken
-off with the same time and receipt doesn't count toward that mean. A real bulk order does, and so does a
-slip that's put right later, so one order of 999 can make 41 lost units 367.
+An episode's lost purchases are cut to its baskets, with a lift or without. Its lost units are those
+purchases times the product's mean units per purchase. A slip that's taken off with the same time and
+receipt doesn't count toward that mean. A real bulk order does, and so does a slip that's put right later,
+so one order of 999 can make 41 lost units 367.
 
 ### Promotions and delistings
 For its product alone, delisted time is like an outage: its baskets aren't counted or learned from, and
@@ -101,9 +101,9 @@ a lower pace. A silence stays whole across the start or end of either kind of pe
 is expected at its own pace.
 
 If a promotion has a lift and fewer than ten purchases, its loss is estimated at its *planned pace*: the
-lift times the usual share, but at most one purchase a basket. A lift only changes losses. Whether a silence is an episode, its cause and what ended
-it are still judged at the usual share. From its tenth purchase, a promotion goes by its sales, whatever
-its lift.
+lift times the usual share, but at most one purchase a basket. A lift only changes losses. Whether a
+silence is an episode, its cause and what ended it are still judged at the usual share. From its tenth
+purchase, a promotion goes by its sales, whatever its lift.
 
 An episode's *promoted units* are its lost units times the fraction of its expected purchases that fell
 in promotions. They're on its Promoted line, in a sum under the totals, and in the CSV's last column,
@@ -220,8 +220,8 @@ compare with, learning the share and the paces, working out how improbable a sil
 sales and slow weeks are only tested. So it isn't proved that an empty shelf is found, or that a full one
 isn't reported. Tests show that a steady seller's gap of thirty purchases is found, and that a seasonal
 product's full shelf isn't reported, within the limits under Seasons. They also show that counts of none
-change nothing for a slow seller, and that an even sell-out of ten to twenty units is estimated within a
-tenth, at whatever minute its goods come.
+change nothing for a product that sells up to nine times a week, and that an even sell-out of ten to
+twenty units is estimated within a tenth, at whatever minute its goods come.
 
 **Causes and losses**
 - If a count during an episode found 0, and no delivery or count followed before it ended, the
@@ -230,8 +230,9 @@ tenth, at whatever minute its goods come.
   the cause isn't back room or unrecorded stock, and none of the loss is put down to the back room. How
   large a remnant is comes from the mean units per purchase, which is only tested.
 - If a write-off emptied the book before half of an episode's baskets, with no count after it and no return
-  during the episode, it isn't itself diagnosed as back room. A delivery's wait may still be put down to that,
-  and after a stray sale it may take the next episode's cause. Finding the middle basket is only tested.
+  during the episode, its own records don't make the cause back room. A delivery's wait may still be put down
+  to the back room. Finding the middle basket is only tested, and so is taking the next episode's cause after
+  a stray sale.
 - The back room's units are never more than the episode's lost units.
 - Promotions that were made one have the highest lift of their rows, and none if no row has one.
 - A planned pace is at most one purchase a basket.
