@@ -1,8 +1,7 @@
 // These tests run the real main on a simulated machine.
 import random
 import server/scenarios { CommandResult, remove_file, run_command, start_command, write_file }
-import ./shop { Basket }
-import ./wall_time
+import ./stores { Files, bakery, dairy, grocer, kiosk }
 
 const sales = """
   time,receipt,product,units
@@ -98,31 +97,17 @@ test "a reader that goes away ends the tool with 141" with scenarios {
   })
 }
 
-const every_day = ["mon", "tue", "wed", "thu", "fri", "sat", "sun"]
-
-// A week of sales. Every basket has bread, and `others` names what else it has two of.
-fn week_of_sales(others: fn(Basket) -> Str?) -> Text {
-  var text = "time,receipt,product,units\n"
-  for basket in shop.baskets(7) {
-    start = "{wall_time.format(basket.time)},{basket.number}"
-    text += "{start},bread,1\n"
-    if others(basket) is some(product) { text += "{start},{product},2\n" }
-  }
-
-  text
+// The text of sales.csv for a week at the grocer's, whose purchases are of two units.
+fn week_of_sales(names: [Str], buys: fn(Str, Int, Int) -> Bool) -> Text {
+  "time,receipt,product,units\n{grocer.selling(7, names, buys, units: 2).sales.join("\n")}\n"
 }
 
 // Tea is in one basket of ten, but not on Wednesday or Thursday.
 fn with_tea_shop(scene: fn()) {
   with_small_store(() => {
-    hours = every_day.map(day => "{day},08:00,20:00\n").join("")
-    write_file("store/hours.csv", "day,opens,closes\n{hours}")
-    write_file("store/sales.csv", week_of_sales(b => if b.number % 10 == 0 and b.day is not 2 | 3 {
-      "tea"
-    } else {
-      none
-    }))
-
+    hours = grocer.selling(0, [], (_, _, _) => false).hours
+    write_file("store/hours.csv", "day,opens,closes\n{hours.join("\n")}")
+    write_file("store/sales.csv", week_of_sales(["tea"], has_tea_or_coffee))
     write_file("store/counts.csv", "time,product,units\n2027-01-04 07:00,tea,156\n")
     write_file("store/deliveries.csv", "time,product,units\n2027-01-08 07:00,tea,300\n")
     scene()
@@ -151,12 +136,10 @@ test "episodes describes each empty shelf" with scenarios {
 
 test "the book says twelve, yet none has sold for days" with scenarios {
   with_tea_shop(() => {
-    write_file("store/sales.csv", week_of_sales(b => if b.number % 10 == 0 and b.day < 2 {
-      "tea"
-    } else {
-      none
-    }))
-
+    write_file(
+      "store/sales.csv",
+      week_of_sales(["tea"], (_, day, place) => place % 10 == 0 and day < 2),
+    )
     write_file("store/deliveries.csv", "time,product,units\n")
     expect run_command("episodes store").stdout.lines()[..4] == [
       "tea: no sale since 2027-01-05 19:40, in 1,809 baskets",
@@ -232,15 +215,17 @@ test "a delivery costs the back room nothing once it has been sent back" with sc
 }
 
 // While there's no tea, half of those who wanted it take coffee.
-fn tea_or_coffee(b: Basket) -> Str? {
-  is_out = b.day is 2 | 3
-  if b.number % 10 == 0 and not is_out { return "tea" }
-  if b.number % 10 == 5 or (b.number % 20 == 0 and is_out) { "coffee" } else { none }
+fn has_tea_or_coffee(name: Str, day: Int, place: Int) -> Bool {
+  is_out = day is 2 | 3
+  match name {
+    "tea" => place % 10 == 0 and not is_out
+    else => place % 10 == 5 or (place % 20 == 0 and is_out)
+  }
 }
 
 test "purchases shift only to substitutes that are listed" with scenarios {
   with_tea_shop(() => {
-    write_file("store/sales.csv", week_of_sales(tea_or_coffee))
+    write_file("store/sales.csv", week_of_sales(["tea", "coffee"], has_tea_or_coffee))
     expect not run_command("episodes store").stdout.contains("Shifted")
     write_file("store/substitutes.csv", "product,substitute\ntea,coffee\ntea,bread\n")
     expect run_command("episodes store").stdout
@@ -250,7 +235,7 @@ test "purchases shift only to substitutes that are listed" with scenarios {
 
 test "--csv prints a row for each episode, and keeps its notes apart" with scenarios {
   with_tea_shop(() => {
-    write_file("store/sales.csv", week_of_sales(tea_or_coffee))
+    write_file("store/sales.csv", week_of_sales(["tea", "coffee"], has_tea_or_coffee))
     write_file("store/substitutes.csv", "product,substitute\ntea,coffee\n")
     result = run_command("episodes store --csv")
     expect result.stdout.lines() == [
@@ -263,7 +248,10 @@ test "--csv prints a row for each episode, and keeps its notes apart" with scena
 
 test "a product's name can't run as a formula, or control the terminal" with scenarios {
   with_tea_shop(() => {
-    write_file("store/sales.csv", week_of_sales(tea_or_coffee).replace("tea", "=1\u{1b}"))
+    write_file(
+      "store/sales.csv",
+      week_of_sales(["tea", "coffee"], has_tea_or_coffee).replace("tea", "=1\u{1b}"),
+    )
     expect run_command("episodes store --csv").stdout.contains("'=1")
     expect not run_command("episodes store").stdout.contains("\u{1b}")
   })
@@ -279,13 +267,13 @@ test "--product picks one product's episodes" with scenarios {
 }
 
 // Tea and jam both run out on Wednesday, and coffee stands in for both.
-fn tea_jam_or_coffee(b: Basket) -> Str? {
-  if b.number % 10 == 2 and b.day != 2 { "jam" } else { tea_or_coffee(b) }
+fn has_tea_jam_or_coffee(name: Str, day: Int, place: Int) -> Bool {
+  if name == "jam" { place % 10 == 2 and day != 2 } else { has_tea_or_coffee(name, day, place) }
 }
 
 test "--product changes none of its product's figures" with scenarios {
   with_tea_shop(() => {
-    write_file("store/sales.csv", week_of_sales(tea_jam_or_coffee))
+    write_file("store/sales.csv", week_of_sales(["tea", "jam", "coffee"], has_tea_jam_or_coffee))
     write_file("store/substitutes.csv", "product,substitute\ntea,coffee\njam,coffee\n")
     whole = run_command("episodes store --csv").stdout
     [header, tea, jam] = whole.lines() else panic("there are two episodes")
@@ -296,7 +284,8 @@ test "--product changes none of its product's figures" with scenarios {
 }
 
 test "the order of the rows doesn't change the report" (seed: u8) with scenarios {
-  var lines = week_of_sales(tea_or_coffee).lines().map(line => "{line}"), rng = random.new(seed)
+  var lines = week_of_sales(["tea", "coffee"], has_tea_or_coffee).lines().map(line => "{line}")
+  var rng = random.new(seed)
   with_tea_shop(() => {
     write_file("store/substitutes.csv", "product,substitute\ntea,coffee\n")
     write_file("store/sales.csv", lines.join("\n"))
@@ -310,16 +299,16 @@ test "the order of the rows doesn't change the report" (seed: u8) with scenarios
 test "a crowd in closed hours or an outage changes no episode or estimate" with scenarios {
   var crowd = ""
   for number in 0..600 {
-    time = shop.at(2, if number % 2 == 0 { 21 } else { 12 }) + number
-    crowd += "{wall_time.format(time)},late {number},{if number % 3 == 0 { "bread" } else { "coffee" }},1\n"
+    time = grocer.time(2, if number % 2 == 0 { "21:00" } else { "12:00" }, number)
+    crowd += "{time},late {number},{if number % 3 == 0 { "bread" } else { "coffee" }},1\n"
   }
 
   with_tea_shop(() => {
     write_file("store/substitutes.csv", "product,substitute\ntea,coffee\n")
     write_file("store/outages.csv", "from,to\n2027-01-06 12:00,2027-01-06 13:00\n")
-    write_file("store/sales.csv", week_of_sales(tea_or_coffee))
+    write_file("store/sales.csv", week_of_sales(["tea", "coffee"], has_tea_or_coffee))
     without = run_command("episodes store --csv").stdout
-    write_file("store/sales.csv", week_of_sales(tea_or_coffee) + crowd)
+    write_file("store/sales.csv", week_of_sales(["tea", "coffee"], has_tea_or_coffee) + crowd)
     expect without.contains("coffee: ") and run_command("episodes store --csv").stdout == without
   })
 }
@@ -354,28 +343,16 @@ test "episodes needs opening hours, and says when there's too little to judge" w
   })
 }
 
-// Runs `episodes` on a shop that has a basket at half past each of its twelve hours, and began with
-// 500 bags of charcoal. That sells six a day in the `busy` ranges of days, and otherwise only in
-// the baskets that `slow_sales` numbers.
-fn charcoal_report(day_count: Int, busy: [(Int, Int)], slow_sales: [Int]) -> CommandResult {
-  first_day = -119  // Monday, 2026-09-07
-  var text = "time,receipt,product,units\n"
-  for number in 0..12 * day_count {
-    (day, hour) = (number / 12, number % 12)
-    start = "{wall_time.format(shop.at(first_day + day, 8 + hour) + 1800)},{hour + 1}"
-    text += "{start},bag,1\n"
-    is_busy = busy.any(((from, to)) => from <= day < to)
-    if (is_busy and hour % 2 == day % 2) or slow_sales.has(number) {
-      text += "{start},charcoal,1\n"
-    }
+// The dairy began with 500 bags of charcoal. That sells six a day in the `busy` ranges of days, and
+// otherwise only in the baskets that `slow_sales` numbers, from the first day's first.
+fn charcoal(day_count: Int, busy: [(Int, Int)], slow_sales: [Int]) -> Files {
+  Files {
+    ..dairy.selling(day_count, ["charcoal"], (_, day, hour) => {
+      is_busy = busy.any(((from, to)) => from <= day < to)
+      (is_busy and hour % 2 == day % 2) or slow_sales.has(12 * day + hour)
+    }),
+    counts: ["2026-09-07 07:00,charcoal,500"],
   }
-
-  hours = every_day.map(day => "{day},08:00,20:00\n").join("")
-  write_file("store/hours.csv", "day,opens,closes\n{hours}")
-  write_file("store/sales.csv", text)
-  write_file("store/counts.csv", "time,product,units\n2026-09-07 07:00,charcoal,500\n")
-  write_file("store/deliveries.csv", "time,product,units\n")
-  run_command("episodes store")
 }
 
 fn no_charcoal_episodes() -> CommandResult {
@@ -386,7 +363,7 @@ test "a slow seller's pauses before its season aren't episodes" with scenarios {
   before = [0, 34, 39, 117, 139]
   after = [527, 549, 632, 637, 676, 698, 776, 781, 837, 859, 942, 981, 986, 1047, 1069]
   with_small_store(() => {
-    expect charcoal_report(91, [(14, 42)], before[..] + after) == no_charcoal_episodes()
+    expect charcoal(91, [(14, 42)], before[..] + after).result() == no_charcoal_episodes()
   })
 }
 
@@ -394,7 +371,7 @@ test "a slow seller's pauses after its season aren't episodes" with scenarios {
   before = [17, 39, 122, 139, 178, 200, 266, 283, 327, 349, 432, 471, 488, 549, 571]
   after = [942, 981, 1003, 1025]
   with_small_store(() => {
-    expect charcoal_report(91, [(49, 77)], before[..] + after) == no_charcoal_episodes()
+    expect charcoal(91, [(49, 77)], before[..] + after).result() == no_charcoal_episodes()
   })
 }
 
@@ -403,7 +380,7 @@ test "the wait for a season's first sale is judged by the slow weeks after it" w
     427, 449, 532, 549, 576, 610, 676, 693, 737, 759, 842, 881, 898, 959, 981, 1025, 1064, 1086,
   ]
   with_small_store(() => {
-    expect charcoal_report(91, [(5, 33)], after) == no_charcoal_episodes()
+    expect charcoal(91, [(5, 33)], after).result() == no_charcoal_episodes()
   })
 }
 
@@ -412,14 +389,14 @@ test "the pause that ends a season isn't an episode, if slow sales follow" with 
     410, 432, 471, 488, 571, 593, 671, 676, 720, 754, 837, 864, 881, 942, 964, 1008, 1047, 1069,
   ]
   with_small_store(() => {
-    expect charcoal_report(91, [(0, 28)], after) == no_charcoal_episodes()
+    expect charcoal(91, [(0, 28)], after).result() == no_charcoal_episodes()
   })
 }
 
 test "a gap inside a season is an episode" with scenarios {
   before = [17, 39, 78, 95, 139, 161, 200, 205, 261, 283, 322]
   with_small_store(() => {
-    expect charcoal_report(98, [(28, 60), (66, 98)], before) == CommandResult {
+    expect charcoal(98, [(28, 60), (66, 98)], before).result() == CommandResult {
       stdout: """
         charcoal: no sale from 2026-11-05 19:30 to 2026-11-12 08:30, in 72 baskets
           Cause     back room: the book said 297, and sales began again with no delivery
@@ -438,7 +415,7 @@ test "a gap inside a season is an episode" with scenarios {
 
 test "a silence that starts from brisk sales and is still going on is an episode" with scenarios {
   with_small_store(() => {
-    expect charcoal_report(42, [(0, 36)], []) == CommandResult {
+    expect charcoal(42, [(0, 36)], []).result() == CommandResult {
       stdout: """
         charcoal: no sale since 2026-10-12 19:30, in 72 baskets
           Cause     unexplained: the book said 284, so go and count it
@@ -455,48 +432,24 @@ test "a silence that starts from brisk sales and is still going on is an episode
   })
 }
 
-// A product of the dairy, each of whose purchases is of `units`.
-data Good { name: Text, units: Int = 1 }
-
-fn milk() -> Good { Good { name: "milk" } }
-
-// The start of a row of sales.csv, for the dairy's basket in an hour of its day. The first day is
-// Monday, 2026-09-07.
-fn dairy_basket(day: Int, hour: Int) -> Text {
-  "{wall_time.format(shop.at(day - 119, 8 + hour) + 1800)},{hour + 1}"
+// Whether one of the dairy's baskets has its goods. They're in every other one, apart from its
+// `empty_weeks`, which begin with the third.
+fn is_dairy_purchase(day: Int, hour: Int, empty_weeks: Int = 1) -> Bool {
+  hour % 2 == 0 and not (14 <= day < 14 + 7 * empty_weeks)
 }
 
-// The dairy has a basket at half past each of its twelve hours. Its goods are in every other one,
-// for two weeks before their `empty_weeks` and for as many weeks after them.
-fn dairy_sales(goods: [Good], empty_weeks: Int = 1) -> List<Text> {
-  var rows = List<Text>()
-  for day in 0..14 + 14 * empty_weeks {
-    for hour in 0..12 {
-      rows.push("{dairy_basket(day, hour)},bag,1")
-      if hour % 2 == 1 or 14 <= day < 14 + 7 * empty_weeks { continue }
-      for good in goods {
-        rows.push("{dairy_basket(day, hour)},{good.name},{good.units}")
-      }
-    }
-  }
-
-  rows
+// The dairy sells these goods for two weeks, and then for as many as they were out.
+fn dairy_gap(names: [Str], empty_weeks: Int = 1) -> Files {
+  dairy.selling(
+    14 + 14 * empty_weeks,
+    names,
+    (_, day, hour) => is_dairy_purchase(day, hour, empty_weeks),
+  )
 }
 
-// The rows of a store's files, without their headers.
-data Files {
-  sales: List<Text>,
-  deliveries: List<Text> = [],
-  counts: List<Text> = [],
-  substitutes: List<Text> = [],
-  hours: List<Text> = every_day.map(day => "{day},08:00,20:00"),
-  outages: List<Text> = [],
-  promotion_columns: Text = "product,from,to",
-  promotions: List<Text> = [],
-  delistings: List<Text> = [],
-}
+fn Files.with_sales(self, rows: [Text]) -> Files { Files { ..self, sales: @sales + rows } }
 
-fn Files.run(self, command: Str = "episodes store") -> Text {
+fn Files.result(self, command: Str = "episodes store") -> CommandResult {
   write_file("store/sales.csv", "time,receipt,product,units\n{@sales.join("\n")}")
   write_file("store/deliveries.csv", "time,product,units\n{@deliveries.join("\n")}")
   write_file("store/counts.csv", "time,product,units\n{@counts.join("\n")}")
@@ -505,14 +458,18 @@ fn Files.run(self, command: Str = "episodes store") -> Text {
   write_file("store/outages.csv", "from,to\n{@outages.join("\n")}")
   write_file("store/promotions.csv", "{@promotion_columns}\n{@promotions.join("\n")}")
   write_file("store/delistings.csv", "product,from,to\n{@delistings.join("\n")}")
-  result = run_command(command)
+  run_command(command)
+}
+
+fn Files.run(self, command: Str = "episodes store") -> Text {
+  result = @result(command)
   expect result.exit_code == 0
   result.stdout
 }
 
 test "a delivery on two rows is one delivery, whichever row comes first" with scenarios {
   files = Files {
-    sales: dairy_sales([milk(), Good { name: "tea" }]),
+    ..dairy_gap(["milk", "tea"]),
     deliveries: [
       "2026-09-23 07:00,milk,60",
       "2026-09-23 07:00,milk,12",
@@ -553,7 +510,7 @@ test "a delivery on two rows is one delivery, whichever row comes first" with sc
 test "a write-off on two rows is one write-off" with scenarios {
   (first, second) = each((5, 7), (7, 5))
   files = Files {
-    sales: dairy_sales([milk()]),
+    ..dairy_gap(["milk"]),
     deliveries: [
       "2026-09-26 21:00,milk,-{first}",
       "2026-09-26 21:00,milk,-{second}",
@@ -570,20 +527,13 @@ test "a write-off on two rows is one write-off" with scenarios {
 
 // Sales of cream and soy, which are in one basket of four, and in all of the third week's.
 fn stand_in_sales() -> List<Text> {
-  var rows = List<Text>()
-  for day in 0..28 {
-    for hour in 0..12 by (if day / 7 == 2 { 1 } else { 4 }) {
-      for name in ["cream", "soy"] { rows.push("{dairy_basket(day, hour)},{name},1") }
-    }
-  }
-
-  rows
+  dairy.sales(28, ["cream", "soy"], (_, day, hour) => hour % 4 == 0 or day / 7 == 2)
 }
 
 test "the order of substitutes.csv doesn't change what shifted to each" with scenarios {
   (first, second) = each(("cream", "soy"), ("soy", "cream"))
   files = Files {
-    sales: dairy_sales([milk()]) + stand_in_sales(),
+    ..dairy_gap(["milk"]).with_sales(stand_in_sales()),
     substitutes: ["milk,{first}", "milk,{second}"],
   }
 
@@ -598,7 +548,7 @@ test "the order of substitutes.csv doesn't change what shifted to each" with sce
 // the rows that deliveries.csv would have if each movement were on one.
 fn tangled_dairy(edit rng: random.Rng) -> (Files, List<Text>) {
   var files = Files {
-    sales: dairy_sales([milk(), Good { name: "tea" }]) + stand_in_sales(),
+    ..dairy_gap(["milk", "tea"]).with_sales(stand_in_sales()),
     substitutes: ["milk,cream", "milk,soy", "tea,cream", "tea,soy", "tea,milk"],
     outages: ["2026-09-22 09:00,2026-09-22 11:00", "2026-09-22 10:00,2026-09-22 12:00"],
   }
@@ -657,7 +607,8 @@ test "no answer depends on the order of any file's rows, or on how a delivery is
 
 test "a slip that's taken off on the same receipt doesn't raise the lost units" with scenarios {
   files = Files {
-    sales: dairy_sales([milk()]) + ["2026-09-10 08:30,1,milk,-999", "2026-09-10 08:30,1,milk,999"],
+    ..dairy_gap(["milk"])
+      .with_sales(["2026-09-10 08:30,1,milk,-999", "2026-09-10 08:30,1,milk,999"]),
     deliveries: ["2026-09-28 07:00,milk,60"],
     counts: ["2026-09-07 07:00,milk,84"],
   }
@@ -681,7 +632,7 @@ test "a slip that's taken off on the same receipt doesn't raise the lost units" 
 test "a bulk order counts toward the lost units, even if another receipt takes it back"
     with scenarios {
   returned = each("2026-09-10 08:30,2,milk,-999", "2026-09-10 08:31,1,milk,-999")
-  files = Files { sales: dairy_sales([milk()]) + ["2026-09-10 08:30,1,milk,999", returned] }
+  files = dairy_gap(["milk"]).with_sales(["2026-09-10 08:30,1,milk,999", returned])
   with_small_store(() => {
     expect files.run().lines()[3] == "  Lost      about 367 units, in 41 purchases"
   })
@@ -690,7 +641,7 @@ test "a bulk order counts toward the lost units, even if another receipt takes i
 test "a count that finds the book's last unit doesn't put the loss in the back room"
     with scenarios {
   files = Files {
-    sales: dairy_sales([milk()]),
+    ..dairy_gap(["milk"]),
     deliveries: ["2026-09-28 07:00,milk,60"],
     counts: ["2026-09-07 07:00,milk,85", "2026-09-24 21:00,milk,1"],
   }
@@ -712,10 +663,8 @@ test "a count that finds the book's last unit doesn't put the loss in the back r
 }
 
 test "a remnant is at most twice the product's own mean purchase" with scenarios {
-  var files = Files {
-    sales: dairy_sales([Good { name: "ham", units: 200 }, milk(), Good { name: "tea" }]),
-  }
-
+  ham = dairy.sales(28, ["ham"], (_, day, hour) => is_dairy_purchase(day, hour), units: 200)
+  var files = dairy_gap(["milk", "tea"]).with_sales(ham)
   for (name, units, left) in [("ham", 200, 400), ("milk", 1, 2), ("tea", 1, 3)] {
     files.deliveries.push("2026-09-28 07:00,{name},{60 * units}")
     files.counts.push("2026-09-07 07:00,{name},{84 * units + left}")
@@ -752,7 +701,7 @@ test "a remnant is at most twice the product's own mean purchase" with scenarios
 test "a remnant that a later count confirms is out of stock, until a delivery waits"
     with scenarios {
   files = Files {
-    sales: dairy_sales([milk()]),
+    ..dairy_gap(["milk"]),
     deliveries: ["2026-09-23 07:00,milk,60"],
     counts: ["2026-09-07 07:00,milk,85", "2026-10-04 21:00,milk,19"],
   }
@@ -778,7 +727,7 @@ test "a remnant that a later count confirms is out of stock, until a delivery wa
 test "a delivery that's booked hours after its goods began to sell ended the episode"
     with scenarios {
   files = Files {
-    sales: dairy_sales([Good { name: "jam" }, milk(), Good { name: "tea" }]),
+    ..dairy_gap(["jam", "milk", "tea"]),
     deliveries: ["2026-09-28 11:00,jam,60", "2026-09-28 11:00,milk,60", "2026-09-29 07:00,tea,60"],
     counts: ["2026-09-07 07:00,jam,96", "2026-09-07 07:00,milk,84", "2026-09-07 07:00,tea,84"],
   }
@@ -824,7 +773,7 @@ test "a delivery that's booked hours after its goods began to sell ended the epi
 // Two weeks without milk, apart from one unit in the middle. The book has `left` as they begin.
 fn dairy_with_stray_sale(left: Int) -> Files {
   Files {
-    sales: dairy_sales([milk()], empty_weeks: 2) + ["2026-09-27 18:30,11,milk,1"],
+    ..dairy_gap(["milk"], empty_weeks: 2).with_sales(["2026-09-27 18:30,11,milk,1"]),
     deliveries: ["2026-10-05 07:00,milk,120"],
     counts: ["2026-09-07 07:00,milk,{84 + left}"],
   }
@@ -866,27 +815,9 @@ test "the week before a stray sale has the next one's evidence, but its own book
   })
 }
 
-// The kiosk has four baskets in each of its six hours, and all have a bag. `buys` says whether a
-// product is in one, given the day and the basket's place in it. The first day is 2026-09-07.
-fn kiosk(day_count: Int, names: [Str], buys: fn(Str, Int, Int) -> Bool) -> Files {
-  var rows = List<Text>()
-  for day in 0..day_count {
-    for place in 0..24 {
-      time = shop.at(day - 119, 8 + place / 4) + 600 * (1 + place % 4)
-      start = "{wall_time.format(time)},{place + 1}"
-      rows.push("{start},bag,1")
-      for name in names {
-        if buys(name, day, place) { rows.push("{start},{name},1") }
-      }
-    }
-  }
-
-  Files { sales: rows, hours: every_day.map(day => "{day},08:00,14:00") }
-}
-
 test "a delisted week isn't a loss, and its silence stays whole" with scenarios {
   files = Files {
-    ..kiosk(42, ["milk"], (_, day, place) => place % 4 == 3 and not (14 <= day < 25)),
+    ..kiosk.selling(42, ["milk"], (_, day, place) => place % 4 == 3 and not (14 <= day < 25)),
     delistings: ["milk,2026-09-21,2026-09-27"],
   }
 
@@ -910,7 +841,7 @@ test "a bad delisting stops episodes, and not stock" with scenarios {
 
 test "an episode that no sale ended is ended by leaving the range" with scenarios {
   files = Files {
-    ..kiosk(28, ["jam", "milk", "tea"], (name, day, place) => {
+    ..kiosk.selling(28, ["jam", "milk", "tea"], (name, day, place) => {
       place % 4 == 3 and day < if name == "jam" { 17 } else { 21 }
     }),
     counts: ["2026-09-07 07:00,jam,102", "2026-09-07 07:00,milk,138", "2026-09-07 07:00,tea,138"],
@@ -953,7 +884,7 @@ test "a product has left the range only if it's delisted at the last basket" wit
   )
 
   files = Files {
-    ..kiosk(28, ["milk"], (_, day, place) => place % 4 == 3 and day < 17),
+    ..kiosk.selling(28, ["milk"], (_, day, place) => place % 4 == 3 and day < 17),
     delistings: ["milk,{dates}"],
   }
 
@@ -972,7 +903,7 @@ test "a promotion has to end" with scenarios {
 test "a long promotion doesn't make the slow week after it look empty" with scenarios {
   last_week: List<List<Int>> = [[6, 19], [4, 15], [2, 13], [], [14], [1, 10, 21], [7, 14, 22]]
   files = Files {
-    ..kiosk(28, ["saffron"], (_, day, place) => if day < 21 {
+    ..kiosk.selling(28, ["saffron"], (_, day, place) => if day < 21 {
       place % 2 == 1
     } else {
       last_week[day - 21].has(place)
@@ -991,10 +922,10 @@ test "a long promotion doesn't make the slow week after it look empty" with scen
 // Its book has nothing as they begin, and a delivery ends them.
 fn promoted_milk(day_count: Int, empty: (Int, Int), stock: Int) -> Files {
   Files {
-    ..kiosk(day_count, ["milk"], (_, day, place) => {
+    ..kiosk.selling(day_count, ["milk"], (_, day, place) => {
       (place % 4 == 3 or day / 7 == 2) and not (empty.0 <= day < empty.1)
     }),
-    deliveries: ["{wall_time.format(shop.at(empty.1 - 119, 7))},milk,300"],
+    deliveries: ["{kiosk.time(empty.1, "07:00")},milk,300"],
     counts: ["2026-09-07 07:00,milk,{stock}"],
     promotions: ["milk,2026-09-21,2026-09-27"],
   }
@@ -1077,7 +1008,7 @@ test "a delivery that waits in a promotion costs the back room its pace" with sc
 test "the CSV has episodes that left the range, outlasted a delisting or ended in one"
     with scenarios {
   files = Files {
-    ..kiosk(42, ["jam", "milk", "tea"], (name, day, place) => match name {
+    ..kiosk.selling(42, ["jam", "milk", "tea"], (name, day, place) => match name {
       "jam" => place % 4 == 3 and day < 16
       "milk" => place % 4 == 3 and not (14 <= day < 25)
       else => (place % 4 == 3 and day < 14) or (day, place) == (22, 23)
@@ -1099,7 +1030,7 @@ test "the CSV has episodes that left the range, outlasted a delisting or ended i
 
 test "a promoted substitute doesn't pass for a shift" with scenarios {
   files = Files {
-    ..kiosk(35, ["milk", "oat", "soy"], (name, day, place) => match name {
+    ..kiosk.selling(35, ["milk", "oat", "soy"], (name, day, place) => match name {
       "milk" => place % 4 == 3 and day / 7 != 2
       "oat" => place % 4 == 0 or (place % 8 == 2 and day / 7 == 2)
       else => place % 4 == 3 or day / 7 == 2
@@ -1147,10 +1078,10 @@ fn Files.with_lifts(self, promotions: List<Text>) -> Files {
 // week and tea until the day when it's `back`.
 fn milk_and_tea(back: Int) -> Files {
   Files {
-    ..kiosk(35, ["milk", "tea"], (name, day, place) => {
+    ..kiosk.selling(35, ["milk", "tea"], (name, day, place) => {
       place % 4 == 3 and not (14 <= day < if name == "tea" { back } else { 21 })
     }),
-    deliveries: ["2026-09-28 07:00,milk,300", "{wall_time.format(shop.at(back - 119, 7))},tea,300"],
+    deliveries: ["2026-09-28 07:00,milk,300", "{kiosk.time(back, "07:00")},tea,300"],
     counts: ["2026-09-07 07:00,milk,84", "2026-09-07 07:00,tea,84"],
   }
 }
@@ -1225,7 +1156,7 @@ test "promotions that touch keep their own lifts" with scenarios {
 
 test "a few purchases don't set the plan aside, and nothing is lost in a delisting" with scenarios {
   files = Files {
-    ..kiosk(35, ["milk"], (_, day, place) => place % 4 == 3 and not (15 <= day < 21)),
+    ..kiosk.selling(35, ["milk"], (_, day, place) => place % 4 == 3 and not (15 <= day < 21)),
     deliveries: ["2026-09-28 07:00,milk,300"],
     counts: ["2026-09-07 07:00,milk,90"],
     delistings: ["milk,2026-09-26,2026-09-27"],
@@ -1261,20 +1192,13 @@ test "a delivery that waits in a promotion that never sold costs the back room t
   })
 }
 
-// A row for each day from 2026-09-07, at a time of day such as "07:00".
-fn daily_rows(day_count: Int, time_of_day: Str, rest: Str) -> List<Text> {
-  List.filled_by(day_count, day => {
-    "{wall_time.format(shop.at(day - 119)).trim_suffix("00:00")}{time_of_day},{rest}"
-  })
-}
-
 // Three cakes come daily, and one sells, but not from day `first` up to day `end`. The rest are
 // thrown out with no write-off.
 fn cakes(first: Int, end: Int) -> Files {
   Files {
-    ..kiosk(84, ["cake"], (_, day, place) => place == 7 and not (first <= day < end)),
-    deliveries: daily_rows(84, "07:00", "cake,3"),
-    counts: daily_rows(84, "21:00", "cake,0"),
+    ..kiosk.selling(84, ["cake"], (_, day, place) => place == 7 and not (first <= day < end)),
+    deliveries: kiosk.daily_rows(84, "07:00", "cake,3"),
+    counts: kiosk.daily_rows(84, "21:00", "cake,0"),
   }
 }
 
@@ -1301,25 +1225,10 @@ test "nightly counts of none don't raise what a slow seller's real gap lost" wit
   })
 }
 
-// The bakery is open for four hours, and has a basket every five minutes, all with a bag. `buys`
-// says whether one has the product, given the day and the basket's place in it.
-fn bakery(day_count: Int, name: Str, buys: fn(Int, Int) -> Bool) -> Files {
-  var rows = List<Text>()
-  for day in 0..day_count {
-    for place in 0..48 {
-      start = "{wall_time.format(shop.at(day - 119, 8) + 300 * place)},{place + 1}"
-      rows.push("{start},bag,1")
-      if buys(day, place) { rows.push("{start},{name},1") }
-    }
-  }
-
-  Files { sales: rows, hours: every_day.map(day => "{day},08:00,12:00") }
-}
-
 test "goods that come at 09:05 and sell out within the hour are missed every day" with scenarios {
   files = Files {
-    ..bakery(14, "rolls", (_, place) => 13 <= place < 23),
-    deliveries: daily_rows(14, "09:05", "rolls,10"),
+    ..bakery.selling(14, ["rolls"], (_, _, place) => 13 <= place < 23),
+    deliveries: bakery.daily_rows(14, "09:05", "rolls,10"),
     counts: ["2026-09-07 07:00,rolls,0"],
   }
 
@@ -1353,7 +1262,7 @@ test "goods that come at 09:05 and sell out within the hour are missed every day
 
 test "a promotion whose goods sell out within an hour is lost at its own pace" with scenarios {
   files = Files {
-    ..bakery(28, "tea", (day, place) => match day / 7 {
+    ..bakery.selling(28, ["tea"], (_, day, place) => match day / 7 {
       2 => day == 16 and 13 <= place < 24
       3 => place % 4 == 0
       else => place % 4 == 3
@@ -1389,7 +1298,7 @@ test "a promotion whose goods sell out within an hour is lost at its own pace" w
 
 // Jam and milk are each in one basket of four, but not in the third week.
 fn jam_and_milk(day_count: Int) -> Files {
-  kiosk(day_count, ["jam", "milk"], (_, day, place) => place % 4 == 3 and day / 7 != 2)
+  kiosk.selling(day_count, ["jam", "milk"], (_, day, place) => place % 4 == 3 and day / 7 != 2)
 }
 
 test "goods that were written off as the shelf went empty aren't in the back room" with scenarios {
@@ -1508,7 +1417,7 @@ test "nor does a slip that's taken off at the till" with scenarios {
 
 test "an episode with no lift doesn't lose more purchases than it has baskets" with scenarios {
   // Tea is in every basket, but only in one an hour from 10:00 on Monday to Wednesday.
-  files = bakery(28, "tea", (day, place) => {
+  files = bakery.selling(28, ["tea"], (_, day, place) => {
     (day % 7 > 2 or place < 24 or place % 12 == 11) and not (day == 17 and 0 < place < 23)
   })
 

@@ -1,0 +1,84 @@
+// Made-up stores for the tests that run the whole command.
+import ./wall_time { seconds_per_day, seconds_per_hour }
+
+// The rows of a store's files, without their headers.
+pub data Files {
+  sales: List<Text>,
+  deliveries: List<Text> = [],
+  counts: List<Text> = [],
+  substitutes: List<Text> = [],
+  hours: List<Text> = [],
+  outages: List<Text> = [],
+  promotion_columns: Text = "product,from,to",
+  promotions: List<Text> = [],
+  delistings: List<Text> = [],
+}
+
+// A shop opens daily at 08:00 for this many `hours`, and has a basket at these `minutes` past each.
+// Every basket has its `staple`. Its days are counted from 0, which is its `first_monday`.
+pub data Shop {
+  hours: Int,
+  minutes: List<Int>,
+  staple: Text = "bag",
+  first_monday: Text = "2026-09-07",
+}
+
+pub const dairy = Shop { hours: 12, minutes: [30] }
+pub const kiosk = Shop { hours: 6, minutes: [10, 20, 30, 40] }
+pub const bakery = Shop { hours: 4, minutes: List.filled_by(12, n => 5 * n) }
+
+pub const grocer = Shop {
+  hours: 12,
+  minutes: List.filled_by(30, n => 2 * n),
+  staple: "bread",
+  first_monday: "2027-01-04",
+}
+
+// A time of day, such as "07:00", on one of the shop's days.
+pub fn Shop.time(self, day: Int, time_of_day: Str, seconds_later: Int = 0) -> Text {
+  first = wall_time.parse("{@first_monday} {time_of_day}") else panic("it's a time")
+  wall_time.format(first + day * seconds_per_day + seconds_later)
+}
+
+// A row for each day, which begins with this time of day.
+pub fn Shop.daily_rows(self, day_count: Int, time_of_day: Str, rest: Str) -> List<Text> {
+  List.filled_by(day_count, day => "{@time(day, time_of_day)},{rest}")
+}
+
+// Rows of sales.csv. `buys` says whether a product is in a basket, given the day and the basket's
+// place in it, from 0. A receipt's number is one more than its place.
+pub fn Shop.sales(
+  self,
+  day_count: Int,
+  names: [Str],
+  buys: fn(Str, Int, Int) -> Bool,
+  units: Int = 1,
+) -> List<Text> {
+  var rows = List<Text>()
+  for day in 0..day_count {
+    for place in 0..@hours * @minutes.size {
+      (hour, minute) = (place / @minutes.size, @minutes[place % @minutes.size])
+      time = @time(day, "08:00", hour * seconds_per_hour + minute * 60)
+      for name in names {
+        if buys(name, day, place) { rows.push("{time},{place + 1},{name},{units}") }
+      }
+    }
+  }
+
+  rows
+}
+
+// The shop's opening hours, and those sales with the staple's.
+pub fn Shop.selling(
+  self,
+  day_count: Int,
+  names: [Str],
+  buys: fn(Str, Int, Int) -> Bool,
+  units: Int = 1,
+) -> Files {
+  weekdays = ["mon", "tue", "wed", "thu", "fri", "sat", "sun"]
+  Files {
+    sales: @sales(day_count, [@staple], (_, _, _) => true) + @sales(day_count, names, buys, units),
+    hours: weekdays.map(day => "{day},08:00,{8 + @hours}:00"),
+  }
+}
