@@ -1,23 +1,20 @@
 // These tests run the real main on a simulated machine.
 import random
-import server/scenarios { CommandResult, remove_file, run_command, start_command, write_file }
+import server/scenarios { CommandResult, start_command }
 import ./stores { Files, bakery, dairy, grocer, kiosk }
 
-const sales = """
-  time,receipt,product,units
-  2027-01-04 09:30,1,tea,2
-  2027-01-04 09:30,1,jam,1
-  2027-01-05 10:00,2,tea,1
-  """
+// Runs a scene on a machine whose disk has these files, each of which is a path and its text.
+pub fn with_disk(files: [(Text, Text)], scene: fn()) {
+  scenarios.run(main, autostart: false, files: files.map(file => (file.0[..], file.1.bytes)), scene)
+}
 
-fn with_small_store(scene: fn()) {
-  files = [
-    ("store/sales.csv", sales),
-    ("store/deliveries.csv", "time,product,units\n2027-01-05 07:00,tea,6\n"),
-    ("store/counts.csv", "time,product,units\n2027-01-04 08:00,tea,12\n"),
-  ]
-
-  scenarios.run(main, autostart: false, files: files.map(x => (x.0, x.1.bytes)), scene)
+fn small_store() -> Files {
+  Files {
+    sales: ["2027-01-04 09:30,1,tea,2", "2027-01-04 09:30,1,jam,1", "2027-01-05 10:00,2,tea,1"],
+    deliveries: ["2027-01-05 07:00,tea,6"],
+    counts: ["2027-01-04 08:00,tea,12"],
+    missing: "hours.csv",
+  }
 }
 
 fn refusal(message: Str) -> CommandResult {
@@ -25,14 +22,12 @@ fn refusal(message: Str) -> CommandResult {
 }
 
 test "stock lists the book stock, now or at an earlier time" with scenarios {
-  with_small_store(() => {
-    expect run_command("stock store") == CommandResult {
-      stdout: "product   book stock\njam      not counted\ntea               15\n",
-    }
+  expect small_store().result("stock store") == CommandResult {
+    stdout: "product   book stock\njam      not counted\ntea               15\n",
+  }
 
-    expect run_command("stock store --at 2027-01-04T12:00").stdout.ends_with(" 10\n")
-    expect run_command("stock store --at noon").exit_code == 2
-  })
+  expect small_store().run("stock store --at 2027-01-04T12:00").ends_with(" 10\n")
+  expect small_store().result("stock store --at noon").exit_code == 2
 }
 
 // With so few products and times, rows often share them.
@@ -40,6 +35,12 @@ type Ware = jam | tea
 type Minute = Int where 0 <= it <= 5
 type File = sales | deliveries | counts
 data Row { file: File, minute: Minute, ware: Ware, units: i8 }
+
+fn lines_of(file: File, rows: [Row]) -> List<Text> {
+  rows
+    .filter(row => row.file == file)
+    .map(row => "2027-01-04 09:0{row.minute},1,{row.ware.name},{row.units}")
+}
 
 // What `stock` should say of a product, from the rows up to a minute.
 fn expected_stock(rows: [Row], ware: Ware, now: Int) -> Text {
@@ -60,58 +61,60 @@ test "the stock table agrees with the files, in whatever order their rows are" (
     if row.file != :counts or (row.units >= 0 and not is_recount) { rows.push(row) }
   }
 
-  with_small_store(() => {
-    for file in File.all {
-      lines = rows
-        .filter(row => row.file == file)
-        .map(row => "2027-01-04 09:0{row.minute},1,{row.ware.name},{row.units}\n")
-      write_file("store/{file.name}.csv", "time,receipt,product,units\n{lines.join("")}")
-    }
+  files = Files {
+    sales: lines_of(:sales, rows),
+    deliveries: lines_of(:deliveries, rows),
+    counts: lines_of(:counts, rows),
+    stock_columns: "time,receipt,product,units",
+  }
 
-    option = if now is some(minute) { " --at 2027-01-04T09:0{minute}" } else { "" }
-    printed = run_command("stock store{option}").stdout
-    named = Ware.all.filter(ware => {
-      rows.any(row => row.ware == ware and (row.units != 0 or row.file == :counts))
-    })
-
-    expect printed.lines()[1..].map(line => line.words().list().join(" "))
-      == named.map(ware => "{ware.name} {expected_stock(rows, ware, now else 5)}")
+  option = if now is some(minute) { " --at 2027-01-04T09:0{minute}" } else { "" }
+  named = Ware.all.filter(ware => {
+    rows.any(row => row.ware == ware and (row.units != 0 or row.file == :counts))
   })
+
+  expect files.run("stock store{option}").lines()[1..].map(line => line.words().list().join(" "))
+    == named.map(ware => "{ware.name} {expected_stock(rows, ware, now else 5)}")
 }
 
 test "a bad or missing file is named" with scenarios {
-  with_small_store(() => {
-    write_file("store/counts.csv", "time,product,units\n2027-01-04 08:00,tea,-1\n")
-    expect run_command("stock store")
-      == refusal("counts.csv: units: must be 0 to 2147483647, on line 2")
-    remove_file("store/counts.csv")
-    expect run_command("stock store") == refusal("store/counts.csv: no such file or folder")
-  })
+  expect Files { ..small_store(), counts: ["2027-01-04 08:00,tea,-1"] }.result("stock store")
+    == refusal("counts.csv: units: must be 0 to 2147483647, on line 2")
+  expect Files { ..small_store(), missing: "counts.csv" }.result("stock store")
+    == refusal("store/counts.csv: no such file or folder")
 }
 
 test "a reader that goes away ends the tool with 141" with scenarios {
-  with_small_store(() => {
+  with_disk(small_store().on_disk(), () => {
     process = start_command("stock store")
     process.close_output()
     expect process.wait_for_exit(1m) == 141
   })
 }
 
-// The text of sales.csv for a week at the grocer's, whose purchases are of two units.
-fn week_of_sales(names: [Str], buys: fn(Str, Int, Int) -> Bool) -> Text {
-  "time,receipt,product,units\n{grocer.selling(7, names, buys, units: 2).sales.join("\n")}\n"
+// Tea is in one of the grocer's baskets in ten, but not on Wednesday or Thursday, when half of
+// those who wanted it take coffee. Jam is out on Wednesday.
+fn is_grocery_purchase(name: Str, day: Int, place: Int) -> Bool {
+  is_tea_out = day is 2 | 3
+  match name {
+    "jam" => place % 10 == 2 and day != 2
+    "coffee" => place % 10 == 5 or (place % 20 == 0 and is_tea_out)
+    else => place % 10 == 0 and not is_tea_out
+  }
 }
 
-// Tea is in one basket of ten, but not on Wednesday or Thursday.
-fn with_tea_shop(scene: fn()) {
-  with_small_store(() => {
-    hours = grocer.selling(0, [], (_, _, _) => false).hours
-    write_file("store/hours.csv", "day,opens,closes\n{hours.join("\n")}")
-    write_file("store/sales.csv", week_of_sales(["tea"], has_tea_or_coffee))
-    write_file("store/counts.csv", "time,product,units\n2027-01-04 07:00,tea,156\n")
-    write_file("store/deliveries.csv", "time,product,units\n2027-01-08 07:00,tea,300\n")
-    scene()
-  })
+// A week in which the grocer sells these goods, two at a time. The book has 12 of tea when that
+// runs out, and more comes on Friday.
+fn tea_week(names: [Str] = ["tea"]) -> Files {
+  Files {
+    ..grocer.selling(7, names, is_grocery_purchase, units: 2),
+    counts: ["2027-01-04 07:00,tea,156"],
+    deliveries: ["2027-01-08 07:00,tea,300"],
+  }
+}
+
+fn tea_and_coffee() -> Files {
+  Files { ..tea_week(["tea", "coffee"]), substitutes: ["tea,coffee"] }
 }
 
 const tea_report = """
@@ -128,219 +131,160 @@ const tea_report = """
   """
 
 test "episodes describes each empty shelf" with scenarios {
-  with_tea_shop(() => {
-    expect run_command("episodes store") == CommandResult { stdout: tea_report }
-    expect run_command("episodes store --odds 1").exit_code == 2
-  })
+  expect tea_week().result() == CommandResult { stdout: tea_report }
+  expect tea_week().result("episodes store --odds 1").exit_code == 2
+}
+
+test "a file's last line needs no end, and an optional file needs no rows" with scenarios {
+  expect Files { ..tea_week(), last_line_end: each("", "\n"), has_every_file: true }.run()
+    == tea_report
 }
 
 test "the book says twelve, yet none has sold for days" with scenarios {
-  with_tea_shop(() => {
-    write_file(
-      "store/sales.csv",
-      week_of_sales(["tea"], (_, day, place) => place % 10 == 0 and day < 2),
-    )
-    write_file("store/deliveries.csv", "time,product,units\n")
-    expect run_command("episodes store").stdout.lines()[..4] == [
-      "tea: no sale since 2027-01-05 19:40, in 1,809 baskets",
-      "  Cause     unexplained: the book said 12, so go and count it",
-      "  Ended by  nothing yet",
-      "  Lost      about 362 units, in 181 purchases",
-    ]
-  })
+  files = Files {
+    ..grocer.selling(7, ["tea"], (_, day, place) => place % 10 == 0 and day < 2, units: 2),
+    counts: ["2027-01-04 07:00,tea,156"],
+  }
+
+  expect files.run().lines()[..4] == [
+    "tea: no sale since 2027-01-05 19:40, in 1,809 baskets",
+    "  Cause     unexplained: the book said 12, so go and count it",
+    "  Ended by  nothing yet",
+    "  Lost      about 362 units, in 181 purchases",
+  ]
 }
 
 test "writing off the book's twelve after days with no sale doesn't make it out of stock"
     with scenarios {
-  with_tea_shop(() => {
-    write_file(
-      "store/deliveries.csv",
-      "time,product,units\n2027-01-07 18:00,tea,-12\n2027-01-08 07:00,tea,300\n",
-    )
-    expect run_command("episodes store").stdout.lines()[1]
-      == "  Cause     phantom stock: the book said 12, until the write-off at 2027-01-07 18:00"
-  })
+  files = Files {
+    ..tea_week(),
+    deliveries: ["2027-01-07 18:00,tea,-12", "2027-01-08 07:00,tea,300"],
+  }
+
+  expect files.run().lines()[1]
+    == "  Cause     phantom stock: the book said 12, until the write-off at 2027-01-07 18:00"
 }
 
 test "a count correction that ends an episode is named" with scenarios {
-  with_tea_shop(() => {
-    write_file(
-      "store/counts.csv",
-      "time,product,units\n2027-01-04 07:00,tea,144\n2027-01-08 07:30,tea,300",
-    )
-    write_file("store/deliveries.csv", "time,product,units\n")
-    expect run_command("episodes store").stdout.lines()[1..3] == [
-      "  Cause     back room: the count at 2027-01-08 07:30 found 300, when the book said 0",
-      "  Ended by  a count correction at 2027-01-08 07:30",
-    ]
-  })
+  files = Files {
+    ..tea_week(),
+    counts: ["2027-01-04 07:00,tea,144", "2027-01-08 07:30,tea,300"],
+    deliveries: [],
+  }
+
+  expect files.run().lines()[1..3] == [
+    "  Cause     back room: the count at 2027-01-08 07:30 found 300, when the book said 0",
+    "  Ended by  a count correction at 2027-01-08 07:30",
+  ]
+}
+
+// The grocer's book has no tea when that runs out on Tuesday.
+fn sold_out_tea(deliveries: List<Text>) -> Files {
+  Files { ..tea_week(), counts: ["2027-01-04 07:00,tea,144"], deliveries }
 }
 
 test "the loss is split if a delivery then waits in the back room" with scenarios {
-  with_tea_shop(() => {
-    write_file("store/counts.csv", "time,product,units\n2027-01-04 07:00,tea,144\n")
-    write_file("store/deliveries.csv", "time,product,units\n2027-01-07 07:00,tea,300\n")
-    expect run_command("episodes store").stdout == """
-      tea: no sale from 2027-01-05 19:40 to 2027-01-08 08:00, in 729 baskets
-        Cause     out of stock: the book said 0
-        Then      back room: the delivery at 2027-01-07 07:00 wasn't shelved, which cost 70 of the lost units
-        Ended by  a sale, with nothing recorded just before it
-        Lost      about 144 units, in 72 purchases
+  expect sold_out_tea(["2027-01-07 07:00,tea,300"]).run() == """
+    tea: no sale from 2027-01-05 19:40 to 2027-01-08 08:00, in 729 baskets
+      Cause     out of stock: the book said 0
+      Then      back room: the delivery at 2027-01-07 07:00 wasn't shelved, which cost 70 of the lost units
+      Ended by  a sale, with nothing recorded just before it
+      Lost      about 144 units, in 72 purchases
 
-      likely cause  episodes  lost units
-      out of stock         1          74
-      back room            0          70
+    likely cause  episodes  lost units
+    out of stock         1          74
+    back room            0          70
 
-      Read 2,520 baskets and 2 products.
+    Read 2,520 baskets and 2 products.
 
-      """
-  })
-}
-
-// The CSV's cause and back_room_units for the tea, which sells out on Tuesday and comes on Friday.
-// `movements` are the other rows of deliveries.csv.
-fn sold_out_tea(movements: Str) -> Text {
-  write_file("store/counts.csv", "time,product,units\n2027-01-04 07:00,tea,144\n")
-  write_file("store/deliveries.csv", "time,product,units\n2027-01-08 07:00,tea,300\n{movements}")
-  cells = run_command("episodes store --csv").stdout.lines()[1].split(',').list()
-  "{cells[4]} {cells[8]}"
+    """
 }
 
 test "a delivery costs the back room nothing once it has been sent back" with scenarios {
-  (sent_back, expected) =
-    each(("2027-01-06 07:05", "out_of_stock 0"), ("2027-01-06 21:00", "out_of_stock 70"))
-  with_tea_shop(() => {
-    expect sold_out_tea("2027-01-06 07:00,tea,300\n{sent_back},tea,-300\n") == expected
-  })
-}
-
-// While there's no tea, half of those who wanted it take coffee.
-fn has_tea_or_coffee(name: Str, day: Int, place: Int) -> Bool {
-  is_out = day is 2 | 3
-  match name {
-    "tea" => place % 10 == 0 and not is_out
-    else => place % 10 == 5 or (place % 20 == 0 and is_out)
-  }
+  (sent_back, back_room_units) = each(("2027-01-06 07:05", "0"), ("2027-01-06 21:00", "70"))
+  files =
+    sold_out_tea(["2027-01-08 07:00,tea,300", "2027-01-06 07:00,tea,300", "{sent_back},tea,-300"])
+  cells = files.run("episodes store --csv").lines()[1].split(',').list()
+  expect cells[4] == "out_of_stock" and cells[8] == back_room_units
 }
 
 test "purchases shift only to substitutes that are listed" with scenarios {
-  with_tea_shop(() => {
-    write_file("store/sales.csv", week_of_sales(["tea", "coffee"], has_tea_or_coffee))
-    expect not run_command("episodes store").stdout.contains("Shifted")
-    write_file("store/substitutes.csv", "product,substitute\ntea,coffee\ntea,bread\n")
-    expect run_command("episodes store").stdout
-      .contains("in 72 purchases\n  Shifted   about 36 purchases to coffee\n\n")
-  })
+  files = tea_week(["tea", "coffee"])
+  expect not files.run().contains("Shifted")
+  expect Files { ..files, substitutes: ["tea,coffee", "tea,bread"] }.run()
+    .contains("in 72 purchases\n  Shifted   about 36 purchases to coffee\n\n")
 }
 
 test "--csv prints a row for each episode, and keeps its notes apart" with scenarios {
-  with_tea_shop(() => {
-    write_file("store/sales.csv", week_of_sales(["tea", "coffee"], has_tea_or_coffee))
-    write_file("store/substitutes.csv", "product,substitute\ntea,coffee\n")
-    result = run_command("episodes store --csv")
-    expect result.stdout.lines() == [
-      "product,from,to,baskets,cause,ended_by,book_stock,lost_units,back_room_units,lost_purchases,shifted_purchases,shifted_to,evidence,promoted_units",
-      `tea,2027-01-05 19:40,2027-01-08 08:00,729,phantom_stock,delivery,12,144,0,72,36,coffee: 36,"the book said 12, and nothing sold until more arrived",0`,
-    ]
-    expect result.stderr == "Read 2,520 baskets and 3 products.\n"
-  })
+  result = tea_and_coffee().result("episodes store --csv")
+  expect result.stdout.lines() == [
+    csv_header,
+    `tea,2027-01-05 19:40,2027-01-08 08:00,729,phantom_stock,delivery,12,144,0,72,36,coffee: 36,"the book said 12, and nothing sold until more arrived",0`,
+  ]
+  expect result.stderr == "Read 2,520 baskets and 3 products.\n"
 }
 
 test "a product's name can't run as a formula, or control the terminal" with scenarios {
-  with_tea_shop(() => {
-    write_file(
-      "store/sales.csv",
-      week_of_sales(["tea", "coffee"], has_tea_or_coffee).replace("tea", "=1\u{1b}"),
-    )
-    expect run_command("episodes store --csv").stdout.contains("'=1")
-    expect not run_command("episodes store").stdout.contains("\u{1b}")
-  })
+  files = tea_week(["=1\u{1b}", "coffee"])
+  expect files.run("episodes store --csv").contains("'=1")
+  expect not files.run().contains("\u{1b}")
 }
 
 test "--product picks one product's episodes" with scenarios {
-  with_tea_shop(() => {
-    expect run_command("episodes store --product tea").stdout == tea_report
-    expect run_command("episodes store --product bread").stdout.starts_with("No episodes")
-    expect run_command("episodes store --product kale")
-      == refusal(`no record names the product "kale"`)
-  })
-}
-
-// Tea and jam both run out on Wednesday, and coffee stands in for both.
-fn has_tea_jam_or_coffee(name: Str, day: Int, place: Int) -> Bool {
-  if name == "jam" { place % 10 == 2 and day != 2 } else { has_tea_or_coffee(name, day, place) }
+  files = tea_week()
+  expect files.run("episodes store --product tea") == tea_report
+  expect files.run("episodes store --product bread").starts_with("No episodes")
+  expect files.result("episodes store --product kale")
+    == refusal(`no record names the product "kale"`)
 }
 
 test "--product changes none of its product's figures" with scenarios {
-  with_tea_shop(() => {
-    write_file("store/sales.csv", week_of_sales(["tea", "jam", "coffee"], has_tea_jam_or_coffee))
-    write_file("store/substitutes.csv", "product,substitute\ntea,coffee\njam,coffee\n")
-    whole = run_command("episodes store --csv").stdout
-    [header, tea, jam] = whole.lines() else panic("there are two episodes")
-    expect tea.contains("coffee: 24") and jam.contains("coffee: 9")
-    expect run_command("episodes store --csv --product tea").stdout.lines() == [header, tea]
-    expect run_command("episodes store --csv --product jam").stdout.lines() == [header, jam]
-  })
+  files = Files { ..tea_week(["tea", "jam", "coffee"]), substitutes: ["tea,coffee", "jam,coffee"] }
+  whole = files.run("episodes store --csv")
+  [header, tea, jam] = whole.lines() else panic("there are two episodes")
+  expect tea.contains("coffee: 24") and jam.contains("coffee: 9")
+  expect files.run("episodes store --csv --product tea").lines() == [header, tea]
+  expect files.run("episodes store --csv --product jam").lines() == [header, jam]
 }
 
 test "the order of the rows doesn't change the report" (seed: u8) with scenarios {
-  var lines = week_of_sales(["tea", "coffee"], has_tea_or_coffee).lines().map(line => "{line}")
-  var rng = random.new(seed)
-  with_tea_shop(() => {
-    write_file("store/substitutes.csv", "product,substitute\ntea,coffee\n")
-    write_file("store/sales.csv", lines.join("\n"))
-    in_order = run_command("episodes store")
-    rng.shuffle(edit lines[1..])
-    write_file("store/sales.csv", lines.join("\n"))
-    expect in_order.stdout.contains("Shifted") and run_command("episodes store") == in_order
-  })
+  var files = tea_and_coffee(), rng = random.new(seed)
+  in_order = files.result()
+  rng.shuffle(edit files.sales)
+  expect in_order.stdout.contains("Shifted") and files.result() == in_order
 }
 
 test "a crowd in closed hours or an outage changes no episode or estimate" with scenarios {
-  var crowd = ""
-  for number in 0..600 {
-    time = grocer.time(2, if number % 2 == 0 { "21:00" } else { "12:00" }, number)
-    crowd += "{time},late {number},{if number % 3 == 0 { "bread" } else { "coffee" }},1\n"
-  }
-
-  with_tea_shop(() => {
-    write_file("store/substitutes.csv", "product,substitute\ntea,coffee\n")
-    write_file("store/outages.csv", "from,to\n2027-01-06 12:00,2027-01-06 13:00\n")
-    write_file("store/sales.csv", week_of_sales(["tea", "coffee"], has_tea_or_coffee))
-    without = run_command("episodes store --csv").stdout
-    write_file("store/sales.csv", week_of_sales(["tea", "coffee"], has_tea_or_coffee) + crowd)
-    expect without.contains("coffee: ") and run_command("episodes store --csv").stdout == without
+  crowd = List.filled_by(600, number => {
+    time = grocer.time(2, if number % 2 == 0 { "21:00" } else { "12:00" }, seconds_later: number)
+    "{time},late {number},{if number % 3 == 0 { "bread" } else { "coffee" }},1"
   })
+
+  files = Files { ..tea_and_coffee(), outages: ["2027-01-06 12:00,2027-01-06 13:00"] }
+  without = files.run("episodes store --csv")
+  expect without.contains("coffee: ")
+    and files.with_sales(crowd).run("episodes store --csv") == without
 }
 
 test "files with only their headers give an empty report" with scenarios {
-  with_tea_shop(() => {
-    write_file("store/sales.csv", "time,receipt,product,units\n")
-    write_file("store/hours.csv", "day,opens,closes\n")
-    expect run_command("episodes store").stdout
-      == "No episodes were found.\n\nRead 0 baskets and 1 product.\nSold too seldom to judge: tea.\n"
-  })
+  expect Files { ..tea_week(), sales: [], hours: [] }.run()
+    == "No episodes were found.\n\nRead 0 baskets and 1 product.\nSold too seldom to judge: tea.\n"
 }
 
 test "a recorded outage explains a silence, and its baskets are accounted for" with scenarios {
-  with_tea_shop(() => {
-    write_file("store/outages.csv", "from,to\n2027-01-06 00:00,2027-01-08 00:00\n")
-    expect run_command("episodes store").stdout == """
-      No episodes were found.
+  expect Files { ..tea_week(), outages: ["2027-01-06 00:00,2027-01-08 00:00"] }.run() == """
+    No episodes were found.
 
-      Read 2,520 baskets and 2 products.
-      Not used as evidence: 720 baskets in closed hours or outages.
+    Read 2,520 baskets and 2 products.
+    Not used as evidence: 720 baskets in closed hours or outages.
 
-      """
-  })
+    """
 }
 
 test "episodes needs opening hours, and says when there's too little to judge" with scenarios {
-  with_small_store(() => {
-    expect run_command("episodes store") == refusal("store/hours.csv: no such file or folder")
-    write_file("store/hours.csv", "day,opens,closes\nmon,08:00,20:00\n")
-    expect run_command("episodes store").stdout.ends_with("Sold too seldom to judge: jam, tea.\n")
-  })
+  expect small_store().result() == refusal("store/hours.csv: no such file or folder")
+  expect Files { ..small_store(), hours: ["mon,08:00,20:00"], missing: none }.run()
+    .ends_with("Sold too seldom to judge: jam, tea.\n")
 }
 
 // The dairy began with 500 bags of charcoal. That sells six a day in the `busy` ranges of days, and
@@ -362,74 +306,62 @@ fn no_charcoal_episodes() -> CommandResult {
 test "a slow seller's pauses before its season aren't episodes" with scenarios {
   before = [0, 34, 39, 117, 139]
   after = [527, 549, 632, 637, 676, 698, 776, 781, 837, 859, 942, 981, 986, 1047, 1069]
-  with_small_store(() => {
-    expect charcoal(91, [(14, 42)], before[..] + after).result() == no_charcoal_episodes()
-  })
+  expect charcoal(91, [(14, 42)], before[..] + after).result() == no_charcoal_episodes()
 }
 
 test "a slow seller's pauses after its season aren't episodes" with scenarios {
   before = [17, 39, 122, 139, 178, 200, 266, 283, 327, 349, 432, 471, 488, 549, 571]
   after = [942, 981, 1003, 1025]
-  with_small_store(() => {
-    expect charcoal(91, [(49, 77)], before[..] + after).result() == no_charcoal_episodes()
-  })
+  expect charcoal(91, [(49, 77)], before[..] + after).result() == no_charcoal_episodes()
 }
 
 test "the wait for a season's first sale is judged by the slow weeks after it" with scenarios {
   after = [
     427, 449, 532, 549, 576, 610, 676, 693, 737, 759, 842, 881, 898, 959, 981, 1025, 1064, 1086,
   ]
-  with_small_store(() => {
-    expect charcoal(91, [(5, 33)], after).result() == no_charcoal_episodes()
-  })
+  expect charcoal(91, [(5, 33)], after).result() == no_charcoal_episodes()
 }
 
 test "the pause that ends a season isn't an episode, if slow sales follow" with scenarios {
   after = [
     410, 432, 471, 488, 571, 593, 671, 676, 720, 754, 837, 864, 881, 942, 964, 1008, 1047, 1069,
   ]
-  with_small_store(() => {
-    expect charcoal(91, [(0, 28)], after).result() == no_charcoal_episodes()
-  })
+  expect charcoal(91, [(0, 28)], after).result() == no_charcoal_episodes()
 }
 
 test "a gap inside a season is an episode" with scenarios {
   before = [17, 39, 78, 95, 139, 161, 200, 205, 261, 283, 322]
-  with_small_store(() => {
-    expect charcoal(98, [(28, 60), (66, 98)], before).result() == CommandResult {
-      stdout: """
-        charcoal: no sale from 2026-11-05 19:30 to 2026-11-12 08:30, in 72 baskets
-          Cause     back room: the book said 297, and sales began again with no delivery
-          Ended by  a sale, with nothing recorded just before it
-          Lost      about 35 units, in 35 purchases
+  expect charcoal(98, [(28, 60), (66, 98)], before).result() == CommandResult {
+    stdout: """
+      charcoal: no sale from 2026-11-05 19:30 to 2026-11-12 08:30, in 72 baskets
+        Cause     back room: the book said 297, and sales began again with no delivery
+        Ended by  a sale, with nothing recorded just before it
+        Lost      about 35 units, in 35 purchases
 
-        likely cause  episodes  lost units
-        back room            1          35
+      likely cause  episodes  lost units
+      back room            1          35
 
-        Read 1,176 baskets and 2 products.
+      Read 1,176 baskets and 2 products.
 
-        """,
-    }
-  })
+      """,
+  }
 }
 
 test "a silence that starts from brisk sales and is still going on is an episode" with scenarios {
-  with_small_store(() => {
-    expect charcoal(42, [(0, 36)], []).result() == CommandResult {
-      stdout: """
-        charcoal: no sale since 2026-10-12 19:30, in 72 baskets
-          Cause     unexplained: the book said 284, so go and count it
-          Ended by  nothing yet
-          Lost      about 36 units, in 36 purchases
+  expect charcoal(42, [(0, 36)], []).result() == CommandResult {
+    stdout: """
+      charcoal: no sale since 2026-10-12 19:30, in 72 baskets
+        Cause     unexplained: the book said 284, so go and count it
+        Ended by  nothing yet
+        Lost      about 36 units, in 36 purchases
 
-        likely cause  episodes  lost units
-        unexplained          1          36
+      likely cause  episodes  lost units
+      unexplained          1          36
 
-        Read 504 baskets and 2 products.
+      Read 504 baskets and 2 products.
 
-        """,
-    }
-  })
+      """,
+  }
 }
 
 // Whether one of the dairy's baskets has its goods. They're in every other one, apart from its
@@ -445,26 +377,6 @@ fn dairy_gap(names: [Str], empty_weeks: Int = 1) -> Files {
     names,
     (_, day, hour) => is_dairy_purchase(day, hour, empty_weeks),
   )
-}
-
-fn Files.with_sales(self, rows: [Text]) -> Files { Files { ..self, sales: @sales + rows } }
-
-fn Files.result(self, command: Str = "episodes store") -> CommandResult {
-  write_file("store/sales.csv", "time,receipt,product,units\n{@sales.join("\n")}")
-  write_file("store/deliveries.csv", "time,product,units\n{@deliveries.join("\n")}")
-  write_file("store/counts.csv", "time,product,units\n{@counts.join("\n")}")
-  write_file("store/substitutes.csv", "product,substitute\n{@substitutes.join("\n")}")
-  write_file("store/hours.csv", "day,opens,closes\n{@hours.join("\n")}")
-  write_file("store/outages.csv", "from,to\n{@outages.join("\n")}")
-  write_file("store/promotions.csv", "{@promotion_columns}\n{@promotions.join("\n")}")
-  write_file("store/delistings.csv", "product,from,to\n{@delistings.join("\n")}")
-  run_command(command)
-}
-
-fn Files.run(self, command: Str = "episodes store") -> Text {
-  result = @result(command)
-  expect result.exit_code == 0
-  result.stdout
 }
 
 test "a delivery on two rows is one delivery, whichever row comes first" with scenarios {
@@ -486,25 +398,23 @@ test "a delivery on two rows is one delivery, whichever row comes first" with sc
     ],
   }
 
-  with_small_store(() => {
-    expect files.run() == """
-      milk: no sale from 2026-09-20 18:30 to 2026-09-28 08:30, in 85 baskets
-        Cause     out of stock: the book said 0
-        Ended by  a sale, with nothing recorded just before it
-        Lost      about 41 units, in 41 purchases
+  expect files.run() == """
+    milk: no sale from 2026-09-20 18:30 to 2026-09-28 08:30, in 85 baskets
+      Cause     out of stock: the book said 0
+      Ended by  a sale, with nothing recorded just before it
+      Lost      about 41 units, in 41 purchases
 
-      tea: no sale from 2026-09-20 18:30 to 2026-09-28 08:30, in 85 baskets
-        Cause     out of stock: the book said 0
-        Ended by  a sale, with nothing recorded just before it
-        Lost      about 41 units, in 41 purchases
+    tea: no sale from 2026-09-20 18:30 to 2026-09-28 08:30, in 85 baskets
+      Cause     out of stock: the book said 0
+      Ended by  a sale, with nothing recorded just before it
+      Lost      about 41 units, in 41 purchases
 
-      likely cause  episodes  lost units
-      out of stock         2          82
+    likely cause  episodes  lost units
+    out of stock         2          82
 
-      Read 336 baskets and 3 products.
+    Read 336 baskets and 3 products.
 
-      """
-  })
+    """
 }
 
 test "a write-off on two rows is one write-off" with scenarios {
@@ -519,10 +429,8 @@ test "a write-off on two rows is one write-off" with scenarios {
     counts: ["2026-09-07 07:00,milk,96"],
   }
 
-  with_small_store(() => {
-    expect files.run().lines()[1]
-      == "  Cause     phantom stock: the book said 12, until the write-off at 2026-09-26 21:00"
-  })
+  expect files.run().lines()[1]
+    == "  Cause     phantom stock: the book said 12, until the write-off at 2026-09-26 21:00"
 }
 
 // Sales of cream and soy, which are in one basket of four, and in all of the third week's.
@@ -537,10 +445,8 @@ test "the order of substitutes.csv doesn't change what shifted to each" with sce
     substitutes: ["milk,{first}", "milk,{second}"],
   }
 
-  with_small_store(() => {
-    expect files.run().lines()[4..6]
-      == ["  Shifted   about 20 purchases to cream", "  Shifted   about 21 purchases to soy"]
-  })
+  expect files.run().lines()[4..6]
+    == ["  Shifted   about 20 purchases to cream", "  Shifted   about 21 purchases to soy"]
 }
 
 // A dairy whose milk and tea are both out for a week. Its records fall on a few times around that
@@ -598,11 +504,9 @@ test "no answer depends on the order of any file's rows, or on how a delivery is
   rng.shuffle(edit shuffled.outages)
   rng.shuffle(edit shuffled.promotions)
   rng.shuffle(edit shuffled.delistings)
-  with_small_store(() => {
-    for command in ["episodes store", "episodes store --csv", "stock store"] {
-      expect shuffled.run(command) == Files { ..files, deliveries: whole }.run(command)
-    }
-  })
+  for command in ["episodes store", "episodes store --csv", "stock store"] {
+    expect shuffled.run(command) == Files { ..files, deliveries: whole }.run(command)
+  }
 }
 
 test "a slip that's taken off on the same receipt doesn't raise the lost units" with scenarios {
@@ -613,29 +517,25 @@ test "a slip that's taken off on the same receipt doesn't raise the lost units" 
     counts: ["2026-09-07 07:00,milk,84"],
   }
 
-  with_small_store(() => {
-    expect files.run() == """
-      milk: no sale from 2026-09-20 18:30 to 2026-09-28 08:30, in 85 baskets
-        Cause     out of stock: the book said 0
-        Ended by  a delivery at 2026-09-28 07:00
-        Lost      about 41 units, in 41 purchases
+  expect files.run() == """
+    milk: no sale from 2026-09-20 18:30 to 2026-09-28 08:30, in 85 baskets
+      Cause     out of stock: the book said 0
+      Ended by  a delivery at 2026-09-28 07:00
+      Lost      about 41 units, in 41 purchases
 
-      likely cause  episodes  lost units
-      out of stock         1          41
+    likely cause  episodes  lost units
+    out of stock         1          41
 
-      Read 336 baskets and 2 products.
+    Read 336 baskets and 2 products.
 
-      """
-  })
+    """
 }
 
 test "a bulk order counts toward the lost units, even if another receipt takes it back"
     with scenarios {
   returned = each("2026-09-10 08:30,2,milk,-999", "2026-09-10 08:31,1,milk,-999")
   files = dairy_gap(["milk"]).with_sales(["2026-09-10 08:30,1,milk,999", returned])
-  with_small_store(() => {
-    expect files.run().lines()[3] == "  Lost      about 367 units, in 41 purchases"
-  })
+  expect files.run().lines()[3] == "  Lost      about 367 units, in 41 purchases"
 }
 
 test "a count that finds the book's last unit doesn't put the loss in the back room"
@@ -646,20 +546,18 @@ test "a count that finds the book's last unit doesn't put the loss in the back r
     counts: ["2026-09-07 07:00,milk,85", "2026-09-24 21:00,milk,1"],
   }
 
-  with_small_store(() => {
-    expect files.run() == """
-      milk: no sale from 2026-09-20 18:30 to 2026-09-28 08:30, in 85 baskets
-        Cause     out of stock: the count at 2026-09-24 21:00 found 1, when the book said 1
-        Ended by  a delivery at 2026-09-28 07:00
-        Lost      about 41 units, in 41 purchases
+  expect files.run() == """
+    milk: no sale from 2026-09-20 18:30 to 2026-09-28 08:30, in 85 baskets
+      Cause     out of stock: the count at 2026-09-24 21:00 found 1, when the book said 1
+      Ended by  a delivery at 2026-09-28 07:00
+      Lost      about 41 units, in 41 purchases
 
-      likely cause  episodes  lost units
-      out of stock         1          41
+    likely cause  episodes  lost units
+    out of stock         1          41
 
-      Read 336 baskets and 2 products.
+    Read 336 baskets and 2 products.
 
-      """
-  })
+    """
 }
 
 test "a remnant is at most twice the product's own mean purchase" with scenarios {
@@ -671,31 +569,29 @@ test "a remnant is at most twice the product's own mean purchase" with scenarios
     files.counts.push("2026-09-24 21:00,{name},{left}")
   }
 
-  with_small_store(() => {
-    expect files.run() == """
-      ham: no sale from 2026-09-20 18:30 to 2026-09-28 08:30, in 85 baskets
-        Cause     out of stock: the count at 2026-09-24 21:00 found 400, when the book said 400
-        Ended by  a delivery at 2026-09-28 07:00
-        Lost      about 8,220 units, in 41 purchases
+  expect files.run() == """
+    ham: no sale from 2026-09-20 18:30 to 2026-09-28 08:30, in 85 baskets
+      Cause     out of stock: the count at 2026-09-24 21:00 found 400, when the book said 400
+      Ended by  a delivery at 2026-09-28 07:00
+      Lost      about 8,220 units, in 41 purchases
 
-      milk: no sale from 2026-09-20 18:30 to 2026-09-28 08:30, in 85 baskets
-        Cause     out of stock: the count at 2026-09-24 21:00 found 2, when the book said 2
-        Ended by  a delivery at 2026-09-28 07:00
-        Lost      about 41 units, in 41 purchases
+    milk: no sale from 2026-09-20 18:30 to 2026-09-28 08:30, in 85 baskets
+      Cause     out of stock: the count at 2026-09-24 21:00 found 2, when the book said 2
+      Ended by  a delivery at 2026-09-28 07:00
+      Lost      about 41 units, in 41 purchases
 
-      tea: no sale from 2026-09-20 18:30 to 2026-09-28 08:30, in 85 baskets
-        Cause     back room: the count at 2026-09-24 21:00 found 3, when the book said 3
-        Ended by  a delivery at 2026-09-28 07:00
-        Lost      about 41 units, in 41 purchases
+    tea: no sale from 2026-09-20 18:30 to 2026-09-28 08:30, in 85 baskets
+      Cause     back room: the count at 2026-09-24 21:00 found 3, when the book said 3
+      Ended by  a delivery at 2026-09-28 07:00
+      Lost      about 41 units, in 41 purchases
 
-      likely cause  episodes  lost units
-      out of stock         2       8,261
-      back room            1          41
+    likely cause  episodes  lost units
+    out of stock         2       8,261
+    back room            1          41
 
-      Read 336 baskets and 4 products.
+    Read 336 baskets and 4 products.
 
-      """
-  })
+    """
 }
 
 test "a remnant that a later count confirms is out of stock, until a delivery waits"
@@ -706,22 +602,20 @@ test "a remnant that a later count confirms is out of stock, until a delivery wa
     counts: ["2026-09-07 07:00,milk,85", "2026-10-04 21:00,milk,19"],
   }
 
-  with_small_store(() => {
-    expect files.run() == """
-      milk: no sale from 2026-09-20 18:30 to 2026-09-28 08:30, in 85 baskets
-        Cause     out of stock: the book said 1
-        Then      back room: the delivery at 2026-09-23 07:00 wasn't shelved, which cost 29 of the lost units
-        Ended by  a sale, with nothing recorded just before it
-        Lost      about 41 units, in 41 purchases
+  expect files.run() == """
+    milk: no sale from 2026-09-20 18:30 to 2026-09-28 08:30, in 85 baskets
+      Cause     out of stock: the book said 1
+      Then      back room: the delivery at 2026-09-23 07:00 wasn't shelved, which cost 29 of the lost units
+      Ended by  a sale, with nothing recorded just before it
+      Lost      about 41 units, in 41 purchases
 
-      likely cause  episodes  lost units
-      out of stock         1          12
-      back room            0          29
+    likely cause  episodes  lost units
+    out of stock         1          12
+    back room            0          29
 
-      Read 336 baskets and 2 products.
+    Read 336 baskets and 2 products.
 
-      """
-  })
+    """
 }
 
 test "a delivery that's booked hours after its goods began to sell ended the episode"
@@ -732,42 +626,40 @@ test "a delivery that's booked hours after its goods began to sell ended the epi
     counts: ["2026-09-07 07:00,jam,96", "2026-09-07 07:00,milk,84", "2026-09-07 07:00,tea,84"],
   }
 
-  with_small_store(() => {
-    expect files.run() == """
-      jam: no sale from 2026-09-20 18:30 to 2026-09-28 08:30, in 85 baskets
-        Cause     back room: the book said 12, and sales began again with no delivery
-        Ended by  a sale, with nothing recorded just before it
-        Lost      about 41 units, in 41 purchases
+  expect files.run() == """
+    jam: no sale from 2026-09-20 18:30 to 2026-09-28 08:30, in 85 baskets
+      Cause     back room: the book said 12, and sales began again with no delivery
+      Ended by  a sale, with nothing recorded just before it
+      Lost      about 41 units, in 41 purchases
 
-      milk: no sale from 2026-09-20 18:30 to 2026-09-28 08:30, in 85 baskets
-        Cause     out of stock: the book said 0
-        Ended by  a delivery at 2026-09-28 11:00
-        Lost      about 41 units, in 41 purchases
+    milk: no sale from 2026-09-20 18:30 to 2026-09-28 08:30, in 85 baskets
+      Cause     out of stock: the book said 0
+      Ended by  a delivery at 2026-09-28 11:00
+      Lost      about 41 units, in 41 purchases
 
-      tea: no sale from 2026-09-20 18:30 to 2026-09-28 08:30, in 85 baskets
-        Cause     unrecorded stock: the book said 0, and sales began again with no delivery
-        Ended by  a sale, with nothing recorded just before it
-        Lost      about 41 units, in 41 purchases
+    tea: no sale from 2026-09-20 18:30 to 2026-09-28 08:30, in 85 baskets
+      Cause     unrecorded stock: the book said 0, and sales began again with no delivery
+      Ended by  a sale, with nothing recorded just before it
+      Lost      about 41 units, in 41 purchases
 
-      likely cause      episodes  lost units
-      out of stock             1          41
-      back room                1          41
-      unrecorded stock         1          41
+    likely cause      episodes  lost units
+    out of stock             1          41
+    back room                1          41
+    unrecorded stock         1          41
 
-      Read 336 baskets and 4 products.
+    Read 336 baskets and 4 products.
 
-      """
+    """
 
-    // The book still goes by the booked time.
-    expect files.run("stock store --at 2026-09-28T10:45") == """
-      product   book stock
-      bag      not counted
-      jam               10
-      milk              -2
-      tea               -2
+  // The book still goes by the booked time.
+  expect files.run("stock store --at 2026-09-28T10:45") == """
+    product   book stock
+    bag      not counted
+    jam               10
+    milk              -2
+    tea               -2
 
-      """
-  })
+    """
 }
 
 // Two weeks without milk, apart from one unit in the middle. The book has `left` as they begin.
@@ -782,37 +674,34 @@ fn dairy_with_stray_sale(left: Int) -> Files {
 test "a stray sale in two empty weeks doesn't put the first in the back room" with scenarios {
   var files = dairy_with_stray_sale(12)
   files.counts.push("2026-10-02 21:00,milk,0")
-  with_small_store(() => {
-    expect files.run() == """
-      milk: no sale from 2026-09-27 18:30 to 2026-10-05 08:30, in 85 baskets
-        Cause     phantom stock: the count at 2026-10-02 21:00 found 0, when the book said 11
-        Ended by  a delivery at 2026-10-05 07:00
-        Lost      about 41 units, in 41 purchases
+  expect files.run() == """
+    milk: no sale from 2026-09-27 18:30 to 2026-10-05 08:30, in 85 baskets
+      Cause     phantom stock: the count at 2026-10-02 21:00 found 0, when the book said 11
+      Ended by  a delivery at 2026-10-05 07:00
+      Lost      about 41 units, in 41 purchases
 
-      milk: no sale from 2026-09-20 18:30 to 2026-09-27 18:30, in 83 baskets
-        Cause     phantom stock: the count at 2026-10-02 21:00 found 0, when the book said 11
-        Ended by  a sale, with nothing recorded just before it
-        Lost      about 40 units, in 40 purchases
+    milk: no sale from 2026-09-20 18:30 to 2026-09-27 18:30, in 83 baskets
+      Cause     phantom stock: the count at 2026-10-02 21:00 found 0, when the book said 11
+      Ended by  a sale, with nothing recorded just before it
+      Lost      about 40 units, in 40 purchases
 
-      likely cause   episodes  lost units
-      phantom stock         2          81
+    likely cause   episodes  lost units
+    phantom stock         2          81
 
-      Read 504 baskets and 2 products.
+    Read 504 baskets and 2 products.
 
-      """
-  })
+    """
 }
 
 test "the week before a stray sale has the next one's evidence, but its own book and loss"
     with scenarios {
   files = Files { ..dairy_with_stray_sale(0), deliveries: ["2026-09-30 07:00,milk,120"] }
-  with_small_store(() => {
-    // The CSV writer quotes every cell of these rows.
-    expect files.run("episodes store --csv").replace(`"`, "").lines()[1..] == [
-      "milk,2026-09-27 18:30,2026-10-05 08:30,85,out_of_stock,nothing_recorded,-1,41,29,41,0,,the book said -1,0",
-      "milk,2026-09-20 18:30,2026-09-27 18:30,83,out_of_stock,nothing_recorded,0,40,0,40,0,,the book said -1,0",
-    ]
-  })
+
+  // The CSV writer quotes every cell of these rows.
+  expect files.run("episodes store --csv").replace(`"`, "").lines()[1..] == [
+    "milk,2026-09-27 18:30,2026-10-05 08:30,85,out_of_stock,nothing_recorded,-1,41,29,41,0,,the book said -1,0",
+    "milk,2026-09-20 18:30,2026-09-27 18:30,83,out_of_stock,nothing_recorded,0,40,0,40,0,,the book said -1,0",
+  ]
 }
 
 test "a delisted week isn't a loss, and its silence stays whole" with scenarios {
@@ -821,22 +710,17 @@ test "a delisted week isn't a loss, and its silence stays whole" with scenarios 
     delistings: ["milk,2026-09-21,2026-09-27"],
   }
 
-  with_small_store(() => {
-    lines = files.run().lines().map(line => "{line}")
-    expect lines[0] == "milk: no sale from 2026-09-20 13:40 to 2026-10-02 08:40, in 99 baskets"
-    expect lines[3] == "  Lost      about 24 units, in 24 purchases"
-    expect Files { ..files, delistings: ["milk,2026-09-21,2026-10-01"] }.run()
-      == "No episodes were found.\n\nRead 1,008 baskets and 2 products.\n"
-  })
+  lines = files.run().lines().map(line => "{line}")
+  expect lines[0] == "milk: no sale from 2026-09-20 13:40 to 2026-10-02 08:40, in 99 baskets"
+  expect lines[3] == "  Lost      about 24 units, in 24 purchases"
+  expect Files { ..files, delistings: ["milk,2026-09-21,2026-10-01"] }.run()
+    == "No episodes were found.\n\nRead 1,008 baskets and 2 products.\n"
 }
 
 test "a bad delisting stops episodes, and not stock" with scenarios {
-  with_tea_shop(() => {
-    write_file("store/delistings.csv", "product,from,to\ntea,2027-01-09,2027-01-04\n")
-    expect run_command("episodes store")
-      == refusal("delistings.csv: the period ends before it begins, on line 2")
-    expect run_command("stock store").exit_code == 0
-  })
+  files = Files { ..tea_week(), delistings: ["tea,2027-01-09,2027-01-04"] }
+  expect files.result() == refusal("delistings.csv: the period ends before it begins, on line 2")
+  expect files.result("stock store").exit_code == 0
 }
 
 test "an episode that no sale ended is ended by leaving the range" with scenarios {
@@ -853,26 +737,24 @@ test "an episode that no sale ended is ended by leaving the range" with scenario
     ],
   }
 
-  with_small_store(() => {
-    expect files.run() == """
-      tea: no sale since 2026-09-27 13:40, in 168 baskets
-        Cause     unexplained: the book said 12, so go and count it
-        Ended by  nothing yet
-        Lost      about 42 units, in 42 purchases
+  expect files.run() == """
+    tea: no sale since 2026-09-27 13:40, in 168 baskets
+      Cause     unexplained: the book said 12, so go and count it
+      Ended by  nothing yet
+      Lost      about 42 units, in 42 purchases
 
-      jam: no sale since 2026-09-23 13:40, in 96 baskets
-        Cause     out of stock: the book said 0
-        Ended by  leaving the range at 2026-09-28 00:00
-        Lost      about 24 units, in 24 purchases
+    jam: no sale since 2026-09-23 13:40, in 96 baskets
+      Cause     out of stock: the book said 0
+      Ended by  leaving the range at 2026-09-28 00:00
+      Lost      about 24 units, in 24 purchases
 
-      likely cause  episodes  lost units
-      out of stock         1          24
-      unexplained          1          42
+    likely cause  episodes  lost units
+    out of stock         1          24
+    unexplained          1          42
 
-      Read 672 baskets and 4 products.
+    Read 672 baskets and 4 products.
 
-      """
-  })
+    """
 }
 
 test "a product has left the range only if it's delisted at the last basket" with scenarios {
@@ -888,16 +770,14 @@ test "a product has left the range only if it's delisted at the last basket" wit
     delistings: ["milk,{dates}"],
   }
 
-  with_small_store(() => { expect files.run().lines()[2] == "  Ended by  {ending}" })
+  expect files.run().lines()[2] == "  Ended by  {ending}"
 }
 
 test "a promotion has to end" with scenarios {
-  with_tea_shop(() => {
-    write_file("store/promotions.csv", "product,from,to\ntea,2027-01-04,\n")
-    expect run_command("episodes store")
-      == refusal("promotions.csv: to: can't be blank, since a promotion has to end, on line 2")
-    expect run_command("stock store").exit_code == 0
-  })
+  files = Files { ..tea_week(), promotions: ["tea,2027-01-04,"] }
+  expect files.result()
+    == refusal("promotions.csv: to: can't be blank, since a promotion has to end, on line 2")
+  expect files.result("stock store").exit_code == 0
 }
 
 test "a long promotion doesn't make the slow week after it look empty" with scenarios {
@@ -911,11 +791,9 @@ test "a long promotion doesn't make the slow week after it look empty" with scen
     counts: ["2026-09-07 07:00,saffron,500"],
   }
 
-  with_small_store(() => {
-    expect files.run().starts_with("saffron: no sale")
-    expect Files { ..files, promotions: ["saffron,2026-09-07,2026-09-27"] }.run()
-      == "No episodes were found.\n\nRead 672 baskets and 2 products.\n"
-  })
+  expect files.run().starts_with("saffron: no sale")
+  expect Files { ..files, promotions: ["saffron,2026-09-07,2026-09-27"] }.run()
+    == "No episodes were found.\n\nRead 672 baskets and 2 products.\n"
 }
 
 // Milk is in one basket of four, and in every one of the third week's, but not on its `empty` days.
@@ -937,72 +815,62 @@ test "a day's gap in a promotion is found, and lost at its pace" with scenarios 
     promotions: ["milk,2026-09-21,2026-09-24", "milk,2026-09-23,2026-09-27"],
   }
 
-  with_small_store(() => {
-    expect files.run() == """
-      milk: no sale from 2026-09-23 13:40 to 2026-09-25 08:10, in 24 baskets
-        Cause     out of stock: the book said 0
-        Ended by  a delivery at 2026-09-25 07:00
-        Lost      about 23 units, in 23 purchases
-        Promoted  23 of the lost units
+  expect files.run() == """
+    milk: no sale from 2026-09-23 13:40 to 2026-09-25 08:10, in 24 baskets
+      Cause     out of stock: the book said 0
+      Ended by  a delivery at 2026-09-25 07:00
+      Lost      about 23 units, in 23 purchases
+      Promoted  23 of the lost units
 
-      likely cause  episodes  lost units
-      out of stock         1          23
-      Lost in promotions: 23 units.
+    likely cause  episodes  lost units
+    out of stock         1          23
+    Lost in promotions: 23 units.
 
-      Read 840 baskets and 2 products.
+    Read 840 baskets and 2 products.
 
-      """
-    expect files.run("episodes store --product milk") == files.run()
-    expect not files.run("episodes store --product bag").contains("promotions")
-  })
+    """
+  expect files.run("episodes store --product milk") == files.run()
+  expect not files.run("episodes store --product bag").contains("promotions")
 }
 
 test "a silence that outlasts a promotion is one episode, with each part at its own pace"
     with scenarios {
-  with_small_store(() => {
-    expect promoted_milk(42, (20, 27), 228).run() == """
-      milk: no sale from 2026-09-26 13:40 to 2026-10-04 08:40, in 171 baskets
-        Cause     out of stock: the book said 0
-        Ended by  a delivery at 2026-10-04 07:00
-        Lost      about 60 units, in 60 purchases
-        Promoted  24 of the lost units
+  expect promoted_milk(42, (20, 27), 228).run() == """
+    milk: no sale from 2026-09-26 13:40 to 2026-10-04 08:40, in 171 baskets
+      Cause     out of stock: the book said 0
+      Ended by  a delivery at 2026-10-04 07:00
+      Lost      about 60 units, in 60 purchases
+      Promoted  24 of the lost units
 
-      likely cause  episodes  lost units
-      out of stock         1          60
-      Lost in promotions: 24 units.
+    likely cause  episodes  lost units
+    out of stock         1          60
+    Lost in promotions: 24 units.
 
-      Read 1,008 baskets and 2 products.
+    Read 1,008 baskets and 2 products.
 
-      """
-  })
+    """
 }
 
 const csv_header = "product,from,to,baskets,cause,ended_by,book_stock,lost_units,back_room_units,lost_purchases,shifted_purchases,shifted_to,evidence,promoted_units"
 
 test "a promotion that never sold is lost at the usual share" with scenarios {
-  with_small_store(() => {
-    expect promoted_milk(35, (14, 21), 84).run("episodes store --csv").lines() == [
-      csv_header,
-      "milk,2026-09-20 13:40,2026-09-28 08:40,171,out_of_stock,delivery,0,42,0,42,0,,the book said 0,41",
-    ]
-  })
+  expect promoted_milk(35, (14, 21), 84).run("episodes store --csv").lines() == [
+    csv_header,
+    "milk,2026-09-20 13:40,2026-09-28 08:40,171,out_of_stock,delivery,0,42,0,42,0,,the book said 0,41",
+  ]
 }
 
 test "time that's both promoted and delisted is delisted" with scenarios {
   files = Files { ..promoted_milk(35, (16, 19), 132), delistings: ["milk,2026-09-24,2026-09-24"] }
-  with_small_store(() => {
-    expect files.run("episodes store --csv").lines()[1..] == [
-      "milk,2026-09-22 13:40,2026-09-26 08:10,48,out_of_stock,delivery,0,47,0,47,0,,the book said 0,47",
-    ]
-  })
+  expect files.run("episodes store --csv").lines()[1..] == [
+    "milk,2026-09-22 13:40,2026-09-26 08:10,48,out_of_stock,delivery,0,47,0,47,0,,the book said 0,47",
+  ]
 }
 
 test "a delivery that waits in a promotion costs the back room its pace" with scenarios {
   files = Files { ..promoted_milk(35, (17, 19), 156), deliveries: ["2026-09-25 12:00,milk,300"] }
-  with_small_store(() => {
-    expect files.run().lines()[2]
-      == "  Then      back room: the delivery at 2026-09-25 12:00 wasn't shelved, which cost 7 of the lost units"
-  })
+  expect files.run().lines()[2]
+    == "  Then      back room: the delivery at 2026-09-25 12:00 wasn't shelved, which cost 7 of the lost units"
 }
 
 test "the CSV has episodes that left the range, outlasted a delisting or ended in one"
@@ -1018,14 +886,12 @@ test "the CSV has episodes that left the range, outlasted a delisting or ended i
     delistings: ["milk,2026-09-21,2026-09-27", "tea,2026-09-25,", "jam,2026-09-28 08:00,"],
   }
 
-  with_small_store(() => {
-    expect files.run("episodes store --csv").lines() == [
-      csv_header,
-      "jam,2026-09-22 13:40,,120,out_of_stock,left_range,0,30,0,30,0,,the book said 0,0",
-      "milk,2026-09-20 13:40,2026-10-02 08:40,99,out_of_stock,delivery,0,24,0,24,0,,the book said 0,0",
-      `tea,2026-09-20 13:40,2026-09-29 13:40,96,back_room,nothing_recorded,12,23,23,23,0,,"the book said 12, and sales began again with no delivery",0`,
-    ]
-  })
+  expect files.run("episodes store --csv").lines() == [
+    csv_header,
+    "jam,2026-09-22 13:40,,120,out_of_stock,left_range,0,30,0,30,0,,the book said 0,0",
+    "milk,2026-09-20 13:40,2026-10-02 08:40,99,out_of_stock,delivery,0,24,0,24,0,,the book said 0,0",
+    `tea,2026-09-20 13:40,2026-09-29 13:40,96,back_room,nothing_recorded,12,23,23,23,0,,"the book said 12, and sales began again with no delivery",0`,
+  ]
 }
 
 test "a promoted substitute doesn't pass for a shift" with scenarios {
@@ -1041,37 +907,26 @@ test "a promoted substitute doesn't pass for a shift" with scenarios {
     promotions: ["soy,2026-09-21,2026-09-27"],
   }
 
-  with_small_store(() => {
-    expect files.run() == """
-      milk: no sale from 2026-09-20 13:40 to 2026-09-28 08:40, in 171 baskets
-        Cause     out of stock: the book said 0
-        Ended by  a delivery at 2026-09-28 07:00
-        Lost      about 42 units, in 42 purchases
-        Shifted   about 21 purchases to oat
+  expect files.run() == """
+    milk: no sale from 2026-09-20 13:40 to 2026-09-28 08:40, in 171 baskets
+      Cause     out of stock: the book said 0
+      Ended by  a delivery at 2026-09-28 07:00
+      Lost      about 42 units, in 42 purchases
+      Shifted   about 21 purchases to oat
 
-      likely cause  episodes  lost units
-      out of stock         1          42
+    likely cause  episodes  lost units
+    out of stock         1          42
 
-      Read 840 baskets and 4 products.
+    Read 840 baskets and 4 products.
 
-      """
-  })
+    """
 }
 
 test "a lift that's out of range stops episodes, and not stock" with scenarios {
-  with_tea_shop(() => {
-    write_file(
-      "store/promotions.csv",
-      "product,from,to,lift\ntea,2027-01-04,2027-01-10,{each("0.5", "300")}\n",
-    )
-    expect run_command("episodes store")
-      == refusal("promotions.csv: lift: must be a number from 1 to 100, or blank, on line 2")
-    expect run_command("stock store").exit_code == 0
-  })
-}
-
-fn Files.with_lifts(self, promotions: List<Text>) -> Files {
-  Files { ..self, promotion_columns: "product,from,to,lift", promotions }
+  files = tea_week().with_lifts(["tea,2027-01-04,2027-01-10,{each("0.5", "300")}"])
+  expect files.result()
+    == refusal("promotions.csv: lift: must be a number from 1 to 100, or blank, on line 2")
+  expect files.result("stock store").exit_code == 0
 }
 
 // Milk and tea are each in one basket of four. Both run out as the third week begins, milk for that
@@ -1088,27 +943,25 @@ fn milk_and_tea(back: Int) -> Files {
 
 test "a promotion that never sold is lost at its planned pace, which sets the order and totals"
     with scenarios {
-  with_small_store(() => {
-    expect milk_and_tea(23).with_lifts(["milk,2026-09-21,2026-09-27,3"]).run() == """
-      milk: no sale from 2026-09-20 13:40 to 2026-09-28 08:40, in 171 baskets
-        Cause     out of stock: the book said 0
-        Ended by  a delivery at 2026-09-28 07:00
-        Lost      about 126 units, in 126 purchases
-        Promoted  125 of the lost units
+  expect milk_and_tea(23).with_lifts(["milk,2026-09-21,2026-09-27,3"]).run() == """
+    milk: no sale from 2026-09-20 13:40 to 2026-09-28 08:40, in 171 baskets
+      Cause     out of stock: the book said 0
+      Ended by  a delivery at 2026-09-28 07:00
+      Lost      about 126 units, in 126 purchases
+      Promoted  125 of the lost units
 
-      tea: no sale from 2026-09-20 13:40 to 2026-09-30 08:40, in 219 baskets
-        Cause     out of stock: the book said 0
-        Ended by  a delivery at 2026-09-30 07:00
-        Lost      about 54 units, in 54 purchases
+    tea: no sale from 2026-09-20 13:40 to 2026-09-30 08:40, in 219 baskets
+      Cause     out of stock: the book said 0
+      Ended by  a delivery at 2026-09-30 07:00
+      Lost      about 54 units, in 54 purchases
 
-      likely cause  episodes  lost units
-      out of stock         2         180
-      Lost in promotions: 125 units.
+    likely cause  episodes  lost units
+    out of stock         2         180
+    Lost in promotions: 125 units.
 
-      Read 840 baskets and 3 products.
+    Read 840 baskets and 3 products.
 
-      """
-  })
+    """
 }
 
 test "promotions that overlap have the highest lift, and a blank one is no plan" with scenarios {
@@ -1119,13 +972,11 @@ test "promotions that overlap have the highest lift, and a blank one is no plan"
     "tea,2026-09-21,2026-09-27,",
   ])
 
-  with_small_store(() => {
-    expect files.run("episodes store --csv").lines() == [
-      csv_header,
-      "milk,2026-09-20 13:40,2026-09-28 08:40,171,out_of_stock,delivery,0,105,0,105,0,,the book said 0,104",
-      "tea,2026-09-20 13:40,2026-09-28 08:40,171,out_of_stock,delivery,0,42,0,42,0,,the book said 0,41",
-    ]
-  })
+  expect files.run("episodes store --csv").lines() == [
+    csv_header,
+    "milk,2026-09-20 13:40,2026-09-28 08:40,171,out_of_stock,delivery,0,105,0,105,0,,the book said 0,104",
+    "tea,2026-09-20 13:40,2026-09-28 08:40,171,out_of_stock,delivery,0,42,0,42,0,,the book said 0,41",
+  ]
 }
 
 // The report of a store whose only episode is milk's, which was out of stock until 2026-09-28.
@@ -1149,9 +1000,7 @@ fn milk_report(last_sale: Str, baskets: Int, lost: Int, promoted: Int) -> Text {
 test "promotions that touch keep their own lifts" with scenarios {
   files = promoted_milk(35, (14, 21), 84)
     .with_lifts(["milk,2026-09-21,2026-09-23,2", "milk,2026-09-24,2026-09-27,3"])
-  with_small_store(() => {
-    expect files.run() == milk_report("2026-09-20", 171, 108, 107)
-  })
+  expect files.run() == milk_report("2026-09-20", 171, 108, 107)
 }
 
 test "a few purchases don't set the plan aside, and nothing is lost in a delisting" with scenarios {
@@ -1162,34 +1011,26 @@ test "a few purchases don't set the plan aside, and nothing is lost in a delisti
     delistings: ["milk,2026-09-26,2026-09-27"],
   }
 
-  with_small_store(() => {
-    expect files.with_lifts(["milk,2026-09-21,2026-09-27,3"]).run()
-      == milk_report("2026-09-21", 99, 72, 71)
-  })
+  expect files.with_lifts(["milk,2026-09-21,2026-09-27,3"]).run()
+    == milk_report("2026-09-21", 99, 72, 71)
 }
 
 test "a planned pace is at most one purchase a basket" with scenarios {
   files = promoted_milk(35, (14, 21), 84).with_lifts(["milk,2026-09-21,2026-09-27,10"])
-  with_small_store(() => {
-    expect files.run() == milk_report("2026-09-20", 171, 168, 167)
-  })
+  expect files.run() == milk_report("2026-09-20", 171, 168, 167)
 }
 
 test "a promotion that sold goes by its sales, whatever its lift" with scenarios {
   files = promoted_milk(35, (17, 18), 156)
-  with_small_store(() => {
-    report = files.with_lifts(["milk,2026-09-21,2026-09-27,2"]).run()
-    expect report == files.run() and report.contains("about 23 units, in 23 purchases")
-  })
+  report = files.with_lifts(["milk,2026-09-21,2026-09-27,2"]).run()
+  expect report == files.run() and report.contains("about 23 units, in 23 purchases")
 }
 
 test "a delivery that waits in a promotion that never sold costs the back room the planned pace"
     with scenarios {
   files = Files { ..promoted_milk(35, (14, 21), 84), deliveries: ["2026-09-25 07:00,milk,300"] }
-  with_small_store(() => {
-    expect files.with_lifts(["milk,2026-09-21,2026-09-27,3"]).run().lines()[2]
-      == "  Then      back room: the delivery at 2026-09-25 07:00 wasn't shelved, which cost 54 of the lost units"
-  })
+  expect files.with_lifts(["milk,2026-09-21,2026-09-27,3"]).run().lines()[2]
+    == "  Then      back room: the delivery at 2026-09-25 07:00 wasn't shelved, which cost 54 of the lost units"
 }
 
 // Three cakes come daily, and one sells, but not from day `first` up to day `end`. The rest are
@@ -1203,26 +1044,22 @@ fn cakes(first: Int, end: Int) -> Files {
 }
 
 test "nightly counts of none don't make an episode of a slow seller's eight days" with scenarios {
-  with_small_store(() => {
-    expect cakes(42, 50).run() == "No episodes were found.\n\nRead 2,016 baskets and 2 products.\n"
-  })
+  expect cakes(42, 50).run() == "No episodes were found.\n\nRead 2,016 baskets and 2 products.\n"
 }
 
 test "nightly counts of none don't raise what a slow seller's real gap lost" with scenarios {
-  with_small_store(() => {
-    expect cakes(30, 60).run() == """
-      cake: no sale from 2026-10-06 09:40 to 2026-11-06 09:40, in 743 baskets
-        Cause     phantom stock: the count at 2026-10-06 21:00 found 0, when the book said 2
-        Ended by  a delivery at 2026-11-06 07:00
-        Lost      about 30 units, in 30 purchases
+  expect cakes(30, 60).run() == """
+    cake: no sale from 2026-10-06 09:40 to 2026-11-06 09:40, in 743 baskets
+      Cause     phantom stock: the count at 2026-10-06 21:00 found 0, when the book said 2
+      Ended by  a delivery at 2026-11-06 07:00
+      Lost      about 30 units, in 30 purchases
 
-      likely cause   episodes  lost units
-      phantom stock         1          30
+    likely cause   episodes  lost units
+    phantom stock         1          30
 
-      Read 2,016 baskets and 2 products.
+    Read 2,016 baskets and 2 products.
 
-      """
-  })
+    """
 }
 
 test "goods that come at 09:05 and sell out within the hour are missed every day" with scenarios {
@@ -1257,7 +1094,7 @@ test "goods that come at 09:05 and sell out within the hour are missed every day
     Read 672 baskets and 2 products.
 
     """
-  with_small_store(() => { expect files.run() == expected })
+  expect files.run() == expected
 }
 
 test "a promotion whose goods sell out within an hour is lost at its own pace" with scenarios {
@@ -1272,28 +1109,26 @@ test "a promotion whose goods sell out within an hour is lost at its own pace" w
     promotions: ["tea,2026-09-21 00:00:00,2026-09-28 00:00:00"],
   }
 
-  with_small_store(() => {
-    expect files.run() == """
-      tea: no sale from 2026-09-23 09:55 to 2026-09-28 08:00, in 216 baskets
-        Cause     out of stock: the book said 0
-        Ended by  a delivery at 2026-09-28 07:00
-        Lost      about 215 units, in 215 purchases
-        Promoted  215 of the lost units
+  expect files.run() == """
+    tea: no sale from 2026-09-23 09:55 to 2026-09-28 08:00, in 216 baskets
+      Cause     out of stock: the book said 0
+      Ended by  a delivery at 2026-09-28 07:00
+      Lost      about 215 units, in 215 purchases
+      Promoted  215 of the lost units
 
-      tea: no sale from 2026-09-20 11:55 to 2026-09-23 09:05, in 109 baskets
-        Cause     out of stock: the book said 0
-        Ended by  a delivery at 2026-09-23 09:05
-        Lost      about 108 units, in 108 purchases
-        Promoted  108 of the lost units
+    tea: no sale from 2026-09-20 11:55 to 2026-09-23 09:05, in 109 baskets
+      Cause     out of stock: the book said 0
+      Ended by  a delivery at 2026-09-23 09:05
+      Lost      about 108 units, in 108 purchases
+      Promoted  108 of the lost units
 
-      likely cause  episodes  lost units
-      out of stock         2         323
-      Lost in promotions: 323 units.
+    likely cause  episodes  lost units
+    out of stock         2         323
+    Lost in promotions: 323 units.
 
-      Read 1,344 baskets and 2 products.
+    Read 1,344 baskets and 2 products.
 
-      """
-  })
+    """
 }
 
 // Jam and milk are each in one basket of four, but not in the third week.
@@ -1319,25 +1154,23 @@ test "goods that were written off as the shelf went empty aren't in the back roo
     ],
   }
 
-  with_small_store(() => {
-    expect files.run() == """
-      jam: no sale from 2026-09-20 13:40 to 2026-09-28 08:40, in 171 baskets
-        Cause     out of stock: the book said 0
-        Ended by  a delivery at 2026-09-28 07:00
-        Lost      about 42 units, in 42 purchases
+  expect files.run() == """
+    jam: no sale from 2026-09-20 13:40 to 2026-09-28 08:40, in 171 baskets
+      Cause     out of stock: the book said 0
+      Ended by  a delivery at 2026-09-28 07:00
+      Lost      about 42 units, in 42 purchases
 
-      milk: no sale from 2026-09-20 13:40 to 2026-09-28 08:40, in 171 baskets
-        Cause     out of stock: the book said 0
-        Ended by  a delivery at 2026-09-28 07:00
-        Lost      about 42 units, in 42 purchases
+    milk: no sale from 2026-09-20 13:40 to 2026-09-28 08:40, in 171 baskets
+      Cause     out of stock: the book said 0
+      Ended by  a delivery at 2026-09-28 07:00
+      Lost      about 42 units, in 42 purchases
 
-      likely cause  episodes  lost units
-      out of stock         2          84
+    likely cause  episodes  lost units
+    out of stock         2          84
 
-      Read 840 baskets and 3 products.
+    Read 840 baskets and 3 products.
 
-      """
-  })
+    """
 }
 
 test "goods that a count found in the store aren't missing, however short it was" with scenarios {
@@ -1352,27 +1185,25 @@ test "goods that a count found in the store aren't missing, however short it was
     ],
   }
 
-  with_small_store(() => {
-    expect files.run() == """
-      jam: no sale since 2026-09-20 13:40, in 168 baskets
-        Cause     out of stock: the book said 0
-        Then      back room: the delivery at 2026-09-22 07:00 wasn't shelved, which cost 36 of the lost units
-        Ended by  nothing yet
-        Lost      about 42 units, in 42 purchases
+  expect files.run() == """
+    jam: no sale since 2026-09-20 13:40, in 168 baskets
+      Cause     out of stock: the book said 0
+      Then      back room: the delivery at 2026-09-22 07:00 wasn't shelved, which cost 36 of the lost units
+      Ended by  nothing yet
+      Lost      about 42 units, in 42 purchases
 
-      milk: no sale since 2026-09-20 13:40, in 168 baskets
-        Cause     back room: the count at 2026-09-24 21:00 found 190, when the book said 400
-        Ended by  nothing yet
-        Lost      about 42 units, in 42 purchases
+    milk: no sale since 2026-09-20 13:40, in 168 baskets
+      Cause     back room: the count at 2026-09-24 21:00 found 190, when the book said 400
+      Ended by  nothing yet
+      Lost      about 42 units, in 42 purchases
 
-      likely cause  episodes  lost units
-      out of stock         1           6
-      back room            1          78
+    likely cause  episodes  lost units
+    out of stock         1           6
+    back room            1          78
 
-      Read 504 baskets and 3 products.
+    Read 504 baskets and 3 products.
 
-      """
-  })
+    """
 }
 
 test "one returned unit doesn't change the cause, if more then sells" with scenarios {
@@ -1382,37 +1213,33 @@ test "one returned unit doesn't change the cause, if more then sells" with scena
   }
 
   files.sales.extend(["2026-09-27 13:45,30,jam,-1", "2026-09-27 13:45,30,milk,-1"])
-  with_small_store(() => {
-    expect files.run() == """
-      jam: no sale from 2026-09-20 13:40 to 2026-09-28 08:40, in 171 baskets
-        Cause     unrecorded stock: the book said 0, and sales began again with no delivery
-        Ended by  a customer's return at 2026-09-27 13:45
-        Lost      about 42 units, in 42 purchases
+  expect files.run() == """
+    jam: no sale from 2026-09-20 13:40 to 2026-09-28 08:40, in 171 baskets
+      Cause     unrecorded stock: the book said 0, and sales began again with no delivery
+      Ended by  a customer's return at 2026-09-27 13:45
+      Lost      about 42 units, in 42 purchases
 
-      milk: no sale from 2026-09-20 13:40 to 2026-09-28 08:40, in 171 baskets
-        Cause     back room: the book said 400, and sales began again with no delivery
-        Ended by  a customer's return at 2026-09-27 13:45
-        Lost      about 42 units, in 42 purchases
+    milk: no sale from 2026-09-20 13:40 to 2026-09-28 08:40, in 171 baskets
+      Cause     back room: the book said 400, and sales began again with no delivery
+      Ended by  a customer's return at 2026-09-27 13:45
+      Lost      about 42 units, in 42 purchases
 
-      likely cause      episodes  lost units
-      back room                1          42
-      unrecorded stock         1          42
+    likely cause      episodes  lost units
+    back room                1          42
+    unrecorded stock         1          42
 
-      Read 840 baskets and 3 products.
+    Read 840 baskets and 3 products.
 
-      """
-  })
+    """
 }
 
 test "nor does a slip that's taken off at the till" with scenarios {
   var files = Files { ..jam_and_milk(35), counts: ["2026-09-07 07:00,milk,484"] }
   files.sales.extend(["2026-09-28 08:40,4,milk,1", "2026-09-28 08:40,4,milk,-1"])
-  with_small_store(() => {
-    expect files.run("episodes store --product milk").lines()[1..3] == [
-      "  Cause     back room: the book said 400, and sales began again with no delivery",
-      "  Ended by  a customer's return at 2026-09-28 08:40",
-    ]
-  })
+  expect files.run("episodes store --product milk").lines()[1..3] == [
+    "  Cause     back room: the book said 400, and sales began again with no delivery",
+    "  Ended by  a customer's return at 2026-09-28 08:40",
+  ]
 }
 
 test "an episode with no lift doesn't lose more purchases than it has baskets" with scenarios {
@@ -1421,18 +1248,16 @@ test "an episode with no lift doesn't lose more purchases than it has baskets" w
     (day % 7 > 2 or place < 24 or place % 12 == 11) and not (day == 17 and 0 < place < 23)
   })
 
-  with_small_store(() => {
-    expect files.run() == """
-      tea: no sale from 2026-09-24 08:00 to 2026-09-24 09:55, in 22 baskets
-        Cause     back room: there was no book stock, and sales began again with no delivery
-        Ended by  a sale, with nothing recorded just before it
-        Lost      about 22 units, in 22 purchases
+  expect files.run() == """
+    tea: no sale from 2026-09-24 08:00 to 2026-09-24 09:55, in 22 baskets
+      Cause     back room: there was no book stock, and sales began again with no delivery
+      Ended by  a sale, with nothing recorded just before it
+      Lost      about 22 units, in 22 purchases
 
-      likely cause  episodes  lost units
-      back room            1          22
+    likely cause  episodes  lost units
+    back room            1          22
 
-      Read 1,344 baskets and 2 products.
+    Read 1,344 baskets and 2 products.
 
-      """
-  })
+    """
 }

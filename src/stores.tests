@@ -1,17 +1,67 @@
 // Made-up stores for the tests that run the whole command.
+import server/scenarios { CommandResult, run_command }
+import ./main { with_disk }
 import ./wall_time { seconds_per_day, seconds_per_hour }
 
-// The rows of a store's files, without their headers.
+// The rows of a store's files, without their headers. An optional file is left out if it has no
+// rows, unless the store `has_every_file`. The one that's named as `missing` is always left out.
 pub data Files {
   sales: List<Text>,
   deliveries: List<Text> = [],
   counts: List<Text> = [],
-  substitutes: List<Text> = [],
   hours: List<Text> = [],
   outages: List<Text> = [],
-  promotion_columns: Text = "product,from,to",
+  substitutes: List<Text> = [],
   promotions: List<Text> = [],
   delistings: List<Text> = [],
+  stock_columns: Text = "time,product,units",
+  promotion_columns: Text = "product,from,to",
+  last_line_end: Text = "\n",
+  has_every_file: Bool = false,
+  missing: Text? = none,
+}
+
+pub fn Files.with_sales(self, rows: [Text]) -> Files { Files { ..self, sales: @sales + rows } }
+
+pub fn Files.with_lifts(self, promotions: List<Text>) -> Files {
+  Files { ..self, promotion_columns: "product,from,to,lift", promotions }
+}
+
+// The path and the text of each file, in a folder that's named store.
+pub fn Files.on_disk(self) -> List<(Text, Text)> {
+  required: List<(Text, Text, List<Text>)> = [
+    ("sales.csv", "time,receipt,product,units", @sales),
+    ("deliveries.csv", @stock_columns, @deliveries),
+    ("counts.csv", @stock_columns, @counts),
+    ("hours.csv", "day,opens,closes", @hours),
+  ]
+
+  optional: List<(Text, Text, List<Text>)> = [
+    ("outages.csv", "from,to", @outages),
+    ("substitutes.csv", "product,substitute", @substitutes),
+    ("promotions.csv", @promotion_columns, @promotions),
+    ("delistings.csv", "product,from,to", @delistings),
+  ]
+
+  (required + optional.filter(((_, _, rows)) => @has_every_file or not rows.is_empty()))
+    .filter(((name, _, _)) => @missing != name)
+    .map(((name, header, rows)) => {
+      ("store/{name}", "{header}{rows.map(row => "\n{row}").join("")}{@last_line_end}")
+    })
+}
+
+// Runs a command on a new machine that has just these files.
+pub fn Files.result(self, command: Str = "episodes store") -> CommandResult {
+  var result = CommandResult {}
+  with_disk(@on_disk(), () => { result = run_command(command) })
+  result
+}
+
+// What the command prints. It has to succeed.
+pub fn Files.run(self, command: Str = "episodes store") -> Text {
+  result = @result(command)
+  expect result.exit_code == 0
+  result.stdout
 }
 
 // A shop opens daily at 08:00 for this many `hours`, and has a basket at these `minutes` past each.
