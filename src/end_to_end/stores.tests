@@ -1,7 +1,8 @@
-// Made-up stores for the tests that run the whole command.
+// Made-up stores for the tests that run the whole command. The other files here have those tests,
+// by topic.
 import server/scenarios { CommandResult, run_command }
-import ./main { with_disk }
-import ./wall_time { seconds_per_day, seconds_per_hour }
+import /src/main { with_disk }
+import /src/wall_time { seconds_per_day, seconds_per_hour }
 
 // The rows of a store's files, without their headers. An optional file is left out if it has no
 // rows, unless the store `has_every_file`. The one that's named as `missing` is always left out.
@@ -132,3 +133,72 @@ pub fn Shop.selling(
     hours: weekdays.map(day => "{day},08:00,{8 + @hours}:00"),
   }
 }
+
+pub fn small_store() -> Files {
+  Files {
+    sales: ["2027-01-04 09:30,1,tea,2", "2027-01-04 09:30,1,jam,1", "2027-01-05 10:00,2,tea,1"],
+    deliveries: ["2027-01-05 07:00,tea,6"],
+    counts: ["2027-01-04 08:00,tea,12"],
+    missing: "hours.csv",
+  }
+}
+
+// Tea is in one of the grocer's baskets in ten, but not on Wednesday or Thursday, when half of
+// those who wanted it take coffee. Jam is out on Wednesday.
+fn is_grocery_purchase(name: Str, day: Int, place: Int) -> Bool {
+  is_tea_out = day is 2 | 3
+  match name {
+    "jam" => place % 10 == 2 and day != 2
+    "coffee" => place % 10 == 5 or (place % 20 == 0 and is_tea_out)
+    else => place % 10 == 0 and not is_tea_out
+  }
+}
+
+// A week in which the grocer sells these goods, two at a time. The book has 12 of tea when that
+// runs out, and more comes on Friday.
+pub fn tea_week(names: [Str] = ["tea"]) -> Files {
+  Files {
+    ..grocer.selling(7, names, is_grocery_purchase, units: 2),
+    counts: ["2027-01-04 07:00,tea,156"],
+    deliveries: ["2027-01-08 07:00,tea,300"],
+  }
+}
+
+pub fn tea_and_coffee() -> Files {
+  Files { ..tea_week(["tea", "coffee"]), substitutes: ["tea,coffee"] }
+}
+
+// Whether one of the dairy's baskets has its goods. They're in every other one, apart from its
+// `empty_weeks`, which begin with the third.
+pub fn is_dairy_purchase(day: Int, hour: Int, empty_weeks: Int = 1) -> Bool {
+  hour % 2 == 0 and not (14 <= day < 14 + 7 * empty_weeks)
+}
+
+// The dairy sells these goods for two weeks, and then for as many as they were out.
+pub fn dairy_gap(names: [Str], empty_weeks: Int = 1) -> Files {
+  dairy.selling(
+    14 + 14 * empty_weeks,
+    names,
+    (_, day, hour) => is_dairy_purchase(day, hour, empty_weeks),
+  )
+}
+
+// Jam and milk are each in one basket of four, but not in the third week.
+pub fn jam_and_milk(day_count: Int) -> Files {
+  kiosk.selling(day_count, ["jam", "milk"], (_, day, place) => place % 4 == 3 and day / 7 != 2)
+}
+
+// Milk is in one basket of four, and in every one of the third week's, but not on its `empty` days.
+// Its book has nothing as they begin, and a delivery ends them.
+pub fn promoted_milk(day_count: Int, empty: (Int, Int), stock: Int) -> Files {
+  Files {
+    ..kiosk.selling(day_count, ["milk"], (_, day, place) => {
+      (place % 4 == 3 or day / 7 == 2) and not (empty.0 <= day < empty.1)
+    }),
+    deliveries: ["{kiosk.time(empty.1, "07:00")},milk,300"],
+    counts: ["2026-09-07 07:00,milk,{stock}"],
+    promotions: ["milk,2026-09-21,2026-09-27"],
+  }
+}
+
+pub const csv_header = "product,from,to,baskets,cause,ended_by,book_stock,lost_units,back_room_units,lost_purchases,shifted_purchases,shifted_to,evidence,promoted_units"
