@@ -1,7 +1,7 @@
 // The command line, its output and its refusals. These tests run the real main on a simulated
 // machine, as do those of each rule in end_to_end/.
 import server/scenarios { CommandResult, start_command }
-import ./end_to_end/stores { Files, csv_header, small_store, tea_and_coffee, tea_week }
+import ./end_to_end/stores { Files, csv_header, kiosk, small_store, tea_and_coffee, tea_week }
 
 // Runs a scene on a machine whose disk has these files, each of which is a path and its text.
 pub fn with_disk(files: [(Text, Text)], scene: fn()) {
@@ -56,6 +56,28 @@ test "--product changes none of its product's figures" with scenarios {
   expect tea.contains("coffee: 24") and jam.contains("coffee: 9")
   expect files.run("episodes store --csv --product tea").lines() == [header, tea]
   expect files.run("episodes store --csv --product jam").lines() == [header, jam]
+}
+
+test "--odds 100 finds a gap that's too short for the usual odds" with scenarios {
+  files = Files {
+    ..kiosk.selling(35, ["milk"], (_, day, place) => place % 4 == 3 and day is not 19 | 20),
+    deliveries: ["2026-09-28 07:00,milk,100"],
+    counts: ["2026-09-07 07:00,milk,114"],
+  }
+
+  expect files.run().starts_with("No episodes")
+  expect files.run("episodes store --odds 100") == """
+    milk: no sale from 2026-09-25 13:40 to 2026-09-28 08:40, in 51 baskets
+      Cause     out of stock: the book said 0
+      Ended by  a delivery at 2026-09-28 07:00
+      Lost      about 12 units, in 12 purchases
+
+    likely cause  episodes  lost units
+    out of stock         1          12
+
+    Read 840 baskets and 2 products.
+
+    """
 }
 
 test "a reader that goes away ends the tool with 141" with scenarios {

@@ -1,6 +1,6 @@
 // What counts, remnants, write-offs, returns and stray sales show about the cause.
 import server/scenarios
-import ./stores { Files, dairy, dairy_gap, grocer, is_dairy_purchase, jam_and_milk, tea_week }
+import ./stores { Files, dairy, dairy_gap, grocer, is_dairy_purchase, kiosk_gap, tea_week }
 
 test "the book says twelve, yet none has sold for days" with scenarios {
   files = Files {
@@ -16,6 +16,44 @@ test "the book says twelve, yet none has sold for days" with scenarios {
   ]
 }
 
+test "with no count, a write-off or a delivery's timing shows whether the book's goods existed"
+    with scenarios {
+  files = Files {
+    ..kiosk_gap(["jam", "milk", "tea"]),
+    deliveries: [
+      "2026-09-26 21:00,jam,-12",
+      "2026-09-28 07:00,jam,100",
+      "2026-09-28 07:00,milk,100",
+      "2026-09-23 07:00,tea,100",
+    ],
+    counts: ["2026-09-07 07:00,jam,96", "2026-09-07 07:00,milk,96", "2026-09-07 07:00,tea,96"],
+  }
+
+  expect files.run() == """
+    jam: no sale from 2026-09-20 13:40 to 2026-09-28 08:40, in 171 baskets
+      Cause     phantom stock: the book said 12, until the write-off at 2026-09-26 21:00
+      Ended by  a delivery at 2026-09-28 07:00
+      Lost      about 42 units, in 42 purchases
+
+    milk: no sale from 2026-09-20 13:40 to 2026-09-28 08:40, in 171 baskets
+      Cause     phantom stock: the book said 12, and nothing sold until more arrived
+      Ended by  a delivery at 2026-09-28 07:00
+      Lost      about 42 units, in 42 purchases
+
+    tea: no sale from 2026-09-20 13:40 to 2026-09-28 08:40, in 171 baskets
+      Cause     back room: the book said 12, and a delivery didn't bring sales back
+      Ended by  a sale, with nothing recorded just before it
+      Lost      about 42 units, in 42 purchases
+
+    likely cause   episodes  lost units
+    phantom stock         2          84
+    back room             1          42
+
+    Read 840 baskets and 4 products.
+
+    """
+}
+
 test "a count correction that ends an episode is named" with scenarios {
   files = Files {
     ..tea_week(),
@@ -29,9 +67,40 @@ test "a count correction that ends an episode is named" with scenarios {
   ]
 }
 
+test "a count that ends an episode is a correction only if it differs from the book"
+    with scenarios {
+  files = Files {
+    ..kiosk_gap(["jam", "milk"]),
+    counts: [
+      "2026-09-07 07:00,jam,84",
+      "2026-09-07 07:00,milk,184",
+      "2026-09-28 07:00,jam,100",
+      "2026-09-28 07:00,milk,100",
+    ],
+  }
+
+  expect files.run() == """
+    jam: no sale from 2026-09-20 13:40 to 2026-09-28 08:40, in 171 baskets
+      Cause     back room: the count at 2026-09-28 07:00 found 100, when the book said 0
+      Ended by  a count correction at 2026-09-28 07:00
+      Lost      about 42 units, in 42 purchases
+
+    milk: no sale from 2026-09-20 13:40 to 2026-09-28 08:40, in 171 baskets
+      Cause     back room: the count at 2026-09-28 07:00 found 100, when the book said 100
+      Ended by  a count at 2026-09-28 07:00
+      Lost      about 42 units, in 42 purchases
+
+    likely cause  episodes  lost units
+    back room            2          84
+
+    Read 840 baskets and 3 products.
+
+    """
+}
+
 test "goods that a count found in the store aren't missing, however short it was" with scenarios {
   files = Files {
-    ..jam_and_milk(21),
+    ..kiosk_gap(["jam", "milk"], day_count: 21),
     deliveries: ["2026-09-22 07:00,jam,500"],
     counts: [
       "2026-09-07 07:00,jam,84",
@@ -142,6 +211,53 @@ test "a remnant that a later count confirms is out of stock, until a delivery wa
     """
 }
 
+test "a remnant before a delivery leaves the first count's cause, and one written off isn't sought"
+    with scenarios {
+  files = Files {
+    ..kiosk_gap(["jam", "milk", "tea"]),
+    deliveries: [
+      "2026-09-28 07:00,jam,100",
+      "2026-09-28 07:00,milk,100",
+      "2026-09-21 21:05,tea,-2",
+    ],
+    counts: [
+      "2026-09-07 07:00,jam,484",
+      "2026-09-07 07:00,milk,484",
+      "2026-09-07 07:00,tea,86",
+      "2026-09-22 21:00,jam,400",
+      "2026-09-25 21:00,jam,2",
+      "2026-09-22 21:00,milk,190",
+      "2026-09-25 21:00,milk,2",
+      "2026-09-21 21:00,tea,2",
+    ],
+  }
+
+  expect files.run() == """
+    jam: no sale from 2026-09-20 13:40 to 2026-09-28 08:40, in 171 baskets
+      Cause     back room: the count at 2026-09-22 21:00 found 400, when the book said 400
+      Ended by  a delivery at 2026-09-28 07:00
+      Lost      about 42 units, in 42 purchases
+
+    milk: no sale from 2026-09-20 13:40 to 2026-09-28 08:40, in 171 baskets
+      Cause     phantom stock: the count at 2026-09-22 21:00 found 190, when the book said 400
+      Ended by  a delivery at 2026-09-28 07:00
+      Lost      about 42 units, in 42 purchases
+
+    tea: no sale from 2026-09-20 13:40 to 2026-09-28 08:40, in 171 baskets
+      Cause     out of stock: the count at 2026-09-21 21:00 found 2, when the book said 2
+      Ended by  a sale, with nothing recorded just before it
+      Lost      about 42 units, in 42 purchases
+
+    likely cause   episodes  lost units
+    out of stock          1          42
+    phantom stock         1          42
+    back room             1          42
+
+    Read 840 baskets and 4 products.
+
+    """
+}
+
 test "writing off the book's twelve after days with no sale doesn't make it out of stock"
     with scenarios {
   files = Files {
@@ -155,7 +271,7 @@ test "writing off the book's twelve after days with no sale doesn't make it out 
 
 test "goods that were written off as the shelf went empty aren't in the back room" with scenarios {
   files = Files {
-    ..jam_and_milk(35),
+    ..kiosk_gap(["jam", "milk"]),
     deliveries: [
       "2026-09-20 21:05,milk,-20",
       "2026-09-28 07:00,milk,500",
@@ -192,7 +308,7 @@ test "goods that were written off as the shelf went empty aren't in the back roo
 
 test "one returned unit doesn't change the cause, if more then sells" with scenarios {
   var files = Files {
-    ..jam_and_milk(35),
+    ..kiosk_gap(["jam", "milk"]),
     counts: ["2026-09-07 07:00,jam,84", "2026-09-07 07:00,milk,484"],
   }
 
@@ -219,7 +335,7 @@ test "one returned unit doesn't change the cause, if more then sells" with scena
 
 test "a slip that's taken off at the till doesn't change the cause, if more then sells"
     with scenarios {
-  var files = Files { ..jam_and_milk(35), counts: ["2026-09-07 07:00,milk,484"] }
+  var files = Files { ..kiosk_gap(["jam", "milk"]), counts: ["2026-09-07 07:00,milk,484"] }
   files.sales.extend(["2026-09-28 08:40,4,milk,1", "2026-09-28 08:40,4,milk,-1"])
   expect files.run("episodes store --product milk").lines()[1..3] == [
     "  Cause     back room: the book said 400, and sales began again with no delivery",

@@ -11,6 +11,43 @@ test "stock lists the book stock, now or at an earlier time" with scenarios {
   expect small_store().result("stock store --at noon").exit_code == 2
 }
 
+// Some of its sales and deliveries have the time of a count.
+fn busy_morning() -> Files {
+  Files {
+    sales: [
+      "2026-09-07 09:00,1,jam,2",
+      "2026-09-07 09:00,1,tea,3",
+      "2026-09-07 10:00,2,tea,4",
+      "2026-09-07 11:00,3,tea,-1",
+      "2026-09-07 11:00,4,jam,9",
+    ],
+    deliveries: [
+      "2026-09-07 09:00,tea,24",
+      "2026-09-07 10:00,tea,6",
+      "2026-09-07 12:00,tea,-2",
+      "2026-09-07 09:00,rice,10",
+    ],
+    counts: ["2026-09-07 08:00,jam,5", "2026-09-07 08:00,tea,50", "2026-09-07 09:00,tea,20"],
+  }
+}
+
+test "a count includes all that has its time, and a book may be below zero" with scenarios {
+  expect busy_morning().run("stock store") == """
+    product   book stock
+    jam               -6
+    rice     not counted
+    tea               21
+
+    """
+}
+
+test "two different counts of a product at one time are refused" with scenarios {
+  var files = busy_morning()
+  files.counts.push("2026-09-07 09:00,tea,21")
+  result = files.result("stock store")
+  expect result.exit_code == 2 and result.stdout == "" and result.stderr.contains("counts.csv")
+}
+
 // With so few products and times, rows often share them.
 type Ware = jam | tea
 type Minute = Int where 0 <= it <= 5

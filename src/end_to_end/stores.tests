@@ -183,9 +183,9 @@ pub fn dairy_gap(names: [Str], empty_weeks: Int = 1) -> Files {
   )
 }
 
-// Jam and milk are each in one basket of four, but not in the third week.
-pub fn jam_and_milk(day_count: Int) -> Files {
-  kiosk.selling(day_count, ["jam", "milk"], (_, day, place) => place % 4 == 3 and day / 7 != 2)
+// These goods are each in one of the kiosk's baskets in four, but not in the third week.
+pub fn kiosk_gap(names: [Str], day_count: Int = 35) -> Files {
+  kiosk.selling(day_count, names, (_, day, place) => place % 4 == 3 and day / 7 != 2)
 }
 
 // Milk is in one basket of four, and in every one of the third week's, but not on its `empty` days.

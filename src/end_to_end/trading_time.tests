@@ -1,6 +1,6 @@
 // Closed hours and outages are no evidence.
 import server/scenarios
-import ./stores { Files, grocer, tea_and_coffee, tea_week }
+import ./stores { Files, grocer, kiosk, kiosk_gap, tea_and_coffee, tea_week }
 
 test "a crowd in closed hours or an outage changes no episode or estimate" with scenarios {
   crowd = List.filled_by(600, number => {
@@ -20,6 +20,33 @@ test "a recorded outage explains a silence, and its baskets are accounted for" w
 
     Read 2,520 baskets and 2 products.
     Not used as evidence: 720 baskets in closed hours or outages.
+
+    """
+}
+
+test "a holiday and an outage inside an episode add nothing to its baskets or its loss"
+    with scenarios {
+  saffron = kiosk.sales(35, ["saffron"], (_, day, place) => day is 2 | 9 | 30 and place == 23)
+  var files = Files {
+    ..kiosk_gap(["milk"]).with_sales(saffron),
+    deliveries: ["2026-09-28 07:00,milk,100"],
+    counts: ["2026-09-07 07:00,milk,84"],
+    outages: ["2026-09-22 00:00:00,2026-09-23 00:00:00"],
+  }
+
+  files.hours.push("2026-09-24,,")
+  expect files.run() == """
+    milk: no sale from 2026-09-20 13:40 to 2026-09-28 08:40, in 123 baskets
+      Cause     out of stock: the book said 0
+      Ended by  a delivery at 2026-09-28 07:00
+      Lost      about 30 units, in 30 purchases
+
+    likely cause  episodes  lost units
+    out of stock         1          30
+
+    Read 840 baskets and 3 products.
+    Not used as evidence: 48 baskets in closed hours or outages.
+    Sold too seldom to judge: saffron.
 
     """
 }
