@@ -70,18 +70,18 @@ pub fn entries_during(span: Span, book: Book) -> Range {
 
 // An episode's part of the book. Its cause goes by the book and the counts from position `start`.
 // Up to `remnant` units are too few to stock a shelf.
-data Records { book: read Book, span: Span, during: Range, start: Size, remnant: Size }
+data EpisodeBook { book: read Book, span: Span, during: Range, start: Size, remnant: Size }
   where during.first <= start <= during.end <= book.entries.size
 
-fn Records.first(self, from: Size, is_wanted: fn(Entry) -> Bool) -> Size? {
+fn EpisodeBook.first(self, from: Size, is_wanted: fn(Entry) -> Bool) -> Size? {
   from + try @book.entries[from..@during.end].find_where(is_wanted)
 }
 
-fn Records.last(self, is_wanted: fn(Entry) -> Bool) -> Size? {
+fn EpisodeBook.last(self, is_wanted: fn(Entry) -> Bool) -> Size? {
   @during.first + try @book.entries[@during.first..@during.end].find_last_where(is_wanted)
 }
 
-fn Records.count_at(self, position: Size) -> Count {
+fn EpisodeBook.count_at(self, position: Size) -> Count {
   entry = @book.entries[position]
   Count { time: entry.time, found: entry.units, book: @book.stock_before(position) }
 }
@@ -89,7 +89,7 @@ fn Records.count_at(self, position: Size) -> Count {
 fn is_delivery_or_count(entry: Entry) -> Bool { entry.kind is :delivery | :count }
 fn shows_goods(stock: Int?) -> Bool { stock is some(units) and units > 0 }
 
-spec fn Records.returns_until(self, position: Int) -> Int {
+spec fn EpisodeBook.returns_until(self, position: Int) -> Int {
   if not (@during.first <= position <= @book.entries.size) { return 0 }
   @book.entries[@during.first..position].sum(e => if e.kind == :customer_return {
     e.units
@@ -98,13 +98,13 @@ spec fn Records.returns_until(self, position: Int) -> Int {
   })
 }
 
-spec fn Records.has_no_returns(self) -> Bool {
+spec fn EpisodeBook.has_no_returns(self) -> Bool {
   every at in @during.first..@during.end { @book.entries[at].kind != :customer_return }
 }
 
 // The units that customers brought back during the episode, before this position. They weren't in
 // the store when the shelf went empty.
-fn Records.returned_before(self, position: Size) -> Int {
+fn EpisodeBook.returned_before(self, position: Size) -> Int {
   claim result >= 0 and result == @returns_until(position)
   claim if @has_no_returns() and position <= @during.end { result == 0 }
 
@@ -115,17 +115,36 @@ fn Records.returned_before(self, position: Size) -> Int {
   })
 }
 
-// Whether the entry is a count that found nothing but returns.
-fn Records.is_empty_count(self, at: Size) -> Bool {
-  @book.entries[at].kind == :count and @book.entries[at].units <= @returned_before(at)
+// What's left of some units that were in the store before this position, without those returns.
+fn EpisodeBook.without_returns(self, units: Int, position: Size) -> Int {
+  units - @returned_before(position)
 }
 
-// Whether the entry is a count that found no more than a remnant, apart from returns.
-fn Records.is_remnant_count(self, at: Size) -> Bool {
-  @book.entries[at].kind == :count and @book.entries[at].units - @returned_before(at) <= @remnant
+fn EpisodeBook.stock_without_returns(self, position: Size) -> Int? {
+  @without_returns(try @book.stock_before(position), position)
 }
 
-fn Records.last_empty_count(self) -> Size? {
+// Whether the book had more than returns before this position.
+fn EpisodeBook.has_goods_before(self, position: Size) -> Bool {
+  @stock_without_returns(position) is some(units) and units > 0
+}
+
+// The book stock before a position, or 0 if that's nothing but returns. One that has more is taken
+// as it is, since it may be the returns that were written off.
+fn EpisodeBook.stock_unless_all_returns(self, position: Size) -> Int? {
+  units = try @book.stock_before(position)
+  if @has_goods_before(position) { units } else { min(units, 0) }
+}
+
+// Whether the entry is a count that found no more than this many units, apart from returns.
+fn EpisodeBook.is_count_of_at_most(self, units: Int, at: Size) -> Bool {
+  @book.entries[at].kind == :count and @without_returns(@book.entries[at].units, at) <= units
+}
+
+fn EpisodeBook.is_empty_count(self, at: Size) -> Bool { @is_count_of_at_most(0, at) }
+fn EpisodeBook.is_remnant_count(self, at: Size) -> Bool { @is_count_of_at_most(@remnant, at) }
+
+fn EpisodeBook.last_empty_count(self) -> Size? {
   claim if result is some(at) {
     @during.first <= at < @during.end and @book.entries[at].kind == :count
   }
@@ -144,7 +163,7 @@ fn Records.last_empty_count(self) -> Size? {
 }
 
 // Whether returns supplied all that was sold from the episode's end to the next delivery or count.
-fn Records.sold_only_returns(self) -> Bool {
+fn EpisodeBook.sold_only_returns(self) -> Bool {
   var left = @returned_before(@during.end)
   for entry in @book.entries[@during.end..] {
     if left < 0 or is_delivery_or_count(entry) { break }
@@ -154,25 +173,17 @@ fn Records.sold_only_returns(self) -> Bool {
   left >= 0
 }
 
-// The book stock before a position in the episode, which is 0 if it has nothing but returns.
-fn Records.stock_before(self, position: Size) -> Int? {
-  units = try @book.stock_before(position)
-  if 0 < units <= @returned_before(position) { 0 } else { units }
+fn EpisodeBook.empties_book(self, at: Size) -> Bool {
+  @book.entries[at].kind == :write_off and @has_goods_before(at) and not @has_goods_before(at + 1)
 }
 
-fn Records.empties_book(self, at: Size) -> Bool {
-  @book.entries[at].kind == :write_off
-    and shows_goods(@stock_before(at))
-    and not shows_goods(@stock_before(at + 1))
-}
-
-spec fn Records.starts_empty(self) -> Bool {
+spec fn EpisodeBook.starts_empty(self) -> Bool {
   @book.stock_before(@start) is some(units) and units <= @returns_until(@start)
 }
 
 // The same records, starting after the last write-off that emptied the book by `halfway`.
-fn Records.after_early_write_offs(self, halfway: Time) -> Records {
-  claim identical(result, Records { ..self, start: result.start })
+fn EpisodeBook.after_early_write_offs(self, halfway: Time) -> EpisodeBook {
+  claim identical(result, EpisodeBook { ..self, start: result.start })
   claim result.start == @start or result.starts_empty()
   claim every at in @during.first..@during.end {
     if @has_no_returns() and is_emptied_at(at, @book) and @book.entries[at].time <= halfway {
@@ -182,22 +193,22 @@ fn Records.after_early_write_offs(self, halfway: Time) -> Records {
 
   for at in reverse @during.first..@during.end {
     if @book.entries[at].time <= halfway and @empties_book(at) {
-      return Records { ..self, start: at + 1 }
+      return EpisodeBook { ..self, start: at + 1 }
     }
   }
 
   self
 }
 
-fn Records.lowest_book(self) -> Int? {
+fn EpisodeBook.lowest_book(self) -> Int? {
   claim if @starts_empty() { result is some(units) and units <= 0 }
 
   end = @first(@start, is_delivery_or_count) else @during.end
-  var lowest = try @stock_before(end)
+  var lowest = try @stock_unless_all_returns(end)
   for at in @start..end {
     invariant at == @start or not @starts_empty() or lowest <= 0
 
-    lowest = min(lowest, try @stock_before(at))
+    lowest = min(lowest, try @stock_unless_all_returns(at))
   }
 
   lowest
@@ -205,8 +216,8 @@ fn Records.lowest_book(self) -> Int? {
 
 // The delivery that's judged to have come just before the sale that ended the episode, though it
 // was booked later that day. The book keeps it at its booked time, and had to have no more than a
-// remnant, apart from these `returns`.
-fn Records.late_booking_beside(self, returns: Int) -> Entry? {
+// remnant, apart from returns.
+fn EpisodeBook.late_booking(self) -> Entry? {
   claim if result is not none {
     @span.to is some(to) and any at in @during.end..@book.entries.size {
       @book.entries[at].kind == :delivery
@@ -215,7 +226,7 @@ fn Records.late_booking_beside(self, returns: Int) -> Entry? {
   }
 
   day = day_of(try @span.to)
-  if (try @book.stock_before(@during.end)) - returns > @remnant { return none }
+  if (try @stock_without_returns(@during.end)) > @remnant { return none }
   if @first(@during.first, entry => entry.kind == :delivery) is not none { return none }
   for entry in @book.entries[@during.end..] {
     if day_of(entry.time) != day { break }
@@ -225,17 +236,20 @@ fn Records.late_booking_beside(self, returns: Int) -> Entry? {
   none
 }
 
-fn Records.late_booking(self) -> Entry? { @late_booking_beside(@returned_before(@during.end)) }
-
 // The units of such a delivery that had come before the entry at this position, and weren't booked.
-fn Records.unbooked_before(self, position: Size) -> Int {
+fn EpisodeBook.unbooked_before(self, position: Size) -> Int {
   late = @late_booking() else return 0
   if position >= @during.end and @book.entries[position].time < late.time { late.units } else { 0 }
 }
 
-fn Records.ending(self, is_stalled: fn(Wait) -> Bool) -> Ending {
+fn EpisodeBook.ending(self, is_stalled: fn(Wait) -> Bool) -> Ending {
   if @span.to is none { return :ongoing }
-  if @late_booking_beside(0) is some(late) { return :delivery(late.time) }
+
+  // Returns don't count toward the cause, but they can end an episode. If they took the book over a
+  // remnant, the sale needs no late booking to explain it.
+  is_book_low = @book.stock_before(@during.end) is some(units) and units <= @remnant
+  if is_book_low and @late_booking() is some(late) { return :delivery(late.time) }
+
   for kind in [Kind.delivery, :count, :customer_return] {
     at = @last(entry => entry.kind == kind) else continue
     time = @book.entries[at].time
@@ -251,7 +265,7 @@ fn Records.ending(self, is_stalled: fn(Wait) -> Bool) -> Ending {
 }
 
 // How long a delivery's goods, or those of a later one, were there to be shelved.
-fn Records.wait_after(self, delivery: Size) -> Wait {
+fn EpisodeBook.wait_after(self, delivery: Size) -> Wait {
   claim result.since == @book.entries[delivery].time
 
   var gone = List<Span>(), held = 0, gone_since: Time? = none, is_counted = false
@@ -265,7 +279,12 @@ fn Records.wait_after(self, delivery: Size) -> Wait {
       is_counted = true
     } else if entry.kind == :write_off and held > 0 {
       // One of more than was delivered is partly of older stock, so the book says what it left.
-      left = if entry.units > held { @stock_before(at + 1) else 0 } else { held - entry.units }
+      left = if entry.units > held {
+        @stock_unless_all_returns(at + 1) else 0
+      } else {
+        held - entry.units
+      }
+
       is_all_gone = at + 1 == @start or (is_counted and @empties_book(at))
       held = if is_all_gone { 0 } else { left.clamp(0, held) }
       if held == 0 { gone_since = entry.time }
@@ -278,7 +297,7 @@ fn Records.wait_after(self, delivery: Size) -> Wait {
 
 // The first delivery since any count of none, unless all that came was soon written off or sent
 // away.
-fn Records.lasting_delivery(self, is_stalled: fn(Wait) -> Bool) -> Size? {
+fn EpisodeBook.lasting_delivery(self, is_stalled: fn(Wait) -> Bool) -> Size? {
   delivery = try @first(@last_empty_count() else @during.first, entry => entry.kind == :delivery)
   wait = @wait_after(delivery)
   last = try @last(entry => entry.kind == :delivery)
@@ -293,7 +312,7 @@ data Verdict { cause: Cause, reason: Reason, delivery: Size? = none, leftover: I
 
 // Goods that a count found were in the back room, unless they were a remnant, and no other count
 // found more before the next delivery.
-fn Records.judge_counted_goods(self, count: Size) -> Verdict {
+fn EpisodeBook.judge_counted_goods(self, count: Size) -> Verdict {
   delivery = @first(count, entry => entry.kind == :delivery)
   end = delivery else @during.end
   for at in count..end {
@@ -302,24 +321,22 @@ fn Records.judge_counted_goods(self, count: Size) -> Verdict {
     }
   }
 
-  stock = @book.stock_before(end) else panic("it has been counted")
+  left = @stock_without_returns(end) else panic("it has been counted")
   Verdict {
     cause: :out_of_stock,
     reason: :counted(@count_at(count)),
     delivery,
-    leftover: max(stock - @returned_before(end), 0),
+    leftover: max(left, 0),
   }
 }
 
 // A count of none settles the matter, unless the next one finds the goods after all.
-fn Records.judge_empty_count(self, last_empty: Size) -> Verdict {
+fn EpisodeBook.judge_empty_count(self, last_empty: Size) -> Verdict {
   next = @first(last_empty + 1, is_delivery_or_count)
   if next is some(at) and @book.entries[at].kind == :count { return @judge_counted_goods(at) }
 
   for at in @start..=last_empty {
-    if @is_empty_count(at)
-        and @book.stock_before(at) is some(book)
-        and book > @returned_before(at) {
+    if @is_empty_count(at) and @has_goods_before(at) {
       return Verdict { cause: :phantom_stock, reason: :counted(@count_at(at)), delivery: next }
     }
   }
@@ -328,12 +345,12 @@ fn Records.judge_empty_count(self, last_empty: Size) -> Verdict {
 }
 
 // The position of the first count from this one on, even if it came after the episode's end.
-fn Records.next_count(self, from: Size) -> Size? {
+fn EpisodeBook.next_count(self, from: Size) -> Size? {
   from + try @book.entries[from..].find_where(entry => entry.kind == :count)
 }
 
 // The position of the episode's last count before a delivery follows the one at this position.
-fn Records.last_recount(self, count: Size) -> Size {
+fn EpisodeBook.last_recount(self, count: Size) -> Size {
   end = @first(count, entry => entry.kind == :delivery) else @during.end
   last = @book.entries[count..end].find_last_where(entry => entry.kind == :count)
   count + (last else panic("the first is a count"))
@@ -341,14 +358,14 @@ fn Records.last_recount(self, count: Size) -> Size {
 
 // How many of a delivery's units a later count found. It came to a store with nothing but returns
 // and a `leftover`, so the count has to account first for them, and for all that has moved since.
-fn Records.found_of(self, delivery: Size, count: Size, leftover: Int) -> Int {
+fn EpisodeBook.found_of(self, delivery: Size, count: Size, leftover: Int) -> Int {
   moved = @book.entries[delivery + 1..count].sum(entry => entry.movement())
-  @book.entries[count].units - leftover - @returned_before(delivery) - moved
+  @without_returns(@book.entries[count].units - moved, delivery) - leftover
 }
 
 // The next count, if it found most of a delivery missing. More than a remnant of it during the
 // episode shows that it came all the same.
-fn Records.count_that_missed(self, delivery: Size, leftover: Int = 0) -> Count? {
+fn EpisodeBook.count_that_missed(self, delivery: Size, leftover: Int = 0) -> Count? {
   count = try @next_count(delivery)
   if count < @during.end {
     last = @last_recount(count)
@@ -363,7 +380,7 @@ fn Records.count_that_missed(self, delivery: Size, leftover: Int = 0) -> Count? 
 
 // The book's `units`, which the count at this position confirmed, were in the back room unless they
 // were a remnant. A count that came before any delivery shows by itself how many there were.
-fn Records.judge_confirmed_book(self, units: Int, at: Size, delivery: Size?) -> Verdict {
+fn EpisodeBook.judge_confirmed_book(self, units: Int, at: Size, delivery: Size?) -> Verdict {
   is_during = at < @during.end
   if is_during and (@first(@start, is_delivery_or_count) == at or @is_remnant_count(at)) {
     return @judge_counted_goods(at)
@@ -380,7 +397,7 @@ fn Records.judge_confirmed_book(self, units: Int, at: Size, delivery: Size?) -> 
 
 // Judges an episode in which no count since `start` came up empty. The first rule that fits
 // decides.
-fn Records.judge(self, ending: Ending, is_stalled: fn(Wait) -> Bool) -> Verdict {
+fn EpisodeBook.judge(self, ending: Ending, is_stalled: fn(Wait) -> Bool) -> Verdict {
   claim if @starts_empty() and @book.entries[@start..@during.end].all(e => e.kind != :count) {
     result.cause == :out_of_stock or (result.cause == :unrecorded_stock and @late_booking() is none)
   }
@@ -447,7 +464,7 @@ fn Records.judge(self, ending: Ending, is_stalled: fn(Wait) -> Bool) -> Verdict 
 }
 
 // The count that found a remnant or less, if the episode has no delivery or count after it.
-fn Records.closing_remnant(self) -> Size? {
+fn EpisodeBook.closing_remnant(self) -> Size? {
   claim if @during == entries_during(@span, @book) and was_counted_low(@span, @book, @remnant) {
     result is not none
   }
@@ -457,24 +474,24 @@ fn Records.closing_remnant(self) -> Size? {
 }
 
 // The write-off that emptied the book before any delivery or count, if it came after `halfway`.
-fn Records.late_write_off(self, halfway: Time) -> Size? {
+fn EpisodeBook.late_write_off(self, halfway: Time) -> Size? {
   for at in @start..@during.end {
     entry = @book.entries[at]
-    if is_delivery_or_count(entry) or not shows_goods(@stock_before(at)) { break }
-    if entry.time > halfway and not shows_goods(@stock_before(at + 1)) { return at }
+    if is_delivery_or_count(entry) or not @has_goods_before(at) { break }
+    if entry.time > halfway and not @has_goods_before(at + 1) { return at }
   }
 
   none
 }
 
-spec fn Records.has_delivery(self, from: Size, time: Time) -> Bool {
+spec fn EpisodeBook.has_delivery(self, from: Size, time: Time) -> Bool {
   any at in from..@during.end {
     @book.entries[at].kind == :delivery and @book.entries[at].time == time
   }
 }
 
 // The wait of the goods that sat in the back room, among the deliveries from this position on.
-fn Records.unshelved(self, from: Size, leftover: Int, is_stalled: fn(Wait) -> Bool) -> Wait? {
+fn EpisodeBook.unshelved(self, from: Size, leftover: Int, is_stalled: fn(Wait) -> Bool) -> Wait? {
   claim if result is some(wait) { @has_delivery(from, wait.since) }
 
   var earliest: Wait? = none
@@ -580,7 +597,7 @@ pub fn diagnose(
 
   during = entries_during(span, book)
   records =
-    Records { book, span, during, start: during.first, remnant }.after_early_write_offs(halfway)
+    EpisodeBook { book, span, during, start: during.first, remnant }.after_early_write_offs(halfway)
   prove if was_written_off(span, book, halfway) {
     records.starts_empty() and book.entries[records.start..during.end].all(e => e.kind != :count)
   }
