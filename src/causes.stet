@@ -68,10 +68,22 @@ pub fn entries_during(span: Span, book: Book) -> Range {
   Range { first, end: max(first, end) }
 }
 
-// An episode's part of the book. Its cause goes by the book and the counts from position `start`.
-// Up to `remnant` units are too few to stock a shelf.
-data EpisodeBook { book: read Book, span: Span, during: Range, start: Size, remnant: Size }
-  where during.first <= start <= during.end <= book.entries.size
+// An episode's part of a product's book, which is the entries at the positions `during`. Up to
+// `remnant` units are too few to stock a shelf. Half of the episode's baskets had passed at
+// `halfway`, and `early_write_off` is the last write-off that emptied the book by then.
+data EpisodeBook {
+  book: read Book,
+  span: Span,
+  during: Range,
+  remnant: Size,
+  halfway: Time,
+  early_write_off: Size? = none,
+} where during.end <= book.entries.size
+
+fn EpisodeBook.new(span: Span, book: Book, remnant: Size, halfway: Time) -> EpisodeBook {
+  episode = EpisodeBook { book, span, during: entries_during(span, book), remnant, halfway }
+  EpisodeBook { ..episode, early_write_off: episode.find_early_write_off() }
+}
 
 fn EpisodeBook.first(self, from: Size, is_wanted: fn(Entry) -> Bool) -> Size? {
   from + try @book.entries[from..@during.end].find_where(is_wanted)
@@ -87,7 +99,6 @@ fn EpisodeBook.count_at(self, position: Size) -> Count {
 }
 
 fn is_delivery_or_count(entry: Entry) -> Bool { entry.kind is :delivery | :count }
-fn shows_goods(stock: Int?) -> Bool { stock is some(units) and units > 0 }
 
 spec fn EpisodeBook.returns_until(self, position: Int) -> Int {
   if not (@during.first <= position <= @book.entries.size) { return 0 }
@@ -177,36 +188,36 @@ fn EpisodeBook.empties_book(self, at: Size) -> Bool {
   @book.entries[at].kind == :write_off and @has_goods_before(at) and not @has_goods_before(at + 1)
 }
 
-spec fn EpisodeBook.starts_empty(self) -> Bool {
-  @book.stock_before(@start) is some(units) and units <= @returns_until(@start)
+// Whether the book has nothing but returns before this position.
+spec fn EpisodeBook.is_empty_at(self, position: Size) -> Bool {
+  position <= @during.end
+    and @book.stock_before(position) is some(units)
+    and units <= @returns_until(position)
 }
 
-// The same records, starting after the last write-off that emptied the book by `halfway`.
-fn EpisodeBook.after_early_write_offs(self, halfway: Time) -> EpisodeBook {
-  claim identical(result, EpisodeBook { ..self, start: result.start })
-  claim result.start == @start or result.starts_empty()
+fn EpisodeBook.find_early_write_off(self) -> Size? {
+  claim if result is some(last) { @during.first <= last and @is_empty_at(last + 1) }
   claim every at in @during.first..@during.end {
-    if @has_no_returns() and is_emptied_at(at, @book) and @book.entries[at].time <= halfway {
-      at < result.start and result.starts_empty()
+    if @has_no_returns() and is_emptied_at(at, @book) and @book.entries[at].time <= @halfway {
+      result is some(last) and at <= last
     }
   }
 
   for at in reverse @during.first..@during.end {
-    if @book.entries[at].time <= halfway and @empties_book(at) {
-      return EpisodeBook { ..self, start: at + 1 }
-    }
+    if @book.entries[at].time <= @halfway and @empties_book(at) { return at }
   }
 
-  self
+  none
 }
 
-fn EpisodeBook.lowest_book(self) -> Int? {
-  claim if @starts_empty() { result is some(units) and units <= 0 }
+// The lowest book stock from this position until the next delivery or count.
+fn EpisodeBook.lowest_stock(self, from: Size) -> Int? {
+  claim if @is_empty_at(from) { result is some(units) and units <= 0 }
 
-  end = @first(@start, is_delivery_or_count) else @during.end
+  end = @first(from, is_delivery_or_count) else @during.end
   var lowest = try @stock_unless_all_returns(end)
-  for at in @start..end {
-    invariant at == @start or not @starts_empty() or lowest <= 0
+  for at in from..end {
+    invariant at == from or not @is_empty_at(from) or lowest <= 0
 
     lowest = min(lowest, try @stock_unless_all_returns(at))
   }
@@ -285,7 +296,9 @@ fn EpisodeBook.wait_after(self, delivery: Size) -> Wait {
         held - entry.units
       }
 
-      is_all_gone = at + 1 == @start or (is_counted and @empties_book(at))
+      // After an early write-off, or one that empties a book that was just counted, nothing is left
+      // of the delivery, however much of it was booked.
+      is_all_gone = @early_write_off == at or (is_counted and @empties_book(at))
       held = if is_all_gone { 0 } else { left.clamp(0, held) }
       if held == 0 { gone_since = entry.time }
     }
@@ -295,53 +308,47 @@ fn EpisodeBook.wait_after(self, delivery: Size) -> Wait {
   Wait { since: @book.entries[delivery].time, gone }
 }
 
-// The first delivery since any count of none, unless all that came was soon written off or sent
-// away.
-fn EpisodeBook.lasting_delivery(self, is_stalled: fn(Wait) -> Bool) -> Size? {
-  delivery = try @first(@last_empty_count() else @during.first, entry => entry.kind == :delivery)
-  wait = @wait_after(delivery)
-  last = try @last(entry => entry.kind == :delivery)
+// The first delivery since any count of none. Earlier ones can't have been in the store after that.
+fn EpisodeBook.first_delivery(self) -> Size? {
+  @first(@last_empty_count() else @during.first, entry => entry.kind == :delivery)
+}
+
+// Whether goods were delivered, and weren't all soon written off or sent away.
+fn EpisodeBook.has_lasting_delivery(self, is_stalled: fn(Wait) -> Bool) -> Bool {
+  wait = @wait_after(@first_delivery() else return false)
+  last = @last(entry => entry.kind == :delivery) else panic("it has a first")
   is_gone_at_end =
     wait.gone.any(span => span.from >= @book.entries[last].time and span.to == @span.to)
-  if is_gone_at_end and not is_stalled(wait) { none } else { delivery }
+  not is_gone_at_end or is_stalled(wait)
 }
 
-// `delivery` is the position of the first since the goods were last known to be missing, and
-// `leftover` is what the store still had of a counted remnant when that came.
-data Verdict { cause: Cause, reason: Reason, delivery: Size? = none, leftover: Int = 0 }
-
-// Goods that a count found were in the back room, unless they were a remnant, and no other count
-// found more before the next delivery.
-fn EpisodeBook.judge_counted_goods(self, count: Size) -> Verdict {
-  delivery = @first(count, entry => entry.kind == :delivery)
-  end = delivery else @during.end
-  for at in count..end {
-    if @book.entries[at].kind == :count and not @is_remnant_count(at) {
-      return Verdict { cause: :back_room, reason: :counted(@count_at(at)) }
-    }
-  }
-
-  left = @stock_without_returns(end) else panic("it has been counted")
-  Verdict {
-    cause: :out_of_stock,
-    reason: :counted(@count_at(count)),
-    delivery,
-    leftover: max(left, 0),
-  }
+// Whether sales began again with nothing to supply them: no lasting delivery, no late booking, and
+// too few returns.
+fn EpisodeBook.resumed_unaided(self, is_stalled: fn(Wait) -> Bool) -> Bool {
+  @span.to is not none
+    and @late_booking() is none
+    and not @sold_only_returns()
+    and not @has_lasting_delivery(is_stalled)
 }
 
-// A count of none settles the matter, unless the next one finds the goods after all.
-fn EpisodeBook.judge_empty_count(self, last_empty: Size) -> Verdict {
-  next = @first(last_empty + 1, is_delivery_or_count)
-  if next is some(at) and @book.entries[at].kind == :count { return @judge_counted_goods(at) }
+// The first count from this position on, unless a delivery comes before it.
+fn EpisodeBook.count_before_delivery(self, from: Size) -> Size? {
+  at = try @first(from, is_delivery_or_count)
+  if @book.entries[at].kind == :count { at } else { none }
+}
 
-  for at in @start..=last_empty {
-    if @is_empty_count(at) and @has_goods_before(at) {
-      return Verdict { cause: :phantom_stock, reason: :counted(@count_at(at)), delivery: next }
-    }
+// The position of the next delivery from this one on, or else the episode's end.
+fn EpisodeBook.until_delivery(self, from: Size) -> Size {
+  @first(from, entry => entry.kind == :delivery) else @during.end
+}
+
+// The first count from this position on that found more than a remnant, before any delivery.
+fn EpisodeBook.ample_count(self, from: Size) -> Size? {
+  for at in from..@until_delivery(from) {
+    if @book.entries[at].kind == :count and not @is_remnant_count(at) { return at }
   }
 
-  Verdict { cause: :out_of_stock, reason: :counted(@count_at(last_empty)), delivery: next }
+  none
 }
 
 // The position of the first count from this one on, even if it came after the episode's end.
@@ -351,8 +358,7 @@ fn EpisodeBook.next_count(self, from: Size) -> Size? {
 
 // The position of the episode's last count before a delivery follows the one at this position.
 fn EpisodeBook.last_recount(self, count: Size) -> Size {
-  end = @first(count, entry => entry.kind == :delivery) else @during.end
-  last = @book.entries[count..end].find_last_where(entry => entry.kind == :count)
+  last = @book.entries[count..@until_delivery(count)].find_last_where(entry => entry.kind == :count)
   count + (last else panic("the first is a count"))
 }
 
@@ -378,89 +384,11 @@ fn EpisodeBook.count_that_missed(self, delivery: Size, leftover: Int = 0) -> Cou
   if is_mostly_found { none } else { @count_at(count) }
 }
 
-// The book's `units`, which the count at this position confirmed, were in the back room unless they
-// were a remnant. A count that came before any delivery shows by itself how many there were.
-fn EpisodeBook.judge_confirmed_book(self, units: Int, at: Size, delivery: Size?) -> Verdict {
-  is_during = at < @during.end
-  if is_during and (@first(@start, is_delivery_or_count) == at or @is_remnant_count(at)) {
-    return @judge_counted_goods(at)
-  }
-
-  counted = Reason.counted(@count_at(at))
-  if units > @remnant { return Verdict { cause: :back_room, reason: counted } }
-  Verdict {
-    cause: :out_of_stock,
-    reason: if is_during { counted } else { :book_had_remnant },
-    delivery,
-  }
-}
-
-// Judges an episode in which no count since `start` came up empty. The first rule that fits
-// decides.
-fn EpisodeBook.judge(self, ending: Ending, is_stalled: fn(Wait) -> Bool) -> Verdict {
-  claim if @starts_empty() and @book.entries[@start..@during.end].all(e => e.kind != :count) {
-    result.cause == :out_of_stock or (result.cause == :unrecorded_stock and @late_booking() is none)
-  }
-
-  claim if result.delivery is some(at) {
-    @during.first <= at < @during.end and @book.entries[at].kind == :delivery
-  }
-
-  book = @lowest_book()
-  delivery = @lasting_delivery(is_stalled)
-  resumed_unaided = delivery is none
-    and @late_booking() is none
-    and ending is not :ongoing
-    and not @sold_only_returns()
-
-  // Goods that were counted before any delivery were in the store while the shelf was empty,
-  // however short of the book they were, unless only a remnant was left when it came.
-  if @first(@start, is_delivery_or_count) is some(at) and @book.entries[at].kind == :count {
-    (verdict, last) = (@judge_counted_goods(at), @last_recount(at))
-    is_overruled = @is_remnant_count(last) and @closing_remnant() != last
-    if resumed_unaided
-        or not shows_goods(book)
-        or (verdict.cause == :back_room and not is_overruled) {
-      // A delivery from before `start` may have waited too.
-      return Verdict { ..verdict, delivery: delivery else verdict.delivery }
-    }
-  }
-
-  is_book_empty = book is some(units) and units <= 0
-  if resumed_unaided {
-    cause: Cause = if is_book_empty { :unrecorded_stock } else { :back_room }
-    return Verdict { cause, reason: :resumed_without_delivery }
-  }
-
-  if is_book_empty {
-    return Verdict { cause: :out_of_stock, reason: :book_was_empty, delivery }
-  }
-
-  // An error in the book stays until the next count, which so shows whether the goods existed.
-  if book is some(units)
-      and @next_count(@start) is some(at)
-      and @book.stock_before(at) is some(expected) {
-    count = @count_at(at)
-    if 2 * (expected + @unbooked_before(at) - count.found) > units {
-      return Verdict { cause: :phantom_stock, reason: :counted(count), delivery }
-    }
-
-    return @judge_confirmed_book(units, at, delivery)
-  }
-
-  if delivery is some(at) and is_stalled(@wait_after(at)) {
-    if @count_that_missed(at) is some(count) {
-      return Verdict { cause: :out_of_stock, reason: :counted(count), delivery }
-    }
-
-    return Verdict { cause: :back_room, reason: :delivery_did_not_help }
-  }
-
-  if ending is :ongoing { return Verdict { cause: :unexplained, reason: :no_record } }
-  Verdict {
-    cause: if book is none { :out_of_stock } else { :phantom_stock },
-    reason: :resumed_on_arrival,
-  }
+// Whether a count and its recounts each found only a remnant, or the last did and a delivery
+// followed.
+fn EpisodeBook.comes_to_remnant(self, count: Size) -> Bool {
+  last = @last_recount(count)
+  @ample_count(count) is none or (@is_remnant_count(last) and @closing_remnant() != last)
 }
 
 // The count that found a remnant or less, if the episode has no delivery or count after it.
@@ -473,12 +401,15 @@ fn EpisodeBook.closing_remnant(self) -> Size? {
   if @is_remnant_count(at) and @late_booking() is none { at } else { none }
 }
 
-// The write-off that emptied the book before any delivery or count, if it came after `halfway`.
-fn EpisodeBook.late_write_off(self, halfway: Time) -> Size? {
-  for at in @start..@during.end {
+// The write-off that emptied the book before any delivery or count, from this position on, if it
+// came after `halfway`.
+fn EpisodeBook.late_write_off(self, from: Size) -> Size? {
+  claim if @is_empty_at(from) { result is none }
+
+  for at in from..@during.end {
     entry = @book.entries[at]
     if is_delivery_or_count(entry) or not @has_goods_before(at) { break }
-    if entry.time > halfway and not @has_goods_before(at + 1) { return at }
+    if entry.time > @halfway and not @has_goods_before(at + 1) { return at }
   }
 
   none
@@ -490,16 +421,24 @@ spec fn EpisodeBook.has_delivery(self, from: Size, time: Time) -> Bool {
   }
 }
 
-// The wait of the goods that sat in the back room, among the deliveries from this position on.
-fn EpisodeBook.unshelved(self, from: Size, leftover: Int, is_stalled: fn(Wait) -> Bool) -> Wait? {
-  claim if result is some(wait) { @has_delivery(from, wait.since) }
+// The deliveries that may have waited are those from position `from` on. `leftover` is what the
+// store still had of a counted remnant when the first of them came.
+data Restock { from: Size = 0, leftover: Int = 0 }
 
+// The wait of the goods that sat in the back room, if any did. None are left to fetch from before a
+// count of none, or a closing remnant.
+fn EpisodeBook.unshelved(self, restock: Restock, is_stalled: fn(Wait) -> Bool) -> Wait? {
+  claim if result is some(wait) {
+    @closing_remnant() is none and @has_delivery(@last_empty_count() else @during.first, wait.since)
+  }
+
+  if @closing_remnant() is not none { return none }
   var earliest: Wait? = none
-  for at in from..@during.end {
+  for at in max(restock.from, try @first_delivery())..@during.end {
     if @book.entries[at].kind != :delivery { continue }
     wait = @wait_after(at)
     if not is_stalled(wait) { break }
-    if @count_that_missed(at, leftover) is not none { continue }
+    if @count_that_missed(at, restock.leftover) is not none { continue }
 
     // A delivery that soon went again is named only if none waited long by itself.
     first_gone = wait.gone.first_items(1).map(span => Span { ..span, to: @span.to })
@@ -508,6 +447,158 @@ fn EpisodeBook.unshelved(self, from: Size, leftover: Int, is_stalled: fn(Wait) -
   }
 
   earliest
+}
+
+// What the rules for causes go by. They read the episode's entries from position `start`, which is
+// after any early write-off, since nothing before that explains the empty shelf. `book` is the
+// lowest book stock from there until a delivery or count.
+data Inquiry { episode: EpisodeBook, start: Size, book: Int?, resumed_unaided: Bool }
+
+fn Inquiry.new(episode: EpisodeBook, is_stalled: fn(Wait) -> Bool) -> Inquiry {
+  start = if episode.early_write_off is some(at) { at + 1 } else { episode.during.first }
+  Inquiry {
+    episode,
+    start,
+    book: episode.lowest_stock(start),
+    resumed_unaided: episode.resumed_unaided(is_stalled),
+  }
+}
+
+// `book` is the book stock to report.
+data Verdict { cause: Cause, reason: Reason, book: Int?, restock: Restock = Restock {} }
+
+// The first rule that fits decides, so each may assume that none before it did.
+fn Inquiry.judge(self, is_stalled: fn(Wait) -> Bool) -> Verdict {
+  @by_count_of_none()
+    else @by_short_count()
+    else @by_counted_goods()
+    else @by_resumed_sales()
+    else @by_empty_book()
+    else @by_later_count()
+    else @by_stalled_delivery(is_stalled)
+    else @by_how_it_ended()
+}
+
+// 1. A count of none settles the matter, unless the next one finds the goods after all.
+fn Inquiry.by_count_of_none(self) -> Verdict? {
+  last = try @episode.last_empty_count()
+  if last < @start { return none }
+  if @episode.count_before_delivery(last + 1) is some(recount) { return @as_counted(recount) }
+  for at in @start..=last {
+    if @episode.is_empty_count(at) and @episode.has_goods_before(at) {
+      return @never_there(@counted(at))
+    }
+  }
+
+  @ran_out(@counted(last))
+}
+
+// 2. A count before any delivery found most of the book's goods gone. That's why the shelf was
+//    empty
+// if the counts came down to a remnant, and sales didn't begin again by themselves.
+fn Inquiry.by_short_count(self) -> Verdict? {
+  count = try @episode.count_before_delivery(@start)
+  is_cause = @is_far_short(count) and @episode.comes_to_remnant(count) and not @resumed_unaided
+  if is_cause { @never_there(@counted(count)) } else { none }
+}
+
+// 3. Any other count before a delivery shows by itself what the store had, whatever the book said.
+fn Inquiry.by_counted_goods(self) -> Verdict? {
+  @as_counted(try @episode.count_before_delivery(@start))
+}
+
+// 4. Sales that began again with no delivery were of goods that the store had all along.
+fn Inquiry.by_resumed_sales(self) -> Verdict? {
+  if not @resumed_unaided { return none }
+  @in_store(
+    if @is_book_empty() { :unrecorded_stock } else { :back_room },
+    :resumed_without_delivery,
+  )
+}
+
+// 5. An empty book is believed.
+fn Inquiry.by_empty_book(self) -> Verdict? {
+  if @is_book_empty() { @ran_out(:book_was_empty) } else { none }
+}
+
+// 6. An error in the book stays until the next count. So even one that came after a delivery, or
+// after the episode, shows whether the book's goods existed.
+fn Inquiry.by_later_count(self) -> Verdict? {
+  (units, count) = (try @book, try @episode.next_count(@start))
+  is_during = count < @episode.during.end
+  if @is_far_short(count) {
+    @never_there(@counted(count))
+  } else if is_during and @episode.is_remnant_count(count) {
+    // What was delivered before it has gone, so only a later delivery can have waited.
+    @as_counted(count, deliveries_from: count)
+  } else if units > @episode.remnant {
+    @in_store(:back_room, @counted(count))
+  } else {
+    @ran_out(if is_during { @counted(count) } else { :book_had_remnant })
+  }
+}
+
+// 7. A delivery that didn't bring sales back was left in the back room, unless it never came.
+fn Inquiry.by_stalled_delivery(self, is_stalled: fn(Wait) -> Bool) -> Verdict? {
+  delivery = try @episode.first_delivery()
+  if not is_stalled(@episode.wait_after(delivery)) { return none }
+  if @episode.count_that_missed(delivery) is some(count) { return @ran_out(:counted(count)) }
+  @in_store(:back_room, :delivery_did_not_help)
+}
+
+// 8. If it has ended, nothing sold until more arrived, so any goods on the book weren't there.
+fn Inquiry.by_how_it_ended(self) -> Verdict {
+  if @episode.span.to is none {
+    Verdict { cause: :unexplained, reason: :no_record, book: @book }
+  } else if @book is none {
+    @ran_out(:resumed_on_arrival)
+  } else {
+    @never_there(:resumed_on_arrival)
+  }
+}
+
+// The verdict on goods that were in the store. Nobody is sent for them if the episode's last count
+// found only a remnant, whatever came before it.
+fn Inquiry.in_store(self, cause: Cause, reason: Reason) -> Verdict {
+  at = @episode.closing_remnant() else return Verdict { cause, reason, book: @book }
+  @ran_out(@counted(at))
+}
+
+// The verdict on goods that ran out. They weren't out of stock if the book had them for most of the
+// silence, until a late write-off.
+fn Inquiry.ran_out(self, reason: Reason, restock: Restock = Restock {}) -> Verdict {
+  at = @episode.late_write_off(@start)
+    else return Verdict { cause: :out_of_stock, reason, book: @book, restock }
+  Verdict {
+    cause: :phantom_stock,
+    reason: :written_off(@episode.book.entries[at].time),
+    book: @episode.book.stock_before(at),
+    restock,
+  }
+}
+
+// The verdict on goods that only the book had.
+fn Inquiry.never_there(self, reason: Reason) -> Verdict {
+  Verdict { cause: :phantom_stock, reason, book: @book }
+}
+
+// The verdict on goods that a count found. They were in the back room, unless they were a remnant,
+// and no recount found more before the next delivery.
+fn Inquiry.as_counted(self, count: Size, deliveries_from: Size = 0) -> Verdict {
+  if @episode.ample_count(count) is some(at) { return @in_store(:back_room, @counted(at)) }
+  left =
+    @episode.stock_without_returns(@episode.until_delivery(count)) else panic("it has been counted")
+  @ran_out(@counted(count), Restock { from: deliveries_from, leftover: max(left, 0) })
+}
+
+fn Inquiry.counted(self, at: Size) -> Reason { :counted(@episode.count_at(at)) }
+fn Inquiry.is_book_empty(self) -> Bool { @book is some(units) and units <= 0 }
+
+// Whether the book had goods, and the count at this position is short by more than half of them.
+fn Inquiry.is_far_short(self, at: Size) -> Bool {
+  count = @episode.count_at(at)
+  (some(units), some(expected)) = (@book, count.book) else return false
+  0 < units < 2 * (expected + @episode.unbooked_before(at) - count.found)
 }
 
 // Whether a count in the span found none of the product, and nothing was delivered or counted after
@@ -595,48 +686,16 @@ pub fn diagnose(
       and book.entries.any(entry => entry.kind == :delivery and entry.time == wait.since)
   }
 
-  during = entries_during(span, book)
-  records =
-    EpisodeBook { book, span, during, start: during.first, remnant }.after_early_write_offs(halfway)
-  prove if was_written_off(span, book, halfway) {
-    records.starts_empty() and book.entries[records.start..during.end].all(e => e.kind != :count)
-  }
-
-  ending = records.ending(is_stalled)
-  var verdict = if records.last_empty_count() is some(at) and at >= records.start {
-    records.judge_empty_count(at)
-  } else {
-    records.judge(ending, is_stalled)
-  }
-
-  // Whatever came before such a count, there's nothing left to fetch.
-  if records.closing_remnant() is some(at) {
-    verdict = if verdict.cause is :back_room | :unrecorded_stock {
-      Verdict { cause: :out_of_stock, reason: :counted(records.count_at(at)) }
-    } else {
-      Verdict { ..verdict, delivery: none }
-    }
-  }
-
-  // Goods that the book had for most of the silence weren't out of stock.
-  var stock = records.lowest_book()
-  if verdict.cause == :out_of_stock and records.late_write_off(halfway) is some(at) {
-    stock = book.stock_before(at)
-    verdict = Verdict {
-      ..verdict,
-      cause: :phantom_stock,
-      reason: :written_off(book.entries[at].time),
-    }
-  }
-
+  episode = EpisodeBook(span, book, remnant, halfway)
+  verdict = Inquiry(episode, is_stalled).judge(is_stalled)
   Diagnosis {
     cause: verdict.cause,
     reason: verdict.reason,
-    reason_book: stock,
-    ending,
-    book: stock,
-    unshelved: if verdict.cause.is_missing and verdict.delivery is some(at) {
-      records.unshelved(at, verdict.leftover, is_stalled)
+    reason_book: verdict.book,
+    ending: episode.ending(is_stalled),
+    book: verdict.book,
+    unshelved: if verdict.cause.is_missing {
+      episode.unshelved(verdict.restock, is_stalled)
     } else {
       none
     },
