@@ -1,7 +1,8 @@
 // Finds every product's episodes, and what they cost.
 import ./book { Book }
+import ./book_facts { was_counted_low, was_counted_missing }
 import ./calendar { Calendar }
-import ./causes { Cause, Diagnosis, was_counted_low, was_counted_missing }
+import ./causes { Cause, Diagnosis }
 import ./episodes { Episode, Odds }
 import ./floats { rounding_keeps_order, rounding_stays_within, scaling_keeps_order }
 import ./period { covers }

@@ -1,4 +1,4 @@
-import ./book { Units }
+import ./book { Entry, Units }
 
 // The last sale is at time 100, and leaves `stock` in the book. If the episode is over, the next is
 // at 200. A wait has stalled if it's longer than 10. Up to two units are a remnant.

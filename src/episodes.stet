@@ -1,5 +1,4 @@
 // Decides which of a product's silences were an empty shelf.
-import ./causes { Wait }
 import ./forecast { Forecast, Outlook }
 import ./product { Product }
 import ./seasons
@@ -7,6 +6,7 @@ import ./silences {
   Silence, all_silences, are_apart, ends_at_next_sale, is_long, long_silences, Yardstick, within,
 }
 import ./traffic { Span, Traffic }
+import ./waits { Wait }
 
 // A product whose shelf was never empty should get an episode about once in this many runs, at
 // most.

@@ -3,7 +3,8 @@ import csv
 import printf
 import unicode
 import ./analysis { Analysis, Finding, Store, Total }
-import ./causes { Count, Diagnosis, Ending }
+import ./causes { Diagnosis, Ending }
+import ./episode_book { Count }
 import ./product { Product }
 import ./wall_time { Time }
 
