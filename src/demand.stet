@@ -2,14 +2,14 @@
 //
 // Every choice here leans toward calling a silence ordinary, since a false alarm sends someone to a
 // full shelf.
-import ./book { Book, Entry }
+import ./absences { Absence }
 import ./floats { is_not_negative, is_part_of }
 import ./period { Period }
 import ./product { Product }
 import ./promotion { Lift }
 import ./silences
 import ./traffic { Range, Shares, Slot, Span, Traffic, fewer_weigh_less, hours_per_week }
-import ./wall_time { Day, Time, day_of }
+import ./wall_time { Time }
 
 // Demand is learned from this many stretches before a silence, and as many after it. A stretch is a
 // week of traffic, or for a slow seller, enough for about ten purchases.
@@ -56,49 +56,6 @@ pub type History {
   stretch_baskets: Int = 0,
 }
 
-// A span in which the records show no goods in the store. It's `is_doubtful` if only a count of
-// none at one end shows that, since the records don't say when those goods went or came.
-data Absence { span: Span, ends_at_sale: Bool = false, is_doubtful: Bool }
-
-fn is_count_of_none(entry: Entry) -> Bool { entry.kind == :count and entry.units == 0 }
-
-// A write-off straight after a count of none is of goods that the count has already taken off.
-fn without_late_write_offs(book: Book) -> Book {
-  var entries = List<Entry>()
-  for entry in book.entries {
-    is_late = entry.kind == :write_off and entries.last() is some(last) and is_count_of_none(last)
-    if not is_late { entries.push(entry) }
-  }
-
-  Book(entries)
-}
-
-// A book that's below zero is wrong by some amount, so it shows no goods only once the sales have
-// stopped until it's above zero again. A sale is unbooked if no delivery follows on its date.
-fn absences(book: Book) -> List<Absence> {
-  var found = List<Absence>(), sells_before_restock = false, sells_unbooked = false
-  var next_delivery: Day? = none
-  for at, entry in reverse book.entries {
-    (stock, next) = (book.stock_before(at + 1), book.entries.get(at + 1))
-    if stock is some(units) and units > 0 { sells_before_restock = false }
-    span = Span { from: entry.time, to: next?.time }
-    if stock is some(units) and (units == 0 or (units < 0 and not sells_before_restock)) {
-      is_doubtful = entry.kind == :count and sells_before_restock and sells_unbooked
-      found.push(Absence { span, ends_at_sale: next?.kind == :sale, is_doubtful })
-    } else if next is some(count) and is_count_of_none(count) {
-      found.push(Absence { span, is_doubtful: true })
-    }
-
-    if entry.kind == :delivery { next_delivery = day_of(entry.time) }
-    if entry.kind == :sale {
-      sells_before_restock = true
-      sells_unbooked = next_delivery != day_of(entry.time)
-    }
-  }
-
-  found
-}
-
 // What a product's history needs from its records, whichever part of its traffic that's about. Up
 // to `carried_since`, when it was first stocked or sold, the store may not have carried it.
 pub type Background { purchases: List<Time>, absences: List<Absence>, carried_since: Time? }
@@ -109,11 +66,7 @@ pub fn Background.new(product: Product, traffic: Traffic) -> Background {
   purchases.sort_by_int(time => time)
   first_sold = purchases.first_where(time => traffic.has(time)).map(time => time)
   firsts = [first_sold, silences.first_stocked(product.book, traffic)].filter_map(time => time)
-  Background {
-    purchases,
-    absences: absences(without_late_write_offs(product.book)),
-    carried_since: firsts.min(),
-  }
+  Background { purchases, absences: absences.find(product.book), carried_since: firsts.min() }
 }
 
 // The positions of the purchases that are in this traffic, in order.
@@ -149,7 +102,8 @@ pub fn History.in_part(background: Background, traffic: Traffic) -> History {
     if absence.ends_at_sale { history.leave_out_ending_sale(absence.span, traffic) }
   }
 
-  history.leave_out_silences(empty.map(absence => absence.span), traffic)
+  // Where several share an hour, the latest is taken out of it first.
+  history.leave_out_silences(empty.map(absence => absence.span).reversed(), traffic)
   history.stretch_baskets = history.baskets_for_a_stretch(traffic)
   history
 }

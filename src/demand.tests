@@ -1,4 +1,5 @@
 import ./shop { at, days, entry, footfall, goods }
+import ./book
 
 // The purchases that are expected in a span of a shop with eight weeks of records.
 fn expected(product: Product, span: Span) -> F64 {
