@@ -2,19 +2,10 @@
 //
 // Every choice here leans toward calling a silence ordinary, since a false alarm sends someone to a
 // full shelf.
-import ./absences { Absence }
 import ./floats { is_not_negative, is_part_of }
-import ./period { Period }
-import ./product { Product }
+import ./history { History, Sample, Stretch, Totals, ample_purchases, purchases_per_stretch }
 import ./promotion { Lift }
-import ./silences
 import ./traffic { Range, Shares, Slot, Span, Traffic, fewer_weigh_less, hours_per_week }
-import ./wall_time { Time }
-
-// Demand is learned from this many stretches before a silence, and as many after it. A stretch is a
-// week of traffic, or for a slow seller, enough for about ten purchases.
-const stretches_per_side = 4
-const purchases_per_stretch = 10
 
 // A weekday or an hour is taken to be like the others, with the weight of this many purchases.
 const rhythm_prior = 3.0
@@ -27,262 +18,6 @@ const min_idle_purchases = 5.0
 // Nor is it sold at times of day that had no purchase, though they should have brought this many in
 // all of its history.
 const min_unsold_purchases = 10
-
-// Goods that a count found missing are taken to have been there until it, unless the time before it
-// should have brought this many purchases.
-const min_missed_purchases = 10
-
-// Demand drifts, so no history makes a share more certain than this many purchases would.
-const max_certainty = 50.0
-
-// One trading hour, as one product saw it. `seen` leaves out the baskets that came to an empty
-// shelf at its start or end, and `gap` is the longest run of them in between.
-data Sample {
-  slot: Slot,
-  all_baskets: Size,
-  seen: Range,
-  gap: Range = Range { first: 0, end: 0 },
-  purchases: Size = 0,
-  shows_demand: Bool = true,
-}
-
-fn Sample.baskets(self) -> Size { @seen.size() - @seen.overlap(@gap).size() }
-
-// A product's purchases, with a sample for each of the traffic's hours. `purchases` has the
-// positions in the traffic of those that were made in trading time, in order.
-pub type History {
-  samples: List<Sample>,
-  pub readonly purchases: List<Size>,
-  stretch_baskets: Int = 0,
-}
-
-// What a product's history needs from its records, whichever part of its traffic that's about. Up
-// to `carried_since`, when it was first stocked or sold, the store may not have carried it.
-pub type Background { purchases: List<Time>, absences: List<Absence>, carried_since: Time? }
-  claim @purchases.is_sorted()
-
-pub fn Background.new(product: Product, traffic: Traffic) -> Background {
-  var purchases = copy product.purchases
-  purchases.sort_by_int(time => time)
-  first_sold = purchases.first_where(time => traffic.has(time)).map(time => time)
-  firsts = [first_sold, silences.first_stocked(product.book, traffic)].filter_map(time => time)
-  Background { purchases, absences: absences.find(product.book), carried_since: firsts.min() }
-}
-
-// The positions of the purchases that are in this traffic, in order.
-fn Background.positions_in(self, traffic: Traffic) -> List<Size> {
-  (some(first), some(last)) = (traffic.times.first(), traffic.times.last()) else return []
-  from = @purchases.partition_point(time => time < first)
-  end = @purchases.partition_point(time => time <= last)
-  @purchases[from..end].filter_map(time => traffic.position_of(time))
-}
-
-pub fn History.new(product: Product, traffic: Traffic) -> History {
-  History.in_part(Background(product, traffic), traffic)
-}
-
-// Hours without goods say nothing about demand. If they were learned from, a product that sells out
-// every Sunday would seem not to be wanted on Sundays.
-pub fn History.in_part(background: Background, traffic: Traffic) -> History {
-  var history = History {
-    samples: traffic.hours.map(hour => Sample {
-      slot: hour.slot,
-      all_baskets: hour.baskets.size(),
-      seen: hour.baskets,
-    }),
-    purchases: background.positions_in(traffic),
-  }
-
-  for position in history.purchases { history.samples[traffic.hour_at(position)].purchases += 1 }
-  history.leave_out_until(background.carried_since, traffic)
-  empty = background.absences.filter(
-    absence => not absence.is_doubtful or history.is_missed_in(absence.span, traffic)
-  )
-  for absence in empty {
-    if absence.ends_at_sale { history.leave_out_ending_sale(absence.span, traffic) }
-  }
-
-  // Where several share an hour, the latest is taken out of it first.
-  history.leave_out_silences(empty.map(absence => absence.span).reversed(), traffic)
-  history.stretch_baskets = history.baskets_for_a_stretch(traffic)
-  history
-}
-
-// Whether a span should have had enough purchases to show that goods were missing, at the pace of
-// the week up to the last one, or of the records so far. Leaving out a slow seller's pauses would
-// make it seem a fast one.
-fn History.is_missed_in(self, span: Span, traffic: Traffic) -> Bool {
-  (baskets, week) = (traffic.range_of(span), traffic.baskets_per_week)
-  earlier = @purchases[..@purchases.partition_point(position => position < baskets.first)]
-  last = earlier.last() else return false
-  in_week = earlier.size - earlier.partition_point(position => position <= last - week)
-  in_week * baskets.size() >= min_missed_purchases * min(week, baskets.end)
-}
-
-// A history that learns only from these spells. The hours in which each begins and ends are left
-// out, since they have sales from outside it.
-pub fn History.only(self, spells: [Span], traffic: Traffic) -> History {
-  var history = copy self
-  for edit sample in history.samples { sample.shows_demand = false }
-  for spell in spells {
-    hours = traffic.hours_beginning_in(spell)
-    for at in hours.first..hours.end - 1 { history.samples[at] = @samples[at] }
-  }
-
-  history.stretch_baskets = history.baskets_for_a_stretch(traffic)
-  history
-}
-
-// The hours that are learned from, all together.
-fn History.usable(self) -> Stretch {
-  samples = @samples.filter(sample => sample.shows_demand)
-  Stretch {
-    baskets: samples.sum(sample => sample.baskets()),
-    purchases: samples.sum(sample => sample.purchases),
-    samples,
-  }
-}
-
-// The mean number of baskets between two purchases, to the nearest basket.
-fn History.mean_wait(self) -> Int {
-  Stretch { baskets, purchases, .. } = @usable()
-  (baskets - purchases + purchases / 2) / max(purchases, 1)
-}
-
-fn History.baskets_for_a_stretch(self, traffic: Traffic) -> Int {
-  Stretch { baskets, purchases, .. } = @usable()
-  max(traffic.baskets_per_week, purchases_per_stretch * baskets / (purchases + 1))
-}
-
-// Stops learning from a span, in which something other than demand set the sales.
-pub fn History.leave_out(edit self, span: Span, traffic: Traffic, except: [Period] = []) {
-  hours = traffic.hours_beginning_in(span)
-  for edit sample in @samples[hours.first..hours.end] {
-    if except.any(period => period.has(traffic.times.at(sample.seen.first))) { continue }
-    sample.shows_demand = false
-  }
-}
-
-// What's left of an hour after a time. If a sale came then, its purchase goes with the wait for it.
-fn History.rest_of(self, hour: Size, time: Time, traffic: Traffic) -> Sample {
-  seen = @samples[hour].seen.overlap(traffic.range_of(Span { from: time, to: none }))
-  if seen.size() == 0 { return Sample { ..@samples[hour], shows_demand: false } }
-  first = @purchases.partition_point(position => position < seen.first)
-  end = @purchases.partition_point(position => position < seen.end)
-  Sample { ..@samples[hour], seen, purchases: end - first }
-}
-
-// Whether the rest of an hour has purchases that are needed, beside this many `others`. Goods that
-// sold out within an hour may have no others.
-fn Sample.is_needed_beside(self, others: Int) -> Bool {
-  @shows_demand and @purchases > 0 and F64(others) < max_certainty
-}
-
-// Stops learning from the hours that began by the time when the product was first carried.
-fn History.leave_out_until(edit self, carried_since: Time?, traffic: Traffic) {
-  time = carried_since else wall_time.latest
-  begun = traffic.hours.partition_point(hour => traffic.times.at(hour.baskets.first) <= time)
-  if begun == 0 { return }
-  rest = @rest_of(begun - 1, time, traffic)
-  for edit sample in @samples[..begun] { sample.shows_demand = false }
-  if rest.is_needed_beside(@purchases.size - rest.purchases) { @samples[begun - 1] = rest }
-}
-
-// Stops learning from spans with no purchases. The rest of the hour in which each ends is kept, or
-// a product that sells out within an hour of each delivery would be left with no purchases at all.
-pub fn History.leave_out_silences(edit self, spans: [Span], traffic: Traffic) {
-  for span in spans {
-    (hours, end) = (traffic.hours_beginning_in(span), traffic.range_of(span).end)
-    for edit sample in @samples[hours.first..hours.end] {
-      if sample.seen.end <= end { sample.shows_demand = false }
-    }
-  }
-
-  @trim(spans, traffic)
-}
-
-// Nothing shows how long goods were there before the sale that ended an absence. If its hour is
-// kept, it's only from that sale on.
-fn History.leave_out_ending_sale(edit self, absence: Span, traffic: Traffic) {
-  sale = absence.to else return
-  hours = traffic.hours_beginning_in(Span { ..absence, to: Time.of(sale + 1) })
-  if hours.size() > 0 {
-    @samples[hours.end - 1] = @rest_of(hours.end - 1, sale, traffic)
-  }
-}
-
-// Takes spans with no purchases out of the hours in which they begin and end. The usual wait is
-// measured without them, or it would depend on how much of an hour a sell-out leaves.
-fn History.trim(edit self, spans: [Span], traffic: Traffic) {
-  silences = spans.map(span => traffic.range_of(span)).filter(baskets => baskets.size() > 0)
-  if silences.is_empty() { return }
-  var bare = copy self
-  for baskets in silences { bare.trim_ends(baskets, 0, traffic) }
-  usual_wait = bare.mean_wait()
-  for baskets in silences { @trim_ends(baskets, usual_wait, traffic) }
-}
-
-// A wait is left in, or the next purchase would seem to have taken no baskets. It's at the end as
-// far as that hour has room, and otherwise at the start.
-fn History.trim_ends(edit self, baskets: Range, wait: Int, traffic: Traffic) {
-  if baskets.size() <= wait { return }
-  next_hour = traffic.hours.get(traffic.hour_at(baskets.end))
-  at_end = min(wait, next_hour.map(hour => hour.baskets.overlap(baskets).size()) else 0)
-  silent = Range { first: baskets.first + wait - at_end, end: baskets.end - at_end }
-  for position in [silent.first, silent.end - 1] {
-    edit sample = @samples[traffic.hour_at(position)]
-    Range { first, end } = sample.seen
-    if first < silent.first < end <= silent.end {
-      sample.seen = Range { first, end: silent.first }
-    } else if silent.first <= first < silent.end < end {
-      sample.seen = Range { first: silent.end, end }
-    } else if first < silent.first and silent.end < end and silent.size() > sample.gap.size() {
-      sample.gap = silent
-    }
-  }
-}
-
-data Stretch { samples: List<Sample> = [], baskets: Int = 0, purchases: Int = 0 }
-
-fn Stretch.share(self) -> F64 { F64(@purchases) / F64(@baskets) }
-
-// Returns the stretches that are nearest to the span on each side, in order of time. If they have
-// few purchases, the rest of the hour in which it ended comes after them.
-fn History.stretches_around(self, span: Span, traffic: Traffic) -> List<Stretch> {
-  inside = traffic.hours_beginning_in(span)
-  var stretches = List<Stretch>()
-  for (start, step) in [(inside.first - 1, -1), (inside.end, 1)] {
-    var at = start
-    for _ in 0..stretches_per_side {
-      var stretch = Stretch {}
-      while stretch.baskets < @stretch_baskets {
-        sample = @samples.get(at) else break
-        at += step
-        if not sample.shows_demand { continue }
-        stretch.samples.push(sample)
-        stretch.baskets += sample.baskets()
-        stretch.purchases += sample.purchases
-      }
-
-      if stretch.baskets == 0 { break }
-      if step < 0 { stretch.samples.reverse() }
-      stretches.insert(if step < 0 { 0 } else { stretches.size }, stretch)
-    }
-  }
-
-  if inside.size() > 0 and span.to is some(end) {
-    rest = @rest_of(inside.end - 1, end, traffic)
-    if rest.is_needed_beside(stretches.sum(stretch => stretch.purchases)) {
-      stretches.push(Stretch {
-        baskets: rest.baskets(),
-        purchases: rest.purchases,
-        samples: [rest],
-      })
-    }
-  }
-
-  stretches
-}
 
 // The value that has this part of the total weight at or below it. Each item is a value and its
 // weight.
@@ -471,11 +206,12 @@ fn Demand.learned(samples: [Sample], idle: [Slot], traffic: Traffic) -> Demand {
 }
 
 // The hours of the day in which the product isn't sold, such as the afternoon for rolls.
-pub fn History.unsold_hours(self) -> List<Int> {
-  Stretch { samples, baskets, purchases } = @usable()
+pub fn unsold_hours(history: History) -> List<Int> {
+  Totals { baskets, purchases } = history.totals()
   if purchases == 0 { return [] }
   var sold = [0; 24], seen = [0; 24]
-  for sample in samples {
+  for sample in history.samples {
+    if not sample.shows_demand { continue }
     sold[sample.slot % 24] += sample.purchases
     seen[sample.slot % 24] += sample.baskets()
   }
@@ -489,23 +225,23 @@ pub fn History.unsold_hours(self) -> List<Int> {
   unsold
 }
 
-// The hours of the week that `was_idle` picks, unless this history has a purchase in one of them at
+// The hours of the week that `was_idle` picks, unless the history has a purchase in one of them at
 // the same time of day.
-pub fn History.still_idle(self, was_idle: fn(Slot) -> Bool) -> List<Slot> {
-  sold = @samples.filter(sample => sample.purchases > 0 and was_idle(sample.slot))
+pub fn still_idle(history: History, was_idle: fn(Slot) -> Bool) -> List<Slot> {
+  sold = history.samples.filter(sample => sample.purchases > 0 and was_idle(sample.slot))
   List
     .filled_by(hours_per_week, slot => Slot(slot))
     .filter(slot => was_idle(slot) and not sold.any(sample => sample.slot % 24 == slot % 24))
 }
 
 // Learns the demand from the weeks around a span, and not from the span itself.
-pub fn History.demand_around(
-  self,
+pub fn Demand.around(
+  history: History,
   span: Span,
   traffic: Traffic,
   known_idle: [Slot] = [],
 ) -> Demand {
-  stretches = @stretches_around(span, traffic)
+  stretches = history.stretches_around(span, traffic)
   samples = ordinary_samples(stretches)
   overall = Demand.learned(samples, [], traffic)
   idle = idle_slots(stretches, overall.shares) + known_idle
@@ -550,6 +286,19 @@ pub fn Demand.expected_of(self, baskets: Range, traffic: Traffic) -> F64 {
   traffic.weigh(baskets, @shares)
 }
 
+// The same, leaving out the hours that say nothing about demand.
+pub fn Demand.expected_while_stocked(
+  self,
+  history: History,
+  baskets: Range,
+  traffic: Traffic,
+) -> F64 {
+  traffic.weigh_hours(baskets, at => {
+    sample = history.samples[at]
+    if sample.shows_demand { @shares[sample.slot] } else { 0.0 }
+  })
+}
+
 // No more is expected of some baskets than of all of them.
 pub proof fn fewer_bring_less(demand: Demand, part: Range, whole: Range, traffic: Traffic) {
   require part.size() == 0 or (whole.first <= part.first and part.end <= whole.end)
@@ -558,24 +307,11 @@ pub proof fn fewer_bring_less(demand: Demand, part: Range, whole: Range, traffic
   fewer_weigh_less(traffic.hours, traffic.hours.size, part, whole, demand.shares)
 }
 
-// What `demand` expects of these baskets, leaving out the hours that say nothing about demand.
-pub fn History.expected_while_stocked(
-  self,
-  demand: Demand,
-  baskets: Range,
-  traffic: Traffic,
-) -> F64 {
-  traffic.weigh_hours(baskets, at => {
-    sample = @samples[at]
-    if sample.shows_demand { demand.shares[sample.slot] } else { 0.0 }
-  })
-}
-
 // The chance that a stocked shelf sells nothing when this many purchases are expected. It's more
 // than Poisson's law gives, as the share is only an estimate.
 pub fn Demand.chance_of_silence(self, expected: F64) -> F64 {
   if @purchases == 0 { return 1.0 }
-  certainty = min(F64(@purchases) / @clump_size, max_certainty)
+  certainty = min(F64(@purchases) / @clump_size, F64(ample_purchases))
   (1.0 + expected / @clump_size / certainty).pow(-certainty)
 }
 

@@ -1,10 +1,12 @@
+import ./history { history_of }
+import ./product { Product }
 import ./shop { at, days, entry, footfall, goods }
 import ./book
 
 // The purchases that are expected in a span of a shop with eight weeks of records.
 fn expected(product: Product, span: Span) -> F64 {
   traffic = footfall(56)
-  History(product, traffic).demand_around(span, traffic).expected(span, traffic).round()
+  Demand.around(history_of(product, traffic), span, traffic).expected(span, traffic).round()
 }
 
 test "a silence doesn't lower the share that it's judged by" {
@@ -24,7 +26,7 @@ test "the hours and weekdays on which a product sells are learned" {
 test "hours that bursts happened to miss don't raise what's expected of the others" {
   (traffic, monday) = (footfall(15), days(14, 15))
   tea = goods(15, [], b => b.day is 0 | 2 | 8 | 10 and b.number % 5 == 0)
-  demand = History(tea, traffic).demand_around(monday, traffic)
+  demand = Demand.around(history_of(tea, traffic), monday, traffic)
   expect demand.expected(days(4, 7), traffic) == 0.0
 
   // That's the mean of all days, and not of the two weekdays that sold.
@@ -63,23 +65,6 @@ test "the time before a count of none isn't learned from, whatever the book said
   expect expected(tea, days(50, 51)) == 36.0
 }
 
-test "the time before a count of none is learned from, unless it should have had ten purchases" {
-  // Tea sells 36 a day, so ten take 100 baskets.
-  (silent, is_learned) = each((99, true), (100, false))
-  tea = goods(10, [entry(at(0), :count, 999), entry(at(10), :count, 0)], b => {
-    b.number % 10 == (9 - silent).floor_mod(10) and b.number < 3600 - silent
-  })
-
-  expect History(tea, footfall(10)).samples.last()?.shows_demand == is_learned
-}
-
-test "the time after a count of none isn't learned from if the delivery is booked later that day" {
-  (booked, is_learned) = each((at(5, 23), false), (at(6, 1), true))
-  records = [entry(at(5), :count, 0), entry(booked, :delivery, 99)]
-  cake = goods(10, records, b => b.number % 360 == 180)
-  expect History(cake, footfall(10)).samples[5 * 12 + 2].shows_demand == is_learned
-}
-
 test "a product that sells on while its book is below zero isn't taken to have no goods" {
   deliveries = List.filled_by(56, day => entry(at(day, 12), :delivery, 1))
   tea = goods(56, deliveries + [entry(at(0), :count, 0)], b => b.number % 180 == 90)
@@ -91,7 +76,7 @@ test "a product sells in bursts if lulls take up over two fifths of its time" {
   (silent_days, is_ordinary) = each((3, false), (4, true))
   traffic = footfall(63)
   tea = goods(63, [], b => b.number % 5 == 0 and b.day % 9 >= silent_days)
-  samples = History(tea, traffic).samples
+  samples = history_of(tea, traffic).samples
   expect (clump_size_by_lulls(samples, Demand.flat(0.1).shares) > 1.0) == is_ordinary
 }
 
@@ -110,7 +95,7 @@ test "no history makes a share more certain than fifty purchases do" {
 
 fn chance_of_missing_ten(product: Product) -> F64 {
   traffic = footfall(56)
-  History(product, traffic).demand_around(days(30, 31), traffic).chance_of_silence(10.0)
+  Demand.around(history_of(product, traffic), days(30, 31), traffic).chance_of_silence(10.0)
 }
 
 test "a silence is likelier if purchases are few, or come in bursts" {

@@ -1,6 +1,7 @@
 // Says what a product would have sold, from its usual share and its promotions.
-import ./demand { Background, Demand, History }
+import ./demand { Demand }
 import ./floats { is_not_negative, is_part_of, parts_add_up, parts_divide }
+import ./history { Background, History }
 import ./product { Product }
 import ./promotion { Lift, Promotion }
 import ./seasons { Pace }
@@ -32,13 +33,13 @@ pub fn Outlook.new(product: Product, listed: Traffic) -> Outlook {
   promotions = product.promotions.map(promotion => {
     Promotion { period, lift } = promotion
     traffic = listed.during(period)
-    history = History.in_part(background, traffic)
+    history = History(background, traffic)
     Campaign { baskets: listed.range_during(period), traffic, history, lift }
   })
 
   usual = listed.without(product.promoted_periods())
-  history = History.in_part(background, usual)
-  unsold_hours: List<Int> = if promotions.is_empty() { [] } else { history.unsold_hours() }
+  history = History(background, usual)
+  unsold_hours: List<Int> = if promotions.is_empty() { [] } else { demand.unsold_hours(history) }
   Outlook { listed, usual, history, promotions, unsold_hours }
 }
 
@@ -69,8 +70,8 @@ pub fn Outlook.pace(self, demand: Demand) -> Pace {
 fn Outlook.own_pace(self, promotion: Campaign, silence: Span, usual: Demand) -> Demand? {
   Campaign { baskets, traffic, history, .. } = promotion
   if promotion.hardly_sold() { return none }
-  idle = history.still_idle(slot => usual.is_idle(slot) or @unsold_hours.has(slot % 24))
-  own = history.demand_around(silence, traffic, idle)
+  idle = demand.still_idle(history, slot => usual.is_idle(slot) or @unsold_hours.has(slot % 24))
+  own = Demand.around(history, silence, traffic, idle)
   if own.expected_of(baskets, @listed) < usual.expected_of(baskets, @listed) { none } else { own }
 }
 
@@ -83,7 +84,7 @@ pub type Forecast { pub readonly usual: Demand, parts: List<Part> }
 
 // Learns each pace from the time around a silence, and not from the silence itself.
 pub fn Outlook.forecast(self, silence: Span) -> Forecast {
-  usual = @history.demand_around(silence, @usual)
+  usual = Demand.around(@history, silence, @usual)
   var parts = List<Part>(), rest = @listed.range_of(silence)
   for promotion in @promotions {
     baskets = rest.overlap(promotion.baskets)

@@ -1,5 +1,6 @@
 // Tells a product's slow weeks from its busy ones, by the waits between its purchases.
-import ./demand { Demand, History }
+import ./demand { Demand }
+import ./history { History }
 import ./silences { Silence }
 import ./traffic { Range, Span, Traffic }
 import ./wall_time
@@ -49,7 +50,7 @@ fn Pace.slowness(self, wait: Size) -> F64 {
     },
   }
 
-  expected = @history.expected_while_stocked(@demand, baskets, @traffic)
+  expected = @demand.expected_while_stocked(@history, baskets, @traffic)
   (1.0 - 1.0 / contrast) * expected - contrast.ln()
 }
 

@@ -1,3 +1,4 @@
+import ./history { history_of }
 import ./shop { Basket, at, days, footfall, goods }
 
 // Thirteen weeks of a product that sells twelve a day, but only one on its slow days. Returns the
@@ -5,7 +6,7 @@ import ./shop { Basket, at, days, footfall, goods }
 fn slow_spells(is_slow: fn(Basket) -> Bool) -> List<(Int, Int)>? {
   traffic = footfall(91)
   tea = goods(91, [], b => b.number % (if is_slow(b) { 360 } else { 30 }) == 0)
-  pace = Pace { history: History(tea, traffic), demand: Demand.flat(1.0 / 30.0), traffic }
+  pace = Pace { history: history_of(tea, traffic), demand: Demand.flat(1.0 / 30.0), traffic }
   (try pace.slow_weeks()).map(spell => {
     ((spell.from - at(0)) / wall_time.seconds_per_day, (traffic.baskets_in(spell) + 1) / 360)
   })

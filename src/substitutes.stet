@@ -1,5 +1,6 @@
 // Estimates how many lost purchases went to a product's listed substitutes.
-import ./demand { Background, History }
+import ./demand { Demand }
+import ./history { Background, History }
 import ./period { Period, covers }
 import ./product { Product }
 import ./traffic { Span, Traffic }
@@ -114,13 +115,13 @@ fn extra_purchases(
 
   listed = substitute.listed_traffic(traffic)
   usual = listed.without(substitute.promoted_periods())
-  var history = History.in_part(Background(substitute, listed), usual)
+  var history = History(Background(substitute, listed), usual)
   history.leave_out_silences(own_gaps, usual)
 
   // What it gains once a product is delisted becomes part of its usual share.
   var undisturbed = copy history
   for loss in losses {
-    undisturbed.leave_out(loss.span, usual, except: loss.delistings)
+    undisturbed.leave_out_hours(loss.span, usual, except: loss.delistings)
   }
 
   times = substitute.purchases.filter(time => usual.has(time)).sorted()
@@ -138,8 +139,8 @@ fn extra_purchases(
   var extras = List<Size>()
   for loss in losses {
     // If some shelf was nearly always empty, a share that's too high is safer than none.
-    var demand = undisturbed.demand_around(loss.span, usual)
-    if demand.is_thin() { demand = history.demand_around(loss.span, usual) }
+    var demand = Demand.around(undisturbed, loss.span, usual)
+    if demand.is_thin() { demand = Demand.around(history, loss.span, usual) }
 
     measured = usual.without(loss.delistings)
     var expected = demand.expected(loss.span, measured)
