@@ -203,26 +203,21 @@ fn look_past_strays(edit findings: List<Finding>, book: Book, remnant: Size) {
   }
 }
 
-spec fn Finding.keeps_rules(self, product: Product, traffic: Traffic) -> Bool {
-  @silence.baskets
-      == product.listed_traffic(traffic).times.list().count(time => @silence.span.has(time))
-    and ends_at_next_sale(@silence.span, product.book)
+// All of the rules about one finding, which `analyze` claims one by one. `listed` is the traffic in
+// which its product was listed.
+spec fn Finding.keeps_rules(self, product: Product, listed: Traffic) -> Bool {
+  (span, remnant) = (@silence.span, largest_remnant(product.units_per_purchase(listed)))
+  @silence.baskets == listed.times.list().count(time => span.has(time))
+    and ends_at_next_sale(span, product.book)
+    and Yardstick(product, listed).is_long(@silence, listed)
+    and (not was_counted_missing(span, product.book) or @blames_only_missing_goods())
+    and (not was_counted_low(span, product.book, remnant) or @spares_back_room())
     and @is_within_baskets()
     and @unshelved_units <= @lost_units
     and @promoted_units <= @lost_units
-    and if was_counted_missing(@silence.span, product.book) {
-      @blames_only_missing_goods()
-    } else {
-      true
-    }
 }
 
-// The silences of one product's findings, in the order that they have.
-spec fn silences_of(product: Int, findings: [Finding]) -> [Silence] {
-  findings.filter(finding => finding.product == product).map(finding => finding.silence)
-}
-
-// The findings themselves, without what shifted.
+// One product's findings, in the order that they have, without what shifted.
 spec fn unshifted_of(product: Int, findings: [Finding]) -> [Finding] {
   findings
     .filter(finding => finding.product == product)
@@ -236,17 +231,7 @@ fn findings_of(position: Size, product: Product, traffic: Traffic, odds: Odds) -
   claim every finding in result {
     finding.product == position
       and finding.shifted.is_empty()
-      and finding.keeps_rules(product, traffic)
-  }
-
-  claim every finding in result {
-    remnant = largest_remnant(product.units_per_purchase(product.listed_traffic(traffic)))
-    if was_counted_low(finding.silence.span, product.book, remnant) { finding.spares_back_room() }
-  }
-
-  claim every finding in result {
-    listed = product.listed_traffic(traffic)
-    Yardstick(product, listed).is_long(finding.silence, listed)
+      and finding.keeps_rules(product, product.listed_traffic(traffic))
   }
 
   listed = product.listed_traffic(traffic)
@@ -261,54 +246,40 @@ fn findings_of(position: Size, product: Product, traffic: Traffic, odds: Odds) -
   described
 }
 
+// Whether a product's part of `all` is its own findings, one for each of its episodes.
+spec fn has_findings_of(
+  all: [Finding],
+  position: Size,
+  product: Product,
+  traffic: Traffic,
+  odds: Odds,
+) -> Bool {
+  own = unshifted_of(position, all)
+  found = episodes.find(product, product.listed_traffic(traffic), odds)
+  own == findings_of(position, product, traffic, odds)
+    and own.map(finding => finding.silence) == found.map(episode => episode.silence)
+}
+
 fn find_all(products: [Product], traffic: Traffic, odds: Odds) -> List<Finding> {
   claim every position, product in products {
-    unshifted_of(position, result) == findings_of(position, product, traffic, odds)
-  }
-
-  claim every position, product in products {
-    silences_of(position, result)
-      == episodes.find(product, product.listed_traffic(traffic), odds)
-        .map(episode => episode.silence)
+    has_findings_of(result, position, product, traffic, odds)
   }
 
   claim every finding in result {
-    finding.product < products.size and finding.keeps_rules(products[finding.product], traffic)
-  }
-
-  claim every finding in result {
-    product = products[finding.product]
-    remnant = largest_remnant(product.units_per_purchase(product.listed_traffic(traffic)))
-    if was_counted_low(finding.silence.span, product.book, remnant) { finding.spares_back_room() }
-  }
-
-  claim every finding in result {
-    product = products[finding.product]
-    listed = product.listed_traffic(traffic)
-    Yardstick(product, listed).is_long(finding.silence, listed)
+    products.get(finding.product) is some(product)
+      and finding.keeps_rules(product, product.listed_traffic(traffic))
   }
 
   var findings = List<Finding>()
   for position, product in products {
     invariant every finding in findings { finding.product < position }
     invariant every earlier in 0..position {
-      unshifted_of(earlier, findings) == findings_of(earlier, products[earlier], traffic, odds)
-    }
-
-    invariant every earlier in 0..position {
-      silences_of(earlier, findings)
-        == episodes.find(products[earlier], products[earlier].listed_traffic(traffic), odds)
-          .map(episode => episode.silence)
+      has_findings_of(findings, earlier, products[earlier], traffic, odds)
     }
 
     own = findings_of(position, product, traffic, odds)
-    prove unshifted_of(position, own) == own
-    prove silences_of(position, own) == own.map(finding => finding.silence)
-    prove unshifted_of(position, findings) == [] and silences_of(position, findings) == []
-    prove every earlier in 0..position {
-      unshifted_of(earlier, own) == [] and silences_of(earlier, own) == []
-    }
-
+    prove unshifted_of(position, own) == own and unshifted_of(position, findings) == []
+    prove every earlier in 0..position { unshifted_of(earlier, own) == [] }
     findings.append(own)
   }
 
@@ -348,10 +319,6 @@ fn with_shifted(findings: [Finding], store: Store, traffic: Traffic) -> List<Fin
     unshifted_of(position, result) == unshifted_of(position, findings)
   }
 
-  claim every position in 0..store.products.size {
-    silences_of(position, result) == silences_of(position, findings)
-  }
-
   losses = findings.map(finding => finding.loss(store.products))
   gains = substitutes.gains(store.products, store.substitutes, losses, traffic)
   shifted = List.filled_by(findings.size, at => Finding {
@@ -378,14 +345,6 @@ fn with_shifted(findings: [Finding], store: Store, traffic: Traffic) -> List<Fin
     }
   }
 
-  prove every position in 0..store.products.size {
-    silences_of(position, shifted) == silences_of(position, findings)
-  } by {
-    prove every n in 0..=findings.size {
-      silences_of(position, shifted[..n]) == silences_of(position, findings[..n])
-    }
-  }
-
   shifted
 }
 
@@ -406,21 +365,21 @@ fn unjudged_among(products: [Product], traffic: Traffic) -> List<Size> {
 
 // Returns the findings in order of product, and then of time.
 pub fn analyze(store: Store, odds: Odds) -> Analysis {
+  spec all_traffic = Traffic(store.baskets, store.calendar)
   claim every finding in result.findings { finding.product < store.products.size }
 
   // Each product's findings are just its episodes, so all that `episodes.find` claims is true of
   // them.
   claim every position, product in store.products {
-    found =
-      episodes.find(product, product.listed_traffic(Traffic(store.baskets, store.calendar)), odds)
-    silences_of(position, result.findings) == found.map(episode => episode.silence)
+    found = episodes.find(product, product.listed_traffic(all_traffic), odds)
+    unshifted_of(position, result.findings).map(finding => finding.silence)
+      == found.map(episode => episode.silence)
   }
 
   // Apart from what shifted, they come from the store's traffic and that product alone. So no other
   // product's promotions or delistings can change them.
   claim every position, product in store.products {
-    unshifted_of(position, result.findings)
-      == findings_of(position, product, Traffic(store.baskets, store.calendar), odds)
+    unshifted_of(position, result.findings) == findings_of(position, product, all_traffic, odds)
   }
 
   // Closed hours, outages and delisted time are no evidence.
@@ -441,7 +400,7 @@ pub fn analyze(store: Store, odds: Odds) -> Analysis {
   // season may supply most.
   claim every finding in result.findings {
     product = store.products[finding.product]
-    listed = product.listed_traffic(Traffic(store.baskets, store.calendar))
+    listed = product.listed_traffic(all_traffic)
     Yardstick(product, listed).is_long(finding.silence, listed)
   }
 
@@ -455,9 +414,7 @@ pub fn analyze(store: Store, odds: Odds) -> Analysis {
   // Nor for a remnant that a count found.
   claim every finding in result.findings {
     product = store.products[finding.product]
-    remnant = largest_remnant(
-      product.units_per_purchase(product.listed_traffic(Traffic(store.baskets, store.calendar)))
-    )
+    remnant = largest_remnant(product.units_per_purchase(product.listed_traffic(all_traffic)))
     if was_counted_low(finding.silence.span, product.book, remnant) { finding.spares_back_room() }
   }
 
@@ -497,15 +454,15 @@ pub fn analyze(store: Store, odds: Odds) -> Analysis {
   // The report names each product that has too few silences to be judged. `can_be_judged` claims
   // how many that takes.
   claim every position, product in store.products {
-    listed = product.listed_traffic(Traffic(store.baskets, store.calendar))
+    listed = product.listed_traffic(all_traffic)
     result.unjudged.has(position) != silences.can_be_judged(product, listed)
   }
 
   traffic = Traffic(store.baskets, store.calendar)
   findings = with_shifted(find_all(store.products, traffic, odds), store, traffic)
   prove every finding in findings {
-    finding.product < store.products.size
-      and finding.keeps_rules(store.products[finding.product], traffic)
+    store.products.get(finding.product) is some(product)
+      and finding.keeps_rules(product, product.listed_traffic(traffic))
   }
 
   prove every finding in findings {
