@@ -101,6 +101,7 @@ pub fn diagnose(
 // after any early write-off, since nothing before that explains the empty shelf. `book` is the
 // lowest book stock from there until a delivery or count.
 data Inquiry { episode: EpisodeBook, start: Size, book: Int?, resumed_unaided: Bool }
+  where episode.during.first <= start <= episode.during.end
 
 fn Inquiry.new(episode: EpisodeBook, is_stalled: fn(Wait) -> Bool) -> Inquiry {
   start = if episode.early_write_off is some(at) { at + 1 } else { episode.during.first }
@@ -115,6 +116,8 @@ fn Inquiry.new(episode: EpisodeBook, is_stalled: fn(Wait) -> Bool) -> Inquiry {
 // Whether sales began again with nothing to supply them: no lasting delivery, no late booking, and
 // too few returns.
 fn has_resumed_unaided(episode: EpisodeBook, is_stalled: fn(Wait) -> Bool) -> Bool {
+  claim if result { episode.late_booking() is none }
+
   episode.span.to is not none
     and episode.late_booking() is none
     and not episode.sold_only_returns()
@@ -124,8 +127,20 @@ fn has_resumed_unaided(episode: EpisodeBook, is_stalled: fn(Wait) -> Bool) -> Bo
 // `book` is the book stock to report.
 data Verdict { cause: Cause, reason: Reason, book: Int?, restock: Restock = Restock {} }
 
+// Whether the book is empty where the rules start, and the episode has no count from there on.
+spec fn Inquiry.is_empty_and_uncounted(self) -> Bool {
+  @is_book_empty()
+    and @episode.is_empty_at(@start)
+    and (@episode.last_empty_count is none or (@episode.last_empty_count else 0) < @start)
+    and every at in @start..@episode.during.end { @episode.book.entries[at].kind != :count }
+}
+
 // The first rule that fits decides, so each may assume that none before it did.
 fn Inquiry.judge(self, is_stalled: fn(Wait) -> Bool) -> Verdict {
+  claim if @is_empty_and_uncounted() {
+    result.cause == :out_of_stock or (result.cause == :unrecorded_stock and @resumed_unaided)
+  }
+
   @by_count_of_none()
     else @by_short_count()
     else @by_counted_goods()
@@ -150,9 +165,8 @@ fn Inquiry.by_count_of_none(self) -> Verdict? {
   @ran_out(@counted(last))
 }
 
-// 2. A count before any delivery found most of the book's goods gone. That's why the shelf was
-//    empty
-// if the counts came down to a remnant, and sales didn't begin again by themselves.
+// 2. A count before any delivery found most of the book's goods gone. That explains the empty
+//    shelf if the counts came down to a remnant, and sales didn't begin again by themselves.
 fn Inquiry.by_short_count(self) -> Verdict? {
   count = try @episode.count_before_delivery(@start)
   is_cause = @is_far_short(count) and @episode.comes_to_remnant(count) and not @resumed_unaided
@@ -179,7 +193,7 @@ fn Inquiry.by_empty_book(self) -> Verdict? {
 }
 
 // 6. An error in the book stays until the next count. So even one that came after a delivery, or
-// after the episode, shows whether the book's goods existed.
+//    after the episode, shows whether the book's goods existed.
 fn Inquiry.by_later_count(self) -> Verdict? {
   (units, count) = (try @book, try @episode.next_count(@start))
   is_during = count < @episode.during.end

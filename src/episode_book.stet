@@ -124,7 +124,7 @@ pub fn EpisodeBook.sold_only_returns(self) -> Bool {
 }
 
 // Whether the book has nothing but returns before this position.
-spec fn EpisodeBook.is_empty_at(self, position: Size) -> Bool {
+pub spec fn EpisodeBook.is_empty_at(self, position: Size) -> Bool {
   position <= @during.end
     and @book.stock_before(position) is some(units)
     and units <= @returns_until(position)
@@ -221,6 +221,11 @@ pub fn EpisodeBook.comes_to_remnant(self, count: Size) -> Bool {
 
 // The first delivery since any count of none. Earlier ones can't have been in the store after that.
 pub fn EpisodeBook.first_delivery(self) -> Size? {
+  claim if result is some(at) {
+    (@last_empty_count else @during.first) <= at < @during.end
+      and @book.entries[at].kind == :delivery
+  }
+
   @first(@last_empty_count else @during.first, entry => entry.kind == :delivery)
 }
 
