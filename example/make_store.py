@@ -16,7 +16,8 @@ from datetime import datetime, timedelta
 HOUR, DAY = 3600, 86400
 START = datetime(2026, 11, 2)  # a Monday
 OPEN_HOURS = range(8, 21)
-FOOTFALL = [2, 3, 4, 5, 8, 7, 4, 4, 6, 9, 8, 5, 2]  # in each of those hours
+WEEKLY_HOURS = [[day, "08:00", "21:00"] for day in "mon tue wed thu fri sat sun".split()]
+FOOTFALL = [2, 3, 4, 5, 8, 7, 4, 4, 6, 9, 8, 5, 2]  # in each of the open hours
 OUTAGE = (5 * DAY + 11 * HOUR, 5 * DAY + 16 * HOUR)
 CLOSED_DAY = 9
 NAMES = ["milk", "oat-milk", "butter", "margarine", "coffee", "tea", "rice", "wild-rice"]
@@ -97,13 +98,15 @@ def simulate_day(day, products, basket_count, sales_file):
             sales_file.write(f"{prefix},{product.name},{units}\n")
 
 
-def main(folder, product_count=8, days=28, basket_count=400):
-    def write(name, header, rows):
-        with open(os.path.join(folder, name), "w", newline="") as file:
-            csv.writer(file, lineterminator="\n").writerows([header.split(",")] + rows)
+def write(folder, name, header, rows, line_end="\n"):
+    with open(os.path.join(folder, name), "w", newline="") as file:
+        csv.writer(file, lineterminator=line_end).writerows([header.split(","), *rows])
 
+
+def main(folder, product_count=8, days=28, basket_count=400, product_type=Product):
+    """Returns the products. A subclass of Product can give them other demand, or other empty times."""
     os.makedirs(folder, exist_ok=True)
-    products = [Product(number, days) for number in range(product_count + product_count % 2)]
+    products = [product_type(number, days) for number in range(product_count + product_count % 2)]
     with open(os.path.join(folder, "sales.csv"), "w") as sales_file:
         sales_file.write("time,receipt,product,units\n")
         for day in range(days):
@@ -115,15 +118,16 @@ def main(folder, product_count=8, days=28, basket_count=400):
         for rows, records in zip((counts, deliveries), product.stock_records()):
             rows += [[stamp(time), product.name, units] for time, units in records]
 
-    hours = [[day, "08:00", "21:00"] for day in "mon tue wed thu fri sat sun".split()]
-    write("counts.csv", "time,product,units", counts)
-    write("deliveries.csv", "time,product,units", deliveries)
-    write("hours.csv", "day,opens,closes", hours + [[stamp(CLOSED_DAY * DAY)[:10], "", ""]])
-    write("outages.csv", "from,to", [[stamp(time) for time in OUTAGE]])
-    write("substitutes.csv", "product,substitute", [[a.name, b.name] for a, b in zip(products[::2], products[1::2])])
-    write("truth.csv", "product,from,to,cause,lost_units,shifted_purchases", [
+    pairs = [[a.name, b.name] for a, b in zip(products[::2], products[1::2])]
+    write(folder, "counts.csv", "time,product,units", counts)
+    write(folder, "deliveries.csv", "time,product,units", deliveries)
+    write(folder, "hours.csv", "day,opens,closes", WEEKLY_HOURS + [[stamp(CLOSED_DAY * DAY)[:10], "", ""]])
+    write(folder, "outages.csv", "from,to", [[stamp(time) for time in OUTAGE]])
+    write(folder, "substitutes.csv", "product,substitute", pairs)
+    write(folder, "truth.csv", "product,from,to,cause,lost_units,shifted_purchases", [
         [p.name, *map(stamp, p.empty), p.cause, p.lost_units, p.shifted] for p in products if p.cause
     ])
+    return products
 
 
 if __name__ == "__main__":

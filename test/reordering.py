@@ -6,25 +6,21 @@ the truth is where the goods were whenever a shopper found none.
 """
 import bisect
 import collections
-import csv
 import itertools
 import math
 import os
 import random
-import subprocess
-from datetime import datetime, timedelta
+import sys
 
-HOUR, DAY = 3600, 86400
-START = datetime(2026, 11, 2)
+sys.dont_write_bytecode = True
+from harness import find_episodes, run, total, write
+from make_store import DAY, HOUR, WEEKLY_HOURS, stamp
+
 PRODUCTS, DAYS, BASKETS_PER_DAY = 700, 91, 1500
 FAULTS = [None, "late supplier", "theft", "shrinkage", "not shelved", "late, then not shelved", "late, then lost"]
 
 rng = random.Random(1)
 Miss = collections.namedtuple("Miss", "time units cause")
-
-
-def stamp(second):
-    return (START + timedelta(seconds=second)).isoformat(" ")
 
 
 class Product:
@@ -111,15 +107,6 @@ class Product:
                 self.count(day * DAY + 22 * HOUR)
 
 
-def write(name, header, rows):
-    with open(f"store/{name}", "w", newline="") as file:
-        csv.writer(file).writerows([header.split(","), *rows])
-
-
-def run(*args):
-    return subprocess.run([os.environ["PROGRAM"], *args], check=True, stdout=subprocess.PIPE, text=True).stdout
-
-
 baskets = [
     sorted(day * DAY + rng.randrange(8 * HOUR, 21 * HOUR) for _ in range(BASKETS_PER_DAY)) for day in range(DAYS)
 ]
@@ -134,7 +121,7 @@ write("sales.csv", "time,receipt,product,units", bags + sales)
 for name in ("deliveries", "counts"):
     rows = [(stamp(time), p.name, units) for p in products.values() for time, units in getattr(p, name)]
     write(f"{name}.csv", "time,product,units", rows)
-write("hours.csv", "day,opens,closes", [(day, "08:00", "21:00") for day in "mon tue wed thu fri sat sun".split()])
+write("hours.csv", "day,opens,closes", WEEKLY_HOURS)
 
 stock = dict(line.split() for line in run("stock", "store").splitlines() if line.startswith("item-"))
 assert stock == {name: str(product.book) for name, product in products.items()}
@@ -164,10 +151,6 @@ def real_units(episodes, cause=None):
     return sum(miss.units for episode in episodes for miss in misses_in(episode) if cause in (None, miss.cause))
 
 
-def estimated(episodes, column):
-    return sum(int(episode[column]) for episode in episodes)
-
-
 def costly_gaps(product):
     """The first miss of each run of forty or more with no sale among them."""
     sale_times = [time for time, _, _ in product.sales]
@@ -175,7 +158,7 @@ def costly_gaps(product):
     return [run[0] for run in (list(run) for _, run in runs) if len(run) >= 40]
 
 
-episodes = list(csv.DictReader(run("episodes", "store", "--csv").splitlines()))
+episodes = find_episodes()
 false_alarms = [episode for episode in episodes if not misses_in(episode)]
 assert not false_alarms, false_alarms
 
@@ -193,8 +176,8 @@ overlooked = [episode for episode in unshelved if episode["back_room_units"] == 
 blamed = [episode for episode in shelved if episode["back_room_units"] != "0"]
 
 causes = collections.Counter(episode["cause"] for episode in knowable)
-lost = estimated(episodes, "lost_units") / real_units(episodes)
-back_room = estimated(missing, "back_room_units") / real_units(missing, "back_room")
+lost = total(episodes, "lost_units") / real_units(episodes)
+back_room = total(missing, "back_room_units") / real_units(missing, "back_room")
 print(f"missed {len(missed)} of {len(costly)} costly gaps, and got {len(wrong_causes)} causes wrong of {dict(causes)}")
 print(f"overlooked {len(overlooked)} of {len(unshelved)} unshelved deliveries, and blamed {len(blamed)} of {len(shelved)} others")
 print(f"estimated {lost:.0%} of the lost units, and {back_room:.0%} of those due to unshelved deliveries")
