@@ -73,8 +73,9 @@ README.md defines the terms that are used here.
 ### Causes
 - **Counts before any delivery.** If one during the episode finds more than a remnant, the cause is back room,
   however short of the book that is. That overrules an earlier count of none or of a remnant, with no delivery
-  between. If a recount then finds only a remnant and a delivery follows, the first count decides: it's
-  phantom stock if that was short by more than half of the book's goods, and otherwise back room.
+  between. If a recount then finds only a remnant, and a delivery follows that isn't soon sent back, the first
+  count decides: it's phantom stock if that was short by more than half of the book's goods, and otherwise
+  back room.
 - **Counts after a delivery.** If goods arrived during an episode, the next count shows whether the book's goods
   existed, even if it came after the end. They didn't if it's short by more than half of them.
 - **Remnants.** Goods that a count found or confirmed are out of stock, and not back room, if they're only a
